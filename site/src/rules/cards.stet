@@ -1,0 +1,45 @@
+// The facts that a title card can state, and what makes each one true.
+import ./cast { Family, Pup, all_pups, family_of }
+import ./chains { Chains, Place }
+
+// What a mother finds when she counts the pups behind her.
+pub data Tally { family: Family, own: Size, strangers: Size }
+
+// Where a pup has got to, in a chain of `chain_size` pups.
+pub data Sighting { pup: Pup, place: Place, chain_size: Size }
+
+pub type Card = count(Tally) | news(Sighting) | all_home
+
+pub fn Tally.of(chains: Chains, family: Family) -> Tally {
+  claim result.family == family and Card.count(result).is_true(chains)
+
+  line = chains.line(:mother(family))
+  own = line.count(pup => family_of(pup) == family)
+  Tally { family, own, strangers: line.size - own }
+}
+
+pub fn Tally.total(self) -> Int { @own + @strangers }
+pub fn Tally.missing(self) -> Int { @family.litter().size - @own }
+pub fn Tally.is_right(self) -> Bool { @missing() == 0 and @strangers == 0 }
+
+pub fn Sighting.of(chains: Chains, pup: Pup) -> Sighting {
+  claim result.pup == pup and Card.news(result).is_true(chains)
+
+  place = chains.place(pup)
+  Sighting { pup, place, chain_size: chains.line(place.lead).size }
+}
+
+pub fn Card.is_true(self, chains: Chains) -> Bool {
+  match self {
+    :count(tally) => {
+      line = chains.line(:mother(tally.family))
+      tally.own == line.count(pup => chains.is_home(pup))
+        and tally.own + tally.strangers == line.size
+    }
+    :news(sighting) => {
+      line = chains.line(sighting.place.lead)
+      line.get(sighting.place.index) == sighting.pup and line.size == sighting.chain_size
+    }
+    :all_home => all_pups.all(pup => chains.is_home(pup))
+  }
+}

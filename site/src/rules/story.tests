@@ -1,0 +1,38 @@
+import ./cards { Sighting, Tally }
+
+test "a false card is refused" {
+  var story = Story()
+  _ = story.sneeze(2)
+  expect not story.show(:all_home)
+  expect not story.show(:count(Tally { family: :acorn, own: 3, strangers: 0 }))
+  expect not story.show(:count(Tally { family: :acorn, own: 1, strangers: 1 }))
+  expect story.card is none
+}
+
+test "a card comes down when it stops being true, and not before" {
+  var story = Story()
+  _ = story.sneeze(2)
+  expect story.show(:count(Tally { family: :acorn, own: 2, strangers: 0 }))
+  _ = story.sneeze(8)
+  expect story.card is not none
+  story.clamp(8, :mother(:acorn))
+  expect story.card is none
+
+  expect story.show(:news(Sighting.of(story.chains, 8)))
+  story.fetch(8)
+  expect story.card is none
+}
+
+test "a close-up is owed whether a pup is fetched or finds its own way back" {
+  var story = Story()
+  _ = story.sneeze(3)
+  story.clamp(3, :prop(:cats_tail))
+  expect story.reunions.is_empty()
+  story.fetch(3)
+  number = story.sneeze(8)
+  story.clamp(8, :mother(:bobbin))
+  expect story.reunions == [
+    Reunion { pups: [3, 4], from: :prop(:cats_tail) },
+    Reunion { pups: [8], from: :loose(number) },
+  ]
+}
