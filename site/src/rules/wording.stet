@@ -1,0 +1,116 @@
+// Puts the facts into words.
+import ./cards { Card, Sighting, Tally }
+import ./cast { Prop, Pup, family_of, name_of, pup_count }
+import ./chains { Lead }
+import ./story { Reunion }
+
+// A card has one large line, and a smaller one below it.
+pub data Words { line: Text, aside: Text }
+
+pub fn Words.together(self) -> Text { "{@line} {@aside}" }
+
+pub fn of_card(card: Card) -> Words {
+  match card {
+    :count(tally) => Words { line: "“{counting(tally)}”", aside: true_count(tally) }
+    :news(sighting) => Words { line: headline(sighting), aside: company(sighting) }
+    :all_home => Words {
+      line: "All {in_words(pup_count)} present and correct.",
+      aside: "For the moment.",
+    }
+  }
+}
+
+pub fn of_reunion(reunion: Reunion) -> Words {
+  return_from = match reunion.from {
+    :mother(family) => "back from {family.mother}"
+    :prop(prop) => "back from {prop.title}"
+    :ring(_) => "back from the waltz"
+    :loose(_) => "back again"
+  }
+
+  Words {
+    line: "{family_of(reunion.pups[0]).mother} has {names_of(reunion.pups)}",
+    aside: "{return_from}.",
+  }
+}
+
+fn counting(tally: Tally) -> Text {
+  total = tally.total()
+  expected = tally.family.litter().size
+  if total == 0 { return "... Nobody?" }
+
+  // The card has no room for every number of a long count.
+  if total > 7 { return "One, two, three... {in_words(total)}?!" }
+  numbers = capitalized(List.filled_by(total, index => in_words(index + 1)).join(", "))
+  if tally.is_right() { return "{numbers}." }
+  if total == expected { return "{numbers}... and who are you?" }
+  "{numbers}... {in_words(total)}{if total < expected { "?" } else { "?!" }}"
+}
+
+fn true_count(tally: Tally) -> Text {
+  came_with = "{tally.family.mother} came with {in_words(tally.family.litter().size)}."
+  if tally.strangers == 0 { return came_with }
+  if tally.total() == 1 { return "{came_with} This one is not hers." }
+  verb = if tally.strangers == 1 { "is" } else { "are" }
+  "{came_with} {capitalized(in_words(tally.strangers))} of these {verb} not hers."
+}
+
+fn headline(sighting: Sighting) -> Text {
+  name = name_of(sighting.pup)
+  match sighting.place.lead {
+    :mother(family) if family == family_of(sighting.pup) => "{name} is following Mother."
+    :mother(family) => "{name} is following {family.mother}, who is no relation."
+    :prop(prop) if sighting.place.index > 0 => "{name} has joined the queue for {prop.title}."
+    :prop(prop) => prop_headline(name, prop)
+    :ring(_) => "{name} has found the end of the line. Bliss!"
+    :loose(_) => "{name} is at large."
+  }
+}
+
+fn prop_headline(name: Str, prop: Prop) -> Text {
+  match prop {
+    :grooms_lace => "{name} takes {prop.title}, to have and to hold."
+    :uncles_lace | :black_streamer => "{name} has mistaken {prop.title} for Mother."
+    :brides_ribbon => "{name} is carrying {prop.title}, unasked."
+    :white_streamer => "{name} has every confidence in {prop.title}."
+    :white_balloon => "{name} has {prop.title}, and high hopes."
+    :striped_balloon => "{name} has booked a passage on {prop.title}."
+    :clockwork_mouse => "{name} is following somebody with a key in her back."
+    :cats_tail => "{name} has found a real tail. It is the cat’s."
+  }
+}
+
+fn company(sighting: Sighting) -> Text {
+  if sighting.place.lead is :ring(_) { return "A waltz for {in_words(sighting.chain_size)}." }
+  followers = sighting.chain_size - sighting.place.index - 1
+  match followers {
+    0 => "Nobody follows."
+    1 => "One more follows, trustingly."
+    else => "{capitalized(in_words(followers))} more follow, trustingly."
+  }
+}
+
+pub fn names_of(pups: [Pup]) -> Text {
+  require not pups.is_empty()
+
+  last = name_of(pups[pups.size - 1])
+  if pups.size == 1 { return last }
+  "{pups[..pups.size - 1].map(name_of).join(", ")} and {last}"
+}
+
+const small_numbers: List<Text> = [
+  "none", "one", "two", "three", "four", "five", "six", "seven", "eight", "nine", "ten", "eleven",
+  "twelve", "thirteen", "fourteen", "fifteen", "sixteen", "seventeen", "eighteen", "nineteen",
+]
+
+const tens: List<Text> = ["twenty", "thirty", "forty"]
+
+fn in_words(number: Int) -> Text {
+  require 0 <= number <= pup_count
+
+  if number < 20 { return small_numbers[number] }
+  ten = tens[number / 10 - 2]
+  if number % 10 == 0 { ten } else { "{ten}-{small_numbers[number % 10]}" }
+}
+
+fn capitalized(text: Str) -> Text { text[..1].upper_ascii() + text[1..] }
