@@ -1,0 +1,109 @@
+// Everyone at the party, and how they move from one moment to the next.
+import random { Rng }
+import /site/src/rules/cast { Family, all_pups, family_of }
+import /site/src/rules/story { Story }
+import ./body { Body, mother_length, pup_length }
+import ./dancers { Dancer, Guest }
+import ./mother { Mother, quiet_spot }
+import ./shoes { Shoe, dodge }
+import ./space { Point }
+
+const longest_step = 0.025
+
+// A pup that has just taken a new grip catches up with it at this speed.
+const scamper_speed = 640.0
+
+pub data Party {
+  story: Story,
+  // These are in the order of `Family.all` and `all_pups`.
+  mothers: List<Mother>,
+  pups: List<Body>,
+  dancers: List<Dancer>,
+  rng: Rng,
+  time: F64 = 0.0,
+}
+
+// Where each mother is in the opening shot, and whether she faces left or right.
+table opening_mark(family: Family) -> (F64, F64, F64) {
+  :acorn   => (-90.0, 50.0, 1.0)
+  :bobbin  => (160.0, 30.0, -1.0)
+  :crumpet => (-560.0, 150.0, -1.0)
+  :dimity  => (150.0, 135.0, 1.0)
+  :fennel  => (230.0, 200.0, -1.0)
+  :gusset  => (-420.0, 270.0, 1.0)
+  :haddock => (-230.0, 245.0, -1.0)
+  :mallow  => (480.0, 330.0, 1.0)
+  :nutmeg  => (-740.0, 400.0, -1.0)
+  :pickle  => (520.0, 470.0, -1.0)
+  :thimble => (620.0, 640.0, 1.0)
+  :winkle  => (-600.0, 560.0, 1.0)
+}
+
+pub fn Party.new(seed: Int) -> Party {
+  story = Story()
+  mothers = Family.all.map(family => {
+    (x, z, facing) = opening_mark(family)
+    body = Body(Point { x, z }, Point { x: facing }, mother_length)
+    Mother { family, body, course: body.heading.angle(), goal: body.nose + body.heading * 130.0 }
+  })
+
+  pups = all_pups.map(pup => {
+    ahead = mothers[Int(family_of(pup))].body
+    gap = pup_length * F64(story.chains.place(pup).index)
+    Body(ahead.rump - ahead.heading * gap, ahead.heading, pup_length)
+  })
+
+  Party { story, mothers, pups, dancers: dancers_at(0.0), rng: random.new(seed) }
+}
+
+fn dancers_at(time: F64) -> List<Dancer> { Guest.all.map(guest => Dancer.at(guest, time)) }
+
+pub fn Party.advance(edit self, seconds: F64) {
+  steps = (seconds / longest_step).ceil().to_int_clamped(0)
+  for _ in 0..steps { @step(seconds / F64(steps)) }
+}
+
+fn Party.step(edit self, seconds: F64) {
+  @time += seconds
+  @dancers = dancers_at(@time)
+  feet = @dancers.flat_map(dancer => dancer.shoes)
+  for family in Family.all { @stroll(family, feet, seconds) }
+  for mother in @mothers {
+    trail(edit @pups, @story.chains.line(:mother(mother.family)), mother.body.rump, feet, seconds)
+  }
+
+  // This comes last, so that nobody can move under a shoe once it has looked.
+  @mind_the_shrews()
+}
+
+fn Party.stroll(edit self, family: Family, feet: [Shoe], seconds: F64) {
+  here = @mothers[Int(family)].body.nose
+  if here.distance_to(@mothers[Int(family)].goal) < 90.0 {
+    @mothers[Int(family)].goal = quiet_spot(edit @rng, @mothers.map(mother => mother.goal))
+  }
+
+  line = @story.chains.line(:mother(family))
+  crowd = all_pups.filter(pup => not line.has(pup)).map(pup => @pups[pup].nose)
+    + @mothers.filter(other => other.family != family).map(other => other.body.nose)
+  @mothers[Int(family)].stroll(crowd, dodge(feet, here), seconds)
+}
+
+// Pulls a line of pups along behind the point `front`.
+fn trail(edit pups: [Body], line: [cast.Pup], front: Point, feet: [Shoe], seconds: F64) {
+  var grip = front
+  for pup in line {
+    edit body = pups[pup]
+    shove = dodge(feet, body.rump) * seconds
+    body.pull_to(body.nose.toward(grip, scamper_speed * seconds), seconds, shove: shove)
+    grip = body.rump
+  }
+}
+
+pub fn Party.bodies(self) -> List<Body> { @pups + @mothers.map(mother => mother.body) }
+
+fn Party.mind_the_shrews(edit self) {
+  shrews = @bodies().flat_map(body => [body.nose, body.middle(), body.rump])
+  for edit dancer in @dancers {
+    for edit shoe in dancer.shoes { shoe.mind(shrews) }
+  }
+}

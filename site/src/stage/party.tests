@@ -1,0 +1,26 @@
+// Everyone is in the picture, and nobody is under a shoe that's low enough to hurt.
+pub fn expect_everyone_safe(party: Party) {
+  feet = party.dancers.flat_map(dancer => dancer.shoes)
+  for body in party.bodies() {
+    for point in [body.nose, body.middle(), body.rump] {
+      expect point.distance_to(point.in_bounds()) < 0.001 and point.y < 400.0
+      for shoe in feet {
+        gap = shoe.place - point
+        expect gap.x.abs() > 175.0 or gap.z.abs() > 40.0 or shoe.place.y >= 70.0
+      }
+    }
+  }
+}
+
+test "undisturbed families stroll about safely, nose to tail" {
+  var party = Party(each(1, 2))
+  for _ in 0..2400 {
+    party.advance(0.025)
+    expect_everyone_safe(party)
+    expect party.pups[0].nose.distance_to(party.mothers[0].body.rump) < 1.0
+    expect party.pups[47].nose.distance_to(party.pups[46].rump) < 1.0
+  }
+
+  expect party.story.chains.stray_count() == 0 and party.story.card is none
+  expect party.mothers.all(mother => mother.body.travelled > 2000.0)
+}
