@@ -1,5 +1,6 @@
 // The state of the performance, and the loop that plays it.
 import browser
+import ./picture/ballroom
 import ./picture/camera { frame_height }
 import ./picture/scene
 import ./stage/party { Party }
@@ -11,6 +12,7 @@ pub var party = Party(Random.below(1_000_000))
 
 pub fn play_on(canvas: HTMLCanvasElement) {
   pen = canvas.get_context("2d", alpha: false) else return
+  backdrop = ballroom.paint()
   var last_frame = await Window.next_frame()
   loop {
     now = await Window.next_frame()
@@ -21,7 +23,7 @@ pub fn play_on(canvas: HTMLCanvasElement) {
     pen.set_transform(scale, 0, 0, scale, 0, 0)
     pen.line_cap = :round
     pen.line_join = :round
-    scene.draw(pen, @party)
+    scene.draw(pen, @party, backdrop)
   }
 }
 

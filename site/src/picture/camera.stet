@@ -5,8 +5,8 @@ import /site/src/stage/space { Point }
 pub const frame_width = 1600.0
 pub const frame_height = 900.0
 
-const horizon = 275.0
-const lens_height = 420.0
+const horizon = 215.0
+const lens_height = 462.0
 
 pub type Dot = Vec2<F64>
 
@@ -22,5 +22,5 @@ pub fn project(point: Point) -> Dot {
 test "the whole of the shrews' floor is in the frame" {
   corner = Point { x: each(-9000.0, 9000.0), z: each(-50.0, 700.0, 9000.0) }.in_bounds()
   seen = project(corner)
-  expect 40.0 < seen.x < 1560.0 and 450.0 < seen.y < 870.0
+  expect 40.0 < seen.x < 1560.0 and 430.0 < seen.y < 870.0
 }

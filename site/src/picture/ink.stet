@@ -8,6 +8,8 @@ pub type Shade = Int where 0 <= it <= 100
 
 pub const outline: Shade = 5
 
+pub const heart = "M0 9C-16-2-8-15 0-6C8-15 16-2 0 9Z"
+
 const grays: List<Text> = List.filled_by(101, shade => "#{(shade * 255 / 100).hex(2).repeat(3)}")
 
 pub fn gray(shade: Shade) -> Str { grays[shade] }
@@ -79,4 +81,22 @@ pub fn glow(pen: Pen, middle: Dot, radius: F64, strength: F64) {
   light.add_color_stop(1, wash(100, 0.0))
   pen.fill_style = light
   pen.fill_rect(middle.x - radius, middle.y - radius, radius * 2.0, radius * 2.0)
+}
+
+// Darkens the frame from its top down to `from`, and less and less from there down to `to`.
+pub fn fade(pen: Pen, from: F64, to: F64, strength: F64) {
+  gloom = pen.create_linear_gradient(0, from, 0, to)
+  gloom.add_color_stop(0, wash(0, strength))
+  gloom.add_color_stop(1, wash(0, 0.0))
+  pen.fill_style = gloom
+  pen.fill_rect(0, 0, camera.frame_width, to)
+}
+
+// Draws on a canvas of its own, for a picture that's used again and again.
+pub fn painting(width: F64, height: F64, draw: fn(Pen)) -> HTMLCanvasElement {
+  canvas = document.create_element("canvas")
+  canvas.width = width
+  canvas.height = height
+  if canvas.get_context("2d") is some(pen) { draw(pen) }
+  canvas
 }

@@ -2,19 +2,22 @@
 import browser
 import /site/src/rules/cast { Family, Pup, all_pups, family_of }
 import /site/src/stage/party { Party }
-import ./camera { frame_height, frame_width }
+import /site/src/stage/dancers { Guest }
+import ./legs
 import ./ink { Pen }
 import ./shrew { Looks, Pose }
 
-type Figure = pup(Pup) | mother(Family)
+type Figure = pup(Pup) | mother(Family) | leg(Guest, foot: Int) | skirt(Guest)
 
-pub fn draw(pen: Pen, party: Party) {
-  pen.fill_style = ink.gray(75)
-  pen.fill_rect(0, 0, frame_width, frame_height)
+pub fn draw(pen: Pen, party: Party, ballroom: HTMLCanvasElement) {
+  pen.draw_image(ballroom, 0, 0)
+  for shoe in party.feet() { legs.draw_shadow(pen, shoe) }
   for body in party.bodies() { shrew.draw_shadow(pen, body) }
   for (_, figure) in figures(party).sorted_by(((depth, _)) => -depth) {
     draw_figure(pen, party, figure)
   }
+
+  ink.fade(pen, 0.0, 260.0, 0.55)
 }
 
 // Everything that stands on the floor, with its depth.
@@ -22,11 +25,20 @@ fn figures(party: Party) -> List<(F64, Figure)> {
   var found = List<(F64, Figure)>()
   for pup in all_pups { found.push((party.pups[pup].middle().z, :pup(pup))) }
   for mother in party.mothers { found.push((mother.body.middle().z, :mother(mother.family))) }
+  for dancer in party.dancers {
+    for foot, shoe in dancer.shoes { found.push((shoe.place.z, :leg(dancer.guest, foot))) }
+
+    // A skirt covers both of its legs.
+    found.push((min(dancer.shoes[0].place.z, dancer.shoes[1].place.z) - 0.1, :skirt(dancer.guest)))
+  }
+
   found
 }
 
 fn draw_figure(pen: Pen, party: Party, figure: Figure) {
   match figure {
+    :leg(guest, foot) => legs.draw_leg(pen, party.dancers[Int(guest)], foot)
+    :skirt(guest) => legs.draw_skirt(pen, party.dancers[Int(guest)], party.time)
     :pup(pup) => shrew.draw(pen, Pose.of(party.pups[pup]), Looks { family: family_of(pup) })
     :mother(family) =>
       shrew.draw(pen, Pose.of(party.mothers[Int(family)].body), Looks { family, is_mother: true })

@@ -86,9 +86,9 @@ fn draw_tail(pen: Pen, pose: Pose) {
 }
 
 fn draw_coat(pen: Pen, pose: Pose, looks: Looks) {
-  (haunch, head, snout) = (pose.at(0.73, 0.34), pose.at(0.41, 0.35), pose.at(0.0, 0.33))
+  (haunch, head, snout) = (pose.at(0.73, 0.34), pose.at(0.41, 0.35), pose.at(-0.09, 0.35))
   pen.begin_path()
-  trace_cone(pen, haunch, pose.size * 0.255, head, pose.size * 0.2)
+  trace_cone(pen, haunch, pose.size * 0.245, head, pose.size * 0.2)
   trace_cone(pen, head, pose.size * 0.2, pose.at(0.17, 0.31), pose.size * 0.075)
   trace_cone(pen, pose.at(0.17, 0.31), pose.size * 0.075, snout, pose.size * 0.025)
   stroke(pen, 1.2 + pose.size * 0.035, gray(outline))
@@ -142,7 +142,7 @@ fn draw_snout(pen: Pen, pose: Pose) {
   }
 
   stroke(pen, 0.3 + pose.size * 0.006, gray(outline))
-  disc(pen, pose.at(0.0, 0.335), pose.size * 0.042, gray(0))
+  disc(pen, pose.at(-0.09, 0.355), pose.size * 0.038, gray(0))
 }
 
 fn draw_pearls(pen: Pen, pose: Pose) {

@@ -28,6 +28,12 @@ pub fn Dancer.at(guest: Guest, time: F64) -> Dancer {
   }
 }
 
+// The middle of the hem, for a dancer who wears a skirt.
+pub fn Dancer.hem(self) -> Point {
+  ankles = @shoes.map(shoe => shoe.place - Point { x: 88.0 * shoe.facing })
+  ankles[0].mix(ankles[1], 0.5).mix(@hip, 0.3).at_height(440.0)
+}
+
 fn middle_of_couple(guest: Guest, bar: F64) -> Point {
   around = bearing(tau * (bar / bars_to_a_lap + guest.couple) - 2.3)
   Point { x: 110.0 + 470.0 * around.x, z: 790.0 + 340.0 * around.z }

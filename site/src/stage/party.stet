@@ -4,7 +4,7 @@ import /site/src/rules/cast { Family, all_pups, family_of }
 import /site/src/rules/story { Story }
 import ./body { Body, mother_length, pup_length }
 import ./dancers { Dancer, Guest }
-import ./mother { Mother, quiet_spot }
+import ./mother { Mother }
 import ./shoes { Shoe, dodge }
 import ./space { Point }
 
@@ -25,18 +25,18 @@ pub data Party {
 
 // Where each mother is in the opening shot, and whether she faces left or right.
 table opening_mark(family: Family) -> (F64, F64, F64) {
-  :acorn   => (-90.0, 50.0, 1.0)
-  :bobbin  => (160.0, 30.0, -1.0)
-  :crumpet => (-560.0, 150.0, -1.0)
-  :dimity  => (150.0, 135.0, 1.0)
-  :fennel  => (230.0, 200.0, -1.0)
-  :gusset  => (-420.0, 270.0, 1.0)
-  :haddock => (-230.0, 245.0, -1.0)
-  :mallow  => (480.0, 330.0, 1.0)
-  :nutmeg  => (-740.0, 400.0, -1.0)
-  :pickle  => (520.0, 470.0, -1.0)
-  :thimble => (620.0, 640.0, 1.0)
-  :winkle  => (-600.0, 560.0, 1.0)
+  :acorn   => (-90.0, 15.0, 1.0)
+  :bobbin  => (190.0, 55.0, -1.0)
+  :crumpet => (-480.0, 115.0, -1.0)
+  :dimity  => (130.0, 160.0, 1.0)
+  :fennel  => (290.0, 220.0, -1.0)
+  :gusset  => (-450.0, 290.0, 1.0)
+  :haddock => (-290.0, 250.0, -1.0)
+  :mallow  => (560.0, 420.0, 1.0)
+  :nutmeg  => (-760.0, 500.0, -1.0)
+  :pickle  => (600.0, 600.0, -1.0)
+  :thimble => (480.0, 730.0, 1.0)
+  :winkle  => (-660.0, 830.0, 1.0)
 }
 
 pub fn Party.new(seed: Int) -> Party {
@@ -44,7 +44,8 @@ pub fn Party.new(seed: Int) -> Party {
   mothers = Family.all.map(family => {
     (x, z, facing) = opening_mark(family)
     body = Body(Point { x, z }, Point { x: facing }, mother_length)
-    Mother { family, body, course: body.heading.angle(), goal: body.nose + body.heading * 130.0 }
+    goal = Point { x: facing * (space.half_width(z) - 40.0), z }
+    Mother { family, body, course: body.heading.angle(), goal, lane: z }
   })
 
   pups = all_pups.map(pup => {
@@ -66,7 +67,7 @@ pub fn Party.advance(edit self, seconds: F64) {
 fn Party.step(edit self, seconds: F64) {
   @time += seconds
   @dancers = dancers_at(@time)
-  feet = @dancers.flat_map(dancer => dancer.shoes)
+  feet = @feet()
   for family in Family.all { @stroll(family, feet, seconds) }
   for mother in @mothers {
     trail(edit @pups, @story.chains.line(:mother(mother.family)), mother.body.rump, feet, seconds)
@@ -78,14 +79,10 @@ fn Party.step(edit self, seconds: F64) {
 
 fn Party.stroll(edit self, family: Family, feet: [Shoe], seconds: F64) {
   here = @mothers[Int(family)].body.nose
-  if here.distance_to(@mothers[Int(family)].goal) < 90.0 {
-    @mothers[Int(family)].goal = quiet_spot(edit @rng, @mothers.map(mother => mother.goal))
-  }
-
   line = @story.chains.line(:mother(family))
   crowd = all_pups.filter(pup => not line.has(pup)).map(pup => @pups[pup].nose)
     + @mothers.filter(other => other.family != family).map(other => other.body.nose)
-  @mothers[Int(family)].stroll(crowd, dodge(feet, here), seconds)
+  @mothers[Int(family)].stroll(crowd, dodge(feet, here), edit @rng, seconds)
 }
 
 // Pulls a line of pups along behind the point `front`.
@@ -99,6 +96,7 @@ fn trail(edit pups: [Body], line: [cast.Pup], front: Point, feet: [Shoe], second
   }
 }
 
+pub fn Party.feet(self) -> List<Shoe> { @dancers.flat_map(dancer => dancer.shoes) }
 pub fn Party.bodies(self) -> List<Body> { @pups + @mothers.map(mother => mother.body) }
 
 fn Party.mind_the_shrews(edit self) {
