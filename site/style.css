@@ -28,8 +28,6 @@ body { background: #070707 }
 canvas {
   width: min(100cqw, 100cqh * 16 / 9);
   height: min(100cqh, 100cqw * 9 / 16);
-  border-radius: 2.5cqmin;
-  box-shadow: 0 0 5rem #ffffff14;
 }
 
 .theatre > footer {

@@ -40,7 +40,7 @@ pub fn draw_leg(pen: Pen, dancer: Dancer, foot: Int) {
   scale = scale_at(shoe.place.z)
 
   // A shoe that's turning round is seen end on, where it still has some width.
-  facing = max(shoe.facing.abs(), 0.45).copysign(shoe.facing)
+  facing = max(shoe.facing.abs(), 0.55).copysign(shoe.facing)
   tilt = shoe.heel_lift * 0.16
   pivot = project(shoe.place) + dot(ball.x * facing, 0.0) * scale
   socket = if outfit.skirt is none { dot(-88.0, -138.0) } else { dot(-88.0, -205.0) }
@@ -68,7 +68,7 @@ pub fn draw_leg(pen: Pen, dancer: Dancer, foot: Int) {
 
 fn along_leg(pen: Pen, ankle: Dot, hip: Dot, scale: F64, facing: F64, draw: fn()) {
   lean = ((hip.x - ankle.x) * facing.sign()).atan2(ankle.y - hip.y)
-  placed(pen, ankle, scale, facing: facing.sign(), tilt: lean, draw)
+  placed(pen, ankle, scale, facing: (facing + facing.sign()) / 2.0, tilt: lean, draw)
 }
 
 fn draw_oxford(pen: Pen, outfit: Outfit, is_two_tone: Bool) {

@@ -1,13 +1,15 @@
 // Draws the party from back to front.
 import browser
-import /site/src/rules/cast { Family, Pup, all_pups, family_of }
+import /site/src/rules/cast { Family, Prop, Pup, all_pups, family_of }
 import /site/src/stage/party { Party }
 import /site/src/stage/dancers { Guest }
 import ./legs
+import /site/src/stage/props { cat_place }
 import ./ink { Pen }
 import ./shrew { Looks, Pose }
+import ./trinkets
 
-type Figure = pup(Pup) | mother(Family) | leg(Guest, foot: Int) | skirt(Guest)
+type Figure = pup(Pup) | mother(Family) | leg(Guest, foot: Int) | skirt(Guest) | prop(Prop) | cat
 
 pub fn draw(pen: Pen, party: Party, ballroom: HTMLCanvasElement) {
   pen.draw_image(ballroom, 0, 0)
@@ -25,6 +27,8 @@ fn figures(party: Party) -> List<(F64, Figure)> {
   var found = List<(F64, Figure)>()
   for pup in all_pups { found.push((party.pups[pup].middle().z, :pup(pup))) }
   for mother in party.mothers { found.push((mother.body.middle().z, :mother(mother.family))) }
+  for cord in party.cords { found.push((cord.tip().z + 5.0, :prop(cord.prop))) }
+  found.push((cat_place.z, :cat))
   for dancer in party.dancers {
     for foot, shoe in dancer.shoes { found.push((shoe.place.z, :leg(dancer.guest, foot))) }
 
@@ -37,6 +41,8 @@ fn figures(party: Party) -> List<(F64, Figure)> {
 
 fn draw_figure(pen: Pen, party: Party, figure: Figure) {
   match figure {
+    :prop(prop) => trinkets.draw(pen, party.cords[Int(prop)], party.time)
+    :cat => trinkets.draw_cat(pen, party.story.chains.line(:prop(:cats_tail)).size > 0, party.time)
     :leg(guest, foot) => legs.draw_leg(pen, party.dancers[Int(guest)], foot)
     :skirt(guest) => legs.draw_skirt(pen, party.dancers[Int(guest)], party.time)
     :pup(pup) => shrew.draw(pen, Pose.of(party.pups[pup]), Looks { family: family_of(pup) })

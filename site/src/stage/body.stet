@@ -2,7 +2,7 @@
 import ./space { Point }
 
 pub const pup_length = 50.0
-pub const mother_length = 88.0
+pub const mother_length = 80.0
 
 const fall_speed = 520.0
 

@@ -1,10 +1,11 @@
 // Everyone at the party, and how they move from one moment to the next.
 import random { Rng }
-import /site/src/rules/cast { Family, all_pups, family_of }
+import /site/src/rules/cast { Family, Prop, Pup, all_pups, family_of }
 import /site/src/rules/story { Story }
 import ./body { Body, mother_length, pup_length }
 import ./dancers { Dancer, Guest }
 import ./mother { Mother }
+import ./props { Cord }
 import ./shoes { Shoe, dodge }
 import ./space { Point }
 
@@ -15,9 +16,10 @@ const scamper_speed = 640.0
 
 pub data Party {
   story: Story,
-  // These are in the order of `Family.all` and `all_pups`.
+  // These are in the order of `Family.all`, `all_pups`, `Prop.all` and `Guest.all`.
   mothers: List<Mother>,
   pups: List<Body>,
+  cords: List<Cord>,
   dancers: List<Dancer>,
   rng: Rng,
   time: F64 = 0.0,
@@ -54,7 +56,9 @@ pub fn Party.new(seed: Int) -> Party {
     Body(ahead.rump - ahead.heading * gap, ahead.heading, pup_length)
   })
 
-  Party { story, mothers, pups, dancers: dancers_at(0.0), rng: random.new(seed) }
+  dancers = dancers_at(0.0)
+  cords = Prop.all.map(prop => Cord(prop, dancers))
+  Party { story, mothers, pups, cords, dancers, rng: random.new(seed) }
 }
 
 fn dancers_at(time: F64) -> List<Dancer> { Guest.all.map(guest => Dancer.at(guest, time)) }
@@ -68,6 +72,7 @@ fn Party.step(edit self, seconds: F64) {
   @time += seconds
   @dancers = dancers_at(@time)
   feet = @feet()
+  for edit cord in @cords { cord.swing(@dancers, @time, seconds) }
   for family in Family.all { @stroll(family, feet, seconds) }
   for mother in @mothers {
     trail(edit @pups, @story.chains.line(:mother(mother.family)), mother.body.rump, feet, seconds)
@@ -86,7 +91,7 @@ fn Party.stroll(edit self, family: Family, feet: [Shoe], seconds: F64) {
 }
 
 // Pulls a line of pups along behind the point `front`.
-fn trail(edit pups: [Body], line: [cast.Pup], front: Point, feet: [Shoe], seconds: F64) {
+fn trail(edit pups: [Body], line: [Pup], front: Point, feet: [Shoe], seconds: F64) {
   var grip = front
   for pup in line {
     edit body = pups[pup]

@@ -24,3 +24,11 @@ test "undisturbed families stroll about safely, nose to tail" {
   expect party.story.chains.stray_count() == 0 and party.story.card is none
   expect party.mothers.all(mother => mother.body.travelled > 2000.0)
 }
+
+test "every prop's tip stays low enough for a pup to reach" {
+  var party = Party(1)
+  for _ in 0..600 {
+    party.advance(0.1)
+    expect party.cords.all(cord => cord.tip().y < 30.0)
+  }
+}

@@ -1,0 +1,132 @@
+// Draws the things that resemble tails, and whatever they're tied to.
+import browser
+import /site/src/stage/props { Cord, cat_place }
+import ./camera { Dot, dot, project, scale_at }
+import ./ink { Pen, Shade, disc, gray, lines, outline, oval, placed, shape, stroke, wash }
+
+pub fn draw(pen: Pen, cord: Cord, time: F64) {
+  dots = [project(cord.knot())] + cord.pieces.map(piece => project(piece.rump))
+  scale = scale_at(cord.tip().z)
+  match cord.prop {
+    :grooms_lace => draw_cord(pen, dots, 7.0 * scale, 38)
+    :uncles_lace => draw_cord(pen, dots, 7.0 * scale, 92)
+    :brides_ribbon => {
+      draw_cord(pen, dots, 12.0 * scale, 100)
+      placed(pen, dots[0], scale, () => shape(pen, bow, gray(100), edge: 3.0))
+    }
+    :white_streamer => draw_cord(pen, curled(dots, 8, 15.0 * scale), 6.0 * scale, 98)
+    :black_streamer => draw_cord(pen, curled(dots, 5, 11.0 * scale), 4.0 * scale, 14)
+    :cats_tail => draw_cord(pen, dots, 34.0 * scale, 11)
+    :white_balloon | :striped_balloon => {
+      draw_cord(pen, dots, 3.0 * scale, 100)
+      sway = 0.08 * (time * 1.3 + F64(Int(cord.prop))).sin()
+      placed(
+        pen,
+        dots[0],
+        scale,
+        tilt: sway,
+        () => draw_balloon(pen, cord.prop == :striped_balloon),
+      )
+    }
+    :clockwork_mouse => {
+      draw_cord(pen, dots, 3.0 * scale, 60)
+      heading = cord.pieces[0].heading.x
+      facing = max(heading.abs(), 0.4).copysign(heading)
+      placed(pen, dots[0], scale, facing: facing, () => draw_mouse(pen, time))
+    }
+  }
+
+  // Every tail has a pale tip, which is the part that a pup goes for.
+  disc(
+    pen,
+    project(cord.tip()),
+    scale * if cord.prop == :cats_tail { 18.0 } else { 6.0 },
+    gray(100),
+  )
+  stroke(pen, 2.0, gray(outline))
+}
+
+fn draw_cord(pen: Pen, dots: [Dot], width: F64, shade: Shade) {
+  pen.begin_path()
+  pen.move_to(dots[0].x, dots[0].y)
+  for index in 1..dots.size {
+    end = dots[index].mix(dots[min(index + 1, dots.size - 1)], 0.5)
+    pen.quadratic_curve_to(dots[index].x, dots[index].y, end.x, end.y)
+  }
+
+  stroke(pen, width + 3.0, gray(outline))
+  stroke(pen, width, gray(shade))
+}
+
+// Winds a corkscrew round a line, with `per_piece` dots for each of its pieces.
+fn curled(dots: [Dot], per_piece: Int, radius: F64) -> List<Dot> {
+  curl = List.filled_by((dots.size - 1) * per_piece, index => {
+    piece = index / per_piece
+    middle = dots[piece].mix(dots[piece + 1], F64(index % per_piece) / F64(per_piece))
+    middle + dot(F64(index).cos(), F64(index).sin() - 1.0) * radius
+  })
+
+  curl + [dots[dots.size - 1]]
+}
+
+const bow = "M0 0C-70-60-76 44 0 0C70-60 76 44 0 0M-9 0A9 9 0 1 0-9-1Z"
+const balloon = "M0-8C-40-20-84-70-84-122C-84-232 84-232 84-122C84-70 40-20 0-8L10 4H-10Z"
+
+fn draw_balloon(pen: Pen, is_striped: Bool) {
+  shape(pen, balloon, gray(96), edge: 3.5)
+  if is_striped {
+    shape(
+      pen,
+      "M0-8C-84-70-84-190 0-204C-40-180-40-70 0-8C84-70 84-190 0-204C40-180 40-70 0-8Z",
+      gray(22),
+    )
+  }
+
+  shape(pen, "M0-8C60-60 84-130 48-190C110-150 84-40 0-8Z", wash(0, 0.16))
+  lines(pen, "M-64-128Q-62-168-30-183", 9.0, gray(100))
+}
+
+fn draw_mouse(pen: Pen, time: F64) {
+  oval(pen, dot(44.0, 18.0), 52.0, 8.0, wash(0, 0.3))
+  placed(pen, dot(30.0, -32.0), 1.0, facing: (time * 5.0).cos(), () => {
+    shape(pen, "M-3 0V-16C-26-6-26-40 0-26C26-40 26-6 3-16V0Z", gray(96), edge: 2.5)
+  })
+
+  shape(pen, "M0 8C-8-44 56-50 96 8Z", gray(72), edge: 2.5)
+  lines(pen, "M46-30Q38-10 44 8M10 1h.1M22 1h.1M34 1h.1M10-12h.1M18-24h.1", 2.5, gray(25))
+  for (middle, radius) in [
+    (dot(18.0, 10.0), 8.0), (dot(66.0, 10.0), 8.0), (dot(57.0, -27.0), 10.0),
+  ] {
+    disc(pen, middle, radius, gray(45))
+    stroke(pen, 2.5, gray(outline))
+  }
+
+  lines(pen, "M72-8h.1M96 6h.1", 7.0, gray(outline))
+}
+
+// The cat sleeps through everything, apart from having its tail held, for which it opens one eye.
+pub fn draw_cat(pen: Pen, is_held: Bool, time: F64) {
+  placed(pen, project(cat_place), scale_at(cat_place.z), () => {
+    oval(pen, dot(-200.0, 0.0), 250.0, 26.0, wash(0, 0.35))
+    pen.scale(1, 1.0 + 0.02 * (time * 1.5).sin())
+    shape(pen, "M-380 0C-420-150-260-232-130-222C10-210 40-60-10 0Z", gray(11), edge: 4.0)
+    lines(pen, "M-230-190Q-110-226-44-150M-150-20C-200-90-120-150-60-110", 6.0, gray(30))
+    shape(
+      pen,
+      "M-392-110L-396-208L-334-164Q-304-172-274-164L-212-208L-216-110C-190 10-418 10-392-110Z",
+      gray(17),
+      edge: 4.0,
+    )
+    shape(pen, "M-380-150L-382-184L-354-162ZM-228-150L-226-184L-254-162Z", gray(60))
+    shape(pen, "M-304-92C-370-40-340-18-304-18C-268-18-238-40-304-92Z", gray(92))
+    shape(pen, "M-400 2C-410-40-320-40-316 2ZM-292 2C-288-40-198-40-208 2Z", gray(92), edge: 4.0)
+    shape(pen, "M-315-70H-293L-304-56Z", gray(outline))
+    lines(pen, "M-322-44Q-308-38-304-56Q-300-38-286-44", 3.0, gray(outline))
+    lines(pen, "M-348-58l-74-12M-348-48l-72 8M-260-58l74-12M-260-48l72 8", 2.0, gray(90))
+    lines(pen, "M-368-106q20 18 42 2M-282-104q22 16 42-2", 5.0, gray(85))
+    if is_held {
+      oval(pen, dot(-261.0, -106.0), 26.0, 22.0, gray(100))
+      oval(pen, dot(-251.0, -104.0), 6.0, 17.0, gray(0))
+    }
+  })
+}
