@@ -86,19 +86,22 @@ pub fn Chains.sneeze(edit self, pup: Pup) -> Int {
   @last_number
 }
 
-// Whether there's a free tail at the end of this chain.
-pub fn Chains.has_end(self, lead: Lead) -> Bool {
-  match lead {
-    :mother(_) | :prop(_) => true
-    :loose(_) => not @line(lead).is_empty()
-    :ring(_) => false
+// The free tail at the end of a chain. A ring has none.
+pub fn Chains.end_of(self, lead: Lead) -> Grip {
+  match (lead, @line(lead).last()) {
+    (:ring(_), _) | (:loose(_), none) => :nothing
+    (_, some(last)) => :pup(last)
+    (:mother(family), none) => :mother(family)
+    (:prop(prop), none) => :prop(prop)
   }
 }
+
+pub fn Chains.has_end(self, lead: Lead) -> Bool { @end_of(lead) != :nothing }
 
 // A loose pup takes hold of the end of the chain `target`. If that's its own, they form a ring.
 pub fn Chains.clamp(edit self, pup: Pup, target: Lead) {
   require @grip(pup) == :nothing and @has_end(target)
-  claim @grip(pup) != :nothing
+  claim @grip(pup) == (old self).end_of(target)
   claim if target == (old self).lead_of(pup) {
     @lead_of(pup) is :ring(_)
   } else {

@@ -1,18 +1,27 @@
 // Everyone at the party, and how they move from one moment to the next.
 import random { Rng }
 import /site/src/rules/cast { Family, Prop, Pup, all_pups, family_of }
+import /site/src/rules/chains { Grip, Lead }
 import /site/src/rules/story { Story }
 import ./body { Body, mother_length, pup_length }
 import ./dancers { Dancer, Guest }
 import ./mother { Mother }
 import ./props { Cord }
+import ./rings { Ring }
 import ./shoes { Shoe, dodge }
 import ./space { Point }
+import ./strays { Search }
 
 const longest_step = 0.025
 
 // A pup that has just taken a new grip catches up with it at this speed.
 const scamper_speed = 640.0
+
+// Something that has just happened, which gets a flourish and a note on the piano.
+pub type GagKind = sneeze | bite
+pub data Gag { kind: GagKind, place: Point, age: F64 = 0.0 }
+
+pub const gag_seconds = 0.9
 
 pub data Party {
   story: Story,
@@ -23,6 +32,9 @@ pub data Party {
   dancers: List<Dancer>,
   rng: Rng,
   time: F64 = 0.0,
+  searches: Map<Lead, Search> = Map(),
+  rings: Map<Lead, Ring> = Map(),
+  gags: List<Gag> = [],
 }
 
 // Where each mother is in the opening shot, and whether she faces left or right.
@@ -72,14 +84,24 @@ fn Party.step(edit self, seconds: F64) {
   @time += seconds
   @dancers = dancers_at(@time)
   feet = @feet()
-  for edit cord in @cords { cord.swing(@dancers, @time, seconds) }
+  for edit gag in @gags { gag.age += seconds }
+  @gags.retain(gag => gag.age < gag_seconds)
+
+  @move_props(seconds)
   for family in Family.all { @stroll(family, feet, seconds) }
-  for mother in @mothers {
-    trail(edit @pups, @story.chains.line(:mother(mother.family)), mother.body.rump, feet, seconds)
-  }
+  strays.step(edit self, seconds)
+  rings.step(edit self, feet, seconds)
+  for lead in @story.chains.leads() { @trail(lead, feet, seconds) }
 
   // This comes last, so that nobody can move under a shoe once it has looked.
   @mind_the_shrews()
+}
+
+fn Party.move_props(edit self, seconds: F64) {
+  for edit cord in @cords {
+    cord.float(@story.chains.line(:prop(cord.prop)).size, seconds)
+    cord.swing(@dancers, @time, seconds)
+  }
 }
 
 fn Party.stroll(edit self, family: Family, feet: [Shoe], seconds: F64) {
@@ -90,16 +112,32 @@ fn Party.stroll(edit self, family: Family, feet: [Shoe], seconds: F64) {
   @mothers[Int(family)].stroll(crowd, dodge(feet, here), edit @rng, seconds)
 }
 
-// Pulls a line of pups along behind the point `front`.
-fn trail(edit pups: [Body], line: [Pup], front: Point, feet: [Shoe], seconds: F64) {
-  var grip = front
-  for pup in line {
-    edit body = pups[pup]
+// Pulls each pup in a chain along behind whatever it's holding.
+fn Party.trail(edit self, lead: Lead, feet: [Shoe], seconds: F64) {
+  if lead is :ring(_) { return }
+  for pup in @story.chains.line(lead) {
+    grip = @point_of(@story.chains.grip(pup)) else continue
+    edit body = @pups[pup]
     shove = dodge(feet, body.rump) * seconds
     body.pull_to(body.nose.toward(grip, scamper_speed * seconds), seconds, shove: shove)
-    grip = body.rump
   }
 }
+
+pub fn Party.point_of(self, grip: Grip) -> Point? {
+  match grip {
+    :mother(family) => @mothers[Int(family)].body.rump
+    :prop(prop) => @cords[Int(prop)].tip()
+    :pup(pup) => @pups[pup].rump
+    :nothing => none
+  }
+}
+
+// Where the next pup to join this chain would take hold.
+pub fn Party.end_of(self, lead: Lead) -> Point {
+  @point_of(@story.chains.end_of(lead)) else panic("only a chain with an end can be joined")
+}
+
+pub fn Party.add_gag(edit self, kind: GagKind, place: Point) { @gags.push(Gag { kind, place }) }
 
 pub fn Party.feet(self) -> List<Shoe> { @dancers.flat_map(dancer => dancer.shoes) }
 pub fn Party.bodies(self) -> List<Body> { @pups + @mothers.map(mother => mother.body) }

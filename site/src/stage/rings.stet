@@ -1,0 +1,45 @@
+// A chain that has found its own end waltzes in a circle.
+import math { pi, tau }
+import /site/src/rules/chains { Lead }
+import ./body { pup_length }
+import ./dancers { bar_seconds }
+import ./party { Party }
+import ./shoes { Shoe, dodge }
+import ./space { Point, bearing }
+
+// How fast a pup hurries to its place in the circle.
+const hurry = 380.0
+
+// `angle` is where the first pup's nose is.
+pub data Ring { middle: Point, angle: F64 }
+
+pub fn start(edit party: Party, lead: Lead) {
+  line = party.story.chains.line(lead)
+  var middle = Point {}
+  for pup in line { middle += party.pups[pup].middle().flat() / F64(line.size) }
+  party.rings[lead] = Ring { middle, angle: (party.pups[line[0]].nose - middle).angle() }
+}
+
+pub fn step(edit party: Party, feet: [Shoe], seconds: F64) {
+  party.rings.retain((lead, _) => not party.story.chains.line(lead).is_empty())
+
+  // The ring surges and rises once in each bar.
+  lilt = (party.time / bar_seconds * pi).sin().abs()
+  for lead, edit ring in party.rings {
+    line = party.story.chains.line(lead)
+    arc = tau / F64(max(line.size, 3))
+    radius = pup_length / 2.0 / (arc / 2.0).sin()
+    drift = bearing(party.time * 0.7) * 30.0 + dodge(feet, ring.middle)
+    ring.middle = (ring.middle + drift * seconds).in_bounds(margin: radius)
+    ring.angle += (40.0 + 80.0 * lilt) / radius * seconds
+
+    for index, pup in line {
+      edit body = party.pups[pup]
+      angle = ring.angle - arc * F64(index)
+      nose = (ring.middle + bearing(angle) * radius).at_height(12.0 * lilt)
+      rump = ring.middle + bearing(angle - arc) * radius
+      shove = body.rump.toward(rump, hurry * seconds) - body.rump
+      body.pull_to(body.nose.toward(nose, hurry * seconds), seconds, shove: shove)
+    }
+  }
+}

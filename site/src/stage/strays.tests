@@ -1,0 +1,59 @@
+import ./body { Body }
+
+// Sneezes `pup` loose, and lays its chain out straight with its nose at `spot`.
+pub fn drop_at(edit party: Party, pup: Pup, spot: Point) {
+  sneeze(edit party, pup)
+  lead = party.story.chains.lead_of(pup)
+  party.searches[lead].flight = none
+  heading = Point { x: 1.0.copysign(spot.x) }
+  for index, follower in party.story.chains.line(lead) {
+    party.pups[follower] = Body(spot - heading * (50.0 * F64(index)), heading, 50.0)
+  }
+}
+
+test "a loose pup takes the prop that it lands beside, and its followers come too" {
+  prop = each(Prop.all)
+  var party = Party(1)
+  drop_at(edit party, 2, party.end_of(:prop(prop)).flat())
+  party.advance(1.0)
+  expect party.story.chains.line(:prop(prop)) == [2, 3, 4]
+  expect party.pups[2].nose.distance_to(party.cords[Int(prop)].tip()) < 5.0
+}
+
+test "a loose pup takes the end of the wrong family" {
+  var party = Party(1)
+  drop_at(edit party, 4, party.pups[8].rump)
+  party.advance(0.1)
+  expect party.story.chains.grip(4) == :pup(8)
+}
+
+test "a pup doesn't go straight back to the tail that it let go of" {
+  var party = Party(1)
+  drop_at(edit party, 4, party.pups[3].rump)
+  party.advance(2.0)
+  expect party.story.chains.grip(4) != :nothing and not party.story.chains.is_home(4)
+}
+
+test "a balloon lifts a whole chain off the floor" {
+  var party = Party(1)
+  drop_at(edit party, 2, party.end_of(:prop(:white_balloon)))
+  party.advance(4.0)
+  expect party.pups[4].rump.y > 60.0
+}
+
+test "a chain that's nearest to its own end waltzes, with each nose at a rump" {
+  var party = Party(1)
+  drop_at(edit party, 1, Point { x: -1300.0, z: 1400.0 })
+  party.advance(2.0)
+  expect party.story.chains.grip(1) == :pup(4)
+  for (pup, ahead) in [(1, 4), (2, 1), (3, 2), (4, 3)] {
+    expect party.pups[pup].nose.distance_to(party.pups[ahead].rump) < 14.0
+  }
+}
+
+test "two pups are too few to start a waltz" {
+  var party = Party(1)
+  drop_at(edit party, 3, Point { x: -1300.0, z: 1400.0 })
+  party.advance(3.0)
+  expect party.story.chains.lead_of(3) is :mother(_) | :prop(_)
+}
