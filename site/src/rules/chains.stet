@@ -141,6 +141,12 @@ pub fn Chains.fetch(edit self, pup: Pup) {
   proof fewer_strays(all_pups, old self, self, pup)
 }
 
+// The last of the unbroken run of brothers and sisters that starts at `pup`.
+pub fn Chains.last_sibling(self, pup: Pup) -> Pup {
+  line = @line(@lead_of(pup))
+  line[end_of_siblings(line, @place(pup).index) - 1]
+}
+
 fn end_of_siblings(line: [Pup], start: Size) -> Size {
   require start < line.size
   claim start < result <= line.size

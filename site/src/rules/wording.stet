@@ -62,7 +62,7 @@ fn headline(sighting: Sighting) -> Text {
     :mother(family) => "{name} is following {family.mother}, who is no relation."
     :prop(prop) if sighting.place.index > 0 => "{name} has joined the queue for {prop.title}."
     :prop(prop) => prop_headline(name, prop)
-    :ring(_) => "{name} has found the end of the line. Bliss!"
+    :ring(_) => "{name} is going round in circles. Bliss!"
     :loose(_) => "{name} is at large."
   }
 }

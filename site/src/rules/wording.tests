@@ -34,7 +34,7 @@ expect news_of_ada(:prop(:cats_tail), 1, 3)
 expect news_of_ada(:mother(:bobbin), 4, 5)
   == "Ada is following Mrs. Bobbin, who is no relation. Nobody follows."
 
-expect news_of_ada(:ring(1), 0, 4) == "Ada has found the end of the line. Bliss! A waltz for four."
+expect news_of_ada(:ring(1), 0, 4) == "Ada is going round in circles. Bliss! A waltz for four."
 
 expect of_reunion(Reunion { pups: [2, 3, 4], from: :prop(:white_balloon) }).together()
   == "Mrs. Acorn has Agnes, Archie and Amos back from the white balloon."

@@ -1,11 +1,14 @@
 // How a mother gets about.
 import math { pi, tau }
 import random { Rng }
-import /site/src/rules/cast { Family }
+import /site/src/rules/cards { Tally }
+import /site/src/rules/cast { Family, Pup }
 import ./body { Body }
 import ./space { Point, bearing, half_width }
 
 const stroll_speed = 62.0
+
+pub type Mood = strolling | oblivious | puzzled | counting | fetching | tugging(Pup) | cuddling
 
 pub data Mother {
   family: Family,
@@ -15,6 +18,14 @@ pub data Mother {
   goal: Point,
   // She crosses the floor at about this depth, which keeps the families from piling up.
   lane: F64,
+  // What she could feel on her tail a moment ago.
+  load: Tally,
+  mood: Mood = :strolling,
+  mood_age: F64 = 0.0,
+}
+
+pub fn Mother.feel(edit self, mood: Mood) {
+  if mood != @mood { (@mood, @mood_age) = (mood, 0.0) }
 }
 
 // Walks toward her goal, giving way to the shrews in `crowd`.
@@ -30,6 +41,22 @@ pub fn Mother.stroll(edit self, crowd: [Point], dodge: Point, edit rng: Rng, sec
   @turn_to(wish, 1.5 * seconds)
   pace = stroll_speed + 5.0 * F64(Int(@family) % 4)
   @walk(bearing(@course) * pace + dodge, seconds)
+}
+
+pub fn Mother.stand(edit self, dodge: Point, seconds: F64) { @walk(dodge, seconds) }
+
+// The longer she runs, the faster she goes and the tighter she turns, so she always gets there.
+pub fn Mother.run_to(edit self, goal: Point, dodge: Point, seconds: F64) {
+  @turn_to(goal - @body.nose, (5.0 + @mood_age * 2.0) * seconds)
+  pace = min(130.0 + 30.0 * @mood_age, 420.0)
+  @walk(bearing(@course) * pace + dodge * 0.6, seconds)
+}
+
+// Holds on at `hold`, and gives it a series of jerks.
+pub fn Mother.hang_on(edit self, hold: Point, seconds: F64) {
+  jerk = @body.heading * (-9.0 * (@mood_age * 11.0).sin().abs())
+  @body.pull_to(@body.nose.toward(hold + jerk, 560.0 * seconds), seconds)
+  @course = @body.heading.angle()
 }
 
 fn Mother.turn_to(edit self, direction: Point, most: F64) {

@@ -1,12 +1,15 @@
 // Everyone at the party, and how they move from one moment to the next.
 import random { Rng }
+import /site/src/rules/cards { Tally }
 import /site/src/rules/cast { Family, Prop, Pup, all_pups, family_of }
 import /site/src/rules/chains { Grip, Lead }
 import /site/src/rules/story { Story }
 import ./body { Body, mother_length, pup_length }
 import ./dancers { Dancer, Guest }
+import ./director { Director }
 import ./mother { Mother }
 import ./props { Cord }
+import ./rescue
 import ./rings { Ring }
 import ./shoes { Shoe, dodge }
 import ./space { Point }
@@ -18,7 +21,7 @@ const longest_step = 0.025
 const scamper_speed = 640.0
 
 // Something that has just happened, which gets a flourish and a note on the piano.
-pub type GagKind = sneeze | bite
+pub type GagKind = sneeze | bite | pop
 pub data Gag { kind: GagKind, place: Point, age: F64 = 0.0 }
 
 pub const gag_seconds = 0.9
@@ -35,6 +38,7 @@ pub data Party {
   searches: Map<Lead, Search> = Map(),
   rings: Map<Lead, Ring> = Map(),
   gags: List<Gag> = [],
+  director: Director = Director {},
 }
 
 // Where each mother is in the opening shot, and whether she faces left or right.
@@ -59,7 +63,14 @@ pub fn Party.new(seed: Int) -> Party {
     (x, z, facing) = opening_mark(family)
     body = Body(Point { x, z }, Point { x: facing }, mother_length)
     goal = Point { x: facing * (space.half_width(z) - 40.0), z }
-    Mother { family, body, course: body.heading.angle(), goal, lane: z }
+    Mother {
+      family,
+      body,
+      course: body.heading.angle(),
+      goal,
+      lane: z,
+      load: Tally.of(story.chains, family),
+    }
   })
 
   pups = all_pups.map(pup => {
@@ -88,28 +99,22 @@ fn Party.step(edit self, seconds: F64) {
   @gags.retain(gag => gag.age < gag_seconds)
 
   @move_props(seconds)
-  for family in Family.all { @stroll(family, feet, seconds) }
+  for family in Family.all { rescue.step(edit self, family, feet, seconds) }
   strays.step(edit self, seconds)
   rings.step(edit self, feet, seconds)
   for lead in @story.chains.leads() { @trail(lead, feet, seconds) }
+  director.step(edit self, seconds)
 
   // This comes last, so that nobody can move under a shoe once it has looked.
   @mind_the_shrews()
 }
 
 fn Party.move_props(edit self, seconds: F64) {
-  for edit cord in @cords {
-    cord.float(@story.chains.line(:prop(cord.prop)).size, seconds)
-    cord.swing(@dancers, @time, seconds)
+  for prop in Prop.all {
+    passengers = if rescue.is_hauled(self, prop) { 0 } else { @story.chains.line(:prop(prop)).size }
+    @cords[Int(prop)].float(passengers, seconds)
+    @cords[Int(prop)].swing(@dancers, @time, seconds)
   }
-}
-
-fn Party.stroll(edit self, family: Family, feet: [Shoe], seconds: F64) {
-  here = @mothers[Int(family)].body.nose
-  line = @story.chains.line(:mother(family))
-  crowd = all_pups.filter(pup => not line.has(pup)).map(pup => @pups[pup].nose)
-    + @mothers.filter(other => other.family != family).map(other => other.body.nose)
-  @mothers[Int(family)].stroll(crowd, dodge(feet, here), edit @rng, seconds)
 }
 
 // Pulls each pup in a chain along behind whatever it's holding.
@@ -139,6 +144,7 @@ pub fn Party.end_of(self, lead: Lead) -> Point {
 
 pub fn Party.add_gag(edit self, kind: GagKind, place: Point) { @gags.push(Gag { kind, place }) }
 
+pub fn Party.mother(self, family: Family) -> edit Mother { @mothers[Int(family)] }
 pub fn Party.feet(self) -> List<Shoe> { @dancers.flat_map(dancer => dancer.shoes) }
 pub fn Party.bodies(self) -> List<Body> { @pups + @mothers.map(mother => mother.body) }
 

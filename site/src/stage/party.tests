@@ -1,16 +1,4 @@
-// Everyone is in the picture, and nobody is under a shoe that's low enough to hurt.
-pub fn expect_everyone_safe(party: Party) {
-  feet = party.dancers.flat_map(dancer => dancer.shoes)
-  for body in party.bodies() {
-    for point in [body.nose, body.middle(), body.rump] {
-      expect point.distance_to(point.in_bounds()) < 0.001 and point.y < 400.0
-      for shoe in feet {
-        gap = shoe.place - point
-        expect gap.x.abs() > 175.0 or gap.z.abs() > 40.0 or shoe.place.y >= 70.0
-      }
-    }
-  }
-}
+import ./rehearsal { expect_everyone_safe }
 
 test "undisturbed families stroll about safely, nose to tail" {
   var party = Party(each(1, 2))

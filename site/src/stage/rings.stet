@@ -13,7 +13,7 @@ const hurry = 380.0
 // `angle` is where the first pup's nose is.
 pub data Ring { middle: Point, angle: F64 }
 
-pub fn start(edit party: Party, lead: Lead) {
+fn start(edit party: Party, lead: Lead) {
   line = party.story.chains.line(lead)
   var middle = Point {}
   for pup in line { middle += party.pups[pup].middle().flat() / F64(line.size) }
@@ -22,6 +22,9 @@ pub fn start(edit party: Party, lead: Lead) {
 
 pub fn step(edit party: Party, feet: [Shoe], seconds: F64) {
   party.rings.retain((lead, _) => not party.story.chains.line(lead).is_empty())
+  for lead in party.story.chains.leads() {
+    if lead is :ring(_) and not party.rings.has(lead) { start(edit party, lead) }
+  }
 
   // The ring surges and rises once in each bar.
   lilt = (party.time / bar_seconds * pi).sin().abs()

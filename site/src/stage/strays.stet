@@ -2,7 +2,6 @@
 import /site/src/rules/cast { Family, Prop, Pup }
 import /site/src/rules/chains { Lead }
 import ./party { Party }
-import ./rings
 import ./space { Point, bearing }
 
 const gravity = 1700.0
@@ -28,13 +27,17 @@ pub data Search {
 pub data Tail { lead: Lead, tip: Point }
 
 pub fn sneeze(edit party: Party, pup: Pup) {
+  if party.story.chains.grip(pup) == :nothing { return }
   body = party.pups[pup]
   left = party.story.chains.lead_of(pup)
   loose = Lead.loose(party.story.sneeze(pup))
   veer = (1.3 + party.rng.float() * 0.7) * if party.rng.chance(0.5) { 1.0 } else { -1.0 }
+
+  // A pup that's in the air has nothing to push off from, and so can't be juggled out of the frame.
+  hop = max(560.0 - 4.0 * body.nose.y, 0.0)
   party.searches[loose] = Search {
     spurned: if left is :ring(_) { loose } else { left },
-    flight: (bearing(body.heading.angle() + veer) * 170.0).at_height(560.0),
+    flight: (bearing(body.heading.angle() + veer) * 170.0).at_height(hop),
   }
 
   party.add_gag(:sneeze, body.nose)
@@ -67,7 +70,7 @@ fn run_for_tail(edit party: Party, pup: Pup, lead: Lead, seconds: F64) {
   if tail.lead == lead or nose.distance_to(tail.tip) < bite_reach {
     party.story.clamp(pup, tail.lead)
     party.add_gag(:bite, tail.tip)
-    if tail.lead == lead { rings.start(edit party, party.story.chains.lead_of(pup)) }
+    party.director.newsworthy.push(pup)
     return
   }
 

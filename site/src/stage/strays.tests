@@ -1,15 +1,4 @@
-import ./body { Body }
-
-// Sneezes `pup` loose, and lays its chain out straight with its nose at `spot`.
-pub fn drop_at(edit party: Party, pup: Pup, spot: Point) {
-  sneeze(edit party, pup)
-  lead = party.story.chains.lead_of(pup)
-  party.searches[lead].flight = none
-  heading = Point { x: 1.0.copysign(spot.x) }
-  for index, follower in party.story.chains.line(lead) {
-    party.pups[follower] = Body(spot - heading * (50.0 * F64(index)), heading, 50.0)
-  }
-}
+import ./rehearsal { drop_at }
 
 test "a loose pup takes the prop that it lands beside, and its followers come too" {
   prop = each(Prop.all)
@@ -56,4 +45,13 @@ test "two pups are too few to start a waltz" {
   drop_at(edit party, 3, Point { x: -1300.0, z: 1400.0 })
   party.advance(3.0)
   expect party.story.chains.lead_of(3) is :mother(_) | :prop(_)
+}
+
+test "sneezes in midair can't juggle a chain out of the picture" {
+  var party = Party(0)
+  for pup in each<List<Pup>>([1, 2, 2, 2, 2, 2, 2, 2], [16, 17, 18, 19, 20, 21]) {
+    sneeze(edit party, pup)
+    party.advance(0.15)
+    expect party.pups.all(body => body.nose.y < 200.0)
+  }
 }

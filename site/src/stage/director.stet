@@ -1,0 +1,70 @@
+// The comic timing: which card comes next, and how long cards and close-ups stay on the screen.
+import /site/src/rules/cards { Card, Sighting, Tally }
+import /site/src/rules/cast { Pup, family_of }
+import ./party { Party }
+
+// A mother stares at us for this long before her card comes up.
+const double_take = 0.7
+
+pub data Director {
+  card_age: F64 = 0.0,
+  // How far the first close-up in the queue has got, from 0 to 1.
+  close_up_progress: F64 = 0.0,
+  // Pups that have grabbed something and haven't had a card about it, with the latest last.
+  newsworthy: List<Pup> = [],
+  owes_ending: Bool = false,
+}
+
+pub fn step(edit party: Party, seconds: F64) {
+  run_close_up(edit party, seconds)
+  party.director.newsworthy.retain(pup => not party.story.chains.is_home(pup))
+  party.director.card_age += seconds
+  if copy party.story.card is some(card) and party.director.card_age > reading_time(party, card) {
+    party.story.take_card_down()
+    if card is :count(tally) { party.mother(tally.family).feel(:fetching) }
+  }
+
+  if party.story.card is none and next_card(party) is some(card) { put_up(edit party, card) }
+}
+
+fn run_close_up(edit party: Party, seconds: F64) {
+  if party.story.reunions.is_empty() { return }
+  party.director.owes_ending = true
+  party.director.close_up_progress += seconds
+    / if party.story.reunions.size > 2 { 2.0 } else { 3.2 }
+  if party.director.close_up_progress < 1.0 { return }
+  party.director.close_up_progress = 0.0
+  party.story.finish_close_up()
+}
+
+// Cards go by faster while a mother is waiting for hers.
+fn reading_time(party: Party, card: Card) -> F64 {
+  if party.mothers.all(mother => mother.mood != :puzzled) { return 3.2 }
+  if card is :count(_) { 2.4 } else { 2.0 }
+}
+
+fn next_card(party: Party) -> Card? {
+  chains = party.story.chains
+  waiting = party.mothers.filter(mother => mother.mood == :puzzled)
+  if waiting.max_by(mother => mother.mood_age) is some(mother) {
+    if mother.mood_age < double_take { return none }
+    return :count(Tally.of(chains, mother.family))
+  }
+
+  // We aren't told where a pup has gone until its mother has missed it.
+  missed =
+    party.director.newsworthy.last_where(pup => party.mother(family_of(pup)).mood != :oblivious)
+  if missed is some(pup) { return :news(Sighting.of(chains, pup)) }
+  is_over = chains.stray_count() == 0 and party.story.reunions.is_empty()
+  if is_over and party.director.owes_ending { :all_home } else { none }
+}
+
+fn put_up(edit party: Party, card: Card) {
+  if not party.story.show(card) { return }
+  party.director.card_age = 0.0
+  match card {
+    :count(tally) => party.mother(tally.family).feel(:counting)
+    :news(sighting) => party.director.newsworthy.retain(pup => pup != sighting.pup)
+    :all_home => party.director.owes_ending = false
+  }
+}

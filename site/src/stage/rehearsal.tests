@@ -1,0 +1,31 @@
+// Helpers for the tests of the stage.
+import /site/src/rules/cast { Pup }
+import ./body { Body }
+import ./party { Party }
+import ./space { Point }
+import ./strays { sneeze }
+
+// Everyone is in the picture, and nobody is under a shoe that's low enough to hurt.
+pub fn expect_everyone_safe(party: Party) {
+  feet = party.dancers.flat_map(dancer => dancer.shoes)
+  for body in party.bodies() {
+    for point in [body.nose, body.middle(), body.rump] {
+      expect point.distance_to(point.in_bounds()) < 0.001 and point.y < 400.0
+      for shoe in feet {
+        gap = shoe.place - point
+        expect gap.x.abs() > 175.0 or gap.z.abs() > 40.0 or shoe.place.y >= 70.0
+      }
+    }
+  }
+}
+
+// Sneezes `pup` loose, and lays its chain out straight with its nose at `spot`.
+pub fn drop_at(edit party: Party, pup: Pup, spot: Point) {
+  sneeze(edit party, pup)
+  lead = party.story.chains.lead_of(pup)
+  party.searches[lead].flight = none
+  heading = Point { x: 1.0.copysign(spot.x) }
+  for index, follower in party.story.chains.line(lead) {
+    party.pups[follower] = Body(spot - heading * (50.0 * F64(index)), heading, 50.0)
+  }
+}

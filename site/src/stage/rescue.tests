@@ -1,0 +1,105 @@
+import /site/src/rules/wording
+import ./rehearsal { drop_at, expect_everyone_safe }
+import ./strays
+
+// Runs the film, and returns the words of each card and close-up as it appears.
+fn watch(edit party: Party, seconds: Int) -> List<Text> {
+  var seen = List<Text>()
+  for _ in 0..seconds * 20 {
+    party.advance(0.05)
+    for words in [
+      party.story.card.map(wording.of_card),
+      party.story.reunions.first().map(wording.of_reunion),
+    ] {
+      if words is some(shown) and not seen.has(shown.together()) { seen.push(shown.together()) }
+    }
+  }
+
+  seen
+}
+
+test "a balloon ride is told in order, from the count to the happy ending" {
+  var party = Party(1)
+  drop_at(edit party, 2, party.end_of(:prop(:white_balloon)))
+  expect watch(edit party, 30) == [
+    "“One, two... two?” Mrs. Acorn came with five.",
+    "Agnes has the white balloon, and high hopes. Two more follow, trustingly.",
+    "Mrs. Acorn has Agnes, Archie and Amos back from the white balloon.",
+    "All forty-eight present and correct. For the moment.",
+  ]
+  expect party.story.card is none and party.cords.all(cord => cord.lift == 0.0)
+}
+
+test "a mother who gains a pup counts too" {
+  var party = Party(1)
+  drop_at(edit party, 4, party.pups[8].rump)
+  seen = watch(edit party, 30)
+  expect seen.has("“One, two, three, four... four?” Mrs. Acorn came with five.")
+  expect seen.has(
+    "“One, two, three, four, five... five?!” Mrs. Bobbin came with four. One of these is not hers."
+  )
+  expect seen.has("Mrs. Acorn has Amos back from Mrs. Bobbin.")
+}
+
+test "a mother carries on a few steps, and stands still for her card" {
+  var party = Party(1)
+  drop_at(edit party, 2, party.end_of(:prop(:cats_tail)))
+  party.advance(2.0)
+  walked = party.mother(:acorn).body.travelled
+  expect walked > 100.0 and party.story.card is none
+  party.advance(3.0)
+  expect party.story.card is some(:count(_)) and party.mother(:acorn).body.travelled < walked + 1.0
+}
+
+fn play_safely(edit party: Party, seconds: F64) {
+  party.advance(seconds)
+  expect_everyone_safe(party)
+}
+
+fn expect_to_sort_itself_out(edit party: Party, frame: F64) {
+  deadline = party.time + 120.0
+  while party.story.chains.stray_count() > 0
+      or party.mothers.any(mother => mother.mood != :strolling)
+      or not party.story.reunions.is_empty() {
+    play_safely(edit party, frame)
+    expect party.time < deadline
+  }
+
+  expect party.searches.is_empty() and party.rings.is_empty()
+}
+
+type Frames = Int where 0 <= it <= 90
+
+test "after any sneezes, every family sorts itself out within two minutes" (
+  seed: u8,
+  sneezes: List<(Pup, Frames)>,
+) {
+  set_time_limit(120s)
+  var party = Party(seed)
+  for (pup, frames) in sneezes {
+    strays.sneeze(edit party, pup)
+    for _ in 0..frames { play_safely(edit party, 0.05) }
+  }
+
+  expect_to_sort_itself_out(edit party, 0.05)
+}
+
+test "so does a room where every link has sneezed at once, at any frame rate" {
+  set_time_limit(120s)
+  var party = Party(each(1, 2))
+  for pup in all_pups { strays.sneeze(edit party, pup) }
+  expect_to_sort_itself_out(edit party, each(0.01, 0.033, 0.2))
+}
+
+test "so does one chain of all forty-eight, whatever it's holding" {
+  set_time_limit(120s)
+  var party = Party(3)
+  for pup in all_pups { strays.sneeze(edit party, pup) }
+  own_end = party.story.chains.lead_of(0)
+  for pup in all_pups[1..] { party.story.clamp(pup, own_end) }
+  party.story.clamp(
+    0,
+    each(own_end, :mother(:winkle), :prop(:striped_balloon), :prop(:uncles_lace)),
+  )
+  expect_to_sort_itself_out(edit party, 0.05)
+}
