@@ -45,3 +45,15 @@ h1 {
   letter-spacing: 0.16em;
   text-transform: uppercase;
 }
+
+.tally {
+  margin: 0;
+  font-style: italic;
+  font-variant-numeric: tabular-nums;
+}
+
+.controls {
+  display: flex;
+  flex-wrap: wrap;
+  justify-content: center;
+}

@@ -1,37 +1,35 @@
-// The state of the performance, and the loop that plays it.
-import browser
-import ./picture/ballroom
-import ./picture/camera { frame_height }
-import ./picture/scene
+// The state of the performance, and what the audience can do to it.
+import ./picture/camera { Dot, dot, frame_height }
+import ./picture/picking
+import ./rules/cast { Pup }
 import ./stage/party { Party }
-
-// A hidden tab gets no frames, so a long gap between two counts as no more than this.
-const longest_frame = 0.2
+import ./stage/strays
 
 pub var party = Party(Random.below(1_000_000))
+pub var is_paused = false
 
-pub fn play_on(canvas: HTMLCanvasElement) {
-  pen = canvas.get_context("2d", alpha: false) else return
-  backdrop = ballroom.paint()
-  var last_frame = await Window.next_frame()
-  loop {
-    now = await Window.next_frame()
-    @party.advance(min((now - last_frame) / 1000.0, longest_frame))
-    last_frame = now
-    fit(canvas)
-    scale = F64(canvas.height) / frame_height
-    pen.set_transform(scale, 0, 0, scale, 0, 0)
-    pen.line_cap = :round
-    pen.line_join = :round
-    scene.draw(pen, @party, backdrop)
-  }
+// Where the pointer is in the frame, while it's over the picture.
+pub var pointer: Dot? = none
+
+pub live stray_count = @party.story.chains.stray_count()
+
+// The pup that a press would make sneeze.
+pub fn chosen_pup() -> Pup? { picking.pup_at(@party, try @pointer) }
+
+pub fn advance(seconds: F64) {
+  if not @is_paused { @party.advance(seconds) }
 }
 
-// Gives the canvas as many pixels as it covers, up to a limit that old film has no need to pass.
-fn fit(canvas: HTMLCanvasElement) {
-  density = min(window.device_pixel_ratio, 1200.0 / F64(max(canvas.client_height, 1)))
-  width = (F64(canvas.client_width) * density).to_int_clamped(1)
-  height = (F64(canvas.client_height) * density).to_int_clamped(1)
-  if canvas.width != width { canvas.width = width }
-  if canvas.height != height { canvas.height = height }
+pub fn toggle_pause() { @is_paused = not @is_paused }
+
+pub fn point(event: PointerEvent) {
+  @pointer = dot(event.x, event.y) * (frame_height / event.height)
+}
+
+pub fn leave() { @pointer = none }
+
+pub fn press(event: PointerEvent) {
+  if event.button != 0 { return }
+  point(event)
+  if chosen_pup() is some(pup) { strays.sneeze(edit @party, pup) }
 }

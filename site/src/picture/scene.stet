@@ -6,7 +6,7 @@ import /site/src/stage/dancers { Guest }
 import ./legs
 import /site/src/stage/props { cat_place }
 import ./ink { Pen }
-import ./shrew { Looks, Pose }
+import ./shrew { Face, Looks, Pose }
 import ./trinkets
 
 type Figure = pup(Pup) | mother(Family) | leg(Guest, foot: Int) | skirt(Guest) | prop(Prop) | cat
@@ -45,8 +45,29 @@ fn draw_figure(pen: Pen, party: Party, figure: Figure) {
     :cat => trinkets.draw_cat(pen, party.story.chains.line(:prop(:cats_tail)).size > 0, party.time)
     :leg(guest, foot) => legs.draw_leg(pen, party.dancers[Int(guest)], foot)
     :skirt(guest) => legs.draw_skirt(pen, party.dancers[Int(guest)], party.time)
-    :pup(pup) => shrew.draw(pen, Pose.of(party.pups[pup]), Looks { family: family_of(pup) })
+    :pup(pup) => shrew.draw(pen, Pose.of(party.pups[pup]), looks_of_pup(party, pup))
     :mother(family) =>
-      shrew.draw(pen, Pose.of(party.mothers[Int(family)].body), Looks { family, is_mother: true })
+      shrew.draw(pen, Pose.of(party.mother(family).body), looks_of_mother(party, family))
   }
+}
+
+fn looks_of_pup(party: Party, pup: Pup) -> Looks {
+  face: Face = match party.story.chains.lead_of(pup) {
+    :ring(_) => :blissful
+    :loose(_) => :startled
+    :mother(family) if party.mother(family).mood == :cuddling => :blissful
+    :mother(_) | :prop(_) => :calm
+  }
+
+  Looks { family: family_of(pup), face }
+}
+
+fn looks_of_mother(party: Party, family: Family) -> Looks {
+  face: Face = match party.mother(family).mood {
+    :oblivious | :cuddling => :blissful
+    :puzzled | :counting | :tugging(_) => :startled
+    :strolling | :fetching => :calm
+  }
+
+  Looks { family, is_mother: true, face }
 }

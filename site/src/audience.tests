@@ -1,0 +1,44 @@
+// Helpers for the tests of the page. Positions are in the frame's units, of 1600 by 900.
+import test_tabs { BrowserTab, css, open_blank_tab, wait }
+import ./picture/camera { Dot }
+import ./picture/picking
+import ./rules/cast { Pup }
+import ./stage/party { Party }
+
+// Opens the page paused on its opening shot, which is the same every time. Every frame has to be
+// drawn, so the window is small and the frames are few.
+pub fn take_seat() -> BrowserTab {
+  tab = open_blank_tab()
+  tab.resize(900, 600)
+  tab.set_frame_rate(4)
+  tab.visit("/")
+  tab.click("Pause")
+  wait(750ms)
+  tab
+}
+
+// Where a pup's head is in the opening shot.
+pub fn mark_of(pup: Pup) -> Dot { picking.head_of(Party(0), pup) }
+
+pub fn on_canvas(tab: BrowserTab, spot: Dot) -> Dot {
+  spot * (tab.bounding_box(css("canvas")).height / 900.0)
+}
+
+pub fn point_at(tab: BrowserTab, spot: Dot) {
+  pixel = on_canvas(tab, spot)
+  tab.point_at(css("canvas"), pixel.x, pixel.y)
+}
+
+pub fn click_at(tab: BrowserTab, spot: Dot) {
+  point_at(tab, spot)
+  tab.pointer_down()
+  tab.pointer_up()
+}
+
+// From 0 for black to 255 for white.
+pub fn brightness_at(tab: BrowserTab, spot: Dot) -> Int {
+  pixel = on_canvas(tab, spot)
+  tab.color_at(css("canvas"), pixel.x, pixel.y).r
+}
+
+pub fn tally(tab: BrowserTab) -> Text { tab.texts(css(".tally")).join("") }

@@ -1,0 +1,45 @@
+// Runs the film, and throws each frame on the canvas.
+import browser
+import ./picture/ballroom
+import ./picture/camera { frame_height }
+import ./picture/flourishes
+import ./picture/ink { Pen }
+import ./picture/scene
+import ./show
+
+// The film is cranked at no more than about 30 frames a second, however fast the screen is.
+const shortest_frame = 0.028
+
+// A hidden tab gets no frames, so a long gap between two counts as no more than this.
+const longest_frame = 0.25
+
+pub fn run(canvas: HTMLCanvasElement) {
+  pen = canvas.get_context("2d", alpha: false) else return
+  backdrop = ballroom.paint()
+  var last_frame = await Window.next_frame()
+  loop {
+    now = await Window.next_frame()
+    seconds = (now - last_frame) / 1000.0
+    if seconds < shortest_frame { continue }
+    last_frame = now
+    show.advance(min(seconds, longest_frame))
+    fit(canvas, pen)
+    scene.draw(pen, show.party, backdrop)
+    flourishes.draw(pen, show.party)
+    if show.chosen_pup() is some(pup) { flourishes.draw_choice(pen, show.party, pup) }
+  }
+}
+
+// Gives the canvas as many pixels as it covers, up to a limit that old film has no need to pass.
+fn fit(canvas: HTMLCanvasElement, pen: Pen) {
+  density = min(window.device_pixel_ratio, 1200.0 / F64(max(canvas.client_height, 1)))
+  width = (F64(canvas.client_width) * density).to_int_clamped(1)
+  height = (F64(canvas.client_height) * density).to_int_clamped(1)
+  if canvas.width != width { canvas.width = width }
+  if canvas.height != height { canvas.height = height }
+
+  scale = F64(height) / frame_height
+  pen.set_transform(scale, 0, 0, scale, 0, 0)
+  pen.line_cap = :round
+  pen.line_join = :round
+}
