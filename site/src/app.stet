@@ -3,11 +3,13 @@ import browser
 import icons { Icon }
 import ./projector
 import ./rules/cast { pup_count }
+import ./rules/wording
 import ./show
 
 view Page() {
   <main class="dark theatre">
     <Screen/>
+    <Subtitles/>
     <footer>
       <h1>"Hold On to Mother"</h1>
       <p class="tally">"{pup_count - show.stray_count} of {pup_count} with Mother"</p>
@@ -26,6 +28,14 @@ view Screen() {
       on.pointermove={show.point(event)}
       on.pointerleave={show.leave()}
     ></canvas>
+  </div>
+}
+
+// A screen reader can't see the canvas, so its words are repeated here.
+view Subtitles() {
+  <div class="subtitles sr-only" aria-live="polite">
+    if show.card_words is some(words) { <p>{words.together()}</p> }
+    if show.party.story.reunions.first() is some(reunion) { <p>{wording.of_reunion(reunion)}</p> }
   </div>
 }
 

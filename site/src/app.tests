@@ -1,5 +1,5 @@
-import test_tabs { css, wait }
-import ./audience { brightness_at, click_at, mark_of, take_seat, tally }
+import test_tabs { becomes_true, css, wait }
+import ./audience { brightness_at, click_at, mark_of, subtitles, take_seat, tally }
 import ./picture/camera { dot }
 
 with test_tabs
@@ -31,4 +31,31 @@ test "nobody moves while the film is paused" {
   tab.click("Play")
   wait(1s)
   expect brightness_at(tab, flank) > 130
+}
+
+test "the mother counts on a card, fetches her pups, and gets a close-up" {
+  set_time_limit(120s)
+  tab = take_seat()
+  click_at(tab, mark_of(2))
+  tab.click("Play")
+  expect becomes_true(
+    12s,
+    () => subtitles(tab).has("“One, two... two?” Mrs. Acorn came with five."),
+  )
+  expect brightness_at(tab, dot(800.0, 70.0)) < 30
+
+  expect becomes_true(
+    40s,
+    () => subtitles(tab)
+      .any(text => text.starts_with("Mrs. Acorn has Agnes, Archie and Amos back from ")),
+  )
+  expect tally(tab) == "48 of 48 with Mother"
+  wait(750ms)
+  expect brightness_at(tab, dot(240.0, 130.0)) > 170 and brightness_at(tab, dot(82.0, 185.0)) < 30
+
+  expect becomes_true(
+    8s,
+    () => subtitles(tab) == ["All forty-eight present and correct. For the moment."],
+  )
+  expect becomes_true(4s, () => subtitles(tab).is_empty())
 }

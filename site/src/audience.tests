@@ -42,3 +42,6 @@ pub fn brightness_at(tab: BrowserTab, spot: Dot) -> Int {
 }
 
 pub fn tally(tab: BrowserTab) -> Text { tab.texts(css(".tally")).join("") }
+
+// The words of the card and the close-up that are showing, as a screen reader gets them.
+pub fn subtitles(tab: BrowserTab) -> List<Text> { tab.texts(css(".subtitles p")) }

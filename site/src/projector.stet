@@ -1,10 +1,12 @@
 // Runs the film, and throws each frame on the canvas.
 import browser
 import ./picture/ballroom
-import ./picture/camera { frame_height }
+import ./picture/camera { dot, frame_height }
+import ./picture/close_up
 import ./picture/flourishes
 import ./picture/ink { Pen }
 import ./picture/scene
+import ./picture/titles
 import ./show
 
 // The film is cranked at no more than about 30 frames a second, however fast the screen is.
@@ -27,7 +29,18 @@ pub fn run(canvas: HTMLCanvasElement) {
     scene.draw(pen, show.party, backdrop)
     flourishes.draw(pen, show.party)
     if show.chosen_pup() is some(pup) { flourishes.draw_choice(pen, show.party, pup) }
+    draw_inserts(pen)
   }
+}
+
+fn draw_inserts(pen: Pen) {
+  if show.party.story.reunions.first() is some(reunion) {
+    side = if reunion.pups[0] % 2 == 0 { -1.0 } else { 1.0 }
+    middle = dot(800.0 + 560.0 * side, 185.0)
+    close_up.draw(pen, reunion, show.party.director.close_up_progress, middle, show.party.time)
+  }
+
+  if show.card_words is some(words) { titles.draw(pen, words, dot(800.0, 165.0)) }
 }
 
 // Gives the canvas as many pixels as it covers, up to a limit that old film has no need to pass.

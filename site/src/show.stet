@@ -2,8 +2,16 @@
 import ./picture/camera { Dot, dot, frame_height }
 import ./picture/picking
 import ./rules/cast { Pup }
+import ./rules/wording { Words }
 import ./stage/party { Party }
 import ./stage/strays
+
+const opening_seconds = 6.0
+
+const opening_title = Words {
+  line: "Hold On to Mother",
+  aside: "Click a link in any chain, and it sneezes apart.",
+}
 
 pub var party = Party(Random.below(1_000_000))
 pub var is_paused = false
@@ -12,6 +20,12 @@ pub var is_paused = false
 pub var pointer: Dot? = none
 
 pub live stray_count = @party.story.chains.stray_count()
+
+pub live card_words: Words? = match @party.story.card {
+  some(card) => wording.of_card(card)
+  none if @party.time < opening_seconds and @stray_count == 0 => opening_title
+  none => none
+}
 
 // The pup that a press would make sneeze.
 pub fn chosen_pup() -> Pup? { picking.pup_at(@party, try @pointer) }

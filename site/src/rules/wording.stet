@@ -20,7 +20,7 @@ pub fn of_card(card: Card) -> Words {
   }
 }
 
-pub fn of_reunion(reunion: Reunion) -> Words {
+pub fn of_reunion(reunion: Reunion) -> Text {
   return_from = match reunion.from {
     :mother(family) => "back from {family.mother}"
     :prop(prop) => "back from {prop.title}"
@@ -28,10 +28,7 @@ pub fn of_reunion(reunion: Reunion) -> Words {
     :loose(_) => "back again"
   }
 
-  Words {
-    line: "{family_of(reunion.pups[0]).mother} has {names_of(reunion.pups)}",
-    aside: "{return_from}.",
-  }
+  "{family_of(reunion.pups[0]).mother} has {names_of(reunion.pups)} {return_from}."
 }
 
 fn counting(tally: Tally) -> Text {

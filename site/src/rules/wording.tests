@@ -36,10 +36,10 @@ expect news_of_ada(:mother(:bobbin), 4, 5)
 
 expect news_of_ada(:ring(1), 0, 4) == "Ada is going round in circles. Bliss! A waltz for four."
 
-expect of_reunion(Reunion { pups: [2, 3, 4], from: :prop(:white_balloon) }).together()
+expect of_reunion(Reunion { pups: [2, 3, 4], from: :prop(:white_balloon) })
   == "Mrs. Acorn has Agnes, Archie and Amos back from the white balloon."
 
-expect of_reunion(Reunion { pups: [6], from: :mother(:acorn) }).together()
+expect of_reunion(Reunion { pups: [6], from: :mother(:acorn) })
   == "Mrs. Bobbin has Bea back from Mrs. Acorn."
 
 test "a mother counts as many as are found by following the grips from her tail" (

@@ -8,10 +8,10 @@ fn watch(edit party: Party, seconds: Int) -> List<Text> {
   for _ in 0..seconds * 20 {
     party.advance(0.05)
     for words in [
-      party.story.card.map(wording.of_card),
+      party.story.card.map(card => wording.of_card(card).together()),
       party.story.reunions.first().map(wording.of_reunion),
     ] {
-      if words is some(shown) and not seen.has(shown.together()) { seen.push(shown.together()) }
+      if words is some(shown) and not seen.has(shown) { seen.push(shown) }
     }
   }
 

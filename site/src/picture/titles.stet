@@ -1,0 +1,43 @@
+// The title cards. They hang over the dancers' knees, so that play can go on underneath.
+import browser
+import /site/src/rules/wording { Words }
+import ./camera { Dot, dot }
+import ./ink { Pen, gray, lines, placed, shape, wash }
+import ./lettering
+
+const corner =
+  "M-60-113H-276Q-276-81-308-81V0M-290-113q-18 0-18 18q14 2 18-18M-60-113q22 0 30-7q-2 14 14 7"
+
+pub fn draw(pen: Pen, words: Words, middle: Dot) {
+  placed(pen, middle, 1.0, () => {
+    draw_border(pen)
+    draw_words(pen, words)
+  })
+}
+
+fn draw_border(pen: Pen) {
+  shape(pen, "M-338-141H338V143H-338Z", wash(0, 0.35))
+  shape(pen, "M-330-135H330V135H-330Z", gray(ink.outline))
+  lines(pen, "M-319-124H319V124H-319Z", 3.5, gray(92))
+  for (across, down) in [(1.0, 1.0), (-1.0, 1.0), (1.0, -1.0), (-1.0, -1.0)] {
+    placed(pen, dot(0.0, 0.0), down, facing: across, () => lines(pen, corner, 1.8, gray(92)))
+  }
+
+  for y in [-111.0, 111.0] {
+    placed(pen, dot(0.0, y), 0.85, () => shape(pen, ink.heart, gray(92)))
+  }
+}
+
+fn draw_words(pen: Pen, words: Words) {
+  size = if words.line.char_count() < 24 { 54.0 } else { 39.0 }
+  lettering.set_roman(pen, 24.0)
+  small = lettering.wrap(pen, words.aside, 570.0)
+  lettering.set_italic(pen, size)
+  large = lettering.wrap(pen, words.line, 570.0)
+
+  (large_height, small_height) = (F64(large.size) * size * 1.15, F64(small.size) * 29.0)
+  top = -(large_height + 12.0 + small_height) / 2.0
+  lettering.write_rows(pen, large, top, size * 1.15)
+  lettering.set_roman(pen, 24.0)
+  lettering.write_rows(pen, small, top + large_height + 12.0, 29.0)
+}
