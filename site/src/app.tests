@@ -8,7 +8,7 @@ with test_tabs
 
 test "a click on a link frees that pup and its followers" {
   tab = take_seat()
-  flank = mark_of(4) - dot(28.0, 0.0)
+  flank = mark_of(4) - dot(24.0, 0.0)
   expect tally(tab) == "48 of 48 with Mother" and brightness_at(tab, flank) < 110
   click_at(tab, mark_of(2))
   expect tally(tab) == "45 of 48 with Mother"
@@ -25,7 +25,7 @@ test "a click on the bare floor does nothing, and a second click on a loose pup 
 
 test "nobody moves while the film is paused" {
   tab = take_seat()
-  flank = mark_of(4) - dot(28.0, 0.0)
+  flank = mark_of(4) - dot(24.0, 0.0)
   wait(2s)
   expect brightness_at(tab, flank) < 110
   tab.click("Play")
@@ -51,7 +51,7 @@ test "the mother counts on a card, fetches her pups, and gets a close-up" {
   )
   expect tally(tab) == "48 of 48 with Mother"
   wait(750ms)
-  expect brightness_at(tab, dot(240.0, 130.0)) > 170 and brightness_at(tab, dot(82.0, 185.0)) < 30
+  expect brightness_at(tab, dot(215.0, 170.0)) > 170 and brightness_at(tab, dot(82.0, 185.0)) < 30
 
   expect becomes_true(
     8s,

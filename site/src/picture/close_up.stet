@@ -14,8 +14,8 @@ const radius = 150.0
 
 // Where each pup's nose goes, from the first, who gets the kiss, to the sixth.
 const huddle = [
-  dot(16.0, 78.0), dot(40.0, 28.0), dot(22.0, 128.0), dot(84.0, 74.0), dot(36.0, -22.0),
-  dot(88.0, -4.0),
+  dot(15.0, 74.0), dot(36.0, 16.0), dot(30.0, -44.0), dot(-8.0, 146.0), dot(90.0, 110.0),
+  dot(-34.0, -66.0),
 ]
 
 pub fn draw(pen: Pen, reunion: Reunion, progress: F64, middle: Dot, time: F64) {
@@ -51,7 +51,7 @@ fn draw_embrace(pen: Pen, reunion: Reunion, progress: F64, time: F64) {
 
   for index, _ in reverse reunion.pups {
     nose = huddle[index] + dot(gap, 2.5 * (time * 9.0 + F64(index)).sin())
-    shrew.draw(pen, profile(nose, 118.0, -1.0), Looks { family, face })
+    shrew.draw(pen, profile(nose, 106.0, -1.0), Looks { family, face })
   }
 
   if has_met { flourishes.draw_hearts(pen, dot(-6.0, 0.0), 2.1, time) }

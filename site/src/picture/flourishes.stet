@@ -18,7 +18,7 @@ pub fn draw(pen: Pen, party: Party) {
 fn above(point: Point, height: F64) -> Dot { project(point + Point { y: height }) }
 
 fn draw_mood(pen: Pen, party: Party, mother: Mother) {
-  overhead = above(mother.body.middle(), 105.0)
+  overhead = above(mother.body.middle(), 98.0)
   lettering.set_italic(pen, 52.0)
   match mother.mood {
     :puzzled => lettering.write(pen, "?", overhead)
@@ -38,7 +38,7 @@ fn draw_count(pen: Pen, party: Party, mother: Mother) {
   line = party.story.chains.line(:mother(mother.family))
   for index, pup in line {
     if mother.mood_age < 1.2 * F64(index) / F64(line.size) { return }
-    lettering.write(pen, "{index + 1}", above(party.pups[pup].middle(), 62.0))
+    lettering.write(pen, "{index + 1}", above(party.pups[pup].middle(), 52.0))
   }
 }
 
@@ -87,7 +87,7 @@ fn draw_gag(pen: Pen, gag: Gag) {
 // Rings the link that would come apart, and names the pup that would let go.
 pub fn draw_choice(pen: Pen, party: Party, pup: Pup) {
   nose = party.pups[pup].nose
-  disc(pen, above(nose, 17.0), 8.0 + 14.0 * scale_at(nose.z), wash(100, 0.2))
+  disc(pen, above(nose, 15.0), 8.0 + 14.0 * scale_at(nose.z), wash(100, 0.2))
   stroke(pen, 6.0, gray(outline))
   stroke(pen, 3.0, gray(100))
   lettering.set_italic(pen, 24.0)

@@ -9,7 +9,7 @@ const reach = 46.0
 // A pup is picked by its head, so that the link at its nose is nearer to it than to the pup ahead.
 pub fn head_of(party: Party, pup: Pup) -> Dot {
   body = party.pups[pup]
-  project(body.nose.mix(body.rump, 0.33) + Point { y: 18.0 })
+  project(body.nose.mix(body.rump, 0.33) + Point { y: 15.0 })
 }
 
 pub fn pup_at(party: Party, pointer: Dot) -> Pup? {
@@ -20,7 +20,7 @@ pub fn pup_at(party: Party, pointer: Dot) -> Pup? {
 test "a link picks the pup that's holding on, and so does that pup's middle" {
   (opening, pup) = (Party(1), each(all_pups))
   body = opening.pups[pup]
-  expect pup_at(opening, project(each(body.nose, body.middle()).at_height(17.0))) == pup
+  expect pup_at(opening, project(each(body.nose, body.middle()).at_height(15.0))) == pup
 }
 
 expect pup_at(Party(1), dot(800.0, 200.0)) is none

@@ -4,8 +4,10 @@ import /site/src/rules/cast { Family, Prop, Pup, all_pups, family_of }
 import /site/src/stage/party { Party }
 import /site/src/stage/dancers { Guest }
 import ./legs
-import /site/src/stage/props { cat_place }
+import /site/src/stage/props { Cord, cat_place }
+import ./camera { Dot }
 import ./ink { Pen }
+import ./lighting
 import ./shrew { Face, Looks, Pose }
 import ./trinkets
 
@@ -14,12 +16,14 @@ type Figure = pup(Pup) | mother(Family) | leg(Guest, foot: Int) | skirt(Guest) |
 pub fn draw(pen: Pen, party: Party, ballroom: HTMLCanvasElement) {
   pen.draw_image(ballroom, 0, 0)
   for shoe in party.feet() { legs.draw_shadow(pen, shoe) }
+  lighting.light_strays(pen, party)
   for body in party.bodies() { shrew.draw_shadow(pen, body) }
   for (_, figure) in figures(party).sorted_by(((depth, _)) => -depth) {
     draw_figure(pen, party, figure)
   }
 
   ink.fade(pen, 0.0, 260.0, 0.55)
+  lighting.spotlight(pen, party)
 }
 
 // Everything that stands on the floor, with its depth.
@@ -27,7 +31,7 @@ fn figures(party: Party) -> List<(F64, Figure)> {
   var found = List<(F64, Figure)>()
   for pup in all_pups { found.push((party.pups[pup].middle().z, :pup(pup))) }
   for mother in party.mothers { found.push((mother.body.middle().z, :mother(mother.family))) }
-  for cord in party.cords { found.push((cord.tip().z + 5.0, :prop(cord.prop))) }
+  for cord in party.cords { found.push((depth_of(cord), :prop(cord.prop))) }
   found.push((cat_place.z, :cat))
   for dancer in party.dancers {
     for foot, shoe in dancer.shoes { found.push((shoe.place.z, :leg(dancer.guest, foot))) }
@@ -37,6 +41,12 @@ fn figures(party: Party) -> List<(F64, Figure)> {
   }
 
   found
+}
+
+// A cord goes behind the pup that's holding it, but in front of what it's tied to.
+fn depth_of(cord: Cord) -> F64 {
+  is_underfoot = cord.prop == :silver_streamer
+  if is_underfoot { cord.tip().z + 300.0 } else { min(cord.tip().z + 5.0, cord.knot().z) }
 }
 
 fn draw_figure(pen: Pen, party: Party, figure: Figure) {
@@ -59,7 +69,14 @@ fn looks_of_pup(party: Party, pup: Pup) -> Looks {
     :mother(_) | :prop(_) => :calm
   }
 
-  Looks { family: family_of(pup), face }
+  Looks { family: family_of(pup), face, partner: partner_of(party, pup) }
+}
+
+fn partner_of(party: Party, pup: Pup) -> Dot? {
+  place = party.story.chains.place(pup)
+  if place.lead is not :ring(_) { return none }
+  ring = party.story.chains.line(place.lead)
+  Pose.of(party.pups[ring[(place.index + 1) % ring.size]]).snout()
 }
 
 fn looks_of_mother(party: Party, family: Family) -> Looks {

@@ -10,7 +10,13 @@ import ./ink { Pen, disc, gray, outline, oval, stroke, trace_bend, wash }
 
 pub type Face = calm | startled | blissful
 
-pub data Looks { family: Family, is_mother: Bool = false, face: Face = :calm }
+pub data Looks {
+  family: Family,
+  is_mother: Bool = false,
+  face: Face = :calm,
+  // Where the tip of its tail is being held, in a waltz.
+  partner: Dot? = none,
+}
 
 // A shrew's own axes as they lie in the frame, each as long as the shrew. `near` is its side that
 // faces us, and `frontal` goes from -1 when it's walking away to 1 when it's coming toward us.
@@ -34,6 +40,8 @@ pub fn Pose.of(body: Body) -> Pose {
   }
 }
 
+pub fn Pose.snout(self) -> Dot { @at(-0.09, 0.35) }
+
 fn Pose.at(self, back: F64, up: F64, near: F64 = 0.0) -> Dot {
   @nose + @back * back + @up * up + @near * near
 }
@@ -49,11 +57,11 @@ pub fn draw_shadow(pen: Pen, body: Body) {
 pub fn draw(pen: Pen, pose: Pose, looks: Looks) {
   is_leaving = pose.frontal < -0.6
   draw_legs(pen, pose)
-  if is_leaving { draw_snout(pen, pose) } else { draw_tail(pen, pose) }
+  if is_leaving { draw_snout(pen, pose) } else { draw_tail(pen, pose, looks) }
   draw_ear(pen, pose, looks, -1.0)
   draw_coat(pen, pose, looks)
   if is_leaving {
-    draw_tail(pen, pose)
+    draw_tail(pen, pose, looks)
   } else {
     if looks.is_mother { draw_pearls(pen, pose) }
     if pose.frontal > 0.45 { draw_eye(pen, pose, looks, -1.0) }
@@ -78,15 +86,20 @@ fn draw_legs(pen: Pen, pose: Pose) {
   stroke(pen, pose.size * 0.045, gray(outline))
 }
 
-fn draw_tail(pen: Pen, pose: Pose) {
+fn draw_tail(pen: Pen, pose: Pose, looks: Looks) {
   wag = 0.06 * (pose.stride * 0.5).sin()
   pen.begin_path()
-  trace_bend(pen, pose.at(0.96, 0.31), pose.at(1.2, 0.3), pose.at(1.12 + wag, 0.72, near: wag))
+  if looks.partner is some(tip) {
+    trace_bend(pen, pose.at(0.96, 0.31), pose.at(1.6, 0.3), tip)
+  } else {
+    trace_bend(pen, pose.at(0.96, 0.31), pose.at(1.2, 0.3), pose.at(1.12 + wag, 0.72, near: wag))
+  }
+
   stroke(pen, pose.size * 0.035, gray(outline))
 }
 
 fn draw_coat(pen: Pen, pose: Pose, looks: Looks) {
-  (haunch, head, snout) = (pose.at(0.73, 0.34), pose.at(0.41, 0.35), pose.at(-0.09, 0.35))
+  (haunch, head, snout) = (pose.at(0.73, 0.34), pose.at(0.41, 0.35), pose.snout())
   pen.begin_path()
   trace_cone(pen, haunch, pose.size * 0.245, head, pose.size * 0.2)
   trace_cone(pen, head, pose.size * 0.2, pose.at(0.17, 0.31), pose.size * 0.075)
@@ -142,7 +155,7 @@ fn draw_snout(pen: Pen, pose: Pose) {
   }
 
   stroke(pen, 0.3 + pose.size * 0.006, gray(outline))
-  disc(pen, pose.at(-0.09, 0.355), pose.size * 0.038, gray(0))
+  disc(pen, pose.snout(), pose.size * 0.038, gray(0))
 }
 
 fn draw_pearls(pen: Pen, pose: Pose) {

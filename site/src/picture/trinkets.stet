@@ -15,7 +15,7 @@ pub fn draw(pen: Pen, cord: Cord, time: F64) {
       placed(pen, dots[0], scale, () => shape(pen, bow, gray(100), edge: 3.0))
     }
     :white_streamer => draw_cord(pen, curled(dots, 8, 15.0 * scale), 6.0 * scale, 98)
-    :black_streamer => draw_cord(pen, curled(dots, 5, 11.0 * scale), 4.0 * scale, 14)
+    :silver_streamer => draw_cord(pen, curled(dots, 5, 11.0 * scale), 5.0 * scale, 88)
     :cats_tail => draw_cord(pen, dots, 34.0 * scale, 11)
     :white_balloon | :striped_balloon => {
       draw_cord(pen, dots, 3.0 * scale, 100)

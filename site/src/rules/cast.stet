@@ -26,7 +26,7 @@ pub table Prop    | title: Str {
   uncles_lace     | "the uncle’s shoelace"
   brides_ribbon   | "the bride’s ribbon"
   white_streamer  | "the white streamer"
-  black_streamer  | "the black streamer"
+  silver_streamer | "the silver streamer"
   white_balloon   | "the white balloon"
   striped_balloon | "the striped balloon"
   clockwork_mouse | "the clockwork mouse"

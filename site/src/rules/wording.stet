@@ -67,7 +67,7 @@ fn headline(sighting: Sighting) -> Text {
 fn prop_headline(name: Str, prop: Prop) -> Text {
   match prop {
     :grooms_lace => "{name} takes {prop.title}, to have and to hold."
-    :uncles_lace | :black_streamer => "{name} has mistaken {prop.title} for Mother."
+    :uncles_lace | :silver_streamer => "{name} has mistaken {prop.title} for Mother."
     :brides_ribbon => "{name} is carrying {prop.title}, unasked."
     :white_streamer => "{name} has every confidence in {prop.title}."
     :white_balloon => "{name} has {prop.title}, and high hopes."

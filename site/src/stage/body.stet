@@ -1,8 +1,8 @@
 // A shrew's body is a rod that's pulled along by its nose. So is each piece of a string.
 import ./space { Point }
 
-pub const pup_length = 50.0
-pub const mother_length = 80.0
+pub const pup_length = 43.0
+pub const mother_length = 68.0
 
 const fall_speed = 520.0
 

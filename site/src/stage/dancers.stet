@@ -36,7 +36,7 @@ pub fn Dancer.hem(self) -> Point {
 
 fn middle_of_couple(guest: Guest, bar: F64) -> Point {
   around = bearing(tau * (bar / bars_to_a_lap + guest.couple) - 2.3)
-  Point { x: 110.0 + 470.0 * around.x, z: 790.0 + 340.0 * around.z }
+  Point { x: 110.0 + 470.0 * around.x, z: 830.0 + 330.0 * around.z }
 }
 
 // From the middle of the couple to this dancer.

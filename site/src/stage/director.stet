@@ -8,6 +8,8 @@ const double_take = 0.7
 
 pub data Director {
   card_age: F64 = 0.0,
+  // How far the house lights have gone down for a run of cards, from 0 to 1.
+  dimness: F64 = 0.0,
   // How far the first close-up in the queue has got, from 0 to 1.
   close_up_progress: F64 = 0.0,
   // Pups that have grabbed something and haven't had a card about it, with the latest last.
@@ -25,6 +27,8 @@ pub fn step(edit party: Party, seconds: F64) {
   }
 
   if party.story.card is none and next_card(party) is some(card) { put_up(edit party, card) }
+  dimmer = min(party.director.dimness + seconds * 3.0, 1.0)
+  party.director.dimness = if party.story.card is none { 0.0 } else { dimmer }
 }
 
 fn run_close_up(edit party: Party, seconds: F64) {

@@ -10,6 +10,9 @@ const stroll_speed = 62.0
 
 pub type Mood = strolling | oblivious | puzzled | counting | fetching | tugging(Pup) | cuddling
 
+// Something for a strolling mother to go round, and how much room to leave it.
+pub data Obstacle { place: Point, berth: F64 }
+
 pub data Mother {
   family: Family,
   body: Body,
@@ -28,14 +31,16 @@ pub fn Mother.feel(edit self, mood: Mood) {
   if mood != @mood { (@mood, @mood_age) = (mood, 0.0) }
 }
 
-// Walks toward her goal, giving way to the shrews in `crowd`.
-pub fn Mother.stroll(edit self, crowd: [Point], dodge: Point, edit rng: Rng, seconds: F64) {
+// Walks toward her goal, giving way to the `crowd`.
+pub fn Mother.stroll(edit self, crowd: [Obstacle], dodge: Point, edit rng: Rng, seconds: F64) {
   if (@goal.x - @body.nose.x).abs() < 60.0 { @choose_goal(edit rng) }
   ahead = @body.nose + bearing(@course) * 45.0
   var wish = (@goal - @body.nose).flat().with_length(1.0) + dodge / 120.0
-  for shrew in crowd {
-    nearness = 1.0 - shrew.distance_to(ahead) / 95.0
-    if nearness > 0.0 { wish += (@body.nose - shrew).with_length(nearness * 0.7) }
+  for obstacle in crowd {
+    overlap = obstacle.berth - obstacle.place.distance_to(ahead)
+    if overlap > 0.0 {
+      wish += (@body.nose - obstacle.place).with_length(overlap / 110.0)
+    }
   }
 
   @turn_to(wish, 1.5 * seconds)

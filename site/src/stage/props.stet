@@ -19,7 +19,7 @@ table length_of(prop: Prop) -> F64 {
   :grooms_lace or :uncles_lace       => 290.0
   :brides_ribbon                     => 600.0
   :white_streamer                    => 900.0
-  :black_streamer                    => 300.0
+  :silver_streamer                   => 300.0
   :white_balloon or :striped_balloon => 250.0
   :clockwork_mouse                   => 80.0
   :cats_tail                         => 380.0
@@ -58,8 +58,8 @@ fn knot_of(prop: Prop, dancers: [Dancer], time: F64) -> Point {
     :grooms_lace => eyelet(dancers[Int(Guest.groom)])
     :uncles_lace => eyelet(dancers[Int(Guest.uncle)])
     :brides_ribbon => dancers[Int(Guest.bride)].hem() + Point { x: 190.0, y: 20.0, z: -50.0 }
-    :white_streamer => Point { x: 570.0, y: 800.0, z: 130.0 } + wander(time * 0.3, 30.0, 40.0)
-    :black_streamer => Point { x: -300.0, z: 70.0 } + wander(time * 0.16 + 0.3, 170.0, 60.0)
+    :white_streamer => Point { x: 480.0, y: 800.0, z: 130.0 } + bearing(time * 0.5) * 110.0
+    :silver_streamer => Point { x: -300.0, z: 70.0 } + wander(time * 0.16 + 0.3, 170.0, 60.0)
     :white_balloon => Point { x: -520.0, y: 205.0, z: 370.0 } + wander(time * 0.21, 130.0, 60.0)
     :striped_balloon => Point { x: 560.0, y: 205.0, z: 430.0 } + wander(time * 0.17, 110.0, 80.0)
     :clockwork_mouse => Point { y: 18.0, z: 220.0 } + wander(time * 0.23, 500.0, 140.0)

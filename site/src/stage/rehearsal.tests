@@ -1,6 +1,6 @@
 // Helpers for the tests of the stage.
 import /site/src/rules/cast { Pup }
-import ./body { Body }
+import ./body { Body, pup_length }
 import ./party { Party }
 import ./space { Point }
 import ./strays { sneeze }
@@ -26,6 +26,6 @@ pub fn drop_at(edit party: Party, pup: Pup, spot: Point) {
   party.searches[lead].flight = none
   heading = Point { x: 1.0.copysign(spot.x) }
   for index, follower in party.story.chains.line(lead) {
-    party.pups[follower] = Body(spot - heading * (50.0 * F64(index)), heading, 50.0)
+    party.pups[follower] = Body(spot - heading * (pup_length * F64(index)), heading, pup_length)
   }
 }

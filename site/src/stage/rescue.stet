@@ -1,7 +1,8 @@
 // What a mother does about it: she carries on, stops, counts, and goes to tow them back.
 import /site/src/rules/cards { Tally }
 import /site/src/rules/cast { Family, Prop, Pup, all_pups }
-import ./mother { Mood, Mother }
+import ./body { Body }
+import ./mother { Mood, Mother, Obstacle }
 import ./party { Party }
 import ./shoes { Shoe, dodge }
 import ./space { Point }
@@ -73,11 +74,23 @@ fn act(edit party: Party, family: Family, sidestep: Point, seconds: F64) {
   }
 }
 
-// The noses of everyone who isn't in this mother's chain.
-fn others_than(party: Party, family: Family) -> List<Point> {
-  pups = all_pups.filter(pup => party.story.chains.lead_of(pup) != :mother(family))
-  mothers = party.mothers.filter(mother => mother.family != family)
-  pups.map(pup => party.pups[pup].nose) + mothers.map(mother => mother.body.nose)
+// Everyone who isn't in this mother's chain. Anyone making a scene is given room to be seen.
+fn others_than(party: Party, family: Family) -> List<Obstacle> {
+  var crowd = List<Obstacle>()
+  for pup in all_pups {
+    if party.story.chains.lead_of(pup) == :mother(family) { continue }
+    crowd.push(obstacle(party.pups[pup], not party.story.chains.is_home(pup)))
+  }
+
+  for mother in party.mothers {
+    if mother.family != family { crowd.push(obstacle(mother.body, mother.mood != :strolling)) }
+  }
+
+  crowd
+}
+
+fn obstacle(body: Body, is_making_a_scene: Bool) -> Obstacle {
+  Obstacle { place: body.middle(), berth: if is_making_a_scene { 190.0 } else { 95.0 } }
 }
 
 // A pup only lets go once it's back on the floor.

@@ -30,8 +30,10 @@ pub fn step(edit party: Party, feet: [Shoe], seconds: F64) {
   lilt = (party.time / bar_seconds * pi).sin().abs()
   for lead, edit ring in party.rings {
     line = party.story.chains.line(lead)
-    arc = tau / F64(max(line.size, 3))
-    radius = pup_length / 2.0 / (arc / 2.0).sin()
+    arc = tau / F64(line.size)
+
+    // A small ring swings out to the full stretch of its tails.
+    radius = pup_length / arc + min(10.0 * F64(line.size), 34.0)
     drift = bearing(party.time * 0.7) * 30.0 + dodge(feet, ring.middle)
     ring.middle = (ring.middle + drift * seconds).in_bounds(margin: radius)
     ring.angle += (40.0 + 80.0 * lilt) / radius * seconds
@@ -40,7 +42,7 @@ pub fn step(edit party: Party, feet: [Shoe], seconds: F64) {
       edit body = party.pups[pup]
       angle = ring.angle - arc * F64(index)
       nose = (ring.middle + bearing(angle) * radius).at_height(12.0 * lilt)
-      rump = ring.middle + bearing(angle - arc) * radius
+      rump = ring.middle + bearing(angle - pup_length / radius) * radius
       shove = body.rump.toward(rump, hurry * seconds) - body.rump
       body.pull_to(body.nose.toward(nose, hurry * seconds), seconds, shove: shove)
     }

@@ -1,4 +1,4 @@
-// The ballroom's geometry. A pup is 50 units long, and speeds are in units a second.
+// The ballroom's geometry. A pup is 43 units long, and speeds are in units a second.
 
 // x runs to the right from the middle of the picture, y up from the floor, and z away from us.
 pub data Point { x: F64 = 0.0, y: F64 = 0.0, z: F64 = 0.0 }

@@ -30,13 +30,14 @@ test "a balloon lifts a whole chain off the floor" {
   expect party.pups[4].rump.y > 60.0
 }
 
-test "a chain that's nearest to its own end waltzes, with each nose at a rump" {
+test "a chain that's nearest to its own end waltzes, each a tail’s length from the next" {
   var party = Party(1)
   drop_at(edit party, 1, Point { x: -1300.0, z: 1400.0 })
   party.advance(2.0)
   expect party.story.chains.grip(1) == :pup(4)
   for (pup, ahead) in [(1, 4), (2, 1), (3, 2), (4, 3)] {
-    expect party.pups[pup].nose.distance_to(party.pups[ahead].rump) < 14.0
+    expect party.pups[pup].nose.distance_to(party.pups[ahead].rump).is_near(52.0, 5.0)
+    expect party.pups[pup].nose.distance_to(party.rings.values()[0].middle).is_near(61.0, 3.0)
   }
 }
 
