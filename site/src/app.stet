@@ -48,5 +48,8 @@ view Controls() {
         <Icon name={icons.pause}/>"Pause"
       }
     </button>
+    <button class="ghost small" aria-pressed={show.is_flickering} on.click={show.toggle_flicker()}>
+      <Icon name={icons.film}/>"Flicker"
+    </button>
   </div>
 }

@@ -1,4 +1,4 @@
-import test_tabs { becomes_true, css, wait }
+import test_tabs { BrowserTab, becomes_true, css, open_blank_tab, wait }
 import ./audience { brightness_at, click_at, mark_of, subtitles, take_seat, tally }
 import ./picture/camera { dot }
 
@@ -58,4 +58,30 @@ test "the mother counts on a card, fetches her pups, and gets a close-up" {
     () => subtitles(tab) == ["All forty-eight present and correct. For the moment."],
   )
   expect becomes_true(4s, () => subtitles(tab).is_empty())
+}
+
+// The shades of a spot in the corner, where nothing but the flicker ever changes.
+fn corner_shades(tab: BrowserTab) -> Set<Int> {
+  var shades = Set<Int>()
+  for _ in 0..6 {
+    wait(250ms)
+    shades.add(brightness_at(tab, dot(60.0, 220.0)))
+  }
+
+  shades
+}
+
+test "the picture flickers until the flicker is turned off" {
+  tab = take_seat()
+  tab.click("Play")
+  expect corner_shades(tab).size > 1
+  tab.click("Flicker")
+  expect corner_shades(tab).size == 1 and tab.attribute("Flicker", "aria-pressed") == "false"
+}
+
+test "someone who asks for less motion starts without the flicker" {
+  tab = open_blank_tab()
+  tab.set_reduced_motion(true)
+  tab.visit("/")
+  expect tab.attribute("Flicker", "aria-pressed") == "false"
 }

@@ -13,7 +13,7 @@ pub fn take_seat() -> BrowserTab {
   tab.set_frame_rate(4)
   tab.visit("/")
   tab.click("Pause")
-  wait(750ms)
+  wait(1500ms)
   tab
 }
 

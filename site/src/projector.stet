@@ -1,12 +1,13 @@
 // Runs the film, and throws each frame on the canvas.
 import browser
 import ./picture/ballroom
-import ./picture/camera { dot, frame_height }
+import ./picture/camera { dot, frame_height, frame_width }
 import ./picture/close_up
 import ./picture/flourishes
 import ./picture/ink { Pen }
 import ./picture/scene
 import ./picture/titles
+import ./picture/wear
 import ./show
 
 // The film is cranked at no more than about 30 frames a second, however fast the screen is.
@@ -18,19 +19,32 @@ const longest_frame = 0.25
 pub fn run(canvas: HTMLCanvasElement) {
   pen = canvas.get_context("2d", alpha: false) else return
   backdrop = ballroom.paint()
+  grain = wear.paint_grain()
+  var running_time = 0.0
   var last_frame = await Window.next_frame()
   loop {
     now = await Window.next_frame()
     seconds = (now - last_frame) / 1000.0
     if seconds < shortest_frame { continue }
     last_frame = now
+    running_time += seconds
     show.advance(min(seconds, longest_frame))
     fit(canvas, pen)
+    draw_frame(pen, backdrop, grain)
+    wear.draw_gate(pen, frame_width, running_time)
+  }
+}
+
+fn draw_frame(pen: Pen, backdrop: HTMLCanvasElement, grain: [HTMLCanvasElement]) {
+  film_time = if show.is_flickering { show.party.time } else { 0.0 }
+  ink.placed(pen, wear.weave(film_time), 1.0, () => {
     scene.draw(pen, show.party, backdrop)
     flourishes.draw(pen, show.party)
     if show.chosen_pup() is some(pup) { flourishes.draw_choice(pen, show.party, pup) }
     draw_inserts(pen)
-  }
+  })
+
+  wear.draw(pen, grain, frame_width, film_time)
 }
 
 fn draw_inserts(pen: Pen) {

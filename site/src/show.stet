@@ -15,6 +15,7 @@ const opening_title = Words {
 
 pub var party = Party(Random.below(1_000_000))
 pub var is_paused = false
+pub var is_flickering = not Window.matches_media("(prefers-reduced-motion: reduce)")
 
 // Where the pointer is in the frame, while it's over the picture.
 pub var pointer: Dot? = none
@@ -35,6 +36,7 @@ pub fn advance(seconds: F64) {
 }
 
 pub fn toggle_pause() { @is_paused = not @is_paused }
+pub fn toggle_flicker() { @is_flickering = not @is_flickering }
 
 pub fn point(event: PointerEvent) {
   @pointer = dot(event.x, event.y) * (frame_height / event.height)
