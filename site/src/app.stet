@@ -1,6 +1,7 @@
 // Hold On to Mother: chains of baby shrews cross a wedding dance floor, in a silent film.
 import browser
 import icons { Icon }
+import ./hands
 import ./projector
 import ./rules/cast { pup_count }
 import ./rules/wording
@@ -24,9 +25,11 @@ view Screen() {
       role="img"
       aria-label="Chains of shrews on a wedding dance floor"
       on.mount={await projector.run(element)}
-      on.pointerdown={show.press(event)}
-      on.pointermove={show.point(event)}
-      on.pointerleave={show.leave()}
+      on.pointerdown={hands.press(event)}
+      on.pointermove={hands.move(event)}
+      on.pointerup={hands.release(event)}
+      on.pointercancel={hands.release(event)}
+      on.pointerleave={hands.leave()}
     ></canvas>
   </div>
 }

@@ -1,8 +1,10 @@
 // Runs the film, and throws each frame on the canvas.
 import browser
+import ./hands
 import ./picture/ballroom
 import ./picture/camera { dot, frame_height, frame_width }
 import ./picture/close_up
+import ./picture/feather
 import ./picture/flourishes
 import ./picture/ink { Pen }
 import ./picture/scene
@@ -28,6 +30,7 @@ pub fn run(canvas: HTMLCanvasElement) {
     if seconds < shortest_frame { continue }
     last_frame = now
     running_time += seconds
+    hands.hold_feathers()
     show.advance(min(seconds, longest_frame))
     fit(canvas, pen)
     draw_frame(pen, backdrop, grain)
@@ -40,7 +43,8 @@ fn draw_frame(pen: Pen, backdrop: HTMLCanvasElement, grain: [HTMLCanvasElement])
   ink.placed(pen, wear.weave(film_time), 1.0, () => {
     scene.draw(pen, show.party, backdrop)
     flourishes.draw(pen, show.party)
-    if show.chosen_pup() is some(pup) { flourishes.draw_choice(pen, show.party, pup) }
+    if hands.chosen_pup() is some(pup) { flourishes.draw_choice(pen, show.party, pup) }
+    feather.draw(pen, show.party)
     draw_inserts(pen)
   })
 

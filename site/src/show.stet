@@ -1,10 +1,8 @@
 // The state of the performance, and what the audience can do to it.
-import ./picture/camera { Dot, dot, frame_height }
-import ./picture/picking
 import ./rules/cast { Pup }
 import ./rules/wording { Words }
 import ./stage/party { Party }
-import ./stage/strays
+import ./stage/strays { Feather }
 
 const opening_seconds = 6.0
 
@@ -17,9 +15,6 @@ pub var party = Party(Random.below(1_000_000))
 pub var is_paused = false
 pub var is_flickering = not Window.matches_media("(prefers-reduced-motion: reduce)")
 
-// Where the pointer is in the frame, while it's over the picture.
-pub var pointer: Dot? = none
-
 pub live stray_count = @party.story.chains.stray_count()
 
 pub live card_words: Words? = match @party.story.card {
@@ -28,9 +23,6 @@ pub live card_words: Words? = match @party.story.card {
   none => none
 }
 
-// The pup that a press would make sneeze.
-pub fn chosen_pup() -> Pup? { picking.pup_at(@party, try @pointer) }
-
 pub fn advance(seconds: F64) {
   if not @is_paused { @party.advance(seconds) }
 }
@@ -38,14 +30,8 @@ pub fn advance(seconds: F64) {
 pub fn toggle_pause() { @is_paused = not @is_paused }
 pub fn toggle_flicker() { @is_flickering = not @is_flickering }
 
-pub fn point(event: PointerEvent) {
-  @pointer = dot(event.x, event.y) * (frame_height / event.height)
-}
+pub fn sneeze(pup: Pup) { strays.sneeze(edit @party, pup) }
 
-pub fn leave() { @pointer = none }
-
-pub fn press(event: PointerEvent) {
-  if event.button != 0 { return }
-  point(event)
-  if chosen_pup() is some(pup) { strays.sneeze(edit @party, pup) }
+pub fn offer_feather(pup: Pup, feather: Feather?) {
+  strays.offer_feather(edit @party, pup, feather)
 }

@@ -1,6 +1,7 @@
 // What a chain does once it has been sneezed loose: it flies, lands, and runs for the nearest tail.
 import /site/src/rules/cast { Family, Prop, Pup }
 import /site/src/rules/chains { Lead }
+import ./body { Body }
 import ./party { Party }
 import ./space { Point, bearing }
 
@@ -9,11 +10,18 @@ const gravity = 1700.0
 // Pups are light, and never fall faster than this.
 const gentle_fall = 420.0
 
+const top_speed = 600.0
 const bite_reach = 24.0
 const highest_tail = 60.0
 
 // A shorter chain can't bend far enough to see its own end.
 const smallest_ring = 3
+
+const mothers_and_props =
+  Family.all.map(family => Lead.mother(family)) + Prop.all.map(prop => Lead.prop(prop))
+
+// The audience's feather. A loose pup follows it, and looks for a tail only where it's dropped.
+pub data Feather { place: Point, is_held: Bool }
 
 pub data Search {
   // The chain that it has just let go of, which it won't go straight back to.
@@ -21,6 +29,7 @@ pub data Search {
   // Its velocity, until it lands.
   flight: Point?,
   speed: F64 = 90.0,
+  feather: Feather? = none,
 }
 
 // The free end of a chain.
@@ -43,6 +52,12 @@ pub fn sneeze(edit party: Party, pup: Pup) {
   party.add_gag(:sneeze, body.nose)
 }
 
+// Shows a loose pup the feather, or takes it away. A pup that's holding something ignores it.
+pub fn offer_feather(edit party: Party, pup: Pup, feather: Feather?) {
+  if party.story.chains.grip(pup) != :nothing { return }
+  party.searches[party.story.chains.lead_of(pup)].feather = feather
+}
+
 pub fn step(edit party: Party, seconds: F64) {
   for lead in party.searches.keys() {
     if party.story.chains.line(lead).first() is some(pup) {
@@ -59,9 +74,17 @@ fn move_leader(edit party: Party, pup: Pup, lead: Lead, seconds: F64) {
     party.pups[pup].pull_to(next, seconds)
     falling = velocity.at_height(max(velocity.y - gravity * seconds, -gentle_fall))
     party.searches[lead].flight = if next.y > 0.0 { falling } else { none }
+  } else if party.searches[lead].feather is some(feather) {
+    chase_feather(edit party.pups[pup], edit party.searches[lead], feather, seconds)
   } else {
     run_for_tail(edit party, pup, lead, seconds)
   }
+}
+
+fn chase_feather(edit body: Body, edit search: Search, feather: Feather, seconds: F64) {
+  gap = body.nose.distance_to(feather.place)
+  body.pull_to(body.nose.toward(feather.place, min(gap * 9.0, top_speed) * seconds), seconds)
+  if gap < bite_reach and not feather.is_held { (search.feather, search.spurned) = (none, none) }
 }
 
 fn run_for_tail(edit party: Party, pup: Pup, lead: Lead, seconds: F64) {
@@ -75,23 +98,23 @@ fn run_for_tail(edit party: Party, pup: Pup, lead: Lead, seconds: F64) {
   }
 
   // It runs faster and faster, so that no tail can get away.
-  speed = min(party.searches[lead].speed + 300.0 * seconds, 600.0)
+  speed = min(party.searches[lead].speed + 300.0 * seconds, top_speed)
   party.searches[lead].speed = speed
   party.pups[pup].pull_to(nose.toward(tail.tip, speed * seconds), seconds)
 }
 
 // The tail that the leader of a loose chain would go for now.
 pub fn wanted_by(party: Party, pup: Pup) -> Tail? {
+  tails_for(party, pup).min_by(tail => tail.tip.distance_to(party.pups[pup].nose))
+}
+
+// Every tail that the leader of a loose chain is able and willing to take.
+pub fn tails_for(party: Party, pup: Pup) -> List<Tail> {
   chains = party.story.chains
   own = chains.lead_of(pup)
-  search = try party.searches.get(own)
-  leads = Family.all.map(family => Lead.mother(family))
-    + Prop.all.map(prop => Lead.prop(prop))
-    + party.searches.keys()
-  leads
-    .filter(lead => chains.has_end(lead) and search.spurned != lead)
+  (mothers_and_props + party.searches.keys())
+    .filter(lead => chains.has_end(lead) and party.searches[own].spurned != lead)
     .filter(lead => lead != own or chains.line(own).size >= smallest_ring)
     .map(lead => Tail { lead, tip: party.end_of(lead) })
     .filter(tail => tail.tip.y < highest_tail)
-    .min_by(tail => tail.tip.distance_to(party.pups[pup].nose))
 }

@@ -56,3 +56,22 @@ test "sneezes in midair can't juggle a chain out of the picture" {
     expect party.pups.all(body => body.nose.y < 200.0)
   }
 }
+
+test "a pup follows the feather past every tail, and takes the one where it's dropped" {
+  var party = Party(1)
+  sneeze(edit party, 4)
+  offer_feather(edit party, 4, Feather { place: Point { x: -700.0, z: 700.0 }, is_held: true })
+  party.advance(12.0)
+  expect party.story.chains.grip(4) == :nothing
+  offer_feather(edit party, 4, Feather { place: party.end_of(:prop(:cats_tail)), is_held: false })
+  party.advance(1.0)
+  expect party.story.chains.grip(4) == :prop(:cats_tail)
+}
+
+test "the feather can lead a pup back to its own mother, which is a reunion too" {
+  var party = Party(1)
+  drop_at(edit party, 4, party.pups[3].rump)
+  offer_feather(edit party, 4, Feather { place: party.pups[3].rump, is_held: false })
+  party.advance(0.3)
+  expect party.story.chains.grip(4) == :pup(3) and party.story.reunions.size == 1
+}

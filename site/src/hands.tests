@@ -1,0 +1,47 @@
+import test_tabs { BrowserTab, becomes_true, css, wait }
+import ./audience { mark_of, on_canvas, point_at, subtitles, take_seat, tally }
+import ./picture/camera { project }
+import ./stage/party { Party }
+
+with test_tabs
+
+// The cat's tail always swishes the same way, and a pup takes about two seconds to get there.
+fn tip_of_cats_tail() -> Dot {
+  var later = Party(0)
+  later.advance(2.0)
+  project(later.end_of(:prop(:cats_tail)))
+}
+
+fn is_told(tab: BrowserTab, words: Str) -> Bool {
+  becomes_true(40s, () => subtitles(tab).any(text => text.contains(words)))
+}
+
+test "a pup that's dragged to the cat takes its tail, even if the drag outruns it" {
+  set_time_limit(120s)
+  tab = take_seat()
+  point_at(tab, mark_of(3))
+  tab.pointer_down()
+  point_at(tab, tip_of_cats_tail())
+  tab.pointer_up()
+  tab.click("Play")
+  expect is_told(
+    tab,
+    "Archie has found a real tail. It is the cat’s. One more follows, trustingly.",
+  )
+}
+
+test "two fingers lead two pups, and a canceled touch lets go of both" {
+  set_time_limit(120s)
+  tab = take_seat()
+  for finger, pup in [4, 8] {
+    (from, to) = (on_canvas(tab, mark_of(pup)), on_canvas(tab, dot(800.0, 850.0)))
+    tab.finger_down(css("canvas"), from.x, from.y, finger: finger + 1)
+    tab.finger_move(css("canvas"), to.x, to.y, finger: finger + 1)
+  }
+
+  tab.press_in("Play", "enter")
+  wait(15s)
+  expect tally(tab) == "46 of 48 with Mother"
+  tab.cancel_touch()
+  expect is_told(tab, "All forty-eight present and correct.")
+}
