@@ -61,3 +61,8 @@ h1 {
   flex-wrap: wrap;
   justify-content: center;
 }
+
+/* An upright screen shows a slice of the frame, no narrower than a title card. */
+@media (max-aspect-ratio: 9 / 10) {
+  canvas { height: min(100cqh, 100cqw * 9 / 7) }
+}

@@ -1,6 +1,8 @@
 // What the audience's pointers and fingers are doing.
+import extra/gestures
 import ./picture/camera { Dot, dot, floor_under, frame_height }
 import ./picture/picking
+import ./picture/viewport { Viewport }
 import ./rules/cast { Pup }
 import ./show
 import ./stage/strays { Feather }
@@ -8,7 +10,10 @@ import ./stage/strays { Feather }
 // A press that moves less than this is a click.
 const click_slop = 30.0
 
+// A pointer's spots are measured from the corner of the viewport, which may pan under it.
 data Drag { pup: Pup, start: Dot, now: Dot, has_moved: Bool = false }
+
+pub var viewport = Viewport {}
 
 // Where the mouse is, while it's over the picture.
 var mouse: Dot? = none
@@ -16,10 +21,21 @@ var mouse: Dot? = none
 // The pups that are being led about, by the id of the pointer that's leading each.
 var drags = Map<Int, Drag>()
 
+// The pointers that went down on nobody, and so pan the camera.
+var panners = gestures.Pointers()
+
 // The pup that a press would make sneeze.
 pub fn chosen_pup() -> Pup? {
   if not @drags.is_empty() { return none }
-  picking.pup_at(show.party, try @mouse)
+  pup_at(try @mouse)
+}
+
+pub fn resize(width: F64) { @viewport.resize(width) }
+
+fn pup_at(spot: Dot) -> Pup? { picking.pup_at(show.party, spot + @viewport.corner()) }
+
+fn feather_for(drag: Drag, is_held: Bool = false) -> Feather {
+  Feather { place: floor_under(drag.now + @viewport.corner()), is_held }
 }
 
 fn spot_of(event: PointerEvent) -> Dot { dot(event.x, event.y) * (frame_height / event.height) }
@@ -27,8 +43,12 @@ fn spot_of(event: PointerEvent) -> Dot { dot(event.x, event.y) * (frame_height /
 pub fn press(event: PointerEvent) {
   if event.button != 0 { return }
   spot = spot_of(event)
-  pup = picking.pup_at(show.party, spot) else return
   let_go(event.id)
+  pup = pup_at(spot) else {
+    @panners.press(event)
+    return
+  }
+
   show.sneeze(pup)
   @drags[event.id] = Drag { pup, start: spot, now: spot }
 }
@@ -36,26 +56,34 @@ pub fn press(event: PointerEvent) {
 pub fn move(event: PointerEvent) {
   spot = spot_of(event)
   if not event.touch { @mouse = spot }
+  if @panners.move(event) is some(motion) {
+    @viewport.pan(-motion.dx * frame_height / event.height)
+  }
+
   if edit @drags.get(event.id) is some(drag) {
     drag.now = spot
     if (spot - drag.start).length() > click_slop { drag.has_moved = true }
   }
 }
 
-pub fn release(event: PointerEvent) { let_go(event.id) }
+pub fn release(event: PointerEvent) {
+  @panners.cancel(event)
+  let_go(event.id)
+}
+
 pub fn leave() { @mouse = none }
 
 // Keeps each feather under its pointer. This runs before every frame.
-pub fn hold_feathers() {
+pub fn hold_feathers(seconds: F64) {
   for _, drag in @drags {
-    show.offer_feather(drag.pup, Feather { place: floor_under(drag.now), is_held: true })
+    show.offer_feather(drag.pup, feather_for(drag, is_held: true))
+    if drag.has_moved { @viewport.follow(drag.now.x + @viewport.corner().x, seconds) }
   }
 }
 
 fn let_go(id: Int) {
   drag = @drags.swap_remove(id) else return
-  dropped = Feather { place: floor_under(drag.now), is_held: false }
-  show.offer_feather(drag.pup, if drag.has_moved { dropped } else { none })
+  show.offer_feather(drag.pup, if drag.has_moved { feather_for(drag) } else { none })
 }
 
 // A button that's let go in another window is never reported, and would keep a pup loose for good.

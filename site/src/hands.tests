@@ -45,3 +45,21 @@ test "two fingers lead two pups, and a canceled touch lets go of both" {
   tab.cancel_touch()
   expect is_told(tab, "All forty-eight present and correct.")
 }
+
+test "an upright phone shows a slice of the floor, which a finger pans" {
+  tab = take_seat()
+  tab.resize(390, 800)
+  wait(500ms)
+  expect not tab.overflows_horizontally(css("html"))
+  expect tab.bounding_box(css("canvas")).height > 450.0
+
+  // This pans all the way to the left, where the frame and the canvas start together.
+  tab.finger_down(css("canvas"), 10.0, 60.0)
+  tab.finger_move(css("canvas"), 350.0, 60.0)
+  tab.finger_up()
+  expect tally(tab) == "48 of 48 with Mother"
+  alfie = on_canvas(tab, mark_of(1))
+  tab.finger_down(css("canvas"), alfie.x, alfie.y)
+  tab.finger_up()
+  expect tally(tab) == "44 of 48 with Mother"
+}

@@ -2,7 +2,7 @@
 import browser
 import ./hands
 import ./picture/ballroom
-import ./picture/camera { dot, frame_height, frame_width }
+import ./picture/camera { dot, frame_height }
 import ./picture/close_up
 import ./picture/feather
 import ./picture/flourishes
@@ -30,17 +30,17 @@ pub fn run(canvas: HTMLCanvasElement) {
     if seconds < shortest_frame { continue }
     last_frame = now
     running_time += seconds
-    hands.hold_feathers()
+    hands.hold_feathers(seconds)
     show.advance(min(seconds, longest_frame))
     fit(canvas, pen)
     draw_frame(pen, backdrop, grain)
-    wear.draw_gate(pen, frame_width, running_time)
+    wear.draw_gate(pen, hands.viewport.width, running_time)
   }
 }
 
 fn draw_frame(pen: Pen, backdrop: HTMLCanvasElement, grain: [HTMLCanvasElement]) {
   film_time = if show.is_flickering { show.party.time } else { 0.0 }
-  ink.placed(pen, wear.weave(film_time), 1.0, () => {
+  ink.placed(pen, wear.weave(film_time) - hands.viewport.corner(), 1.0, () => {
     scene.draw(pen, show.party, backdrop)
     flourishes.draw(pen, show.party)
     if hands.chosen_pup() is some(pup) { flourishes.draw_choice(pen, show.party, pup) }
@@ -48,17 +48,26 @@ fn draw_frame(pen: Pen, backdrop: HTMLCanvasElement, grain: [HTMLCanvasElement])
     draw_inserts(pen)
   })
 
-  wear.draw(pen, grain, frame_width, film_time)
+  wear.draw(pen, grain, hands.viewport.width, film_time)
 }
 
 fn draw_inserts(pen: Pen) {
   if show.party.story.reunions.first() is some(reunion) {
+    // A close-up goes beside the card if there's room, and otherwise below it.
     side = if reunion.pups[0] % 2 == 0 { -1.0 } else { 1.0 }
-    middle = dot(800.0 + 560.0 * side, 185.0)
-    close_up.draw(pen, reunion, show.party.director.close_up_progress, middle, show.party.time)
+    (offset, y, scale) = if hands.viewport.is_narrow() {
+      (175.0, 420.0, 0.8)
+    } else {
+      (560.0, 185.0, 1.0)
+    }
+
+    middle = dot(hands.viewport.middle + offset * side, y)
+    close_up.draw(
+      pen, reunion, show.party.director.close_up_progress, middle, scale, show.party.time,
+    )
   }
 
-  if show.card_words is some(words) { titles.draw(pen, words, dot(800.0, 165.0)) }
+  if show.card_words is some(words) { titles.draw(pen, words, dot(hands.viewport.middle, 165.0)) }
 }
 
 // Gives the canvas as many pixels as it covers, up to a limit that old film has no need to pass.
@@ -70,6 +79,7 @@ fn fit(canvas: HTMLCanvasElement, pen: Pen) {
   if canvas.height != height { canvas.height = height }
 
   scale = F64(height) / frame_height
+  hands.resize(F64(width) / scale)
   pen.set_transform(scale, 0, 0, scale, 0, 0)
   pen.line_cap = :round
   pen.line_join = :round

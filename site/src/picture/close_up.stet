@@ -18,9 +18,9 @@ const huddle = [
   dot(-34.0, -66.0),
 ]
 
-pub fn draw(pen: Pen, reunion: Reunion, progress: F64, middle: Dot, time: F64) {
+pub fn draw(pen: Pen, reunion: Reunion, progress: F64, middle: Dot, scale: F64, time: F64) {
   openness = ease(min(progress, 1.0 - progress) / 0.14)
-  placed(pen, middle, 1.0, () => {
+  placed(pen, middle, scale, () => {
     disc(pen, dot(0.0, 0.0), (radius + 16.0) * openness, gray(0))
     stroke(pen, 14.0 * openness, wash(0, 0.4))
 
