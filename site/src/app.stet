@@ -2,13 +2,14 @@
 import browser
 import icons { Icon }
 import ./hands
+import ./keys
 import ./projector
-import ./rules/cast { pup_count }
+import ./rules/cast { name_of, pup_count }
 import ./rules/wording
 import ./show
 
 view Page() {
-  <main class="dark theatre">
+  <main class="dark theatre" on.keydown={keys.press(event)}>
     <Screen/>
     <Subtitles/>
     <footer>
@@ -40,6 +41,9 @@ view Subtitles() {
     if show.card_words is some(words) { <p>{words.together()}</p> }
     if show.party.story.reunions.first() is some(reunion) { <p>{wording.of_reunion(reunion)}</p> }
   </div>
+  <p class="sr-only" role="status">
+    if keys.chosen is some(pup) { "{name_of(pup)} is chosen." }
+  </p>
 }
 
 view Controls() {

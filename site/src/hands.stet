@@ -1,5 +1,6 @@
 // What the audience's pointers and fingers are doing.
 import extra/gestures
+import ./keys
 import ./picture/camera { Dot, dot, floor_under, frame_height }
 import ./picture/picking
 import ./picture/viewport { Viewport }
@@ -24,10 +25,10 @@ var drags = Map<Int, Drag>()
 // The pointers that went down on nobody, and so pan the camera.
 var panners = gestures.Pointers()
 
-// The pup that a press would make sneeze.
+// The pup that a press or a key would make sneeze.
 pub fn chosen_pup() -> Pup? {
   if not @drags.is_empty() { return none }
-  pup_at(try @mouse)
+  if @mouse is some(spot) and keys.chosen is none { pup_at(spot) } else { keys.chosen }
 }
 
 pub fn resize(width: F64) { @viewport.resize(width) }
@@ -55,6 +56,7 @@ pub fn press(event: PointerEvent) {
 
 pub fn move(event: PointerEvent) {
   spot = spot_of(event)
+  keys.put_away()
   if not event.touch { @mouse = spot }
   if @panners.move(event) is some(motion) {
     @viewport.pan(-motion.dx * frame_height / event.height)
@@ -73,8 +75,12 @@ pub fn release(event: PointerEvent) {
 
 pub fn leave() { @mouse = none }
 
-// Keeps each feather under its pointer. This runs before every frame.
-pub fn hold_feathers(seconds: F64) {
+// Keeps each feather under its pointer, and in view along with the keyboard's choice.
+pub fn before_frame(seconds: F64) {
+  if keys.chosen is some(pup) {
+    @viewport.follow(picking.head_of(show.party, pup).x, seconds)
+  }
+
   for _, drag in @drags {
     show.offer_feather(drag.pup, feather_for(drag, is_held: true))
     if drag.has_moved { @viewport.follow(drag.now.x + @viewport.corner().x, seconds) }

@@ -30,7 +30,7 @@ pub fn run(canvas: HTMLCanvasElement) {
     if seconds < shortest_frame { continue }
     last_frame = now
     running_time += seconds
-    hands.hold_feathers(seconds)
+    hands.before_frame(seconds)
     show.advance(min(seconds, longest_frame))
     fit(canvas, pen)
     draw_frame(pen, backdrop, grain)

@@ -1,0 +1,30 @@
+import test_tabs { becomes_true }
+import ./audience { subtitles, take_seat, tally }
+
+with test_tabs
+
+test "the arrows choose a pup, going round at each end, and S makes it sneeze" {
+  tab = take_seat()
+  for (key, name) in [
+    ("right", "Ada"), ("left", "Wren"), ("up", "Ada"), ("down", "Wilf"), ("right", "Winnie"),
+  ] {
+    tab.press(key)
+    expect tab.is_visible("{name} is chosen.")
+  }
+
+  tab.press("s")
+  expect tally(tab) == "45 of 48 with Mother"
+}
+
+test "a count comes down once a sneeze makes it wrong, even while paused, and she counts again" {
+  set_time_limit(120s)
+  tab = take_seat()
+  for key in ["right", "right", "right", "s", "p"] { tab.press(key) }
+  first_count = "“One, two... two?” Mrs. Acorn came with five."
+  expect becomes_true(12s, () => subtitles(tab) == [first_count])
+
+  for key in ["p", "left", "s"] { tab.press(key) }
+  expect subtitles(tab).is_empty()
+  tab.press("p")
+  expect becomes_true(12s, () => subtitles(tab) == ["“One... one?” Mrs. Acorn came with five."])
+}
