@@ -3,8 +3,10 @@ import browser
 import icons { Icon }
 import ./hands
 import ./keys
+import ./program { Program }
 import ./projector
 import ./rules/cast { name_of, pup_count }
+import ./rules/mishaps { Mishap }
 import ./rules/wording
 import ./show
 
@@ -13,10 +15,15 @@ view Page() {
     <Screen/>
     <Subtitles/>
     <footer>
-      <h1>"Hold On to Mother"</h1>
-      <p class="tally">"{pup_count - show.stray_count} of {pup_count} with Mother"</p>
+      <div class="marquee">
+        <h1>"Hold On to Mother"</h1>
+        <p class="tally">"{pup_count - show.stray_count} of {pup_count} with Mother"</p>
+        <p>"{show.party.director.filmed.size} of {Mishap.all.size} scenes"</p>
+      </div>
+      <p class="prompt">{show.prompt}</p>
       <Controls/>
     </footer>
+    if show.is_program_open { <Program/> }
   </main>
 }
 
@@ -57,6 +64,9 @@ view Controls() {
     </button>
     <button class="ghost small" aria-pressed={show.is_flickering} on.click={show.toggle_flicker()}>
       <Icon name={icons.film}/>"Flicker"
+    </button>
+    <button class="ghost small" on.click={show.toggle_program()}>
+      <Icon name={icons.book_open}/>"Program"
     </button>
   </div>
 }

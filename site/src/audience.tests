@@ -1,6 +1,6 @@
 // Helpers for the tests of the page. Positions are in the frame's units, of 1600 by 900.
 import test_tabs { BrowserTab, css, open_blank_tab, wait }
-import ./picture/camera { Dot }
+import ./picture/camera { Dot, project }
 import ./picture/picking
 import ./rules/cast { Pup }
 import ./stage/party { Party }
@@ -32,6 +32,16 @@ pub fn point_at(tab: BrowserTab, spot: Dot) {
 pub fn click_at(tab: BrowserTab, spot: Dot) {
   point_at(tab, spot)
   tab.pointer_down()
+  tab.pointer_up()
+}
+
+// The cat's tail always swishes the same way, and an Acorn takes about two seconds to get there.
+pub fn drag_to_cat(tab: BrowserTab, pup: Pup) {
+  var later = Party(0)
+  later.advance(2.0)
+  point_at(tab, mark_of(pup))
+  tab.pointer_down()
+  point_at(tab, project(later.end_of(:prop(:cats_tail))))
   tab.pointer_up()
 }
 

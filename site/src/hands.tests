@@ -1,16 +1,7 @@
 import test_tabs { BrowserTab, becomes_true, css, wait }
-import ./audience { mark_of, on_canvas, point_at, subtitles, take_seat, tally }
-import ./picture/camera { project }
-import ./stage/party { Party }
+import ./audience { drag_to_cat, mark_of, on_canvas, subtitles, take_seat, tally }
 
 with test_tabs
-
-// The cat's tail always swishes the same way, and a pup takes about two seconds to get there.
-fn tip_of_cats_tail() -> Dot {
-  var later = Party(0)
-  later.advance(2.0)
-  project(later.end_of(:prop(:cats_tail)))
-}
 
 fn is_told(tab: BrowserTab, words: Str) -> Bool {
   becomes_true(40s, () => subtitles(tab).any(text => text.contains(words)))
@@ -19,10 +10,7 @@ fn is_told(tab: BrowserTab, words: Str) -> Bool {
 test "a pup that's dragged to the cat takes its tail, even if the drag outruns it" {
   set_time_limit(120s)
   tab = take_seat()
-  point_at(tab, mark_of(3))
-  tab.pointer_down()
-  point_at(tab, tip_of_cats_tail())
-  tab.pointer_up()
+  drag_to_cat(tab, 3)
   tab.click("Play")
   expect is_told(
     tab,

@@ -1,5 +1,6 @@
 // The state of the performance, and what the audience can do to it.
 import ./rules/cast { Pup }
+import ./rules/mishaps { Mishap }
 import ./rules/wording { Words }
 import ./stage/party { Party }
 import ./stage/strays { Feather }
@@ -13,7 +14,11 @@ const opening_title = Words {
 
 pub var party = Party(Random.below(1_000_000))
 pub var is_paused = false
+pub var is_program_open = false
 pub var is_flickering = not Window.matches_media("(prefers-reduced-motion: reduce)")
+
+var has_sneezed = false
+var has_dragged = false
 
 pub live stray_count = @party.story.chains.stray_count()
 
@@ -23,15 +28,31 @@ pub live card_words: Words? = match @party.story.card {
   none => none
 }
 
+// What to try next.
+pub live prompt: Text = match Mishap.all.first_where(
+  mishap => not @party.director.filmed.has(mishap)
+) {
+  _ if not @has_sneezed => "Click a link in any chain."
+  _ if not @has_dragged and @party.director.filmed.size < 3 =>
+    "Now drag from a link, and lead the pup astray."
+  some(mishap) => mishap.task
+  none => "That’s every scene. The mothers would like a word."
+}
+
 pub fn advance(seconds: F64) {
-  if not @is_paused { @party.advance(seconds) }
+  if not @is_paused and not @is_program_open { @party.advance(seconds) }
 }
 
 pub fn toggle_pause() { @is_paused = not @is_paused }
+pub fn toggle_program() { @is_program_open = not @is_program_open }
 pub fn toggle_flicker() { @is_flickering = not @is_flickering }
 
-pub fn sneeze(pup: Pup) { strays.sneeze(edit @party, pup) }
+pub fn sneeze(pup: Pup) {
+  @has_sneezed = true
+  strays.sneeze(edit @party, pup)
+}
 
 pub fn offer_feather(pup: Pup, feather: Feather?) {
+  if feather is some(Feather { is_held: false, .. }) { @has_dragged = true }
   strays.offer_feather(edit @party, pup, feather)
 }

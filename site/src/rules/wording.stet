@@ -1,7 +1,7 @@
 // Puts the facts into words.
 import ./cards { Card, Sighting, Tally }
-import ./cast { Prop, Pup, family_of, name_of, pup_count }
-import ./chains { Lead }
+import ./cast { Family, Prop, Pup, family_of, name_of, pup_count }
+import ./chains { Chains, Lead }
 import ./story { Reunion }
 
 // A card has one large line, and a smaller one below it.
@@ -29,6 +29,26 @@ pub fn of_reunion(reunion: Reunion) -> Text {
   }
 
   "{family_of(reunion.pups[0]).mother} has {names_of(reunion.pups)} {return_from}."
+}
+
+// Says where a family's strays are, a chain at a time.
+pub fn of_absentees(chains: Chains, family: Family) -> Text {
+  var sentences = List<Text>()
+  for lead in chains.leads() {
+    pups = chains.line(lead).filter(pup => family_of(pup) == family and not chains.is_home(pup))
+    if not pups.is_empty() { sentences.push("{names_of(pups)}, {whereabouts(lead)}.") }
+  }
+
+  if sentences.is_empty() { "Nobody." } else { sentences.join(" ") }
+}
+
+fn whereabouts(lead: Lead) -> Text {
+  match lead {
+    :mother(family) => "behind {family.mother}"
+    :prop(prop) => "on {prop.title}"
+    :ring(_) => "waltzing"
+    :loose(_) => "at large"
+  }
 }
 
 fn counting(tally: Tally) -> Text {
@@ -87,7 +107,7 @@ fn company(sighting: Sighting) -> Text {
   }
 }
 
-pub fn names_of(pups: [Pup]) -> Text {
+fn names_of(pups: [Pup]) -> Text {
   require not pups.is_empty()
 
   last = name_of(pups[pups.size - 1])

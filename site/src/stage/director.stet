@@ -1,6 +1,7 @@
 // The comic timing: which card comes next, and how long cards and close-ups stay on the screen.
 import /site/src/rules/cards { Card, Sighting, Tally }
 import /site/src/rules/cast { Pup, family_of }
+import /site/src/rules/mishaps { Mishap }
 import ./party { Party }
 
 // A mother stares at us for this long before her card comes up.
@@ -15,6 +16,15 @@ pub data Director {
   // Pups that have grabbed something and haven't had a card about it, with the latest last.
   newsworthy: List<Pup> = [],
   owes_ending: Bool = false,
+  // The scenes on the program that have happened so far.
+  filmed: Set<Mishap> = Set(),
+}
+
+// Ticks off whatever is happening now. Only a sneeze or a bite can start a scene.
+pub fn take_notes(edit party: Party) {
+  for mishap in Mishap.all {
+    if mishap.is_happening(party.story.chains) { party.director.filmed.add(mishap) }
+  }
 }
 
 pub fn step(edit party: Party, seconds: F64) {

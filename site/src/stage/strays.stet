@@ -2,6 +2,7 @@
 import /site/src/rules/cast { Family, Prop, Pup }
 import /site/src/rules/chains { Lead }
 import ./body { Body }
+import ./director
 import ./party { Party }
 import ./space { Point, bearing }
 
@@ -50,6 +51,7 @@ pub fn sneeze(edit party: Party, pup: Pup) {
   }
 
   party.add_gag(:sneeze, body.nose)
+  director.take_notes(edit party)
 }
 
 // Shows a loose pup the feather, or takes it away. A pup that's holding something ignores it.
@@ -94,6 +96,7 @@ fn run_for_tail(edit party: Party, pup: Pup, lead: Lead, seconds: F64) {
     party.story.clamp(pup, tail.lead)
     party.add_gag(:bite, tail.tip)
     party.director.newsworthy.push(pup)
+    director.take_notes(edit party)
     return
   }
 

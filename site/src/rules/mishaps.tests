@@ -1,0 +1,31 @@
+import ./chains { Lead }
+
+// Joins the pups and their followers into one chain, which takes `target`, or else its own end.
+fn after_joining(pups: [Pup], target: Lead?) -> List<Mishap> {
+  var chains = Chains()
+  loose = Lead.loose(chains.sneeze(pups[0]))
+  for pup in pups[1..] {
+    _ = chains.sneeze(pup)
+    chains.clamp(pup, loose)
+  }
+
+  chains.clamp(pups[0], target else loose)
+  Mishap.all.filter(mishap => mishap.is_happening(chains))
+}
+
+expect after_joining([2], :mother(:acorn)) == []
+expect after_joining([2], :mother(:bobbin)) == [:wrong_family]
+
+expect Prop.all.flat_map(prop => after_joining([2], :prop(prop)))
+  == [:shoelace, :shoelace, :ribbon, :streamer, :streamer, :balloon, :balloon, :mouse, :cat]
+
+// The first three families have five, four and three pups, starting at 0, 5 and 9.
+expect after_joining([0, 5], none) == [:waltz]
+expect after_joining([1, 5, 9], none) == [:waltz, :grand_waltz]
+expect after_joining([0, 5, 9], :prop(:cats_tail)) == [:cat, :conga]
+
+test "pandemonium takes all twelve families" {
+  youngest = Family.all.filter_map(family => family.litter().last())
+  expect after_joining(youngest, none).has(:pandemonium)
+  expect not after_joining(youngest[1..], none).has(:pandemonium)
+}
