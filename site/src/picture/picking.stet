@@ -1,8 +1,9 @@
 // Works out what the pointer is on.
 import /site/src/rules/cast { Pup, all_pups }
 import /site/src/stage/party { Party }
+import /site/src/stage/props { is_balloon }
 import /site/src/stage/space { Point }
-import ./camera { Dot, dot, project }
+import ./camera { Dot, dot, floor_under, project }
 
 const reach = 46.0
 
@@ -15,6 +16,23 @@ pub fn head_of(party: Party, pup: Pup) -> Dot {
 pub fn pup_at(party: Party, pointer: Dot) -> Pup? {
   nearest = try all_pups.min_by(pup => (head_of(party, pup) - pointer).length())
   if (head_of(party, nearest) - pointer).length() <= reach { nearest } else { none }
+}
+
+// Where the feather goes. Someone who points at a balloon means its string, and not the floor
+// beyond.
+pub fn feather_spot(party: Party, pointer: Dot) -> Point {
+  for cord in party.cords {
+    is_on_it = (project(cord.knot() + Point { y: 105.0 }) - pointer).length() < 105.0
+    if is_balloon(cord.prop) and is_on_it { return cord.tip().flat() }
+  }
+
+  floor_under(pointer)
+}
+
+test "pointing at a balloon puts the feather at the end of its string" {
+  opening = Party(1)
+  expect feather_spot(opening, dot(290.0, 360.0)) == opening.end_of(:prop(:white_balloon)).flat()
+  expect feather_spot(opening, dot(800.0, 900.0)) == Point {}
 }
 
 test "a link picks the pup that's holding on, and so does that pup's middle" {

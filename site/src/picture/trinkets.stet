@@ -8,7 +8,7 @@ pub fn draw(pen: Pen, cord: Cord, time: F64) {
   dots = [project(cord.knot())] + cord.pieces.map(piece => project(piece.rump))
   scale = scale_at(cord.tip().z)
   match cord.prop {
-    :grooms_lace => draw_cord(pen, dots, 7.0 * scale, 38)
+    :grooms_lace => draw_cord(pen, dots, 7.0 * scale, 62)
     :uncles_lace => draw_cord(pen, dots, 7.0 * scale, 92)
     :brides_ribbon => {
       draw_cord(pen, dots, 12.0 * scale, 100)

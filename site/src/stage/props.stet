@@ -49,7 +49,7 @@ pub fn Cord.swing(edit self, dancers: [Dancer], time: F64, seconds: F64) {
 // A balloon rises to show off its passengers, whatever physics says, and sinks when it has none.
 pub fn Cord.float(edit self, passengers: Size, seconds: F64) {
   if not is_balloon(@prop) { return }
-  wanted = if passengers == 0 { 0.0 } else { min(200.0 + 35.0 * F64(passengers), 340.0) }
+  wanted = if passengers == 0 { 0.0 } else { min(190.0 + 30.0 * F64(passengers), 310.0) }
   @lift += (wanted - @lift).clamp(-130.0 * seconds, 85.0 * seconds)
 }
 
@@ -60,8 +60,8 @@ fn knot_of(prop: Prop, dancers: [Dancer], time: F64) -> Point {
     :brides_ribbon => dancers[Int(Guest.bride)].hem() + Point { x: 190.0, y: 20.0, z: -50.0 }
     :white_streamer => Point { x: 480.0, y: 800.0, z: 130.0 } + bearing(time * 0.5) * 110.0
     :silver_streamer => Point { x: -300.0, z: 70.0 } + wander(time * 0.16 + 0.3, 170.0, 60.0)
-    :white_balloon => Point { x: -520.0, y: 205.0, z: 370.0 } + wander(time * 0.21, 130.0, 60.0)
-    :striped_balloon => Point { x: 560.0, y: 205.0, z: 430.0 } + wander(time * 0.17, 110.0, 80.0)
+    :white_balloon => Point { x: -510.0, y: 205.0, z: 300.0 } + wander(time * 0.21, 110.0, 50.0)
+    :striped_balloon => Point { x: 520.0, y: 205.0, z: 340.0 } + wander(time * 0.17, 110.0, 50.0)
     :clockwork_mouse => Point { y: 18.0, z: 220.0 } + wander(time * 0.23, 500.0, 140.0)
     :cats_tail => cat_place + Point { x: -20.0, y: 40.0 }
   }
