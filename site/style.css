@@ -21,6 +21,7 @@ body { background: #070707 }
 .screen {
   container-type: size;
   display: grid;
+  place-content: center;
   place-items: center;
   margin: 0.6rem 0.6rem 0;
 }
@@ -88,9 +89,12 @@ h1 {
   .controls { grid-column: 1 / -1 }
 }
 
-/* An upright screen shows a slice of the frame, no narrower than a title card. */
+.pan-hint { display: none; margin: 0; color: #aaa; font-size: 0.85rem }
+
+/* An upright screen shows a slice of the frame. */
 @media (max-aspect-ratio: 9 / 10) {
-  canvas { height: min(100cqh, 100cqw * 9 / 7) }
+  canvas { height: min(100cqh - 1.5rem, 100cqw * 1.6) }
+  .pan-hint { display: block }
   .theatre > footer { grid-template-columns: 1fr; justify-items: center }
 }
 
@@ -98,7 +102,6 @@ h1 {
   width: min(52rem, 100vw - 1.5rem);
   max-width: none;
   border: 5px double #ddd;
-  background: #0d0d0d;
 
   header {
     display: flex;
@@ -106,6 +109,7 @@ h1 {
     justify-content: space-between;
   }
 
+  td { white-space: normal }
   h2 { font-size: 1.7rem; font-style: italic }
 
   h3 {

@@ -39,6 +39,7 @@ view Screen() {
       on.pointercancel={hands.release(event)}
       on.pointerleave={hands.leave()}
     ></canvas>
+    <p class="pan-hint">"← Drag the scenery to look around →"</p>
   </div>
 }
 

@@ -56,7 +56,7 @@ fn draw_inserts(pen: Pen) {
     // A close-up goes beside the card if there's room, and otherwise below it.
     side = if reunion.pups[0] % 2 == 0 { -1.0 } else { 1.0 }
     (offset, y, scale) = if hands.viewport.is_narrow() {
-      (175.0, 420.0, 0.8)
+      (hands.viewport.width / 2.0 - 170.0, 385.0, 0.8)
     } else {
       (560.0, 185.0, 1.0)
     }
@@ -67,7 +67,7 @@ fn draw_inserts(pen: Pen) {
     )
   }
 
-  if show.card_words is some(words) { titles.draw(pen, words, dot(hands.viewport.middle, 165.0)) }
+  if show.card_words is some(words) { titles.draw(pen, words, hands.viewport) }
 }
 
 // Gives the canvas as many pixels as it covers, up to a limit that old film has no need to pass.

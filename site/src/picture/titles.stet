@@ -1,15 +1,17 @@
 // The title cards. They hang over the dancers' knees, so that play can go on underneath.
 import browser
 import /site/src/rules/wording { Words }
-import ./camera { Dot, dot }
+import ./camera { dot }
 import ./ink { Pen, gray, lines, placed, shape, wash }
 import ./lettering
+import ./viewport { Viewport }
 
 const corner =
   "M-60-113H-276Q-276-81-308-81V0M-290-113q-18 0-18 18q14 2 18-18M-60-113q22 0 30-7q-2 14 14 7"
 
-pub fn draw(pen: Pen, words: Words, middle: Dot) {
-  placed(pen, middle, 1.0, () => {
+pub fn draw(pen: Pen, words: Words, viewport: Viewport) {
+  scale = min(viewport.width / 700.0, 1.0)
+  placed(pen, dot(viewport.middle, 165.0 * scale), scale, () => {
     draw_border(pen)
     draw_words(pen, words)
   })
