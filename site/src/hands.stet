@@ -1,7 +1,7 @@
 // What the audience's pointers and fingers are doing.
 import extra/gestures
 import ./keys
-import ./picture/camera { Dot, dot, floor_under, frame_height }
+import ./picture/camera { Dot, dot, frame_height }
 import ./picture/picking
 import ./picture/viewport { Viewport }
 import ./rules/cast { Pup }
@@ -36,7 +36,7 @@ pub fn resize(width: F64) { @viewport.resize(width) }
 fn pup_at(spot: Dot) -> Pup? { picking.pup_at(show.party, spot + @viewport.corner()) }
 
 fn feather_for(drag: Drag, is_held: Bool = false) -> Feather {
-  Feather { place: floor_under(drag.now + @viewport.corner()), is_held }
+  Feather { place: picking.feather_spot(show.party, drag.now + @viewport.corner()), is_held }
 }
 
 fn spot_of(event: PointerEvent) -> Dot { dot(event.x, event.y) * (frame_height / event.height) }

@@ -1,5 +1,5 @@
 import test_tabs { BrowserTab, becomes_true, css, wait }
-import ./audience { drag_to_cat, mark_of, on_canvas, subtitles, take_seat, tally }
+import ./audience { drag_to_cat, mark_of, on_canvas, point_at, subtitles, take_seat, tally }
 
 with test_tabs
 
@@ -16,6 +16,20 @@ test "a pup that's dragged to the cat takes its tail, even if the drag outruns i
     tab,
     "Archie has found a real tail. It is the cat’s. One more follows, trustingly.",
   )
+}
+
+test "a pup that's dropped on a balloon takes its string" {
+  set_time_limit(120s)
+  tab = take_seat()
+  point_at(tab, mark_of(4))
+  tab.pointer_down()
+  point_at(tab, dot(320.0, 360.0))
+  tab.press("p")
+
+  // After two seconds the Gussets' tail is passing the string, and may be the nearer.
+  wait(3s)
+  tab.pointer_up()
+  expect is_told(tab, "Amos has the white balloon, and high hopes. Nobody follows.")
 }
 
 test "two fingers lead two pups, and a canceled touch lets go of both" {

@@ -26,14 +26,17 @@ pub fn Pose.of(body: Body) -> Pose {
   back = (body.rump - body.nose).with_length(body.length)
   up = (body.heading * back.y).at_height(back.flat().length())
   side = Point { x: body.heading.z, z: -body.heading.x } * body.length.copysign(body.heading.x)
-  nose = project(body.nose)
+
+  // A body's points are level with its feet, but one that dangles has to hang by its snout.
+  origin = body.nose - up.flat() * 0.35
+  nose = project(origin)
   size = body.length * scale_at(body.middle().z)
   stride = body.travelled / body.length * 9.0
   Pose {
     nose: nose - dot(0.0, stride.sin().abs() * size * 0.03),
-    back: project(body.nose + back) - nose,
-    up: project(body.nose + up) - nose,
-    near: project(body.nose + side) - nose,
+    back: project(origin + back) - nose,
+    up: project(origin + up) - nose,
+    near: project(origin + side) - nose,
     size,
     frontal: -body.heading.z,
     stride,
