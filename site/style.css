@@ -81,12 +81,13 @@ h1 {
   flex-wrap: wrap;
   justify-content: center;
 
-  [aria-pressed="false"] { color: #999; text-decoration: line-through }
+  [aria-pressed="false"] { color: #aaa }
 }
 
 @media (max-width: 52rem) {
   .theatre > footer { grid-template-columns: auto 1fr; padding-inline: 0.5rem }
   .controls { grid-column: 1 / -1 }
+  .controls button { padding-inline: 0.5rem }
 }
 
 .pan-hint { display: none; margin: 0; color: #aaa; font-size: 0.85rem }

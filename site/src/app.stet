@@ -9,6 +9,7 @@ import ./rules/cast { name_of, pup_count }
 import ./rules/mishaps { Mishap }
 import ./rules/wording
 import ./show
+import ./sound/piano
 
 view Page() {
   <main class="dark theatre" on.keydown={keys.press(event)}>
@@ -62,6 +63,9 @@ view Controls() {
       } else {
         <Icon name={icons.pause}/>"Pause"
       }
+    </button>
+    <button class="ghost small" aria-pressed={piano.is_open} on.click={piano.toggle()}>
+      <Icon name={icons.music}/>"Piano"
     </button>
     <button class="ghost small" aria-pressed={show.is_flickering} on.click={show.toggle_flicker()}>
       <Icon name={icons.film}/>"Flicker"

@@ -85,3 +85,13 @@ test "someone who asks for less motion starts without the flicker" {
   tab.visit("/")
   expect tab.attribute("Flicker", "aria-pressed") == "false"
 }
+
+test "the piano is silent until it's asked for, and the film goes on while it plays" {
+  tab = take_seat()
+  expect tab.attribute("Piano", "aria-pressed") == "false"
+  tab.click("Piano")
+  click_at(tab, mark_of(0))
+  tab.click("Play")
+  expect becomes_true(12s, () => subtitles(tab).has("“... Nobody?” Mrs. Acorn came with five."))
+  expect tab.attribute("Piano", "aria-pressed") == "true" and tab.browser_messages().is_empty()
+}

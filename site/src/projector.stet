@@ -11,6 +11,7 @@ import ./picture/scene
 import ./picture/titles
 import ./picture/wear
 import ./show
+import ./sound/piano
 
 // The film is cranked at no more than about 30 frames a second, however fast the screen is.
 const shortest_frame = 0.028
@@ -32,6 +33,7 @@ pub fn run(canvas: HTMLCanvasElement) {
     running_time += seconds
     hands.before_frame(seconds)
     show.advance(min(seconds, longest_frame))
+    piano.accompany(show.party)
     fit(canvas, pen)
     draw_frame(pen, backdrop, grain)
     wear.draw_gate(pen, hands.viewport.width, running_time)

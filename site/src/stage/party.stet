@@ -38,6 +38,8 @@ pub data Party {
   searches: Map<Lead, Search> = Map(),
   rings: Map<Lead, Ring> = Map(),
   gags: List<Gag> = [],
+  // How many gags there have ever been.
+  gag_count: Int = 0,
   director: Director = Director {},
 }
 
@@ -142,7 +144,10 @@ pub fn Party.end_of(self, lead: Lead) -> Point {
   @point_of(@story.chains.end_of(lead)) else panic("only a chain with an end can be joined")
 }
 
-pub fn Party.add_gag(edit self, kind: GagKind, place: Point) { @gags.push(Gag { kind, place }) }
+pub fn Party.add_gag(edit self, kind: GagKind, place: Point) {
+  @gags.push(Gag { kind, place })
+  @gag_count += 1
+}
 
 pub fn Party.mother(self, family: Family) -> edit Mother { @mothers[Int(family)] }
 pub fn Party.feet(self) -> List<Shoe> { @dancers.flat_map(dancer => dancer.shoes) }
