@@ -47,7 +47,7 @@ test "the mother counts on a card, fetches her pups, and gets a close-up" {
   expect becomes_true(
     40s,
     () => subtitles(tab)
-      .any(text => text.starts_with("Mrs. Acorn has Agnes, Archie and Amos back from ")),
+      .any(text => text.starts_with("Mrs. Acorn got Agnes, Archie and Amos back from ")),
   )
   expect tally(tab) == "48 of 48 with Mother"
   wait(750ms)

@@ -20,6 +20,7 @@ pub fn of_card(card: Card) -> Words {
   }
 }
 
+// This is in the past tense, since the pups may be off again by the time their close-up is shown.
 pub fn of_reunion(reunion: Reunion) -> Text {
   return_from = match reunion.from {
     :mother(family) => "back from {family.mother}"
@@ -28,7 +29,7 @@ pub fn of_reunion(reunion: Reunion) -> Text {
     :loose(_) => "back again"
   }
 
-  "{family_of(reunion.pups[0]).mother} has {names_of(reunion.pups)} {return_from}."
+  "{family_of(reunion.pups[0]).mother} got {names_of(reunion.pups)} {return_from}."
 }
 
 // Says where a family's strays are, a chain at a time.

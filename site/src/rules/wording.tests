@@ -1,6 +1,6 @@
 import ./chains { Chains, Place }
 
-// Mrs. Acorn has five pups.
+// Mrs. Acorn got five pups.
 fn acorn_counts(own: Size, strangers: Size) -> Text {
   of_card(:count(Tally { family: :acorn, own, strangers })).together()
 }
@@ -37,10 +37,10 @@ expect news_of_ada(:mother(:bobbin), 4, 5)
 expect news_of_ada(:ring(1), 0, 4) == "Ada is going round in circles. Bliss! A waltz for four."
 
 expect of_reunion(Reunion { pups: [2, 3, 4], from: :prop(:white_balloon) })
-  == "Mrs. Acorn has Agnes, Archie and Amos back from the white balloon."
+  == "Mrs. Acorn got Agnes, Archie and Amos back from the white balloon."
 
 expect of_reunion(Reunion { pups: [6], from: :mother(:acorn) })
-  == "Mrs. Bobbin has Bea back from Mrs. Acorn."
+  == "Mrs. Bobbin got Bea back from Mrs. Acorn."
 
 test "a mother counts as many as are found by following the grips from her tail" (
   moved: List<Pup>,

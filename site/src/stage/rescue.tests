@@ -24,7 +24,7 @@ test "a balloon ride is told in order, from the count to the happy ending" {
   expect watch(edit party, 30) == [
     "“One, two... two?” Mrs. Acorn came with five.",
     "Agnes has the white balloon, and high hopes. Two more follow, trustingly.",
-    "Mrs. Acorn has Agnes, Archie and Amos back from the white balloon.",
+    "Mrs. Acorn got Agnes, Archie and Amos back from the white balloon.",
     "All forty-eight present and correct. For the moment.",
   ]
   expect party.story.card is none and party.cords.all(cord => cord.lift == 0.0)
@@ -38,7 +38,7 @@ test "a mother who gains a pup counts too" {
   expect seen.has(
     "“One, two, three, four, five... five?!” Mrs. Bobbin came with four. One of these is not hers."
   )
-  expect seen.has("Mrs. Acorn has Amos back from Mrs. Bobbin.")
+  expect seen.has("Mrs. Acorn got Amos back from Mrs. Bobbin.")
 }
 
 test "a mother carries on a few steps, and stands still for her card" {
