@@ -95,3 +95,8 @@ test "the piano is silent until it's asked for, and the film goes on while it pl
   expect becomes_true(12s, () => subtitles(tab).has("“... Nobody?” Mrs. Acorn came with five."))
   expect tab.attribute("Piano", "aria-pressed") == "true" and tab.browser_messages().is_empty()
 }
+
+test "the page survives being pressed at random" {
+  set_time_limit(120s)
+  take_seat().run_random_steps(30)
+}

@@ -97,5 +97,6 @@ task let_go_on_leaving {
   loop {
     await Window.wait_for(["blur"])
     for id in @drags.keys() { let_go(id) }
+    @panners = gestures.Pointers()
   }
 }

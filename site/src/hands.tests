@@ -48,6 +48,18 @@ test "two fingers lead two pups, and a canceled touch lets go of both" {
   expect is_told(tab, "All forty-eight present and correct.")
 }
 
+test "leaving the window in the middle of a drag lets the pup go" {
+  set_time_limit(120s)
+  tab = take_seat()
+  point_at(tab, mark_of(4))
+  tab.pointer_down()
+  point_at(tab, dot(800.0, 850.0))
+  tab.press("p")
+  tab.hide()
+  tab.show()
+  expect is_told(tab, "Mrs. Acorn got Amos back")
+}
+
 test "an upright phone shows a slice of the floor, which a finger pans" {
   tab = take_seat()
   tab.resize(390, 800)

@@ -198,6 +198,12 @@ pub proof fn no_tail_is_shared(chains: Chains, one: Pup, other: Pup) {
   claim one == other or chains.grip(one) == :nothing or chains.grip(one) != chains.grip(other)
 }
 
+pub proof fn no_strays_means_all_sorted(chains: Chains, pup: Pup) {
+  claim if chains.stray_count() == 0 { chains.line(:mother(family_of(pup))).has(pup) }
+
+  prove all_pups[pup] == pup
+}
+
 // If nobody leaves home there are no more strays than before, and if `rescued` gets home, fewer.
 proof fn fewer_strays(pups: [Pup], before: Chains, after: Chains, rescued: Pup) {
   require every pup: Pup {

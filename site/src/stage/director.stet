@@ -44,8 +44,10 @@ pub fn step(edit party: Party, seconds: F64) {
 fn run_close_up(edit party: Party, seconds: F64) {
   if party.story.reunions.is_empty() { return }
   party.director.owes_ending = true
-  party.director.close_up_progress += seconds
-    / if party.story.reunions.size > 2 { 2.0 } else { 3.2 }
+
+  // A long queue becomes a montage, or close-ups would fall minutes behind their reunions.
+  length = (6.4 / F64(party.story.reunions.size)).clamp(0.9, 3.2)
+  party.director.close_up_progress += seconds / length
   if party.director.close_up_progress < 1.0 { return }
   party.director.close_up_progress = 0.0
   party.story.finish_close_up()

@@ -1,6 +1,6 @@
 import /site/src/rules/wording
 import ./rehearsal { drop_at, expect_everyone_safe }
-import ./strays
+import ./strays { Feather }
 
 // Runs the film, and returns the words of each card and close-up as it appears.
 fn watch(edit party: Party, seconds: Int) -> List<Text> {
@@ -70,14 +70,19 @@ fn expect_to_sort_itself_out(edit party: Party, frame: F64) {
 
 type Frames = Int where 0 <= it <= 90
 
-test "after any sneezes, every family sorts itself out within two minutes" (
+test "after any sneezes and drags, every family sorts itself out within two minutes" (
   seed: u8,
-  sneezes: List<(Pup, Frames)>,
+  sneezes: List<(Pup, Frames, (i8, u8)?)>,
 ) {
-  set_time_limit(120s)
+  set_time_limit(5m)
   var party = Party(seed)
-  for (pup, frames) in sneezes {
+  for (pup, frames, drop) in sneezes {
     strays.sneeze(edit party, pup)
+    if drop is some((across, back)) {
+      place = Point { x: F64(across) * 12.0, z: F64(back) * 6.0 }.in_bounds()
+      strays.offer_feather(edit party, pup, Feather { place, is_held: false })
+    }
+
     for _ in 0..frames { play_safely(edit party, 0.05) }
   }
 
