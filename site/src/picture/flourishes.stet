@@ -24,7 +24,10 @@ fn draw_mood(pen: Pen, party: Party, mother: Mother) {
     :puzzled => lettering.write(pen, "?", overhead)
     :counting => {
       lettering.write(pen, "?", overhead)
-      draw_count(pen, party, mother)
+      lettering.set_italic(pen, 30.0)
+      for (pup, number) in numbers_counted(party, mother) {
+        lettering.write(pen, "{number}", above(party.pups[pup].middle(), 52.0))
+      }
     }
     :fetching => lettering.write(pen, "!", overhead)
     :cuddling => draw_hearts(pen, above(mother.body.middle(), 60.0), 1.2, party.time)
@@ -33,13 +36,10 @@ fn draw_mood(pen: Pen, party: Party, mother: Mother) {
 }
 
 // A number pops up over each pup as she gets to it.
-fn draw_count(pen: Pen, party: Party, mother: Mother) {
-  lettering.set_italic(pen, 30.0)
+fn numbers_counted(party: Party, mother: Mother) -> List<(Pup, Int)> {
   line = party.story.chains.line(:mother(mother.family))
-  for index, pup in line {
-    if mother.mood_age < 1.2 * F64(index) / F64(line.size) { return }
-    lettering.write(pen, "{index + 1}", above(party.pups[pup].middle(), 52.0))
-  }
+  so_far = (mother.mood_age / 1.2 * F64(line.size)).ceil().to_int_clamped(0, line.size)
+  List.filled_by(so_far, index => (line[index], index + 1))
 }
 
 pub fn draw_hearts(pen: Pen, source: Dot, size: F64, time: F64) {
