@@ -72,6 +72,7 @@ fn paint_bay(pen: Pen) {
   }
 }
 
+// The table has a scalloped cloth, and the wedding cake on top.
 fn paint_table(pen: Pen) {
   oval(pen, dot(0.0, 0.0), 260.0, 22.0, wash(0, 0.5))
   shape(pen, "M-200 0V-120H190V0Z", gray(7))

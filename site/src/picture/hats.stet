@@ -9,6 +9,8 @@ fn hat(crown: Str, shade: Shade, trim: Str, trim_shade: Shade) -> Hat {
   Hat { crown, shade, trim, trim_shade }
 }
 
+// In order, these are an acorn cup, a cotton reel, a chef's hat, a crown, a plume, a bow, a paper
+// boat, a fez, a bowler, a party hat, a thimble and a top hat.
 fn hat_of(family: Family) -> Hat {
   match family {
     :acorn => hat("M-11 1Q-11-11-1-11L-2-17H2L2-11Q11-10 11 1Z", 66, "M-7-5l4 4l4-5l4 5l3-4", 15)

@@ -71,6 +71,7 @@ fn along_leg(pen: Pen, ankle: Dot, hip: Dot, scale: F64, facing: F64, draw: fn()
   placed(pen, ankle, scale, facing: (facing + facing.sign()) / 2.0, tilt: lean, draw)
 }
 
+// Draws the upper, its panels and stitching, the lacing, the shine and the sole.
 fn draw_oxford(pen: Pen, outfit: Outfit, is_two_tone: Bool) {
   shape(
     pen,
@@ -105,6 +106,7 @@ fn draw_oxford(pen: Pen, outfit: Outfit, is_two_tone: Bool) {
   shape(pen, "M-164-30L174-21Q179-8 164-4Q90 4 30 0Q-20-6-70-17V0H-160Z", gray(22), edge: 4.0)
 }
 
+// Draws the foot, and over it the heel, the upper, the strap, its button and the shine.
 fn draw_heel(pen: Pen, outfit: Outfit) {
   shape(
     pen,

@@ -86,6 +86,7 @@ fn draw_balloon(pen: Pen, is_striped: Bool) {
   lines(pen, "M-64-128Q-62-168-30-183", 9.0, gray(100))
 }
 
+// Draws the turning key, the riveted tin body, the wheels and the ear.
 fn draw_mouse(pen: Pen, time: F64) {
   oval(pen, dot(44.0, 18.0), 52.0, 8.0, wash(0, 0.3))
   placed(pen, dot(30.0, -32.0), 1.0, facing: (time * 5.0).cos(), () => {
@@ -105,6 +106,7 @@ fn draw_mouse(pen: Pen, time: F64) {
 }
 
 // The cat sleeps through everything, apart from having its tail held, for which it opens one eye.
+// Its body is drawn first, and then its head, ears, muzzle, paws and face.
 pub fn draw_cat(pen: Pen, is_held: Bool, time: F64) {
   placed(pen, project(cat_place), scale_at(cat_place.z), () => {
     oval(pen, dot(-200.0, 0.0), 250.0, 26.0, wash(0, 0.35))
