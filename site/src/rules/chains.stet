@@ -1,5 +1,6 @@
 // Who is holding on to what. Nothing here knows where anyone is on the floor.
 import ./cast { Family, Prop, Pup, all_pups, family_of, pup_count }
+import ./moves { brings_home, lets_go, takes_hold, tows_in_order }
 
 // What is at the front of a chain. Loose chains and rings are numbered to tell them apart.
 pub type Lead = mother(Family) | prop(Prop) | loose(Int) | ring(Int)
@@ -73,8 +74,7 @@ pub fn Chains.grip(self, pup: Pup) -> Grip {
 
 // `pup` lets go, and leads its followers off in a loose chain, whose number is returned.
 pub fn Chains.sneeze(edit self, pup: Pup) -> Int {
-  claim @grip(pup) == :nothing and @lead_of(pup) == :loose(result)
-  claim every other: Pup { other == pup or @grip(other) == (old self).grip(other) }
+  claim lets_go(old self, self, pup) and @lead_of(pup) == :loose(result)
 
   Place { lead, index } = @place(pup)
   @last_number += 1
@@ -101,17 +101,7 @@ pub fn Chains.has_end(self, lead: Lead) -> Bool { @end_of(lead) != :nothing }
 // A loose pup takes hold of the end of the chain `target`. If that's its own, they form a ring.
 pub fn Chains.clamp(edit self, pup: Pup, target: Lead) {
   require @grip(pup) == :nothing and @has_end(target)
-  claim @grip(pup) == (old self).end_of(target)
-  claim if target == (old self).lead_of(pup) {
-    @lead_of(pup) is :ring(_)
-  } else {
-    @lead_of(pup) == target
-  }
-
-  claim every other: Pup { other == pup or @grip(other) == (old self).grip(other) }
-  claim every other: Pup {
-    if (old self).is_home(other) { @is_home(other) }
-  }
+  claim takes_hold(old self, self, pup, target)
 
   lead = @lead_of(pup)
   if target == lead {
@@ -126,14 +116,8 @@ pub fn Chains.clamp(edit self, pup: Pup, target: Lead) {
 // pups behind those close the gap.
 pub fn Chains.fetch(edit self, pup: Pup) {
   require not @is_home(pup)
-  claim @is_home(pup)
-
-  // A rescue moves a pup only to its own mother, so rescues can't undo each other.
-  claim every other: Pup {
-    @is_home(other) or @lead_of(other) == (old self).lead_of(other)
-  }
-
-  claim @stray_count() < (old self).stray_count()
+  claim tows_in_order(old self, self, pup)
+  claim brings_home(old self, self, pup)
 
   Place { lead, index } = @place(pup)
   family = family_of(pup)
@@ -151,6 +135,7 @@ fn end_of_siblings(line: [Pup], start: Size) -> Size {
   require start < line.size
   claim start < result <= line.size
   claim every index in start..result { family_of(line[index]) == family_of(line[start]) }
+  claim result == line.size or family_of(line[result]) != family_of(line[start])
 
   for index in start + 1..line.size {
     if family_of(line[index]) != family_of(line[start]) { return index }

@@ -29,6 +29,19 @@ test "a mother takes only her own from the middle of a chain" {
   expect chains.line(:prop(:grooms_lace)) == [7, 8]
 }
 
+test "those that a rescue leaves behind close the gap in order, even a brother further back" {
+  var chains = Chains()
+  for pup in [11, 3, 6, 2] {
+    _ = chains.sneeze(pup)
+    chains.clamp(pup, :prop(:cats_tail))
+  }
+
+  expect chains.line(:prop(:cats_tail)) == [11, 3, 4, 6, 7, 8, 2] and chains.last_sibling(3) == 4
+  chains.fetch(3)
+  expect chains.line(:mother(:acorn)) == [0, 1, 3, 4]
+  expect chains.line(:prop(:cats_tail)) == [11, 6, 7, 8, 2]
+}
+
 test "the chains that are listed hold every pup once" (moves: List<(Pup, Pup)>) {
   var chains = Chains()
   for (pup, other) in moves {

@@ -3,6 +3,7 @@
 import ./cards { Card }
 import ./cast { Pup, all_pups }
 import ./chains { Chains, Lead }
+import ./moves { brings_home, lets_go, takes_hold, tows_in_order }
 
 // Pups that got back to their mother together, and the chain that they came from.
 pub data Reunion { pups: List<Pup>, from: Lead } where not pups.is_empty()
@@ -38,6 +39,7 @@ pub fn Story.finish_close_up(edit self) {
 }
 
 pub fn Story.sneeze(edit self, pup: Pup) -> Int {
+  claim lets_go(old @chains, @chains, pup) and @chains.lead_of(pup) == :loose(result)
   claim owes_close_up(old self, self, (old @chains).lead_of(pup))
 
   var next = @chains
@@ -47,6 +49,7 @@ pub fn Story.sneeze(edit self, pup: Pup) -> Int {
 }
 
 pub fn Story.clamp(edit self, pup: Pup, target: Lead) {
+  claim takes_hold(old @chains, @chains, pup, target)
   claim owes_close_up(old self, self, (old @chains).lead_of(pup))
 
   var next = @chains
@@ -55,6 +58,8 @@ pub fn Story.clamp(edit self, pup: Pup, target: Lead) {
 }
 
 pub fn Story.fetch(edit self, pup: Pup) {
+  claim tows_in_order(old @chains, @chains, pup)
+  claim brings_home(old @chains, @chains, pup)
   claim owes_close_up(old self, self, (old @chains).lead_of(pup))
 
   var next = @chains
