@@ -17,9 +17,9 @@ pub spec fn takes_hold(before: Chains, after: Chains, pup: Pup, target: Lead) ->
 
 // A rescue moves a pup only to its own mother, so rescues can't undo each other.
 pub spec fn brings_home(before: Chains, after: Chains, pup: Pup) -> Bool {
-  after.is_home(pup)
-    and after.stray_count() < before.stray_count()
-    and every other: Pup { after.is_home(other) or after.lead_of(other) == before.lead_of(other) }
+  after.is_home(pup) and after.stray_count() < before.stray_count() and every other: Pup {
+    after.is_home(other) or after.lead_of(other) == before.lead_of(other)
+  }
 }
 
 // The whole run of brothers and sisters that starts at `pup` goes to the end of their mother's
@@ -34,7 +34,9 @@ pub spec fn tows_in_order(before: Chains, after: Chains, pup: Pup) -> Bool {
     and after.line(from) == line[..start] + line[end..]
     and (end == line.size or family_of(line[end]) != family_of(pup))
     and every index in start..end { family_of(line[index]) == family_of(pup) }
-    and every lead: Lead { lead == from or lead == home or after.line(lead) == before.line(lead) }
+    and every lead: Lead {
+      lead == from or lead == home or after.line(lead) == before.line(lead)
+    }
 }
 
 pub spec fn nobody_leaves_home(before: Chains, after: Chains) -> Bool {

@@ -1,7 +1,7 @@
 // The chains, together with what the film says about them. The rest of the program changes the
 // chains only through a Story, so a card can't outlive its truth and a reunion can't go unnoticed.
 import ./cards { Card }
-import ./cast { Pup, all_pups }
+import ./cast { Pup, all_pups, family_of }
 import ./chains { Chains, Lead }
 import ./moves { brings_home, lets_go, takes_hold, tows_in_order }
 
@@ -17,23 +17,35 @@ pub type Story {
 }
   claim if @card is some(card) { card.is_true(@chains) }
 
-pub fn Story.new() -> Story { Story { chains: Chains() } }
+pub fn Story.new() -> Story {
+  claim every pup: Pup { result.chains.is_home(pup) }
+  claim result.reunions.is_empty()
+
+  Story { chains: Chains() }
+}
 
 // Puts a card on the screen if it's true, and returns whether it is.
 pub fn Story.show(edit self, card: Card) -> Bool {
   claim result == card.is_true(@chains)
   claim @card == if result { some(card) } else { old @card }
+  claim identical(@chains, old @chains) and @reunions == old @reunions
 
   if not card.is_true(@chains) { return false }
   @card = card
   true
 }
 
-pub fn Story.take_card_down(edit self) { @card = none }
+pub fn Story.take_card_down(edit self) {
+  claim @card is none
+  claim identical(@chains, old @chains) and @reunions == old @reunions
+
+  @card = none
+}
 
 pub fn Story.finish_close_up(edit self) {
   require not @reunions.is_empty()
   claim @reunions == (old @reunions)[1..]
+  claim identical(@chains, old @chains) and @card == old @card
 
   _ = @reunions.remove(0)
 }
@@ -41,6 +53,7 @@ pub fn Story.finish_close_up(edit self) {
 pub fn Story.sneeze(edit self, pup: Pup) -> Int {
   claim lets_go(old @chains, @chains, pup) and @chains.lead_of(pup) == :loose(result)
   claim owes_close_up(old self, self, (old @chains).lead_of(pup))
+  claim keeps_true_card(old self, self)
 
   var next = @chains
   number = next.sneeze(pup)
@@ -51,6 +64,7 @@ pub fn Story.sneeze(edit self, pup: Pup) -> Int {
 pub fn Story.clamp(edit self, pup: Pup, target: Lead) {
   claim takes_hold(old @chains, @chains, pup, target)
   claim owes_close_up(old self, self, (old @chains).lead_of(pup))
+  claim keeps_true_card(old self, self)
 
   var next = @chains
   next.clamp(pup, target)
@@ -61,9 +75,18 @@ pub fn Story.fetch(edit self, pup: Pup) {
   claim tows_in_order(old @chains, @chains, pup)
   claim brings_home(old @chains, @chains, pup)
   claim owes_close_up(old self, self, (old @chains).lead_of(pup))
+  claim keeps_true_card(old self, self)
 
   var next = @chains
   next.fetch(pup)
+
+  // Only its own brothers and sisters, from its own chain, come home with it.
+  prove every other: Pup {
+    if next.is_home(other) and not @chains.is_home(other) {
+      family_of(other) == family_of(pup) and @chains.lead_of(other) == @chains.lead_of(pup)
+    }
+  }
+
   @move_on_to(next, @chains.lead_of(pup))
 }
 
@@ -74,8 +97,13 @@ fn Story.move_on_to(edit self, take next: Chains, from: Lead) {
   @chains = next
 }
 
-// If any pups have got home, they all came from the chain `from`, and one close-up of just those
-// pups has joined the queue. Otherwise the queue is as it was.
+spec fn keeps_true_card(before: Story, after: Story) -> Bool {
+  is_still_true = before.card is some(card) and card.is_true(after.chains)
+  if is_still_true { after.card == before.card } else { after.card is none }
+}
+
+// If any pups have got home, they're of one family and all came from the chain `from`, and one
+// close-up of just those pups has joined the queue. Otherwise the queue is as it was.
 spec fn owes_close_up(before: Story, after: Story, from: Lead) -> Bool {
   arrived = all_pups.filter(pup => after.chains.is_home(pup) and not before.chains.is_home(pup))
   if arrived.is_empty() { return after.reunions == before.reunions }
@@ -84,4 +112,5 @@ spec fn owes_close_up(before: Story, after: Story, from: Lead) -> Bool {
     and reunion.pups == arrived
     and reunion.from == from
     and every pup in arrived { before.chains.lead_of(pup) == from }
+    and every pup in arrived { family_of(pup) == family_of(arrived[0]) }
 }

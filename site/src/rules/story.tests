@@ -36,3 +36,15 @@ test "a close-up is owed whether a pup is fetched or finds its own way back" {
     Reunion { pups: [8], from: :loose(number) },
   ]
 }
+
+test "cards come and go without costing anyone a close-up" {
+  var story = Story()
+  for pup in [4, 8] {
+    _ = story.sneeze(pup)
+    story.fetch(pup)
+  }
+
+  expect story.show(:all_home)
+  story.take_card_down()
+  expect story.reunions.map(reunion => reunion.pups) == [[4], [8]]
+}
