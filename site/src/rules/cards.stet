@@ -30,6 +30,9 @@ pub fn Sighting.of(chains: Chains, pup: Pup) -> Sighting {
 }
 
 pub fn Card.is_true(self, chains: Chains) -> Bool {
+  // Story's code and its claims both ask this, so they'd agree even if it were wrong.
+  claim result == states_facts(self, chains)
+
   match self {
     :count(tally) => {
       line = chains.line(:mother(tally.family))
@@ -41,5 +44,18 @@ pub fn Card.is_true(self, chains: Chains) -> Bool {
       line.get(sighting.place.index) == sighting.pup and line.size == sighting.chain_size
     }
     :all_home => all_pups.all(pup => chains.is_home(pup))
+  }
+}
+
+spec fn states_facts(card: Card, chains: Chains) -> Bool {
+  match card {
+    :count(tally) => {
+      behind_her = chains.line(:mother(tally.family))
+      tally.own == behind_her.count(pup => family_of(pup) == tally.family)
+        and tally.strangers == behind_her.count(pup => family_of(pup) != tally.family)
+    }
+    :news(sighting) => sighting.place == chains.place(sighting.pup)
+      and sighting.chain_size == chains.line(chains.lead_of(sighting.pup)).size
+    :all_home => every pup: Pup { chains.place(pup).lead == :mother(family_of(pup)) }
   }
 }

@@ -183,6 +183,26 @@ pub proof fn no_tail_is_shared(chains: Chains, one: Pup, other: Pup) {
   claim one == other or chains.grip(one) == :nothing or chains.grip(one) != chains.grip(other)
 }
 
+// The claims about moves rely on `grip` and `end_of`, so these two say what those mean.
+pub proof fn each_holds_what_is_ahead(chains: Chains, pup: Pup) {
+  spec place = chains.place(pup)
+  claim match chains.grip(pup) {
+    :mother(family) => place == Place { lead: :mother(family), index: 0 }
+    :prop(prop) => place == Place { lead: :prop(prop), index: 0 }
+    :nothing => place.lead is :loose(_) and place.index == 0
+    :pup(ahead) if place.index == 0 =>
+      place.lead is :ring(_) and chains.line(place.lead).last() == ahead
+    :pup(ahead) =>
+      chains.lead_of(ahead) == place.lead and chains.place(ahead).index == place.index - 1
+  }
+}
+
+pub proof fn an_end_is_free(chains: Chains, lead: Lead, pup: Pup) {
+  claim if chains.has_end(lead) { chains.grip(pup) != chains.end_of(lead) }
+  claim if lead is :mother(_) | :prop(_) { chains.has_end(lead) }
+  claim chains.has_end(chains.lead_of(pup)) == (chains.lead_of(pup) is not :ring(_))
+}
+
 pub proof fn no_strays_means_all_sorted(chains: Chains, pup: Pup) {
   claim if chains.stray_count() == 0 { chains.line(:mother(family_of(pup))).has(pup) }
 
