@@ -55,3 +55,10 @@ pub fn Family.litter(self) -> List<Pup> { all_pups.filter(pup => family_of(pup) 
 expect births.size == pup_count and Family.all.size == 12
 expect Set.of(births.map(birth => birth.name)).size == pup_count
 expect Family.bobbin.litter() == [5, 6, 7, 8] and name_of(6) == "Bea"
+
+test "a pup's name has the initial of the mother that it's given" {
+  pup = each(all_pups)
+  family = family_of(pup)
+  expect family.mother.lower_ascii().ends_with(" {family.name}")
+  expect name_of(pup).lower_ascii()[0] == family.name[0]
+}
