@@ -39,3 +39,6 @@ pub fn ease(share: F64) -> F64 {
   part = share.clamp(0.0, 1.0)
   part * part * (3.0 - 2.0 * part)
 }
+
+// Every rule about who is nearest, or near enough, is measured with this.
+expect Point { x: 1.0, y: 2.0, z: 3.0 }.distance_to(Point { x: 3.0, y: -1.0, z: 9.0 }) == 7.0

@@ -108,16 +108,61 @@ fn run_for_tail(edit party: Party, pup: Pup, lead: Lead, seconds: F64) {
 
 // The tail that the leader of a loose chain would go for now.
 pub fn wanted_by(party: Party, pup: Pup) -> Tail? {
+  spec nose = party.pups[pup].nose
+  claim if result is some(tail) {
+    would_take(party, pup, tail.lead) and identical(tail.tip, party.end_of(tail.lead))
+  }
+
+  claim every lead: Lead {
+    if would_take(party, pup, lead) {
+      result is some(tail) and not party.end_of(lead).distance_to(nose) < tail.tip.distance_to(nose)
+    }
+  }
+
   tails_for(party, pup).min_by(tail => tail.tip.distance_to(party.pups[pup].nose))
 }
 
 // Every tail that the leader of a loose chain is able and willing to take.
 pub fn tails_for(party: Party, pup: Pup) -> List<Tail> {
+  claim every tail in result {
+    would_take(party, pup, tail.lead) and identical(tail.tip, party.end_of(tail.lead))
+  }
+
+  claim every lead: Lead {
+    if would_take(party, pup, lead) {
+      any tail in result { tail.lead == lead }
+    }
+  }
+
   chains = party.story.chains
   own = chains.lead_of(pup)
-  (mothers_and_props + party.searches.keys())
+  leads = mothers_and_props + party.searches.keys()
+  prove every lead: Lead {
+    leads.has(lead) == (lead is :mother(_) | :prop(_) or party.searches.has(lead))
+  }
+
+  willing = leads
     .filter(lead => chains.has_end(lead) and party.searches[own].spurned != lead)
     .filter(lead => lead != own or chains.line(own).size >= smallest_ring)
-    .map(lead => Tail { lead, tip: party.end_of(lead) })
-    .filter(tail => tail.tip.y < highest_tail)
+  prove every lead: Lead {
+    if would_take(party, pup, lead) { willing.has(lead) }
+  }
+
+  tails = willing.map(lead => Tail { lead, tip: party.end_of(lead) })
+  prove every tail in tails {
+    willing.has(tail.lead) and identical(tail.tip, party.end_of(tail.lead))
+  }
+
+  tails.filter(tail => tail.tip.y < highest_tail)
+}
+
+// The limits are written out again, so that a slip in a constant breaks the proof.
+spec fn would_take(party: Party, pup: Pup, lead: Lead) -> Bool {
+  chains = party.story.chains
+  own = chains.lead_of(pup)
+  (lead is :mother(_) | :prop(_) or party.searches.has(lead))
+    and chains.has_end(lead)
+    and party.searches[own].spurned != lead
+    and (lead != own or chains.line(own).size >= 3)
+    and party.end_of(lead).y < 60.0
 }

@@ -1,3 +1,4 @@
+import /site/src/rules/chains { Grip }
 import ./rehearsal { drop_at }
 
 test "a loose pup takes the prop that it lands beside, and its followers come too" {
@@ -12,6 +13,52 @@ test "a loose pup takes the prop that it lands beside, and its followers come to
 test "a loose pup takes the end of the wrong family" {
   var party = Party(1)
   drop_at(edit party, 4, party.pups[8].rump)
+  party.advance(0.1)
+  expect party.story.chains.grip(4) == :pup(8)
+}
+
+// The tails that nobody is holding in the opening shot, apart from the Acorns'.
+fn opening_tails(party: Party) -> List<(Grip, Point)> {
+  youngest = Family.all[1..].filter_map(family => family.litter().last())
+  youngest.map(pup => (Grip.pup(pup), party.pups[pup].rump))
+    + party.cords.map(cord => (Grip.prop(cord.prop), cord.tip()))
+}
+
+test "if the room stands still, a pup runs to the nearest tail from anywhere on the floor" {
+  opening = Party(1)
+  tails = opening_tails(opening)
+  var taken = Set<Grip>()
+  for across in -15..=15 {
+    for back in 0..=20 {
+      var party = copy opening
+      spot = Point { x: F64(across) * 75.0, z: F64(back) * 75.0 }.in_bounds()
+      drop_at(edit party, 4, spot)
+      for _ in 0..160 { step(edit party, 0.025) }
+      (nearest, tip) = tails.sorted_by(tail => tail.1.distance_to(spot))[0]
+      expect party.story.chains.grip(4) == nearest and party.pups[4].nose.distance_to(tip) < 24.0
+      taken.add(nearest)
+    }
+  }
+
+  expect taken.size == tails.size
+}
+
+test "a pup passes over the end of a chain that dangles right above it" {
+  var party = Party(1)
+  drop_at(edit party, 2, party.end_of(:prop(:white_balloon)))
+  party.advance(1.0)
+  while party.pups[4].rump.y < 62.0 { party.advance(0.025) }
+  drop_at(edit party, 47, party.pups[4].rump.flat())
+  expect tails_for(party, 47).all(tail => tail.lead != :prop(:white_balloon))
+  party.advance(2.0)
+  expect party.story.chains.grip(47) != :nothing
+  expect party.story.chains.line(:prop(:white_balloon)) == [2, 3, 4]
+}
+
+test "the end of another loose chain is a tail too" {
+  var party = Party(1)
+  drop_at(edit party, 4, Point { x: -1300.0, z: 1400.0 })
+  drop_at(edit party, 8, Point { x: -1350.0, z: 1400.0 })
   party.advance(0.1)
   expect party.story.chains.grip(4) == :pup(8)
 }
@@ -45,6 +92,16 @@ test "two pups are too few to start a waltz" {
   var party = Party(1)
   drop_at(edit party, 3, Point { x: -1300.0, z: 1400.0 })
   party.advance(3.0)
+  expect party.story.chains.lead_of(3) is :mother(_) | :prop(_)
+}
+
+test "three are enough, but a waltz that's sneezed apart doesn't just close up again" {
+  var party = Party(1)
+  drop_at(edit party, 2, Point { x: -1300.0, z: 1400.0 })
+  party.advance(1.0)
+  expect party.story.chains.grip(2) == :pup(4)
+  sneeze(edit party, 3)
+  while party.story.chains.grip(3) == :nothing { party.advance(0.025) }
   expect party.story.chains.lead_of(3) is :mother(_) | :prop(_)
 }
 
