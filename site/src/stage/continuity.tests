@@ -1,0 +1,109 @@
+// Watches the film a step at a time, for anything that the audience couldn't believe. The limits
+// are written out here, and not taken from the code. A pup is 43 long, and scampers 16 in a step.
+import /site/src/rules/cast { Family, Prop, Pup, all_pups, family_of }
+import ./party { Party }
+import ./rehearsal { drop_at, expect_everyone_safe }
+import ./strays { Feather }
+
+const step_seconds = 0.025
+
+data Shoot {
+  party: Party,
+  // How long each pup has been well away from what it's holding.
+  seconds_apart: List<F64> = List.filled(48, 0.0),
+  rescue_count: Int = 0,
+}
+
+fn Shoot.roll(edit self, steps: Int) {
+  for _ in 0..steps {
+    before = copy @party
+    @party.advance(step_seconds)
+    expect_everyone_safe(@party)
+    for pup in all_pups { @watch_pup(before, pup) }
+    for family in Family.all { @watch_mother(before, family) }
+  }
+}
+
+fn Shoot.watch_pup(edit self, before: Party, pup: Pup) {
+  (had, has) = (before.story.chains.grip(pup), @party.story.chains.grip(pup))
+  nose = @party.pups[pup].nose
+  expect nose.distance_to(before.pups[pup].nose) < 16.1
+
+  held = @party.point_of(has) else nose
+  is_waltzing = @party.story.chains.lead_of(pup) is :ring(_)
+  if had == :nothing and has != :nothing and not is_waltzing {
+    expect nose.distance_to(held) < 43.0 and held.y < 76.0
+  }
+
+  // A waltzer holds the tip of a tail, and not the rump.
+  is_apart = has == had and nose.distance_to(held) > if is_waltzing { 86.0 } else { 43.0 }
+  @seconds_apart[pup] = if is_apart { @seconds_apart[pup] + step_seconds } else { 0.0 }
+  expect @seconds_apart[pup] < 4.0
+}
+
+fn Shoot.watch_mother(edit self, before: Party, family: Family) {
+  (was, now) = (before.mother(family), @party.mother(family))
+  chains = before.story.chains
+  astray = all_pups.filter(pup => family_of(pup) == family and not chains.is_home(pup))
+  if now.mood is :tugging(_) and was.mood != now.mood {
+    expect astray.any(pup => (before.pups[pup].rump - was.body.nose).flat().length() < 45.0)
+  }
+
+  // A loose pup can run home by itself, but any other has to be towed.
+  towed =
+    astray.filter(pup => @party.story.chains.is_home(pup) and chains.lead_of(pup) is not :loose(_))
+  first = towed.min_by(pup => chains.place(pup).index) else return
+  expect was.mood == :tugging(first) and was.mood_age > 1.0
+  expect towed.any(pup => before.pups[pup].rump.distance_to(now.body.nose) < 45.0)
+  expect before.pups[first].nose.y < 43.0
+  @rescue_count += 1
+}
+
+test "a mother walks up to her pups before she tows them, whatever they're holding" {
+  var shoot = Shoot { party: Party(1) }
+  drop_at(edit shoot.party, 2, shoot.party.end_of(:prop(each(Prop.all))).flat())
+  shoot.roll(600)
+  expect shoot.rescue_count == 1 and shoot.party.story.chains.stray_count() == 0
+}
+
+test "a balloon is hauled down before its riders let go" {
+  var shoot = Shoot { party: Party(1) }
+  rider = each(0, 4)
+  drop_at(
+    edit shoot.party,
+    rider,
+    shoot.party.end_of(:prop(each(Prop.white_balloon, :striped_balloon))),
+  )
+  shoot.roll(200)
+  expect shoot.party.pups[rider].nose.y > 150.0
+  shoot.roll(600)
+  expect shoot.rescue_count == 1 and shoot.party.pups[rider].nose.y < 1.0
+}
+
+// A sneeze, the prop that the pup is led to, and the steps until the next.
+type Pranks = List<(Pup, Prop?, u8)> where it.size <= 10
+
+test "nothing unbelievable happens after any sneezes and drags" (seed: u8, pranks: Pranks) {
+  set_time_limit(5m)
+  var shoot = Shoot { party: Party(seed) }
+  for (pup, lure, steps) in pranks {
+    strays.sneeze(edit shoot.party, pup)
+    feather =
+      lure.map(prop => Feather { place: shoot.party.end_of(:prop(prop)).flat(), is_held: false })
+    strays.offer_feather(edit shoot.party, pup, feather)
+    shoot.roll(steps)
+  }
+
+  shoot.roll(800)
+}
+
+test "nor when one long chain has brothers and sisters at both ends" {
+  set_time_limit(120s)
+  var shoot = Shoot { party: Party(3) }
+  for pup in all_pups { strays.sneeze(edit shoot.party, pup) }
+  own_end = shoot.party.story.chains.lead_of(2)
+  for pup in all_pups[3..] + all_pups[..2] { shoot.party.story.clamp(pup, own_end) }
+  shoot.party.story.clamp(2, each(own_end, :mother(:winkle), :prop(:striped_balloon)))
+  shoot.roll(2400)
+  expect shoot.party.story.chains.stray_count() == 0
+}
