@@ -80,6 +80,30 @@ test "a balloon is hauled down before its riders let go" {
   expect shoot.rescue_count == 1 and shoot.party.pups[rider].nose.y < 1.0
 }
 
+test "if the pup that a mother is tugging is sneezed away, she has to take hold of the rest" {
+  var shoot = Shoot { party: Party(1) }
+  drop_at(edit shoot.party, 0, shoot.party.end_of(:prop(:cats_tail)))
+  while shoot.party.mother(:acorn).mood is not :tugging(_) { shoot.roll(1) }
+  shoot.roll(each(1, 30, 54))
+  strays.sneeze(edit shoot.party, 1)
+  shoot.roll(80)
+  expect shoot.party.story.chains.is_home(0)
+}
+
+test "two mothers who have each other's pups both get them back" {
+  var shoot = Shoot { party: Party(1) }
+  (acorn, bobbin) = (each(0..5), each(5..9))
+  for pup in [acorn, bobbin] { strays.sneeze(edit shoot.party, pup) }
+  shoot.party.story.clamp(acorn, :mother(:bobbin))
+  shoot.party.story.clamp(bobbin, :mother(:acorn))
+  shoot.roll(40)
+
+  // They'd set off one card apart, but it's hardest when each is chasing the other.
+  for family in [Family.acorn, :bobbin] { shoot.party.mother(family).feel(:fetching) }
+  shoot.roll(400)
+  expect shoot.rescue_count == 2
+}
+
 // A sneeze, the prop that the pup is led to, and the steps until the next.
 type Pranks = List<(Pup, Prop?, u8)> where it.size <= 10
 

@@ -93,11 +93,18 @@ fn obstacle(body: Body, is_making_a_scene: Bool) -> Obstacle {
   Obstacle { place: body.middle(), berth: if is_making_a_scene { 190.0 } else { 95.0 } }
 }
 
-// A pup only lets go once it's back on the floor.
 fn tug(edit party: Party, family: Family, pup: Pup, seconds: F64) {
+  // A pup only lets go once it's back on the floor, or at a tail's height above it.
+  claim if (old party).pups.get(pup) is some(body) and body.nose.y > 40.0 {
+    identical(party.story, old party.story)
+  }
+
   hold = scruff(party, pup)
   party.mother(family).hang_on(hold, seconds)
   if party.mother(family).mood_age < tug_seconds or party.pups[pup].nose.y > 40.0 { return }
+
+  // A sneeze can take away the pup that she had hold of, and leave her far from the rest.
+  if party.mother(family).body.nose.distance_to(hold) >= grab_reach { return }
   party.story.fetch(pup)
   party.add_gag(:pop, party.pups[pup].nose)
   party.mother(family).feel(:cuddling)
