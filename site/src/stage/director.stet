@@ -28,6 +28,15 @@ pub fn take_notes(edit party: Party) {
 }
 
 pub fn step(edit party: Party, seconds: F64) {
+  claim identical(party.story.chains, old party.story.chains)
+
+  // Only the oldest close-up can end, and then the next starts from its beginning.
+  spec owed = old party.story.reunions
+  claim party.story.reunions == owed
+    or (not owed.is_empty()
+      and party.story.reunions == owed[1..]
+      and party.director.close_up_progress == 0.0)
+
   run_close_up(edit party, seconds)
   party.director.newsworthy.retain(pup => not party.story.chains.is_home(pup))
   party.director.card_age += seconds

@@ -3,6 +3,7 @@ import random { Rng }
 import /site/src/rules/cards { Tally }
 import /site/src/rules/cast { Family, Prop, Pup, all_pups, family_of }
 import /site/src/rules/chains { Grip, Lead }
+import /site/src/rules/moves { nobody_leaves_home }
 import /site/src/rules/story { Story }
 import ./body { Body, mother_length, pup_length }
 import ./dancers { Dancer, Guest }
@@ -89,11 +90,16 @@ pub fn Party.new(seed: Int) -> Party {
 fn dancers_at(time: F64) -> List<Dancer> { Guest.all.map(guest => Dancer.at(guest, time)) }
 
 pub fn Party.advance(edit self, seconds: F64) {
+  // Only the audience can part a pup from its mother.
+  claim nobody_leaves_home(old @story.chains, @story.chains)
+
   steps = (seconds / longest_step).ceil().to_int_clamped(0)
   for _ in 0..steps { @step(seconds / F64(steps)) }
 }
 
 fn Party.step(edit self, seconds: F64) {
+  claim nobody_leaves_home(old @story.chains, @story.chains)
+
   @time += seconds
   @dancers = dancers_at(@time)
   feet = @feet()

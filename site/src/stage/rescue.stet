@@ -1,6 +1,7 @@
 // What a mother does about it: she carries on, stops, counts, and goes to tow them back.
 import /site/src/rules/cards { Tally }
 import /site/src/rules/cast { Family, Prop, Pup, all_pups }
+import /site/src/rules/moves { nobody_leaves_home }
 import ./body { Body }
 import ./mother { Mood, Mother, Obstacle }
 import ./party { Party }
@@ -13,6 +14,8 @@ const cuddle_seconds = 1.5
 const grab_reach = 45.0
 
 pub fn step(edit party: Party, family: Family, feet: [Shoe], seconds: F64) {
+  claim nobody_leaves_home(old party.story.chains, party.story.chains)
+
   tally = Tally.of(party.story.chains, family)
   mood = next_mood(party, party.mother(family), tally)
   party.mother(family).feel(mood)

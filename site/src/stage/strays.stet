@@ -1,6 +1,7 @@
 // What a chain does once it has been sneezed loose: it flies, lands, and runs for the nearest tail.
 import /site/src/rules/cast { Family, Prop, Pup }
 import /site/src/rules/chains { Lead }
+import /site/src/rules/moves { lets_go, nobody_leaves_home }
 import ./body { Body }
 import ./director
 import ./party { Party }
@@ -37,6 +38,8 @@ pub data Search {
 pub data Tail { lead: Lead, tip: Point }
 
 pub fn sneeze(edit party: Party, pup: Pup) {
+  claim lets_go(old party.story.chains, party.story.chains, pup)
+
   if party.story.chains.grip(pup) == :nothing { return }
   body = party.pups[pup]
   left = party.story.chains.lead_of(pup)
@@ -56,11 +59,15 @@ pub fn sneeze(edit party: Party, pup: Pup) {
 
 // Shows a loose pup the feather, or takes it away. A pup that's holding something ignores it.
 pub fn offer_feather(edit party: Party, pup: Pup, feather: Feather?) {
+  claim identical(party.story, old party.story)
+
   if party.story.chains.grip(pup) != :nothing { return }
   party.searches[party.story.chains.lead_of(pup)].feather = feather
 }
 
 pub fn step(edit party: Party, seconds: F64) {
+  claim nobody_leaves_home(old party.story.chains, party.story.chains)
+
   for lead in party.searches.keys() {
     if party.story.chains.line(lead).first() is some(pup) {
       move_leader(edit party, pup, lead, seconds)
