@@ -12,7 +12,7 @@ import ./mother { Mother }
 import ./props { Cord }
 import ./rescue
 import ./rings { Ring }
-import ./shoes { Shoe, dodge }
+import ./shoes { Shoe, dodge, spares }
 import ./space { Point }
 import ./strays { Search }
 
@@ -99,6 +99,7 @@ pub fn Party.advance(edit self, seconds: F64) {
 
 fn Party.step(edit self, seconds: F64) {
   claim nobody_leaves_home(old @story.chains, @story.chains)
+  claim is_nobody_underfoot(self)
 
   @time += seconds
   @dancers = dancers_at(@time)
@@ -160,8 +161,35 @@ pub fn Party.feet(self) -> List<Shoe> { @dancers.flat_map(dancer => dancer.shoes
 pub fn Party.bodies(self) -> List<Body> { @pups + @mothers.map(mother => mother.body) }
 
 fn Party.mind_the_shrews(edit self) {
+  claim is_nobody_underfoot(self)
+
   shrews = @bodies().flat_map(body => [body.nose, body.middle(), body.rump])
-  for edit dancer in @dancers {
-    for edit shoe in dancer.shoes { shoe.mind(shrews) }
+  for index, edit dancer in @dancers {
+    invariant every done in @dancers[..index] { all_spare(done.shoes, shrews) }
+
+    for foot, edit shoe in dancer.shoes {
+      invariant all_spare(dancer.shoes[..foot], shrews)
+
+      shoe.mind(shrews)
+    }
+  }
+}
+
+spec fn is_nobody_underfoot(party: Party) -> Bool {
+  every dancer in party.dancers {
+    every shoe in dancer.shoes {
+      every pup in party.pups { spares_body(shoe, pup) }
+        and every mother in party.mothers { spares_body(shoe, mother.body) }
+    }
+  }
+}
+
+spec fn spares_body(shoe: Shoe, body: Body) -> Bool {
+  spares(shoe, body.nose) and spares(shoe, body.middle()) and spares(shoe, body.rump)
+}
+
+spec fn all_spare(shoes: [Shoe], shrews: [Point]) -> Bool {
+  every shoe in shoes {
+    every shrew in shrews { spares(shoe, shrew) }
   }
 }

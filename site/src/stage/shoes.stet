@@ -17,16 +17,18 @@ pub data Shoe {
 
 // Raises the shoe as far as it takes to clear everyone.
 pub fn Shoe.mind(edit self, shrews: [Point]) {
-  claim every shrew in shrews {
-    if (shrew.x - @place.x).abs() <= sole_reach.x and (shrew.z - @place.z).abs() <= sole_reach.z {
-      not @place.y < headroom
-    }
-  }
+  claim every shrew in shrews { spares(self, shrew) }
 
   for shrew in shrews {
     needed = clearance(shrew.x - @place.x, shrew.z - @place.z)
     if @place.y < needed { @place.y = needed }
   }
+}
+
+pub spec fn spares(shoe: Shoe, shrew: Point) -> Bool {
+  is_under = (shrew.x - shoe.place.x).abs() <= sole_reach.x
+    and (shrew.z - shoe.place.z).abs() <= sole_reach.z
+  not (is_under and shoe.place.y < headroom)
 }
 
 // A shoe starts to rise just before a shrew gets under it, so that it doesn't jerk.
