@@ -7,9 +7,14 @@ import ./program { Program }
 import ./projector
 import ./rules/cast { name_of, pup_count }
 import ./rules/mishaps { Mishap }
+import ./rules/story { Story }
 import ./rules/wording
 import ./show
 import ./sound/piano
+import ./stage/director
+
+// Only the director's timer can end a close-up.
+claim never uses Story.finish_close_up except [director.run_close_up]
 
 view Page() {
   <main class="dark theatre" on.keydown={keys.press(event)}>

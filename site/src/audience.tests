@@ -4,6 +4,7 @@ import ./picture/camera { Dot, project }
 import ./picture/picking
 import ./rules/cast { Pup }
 import ./stage/party { Party }
+import ./stage/space { Point }
 
 // Opens the page paused on its opening shot, which is the same every time. Every frame has to be
 // drawn, so the window is small and the frames are few.
@@ -35,14 +36,18 @@ pub fn click_at(tab: BrowserTab, spot: Dot) {
   tab.pointer_up()
 }
 
+pub fn drag_to(tab: BrowserTab, pup: Pup, place: Point) {
+  point_at(tab, mark_of(pup))
+  tab.pointer_down()
+  point_at(tab, project(place))
+  tab.pointer_up()
+}
+
 // The cat's tail always swishes the same way, and an Acorn takes about two seconds to get there.
 pub fn drag_to_cat(tab: BrowserTab, pup: Pup) {
   var later = Party(0)
   later.advance(2.0)
-  point_at(tab, mark_of(pup))
-  tab.pointer_down()
-  point_at(tab, project(later.end_of(:prop(:cats_tail))))
-  tab.pointer_up()
+  drag_to(tab, pup, later.end_of(:prop(:cats_tail)))
 }
 
 // From 0 for black to 255 for white.

@@ -12,6 +12,7 @@ import ./picture/titles
 import ./picture/wear
 import ./show
 import ./sound/piano
+import ./stage/party { Party }
 
 // The film is cranked at no more than about 30 frames a second, however fast the screen is.
 const shortest_frame = 0.028
@@ -47,14 +48,17 @@ fn draw_frame(pen: Pen, backdrop: HTMLCanvasElement, grain: [HTMLCanvasElement])
     flourishes.draw(pen, show.party)
     if hands.chosen_pup() is some(pup) { flourishes.draw_choice(pen, show.party, pup) }
     feather.draw(pen, show.party)
-    draw_inserts(pen)
+    draw_inserts(pen, show.party)
   })
 
   wear.draw(pen, grain, hands.viewport.width, film_time)
 }
 
-fn draw_inserts(pen: Pen) {
-  if show.party.story.reunions.first() is some(reunion) {
+fn draw_inserts(pen: Pen, party: Party) {
+  claim before close_up.draw(reunion: drawn) { party.story.reunions.first() == drawn }
+  claim if succeeds and not party.story.reunions.is_empty() { close_up.draw called }
+
+  if party.story.reunions.first() is some(reunion) {
     // A close-up goes beside the card if there's room, and otherwise below it.
     side = if reunion.pups[0] % 2 == 0 { -1.0 } else { 1.0 }
     (offset, y, scale) = if hands.viewport.is_narrow() {
@@ -64,9 +68,7 @@ fn draw_inserts(pen: Pen) {
     }
 
     middle = dot(hands.viewport.middle + offset * side, y)
-    close_up.draw(
-      pen, reunion, show.party.director.close_up_progress, middle, scale, show.party.time,
-    )
+    close_up.draw(pen, reunion, party.director.close_up_progress, middle, scale, party.time)
   }
 
   if show.card_words is some(words) { titles.draw(pen, words, hands.viewport) }

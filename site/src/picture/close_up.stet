@@ -19,6 +19,8 @@ const huddle = [
 ]
 
 pub fn draw(pen: Pen, reunion: Reunion, progress: F64, middle: Dot, scale: F64, time: F64) {
+  claim before draw_caption(_, caption) { caption == wording.of_reunion(reunion) }
+
   openness = ease(min(progress, 1.0 - progress) / 0.14)
   placed(pen, middle, scale, () => {
     disc(pen, dot(0.0, 0.0), (radius + 16.0) * openness, gray(0))
@@ -37,6 +39,10 @@ pub fn draw(pen: Pen, reunion: Reunion, progress: F64, middle: Dot, scale: F64, 
 }
 
 fn draw_embrace(pen: Pen, reunion: Reunion, progress: F64, time: F64) {
+  // It shows the right mother, with as many pups as came home.
+  claim before shrew.draw(_, _, looks) { looks.family == family_of(reunion.pups[0]) }
+  claim if succeeds { shrew.draw.calls.size == 1 + reunion.pups.size }
+
   family = family_of(reunion.pups[0])
   has_met = progress > 0.3
   face = if has_met { shrew.Face.blissful } else { :calm }

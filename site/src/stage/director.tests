@@ -16,3 +16,25 @@ test "a backlog of forty-eight reunions is all shown, in order, within a minute"
 
   expect shown == cast.all_pups and party.story.reunions.is_empty()
 }
+
+test "a close-up runs from start to finish, for three seconds, or nearly one in a montage" {
+  var party = Party(8)
+  for pup in reverse cast.all_pups { strays.sneeze(edit party, pup) }
+  for pup in cast.all_pups { party.story.fetch(pup) }
+
+  var lengths = List<F64>()
+  for owed in reverse 1..=48 {
+    var progress = List<F64>()
+    while party.story.reunions.size == owed {
+      progress.push(party.director.close_up_progress)
+      party.advance(0.02)
+      expect party.story.card != :all_home or party.story.reunions.is_empty()
+    }
+
+    expect progress == progress.sorted() and progress.first() == 0.0
+    expect progress.last() is some(last) and 0.95 < last < 1.0
+    lengths.push(F64(progress.size) * 0.02)
+  }
+
+  expect lengths.all(length => length > 0.85) and lengths[47].is_near(3.2, 0.05)
+}
