@@ -60,6 +60,18 @@ test "leaving the window in the middle of a drag lets the pup go" {
   expect is_told(tab, "Mrs. Acorn got Amos back")
 }
 
+test "so does letting go of the button outside the picture" {
+  set_time_limit(120s)
+  tab = take_seat()
+  point_at(tab, mark_of(4))
+  tab.pointer_down()
+  point_at(tab, dot(800.0, 850.0))
+  tab.point_at(css(".prompt"), 5.0, 5.0)
+  tab.pointer_up()
+  tab.press("p")
+  expect is_told(tab, "Mrs. Acorn got Amos back")
+}
+
 test "an upright phone shows a slice of the floor, which a finger pans" {
   tab = take_seat()
   tab.resize(390, 800)

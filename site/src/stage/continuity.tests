@@ -29,7 +29,13 @@ fn Shoot.watch_pup(edit self, before: Party, pup: Pup) {
   nose = @party.pups[pup].nose
   expect nose.distance_to(before.pups[pup].nose) < 16.1
 
-  held = @party.point_of(has) else nose
+  held = match has {
+    :mother(family) => @party.mother(family).body.rump
+    :prop(prop) => @party.cords[Int(prop)].tip()
+    :pup(ahead) => @party.pups[ahead].rump
+    :nothing => nose
+  }
+
   is_waltzing = @party.story.chains.lead_of(pup) is :ring(_)
   if had == :nothing and has != :nothing and not is_waltzing {
     expect nose.distance_to(held) < 43.0 and held.y < 76.0

@@ -38,3 +38,13 @@ test "a close-up runs from start to finish, for three seconds, or nearly one in 
 
   expect lengths.all(length => length > 0.85) and lengths[47].is_near(3.2, 0.05)
 }
+
+test "a sneeze alone can complete a scene" {
+  var party = Party(1)
+  for family in cast.Family.all {
+    expect party.director.filmed.is_empty()
+    strays.sneeze(edit party, family.litter()[0])
+  }
+
+  expect party.director.filmed == Set.of([Mishap.pandemonium])
+}

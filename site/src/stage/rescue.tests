@@ -51,6 +51,40 @@ test "a mother carries on a few steps, and stands still for her card" {
   expect party.story.card is some(:count(_)) and party.mother(:acorn).body.travelled < walked + 1.0
 }
 
+fn counts_among(seen: [Text]) -> List<Text> { seen.filter(words => words.contains(" came with ")) }
+
+test "a mother who loses another on her way to the first stops to count again" {
+  var party = Party(1)
+  drop_at(edit party, 4, party.end_of(:prop(:cats_tail)))
+  party.advance(6.5)
+  expect party.mother(:acorn).mood == :fetching
+  drop_at(edit party, 2, party.end_of(:prop(:cats_tail)))
+  expect counts_among(watch(edit party, 30)) == ["“One, two... two?” Mrs. Acorn came with five."]
+}
+
+test "a mother whose pup is back before she has stopped doesn't count" {
+  var party = Party(1)
+  drop_at(edit party, 4, party.pups[3].rump)
+  strays.offer_feather(edit party, 4, Feather { place: party.pups[3].rump, is_held: false })
+  expect watch(edit party, 15)
+    == ["Mrs. Acorn got Amos back again.", "All forty-eight present and correct. For the moment."]
+}
+
+test "mothers get their cards in the order that they stopped" {
+  var party = Party(1)
+  for pup in [9, 0, 44, 5] {
+    drop_at(edit party, pup, party.end_of(:prop(:cats_tail)))
+    party.advance(0.3)
+  }
+
+  expect counts_among(watch(edit party, 15)) == [
+    "“... Nobody?” Mrs. Crumpet came with three.",
+    "“... Nobody?” Mrs. Acorn came with five.",
+    "“... Nobody?” Widow Winkle came with four.",
+    "“... Nobody?” Mrs. Bobbin came with four.",
+  ]
+}
+
 fn play_safely(edit party: Party, seconds: F64) {
   party.advance(seconds)
   expect_everyone_safe(party)
