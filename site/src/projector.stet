@@ -10,6 +10,7 @@ import ./picture/ink { Pen }
 import ./picture/scene
 import ./picture/titles
 import ./picture/wear
+import ./rules/wording { Words }
 import ./show
 import ./sound/piano
 import ./stage/party { Party }
@@ -48,15 +49,18 @@ fn draw_frame(pen: Pen, backdrop: HTMLCanvasElement, grain: [HTMLCanvasElement])
     flourishes.draw(pen, show.party)
     if hands.chosen_pup() is some(pup) { flourishes.draw_choice(pen, show.party, pup) }
     feather.draw(pen, show.party)
-    draw_inserts(pen, show.party)
+    draw_inserts(pen, show.party, show.card_words)
   })
 
   wear.draw(pen, grain, hands.viewport.width, film_time)
 }
 
-fn draw_inserts(pen: Pen, party: Party) {
+fn draw_inserts(pen: Pen, party: Party, card_words: Words?) {
+  // The picture has the same close-up and card as the subtitles.
   claim before close_up.draw(reunion: drawn) { party.story.reunions.first() == drawn }
   claim if succeeds and not party.story.reunions.is_empty() { close_up.draw called }
+  claim before titles.draw(words: drawn) { card_words == drawn }
+  claim if succeeds and card_words is not none { titles.draw called }
 
   if party.story.reunions.first() is some(reunion) {
     // A close-up goes beside the card if there's room, and otherwise below it.
@@ -71,7 +75,7 @@ fn draw_inserts(pen: Pen, party: Party) {
     close_up.draw(pen, reunion, party.director.close_up_progress, middle, scale, party.time)
   }
 
-  if show.card_words is some(words) { titles.draw(pen, words, hands.viewport) }
+  if card_words is some(words) { titles.draw(pen, words, hands.viewport) }
 }
 
 // Gives the canvas as many pixels as it covers, up to a limit that old film has no need to pass.

@@ -50,6 +50,16 @@ fn depth_of(cord: Cord) -> F64 {
 }
 
 fn draw_figure(pen: Pen, party: Party, figure: Figure) {
+  // A pup is drawn where it is, in its own family's hat.
+  claim if succeeds and figure is :pup(_) { shrew.draw called }
+  claim before shrew.draw(_, pose, looks) {
+    if figure is :pup(pup) {
+      party.pups.get(pup) is some(body)
+        and identical(pose, Pose.of(body))
+        and looks.family == family_of(pup)
+    }
+  }
+
   match figure {
     :prop(prop) => trinkets.draw(pen, party.cords[Int(prop)], party.time)
     :cat => trinkets.draw_cat(pen, party.story.chains.line(:prop(:cats_tail)).size > 0, party.time)

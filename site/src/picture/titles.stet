@@ -31,6 +31,19 @@ fn draw_border(pen: Pen) {
 }
 
 fn draw_words(pen: Pen, words: Words) {
+  // Both of the card's lines get written.
+  claim if succeeds {
+    any lettering.wrap(_, text, _) returned wrapped {
+      text == words.line and lettering.write_rows(rows: wrapped) called
+    }
+  }
+
+  claim if succeeds {
+    any lettering.wrap(_, text, _) returned wrapped {
+      text == words.aside and lettering.write_rows(rows: wrapped) called
+    }
+  }
+
   size = if words.line.char_count() < 24 { 54.0 } else { 39.0 }
   lettering.set_roman(pen, 24.0)
   small = lettering.wrap(pen, words.aside, 570.0)
