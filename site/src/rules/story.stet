@@ -68,6 +68,14 @@ pub fn Story.clamp(edit self, pup: Pup, target: Lead) {
 
   var next = @chains
   next.clamp(pup, target)
+
+  // Only its followers can come home with it, and only to the mother whose chain it joins.
+  prove every other: Pup {
+    if next.is_home(other) and not @chains.is_home(other) {
+      target == :mother(family_of(other)) and @chains.lead_of(other) == @chains.lead_of(pup)
+    }
+  }
+
   @move_on_to(next, @chains.lead_of(pup))
 }
 

@@ -155,12 +155,9 @@ pub fn tails_for(party: Party, pup: Pup) -> List<Tail> {
     if would_take(party, pup, lead) { willing.has(lead) }
   }
 
-  tails = willing.map(lead => Tail { lead, tip: party.end_of(lead) })
-  prove every tail in tails {
-    willing.has(tail.lead) and identical(tail.tip, party.end_of(tail.lead))
-  }
-
-  tails.filter(tail => tail.tip.y < highest_tail)
+  willing
+    .map(lead => Tail { lead, tip: party.end_of(lead) })
+    .filter(tail => tail.tip.y < highest_tail)
 }
 
 // The limits are written out again, so that a slip in a constant breaks the proof.
