@@ -16,26 +16,30 @@ It's a web page written in Stet, whose pages are experimental. It has been tried
 ## The rules
 
 **No pup is lost, and each holds one thing at a time.**
-- Proved: every pup is in exactly one place in exactly one chain, and no two hold the same thing. A sneeze or a grab changes that pup's grip and nobody else's, so its followers come along.
-- Only tested: everyone stays inside the frame, and a pup is drawn where its chain says.
+- Proved: every pup is in exactly one place in exactly one chain, and no two hold the same thing. A sneeze or a grab changes that pup's grip and nobody else's, so its followers come along. A rescue takes a pup and the brothers and sisters right behind it, and leaves everyone in the same order.
+- Only tested: a click picks the pup that's under it, everyone stays inside the frame, each pup keeps up with what it's holding, and each is drawn once.
 
 **No pup is hurt.** Shrews edge away from shoes, and a shoe waits in the air above any that haven't.
-- Proved: a shoe that's given the shrews' positions ends up raised if any of them is under its sole.
-- Only tested: every shoe is given every shrew's position, after each step.
+- Proved: after each step of the film, any shoe with a shrew's nose, middle or rump under its sole is raised. A tug never pulls a pup off while it's more than about its own length above the floor.
+- Only tested: the size of a sole and how high it's raised, since the proof takes those from the code. Also that no pup falls faster than it can scamper.
 
 **The title cards tell the truth.**
-- Proved: the facts on the card that's up are true of the chains at that moment. Those are how many pups a mother has behind her and how many are hers, where a pup is in which chain, or that everyone is home. A true card is never refused.
-- Only tested: putting those facts into words, and which card comes when.
+- Proved: the facts on the card that's up are true of the chains at that moment. Those are how many pups a mother has behind her and how many are hers, where a pup is in which chain, or that everyone is home. A true card is never refused, and a sneeze, a grab or a rescue takes a card down only by making it false.
+- Only tested: putting those facts into words, which is tried for every possible count and every prop. Also that those are the words that reach the screen, and which card comes when.
 
 **Each reunion earns a close-up.**
-- Proved: whenever pups get back to their mother, one close-up is queued, with just those pups and the chain that they came from. A sneeze, a grab or a rescue that brings nobody home queues none.
-- Only tested: the queue is played in order, and its captions.
+- Proved: whenever pups get back to their mother, one close-up is queued, with just those pups, all of one family, and the chain that they came from. A sneeze, a grab or a rescue that brings nobody home queues none. None of those drops a close-up, and nor does a card going up or down. Only the oldest can be ended, and it's the one that's drawn, with the right mother and the right number of pups.
+- Only tested: each one plays from start to finish, for three seconds, or about one when many are waiting. Also its caption, and that the subtitle agrees with the picture.
 
 **Left alone, every family sorts itself out.**
-- Proved: each rescue leaves fewer strays, no grab takes a pup from its mother, and with no strays every pup is in its own mother's chain.
-- Only tested: the mothers really get there. It took under two minutes after every generated session of sneezes and drags, after all 48 links sneezed at once, and with one chain of all 48.
+- Proved: however long the film runs by itself, no pup leaves its mother. Each rescue leaves fewer strays, and with no strays every pup is in its own mother's chain.
+- Only tested: the mothers really get there, and have hold of a pup before they tow it. It took under two minutes after every generated session of sneezes and drags, after all 48 links sneezed at once, and with one chain of all 48.
 
-**A loose pup grabs the nearest tail.** This is only tested. It passes over a tail that's high in the air, and over the chain that it has just left, unless you lead it back. A chain needs three pups to reach its own end.
+**A loose pup grabs the nearest tail.** It passes over a tail that's high in the air, and over the chain that it has just left, unless you lead it back. A chain needs three pups to reach its own end, though a waltz goes on when rescues leave it with fewer.
+- Proved: the tail that a pup picks is one that these rules allow, and none that they allow is nearer. If there's any such tail, it picks one.
+- Only tested: the pup runs to that tail, and bites only once it's there, unless it's the chain's own end, which curls round to meet it. So is what the choice is made from: where each tail is and how far, which chains are loose, and which one the pup has just left.
+
+The proofs don't rule out a panic. That only a loose pup grabs, that it grabs a free end, and that only a stray is rescued are checked on every call, as is any index that isn't proved. The claims about drawing rely on Stet's experimental model of a page, and say only what each drawing function is given.
 
 The page's tests read its words and a few of its pixels. The rest of the drawing was checked by eye, and nobody has listened to the piano.
 
