@@ -28,3 +28,16 @@ test "a count comes down once a sneeze makes it wrong, even while paused, and sh
   tab.press("p")
   expect becomes_true(12s, () => subtitles(tab) == ["“One... one?” Mrs. Acorn came with five."])
 }
+
+test "with every pup astray at once, the first card is still a mother's count" {
+  set_time_limit(120s)
+  tab = take_seat()
+  for _ in 0..12 {
+    for key in ["up", "s"] { tab.press(key) }
+  }
+
+  expect tally(tab) == "0 of 48 with Mother" and subtitles(tab).is_empty()
+  tab.press("p")
+  expect becomes_true(12s, () => not subtitles(tab).is_empty())
+  expect subtitles(tab)[0].contains("” Mrs. Acorn came with five.")
+}

@@ -41,6 +41,7 @@ pub fn draw(pen: Pen, reunion: Reunion, progress: F64, middle: Dot, scale: F64, 
 fn draw_embrace(pen: Pen, reunion: Reunion, progress: F64, time: F64) {
   // It shows the right mother, with as many pups as came home.
   claim before shrew.draw(_, _, looks) { looks.family == family_of(reunion.pups[0]) }
+  claim before shrew.draw(_, _, looks) { looks.is_mother == (shrew.draw.calls.size == 0) }
   claim if succeeds { shrew.draw.calls.size == 1 + reunion.pups.size }
 
   family = family_of(reunion.pups[0])
