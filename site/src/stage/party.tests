@@ -1,4 +1,4 @@
-import ./rehearsal { expect_everyone_safe }
+import ./rehearsal { drop_at, expect_everyone_safe }
 
 test "undisturbed families stroll about safely, nose to tail" {
   var party = Party(each(1, 2))
@@ -19,4 +19,32 @@ test "every prop's tip stays low enough for a pup to reach" {
     party.advance(0.1)
     expect party.cords.all(cord => cord.tip().y < 30.0)
   }
+}
+
+fn shoe_over(party: Party, pup: Pup) -> Shoe? {
+  nose = party.pups[pup].nose
+  party.feet().first_where(
+    shoe => (shoe.place.x - nose.x).abs() < 150.0 and (shoe.place.z - nose.z).abs() < 35.0
+  )
+}
+
+test "a pup that sneezes under a shoe doesn't hop into the sole" {
+  var party = Party(1)
+  party.pups[4] = Body(party.feet()[1].place.flat(), Point { z: 1.0 }, pup_length)
+  strays.sneeze(edit party, 4)
+  party.advance(0.25)
+  expect party.pups[4].nose.y > 80.0
+  expect shoe_over(party, 4) is some(shoe) and shoe.place.y > party.pups[4].nose.y
+}
+
+test "nobody waltzes through the pups on a balloon" {
+  var party = Party(1)
+  party.advance(each(10.0, 35.0, 40.0))
+  drop_at(edit party, 16, party.end_of(:prop(:striped_balloon)))
+  for _ in 0..200 {
+    party.advance(0.025)
+    if shoe_over(party, 16) is some(shoe) { expect shoe.place.y > party.pups[16].nose.y }
+  }
+
+  expect party.pups[16].nose.y > 200.0
 }
