@@ -37,6 +37,21 @@ test "a pup that sneezes under a shoe doesn't hop into the sole" {
   expect shoe_over(party, 4) is some(shoe) and shoe.place.y > party.pups[4].nose.y
 }
 
+// Otherwise a dancer would have to step right over it whenever it had riders.
+test "a balloon never drifts among the dancers" {
+  var party = Party(1)
+  balloon = each(Prop.all.filter(props.is_balloon))
+  for tick in 0..20_000 {
+    time = F64(tick) * 0.1
+    party.dancers = dancers_at(time)
+    party.cords[Int(balloon)].swing(party.dancers, time, 0.1)
+    for shoe in party.feet() {
+      gap = shoe.place - party.cords[Int(balloon)].knot()
+      expect gap.x.abs() > 200.0 or gap.z.abs() > 65.0
+    }
+  }
+}
+
 test "nobody waltzes through the pups on a balloon" {
   var party = Party(1)
   party.advance(each(10.0, 35.0, 40.0))

@@ -5,7 +5,7 @@ import ./party { Party }
 import ./space { Point }
 import ./strays { sneeze }
 
-// Everyone is in the picture, and nobody is under a shoe that's low enough to hurt.
+// Everyone is in the picture, and every sole is either beside them or well above them.
 pub fn expect_everyone_safe(party: Party) {
   feet = party.dancers.flat_map(dancer => dancer.shoes)
   for body in party.bodies() {
@@ -13,7 +13,7 @@ pub fn expect_everyone_safe(party: Party) {
       expect point.distance_to(point.in_bounds()) < 0.001 and point.y < 400.0
       for shoe in feet {
         gap = shoe.place - point
-        expect gap.x.abs() > 175.0 or gap.z.abs() > 40.0 or shoe.place.y >= 70.0
+        expect gap.x.abs() > 175.0 or gap.z.abs() > 40.0 or shoe.place.y >= point.y + 70.0
       }
     }
   }

@@ -25,10 +25,10 @@ pub fn Shoe.mind(edit self, shrews: [Point]) {
   }
 }
 
+// The limits are written out again, so that a slip in a constant breaks the proof.
 pub spec fn spares(shoe: Shoe, shrew: Point) -> Bool {
-  is_under = (shrew.x - shoe.place.x).abs() <= sole_reach.x
-    and (shrew.z - shoe.place.z).abs() <= sole_reach.z
-  not (is_under and shoe.place.y < headroom)
+  is_in_line = (shrew.x - shoe.place.x).abs() <= 175.0 and (shrew.z - shoe.place.z).abs() <= 40.0
+  not (is_in_line and shoe.place.y < shrew.y + 70.0)
 }
 
 // A shoe starts to rise just before a shrew gets under it, so that it doesn't jerk.
