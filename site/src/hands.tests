@@ -26,7 +26,7 @@ test "a pup that's dropped on a balloon takes its string" {
   point_at(tab, dot(320.0, 360.0))
   tab.press("p")
 
-  // After two seconds the Gussets' tail is passing the string, and may be the nearer.
+  // By then the pup has got there, and no family's tail is as near as the string.
   wait(3s)
   tab.pointer_up()
   expect is_told(tab, "Amos has the white balloon, and high hopes. Nobody follows.")

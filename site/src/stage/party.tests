@@ -54,11 +54,11 @@ test "a balloon never drifts among the dancers" {
 
 test "nobody waltzes through the pups on a balloon" {
   var party = Party(1)
-  party.advance(each(10.0, 35.0, 40.0))
+  party.advance(35.0)
   drop_at(edit party, 16, party.end_of(:prop(:striped_balloon)))
   for _ in 0..200 {
     party.advance(0.025)
-    if shoe_over(party, 16) is some(shoe) { expect shoe.place.y > party.pups[16].nose.y }
+    expect shoe_over(party, 16) is none
   }
 
   expect party.pups[16].nose.y > 200.0

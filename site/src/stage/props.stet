@@ -60,8 +60,8 @@ fn knot_of(prop: Prop, dancers: [Dancer], time: F64) -> Point {
     :brides_ribbon => dancers[Int(Guest.bride)].hem() + Point { x: 190.0, y: 20.0, z: -50.0 }
     :white_streamer => Point { x: 480.0, y: 800.0, z: 130.0 } + bearing(time * 0.5) * 110.0
     :silver_streamer => Point { x: -300.0, z: 70.0 } + wander(time * 0.16 + 0.3, 170.0, 60.0)
-    :white_balloon => Point { x: -510.0, y: 205.0, z: 300.0 } + wander(time * 0.21, 110.0, 50.0)
-    :striped_balloon => Point { x: 520.0, y: 205.0, z: 340.0 } + wander(time * 0.17, 110.0, 50.0)
+    :white_balloon => Point { x: -490.0, y: 205.0, z: 195.0 } + wander(time * 0.21, 90.0, 35.0)
+    :striped_balloon => Point { x: 380.0, y: 205.0, z: 145.0 } + wander(time * 0.17, 90.0, 35.0)
     :clockwork_mouse => Point { y: 18.0, z: 220.0 } + wander(time * 0.23, 500.0, 140.0)
     :cats_tail => cat_place + Point { x: -20.0, y: 40.0 }
   }

@@ -2,8 +2,8 @@
 import ./space { Point }
 
 // A sole reaches this far from its middle, and no shrew stands taller than the headroom.
-pub const sole_reach = Point { x: 175.0, z: 40.0 }
-pub const headroom = 70.0
+const sole_reach = Point { x: 175.0, z: 40.0 }
+const headroom = 70.0
 
 pub data Shoe {
   // The middle of the sole, and where that comes down next.
@@ -20,7 +20,7 @@ pub fn Shoe.mind(edit self, shrews: [Point]) {
   claim every shrew in shrews { spares(self, shrew) }
 
   for shrew in shrews {
-    needed = clearance(shrew.x - @place.x, shrew.z - @place.z)
+    needed = clearance(shrew.x - @place.x, shrew.z - @place.z, shrew.y + headroom)
     if @place.y < needed { @place.y = needed }
   }
 }
@@ -32,10 +32,10 @@ pub spec fn spares(shoe: Shoe, shrew: Point) -> Bool {
 }
 
 // A shoe starts to rise just before a shrew gets under it, so that it doesn't jerk.
-fn clearance(dx: F64, dz: F64) -> F64 {
-  if dx.abs() <= sole_reach.x and dz.abs() <= sole_reach.z { return headroom }
+fn clearance(dx: F64, dz: F64, height: F64) -> F64 {
+  if dx.abs() <= sole_reach.x and dz.abs() <= sole_reach.z { return height }
   gap = max(dx.abs() - sole_reach.x, dz.abs() - sole_reach.z)
-  headroom * (1.0 - gap / 24.0)
+  height * (1.0 - gap / 24.0)
 }
 
 // The velocity at which a shrew at `point` edges away from where shoes are landing. It's less than
