@@ -63,3 +63,13 @@ test "nobody waltzes through the pups on a balloon" {
 
   expect party.pups[16].nose.y > 200.0
 }
+
+test "every family is still on the move when the film has run by itself for five minutes" {
+  var party = Party(0)
+  party.advance(300.0)
+  before = copy party.mothers
+  party.advance(20.0)
+  for index, mother in party.mothers {
+    expect mother.body.travelled - before[index].body.travelled > 600.0
+  }
+}
