@@ -1,3 +1,4 @@
+import math
 import ./rehearsal { drop_at, expect_everyone_safe }
 
 test "undisturbed families stroll about safely, nose to tail" {
@@ -71,5 +72,39 @@ test "every family is still on the move when the film has run by itself for five
   party.advance(20.0)
   for index, mother in party.mothers {
     expect mother.body.travelled - before[index].body.travelled > 600.0
+  }
+}
+
+// Lines a family up behind its mother, who is facing along `course`.
+fn line_up(edit party: Party, family: Family, spot: Point, course: F64) {
+  heading = space.bearing(course)
+  party.mother(family).body = Body(spot, heading, mother_length)
+  party.mother(family).course = course
+  for index, pup in family.litter() {
+    nose = spot - heading * (mother_length + pup_length * F64(index))
+    party.pups[pup] = Body(nose, heading, pup_length)
+  }
+}
+
+test "families that pile up against any edge of the floor all get away, and across it" (
+  direction: u8,
+  pile: List<(Family, i8)>,
+) {
+  set_time_limit(5m)
+  var party = Party(1)
+  course = F64(direction) / 256.0 * math.tau
+  edge = (Point { z: 300.0 } + space.bearing(course) * 1300.0).in_bounds()
+  for (family, offset) in pile {
+    line_up(edit party, family, (edge + Point { x: F64(offset) / 2.0 }).in_bounds(), course)
+  }
+
+  before = copy party.mothers
+  party.advance(15.0)
+  for mother in party.mothers { expect mother.body.travelled > 450.0 }
+
+  // A mother picks a new goal only once she has got across to the last.
+  while before.any(mother => party.mother(mother.family).goal == mother.goal) {
+    party.advance(1.0)
+    expect party.time < 120.0
   }
 }
