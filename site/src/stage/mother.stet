@@ -36,10 +36,14 @@ pub fn Mother.stroll(edit self, crowd: [Obstacle], dodge: Point, edit rng: Rng, 
   if (@goal.x - @body.nose.x).abs() < 60.0 { @choose_goal(edit rng) }
   ahead = @body.nose + bearing(@course) * 45.0
   var wish = (@goal - @body.nose).flat().with_length(1.0) + dodge / 120.0
-  for obstacle in crowd {
-    overlap = obstacle.berth - obstacle.place.distance_to(ahead)
-    if overlap > 0.0 {
-      wish += (@body.nose - obstacle.place).with_length(overlap / 110.0)
+
+  // At the edge she has nowhere left to give way to, and a crowd could pin her there for good.
+  if ahead.in_bounds() == ahead {
+    for obstacle in crowd {
+      overlap = obstacle.berth - obstacle.place.distance_to(ahead)
+      if overlap > 0.0 {
+        wish += (@body.nose - obstacle.place).with_length(overlap / 110.0)
+      }
     }
   }
 
