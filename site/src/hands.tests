@@ -72,6 +72,19 @@ test "so does letting go of the button outside the picture" {
   expect is_told(tab, "Mrs. Acorn got Amos back")
 }
 
+// The browser's menu swallows the button's release, and the page hears only that it lost the
+// pointer.
+test "so does a menu that opens in the middle of a drag" {
+  set_time_limit(120s)
+  tab = take_seat()
+  point_at(tab, mark_of(4))
+  tab.pointer_down()
+  point_at(tab, dot(800.0, 850.0))
+  tab.fire_event(css("canvas"), "lostpointercapture")
+  tab.press("p")
+  expect is_told(tab, "Mrs. Acorn got Amos back")
+}
+
 test "an upright phone shows a slice of the floor, which a finger pans" {
   tab = take_seat()
   tab.resize(390, 800)
