@@ -43,6 +43,7 @@ view Screen() {
       on.pointermove={hands.move(event)}
       on.pointerup={hands.release(event)}
       on.pointercancel={hands.release(event)}
+      on.lostpointercapture={hands.release(event)}
       on.pointerleave={hands.leave()}
     ></canvas>
     <p class="pan-hint">"← Drag the scenery to look around →"</p>
