@@ -1,3 +1,4 @@
+import /site/src/rules/chains { Lead }
 import ./strays
 
 test "a backlog of forty-eight reunions is all shown, in order, within a minute" {
@@ -47,4 +48,19 @@ test "a sneeze alone can complete a scene" {
   }
 
   expect party.director.filmed == Set.of([Mishap.pandemonium])
+}
+
+test "so can a rescue, by making a chain of twelve" {
+  var party = Party(1)
+  for (pup, target) in [
+    (0, Lead.prop(:silver_streamer)), (40, :mother(:acorn)), (41, :mother(:acorn)),
+    (44, :mother(:acorn)),
+  ] {
+    strays.sneeze(edit party, pup)
+    party.story.clamp(pup, target)
+  }
+
+  while not party.story.chains.is_home(0) { party.advance(0.025) }
+  expect party.story.chains.line(:mother(:acorn)).size == 13
+  expect party.director.filmed.has(:conga)
 }
