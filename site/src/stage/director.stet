@@ -27,6 +27,12 @@ pub fn take_notes(edit party: Party) {
   }
 }
 
+pub spec fn is_every_scene_ticked(party: Party) -> Bool {
+  every mishap in Mishap.all {
+    if mishap.is_happening(party.story.chains) { party.director.filmed.has(mishap) }
+  }
+}
+
 pub fn step(edit party: Party, seconds: F64) {
   claim identical(party.story.chains, old party.story.chains)
 

@@ -100,6 +100,7 @@ pub fn Party.advance(edit self, seconds: F64) {
 fn Party.step(edit self, seconds: F64) {
   claim nobody_leaves_home(old @story.chains, @story.chains)
   claim is_nobody_underfoot(self)
+  claim director.is_every_scene_ticked(self)
 
   @time += seconds
   @dancers = dancers_at(@time)
