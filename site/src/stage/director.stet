@@ -20,8 +20,15 @@ pub data Director {
   filmed: Set<Mishap> = Set(),
 }
 
-// Ticks off whatever is happening now. Only a sneeze or a bite can start a scene.
+// Ticks off whatever is happening now.
 pub fn take_notes(edit party: Party) {
+  claim is_every_scene_ticked(party)
+  claim every mishap in Mishap.all {
+    if party.director.filmed.has(mishap) {
+      (old party.director.filmed).has(mishap) or mishap.is_happening(party.story.chains)
+    }
+  }
+
   for mishap in Mishap.all {
     if mishap.is_happening(party.story.chains) { party.director.filmed.add(mishap) }
   }
@@ -43,6 +50,7 @@ pub fn step(edit party: Party, seconds: F64) {
       and party.story.reunions == owed[1..]
       and party.director.close_up_progress == 0.0)
 
+  take_notes(edit party)
   run_close_up(edit party, seconds)
   party.director.newsworthy.retain(pup => not party.story.chains.is_home(pup))
   party.director.card_age += seconds

@@ -54,6 +54,8 @@ pub fn sneeze(edit party: Party, pup: Pup) {
   }
 
   party.add_gag(:sneeze, body.nose)
+
+  // The film may be paused, so this can't wait for the director's next step.
   director.take_notes(edit party)
 }
 
@@ -103,7 +105,6 @@ fn run_for_tail(edit party: Party, pup: Pup, lead: Lead, seconds: F64) {
     party.story.clamp(pup, tail.lead)
     party.add_gag(:bite, tail.tip)
     party.director.newsworthy.push(pup)
-    director.take_notes(edit party)
     return
   }
 
