@@ -62,6 +62,15 @@ test "a mother who loses another on her way to the first stops to count again" {
   expect counts_among(watch(edit party, 30)) == ["“One, two... two?” Mrs. Acorn came with five."]
 }
 
+test "so does one who loses a pup in the very frame that she got it back" {
+  var party = Party(1)
+  drop_at(edit party, 2, party.end_of(:prop(:cats_tail)))
+  while not party.story.chains.is_home(2) { party.advance(0.025) }
+  drop_at(edit party, 3, party.end_of(:prop(:white_streamer)))
+  expect counts_among(watch(edit party, 30))
+    == ["“One, two, three... three?” Mrs. Acorn came with five."]
+}
+
 test "a mother whose pup is back before she has stopped doesn't count" {
   var party = Party(1)
   drop_at(edit party, 4, party.pups[3].rump)
