@@ -71,6 +71,33 @@ test "so does one who loses a pup in the very frame that she got it back" {
     == ["“One, two, three... three?” Mrs. Acorn came with five."]
 }
 
+test "at whatever step of a rescue a pup is lost, its mother counts before she fetches anyone" {
+  set_time_limit(120s)
+  var party = Party(1)
+  drop_at(edit party, 2, party.pups[1].rump)
+
+  // The first strays are either led straight home, or left for her to tow.
+  if each(true, false) {
+    strays.offer_feather(edit party, 2, Feather { place: party.pups[1].rump, is_held: false })
+  }
+
+  while party.story.card != :all_home {
+    var worse = copy party
+    drop_at(
+      edit worse,
+      party.story.chains.line(:mother(:acorn)).last() else panic("two stay"),
+      party.end_of(:prop(:cats_tail)),
+    )
+    while worse.story.card is not some(:count(Tally { family: :acorn, .. })) {
+      worse.advance(0.025)
+      expect worse.mother(:acorn).mood is :oblivious | :puzzled | :counting
+      expect worse.time < party.time + 6.0
+    }
+
+    party.advance(0.025)
+  }
+}
+
 test "a mother whose pup is back before she has stopped doesn't count" {
   var party = Party(1)
   drop_at(edit party, 4, party.pups[3].rump)
