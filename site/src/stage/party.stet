@@ -111,6 +111,7 @@ fn Party.step(edit self, seconds: F64) {
   @move_props(seconds)
   for family in Family.all { rescue.step(edit self, family, feet, seconds) }
   strays.step(edit self, seconds)
+  rescue.note_arrivals(edit self)
   rings.step(edit self, feet, seconds)
   for lead in @story.chains.leads() { @trail(lead, feet, seconds) }
   director.step(edit self, seconds)

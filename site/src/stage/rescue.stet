@@ -24,6 +24,13 @@ pub fn step(edit party: Party, family: Family, feet: [Shoe], seconds: F64) {
   act(edit party, family, dodge(feet, party.mother(family).body.nose), seconds)
 }
 
+// Each mother feels the pups that came home in this step, or they could hide a loss in the next.
+pub fn note_arrivals(edit party: Party) {
+  for edit mother in party.mothers {
+    mother.load.own = Tally.of(party.story.chains, mother.family).own
+  }
+}
+
 // The director moves her on from `puzzled` and `counting`, since she has to wait for her card.
 fn next_mood(party: Party, mother: Mother, tally: Tally) -> Mood {
   has_lost_one = tally.own < mother.load.own
