@@ -1,4 +1,7 @@
+import /site/src/stage/body { Body }
 import /site/src/stage/rehearsal { drop_at }
+import /site/src/stage/space { bearing }
+import ./shrew { Pose }
 
 test "a click on a pup that hangs from a balloon picks that pup, and not the one below" {
   var party = Party(1)
@@ -6,4 +9,23 @@ test "a click on a pup that hangs from a balloon picks that pup, and not the one
   party.advance(4.5)
   expect party.pups[17].rump.y > 150.0
   expect pup_at(party, project(party.pups[17].middle())) == 17
+}
+
+test "however a chain is turned or tilted, a pup is picked from its link to its middle, as drawn" (
+  turn: u8,
+  tilt: u8,
+  depth: u8,
+) {
+  var party = Party(1)
+  (heading, pitch) = (bearing(F64(turn) / 40.0), F64(tilt) / 163.0)
+  back = (heading * pitch.cos()).at_height(pitch.sin()) * -43.0
+  for pup in all_pups {
+    nose = Point { y: 200.0, z: F64(depth) * 5.0 } + back * F64(pup % 3)
+    party.pups[pup] = Body { nose, rump: nose + back, length: 43.0, heading }
+  }
+
+  // A chain that's seen end on has its pups on top of each other.
+  pose = Pose.of(party.pups[1])
+  if pose.back.length() < pose.size / 4.0 { return }
+  for along in [0.0, 0.25, 0.5] { expect pup_at(party, pose.at(along, 0.35)) == 1 }
 }
