@@ -8,6 +8,7 @@ import /site/src/stage/space { Point }
 import ./camera { Dot, dot, project, scale_at }
 import ./ink { Pen, disc, gray, outline, placed, stroke, wash }
 import ./lettering
+import ./shrew { Pose }
 
 pub fn draw(pen: Pen, party: Party) {
   for mother in party.mothers { draw_mood(pen, party, mother) }
@@ -87,7 +88,8 @@ fn draw_gag(pen: Pen, gag: Gag) {
 // Rings the link that would come apart, and names the pup that would let go.
 pub fn draw_choice(pen: Pen, party: Party, pup: Pup) {
   nose = party.pups[pup].nose
-  disc(pen, above(nose, 15.0), 8.0 + 14.0 * scale_at(nose.z), wash(100, 0.2))
+  link = Pose.of(party.pups[pup]).at(0.0, 0.35)
+  disc(pen, link, 8.0 + 14.0 * scale_at(nose.z), wash(100, 0.2))
   stroke(pen, 6.0, gray(outline))
   stroke(pen, 3.0, gray(100))
   lettering.set_italic(pen, 24.0)

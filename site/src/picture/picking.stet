@@ -4,14 +4,12 @@ import /site/src/stage/party { Party }
 import /site/src/stage/props { is_balloon }
 import /site/src/stage/space { Point }
 import ./camera { Dot, dot, floor_under, project }
+import ./shrew { Pose }
 
 const reach = 46.0
 
 // A pup is picked by its head, so that the link at its nose is nearer to it than to the pup ahead.
-pub fn head_of(party: Party, pup: Pup) -> Dot {
-  body = party.pups[pup]
-  project(body.nose.mix(body.rump, 0.33) + Point { y: 15.0 })
-}
+pub fn head_of(party: Party, pup: Pup) -> Dot { Pose.of(party.pups[pup]).at(0.33, 0.35) }
 
 pub fn pup_at(party: Party, pointer: Dot) -> Pup? {
   nearest = try all_pups.min_by(pup => (head_of(party, pup) - pointer).length())

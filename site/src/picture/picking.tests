@@ -1,7 +1,6 @@
 import /site/src/stage/body { Body }
 import /site/src/stage/rehearsal { drop_at }
 import /site/src/stage/space { bearing }
-import ./shrew { Pose }
 
 test "a click on a pup that hangs from a balloon picks that pup, and not the one below" {
   var party = Party(1)

@@ -45,6 +45,7 @@ pub fn Pose.of(body: Body) -> Pose {
 
 pub fn Pose.snout(self) -> Dot { @at(-0.09, 0.35) }
 
+// A spot on the shrew, in lengths of its body. Its spine is 0.35 up.
 pub fn Pose.at(self, back: F64, up: F64, near: F64 = 0.0) -> Dot {
   @nose + @back * back + @up * up + @near * near
 }
