@@ -38,6 +38,15 @@ test "a pup that sneezes under a shoe doesn't hop into the sole" {
   expect shoe_over(party, 4) is some(shoe) and shoe.place.y > party.pups[4].nose.y
 }
 
+test "a lace goes up with a shoe that's waiting for a shrew" {
+  var party = Party(1)
+  party.advance(1.3)
+  expect party.feet()[0].place.y < 1.0
+  drop_at(edit party, 4, party.feet()[0].place)
+  party.advance(0.025)
+  expect party.cords[Int(Prop.grooms_lace)].knot().y.is_near(70.0 + 112.0, 1.0)
+}
+
 // Otherwise a dancer would have to step right over it whenever it had riders.
 test "a balloon never drifts among the dancers" {
   var party = Party(1)
