@@ -1,6 +1,7 @@
 // Watches the film a step at a time, for anything that the audience couldn't believe. The limits
 // are written out here, and not taken from the code. A pup is 43 long, and scampers 16 in a step.
 import /site/src/rules/cast { Family, Prop, Pup, all_pups, family_of }
+import ./dancers { Guest }
 import ./party { Party }
 import ./rehearsal { drop_at, expect_everyone_safe }
 import ./strays { Feather }
@@ -21,6 +22,17 @@ fn Shoot.roll(edit self, steps: Int) {
     expect_everyone_safe(@party)
     for pup in all_pups { @watch_pup(before, pup) }
     for family in Family.all { @watch_mother(before, family) }
+    @watch_laces(before)
+  }
+}
+
+// A lace stays in its eyelet, though it may be a step late when the shoe is snatched up.
+fn Shoot.watch_laces(self, before: Party) {
+  for (lace, guest) in [(Prop.grooms_lace, Guest.groom), (:uncles_lace, :uncle)] {
+    (was, now) = (before.dancers[Int(guest)].shoes[0], @party.dancers[Int(guest)].shoes[0])
+    knot = @party.cords[Int(lace)].knot()
+    expect (knot - now.place).flat().length() < 10.0
+    expect min(was.place.y, now.place.y) + 100.0 < knot.y < now.place.y + 120.0
   }
 }
 
