@@ -5,6 +5,7 @@ import ./dancers { Guest }
 import ./party { Party }
 import ./rehearsal { drop_at, expect_everyone_safe }
 import ./strays { Feather }
+import ./space
 
 const step_seconds = 0.025
 
@@ -22,17 +23,14 @@ fn Shoot.roll(edit self, steps: Int) {
     expect_everyone_safe(@party)
     for pup in all_pups { @watch_pup(before, pup) }
     for family in Family.all { @watch_mother(before, family) }
-    @watch_laces(before)
+    @watch_laces()
   }
 }
 
-// A lace stays in its eyelet, though it may be a step late when the shoe is snatched up.
-fn Shoot.watch_laces(self, before: Party) {
+fn Shoot.watch_laces(self) {
   for (lace, guest) in [(Prop.grooms_lace, Guest.groom), (:uncles_lace, :uncle)] {
-    (was, now) = (before.dancers[Int(guest)].shoes[0], @party.dancers[Int(guest)].shoes[0])
-    knot = @party.cords[Int(lace)].knot()
-    expect (knot - now.place).flat().length() < 10.0
-    expect min(was.place.y, now.place.y) + 100.0 < knot.y < now.place.y + 120.0
+    eyelet = @party.dancers[Int(guest)].shoes[0].place + space.Point { y: 112.0, z: -8.0 }
+    expect @party.cords[Int(lace)].knot().distance_to(eyelet) < 0.001
   }
 }
 

@@ -116,8 +116,9 @@ fn Party.step(edit self, seconds: F64) {
   for lead in @story.chains.leads() { @trail(lead, feet, seconds) }
   director.step(edit self, seconds)
 
-  // This comes last, so that nobody can move under a shoe once it has looked.
+  // This comes after every shrew has moved, so that none can get under a shoe once it has looked.
   @mind_the_shrews()
+  for edit cord in @cords { cord.stay_tied(@dancers, @time) }
 }
 
 fn Party.move_props(edit self, seconds: F64) {

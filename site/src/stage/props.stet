@@ -46,6 +46,11 @@ pub fn Cord.swing(edit self, dancers: [Dancer], time: F64, seconds: F64) {
   }
 }
 
+// A lace stretches when its shoe rises for a shrew, so that the pups on it aren't yanked.
+pub fn Cord.stay_tied(edit self, dancers: [Dancer], time: F64) {
+  @pieces[0].nose = knot_of(@prop, dancers, time) + Point { y: @lift }
+}
+
 // A balloon rises to show off its passengers, whatever physics says, and sinks when it has none.
 pub fn Cord.float(edit self, passengers: Size, seconds: F64) {
   if not is_balloon(@prop) { return }
