@@ -132,3 +132,18 @@ test "the feather can lead a pup back to its own mother, which is a reunion too"
   party.advance(0.3)
   expect party.story.chains.grip(4) == :pup(3) and party.story.reunions.size == 1
 }
+
+// While the feather is held, the picture rings the tail that's wanted.
+test "the tail that's wanted is the one by the feather, before the pup has got there" {
+  var party = Party(1)
+  sneeze(edit party, 4)
+  offer_feather(edit party, 4, Feather { place: party.end_of(:prop(:cats_tail)), is_held: true })
+  expect wanted_by(party, 4)?.lead == :prop(:cats_tail)
+}
+
+test "and it's Mother's, when the pup is being led back to her" {
+  var party = Party(1)
+  sneeze(edit party, 4)
+  offer_feather(edit party, 4, Feather { place: party.pups[3].rump, is_held: true })
+  expect wanted_by(party, 4)?.lead == :mother(:acorn)
+}
