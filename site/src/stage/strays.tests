@@ -147,3 +147,24 @@ test "and it's Mother's, when the pup is being led back to her" {
   offer_feather(edit party, 4, Feather { place: party.pups[3].rump, is_held: true })
   expect wanted_by(party, 4)?.lead == :mother(:acorn)
 }
+
+test "in a still room, a lone pup takes the tail that it wanted, wherever and whenever it's let go" (
+  across: i8,
+  back: u8,
+  steps_held: u8,
+) {
+  var party = Party(1)
+  place = Point { x: F64(across) * 8.0, z: F64(back) * 4.0 }.in_bounds()
+  sneeze(edit party, 4)
+  offer_feather(edit party, 4, Feather { place, is_held: true })
+  for _ in 0..steps_held { step(edit party, 0.025) }
+  wanted = wanted_by(party, 4) else panic("there's always a tail")
+  before = copy party
+
+  offer_feather(edit party, 4, Feather { place, is_held: false })
+  for _ in 0..400 { step(edit party, 0.025) }
+  taken = before.end_of(party.story.chains.lead_of(4))
+
+  // It stops up to 24 short of the feather, so a near tie can go either way.
+  expect taken.distance_to(place).is_near(wanted.tip.distance_to(place), 48.0)
+}
