@@ -36,7 +36,8 @@ pub fn resize(width: F64) { @viewport.resize(width) }
 fn pup_at(spot: Dot) -> Pup? { picking.pup_at(show.party, spot + @viewport.corner()) }
 
 fn feather_for(drag: Drag, is_held: Bool = false) -> Feather {
-  Feather { place: picking.feather_spot(show.party, drag.now + @viewport.corner()), is_held }
+  place = picking.feather_spot(show.party, drag.now + @viewport.corner())
+  Feather { place, is_held, is_resting: not drag.has_moved }
 }
 
 fn spot_of(event: PointerEvent) -> Dot { dot(event.x, event.y) * (frame_height / event.height) }

@@ -23,10 +23,15 @@ const mothers_and_props =
   Family.all.map(family => Lead.mother(family)) + Prop.all.map(prop => Lead.prop(prop))
 
 // The audience's feather. A loose pup follows it, and looks for a tail only where it's dropped.
-pub data Feather { place: Point, is_held: Bool }
+pub data Feather {
+  place: Point,
+  is_held: Bool,
+  // It hasn't moved since the press, which may yet turn out to be only a click.
+  is_resting: Bool = false,
+}
 
 pub data Search {
-  // The chain that it has just let go of, which it won't go straight back to.
+  // The chain that it has just let go of, which it won't go back to unless it's led somewhere.
   spurned: Lead?,
   // Its velocity, until it lands.
   flight: Point?,
@@ -64,7 +69,9 @@ pub fn offer_feather(edit party: Party, pup: Pup, feather: Feather?) {
   claim identical(party.story, old party.story)
 
   if party.story.chains.grip(pup) != :nothing { return }
-  party.searches[party.story.chains.lead_of(pup)].feather = feather
+  edit search = party.searches[party.story.chains.lead_of(pup)]
+  search.feather = feather
+  if feather is some(offered) and not offered.is_resting { search.spurned = none }
 }
 
 pub fn step(edit party: Party, seconds: F64) {
@@ -95,7 +102,7 @@ fn move_leader(edit party: Party, pup: Pup, lead: Lead, seconds: F64) {
 fn chase_feather(edit body: Body, edit search: Search, feather: Feather, seconds: F64) {
   gap = body.nose.distance_to(feather.place)
   body.pull_to(body.nose.toward(feather.place, min(gap * 9.0, top_speed) * seconds), seconds)
-  if gap < bite_reach and not feather.is_held { (search.feather, search.spurned) = (none, none) }
+  if gap < bite_reach and not feather.is_held { search.feather = none }
 }
 
 fn run_for_tail(edit party: Party, pup: Pup, lead: Lead, seconds: F64) {
@@ -114,20 +121,23 @@ fn run_for_tail(edit party: Party, pup: Pup, lead: Lead, seconds: F64) {
   party.pups[pup].pull_to(nose.toward(tail.tip, speed * seconds), seconds)
 }
 
-// The tail that the leader of a loose chain would go for now.
+// The tail that the leader of a loose chain is going for, or will once it has got to its feather.
 pub fn wanted_by(party: Party, pup: Pup) -> Tail? {
-  spec nose = party.pups[pup].nose
+  spec feather = party.searches[party.story.chains.lead_of(pup)].feather
+  spec from = feather?.place else party.pups[pup].nose
   claim if result is some(tail) {
     would_take(party, pup, tail.lead) and identical(tail.tip, party.end_of(tail.lead))
   }
 
   claim every lead: Lead {
     if would_take(party, pup, lead) {
-      result is some(tail) and not party.end_of(lead).distance_to(nose) < tail.tip.distance_to(nose)
+      result is some(tail) and not party.end_of(lead).distance_to(from) < tail.tip.distance_to(from)
     }
   }
 
-  tails_for(party, pup).min_by(tail => tail.tip.distance_to(party.pups[pup].nose))
+  search = party.searches[party.story.chains.lead_of(pup)]
+  lookout = search.feather?.place else party.pups[pup].nose
+  tails_for(party, pup).min_by(tail => tail.tip.distance_to(lookout))
 }
 
 // Every tail that the leader of a loose chain is able and willing to take.

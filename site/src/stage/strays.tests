@@ -70,6 +70,21 @@ test "a pup doesn't go straight back to the tail that it let go of" {
   expect party.story.chains.grip(4) != :nothing and not party.story.chains.is_home(4)
 }
 
+test "nor does it after a click that lasted a few frames" {
+  var party = Party(1)
+  drop_at(edit party, 4, party.pups[3].rump)
+  offer_feather(edit party, 4, Feather {
+    place: party.pups[3].rump,
+    is_held: true,
+    is_resting: true,
+  })
+
+  party.advance(0.1)
+  offer_feather(edit party, 4, none)
+  party.advance(2.0)
+  expect party.story.chains.grip(4) != :nothing and not party.story.chains.is_home(4)
+}
+
 test "a balloon lifts a whole chain off the floor" {
   var party = Party(1)
   drop_at(edit party, 2, party.end_of(:prop(:white_balloon)))
