@@ -41,3 +41,12 @@ test "with every pup astray at once, the first card is still a mother's count" {
   expect becomes_true(12s, () => not subtitles(tab).is_empty())
   expect subtitles(tab)[0].contains("” Mrs. Acorn came with five.")
 }
+
+test "holding P down plays or pauses just once" {
+  tab = take_seat()
+  tab.key_down("p")
+  for _ in 0..3 {
+    expect tab.is_visible("Pause")
+    tab.key_repeat("p")
+  }
+}
