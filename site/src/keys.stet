@@ -22,6 +22,7 @@ pub fn put_away() { @chosen = none }
 
 pub fn press(event: KeyEvent) {
   action = @listener.press(event, commands) else return
+  if event.repeat and action == :pause { return }
   match (action, @chosen) {
     (:pause, _) => show.toggle_pause()
     (_, none) => @chosen = 0
