@@ -1,4 +1,4 @@
-import test_tabs { becomes_true }
+import test_tabs { BrowserTab, becomes_true, css, wait }
 import ./audience { subtitles, take_seat, tally }
 
 with test_tabs
@@ -49,4 +49,24 @@ test "holding P down plays or pauses just once" {
     expect tab.is_visible("Pause")
     tab.key_repeat("p")
   }
+}
+
+// Chooses Amos, and makes him sneeze without letting go of S.
+fn take_up_amos(tab: BrowserTab) {
+  for _ in 0..5 { tab.press("right") }
+  tab.key_down("s")
+}
+
+test "while S is held, the arrows lead the pup, here to the cat" {
+  set_time_limit(120s)
+  tab = take_seat()
+  take_up_amos(tab)
+  for _ in 0..16 { tab.press("up") }
+  for _ in 0..11 { tab.press("left") }
+  tab.key_up("s")
+  tab.press("p")
+  expect becomes_true(
+    12s,
+    () => subtitles(tab).any(text => text.starts_with("Amos has found a real tail.")),
+  )
 }
