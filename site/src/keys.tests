@@ -70,3 +70,29 @@ test "while S is held, the arrows lead the pup, here to the cat" {
     () => subtitles(tab).any(text => text.starts_with("Amos has found a real tail.")),
   )
 }
+
+test "a held key keeps a pup loose as a held button does, and lets it go however the hold ends" {
+  set_time_limit(5m)
+  tab = take_seat()
+  take_up_amos(tab)
+  for key in ["right", "p"] { tab.press(key) }
+  expect becomes_true(12s, () => not subtitles(tab).is_empty())
+  tab.key_repeat("s")
+  wait(3s)
+  expect tab.is_visible("0 of 11 scenes") and tally(tab) == "47 of 48 with Mother"
+
+  match each("key up", "another window", "key up in the program") {
+    "key up" => tab.key_up("s")
+    "another window" => {
+      tab.hide()
+      tab.show()
+    }
+    else => {
+      tab.press_in("Program", "enter")
+      tab.key_up("s")
+      tab.press("escape")
+    }
+  }
+
+  expect becomes_true(40s, () => tally(tab) == "48 of 48 with Mother")
+}
