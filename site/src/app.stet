@@ -17,7 +17,7 @@ import ./stage/director
 claim never uses Story.finish_close_up except [director.run_close_up]
 
 view Page() {
-  <main class="dark theatre" on.keydown={keys.press(event)}>
+  <main class="dark theatre" on.keydown={keys.press(event)} on.keyup={keys.release(event)}>
     <Screen/>
     <Subtitles/>
     <footer>

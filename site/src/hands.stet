@@ -93,11 +93,12 @@ fn let_go(id: Int) {
   show.offer_feather(drag.pup, if drag.has_moved { feather_for(drag) } else { none })
 }
 
-// A button that's let go in another window is never reported, and would keep a pup loose for good.
+// A button or a key that's let go in another window is never reported, and would keep a pup loose.
 task let_go_on_leaving {
   loop {
     await Window.wait_for(["blur"])
     for id in @drags.keys() { let_go(id) }
     @panners = gestures.Pointers()
+    keys.let_go()
   }
 }

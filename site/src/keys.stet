@@ -2,6 +2,11 @@
 import widgets/shortcuts { Command }
 import ./rules/cast { Family, Pup, family_of, pup_count }
 import ./show
+import ./stage/space { Point }
+import ./stage/strays { Feather }
+
+// How far one press of an arrow moves the feather.
+const feather_step = 40.0
 
 pub type Action = next_pup | previous_pup | next_family | previous_family | sneeze | pause
 
@@ -10,23 +15,34 @@ pub const commands: List<Command<Action>> = [
   Command { id: :previous_pup, label: "Previous pup", keys: "left" },
   Command { id: :next_family, label: "Next family", keys: "up" },
   Command { id: :previous_family, label: "Previous family", keys: "down" },
-  Command { id: :sneeze, label: "Sneeze", keys: "s" },
+  Command { id: :sneeze, label: "Sneeze. Hold it down, and the arrows lead the pup.", keys: "s" },
   Command { id: :pause, label: "Pause or play", keys: "p" },
 ]
+
+// The pup that's being led while S is down. `code` is that key's, whatever Shift does to it.
+data Hold { pup: Pup, code: Text, feather: Feather }
 
 pub var chosen: Pup? = none
 
 var listener = shortcuts.Listener()
+var hold: Hold? = none
 
 pub fn put_away() { @chosen = none }
 
 pub fn press(event: KeyEvent) {
   action = @listener.press(event, commands) else return
-  if event.repeat and action == :pause { return }
+  if event.repeat and action is :pause | :sneeze { return }
+  if edit @hold is some(hold) and direction_of(action) is some(direction) {
+    place = (hold.feather.place + direction * feather_step).in_bounds()
+    hold.feather = Feather { place, is_held: true }
+    show.offer_feather(hold.pup, hold.feather)
+    return
+  }
+
   match (action, @chosen) {
     (:pause, _) => show.toggle_pause()
     (_, none) => @chosen = 0
-    (:sneeze, some(pup)) => show.sneeze(pup)
+    (:sneeze, some(pup)) => sneeze_and_hold(pup, event.code)
     (:next_pup, some(pup)) => @chosen = (pup + 1).floor_mod(pup_count)
     (:previous_pup, some(pup)) => @chosen = (pup - 1).floor_mod(pup_count)
     (:next_family, some(pup)) => @chosen = eldest_of_neighbor(pup, 1)
@@ -36,4 +52,32 @@ pub fn press(event: KeyEvent) {
 
 fn eldest_of_neighbor(pup: Pup, step: Int) -> Pup {
   Family.all[(Int(family_of(pup)) + step).floor_mod(Family.all.size)].litter()[0]
+}
+
+table direction_of(action: Action) -> Point? {
+  :next_pup         => Point { x: 1.0 }
+  :previous_pup     => Point { x: -1.0 }
+  :next_family      => Point { z: 1.0 }
+  :previous_family  => Point { z: -1.0 }
+  :sneeze or :pause => none
+}
+
+fn sneeze_and_hold(pup: Pup, code: Str) {
+  let_go()
+  show.sneeze(pup)
+  feather = Feather { place: show.party.pups[pup].nose.flat(), is_held: true, is_resting: true }
+  show.offer_feather(pup, feather)
+  @hold = Hold { pup, code, feather }
+}
+
+pub fn release(event: KeyEvent) {
+  if @hold?.code == event.code { let_go() }
+}
+
+pub fn let_go() {
+  Hold { pup, feather, .. } = @hold.take() else return
+  show.offer_feather(
+    pup,
+    if feather.is_resting { none } else { Feather { ..feather, is_held: false } },
+  )
 }
