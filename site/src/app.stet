@@ -12,9 +12,18 @@ import ./rules/wording
 import ./show
 import ./sound/piano
 import ./stage/director
+import ./stage/rescue
+import ./stage/strays
 
 // Only the director's timer can end a close-up.
 claim never uses Story.finish_close_up except [director.run_close_up]
+
+// Each move has one way in, so that nothing can skip its rules about heights and nearness.
+claim never uses Story.fetch except [rescue.tug]
+claim never uses Story.clamp except [strays.run_for_tail]
+
+// Only a press makes a pup sneeze.
+claim never uses Story.sneeze except [hands.press, keys.press]
 
 view Page() {
   <main class="dark theatre" on.keydown={keys.press(event)} on.keyup={keys.release(event)}>

@@ -2,6 +2,7 @@
 import /site/src/rules/cast { Family, Prop, Pup }
 import /site/src/rules/chains { Lead }
 import /site/src/rules/moves { lets_go, nobody_leaves_home }
+import /site/src/rules/story { Story }
 import ./body { Body }
 import ./director
 import ./party { Party }
@@ -106,6 +107,11 @@ fn chase_feather(edit body: Body, edit search: Search, feather: Feather, seconds
 }
 
 fn run_for_tail(edit party: Party, pup: Pup, lead: Lead, seconds: F64) {
+  // It bites the tail that it wants, and no other.
+  claim before Story.clamp(_, biter, target) {
+    biter == pup and wanted_by(old party, pup)?.lead == target
+  }
+
   nose = party.pups[pup].nose
   tail = wanted_by(party, pup) else return
   if tail.lead == lead or nose.distance_to(tail.tip) < bite_reach {
