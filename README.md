@@ -3,7 +3,7 @@
 A silent film that you can meddle with. Twelve mother shrews lead 48 pups in chains across a wedding dance floor, and any pup that you shake loose grabs the nearest thing resembling a tail. Its mother stops, counts, and comes to tow it back.
 
 - **Click a link,** and it sneezes apart.
-- **Drag from a link,** and the loose pup follows your feather. Let go beside a shoelace, a balloon, the cat, the wrong family or the chain's own end.
+- **Drag from a link,** and the loose pup follows your feather. Let go beside a shoelace, a balloon, the cat, the wrong family or the chain's own end. The big ring marks the tail that's nearest the feather.
 - **From the keyboard,** the arrows choose a pup, S makes it sneeze and P pauses. Hold S down, and the arrows move the feather. You can set all this up while it's paused.
 - **Program** lists eleven scenes to arrange, and says where everyone is. **Piano** turns on the music, and **Flicker** steadies the picture. On an upright phone, drag the scenery to look around.
 
@@ -13,6 +13,14 @@ It's a web page written in Stet, whose pages are experimental. It has been tried
     stet test           # the page's tests need Chromium
     stet prove
 
+## Questions for the owner
+
+The spec doesn't settle these.
+- **Should a waltz break up when rescues leave fewer than three?** It goes on, so the last pup spins with its own tail in its teeth, and a card can say "A waltz for one." The rest could instead look for a new tail.
+- **Should a pup have to reach its own end before it bites?** It bites at once, even from several pups' lengths away, and then the chain curls into a ring. It could instead chase its end first.
+- **May a pup go back to the very rump that it let go of?** It passes over the chain that it left, but can take that rump again if it has since become the end of another chain. It could instead remember the rump, or always take the nearest.
+- **Is a drop of a pup's own length harmless?** A tug can pull one off a balloon from that height. Mother could instead haul it all the way down.
+
 ## The rules
 
 **No pup is lost, and each holds one thing at a time.**
@@ -20,8 +28,8 @@ It's a web page written in Stet, whose pages are experimental. It has been tried
 - Only tested: a click picks the pup that's under it, everyone stays inside the frame, each pup keeps up with what it's holding, and each is drawn once.
 
 **No pup is hurt.** Shrews edge away from shoes, and a shoe waits in the air above any that haven't.
-- Proved: after each step of the film, any shoe with a shrew's nose, middle or rump under its sole is raised. A tug never pulls a pup off while it's more than about its own length above the floor.
-- Only tested: the size of a sole and how high it's raised, since the proof takes those from the code. Also that no pup falls faster than it can scamper.
+- Proved: after each step of the film, every sole is either off to one side of each shrew's nose, middle and rump or well above them, even if the shrew is in the air. Only a tug rescues a pup, and never while the first of those being towed is more than about its own length above the floor.
+- Only tested: the balloons keep clear of the dancers, and no pup falls faster than it can scamper. That a drawn shoe is no bigger than its sole was checked only by eye.
 
 **The title cards tell the truth.**
 - Proved: the facts on the card that's up are true of the chains at that moment. Those are how many pups a mother has behind her and how many are hers, where a pup is in which chain, or that everyone is home. A true card is never refused, and a sneeze, a grab or a rescue takes a card down only by making it false.
@@ -32,12 +40,16 @@ It's a web page written in Stet, whose pages are experimental. It has been tried
 - Only tested: each one plays from start to finish, for three seconds, or about one when many are waiting. Also its caption, and that the subtitle agrees with the picture.
 
 **Left alone, every family sorts itself out.**
-- Proved: however long the film runs by itself, no pup leaves its mother. Each rescue leaves fewer strays, and with no strays every pup is in its own mother's chain.
-- Only tested: the mothers really get there, and have hold of a pup before they tow it. It took under two minutes after every generated session of sneezes and drags, after all 48 links sneezed at once, and with one chain of all 48.
+- Proved: however long the film runs by itself, no pup leaves its mother, and only a press of the pointer or a key makes one sneeze. Each rescue leaves fewer strays, and with no strays every pup is in its own mother's chain.
+- Only tested: the mothers really get there, and have hold of a pup before they tow it. It took under two minutes after every generated session of sneezes and drags, after all 48 links sneezed at once, with one chain of all 48, and with the families shuffled together. Also that a pup is let go however a drag ends, and that the families don't jam against an edge.
 
-**A loose pup grabs the nearest tail.** It passes over a tail that's high in the air, and over the chain that it has just left, unless you lead it back. A chain needs three pups to reach its own end, though a waltz goes on when rescues leave it with fewer.
-- Proved: the tail that a pup picks is one that these rules allow, and none that they allow is nearer. If there's any such tail, it picks one.
+**A loose pup grabs the nearest tail.** It passes over a tail that's high in the air, and over the chain that it has just left, unless you've moved its feather. A chain needs three pups to reach its own end.
+- Proved: the tail that a pup picks is one that these rules allow, and none that they allow is nearer to it, or to its feather while it has one. If there's any such tail, it picks one, and it bites no other.
 - Only tested: the pup runs to that tail, and bites only once it's there, unless it's the chain's own end, which curls round to meet it. So is what the choice is made from: where each tail is and how far, which chains are loose, and which one the pup has just left.
+
+**The program ticks off what happens.**
+- Proved: after each step of the film, every scene that's happening has been ticked.
+- Only tested: which chains count as each scene, and that the program shows just those ticks.
 
 The proofs don't rule out a panic. That only a loose pup grabs, that it grabs a free end, and that only a stray is rescued are checked on every call, as is any index that isn't proved. The claims about drawing rely on Stet's experimental model of a page, and say only what each drawing function is given.
 

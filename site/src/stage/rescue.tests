@@ -1,3 +1,4 @@
+import /site/src/rules/chains { Lead }
 import /site/src/rules/wording
 import ./rehearsal { drop_at, expect_everyone_safe }
 import ./strays { Feather }
@@ -176,5 +177,18 @@ test "so does one chain of all forty-eight, whatever it's holding" {
     0,
     each(own_end, :mother(:winkle), :prop(:striped_balloon), :prop(:uncles_lace)),
   )
+  expect_to_sort_itself_out(edit party, 0.05)
+}
+
+// Short sessions seldom mix the families this well, or leave several mothers chasing each other.
+test "so do all forty-eight when they're shuffled into a few chains" {
+  set_time_limit(120s)
+  var party = Party(each(0..12))
+  var pups = copy all_pups
+  party.rng.shuffle(edit pups)
+  for pup in pups { strays.sneeze(edit party, pup) }
+
+  leads = [Lead.mother(:acorn), :mother(:fennel), :mother(:winkle), :prop(:white_balloon)]
+  for pup in pups { party.story.clamp(pup, leads[party.rng.below(leads.size)]) }
   expect_to_sort_itself_out(edit party, 0.05)
 }
