@@ -88,6 +88,8 @@ pub fn step(edit party: Party, seconds: F64) {
 }
 
 fn move_leader(edit party: Party, pup: Pup, lead: Lead, seconds: F64) {
+  proved require party.story.chains.lead_of(pup) == lead
+
   if party.searches[lead].flight is some(velocity) {
     next = party.pups[pup].nose + velocity * seconds
     party.pups[pup].pull_to(next, seconds)
@@ -107,7 +109,9 @@ fn chase_feather(edit body: Body, edit search: Search, feather: Feather, seconds
 }
 
 fn run_for_tail(edit party: Party, pup: Pup, lead: Lead, seconds: F64) {
-  // It bites the tail that it wants, and no other.
+  // It bites the tail that it wants and no other, and with no feather, that's the nearest to it.
+  proved require party.story.chains.lead_of(pup) == lead
+  proved require party.searches.get(lead) is some(search) and search.feather is none
   claim before Story.clamp(_, biter, target) {
     biter == pup and wanted_by(old party, pup)?.lead == target
   }
