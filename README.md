@@ -13,13 +13,23 @@ It's a web page written in Stet, whose pages are experimental. It has been tried
     stet test           # the page's tests need Chromium
     stet prove
 
-## Questions for the owner
+## Calamities
 
-The spec doesn't settle these.
-- **Should a waltz break up when rescues leave fewer than three?** It goes on, so the last pup spins with its own tail in its teeth, and a card can say "A waltz for one." The rest could instead look for a new tail.
-- **Should a pup have to reach its own end before it bites?** It bites at once, even from several pups' lengths away, and then the chain curls into a ring. It could instead chase its end first.
-- **May a pup go back to the very rump that it let go of?** It passes over the chain that it left, but can take that rump again if it has since become the end of another chain. It could instead remember the rump, or always take the nearest.
-- **Is a drop of a pup's own length harmless?** A tug can pull one off a balloon from that height. Mother could instead haul it all the way down.
+A prop's **pull** is one for each pup in its chain, plus two for each mother who is tugging at that chain. A calamity starts once the pull has been at or above the prop's mark for one unbroken second.
+
+| Prop | Mark | Calamity |
+|-|-|-|
+| The groom's shoelace | 5 | His shoe comes off, and he hops about in his sock. |
+| The white streamer | 6 | The lights go out. Links can still be picked. |
+| The cat's tail | 7 | She bolts across the floor and back, with the chain behind her. |
+| The tablecloth's tassel | 10 | The cloth slides, and the cake topples. |
+
+- A prop strains more as its pull nears the mark, and the dancers and the piano react to its calamity.
+- Within ten seconds it's over and put right. It can happen again only once its prop has then been without pups. Several can run together, and Pause stops them all.
+- While one runs, nobody is rescued from its chain. A mother who has hold is carried along, and finishes afterwards. It changes nobody's grip, and sneezes and grabs work as ever.
+- Each gets one card when it's over, in the order that they end and ahead of any waiting count. The card gives the pups and the mothers who were pulling when it started, and stays up for three seconds whatever happens.
+- Its scene is ticked when it starts. An upright phone pans to it, unless you're dragging something. With Flicker off, nothing flashes.
+- The cake, the lost shoe, the hopping foot and the cat's paws never come down on a shrew.
 
 ## The rules
 
@@ -27,7 +37,7 @@ The spec doesn't settle these.
 - Proved: every pup is in exactly one place in exactly one chain, and no two hold the same thing. A sneeze or a grab changes that pup's grip and nobody else's, so its followers come along. A rescue takes a pup and the brothers and sisters right behind it, and leaves everyone in the same order.
 - Only tested: a click picks the pup that's under it, everyone stays inside the frame, each pup keeps up with what it's holding, and each is drawn once.
 
-**No pup is hurt.** Shrews edge away from shoes, and a shoe waits in the air above any that haven't.
+**No pup is hurt.** Shrews edge away from shoes, and a shoe waits in the air above any that haven't. A drop of a pup's own length is harmless.
 - Proved: after each step of the film, every sole is either off to one side of each shrew's nose, middle and rump or well above them, even if the shrew is in the air. Only a tug rescues a pup, and never while the first of those being towed is more than about its own length above the floor.
 - Only tested: the balloons keep clear of the dancers, and no pup falls faster than it can scamper. That a drawn shoe is no bigger than its sole was checked only by eye.
 
@@ -43,7 +53,7 @@ The spec doesn't settle these.
 - Proved: however long the film runs by itself, no pup leaves its mother, and only a press of the pointer or a key makes one sneeze. Each rescue leaves fewer strays, and with no strays every pup is in its own mother's chain.
 - Only tested: the mothers really get there, and have hold of a pup before they tow it. It took under two minutes after every generated session of sneezes and drags, after all 48 links sneezed at once, with one chain of all 48, and with the families shuffled together. Also that a pup is let go however a drag ends, and that the families don't jam against an edge.
 
-**A loose pup grabs the nearest tail.** It passes over a tail that's high in the air, and over the chain that it has just left, unless you've moved its feather. A chain needs three pups to reach its own end.
+**A loose pup grabs the nearest tail.** It passes over a tail that's high in the air, and over the chain that it has just left, unless you've moved its feather. It may retake the very rump that it let go of, if that now ends another chain. A chain needs three pups to reach its own end, which its leader bites at once, before it curls round. The waltz then goes on even if rescues leave only one or two.
 - Proved: the tail that a pup picks is one that these rules allow, and none that they allow is nearer to it, or to its feather while it has one. If there's any such tail, it picks one, and it bites no other.
 - Only tested: the pup runs to that tail, and bites only once it's there, unless it's the chain's own end, which curls round to meet it. So is what the choice is made from: where each tail is and how far, which chains are loose, and which one the pup has just left.
 
