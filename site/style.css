@@ -110,6 +110,7 @@ h1 {
     justify-content: space-between;
   }
 
+  table { min-width: 0 }
   td { white-space: normal }
   h2 { font-size: 1.7rem; font-style: italic }
 

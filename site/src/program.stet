@@ -60,8 +60,8 @@ view Scenes() {
 
 view Cast() {
   live columns = [
-    column("mother", "Mother", sortable: false, width: 130),
-    column("with_her", "With her", sortable: false, width: 84),
+    column("mother", "Mother", sortable: false, width: 124),
+    column("with_her", "With her", sortable: false, width: 72),
     column("elsewhere", "Elsewhere", sortable: false),
   ]
   live billings = data_table.table(

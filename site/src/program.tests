@@ -30,3 +30,15 @@ test "a scene is ticked off once it has happened, and the prompt moves on" {
   expect tab.texts(css(".scenes .done strong")) == ["A Real Tail"]
   expect tab.is_visible("Archie and Amos, on the cat’s tail.")
 }
+
+test "the cast table keeps within the program's margins on a phone" {
+  tab = take_seat()
+  click_at(tab, mark_of(0))
+  tab.resize(each(390, 360), 800)
+  tab.click("Program")
+  (cast, page) = (tab.bounding_box(css("table")), tab.bounding_box(css(".scenes")))
+  expect page.x <= cast.x and cast.x + cast.width <= page.x + page.width
+  expect not tab.overflows_horizontally(
+    css("td", text: "Ada, Alfie, Agnes, Archie and Amos, at large.")
+  )
+}
