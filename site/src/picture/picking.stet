@@ -16,12 +16,14 @@ pub fn pup_at(party: Party, pointer: Dot) -> Pup? {
   if (head_of(party, nearest) - pointer).length() <= reach { nearest } else { none }
 }
 
-// Where the feather goes. Someone who points at a balloon means its string, and not the floor
-// beyond.
+// Where the feather goes. Someone who points at a balloon or the tassel means its tip, and not the
+// floor beyond.
 pub fn feather_spot(party: Party, pointer: Dot) -> Point {
   for cord in party.cords {
     is_on_it = (project(cord.knot() + Point { y: 105.0 }) - pointer).length() < 105.0
     if is_balloon(cord.prop) and is_on_it { return cord.tip().flat() }
+    is_on_end = (project(cord.tip() + Point { y: 40.0 }) - pointer).length() < 48.0
+    if cord.prop == :tassel and is_on_end { return cord.tip().flat() }
   }
 
   floor_under(pointer)

@@ -1,6 +1,8 @@
+import /site/src/rules/cast { Prop }
 import /site/src/stage/body { Body }
 import /site/src/stage/rehearsal { drop_at }
 import /site/src/stage/space { bearing }
+import /site/src/stage/strays { Feather, offer_feather, sneeze, wanted_by }
 
 test "a click on a pup that hangs from a balloon picks that pup, and not the one below" {
   var party = Party(1)
@@ -27,4 +29,26 @@ test "however a chain is turned or tilted, a pup is picked from its link to its 
   pose = Pose.of(party.pups[1])
   if pose.back.length() < pose.size / 4.0 { return }
   for along in [0.0, 0.25, 0.5] { expect pup_at(party, pose.at(along, 0.35)) == 1 }
+}
+
+test "the tassel is clear of the dancers and the balloons, and pointing at it finds it" {
+  var party = Party(1)
+  sneeze(edit party, 4)
+  for _ in 0..240 {
+    party.advance(0.5)
+    tip = party.end_of(:prop(:tassel))
+    for height in [0.0, 80.0] {
+      place = feather_spot(party, project(tip.at_height(height)))
+      offer_feather(edit party, 4, Feather { place, is_held: true })
+      expect wanted_by(party, 4)?.lead == :prop(:tassel)
+    }
+
+    // A shoe hides what's behind it.
+    for shoe in party.feet() {
+      expect shoe.place.z > tip.z or (shoe.place.x - tip.x).abs() > 175.0
+    }
+
+    balloon = party.cords[Int(Prop.white_balloon)].knot()
+    expect project(tip).x - project(balloon).x > 60.0 and project(tip).y > 650.0
+  }
 }

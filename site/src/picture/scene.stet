@@ -15,6 +15,7 @@ type Figure = pup(Pup) | mother(Family) | leg(Guest, foot: Int) | skirt(Guest) |
 
 pub fn draw(pen: Pen, party: Party, ballroom: HTMLCanvasElement) {
   pen.draw_image(ballroom, 0, 0)
+  trinkets.draw_tassel_cord(pen, party.cords[Int(Prop.tassel)])
   for shoe in party.feet() { legs.draw_shadow(pen, shoe) }
   lighting.light_strays(pen, party)
   for body in party.bodies() { shrew.draw_shadow(pen, body) }

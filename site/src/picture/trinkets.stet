@@ -5,7 +5,7 @@ import ./camera { Dot, dot, project, scale_at }
 import ./ink { Pen, Shade, disc, gray, lines, outline, oval, placed, shape, stroke, wash }
 
 pub fn draw(pen: Pen, cord: Cord, time: F64) {
-  dots = [project(cord.knot())] + cord.pieces.map(piece => project(piece.rump))
+  dots = dots_along(cord)
   scale = scale_at(cord.tip().z)
   match cord.prop {
     :grooms_lace => draw_cord(pen, dots, 7.0 * scale, 62)
@@ -17,6 +17,7 @@ pub fn draw(pen: Pen, cord: Cord, time: F64) {
     :white_streamer => draw_cord(pen, curled(dots, 8, 15.0 * scale), 6.0 * scale, 98)
     :silver_streamer => draw_cord(pen, curled(dots, 5, 11.0 * scale), 5.0 * scale, 88)
     :cats_tail => draw_cord(pen, dots, 34.0 * scale, 11)
+    :tassel => placed(pen, project(cord.tip()), scale, () => draw_tassel(pen))
     :white_balloon | :striped_balloon => {
       draw_cord(pen, dots, 3.0 * scale, 100)
       sway = 0.08 * (time * 1.3 + F64(Int(cord.prop))).sin()
@@ -44,6 +45,17 @@ pub fn draw(pen: Pen, cord: Cord, time: F64) {
     gray(100),
   )
   stroke(pen, 2.0, gray(outline))
+}
+
+fn dots_along(cord: Cord) -> List<Dot> {
+  [project(cord.knot())] + cord.pieces.map(piece => project(piece.rump))
+}
+
+// This lies across the floor, under everyone, and ends at the top of the tassel.
+pub fn draw_tassel_cord(pen: Pen, cord: Cord) {
+  (dots, scale) = (dots_along(cord), scale_at(cord.tip().z))
+  knob = project(cord.tip()) - dot(0.0, 70.0 * scale)
+  draw_cord(pen, dots[..dots.size - 3] + [knob], 6.0 * scale, 96)
 }
 
 fn draw_cord(pen: Pen, dots: [Dot], width: F64, shade: Shade) {
@@ -84,6 +96,15 @@ fn draw_balloon(pen: Pen, is_striped: Bool) {
 
   shape(pen, "M0-8C60-60 84-130 48-190C110-150 84-40 0-8Z", wash(0, 0.16))
   lines(pen, "M-64-128Q-62-168-30-183", 9.0, gray(100))
+}
+
+// Draws the fringe, its threads, the knob and the collar.
+fn draw_tassel(pen: Pen) {
+  shape(pen, "M-12-52C-20-34-34-20-36-2Q0 14 36-2C34-20 20-34 12-52Z", gray(98), edge: 3.0)
+  lines(pen, "M-8-48L-24 0M-3-48L-9 3M3-48L9 3M8-48L24 0", 2.0, gray(45))
+  disc(pen, dot(0.0, -70.0), 17.0, gray(98))
+  stroke(pen, 3.0, gray(outline))
+  shape(pen, "M-15-57H15V-46H-15Z", gray(25), edge: 3.0)
 }
 
 // Draws the turning key, the riveted tin body, the wheels and the ear.

@@ -31,6 +31,7 @@ pub table Prop    | title: Str {
   striped_balloon | "the striped balloon"
   clockwork_mouse | "the clockwork mouse"
   cats_tail       | "the cat’s tail"
+  tassel          | "the tablecloth’s tassel"
 }
 
 data Birth { name: Text, family: Family }

@@ -95,6 +95,7 @@ fn prop_headline(name: Str, prop: Prop) -> Text {
     :striped_balloon => "{name} has booked a passage on {prop.title}."
     :clockwork_mouse => "{name} is following somebody with a key in her back."
     :cats_tail => "{name} has found a real tail. It is the cat’s."
+    :tassel => "{name} has {prop.title}, and hopes for cake."
   }
 }
 

@@ -90,6 +90,7 @@ test "each prop's card is about that prop" {
     "Ada has booked a passage on the striped balloon. Nobody follows.",
     "Ada is following somebody with a key in her back. Nobody follows.",
     "Ada has found a real tail. It is the cat’s. Nobody follows.",
+    "Ada has the tablecloth’s tassel, and hopes for cake. Nobody follows.",
   ]
 }
 
@@ -131,6 +132,7 @@ test "a close-up says where the pup came from, and nothing if it was only loose"
     "Widow Winkle got Wren back from the striped balloon.",
     "Widow Winkle got Wren back from the clockwork mouse.",
     "Widow Winkle got Wren back from the cat’s tail.",
+    "Widow Winkle got Wren back from the tablecloth’s tassel.",
   ]
 }
 

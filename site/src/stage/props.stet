@@ -6,6 +6,9 @@ import ./space { Point, bearing }
 
 pub const cat_place = Point { x: -770.0, z: 880.0 }
 
+// The tassel's cord runs from here to the front of the floor, where no dancer can hide it.
+const cloth_corner = Point { x: -920.0, y: 160.0, z: 1500.0 }
+
 const piece_count = 10
 
 pub data Cord {
@@ -23,6 +26,7 @@ table length_of(prop: Prop) -> F64 {
   :white_balloon or :striped_balloon => 250.0
   :clockwork_mouse                   => 80.0
   :cats_tail                         => 380.0
+  :tassel                            => 1425.0
 }
 
 pub fn Cord.new(prop: Prop, dancers: [Dancer]) -> Cord {
@@ -69,6 +73,7 @@ fn knot_of(prop: Prop, dancers: [Dancer], time: F64) -> Point {
     :striped_balloon => Point { x: 380.0, y: 205.0, z: 145.0 } + wander(time * 0.17, 90.0, 35.0)
     :clockwork_mouse => Point { y: 18.0, z: 220.0 } + wander(time * 0.23, 500.0, 140.0)
     :cats_tail => cat_place + Point { x: -20.0, y: 40.0 }
+    :tassel => cloth_corner
   }
 }
 
@@ -84,6 +89,7 @@ fn draught(prop: Prop, piece: Int, time: F64) -> Point {
   wave = (time * 1.4 - F64(piece) * 0.6).sin()
   match prop {
     :cats_tail => bearing(wave - 1.2) * 130.0
+    :tassel => bearing((F64(piece) * 1.2).sin() * 0.3 + wave * 0.02 - 1.135) * 600.0
     :grooms_lace | :uncles_lace | :brides_ribbon => bearing(wave * 1.3 - 1.4) * 70.0
     else => bearing(wave * 1.5 + 3.1) * 18.0
   }
