@@ -25,7 +25,7 @@ pub fn spotlight(pen: Pen, party: Party) {
     some(:count(tally)) =>
       dots_of(party, :mother(tally.family)) + [project(party.mother(tally.family).body.nose)]
     some(:news(sighting)) => dots_of(party, sighting.place.lead)
-    some(:all_home) | none => return
+    some(:blame(_)) | some(:all_home) | none => return
   }
 
   var middle = dot(0.0, -25.0)

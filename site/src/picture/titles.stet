@@ -44,15 +44,23 @@ fn draw_words(pen: Pen, words: Words) {
     }
   }
 
-  size = if words.line.char_count() < 24 { 54.0 } else { 39.0 }
+  size = type_size(words.line.char_count())
   lettering.set_roman(pen, 24.0)
   small = lettering.wrap(pen, words.aside, 570.0)
   lettering.set_italic(pen, size)
   large = lettering.wrap(pen, words.line, 570.0)
 
   (large_height, small_height) = (F64(large.size) * size * 1.15, F64(small.size) * 29.0)
-  top = -(large_height + 12.0 + small_height) / 2.0
+  top = -(large_height + if words.aside.is_empty() { 0.0 } else { 12.0 + small_height }) / 2.0
   lettering.write_rows(pen, large, top, size * 1.15)
   lettering.set_roman(pen, 24.0)
   lettering.write_rows(pen, small, top + large_height + 12.0, 29.0)
+}
+
+// A calamity's card can name all twelve mothers.
+table type_size(letters: Int) -> F64 {
+  0..=23 => 54.0
+  24..=90 => 39.0
+  91..=150 => 30.0
+  else => 25.0
 }

@@ -1,4 +1,5 @@
 // The facts that a title card can state, and what makes each one true.
+import ./calamities { Team }
 import ./cast { Family, Pup, all_pups, family_of }
 import ./chains { Chains, Place }
 
@@ -8,7 +9,9 @@ pub data Tally { family: Family, own: Size, strangers: Size }
 // Where a pup has got to, in a chain of `chain_size` pups.
 pub data Sighting { pup: Pup, place: Place, chain_size: Size }
 
-pub type Card = count(Tally) | news(Sighting) | all_home
+// Blame is for a calamity that's over, so nothing that happens to the chains can make it false.
+// Story lets it up only when it's owed.
+pub type Card = count(Tally) | news(Sighting) | blame(Team) | all_home
 
 pub fn Tally.of(chains: Chains, family: Family) -> Tally {
   claim result.family == family and Card.count(result).is_true(chains)
@@ -43,6 +46,7 @@ pub fn Card.is_true(self, chains: Chains) -> Bool {
       line = chains.line(sighting.place.lead)
       line.get(sighting.place.index) == sighting.pup and line.size == sighting.chain_size
     }
+    :blame(_) => true
     :all_home => all_pups.all(pup => chains.is_home(pup))
   }
 }
@@ -56,6 +60,7 @@ spec fn states_facts(card: Card, chains: Chains) -> Bool {
     }
     :news(sighting) => sighting.place == chains.place(sighting.pup)
       and sighting.chain_size == chains.line(chains.lead_of(sighting.pup)).size
+    :blame(_) => true
     :all_home => every pup: Pup { chains.place(pup).lead == :mother(family_of(pup)) }
   }
 }

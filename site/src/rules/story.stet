@@ -1,7 +1,8 @@
 // The chains, together with what the film says about them. The rest of the program changes the
 // chains only through a Story, so a card can't outlive its truth and a reunion can't go unnoticed.
+import ./calamities { Calamities, Calamity, Team, follows_the_pull }
 import ./cards { Card }
-import ./cast { Pup, all_pups, family_of }
+import ./cast { Family, Pup, all_pups, family_of }
 import ./chains { Chains, Lead }
 import ./moves { brings_home, lets_go, takes_hold, tows_in_order }
 
@@ -14,6 +15,7 @@ pub type Story {
   pub readonly card: Card? = none,
   // The reunions that are still owed a close-up, with the oldest first.
   pub readonly reunions: List<Reunion> = [],
+  pub readonly calamities: Calamities = Calamities(),
 }
   claim if @card is some(card) { card.is_true(@chains) }
 
@@ -24,13 +26,21 @@ pub fn Story.new() -> Story {
   Story { chains: Chains() }
 }
 
-// Puts a card on the screen if it's true, and returns whether it is.
+// Puts a card on the screen if it's true, and returns whether it is. A calamity's card has to be
+// the next that's owed, and is then owed no longer.
 pub fn Story.show(edit self, card: Card) -> Bool {
-  claim result == card.is_true(@chains)
+  spec owed = old @calamities.untold
+  claim result == if card is :blame(team) { owed.first() == team } else { card.is_true(@chains) }
+  claim @calamities.untold == if result and card is :blame(_) { owed[1..] } else { owed[..] }
   claim @card == if result { some(card) } else { old @card }
   claim identical(@chains, old @chains) and @reunions == old @reunions
 
   if not card.is_true(@chains) { return false }
+  if card is :blame(team) {
+    if @calamities.untold.first() != team { return false }
+    @calamities.tell_oldest()
+  }
+
   @card = card
   true
 }
@@ -48,6 +58,16 @@ pub fn Story.finish_close_up(edit self) {
   claim identical(@chains, old @chains) and @card == old @card
 
   _ = @reunions.remove(0)
+}
+
+// Moves a calamity on by `seconds`, during which `mothers` were tugging at its chain.
+pub fn Story.pass_time(edit self, calamity: Calamity, mothers: List<Family>, seconds: F64) {
+  spec team = Team { calamity, pups: (old @chains).line(:prop(calamity.prop)).size, mothers }
+  claim follows_the_pull(old @calamities, @calamities, team, seconds)
+  claim identical(self, Story { ..old self, calamities: @calamities })
+
+  pups = @chains.line(:prop(calamity.prop)).size
+  @calamities.pass_time(Team { calamity, pups, mothers }, seconds)
 }
 
 pub fn Story.sneeze(edit self, pup: Pup) -> Int {

@@ -48,3 +48,17 @@ test "cards come and go without costing anyone a close-up" {
   story.take_card_down()
   expect story.reunions.map(reunion => reunion.pups) == [[4], [8]]
 }
+
+test "a calamity's card is refused unless it's owed, goes up once, and outlasts a sneeze" {
+  var story = Story()
+  _ = story.sneeze(0)
+  story.clamp(0, :prop(:grooms_lace))
+  culprits = Team { calamity: :shoe, pups: 5, mothers: [] }
+  story.pass_time(:shoe, [], 1.0)
+  expect not story.show(:blame(culprits))
+  story.pass_time(:shoe, [:acorn], 10.0)
+  expect not story.show(:blame(Team { ..culprits, mothers: [:acorn] }))
+  expect story.show(:blame(culprits))
+  _ = story.sneeze(0)
+  expect story.card == :blame(culprits) and not story.show(:blame(culprits))
+}

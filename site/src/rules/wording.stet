@@ -1,18 +1,20 @@
 // Puts the facts into words.
+import ./calamities { Team }
 import ./cards { Card, Sighting, Tally }
 import ./cast { Family, Prop, Pup, family_of, name_of, pup_count }
 import ./chains { Chains, Lead }
 import ./story { Reunion }
 
-// A card has one large line, and a smaller one below it.
-pub data Words { line: Text, aside: Text }
+// A card has one large line, and may have a smaller one below it.
+pub data Words { line: Text, aside: Text = "" }
 
-pub fn Words.together(self) -> Text { "{@line} {@aside}" }
+pub fn Words.together(self) -> Text { "{@line} {@aside}".trim() }
 
 pub fn of_card(card: Card) -> Words {
   match card {
     :count(tally) => Words { line: "“{counting(tally)}”", aside: true_count(tally) }
     :news(sighting) => Words { line: headline(sighting), aside: company(sighting) }
+    :blame(team) => Words { line: "{culprits(team)} {team.calamity.outcome}." }
     :all_home => Words {
       line: "All {in_words(pup_count)} present and correct.",
       aside: "For the moment.",
@@ -109,12 +111,21 @@ fn company(sighting: Sighting) -> Text {
   }
 }
 
-fn names_of(pups: [Pup]) -> Text {
-  require not pups.is_empty()
+// No mark is so low that one pup and its mother can reach it.
+fn culprits(team: Team) -> Text {
+  var names: List<Text> = ["{capitalized(in_words(team.pups))} pups"]
+  for family in team.mothers { names.push(family.mother) }
+  listed(names)
+}
 
-  last = name_of(pups[pups.size - 1])
-  if pups.size == 1 { return last }
-  "{pups[..pups.size - 1].map(name_of).join(", ")} and {last}"
+fn names_of(pups: [Pup]) -> Text { listed(pups.map(pup => "{name_of(pup)}")) }
+
+fn listed(names: [Text]) -> Text {
+  require not names.is_empty()
+
+  last = names[names.size - 1]
+  if names.size == 1 { return last }
+  "{names[..names.size - 1].join(", ")} and {last}"
 }
 
 const small_numbers: List<Text> = [

@@ -1,3 +1,4 @@
+import ./calamities { Calamity }
 import ./chains { Chains, Place }
 
 // Mrs. Acorn got five pups.
@@ -170,4 +171,22 @@ test "a mother counts as many as are found by following the grips from her tail"
   }
 
   expect Tally.of(chains, :acorn).total() == found
+}
+
+fn blame(calamity: Calamity, pups: Size, mothers: List<Family>) -> Text {
+  of_card(:blame(Team { calamity, pups, mothers })).together()
+}
+
+test blame {
+  :shoe, 3, [:crumpet]          => "Three pups and Mrs. Crumpet pulled off the groom’s shoe."
+  :lights, 6, []                => "Six pups put the lights out."
+  :cat, 5, [:acorn]             => "Five pups and Mrs. Acorn woke the cat."
+  :cake, 6, [:crumpet, :gusset] => "Six pups, Mrs. Crumpet and Mrs. Gusset brought down the cake."
+}
+
+test "a calamity's card gives any number of pups, and names just the mothers who pulled" {
+  (pups, mother_count) = (each(2..=48), each(0..=12))
+  words = blame(:cake, pups, Family.all[..mother_count])
+  expect numbers_in(words) == [pups]
+  expect Family.all.filter(family => words.contains(family.mother)) == Family.all[..mother_count]
 }

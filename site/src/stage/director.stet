@@ -104,6 +104,7 @@ fn put_up(edit party: Party, card: Card) {
   match card {
     :count(tally) => party.mother(tally.family).feel(:counting)
     :news(sighting) => party.director.newsworthy.retain(pup => pup != sighting.pup)
+    :blame(_) => return
     :all_home => party.director.owes_ending = false
   }
 }
