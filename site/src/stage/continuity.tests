@@ -3,20 +3,22 @@
 import /site/src/rules/cast { Family, Prop, Pup, all_pups, family_of }
 import ./dancers { Guest }
 import ./party { Party }
+import ./prompter { Prompter }
 import ./rehearsal { drop_at, expect_everyone_safe }
 import ./strays { Feather }
 import ./space
 
 const step_seconds = 0.025
 
-data Shoot {
+pub data Shoot {
   party: Party,
   // How long each pup has been well away from what it's holding.
   seconds_apart: List<F64> = List.filled(48, 0.0),
   rescue_count: Int = 0,
+  prompter: Prompter = Prompter {},
 }
 
-fn Shoot.roll(edit self, steps: Int) {
+pub fn Shoot.roll(edit self, steps: Int) {
   for _ in 0..steps {
     before = copy @party
     @party.advance(step_seconds)
@@ -24,6 +26,7 @@ fn Shoot.roll(edit self, steps: Int) {
     for pup in all_pups { @watch_pup(before, pup) }
     for family in Family.all { @watch_mother(before, family) }
     @watch_laces()
+    @prompter.follow(before, @party)
   }
 }
 
@@ -77,8 +80,11 @@ fn Shoot.watch_mother(edit self, before: Party, family: Family) {
 
 test "a mother walks up to her pups before she tows them, whatever they're holding" {
   var shoot = Shoot { party: Party(1) }
-  drop_at(edit shoot.party, 2, shoot.party.end_of(:prop(each(Prop.all))).flat())
-  shoot.roll(600)
+  prop = each(Prop.all)
+  drop_at(edit shoot.party, 2, shoot.party.end_of(:prop(prop)).flat())
+
+  // These three and their mother pull off the groom's shoe, and she has to wait for that.
+  shoot.roll(if prop == :grooms_lace { 1000 } else { 600 })
   expect shoot.rescue_count == 1 and shoot.party.story.chains.stray_count() == 0
 }
 
@@ -98,7 +104,7 @@ test "a balloon is hauled down before its riders let go" {
 
 test "if the pup that a mother is tugging is sneezed away, she has to take hold of the rest" {
   var shoot = Shoot { party: Party(1) }
-  drop_at(edit shoot.party, 0, shoot.party.end_of(:prop(:cats_tail)))
+  drop_at(edit shoot.party, 0, shoot.party.end_of(:prop(:tassel)))
   while shoot.party.mother(:acorn).mood is not :tugging(_) { shoot.roll(1) }
   shoot.roll(each(1, 30, 54))
   strays.sneeze(edit shoot.party, 1)

@@ -76,13 +76,15 @@ fn run_close_up(edit party: Party, seconds: F64) {
   party.story.finish_close_up()
 }
 
-// Cards go by faster while a mother is waiting for hers.
+// Cards go by faster while a mother is waiting for hers, but a calamity's is never hurried.
 fn reading_time(party: Party, card: Card) -> F64 {
+  if card is :blame(_) { return 3.0 }
   if party.mothers.all(mother => mother.mood != :puzzled) { return 3.2 }
   if card is :count(_) { 2.4 } else { 2.0 }
 }
 
 fn next_card(party: Party) -> Card? {
+  if party.story.calamities.untold.first() is some(team) { return :blame(team) }
   chains = party.story.chains
   waiting = party.mothers.filter(mother => mother.mood == :puzzled)
   if waiting.max_by(mother => mother.mood_age) is some(mother) {

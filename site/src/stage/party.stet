@@ -10,6 +10,7 @@ import ./dancers { Dancer, Guest }
 import ./director { Director }
 import ./mother { Mother }
 import ./props { Cord }
+import ./pulling
 import ./rescue
 import ./rings { Ring }
 import ./shoes { Shoe, dodge, spares }
@@ -102,6 +103,7 @@ fn Party.step(edit self, seconds: F64) {
   claim is_nobody_underfoot(self)
   claim director.is_every_scene_ticked(self)
 
+  pulling.step(edit self, seconds)
   @time += seconds
   @dancers = dancers_at(@time)
   feet = @feet()

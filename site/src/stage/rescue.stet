@@ -5,6 +5,7 @@ import /site/src/rules/moves { nobody_leaves_home }
 import ./body { Body }
 import ./mother { Mood, Mother, Obstacle }
 import ./party { Party }
+import ./pulling
 import ./shoes { Shoe, dodge }
 import ./space { Point }
 
@@ -112,6 +113,7 @@ fn tug(edit party: Party, family: Family, pup: Pup, seconds: F64) {
   hold = scruff(party, pup)
   party.mother(family).hang_on(hold, seconds)
   if party.mother(family).mood_age < tug_seconds or party.pups[pup].nose.y > 40.0 { return }
+  if pulling.is_in_uproar(party, party.story.chains.lead_of(pup)) { return }
 
   // A sneeze can take away the pup that she had hold of, and leave her far from the rest.
   if party.mother(family).body.nose.distance_to(hold) >= grab_reach { return }

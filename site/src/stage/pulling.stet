@@ -1,0 +1,30 @@
+// Who is pulling at each calamity's prop.
+import /site/src/rules/calamities { Calamity }
+import /site/src/rules/cast { Family, Prop }
+import /site/src/rules/chains { Lead }
+import ./party { Party }
+
+// This comes first in a step, so that it sees every dip that a sneeze has made since the last.
+pub fn step(edit party: Party, seconds: F64) {
+  claim identical(party.story.chains, old party.story.chains)
+
+  for calamity in Calamity.all { pull(edit party, calamity, seconds) }
+}
+
+fn pull(edit party: Party, calamity: Calamity, seconds: F64) {
+  party.story.pass_time(calamity, mothers_at(party, calamity.prop), seconds)
+}
+
+// The mothers who are tugging at a prop's chain, in the cast's order.
+fn mothers_at(party: Party, prop: Prop) -> List<Family> {
+  Family.all.filter(family => {
+    party.mother(family).mood is :tugging(pup) and party.story.chains.lead_of(pup) == :prop(prop)
+  })
+}
+
+// Whether this chain's prop is in the middle of its calamity.
+pub fn is_in_uproar(party: Party, lead: Lead) -> Bool {
+  Calamity.all.any(calamity => {
+    lead == :prop(calamity.prop) and party.story.calamities.is_running(calamity)
+  })
+}

@@ -1,0 +1,189 @@
+// Calamities from start to finish. A Shoot checks every step, and takes 40 to a second.
+import /site/src/rules/cast { Pup }
+import ./continuity { Shoot }
+import ./strays { Feather }
+import ./space { Point }
+
+const ada = 0
+const archie = 3
+const bertie = 5
+const clara = 9
+const cecil = 10
+const flo = 16
+const fitz = 21
+const gus = 22
+
+fn fresh_film() -> Shoot { Shoot { party: Party(1) } }
+
+fn roll_until(edit shoot: Shoot, is_done: fn(Party) -> Bool) {
+  deadline = shoot.party.time + 120.0
+  while not is_done(shoot.party) {
+    shoot.roll(1)
+    expect shoot.party.time < deadline
+  }
+}
+
+// Makes each pup sneeze, and leads it until its prop's tail is the nearest.
+fn lead(edit shoot: Shoot, errands: [(Pup, Prop)]) {
+  for (pup, _) in errands { strays.sneeze(edit shoot.party, pup) }
+  while errands.any(((pup, _)) => shoot.party.story.chains.grip(pup) == :nothing) {
+    // They're let go one at a time, since each bite moves the tail that the others are after.
+    var is_one_free = false
+    for (pup, prop) in errands {
+      if shoot.party.story.chains.grip(pup) != :nothing { continue }
+      strays.offer_feather(edit shoot.party, pup, none)
+      if not is_one_free and strays.wanted_by(shoot.party, pup)?.lead == :prop(prop) {
+        is_one_free = true
+        continue
+      }
+
+      place = shoot.party.end_of(:prop(prop)).flat()
+      strays.offer_feather(edit shoot.party, pup, Feather { place, is_held: true })
+    }
+
+    shoot.roll(1)
+  }
+
+  expect errands.all(((pup, prop)) => shoot.party.story.chains.lead_of(pup) == :prop(prop))
+}
+
+fn is_tugging(party: Party, family: Family) -> Bool { party.mother(family).mood is :tugging(_) }
+
+fn is_running(party: Party, calamity: Calamity) -> Bool {
+  party.story.calamities.is_running(calamity)
+}
+
+fn expect_to_start_in_a_second(edit shoot: Shoot, calamity: Calamity) {
+  shoot.roll(39)
+  expect not is_running(shoot.party, calamity)
+  shoot.roll(1)
+  expect is_running(shoot.party, calamity)
+}
+
+fn finish(edit shoot: Shoot) {
+  roll_until(edit shoot, party => {
+    party.story.card == :all_home and not Calamity.all.any(calamity => is_running(party, calamity))
+  })
+}
+
+test "three pups pull off the groom's shoe once their mother tugs, and she then gets them back" {
+  var shoot = fresh_film()
+  lead(edit shoot, [(clara, :grooms_lace)])
+  roll_until(edit shoot, party => is_tugging(party, :crumpet))
+  expect_to_start_in_a_second(edit shoot, :shoe)
+  while is_running(shoot.party, :shoe) {
+    expect shoot.party.story.chains.line(:prop(:grooms_lace)) == [9, 10, 11]
+    expect is_tugging(shoot.party, :crumpet)
+    shoot.roll(1)
+  }
+
+  finish(edit shoot)
+  expect shoot.prompter.blames == ["Three pups and Mrs. Crumpet pulled off the groom’s shoe."]
+  expect shoot.prompter.close_ups
+    == ["Mrs. Crumpet got Clara, Cecil and Cora back from the groom’s shoelace."]
+}
+
+test "two pups and their mother don't, and her rescue takes no longer than ever" {
+  var shoot = fresh_film()
+  lead(edit shoot, [(cecil, :grooms_lace)])
+  roll_until(edit shoot, party => is_tugging(party, :crumpet))
+  shoot.roll(57)
+  expect shoot.party.story.chains.stray_count() == 0
+  finish(edit shoot)
+  expect shoot.prompter.blames.is_empty()
+}
+
+test "nor do twelve pups on the uncle's shoelace" {
+  var shoot = fresh_film()
+  lead(edit shoot, [(ada, :uncles_lace), (bertie, :uncles_lace), (clara, :uncles_lace)])
+  shoot.roll(60)
+  expect shoot.party.story.chains.line(:prop(:uncles_lace)).size == 12
+  finish(edit shoot)
+  expect shoot.prompter.blames.is_empty()
+}
+
+test "six pups put the lights out once, and again when they've been home" {
+  var shoot = fresh_film()
+  for times in 1..=2 {
+    lead(edit shoot, [(flo, :white_streamer)])
+    expect_to_start_in_a_second(edit shoot, :lights)
+    finish(edit shoot)
+    expect shoot.prompter.blames == List.filled(times, "Six pups put the lights out.")
+  }
+}
+
+test "if one is sneezed off in that second, the lights wait for their mother" {
+  var shoot = fresh_film()
+  lead(edit shoot, [(flo, :white_streamer)])
+  shoot.roll(20)
+  strays.sneeze(edit shoot.party, fitz)
+  far_away = Feather { place: Point { x: -1300.0, z: 1400.0 }, is_held: true }
+  strays.offer_feather(edit shoot.party, fitz, far_away)
+  roll_until(edit shoot, party => is_tugging(party, :fennel))
+  expect_to_start_in_a_second(edit shoot, :lights)
+  shoot.roll(520)
+  expect shoot.prompter.blames == ["Five pups and Mrs. Fennel put the lights out."]
+}
+
+test "the cat's card names those who woke her, whoever is sneezed off afterwards" {
+  var shoot = fresh_film()
+  lead(edit shoot, [(ada, :cats_tail)])
+  roll_until(edit shoot, party => is_tugging(party, :acorn))
+  expect_to_start_in_a_second(edit shoot, :cat)
+  shoot.roll(each(90, 160, 230))
+  strays.sneeze(edit shoot.party, archie)
+  roll_until(edit shoot, party => party.story.chains.grip(archie) != :nothing)
+  expect is_running(shoot.party, :cat) and shoot.party.story.chains.grip(4) == :pup(archie)
+
+  roll_until(edit shoot, party => party.story.card is some(:blame(_)))
+  strays.sneeze(edit shoot.party, 1)
+  expect shoot.party.story.card is some(:blame(_))
+  finish(edit shoot)
+  expect shoot.prompter.blames == ["Five pups and Mrs. Acorn woke the cat."]
+}
+
+test "ten pups bring down the cake by themselves" {
+  var shoot = fresh_film()
+  lead(edit shoot, [(flo, :tassel), (bertie, :tassel)])
+  expect_to_start_in_a_second(edit shoot, :cake)
+  finish(edit shoot)
+  expect shoot.prompter.blames == ["Ten pups brought down the cake."]
+}
+
+test "six pups need both of their mothers to tug for a whole second" {
+  var shoot = fresh_film()
+  lead(edit shoot, [(gus, :tassel)])
+  lead(edit shoot, [(clara, :tassel)])
+  expect shoot.party.story.chains.line(:prop(:tassel)) == [22, 23, 24, 9, 10, 11]
+  shoot.roll(20)
+
+  // A tug lasts 56 steps, so one that starts 20 later overlaps it by less than a second.
+  steps_late = each(0, 12, 20)
+  for (family, pup, steps) in [(Family.gusset, gus, steps_late), (:crumpet, clara, 0)] {
+    edit mother = shoot.party.mother(family)
+    mother.body.nose = shoot.party.pups[pup + 2].rump
+    mother.feel(:tugging(pup))
+    shoot.roll(steps)
+  }
+
+  finish(edit shoot)
+  card = "Six pups, Mrs. Crumpet and Mrs. Gusset brought down the cake."
+  expect shoot.prompter.blames == List<Text>.filled(Int(steps_late < 20), card)
+}
+
+test "two calamities run together, and their cards go ahead of the counts that are waiting" {
+  var shoot = fresh_film()
+  lead(edit shoot, [(flo, :white_streamer), (bertie, :cats_tail), (clara, :cats_tail)])
+  for pup in [13, 23, 26, 30, 35] { strays.sneeze(edit shoot.party, pup) }
+  roll_until(edit shoot, party => is_running(party, :cat) and is_running(party, :lights))
+  roll_until(edit shoot, party => party.story.card is some(:blame(_)))
+  waiting =
+    shoot.party.mothers.filter(mother => mother.mood == :puzzled and mother.load.missing() > 0)
+  expect waiting.size > 2
+
+  finish(edit shoot)
+  expect shoot.prompter.blames == ["Six pups put the lights out.", "Seven pups woke the cat."]
+  for mother in waiting {
+    expect shoot.prompter.other_cards.any(words => words.contains("{mother.family.mother} came"))
+  }
+}
