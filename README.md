@@ -5,7 +5,7 @@ A silent film that you can meddle with. Twelve mother shrews lead 48 pups in cha
 - **Click a link,** and it sneezes apart.
 - **Drag from a link,** and the loose pup follows your feather. Let go beside a shoelace, a balloon, the cat, the wrong family or the chain's own end. The big ring marks the tail that's nearest the feather.
 - **From the keyboard,** the arrows choose a pup, S makes it sneeze and P pauses. Hold S down, and the arrows move the feather. You can set all this up while it's paused.
-- **Program** lists eleven scenes to arrange, and says where everyone is. **Piano** turns on the music, and **Flicker** steadies the picture. On an upright phone, drag the scenery to look around.
+- **Program** lists fifteen scenes to arrange, and says where everyone is. **Piano** turns on the music, and **Flicker** steadies the picture. On an upright phone, drag the scenery to look around.
 
 It's a web page written in Stet, whose pages are experimental. It has been tried only in Chromium, and it saves nothing.
 

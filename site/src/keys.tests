@@ -79,7 +79,7 @@ test "a held key keeps a pup loose as a held button does, and lets it go however
   expect becomes_true(12s, () => not subtitles(tab).is_empty())
   tab.key_repeat("s")
   wait(3s)
-  expect tab.is_visible("0 of 11 scenes") and tally(tab) == "47 of 48 with Mother"
+  expect tab.is_visible("0 of 15 scenes") and tally(tab) == "47 of 48 with Mother"
 
   match each("key up", "another window", "key up in the program") {
     "key up" => tab.key_up("s")

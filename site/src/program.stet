@@ -35,6 +35,13 @@ pub view Program() {
       "Click a link and it sneezes apart, and the loose pup grabs the nearest thing resembling a tail. "
       "Keep hold and drag, and it follows your feather until you let go."
     </p>
+    <p>
+      "Enough "
+      <strong>"pull"</strong>
+      " on the right prop brings a calamity. Each pup in its chain pulls one, "
+      "and each mother who is tugging at that chain pulls two. Keep it up for one unbroken second. "
+      "To do it again, let the prop be without pups first."
+    </p>
     <h3>"Scenes for you to arrange"</h3>
     <Scenes/>
     <h3>"The cast, at this moment"</h3>

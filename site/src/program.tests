@@ -14,7 +14,8 @@ test "the program says who is where, and the film waits while it's open" {
   expect cells.size == 36
   expect cells[..6]
     == ["Mrs. Acorn", "3 of 5", "Archie and Amos, at large.", "Mrs. Bobbin", "4 of 4", "Nobody."]
-  expect tab.count(css(".scenes li")) == 11 and tab.count(css(".scenes .done")) == 0
+  expect tab.count(css(".scenes li")) == 15 and tab.count(css(".scenes .done")) == 0
+  expect tab.has_text(css(".program"), "each mother who is tugging at that chain pulls two.")
   tab.press("escape")
   expect tab.count(css(".scenes li")) == 0
 }
@@ -24,7 +25,7 @@ test "a scene is ticked off once it has happened, and the prompt moves on" {
   expect tab.texts(css(".prompt")) == ["Click a link in any chain."]
   drag_to_cat(tab, 3)
   tab.click("Play")
-  expect becomes_true(8s, () => tab.is_visible("1 of 11 scenes"))
+  expect becomes_true(8s, () => tab.is_visible("1 of 15 scenes"))
   expect tab.texts(css(".prompt")) == ["Attach a pup to the wrong family."]
   tab.click("Program")
   expect tab.texts(css(".scenes .done strong")) == ["A Real Tail"]

@@ -1,6 +1,7 @@
 // The scenes on the program, which are for the audience to arrange.
 import ./cast { Family, Prop, Pup, family_of }
 import ./chains { Chains }
+import ./story { Story }
 
 pub table Mishap | title: Str             | task: Str {
   wrong_family   | "The Changeling"       | "Attach a pup to the wrong family."
@@ -14,9 +15,14 @@ pub table Mishap | title: Str             | task: Str {
   conga          | "The Long Procession"  | "Make one chain of twelve pups."
   grand_waltz    | "The Society Ball"     | "Get three families into one waltz."
   pandemonium    | "Pandemonium"          | "Have all twelve mothers missing a pup at once."
+  lost_shoe      | "Cinderella"           | "Get a pull of 5 on the groom’s shoelace."
+  blackout       | "Dancing in the Dark"  | "Get a pull of 6 on the white streamer."
+  stampede       | "The Great Chase"      | "Get a pull of 7 on the cat’s tail."
+  fallen_cake    | "Let Them Eat Cake"    | "Get a pull of 10 on the tablecloth’s tassel."
 }
 
-pub fn Mishap.is_happening(self, chains: Chains) -> Bool {
+pub fn Mishap.is_happening(self, story: Story) -> Bool {
+  chains = story.chains
   leads = chains.leads()
   match self {
     :wrong_family => leads.any(lead => lead is :mother(_) and has_stray(chains, chains.line(lead)))
@@ -30,6 +36,10 @@ pub fn Mishap.is_happening(self, chains: Chains) -> Bool {
     :conga => leads.any(lead => chains.line(lead).size >= 12)
     :grand_waltz => leads.any(lead => lead is :ring(_) and family_count(chains.line(lead)) >= 3)
     :pandemonium => Family.all.all(family => has_stray(chains, family.litter()))
+    :lost_shoe => story.calamities.is_running(:shoe)
+    :blackout => story.calamities.is_running(:lights)
+    :stampede => story.calamities.is_running(:cat)
+    :fallen_cake => story.calamities.is_running(:cake)
   }
 }
 

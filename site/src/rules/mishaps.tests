@@ -1,16 +1,17 @@
+import ./calamities { Calamity }
 import ./chains { Lead }
 
 // Joins the pups and their followers into one chain, which takes `target`, or else its own end.
 fn after_joining(pups: [Pup], target: Lead?) -> List<Mishap> {
-  var chains = Chains()
-  loose = Lead.loose(chains.sneeze(pups[0]))
+  var story = Story()
+  loose = Lead.loose(story.sneeze(pups[0]))
   for pup in pups[1..] {
-    _ = chains.sneeze(pup)
-    chains.clamp(pup, loose)
+    _ = story.sneeze(pup)
+    story.clamp(pup, loose)
   }
 
-  chains.clamp(pups[0], target else loose)
-  Mishap.all.filter(mishap => mishap.is_happening(chains))
+  story.clamp(pups[0], target else loose)
+  Mishap.all.filter(mishap => mishap.is_happening(story))
 }
 
 expect after_joining([2], :mother(:acorn)) == []
@@ -28,4 +29,20 @@ test "pandemonium takes all twelve families" {
   youngest = Family.all.filter_map(family => family.litter().last())
   expect after_joining(youngest, none).has(:pandemonium)
   expect not after_joining(youngest[1..], none).has(:pandemonium)
+}
+
+test "each calamity has a scene, which gives its mark and happens when it starts" {
+  calamity = each(Calamity.all)
+  var story = Story()
+  for pup in [0, 16] {
+    _ = story.sneeze(pup)
+    story.clamp(pup, :prop(calamity.prop))
+  }
+
+  story.pass_time(calamity, [], 0.5)
+  before = Mishap.all.filter(mishap => mishap.is_happening(story))
+  story.pass_time(calamity, [], 0.5)
+  added = Mishap.all.filter(mishap => mishap.is_happening(story) and not before.has(mishap))
+  expect added.map(mishap => "{mishap.task}")
+    == ["Get a pull of {calamity.mark} on {calamity.prop.title}."]
 }

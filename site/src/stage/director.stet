@@ -25,18 +25,18 @@ pub fn take_notes(edit party: Party) {
   claim is_every_scene_ticked(party)
   claim every mishap in Mishap.all {
     if party.director.filmed.has(mishap) {
-      (old party.director.filmed).has(mishap) or mishap.is_happening(party.story.chains)
+      (old party.director.filmed).has(mishap) or mishap.is_happening(party.story)
     }
   }
 
   for mishap in Mishap.all {
-    if mishap.is_happening(party.story.chains) { party.director.filmed.add(mishap) }
+    if mishap.is_happening(party.story) { party.director.filmed.add(mishap) }
   }
 }
 
 pub spec fn is_every_scene_ticked(party: Party) -> Bool {
   every mishap in Mishap.all {
-    if mishap.is_happening(party.story.chains) { party.director.filmed.has(mishap) }
+    if mishap.is_happening(party.story) { party.director.filmed.has(mishap) }
   }
 }
 

@@ -2,15 +2,16 @@
 // step at a time and objects if the two differ. There are 40 steps to a second.
 import /site/src/rules/calamities { Calamity, Team }
 import /site/src/rules/cast { Family, Prop, all_pups }
+import /site/src/rules/mishaps { Mishap }
 import /site/src/rules/wording
 import ./party { Party }
 
-const marks: List<(Calamity, Prop, Int)> = [
-  (:shoe, :grooms_lace, 5), (:lights, :white_streamer, 6), (:cat, :cats_tail, 7),
-  (:cake, :tassel, 10),
+const marks: List<(Calamity, Prop, Int, Mishap)> = [
+  (:shoe, :grooms_lace, 5, :lost_shoe), (:lights, :white_streamer, 6, :blackout), (:cat, :cats_tail, 7, :stampede),
+  (:cake, :tassel, 10, :fallen_cake),
 ]
 
-data Cue { steps: Int = 0, culprits: Team? = none, is_spent: Bool = false }
+data Cue { steps: Int = 0, culprits: Team? = none, is_spent: Bool = false, has_run: Bool = false }
 
 pub data Prompter {
   cues: List<Cue> = List.filled(4, Cue {}),
@@ -32,11 +33,13 @@ pub fn Prompter.follow(edit self, before: Party, now: Party) {
 }
 
 fn Prompter.follow_prop(edit self, index: Int, before: Party, now: Party) {
-  (calamity, prop, mark) = marks[index]
+  (calamity, prop, mark, scene) = marks[index]
   pups = all_pups.filter(pup => before.story.chains.lead_of(pup) == :prop(prop))
   mothers =
     Family.all.filter(family => pups.any(pup => before.mother(family).mood == :tugging(pup)))
   is_running = now.story.calamities.is_running(calamity)
+  has_run = is_running or @cues[index].has_run
+  expect now.director.filmed.has(scene) == has_run
   if is_running {
     expect pups.all(pup => now.story.chains.grip(pup) == before.story.chains.grip(pup))
   }
@@ -54,7 +57,7 @@ fn Prompter.follow_prop(edit self, index: Int, before: Party, now: Party) {
   if pups.is_empty() { cue.is_spent = false }
   expect is_running == (cue.steps == 40)
   if is_running {
-    cue = Cue { culprits: Team { calamity, pups: pups.size, mothers } }
+    cue = Cue { culprits: Team { calamity, pups: pups.size, mothers }, has_run }
   }
 }
 
