@@ -3,7 +3,7 @@ import browser
 import math { tau }
 import /site/src/rules/cast { Pup, name_of }
 import /site/src/stage/mother { Mother }
-import /site/src/stage/party { Gag, Party, gag_seconds }
+import /site/src/stage/party { Gag, GagKind, Party, gag_seconds }
 import /site/src/stage/space { Point }
 import ./camera { Dot, dot, project, scale_at }
 import ./ink { Pen, disc, gray, outline, placed, stroke, wash }
@@ -57,11 +57,23 @@ pub fn draw_hearts(pen: Pen, source: Dot, size: F64, time: F64) {
   }
 }
 
+// The noise, the size of its letters, and the size of its puffs.
+table style_of(kind: GagKind) -> (Str, F64, F64) {
+  :sneeze          => ("Atchoo!", 40.0, 1.0)
+  :bite            => ("Chomp!", 28.0, 0.55)
+  :pop             => ("Pop!", 28.0, 0.55)
+  :uproar(:shoe)   => ("Yoink!", 76.0, 2.0)
+  :uproar(:lights) => ("Pfft!", 76.0, 1.0)
+  :uproar(:cat)    => ("MIAOW!", 76.0, 2.0)
+  :uproar(:cake)   => ("Uh-oh!", 60.0, 1.0)
+}
+
 fn draw_gag(pen: Pen, gag: Gag) {
   age = gag.age / gag_seconds
   spread = 1.0 - (1.0 - age).powi(4)
   middle = above(gag.place, 18.0)
-  scale = scale_at(gag.place.z) * if gag.kind == :sneeze { 1.0 } else { 0.55 }
+  (noise, size, puff_scale) = style_of(gag.kind)
+  scale = scale_at(gag.place.z) * puff_scale
   for puff in 0..7 {
     angle = tau * F64(puff) / 7.0
     offset = dot(angle.cos(), angle.sin() * 0.7) * (8.0 + 46.0 * spread)
@@ -69,13 +81,7 @@ fn draw_gag(pen: Pen, gag: Gag) {
     stroke(pen, 1.5, wash(0, 0.7 * (1.0 - age)))
   }
 
-  lettering.set_italic(pen, if gag.kind == :sneeze { 40.0 } else { 28.0 })
-  noise = match gag.kind {
-    :sneeze => "Atchoo!"
-    :bite => "Chomp!"
-    :pop => "Pop!"
-  }
-
+  lettering.set_italic(pen, size)
   placed(
     pen,
     middle - dot(0.0, 45.0 + 45.0 * spread),

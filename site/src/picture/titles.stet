@@ -59,8 +59,8 @@ fn draw_words(pen: Pen, words: Words) {
 
 // A calamity's card can name all twelve mothers.
 table type_size(letters: Int) -> F64 {
-  0..=23 => 54.0
-  24..=90 => 39.0
+  0..=23   => 54.0
+  24..=90  => 39.0
   91..=150 => 30.0
-  else => 25.0
+  else     => 25.0
 }

@@ -48,6 +48,10 @@ pub fn Calamities.is_running(self, calamity: Calamity) -> Bool {
   @phase(calamity) is :running(_, _)
 }
 
+pub fn Calamities.is_any_running(self) -> Bool {
+  Calamity.all.any(calamity => @is_running(calamity))
+}
+
 // Moves one calamity on by `seconds`, during which `team` was pulling at its prop.
 pub fn Calamities.pass_time(edit self, team: Team, seconds: F64) {
   claim follows_the_pull(old self, self, team, seconds)

@@ -20,8 +20,8 @@ pub fn accompany(party: Party) {
   beat = (party.time / beat_seconds).to_int_clamped(0) + 1
   if beat != @last_beat {
     delay = F64(beat) * beat_seconds - party.time
-    for note in score.notes_on(beat, party.story.chains.stray_count() > 0) {
-      strike(Note { ..note, delay })
+    for note in score.music_for(party.story, beat) {
+      strike(Note { ..note, delay: delay + note.delay })
     }
   }
 

@@ -1,4 +1,5 @@
 // What the cinema's pianist plays. Pitches are MIDI numbers, in which 60 is middle C.
+import /site/src/rules/story { Story }
 import /site/src/stage/dancers { bar_seconds }
 import /site/src/stage/party { GagKind }
 
@@ -20,8 +21,13 @@ const waltz: List<(Chord, [Int; 3])> = [
   (:c, [76, 79, 76]), (:g, [74, 0, 71]), (:c, [72, 0, 0]), (:g, [0, 0, 0]),
 ]
 
+pub fn music_for(story: Story, beat: Size) -> List<Note> {
+  if story.calamities.is_any_running() { return hurry_on(beat) }
+  notes_on(beat, story.chains.stray_count() > 0)
+}
+
 // The waltz turns minor while any pup is astray.
-pub fn notes_on(beat: Size, is_worried: Bool) -> List<Note> {
+fn notes_on(beat: Size, is_worried: Bool) -> List<Note> {
   (chord, melody) = waltz[beat / 3 % waltz.size]
   var notes: List<Note> = if beat % 3 == 0 {
     [Note { pitch: chord.bass, loudness: 0.16, seconds: 0.9 }]
@@ -36,6 +42,19 @@ pub fn notes_on(beat: Size, is_worried: Bool) -> List<Note> {
   if is_worried { notes.map(in_minor) } else { notes }
 }
 
+// In a calamity the pianist drops the waltz, and hammers at a diminished chord that keeps climbing.
+fn hurry_on(beat: Size) -> List<Note> {
+  root = 60 + beat % 8
+  tremolo = List.filled_by(4, index => Note {
+    pitch: root + [0, 6, 3, 9][index],
+    loudness: 0.09,
+    seconds: 0.25,
+    delay: F64(index) * beat_seconds / 4.0,
+  })
+
+  tremolo + [Note { pitch: root - 24, loudness: 0.16, seconds: 0.35 }]
+}
+
 // Flattens each E and A.
 fn in_minor(note: Note) -> Note {
   if note.pitch % 12 is 4 | 9 { Note { ..note, pitch: note.pitch - 1 } } else { note }
@@ -46,6 +65,7 @@ pub fn flourish_for(gag: GagKind) -> List<Note> {
     :sneeze => [91, 96, 90, 86, 83]
     :bite => [55, 60]
     :pop => [72, 79, 84, 88, 91, 96]
+    :uproar(_) => [96, 93, 90, 87, 84, 81, 78, 75, 42, 36]
   }
 
   List.filled_by(run.size, index => Note {

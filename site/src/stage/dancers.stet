@@ -1,4 +1,4 @@
-// The waltz, from the knees down. Where a foot goes depends only on the time.
+// The waltz, from the knees down. Where a foot goes depends only on the waltz's time.
 import math { pi, tau }
 import ./shoes { Shoe }
 import ./space { Point, bearing, ease }
@@ -17,6 +17,20 @@ pub table Guest | couple: F64 | side: F64 {
   aunt          | 0.5         | 0.12
 }
 
+// The dancers' own clock. They stop for a calamity, but only for whole bars, which keeps them in
+// time with the piano.
+pub data Waltz { time: F64 = 0.0, is_stopped: Bool = false }
+
+pub fn Waltz.catch_up(edit self, film_time: F64, seconds: F64, is_upset: Bool) {
+  into_bar = film_time.floor_mod(bar_seconds)
+  if into_bar < seconds and is_upset != @is_stopped {
+    @time += if is_upset { seconds - into_bar } else { into_bar }
+    @is_stopped = is_upset
+  } else if not @is_stopped {
+    @time += seconds
+  }
+}
+
 pub data Dancer { guest: Guest, hip: Point, shoes: List<Shoe> }
 
 pub fn Dancer.at(guest: Guest, time: F64) -> Dancer {
@@ -32,6 +46,14 @@ pub fn Dancer.at(guest: Guest, time: F64) -> Dancer {
 pub fn Dancer.hem(self) -> Point {
   ankles = @shoes.map(shoe => shoe.place - Point { x: 88.0 * shoe.facing })
   ankles[0].mix(ankles[1], 0.5).mix(@hip, 0.3).at_height(440.0)
+}
+
+pub fn Dancer.move_by(edit self, offset: Point) {
+  @hip += offset
+  for edit shoe in @shoes {
+    shoe.place += offset
+    shoe.landing += offset
+  }
 }
 
 fn middle_of_couple(guest: Guest, bar: F64) -> Point {

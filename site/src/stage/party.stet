@@ -1,13 +1,15 @@
 // Everyone at the party, and how they move from one moment to the next.
 import random { Rng }
+import /site/src/rules/calamities { Calamity }
 import /site/src/rules/cards { Tally }
 import /site/src/rules/cast { Family, Prop, Pup, all_pups, family_of }
 import /site/src/rules/chains { Grip, Lead }
 import /site/src/rules/moves { nobody_leaves_home }
 import /site/src/rules/story { Story }
 import ./body { Body, mother_length, pup_length }
-import ./dancers { Dancer, Guest }
+import ./dancers { Dancer, Guest, Waltz }
 import ./director { Director }
+import ./fright
 import ./mother { Mother }
 import ./props { Cord }
 import ./pulling
@@ -23,7 +25,7 @@ const longest_step = 0.025
 const scamper_speed = 640.0
 
 // Something that has just happened, which gets a flourish and a note on the piano.
-pub type GagKind = sneeze | bite | pop
+pub type GagKind = sneeze | bite | pop | uproar(Calamity)
 pub data Gag { kind: GagKind, place: Point, age: F64 = 0.0 }
 
 pub const gag_seconds = 0.9
@@ -37,6 +39,7 @@ pub data Party {
   dancers: List<Dancer>,
   rng: Rng,
   time: F64 = 0.0,
+  waltz: Waltz = Waltz {},
   searches: Map<Lead, Search> = Map(),
   rings: Map<Lead, Ring> = Map(),
   gags: List<Gag> = [],
@@ -105,7 +108,7 @@ fn Party.step(edit self, seconds: F64) {
 
   pulling.step(edit self, seconds)
   @time += seconds
-  @dancers = dancers_at(@time)
+  @dance(seconds)
   feet = @feet()
   for edit gag in @gags { gag.age += seconds }
   @gags.retain(gag => gag.age < gag_seconds)
@@ -121,6 +124,12 @@ fn Party.step(edit self, seconds: F64) {
   // This comes after every shrew has moved, so that none can get under a shoe once it has looked.
   @mind_the_shrews()
   for edit cord in @cords { cord.stay_tied(@dancers, @time) }
+}
+
+fn Party.dance(edit self, seconds: F64) {
+  @waltz.catch_up(@time, seconds, @story.calamities.is_any_running())
+  @dancers = dancers_at(@waltz.time)
+  for edit dancer in @dancers { fright.react(edit dancer, @story.calamities, @time) }
 }
 
 fn Party.move_props(edit self, seconds: F64) {

@@ -7,8 +7,8 @@ import /site/src/rules/wording
 import ./party { Party }
 
 const marks: List<(Calamity, Prop, Int, Mishap)> = [
-  (:shoe, :grooms_lace, 5, :lost_shoe), (:lights, :white_streamer, 6, :blackout), (:cat, :cats_tail, 7, :stampede),
-  (:cake, :tassel, 10, :fallen_cake),
+  (:shoe, :grooms_lace, 5, :lost_shoe), (:lights, :white_streamer, 6, :blackout),
+  (:cat, :cats_tail, 7, :stampede), (:cake, :tassel, 10, :fallen_cake),
 ]
 
 data Cue { steps: Int = 0, culprits: Team? = none, is_spent: Bool = false, has_run: Bool = false }

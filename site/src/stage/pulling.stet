@@ -3,6 +3,7 @@ import /site/src/rules/calamities { Calamity }
 import /site/src/rules/cast { Family, Prop }
 import /site/src/rules/chains { Lead }
 import ./party { Party }
+import ./space { Point }
 
 // This comes first in a step, so that it sees every dip that a sneeze has made since the last.
 pub fn step(edit party: Party, seconds: F64) {
@@ -12,7 +13,16 @@ pub fn step(edit party: Party, seconds: F64) {
 }
 
 fn pull(edit party: Party, calamity: Calamity, seconds: F64) {
+  was_running = party.story.calamities.is_running(calamity)
   party.story.pass_time(calamity, mothers_at(party, calamity.prop), seconds)
+  if party.story.calamities.is_running(calamity) and not was_running {
+    party.add_gag(:uproar(calamity), site_of(party, calamity))
+  }
+}
+
+// Where to look, to see a calamity.
+pub fn site_of(party: Party, calamity: Calamity) -> Point {
+  party.cords[Int(calamity.prop)].knot().at_height(260.0)
 }
 
 // The mothers who are tugging at a prop's chain, in the cast's order.

@@ -40,5 +40,11 @@ pub fn ease(share: F64) -> F64 {
   part * part * (3.0 - 2.0 * part)
 }
 
+// Goes from 0 up to 1 and back, like a jump, as `share` goes from 0 to 1.
+pub fn hump(share: F64) -> F64 {
+  part = share.clamp(0.0, 1.0)
+  4.0 * part * (1.0 - part)
+}
+
 // Every rule about who is nearest, or near enough, is measured with this.
 expect Point { x: 1.0, y: 2.0, z: 3.0 }.distance_to(Point { x: 3.0, y: -1.0, z: 9.0 }) == 7.0

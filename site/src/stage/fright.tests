@@ -1,0 +1,22 @@
+import ./dancers { Guest }
+import ./party { Party }
+import ./rehearsal { bring_about }
+
+test "the dancers jump at any calamity, stop, and take up the waltz again on the bar" {
+  var party = Party(1)
+  party.advance(each(0.0, 0.5, 1.0))
+  bring_about(edit party, each(Calamity.all), [0, 16])
+  party.advance(0.35)
+  expect party.feet().all(shoe => shoe.place.y > 60.0)
+  party.advance(1.0)
+  stopped_at = party.waltz.time
+  party.advance(5.0)
+  expect party.waltz.time == stopped_at
+
+  party.advance(5.0)
+  bars_missed = (party.time - party.waltz.time) / 1.2
+  expect party.waltz.time > stopped_at and bars_missed.is_near(bars_missed.round(), 0.001)
+  for guest in Guest.all {
+    expect party.dancers[Int(guest)].hip == Dancer.at(guest, party.waltz.time).hip
+  }
+}
