@@ -1,5 +1,6 @@
 // Draws the party from back to front.
 import browser
+import /site/src/rules/calamities { Calamity }
 import /site/src/rules/cast { Family, Prop, Pup, all_pups, family_of }
 import /site/src/stage/party { Party }
 import /site/src/stage/dancers { Guest }
@@ -15,7 +16,7 @@ type Figure = pup(Pup) | mother(Family) | leg(Guest, foot: Int) | skirt(Guest) |
 
 pub fn draw(pen: Pen, party: Party, ballroom: HTMLCanvasElement) {
   pen.draw_image(ballroom, 0, 0)
-  trinkets.draw_tassel_cord(pen, party.cords[Int(Prop.tassel)])
+  trinkets.draw_tassel_cord(pen, party.cords[Int(Prop.tassel)], party.strain(:cake), party.time)
   for shoe in party.feet() { legs.draw_shadow(pen, shoe) }
   lighting.light_strays(pen, party)
   for body in party.bodies() { shrew.draw_shadow(pen, body) }
@@ -62,7 +63,7 @@ fn draw_figure(pen: Pen, party: Party, figure: Figure) {
   }
 
   match figure {
-    :prop(prop) => trinkets.draw(pen, party.cords[Int(prop)], party.time)
+    :prop(prop) => trinkets.draw(pen, party.cords[Int(prop)], strain_on(party, prop), party.time)
     :cat => trinkets.draw_cat(pen, party.story.chains.line(:prop(:cats_tail)).size > 0, party.time)
     :leg(guest, foot) => legs.draw_leg(pen, party.dancers[Int(guest)], foot)
     :skirt(guest) => legs.draw_skirt(pen, party.dancers[Int(guest)], party.time)
@@ -70,6 +71,11 @@ fn draw_figure(pen: Pen, party: Party, figure: Figure) {
     :mother(family) =>
       shrew.draw(pen, Pose.of(party.mother(family).body), looks_of_mother(party, family))
   }
+}
+
+fn strain_on(party: Party, prop: Prop) -> F64 {
+  calamity = Calamity.all.first_where(calamity => calamity.prop == prop) else return 0.0
+  party.strain(calamity)
 }
 
 fn looks_of_pup(party: Party, pup: Pup) -> Looks {

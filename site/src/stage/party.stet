@@ -40,6 +40,8 @@ pub data Party {
   rng: Rng,
   time: F64 = 0.0,
   waltz: Waltz = Waltz {},
+  // How near each calamity's prop looks to giving way, from 0 to 1, in the order of `Calamity.all`.
+  strains: [F64; 4] = [0.0; 4],
   searches: Map<Lead, Search> = Map(),
   rings: Map<Lead, Ring> = Map(),
   gags: List<Gag> = [],
@@ -171,6 +173,7 @@ pub fn Party.add_gag(edit self, kind: GagKind, place: Point) {
 }
 
 pub fn Party.mother(self, family: Family) -> edit Mother { @mothers[Int(family)] }
+pub fn Party.strain(self, calamity: Calamity) -> F64 { @strains[Int(calamity)] }
 pub fn Party.feet(self) -> List<Shoe> { @dancers.flat_map(dancer => dancer.shoes) }
 pub fn Party.bodies(self) -> List<Body> { @pups + @mothers.map(mother => mother.body) }
 

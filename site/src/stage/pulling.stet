@@ -1,5 +1,5 @@
 // Who is pulling at each calamity's prop.
-import /site/src/rules/calamities { Calamity }
+import /site/src/rules/calamities { Calamity, Team }
 import /site/src/rules/cast { Family, Prop }
 import /site/src/rules/chains { Lead }
 import ./party { Party }
@@ -14,10 +14,17 @@ pub fn step(edit party: Party, seconds: F64) {
 
 fn pull(edit party: Party, calamity: Calamity, seconds: F64) {
   was_running = party.story.calamities.is_running(calamity)
-  party.story.pass_time(calamity, mothers_at(party, calamity.prop), seconds)
+  mothers = mothers_at(party, calamity.prop)
+  party.story.pass_time(calamity, mothers, seconds)
   if party.story.calamities.is_running(calamity) and not was_running {
     party.add_gag(:uproar(calamity), site_of(party, calamity))
   }
+
+  // A prop that has been put right doesn't strain until it could give way again.
+  team = Team { calamity, pups: party.story.chains.line(:prop(calamity.prop)).size, mothers }
+  is_ready = party.story.calamities.phase(calamity) is :ready(_)
+  wanted = if is_ready { min(F64(team.pull()) / F64(calamity.mark), 1.0) } else { 0.0 }
+  party.strains[Int(calamity)] += (wanted - party.strain(calamity)).clamp(-seconds, 2.0 * seconds)
 }
 
 // Where to look, to see a calamity.

@@ -3,6 +3,7 @@ import /site/src/rules/cast { Pup }
 import ./continuity { Shoot }
 import ./strays { Feather }
 import ./space { Point }
+import ./rehearsal
 
 const ada = 0
 const archie = 3
@@ -186,4 +187,23 @@ test "two calamities run together, and their cards go ahead of the counts that a
   for mother in waiting {
     expect shoot.prompter.other_cards.any(words => words.contains("{mother.family.mother} came"))
   }
+}
+
+test "a prop strains more with each pup, and relaxes once it has been put right" {
+  var shoot = fresh_film()
+  calamity = each(Calamity.all)
+  for pup in reverse 48 - calamity.mark..48 {
+    before = shoot.party.strain(calamity)
+    rehearsal.drop_at(edit shoot.party, pup, shoot.party.end_of(:prop(calamity.prop)).flat())
+    shoot.party.story.clamp(pup, :prop(calamity.prop))
+    shoot.roll(8)
+    expect shoot.party.strain(calamity) > before + 0.09
+    expect Calamity.all.count(other => shoot.party.strain(other) > 0.0) == 1
+  }
+
+  roll_until(
+    edit shoot,
+    party => not party.story.calamities.untold.is_empty() or party.story.card is some(:blame(_)),
+  )
+  expect shoot.party.strain(calamity) == 0.0
 }
