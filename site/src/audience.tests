@@ -2,7 +2,7 @@
 import test_tabs { BrowserTab, css, open_blank_tab, wait }
 import ./picture/camera { Dot, project }
 import ./picture/picking
-import ./rules/cast { Pup }
+import ./rules/cast { Prop, Pup }
 import ./stage/party { Party }
 import ./stage/space { Point }
 
@@ -44,10 +44,13 @@ pub fn drag_to(tab: BrowserTab, pup: Pup, place: Point) {
 }
 
 // The cat's tail always swishes the same way, and an Acorn takes about two seconds to get there.
-pub fn drag_to_cat(tab: BrowserTab, pup: Pup) {
+pub fn drag_to_cat(tab: BrowserTab, pup: Pup) { drag_to_prop(tab, pup, :cats_tail, 2.0) }
+
+// Drops the feather where a prop's tip will be in `seconds`.
+pub fn drag_to_prop(tab: BrowserTab, pup: Pup, prop: Prop, seconds: F64) {
   var later = Party(0)
-  later.advance(2.0)
-  drag_to(tab, pup, later.end_of(:prop(:cats_tail)))
+  later.advance(seconds)
+  drag_to(tab, pup, later.end_of(:prop(prop)))
 }
 
 // From 0 for black to 255 for white.

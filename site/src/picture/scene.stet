@@ -6,6 +6,7 @@ import /site/src/stage/party { Party }
 import /site/src/stage/dancers { Guest }
 import ./legs
 import /site/src/stage/props { Cord, cat_place }
+import ./blackout
 import ./camera { Dot }
 import ./ink { Pen }
 import ./lighting
@@ -26,6 +27,7 @@ pub fn draw(pen: Pen, party: Party, ballroom: HTMLCanvasElement) {
 
   ink.fade(pen, 0.0, 260.0, 0.55)
   lighting.spotlight(pen, party)
+  blackout.draw(pen, party)
 }
 
 // Everything that stands on the floor, with its depth.

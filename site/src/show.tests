@@ -1,0 +1,55 @@
+// Calamities, as the audience sees them. Pup 16 is Flo, who has five followers.
+import test_tabs { BrowserTab, becomes_true, css, wait }
+import ./audience { brightness_at, click_at, drag_to_prop, subtitles, take_seat, tally }
+import ./picture/camera { dot }
+import ./picture/picking
+
+with test_tabs
+
+// The tablecloth is pale, and no dancer or close-up covers this part of it.
+fn light_level(tab: BrowserTab) -> Int { brightness_at(tab, dot(50.0, 300.0)) }
+
+test "the lights go out, stay out through a pause, come back on, and earn a card" {
+  set_time_limit(120s)
+  tab = take_seat()
+  drag_to_prop(tab, 16, :white_streamer, 1.5)
+  expect light_level(tab) > 70
+  tab.press("p")
+  wait(3250ms)
+  tab.press("p")
+  expect light_level(tab) < 20 and tab.is_visible("2 of 15 scenes")
+  wait(12s)
+  expect light_level(tab) < 20
+
+  // Amos is still where the opening shot's stroll has taken him.
+  var later = Party(0)
+  later.advance(3.25)
+  click_at(tab, picking.head_of(later, 4))
+  expect tally(tab) == "41 of 48 with Mother"
+
+  tab.press("p")
+  expect becomes_true(10s, () => subtitles(tab).has("Six pups put the lights out."))
+  expect light_level(tab) > 70
+}
+
+test "with Flicker off, the lights fade out once and in once" {
+  set_time_limit(120s)
+  tab = take_seat()
+  tab.click("Flicker")
+  drag_to_prop(tab, 16, :white_streamer, 1.5)
+  tab.press("p")
+  wait(2s)
+  tab.set_frame_rate(10)
+  var levels = List<Int>()
+  for _ in 0..64 {
+    levels.push(light_level(tab))
+    wait(100ms)
+  }
+
+  darkest = levels.find(levels.min() else 0) else panic("there are levels")
+  expect levels[0] > 70 and levels[darkest] < 20 and levels[63] > 50
+  for index in 1..levels.size {
+    change = levels[index] - levels[index - 1]
+    expect if index <= darkest { -40 < change <= 2 } else { -2 <= change < 40 }
+  }
+}
