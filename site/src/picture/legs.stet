@@ -17,8 +17,9 @@ table outfit_of(guest: Guest) -> Outfit {
 }
 
 // Shoes are drawn facing right, with the origin under the middle of the sole. They rock on the
-// ball.
+// ball, or back on the heel, so that no part dips below the sole.
 const ball = dot(110.0, 0.0)
+const heel = dot(-150.0, 0.0)
 
 pub fn draw_shadow(pen: Pen, shoe: Shoe) {
   scale = scale_at(shoe.place.z)
@@ -34,7 +35,8 @@ pub fn draw_shadow(pen: Pen, shoe: Shoe) {
   }
 }
 
-pub fn draw_leg(pen: Pen, dancer: Dancer, foot: Int) {
+// `tension` is the strain on this shoe's lace, which works the foot out of it.
+pub fn draw_leg(pen: Pen, dancer: Dancer, foot: Int, tension: F64) {
   shoe = dancer.shoes[foot]
   outfit = outfit_of(dancer.guest)
   scale = scale_at(shoe.place.z)
@@ -42,10 +44,23 @@ pub fn draw_leg(pen: Pen, dancer: Dancer, foot: Int) {
   // A shoe that's turning round is seen end on, where it still has some width.
   facing = max(shoe.facing.abs(), 0.55).copysign(shoe.facing)
   tilt = shoe.heel_lift * 0.16
-  pivot = project(shoe.place) + dot(ball.x * facing, 0.0) * scale
-  socket = if outfit.skirt is none { dot(-88.0, -138.0) } else { dot(-88.0, -205.0) }
+  if shoe.footwear is :empty(spin) {
+    eyelet = project(shoe.place + Point { y: 112.0 })
+    placed(pen, eyelet, scale, facing: facing, tilt: tilt - spin, () => {
+      pen.translate(0, 112)
+      draw_oxford(pen, outfit, false)
+      shape(pen, "M-150-160Q-90-184-30-160Q-90-138-150-160Z", gray(45), edge: 4.0)
+    })
+
+    return
+  }
+
+  bared = if shoe.footwear == :sock { 75.0 } else { 75.0 * tension }
+  rocker = if tilt < 0.0 { heel } else { ball }
+  pivot = project(shoe.place) + dot(rocker.x * facing, 0.0) * scale
+  socket = if outfit.skirt is none { dot(-88.0, -138.0 - bared) } else { dot(-88.0, -205.0) }
   ankle =
-    pivot + (socket - ball).rotate(dot(tilt.cos(), tilt.sin())).times(dot(facing, 1.0)) * scale
+    pivot + (socket - rocker).rotate(dot(tilt.cos(), tilt.sin())).times(dot(facing, 1.0)) * scale
   hip = project(Point { ..dancer.hip, z: shoe.place.z })
 
   if outfit.skirt is not none {
@@ -53,8 +68,11 @@ pub fn draw_leg(pen: Pen, dancer: Dancer, foot: Int) {
   }
 
   placed(pen, pivot, scale, facing: facing, tilt: tilt, () => {
-    pen.translate(-ball.x, 0)
-    if outfit.skirt is none {
+    pen.translate(-rocker.x, 0)
+    if bared > 0.0 { draw_ankle(pen, bared) }
+    if shoe.footwear == :sock {
+      draw_sock(pen)
+    } else if outfit.skirt is none {
       draw_oxford(pen, outfit, dancer.guest == :uncle)
     } else {
       draw_heel(pen, outfit)
@@ -104,6 +122,34 @@ fn draw_oxford(pen: Pen, outfit: Outfit, is_two_tone: Bool) {
   )
   lines(pen, "M116-68Q146-62 155-44M-150-50Q-156-74-148-98", 8.0, wash(100, 0.7))
   shape(pen, "M-164-30L174-21Q179-8 164-4Q90 4 30 0Q-20-6-70-17V0H-160Z", gray(22), edge: 4.0)
+}
+
+// As much of a striped sock as shows below the trouser leg.
+fn draw_ankle(pen: Pen, bared: F64) {
+  placed(pen, dot(0.0, 75.0 - bared), 1.0, () => {
+    shape(pen, "M-146-240H-38V-130H-146Z", gray(90), edge: 4.0)
+    lines(pen, "M-138-186H-46M-138-156H-46", 14.0, gray(30))
+  })
+}
+
+// Draws the sock, its stripes, its darned heel, the hole, and the big toe that sticks out of that.
+fn draw_sock(pen: Pen) {
+  shape(
+    pen,
+    "M-146-140C-150-100-166-60-158-28Q-150 0-110 0H100C150 0 150-72 100-78C40-84-30-100-38-140",
+    gray(90),
+    edge: 4.0,
+  )
+  lines(pen, "M-142-122L-42-114M-70-10L-14-90M-14-9L18-80M36-9L50-74", 14.0, gray(30))
+  shape(pen, "M-158-72Q-104-66-104 0Q-170 4-158-72Z", gray(52), edge: 3.0)
+  shape(pen, "M96-80L80-66L90-56L74-44L90-34L84-18L104-20L116-6L140-30L132-66Z", gray(outline))
+  shape(
+    pen,
+    "M98-58C110-70 116-104 146-104C180-102 180-62 152-44C136-32 118-24 104-32Z",
+    gray(99),
+    edge: 4.0,
+  )
+  shape(pen, "M136-92Q150-102 162-90Q164-76 150-74Q136-78 136-92Z", gray(78), edge: 2.5)
 }
 
 // Draws the foot, and over it the heel, the upper, the strap, its button and the shine.

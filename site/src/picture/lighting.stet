@@ -2,6 +2,7 @@
 import browser
 import /site/src/rules/cast { all_pups }
 import /site/src/rules/chains { Lead }
+import /site/src/stage/fright
 import /site/src/stage/party { Party }
 import /site/src/stage/space { ease }
 import ./camera { Dot, dot, frame_height, frame_width, project, scale_at }
@@ -19,7 +20,7 @@ pub fn light_strays(pen: Pen, party: Party) {
   }
 }
 
-// Dims everything but the chain that the card is about.
+// Dims everything but the chain that the card is about, unless there's a calamity to watch.
 pub fn spotlight(pen: Pen, party: Party) {
   subject = match party.story.card {
     some(:count(tally)) =>
@@ -33,7 +34,8 @@ pub fn spotlight(pen: Pen, party: Party) {
   radius = 70.0 + (subject.map(part => (part - middle).length()).max() else 0.0)
   beam = pen.create_radial_gradient(middle.x, middle.y, radius, middle.x, middle.y, radius + 70.0)
   beam.add_color_stop(0, wash(0, 0.0))
-  beam.add_color_stop(1, wash(0, 0.32 * ease(party.director.dimness)))
+  calm = 1.0 - fright.alarm_at(party.story.calamities)
+  beam.add_color_stop(1, wash(0, 0.32 * ease(party.director.dimness) * calm))
   pen.fill_style = beam
   pen.fill_rect(0, 0, frame_width, frame_height)
 }

@@ -67,7 +67,10 @@ fn draw_figure(pen: Pen, party: Party, figure: Figure) {
   match figure {
     :prop(prop) => trinkets.draw(pen, party.cords[Int(prop)], strain_on(party, prop), party.time)
     :cat => trinkets.draw_cat(pen, party.story.chains.line(:prop(:cats_tail)).size > 0, party.time)
-    :leg(guest, foot) => legs.draw_leg(pen, party.dancers[Int(guest)], foot)
+    :leg(guest, foot) => {
+      tension = if guest == :groom and foot == 0 { party.strain(:shoe) } else { 0.0 }
+      legs.draw_leg(pen, party.dancers[Int(guest)], foot, tension)
+    }
     :skirt(guest) => legs.draw_skirt(pen, party.dancers[Int(guest)], party.time)
     :pup(pup) => shrew.draw(pen, Pose.of(party.pups[pup]), looks_of_pup(party, pup))
     :mother(family) =>

@@ -1,5 +1,6 @@
 // Watches the film a step at a time, for anything that the audience couldn't believe. The limits
 // are written out here, and not taken from the code. A pup is 43 long, and scampers 16 in a step.
+import /site/src/rules/calamities { Calamity }
 import /site/src/rules/cast { Family, Prop, Pup, all_pups, family_of }
 import ./dancers { Guest }
 import ./party { Party }
@@ -28,6 +29,17 @@ pub fn Shoot.roll(edit self, steps: Int) {
     @watch_laces()
     @prompter.follow(before, @party)
   }
+}
+
+// Puts these pups and their followers on a calamity's prop, and rolls until it starts.
+pub fn Shoot.bring_about(edit self, calamity: Calamity, pups: [Pup]) {
+  for pup in pups {
+    drop_at(edit @party, pup, @party.end_of(:prop(calamity.prop)).flat())
+    @party.story.clamp(pup, :prop(calamity.prop))
+  }
+
+  @roll(40)
+  expect @party.story.calamities.is_running(calamity)
 }
 
 fn Shoot.watch_laces(self) {

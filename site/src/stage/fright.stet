@@ -12,11 +12,16 @@ pub fn swell(calamities: Calamities, calamity: Calamity, ramp: F64) -> F64 {
   ease(min(age, calamity.seconds - age) / ramp)
 }
 
+// How far the party is taken up with any calamity, from 0 to 1.
+pub fn alarm_at(calamities: Calamities) -> F64 {
+  Calamity.all.map(calamity => swell(calamities, calamity, 0.4)).max() else 0.0
+}
+
 pub fn react(edit dancer: Dancer, calamities: Calamities, time: F64) {
-  var alarm = 0.0, jump = 0.0
+  alarm = alarm_at(calamities)
+  var jump = 0.0
   for calamity in Calamity.all {
     age = calamities.age(calamity) else continue
-    alarm = max(alarm, swell(calamities, calamity, 0.4))
     jump = max(jump, 100.0 * hump(age / 0.7))
   }
 

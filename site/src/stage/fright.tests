@@ -1,11 +1,12 @@
+import ./continuity { Shoot }
 import ./dancers { Guest }
 import ./party { Party }
-import ./rehearsal { bring_about }
 
 test "the dancers jump at any calamity, stop, and take up the waltz again on the bar" {
-  var party = Party(1)
-  party.advance(each(0.0, 0.5, 1.0))
-  bring_about(edit party, each(Calamity.all), [0, 16])
+  var shoot = Shoot { party: Party(1) }
+  shoot.roll(each(0, 20, 40))
+  shoot.bring_about(each(Calamity.all), [0, 16])
+  edit party = shoot.party
   party.advance(0.35)
   expect party.feet().all(shoe => shoe.place.y > 60.0)
   party.advance(1.0)

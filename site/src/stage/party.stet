@@ -10,6 +10,7 @@ import ./body { Body, mother_length, pup_length }
 import ./dancers { Dancer, Guest, Waltz }
 import ./director { Director }
 import ./fright
+import ./groom
 import ./mother { Mother }
 import ./props { Cord }
 import ./pulling
@@ -131,7 +132,11 @@ fn Party.step(edit self, seconds: F64) {
 fn Party.dance(edit self, seconds: F64) {
   @waltz.catch_up(@time, seconds, @story.calamities.is_any_running())
   @dancers = dancers_at(@waltz.time)
+  mark = copy @dancers[Int(Guest.groom)].shoes[0].place
   for edit dancer in @dancers { fright.react(edit dancer, @story.calamities, @time) }
+  if @story.calamities.age(:shoe) is some(age) {
+    groom.lose_shoe(edit @dancers[Int(Guest.groom)], mark, age)
+  }
 }
 
 fn Party.move_props(edit self, seconds: F64) {

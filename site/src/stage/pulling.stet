@@ -29,7 +29,7 @@ fn pull(edit party: Party, calamity: Calamity, seconds: F64) {
 
 // Where to look, to see a calamity.
 pub fn site_of(party: Party, calamity: Calamity) -> Point {
-  party.cords[Int(calamity.prop)].knot().at_height(260.0)
+  party.cords[Int(calamity.prop)].knot().at_height(130.0)
 }
 
 // The mothers who are tugging at a prop's chain, in the cast's order.

@@ -1,5 +1,4 @@
 // Helpers for the tests of the stage.
-import /site/src/rules/calamities { Calamity }
 import /site/src/rules/cast { Pup }
 import ./body { Body, pup_length }
 import ./party { Party }
@@ -28,19 +27,5 @@ pub fn drop_at(edit party: Party, pup: Pup, spot: Point) {
   heading = Point { x: 1.0.copysign(spot.x) }
   for index, follower in party.story.chains.line(lead) {
     party.pups[follower] = Body(spot - heading * (pup_length * F64(index)), heading, pup_length)
-  }
-}
-
-// Puts these pups and their followers on a calamity's prop, and runs the film until it starts.
-pub fn bring_about(edit party: Party, calamity: Calamity, pups: [Pup]) {
-  for pup in pups {
-    drop_at(edit party, pup, party.end_of(:prop(calamity.prop)).flat())
-    party.story.clamp(pup, :prop(calamity.prop))
-  }
-
-  deadline = party.time + 1.1
-  while not party.story.calamities.is_running(calamity) {
-    party.advance(0.025)
-    expect party.time < deadline
   }
 }

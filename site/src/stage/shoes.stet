@@ -5,14 +5,18 @@ import ./space { Point }
 const sole_reach = Point { x: 175.0, z: 40.0 }
 const headroom = 70.0
 
+// An empty shoe has no foot in it, and has turned `spin` radians about its eyelet.
+pub type Footwear = worn | empty(spin: F64) | sock
+
 pub data Shoe {
   // The middle of the sole, and where that comes down next.
   place: Point,
   landing: Point,
   // From -1 for left to 1 for right.
   facing: F64 = 1.0,
-  // From 0 for flat to 1 for tiptoe.
+  // From 0 for flat to 1 for tiptoe. Below 0, the toe is up.
   heel_lift: F64 = 0.0,
+  footwear: Footwear = :worn,
 }
 
 // Raises the shoe as far as it takes to clear everyone.

@@ -1,0 +1,45 @@
+import ./continuity { Shoot }
+import ./party { Party }
+import ./strays { Feather }
+
+fn shoes_of(shoot: Shoot) -> List<Shoe> { shoot.party.dancers[0].shoes }
+
+test "wherever the groom is, his shoe comes off, he hops about in his sock, and he gets it back on" {
+  var shoot = Shoot { party: Party(1) }
+  shoot.party.advance(F64(each(0..8)) * 6.7)
+  shoot.bring_about(:shoe, [0])
+  var hops = 0, furthest = 0.0
+  for _ in 0..400 {
+    before = shoes_of(shoot)
+    shoot.roll(1)
+    now = shoes_of(shoot)
+    for foot in 0..2 {
+      expect (now[foot].place - before[foot].place).flat().length() < 30.0
+    }
+
+    if now.size < 3 { continue }
+    expect now[0].footwear is :empty(_) and now[2].footwear == :sock
+    if before[1].place.y < 110.0 <= now[1].place.y { hops += 1 }
+    furthest = max(furthest, now[0].place.distance_to(now[2].place))
+  }
+
+  expect hops >= 8 and furthest > 300.0
+  expect shoes_of(shoot).map(shoe => shoe.footwear) == [:worn, :worn]
+}
+
+test "a pup that's kept under the lost shoe or either foot isn't hurt, and doesn't delay him" {
+  var shoot = Shoot { party: Party(1) }
+  strays.sneeze(edit shoot.party, 47)
+  strays.offer_feather(edit shoot.party, 47, Feather { place: clearing, is_held: true })
+  shoot.bring_about(:shoe, [0])
+  foot = each(0..3)
+  var steps_under = 0
+  while shoes_of(shoot).size == 3 {
+    place = shoes_of(shoot)[foot].place.flat()
+    strays.offer_feather(edit shoot.party, 47, Feather { place, is_held: true })
+    if shoot.party.pups[47].nose.distance_to(place) < 40.0 { steps_under += 1 }
+    shoot.roll(1)
+  }
+
+  expect steps_under > 40 and shoot.party.time < 10.0
+}
