@@ -6,6 +6,7 @@ import /site/src/stage/fright { swell }
 import /site/src/stage/party { Party }
 import /site/src/stage/space { ease }
 import ./camera { Dot, dot, frame_height, frame_width, project }
+import ./cat_figure
 import ./ink { Pen, disc, glow, gray, lines, oval, placed, shape, wash }
 import ./shrew { Pose }
 import ./waiter
@@ -54,6 +55,9 @@ fn draw_everyones_eyes(pen: Pen, party: Party) {
     pose = Pose.of(body)
     draw_eyes(pen, pose.at(0.31, 0.43), pose.size * 0.12, party.time * 2.0 + F64(index))
   }
+
+  cats_eye = 36.0 * camera.scale_at(party.cat.paws.place.z)
+  draw_eyes(pen, cat_figure.between_eyes(party.cat), cats_eye, party.time)
 
   // The dancers have bent down to see what's going on.
   for index, dancer in party.dancers {

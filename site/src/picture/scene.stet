@@ -2,18 +2,27 @@
 import browser
 import /site/src/rules/calamities { Calamity }
 import /site/src/rules/cast { Family, Prop, Pup, all_pups, family_of }
+import /site/src/stage/cat { stool }
 import /site/src/stage/party { Party }
 import /site/src/stage/dancers { Guest }
 import ./legs
-import /site/src/stage/props { Cord, cat_place }
+import /site/src/stage/props { Cord }
 import ./blackout
 import ./camera { Dot }
+import ./cat_figure
 import ./ink { Pen }
 import ./lighting
 import ./shrew { Face, Looks, Pose }
 import ./trinkets
 
-type Figure = pup(Pup) | mother(Family) | leg(Guest, foot: Int) | skirt(Guest) | prop(Prop) | cat
+type Figure =
+  | pup(Pup)
+  | mother(Family)
+  | leg(Guest, foot: Int)
+  | skirt(Guest)
+  | prop(Prop)
+  | stool
+  | cat
 
 pub fn draw(pen: Pen, party: Party, ballroom: HTMLCanvasElement) {
   pen.draw_image(ballroom, 0, 0)
@@ -36,7 +45,8 @@ fn figures(party: Party) -> List<(F64, Figure)> {
   for pup in all_pups { found.push((party.pups[pup].middle().z, :pup(pup))) }
   for mother in party.mothers { found.push((mother.body.middle().z, :mother(mother.family))) }
   for cord in party.cords { found.push((depth_of(cord), :prop(cord.prop))) }
-  found.push((cat_place.z, :cat))
+  found.push((stool.z + 0.1, :stool))
+  found.push((party.cat.paws.place.z, :cat))
   for dancer in party.dancers {
     for foot, shoe in dancer.shoes { found.push((shoe.place.z, :leg(dancer.guest, foot))) }
 
@@ -66,7 +76,11 @@ fn draw_figure(pen: Pen, party: Party, figure: Figure) {
 
   match figure {
     :prop(prop) => trinkets.draw(pen, party.cords[Int(prop)], strain_on(party, prop), party.time)
-    :cat => trinkets.draw_cat(pen, party.story.chains.line(:prop(:cats_tail)).size > 0, party.time)
+    :stool => cat_figure.draw_stool(pen)
+    :cat => {
+      is_held = party.story.chains.line(:prop(:cats_tail)).size > 0
+      cat_figure.draw(pen, party.cat, is_held, party.strain(:cat), party.time)
+    }
     :leg(guest, foot) => {
       tension = if guest == :groom and foot == 0 { party.strain(:shoe) } else { 0.0 }
       legs.draw_leg(pen, party.dancers[Int(guest)], foot, tension)

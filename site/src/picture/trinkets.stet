@@ -1,6 +1,6 @@
 // Draws the things that resemble tails, and whatever they're tied to.
 import browser
-import /site/src/stage/props { Cord, cat_place }
+import /site/src/stage/props { Cord }
 import ./camera { Dot, dot, project, scale_at }
 import ./ink { Pen, Shade, disc, gray, lines, outline, oval, placed, shape, stroke, wash }
 import ./strain
@@ -128,32 +128,4 @@ fn draw_mouse(pen: Pen, time: F64) {
   }
 
   lines(pen, "M72-8h.1M96 6h.1", 7.0, gray(outline))
-}
-
-// The cat sleeps through everything, apart from having its tail held, for which it opens one eye.
-// Its body is drawn first, and then its head, ears, muzzle, paws and face.
-pub fn draw_cat(pen: Pen, is_held: Bool, time: F64) {
-  placed(pen, project(cat_place), scale_at(cat_place.z), () => {
-    oval(pen, dot(-200.0, 0.0), 250.0, 26.0, wash(0, 0.35))
-    pen.scale(1, 1.0 + 0.02 * (time * 1.5).sin())
-    shape(pen, "M-380 0C-420-150-260-232-130-222C10-210 40-60-10 0Z", gray(11), edge: 4.0)
-    lines(pen, "M-230-190Q-110-226-44-150M-150-20C-200-90-120-150-60-110", 6.0, gray(30))
-    shape(
-      pen,
-      "M-392-110L-396-208L-334-164Q-304-172-274-164L-212-208L-216-110C-190 10-418 10-392-110Z",
-      gray(17),
-      edge: 4.0,
-    )
-    shape(pen, "M-380-150L-382-184L-354-162ZM-228-150L-226-184L-254-162Z", gray(60))
-    shape(pen, "M-304-92C-370-40-340-18-304-18C-268-18-238-40-304-92Z", gray(92))
-    shape(pen, "M-400 2C-410-40-320-40-316 2ZM-292 2C-288-40-198-40-208 2Z", gray(92), edge: 4.0)
-    shape(pen, "M-315-70H-293L-304-56Z", gray(outline))
-    lines(pen, "M-322-44Q-308-38-304-56Q-300-38-286-44", 3.0, gray(outline))
-    lines(pen, "M-348-58l-74-12M-348-48l-72 8M-260-58l74-12M-260-48l72 8", 2.0, gray(90))
-    lines(pen, "M-368-106q20 18 42 2M-282-104q22 16 42-2", 5.0, gray(85))
-    if is_held {
-      oval(pen, dot(-261.0, -106.0), 26.0, 22.0, gray(100))
-      oval(pen, dot(-251.0, -104.0), 6.0, 17.0, gray(0))
-    }
-  })
 }

@@ -23,12 +23,18 @@ pub fn Body.new(nose: Point, heading: Point, length: F64) -> Body {
 pub fn Body.middle(self) -> Point { @nose.mix(@rump, 0.5) }
 
 // Moves the nose to `goal`. The rump drops, is pushed aside by `shove`, and is dragged after it.
-pub fn Body.pull_to(edit self, goal: Point, seconds: F64, shove: Point = Point {}) {
+pub fn Body.pull_to(
+  edit self,
+  goal: Point,
+  seconds: F64,
+  shove: Point = Point {},
+  weight: F64 = 1.0,
+) {
   nose = goal.in_bounds()
   @travelled += @nose.distance_to(nose)
   @nose = nose
 
-  slack = (@rump + shove).at_height(max(@rump.y - fall_speed * seconds, 0.0))
+  slack = (@rump + shove).at_height(max(@rump.y - fall_speed * weight * seconds, 0.0))
   across = (nose - slack).flat()
   if across.length() > 0.5 { @heading = across.with_length(1.0) }
   drop = min((nose - slack).with_length(@length).y, nose.y)

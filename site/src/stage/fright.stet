@@ -1,5 +1,6 @@
 // How the dancers take a calamity: they jump, stand trembling on tiptoe, and back away from it.
 import /site/src/rules/calamities { Calamities, Calamity }
+import ./cat { Cat }
 import ./dancers { Dancer }
 import ./space { Point, ease, hump }
 
@@ -17,9 +18,13 @@ pub fn alarm_at(calamities: Calamities) -> F64 {
   Calamity.all.map(calamity => swell(calamities, calamity, 0.4)).max() else 0.0
 }
 
-pub fn react(edit dancer: Dancer, calamities: Calamities, time: F64) {
+pub fn react(edit dancer: Dancer, calamities: Calamities, cat: Cat, time: F64) {
   alarm = alarm_at(calamities)
-  var jump = 0.0
+
+  // They leap right over the cat.
+  gap = cat.paws.place - dancer.hip
+  nearness = ease((680.0 - gap.x.abs()) / 380.0) * ease((520.0 - gap.z.abs()) / 250.0)
+  var jump = 280.0 * nearness * swell(calamities, :cat, 1.0)
   for calamity in Calamity.all {
     age = calamities.age(calamity) else continue
     jump = max(jump, 100.0 * hump(age / 0.7))

@@ -61,10 +61,12 @@ pub fn Mother.run_to(edit self, goal: Point, dodge: Point, seconds: F64) {
   @walk(bearing(@course) * pace + dodge * 0.6, seconds)
 }
 
-// Holds on at `hold`, and gives it a series of jerks.
-pub fn Mother.hang_on(edit self, hold: Point, seconds: F64) {
+// Holds on at `hold`, and gives it a series of jerks. A calamity can carry her faster than she
+// climbs.
+pub fn Mother.hang_on(edit self, hold: Point, is_carried: Bool, seconds: F64) {
+  speed = if is_carried { 900.0 } else { 560.0 }
   jerk = @body.heading * (-9.0 * (@mood_age * 11.0).sin().abs())
-  @body.pull_to(@body.nose.toward(hold + jerk, 560.0 * seconds), seconds)
+  @body.pull_to(@body.nose.toward(hold + jerk, speed * seconds), seconds)
   @course = @body.heading.angle()
 }
 

@@ -7,6 +7,7 @@ import /site/src/rules/chains { Grip, Lead }
 import /site/src/rules/moves { nobody_leaves_home }
 import /site/src/rules/story { Story }
 import ./body { Body, mother_length, pup_length }
+import ./cat { Cat }
 import ./dancers { Dancer, Guest, Waltz }
 import ./director { Director }
 import ./fright
@@ -41,6 +42,7 @@ pub data Party {
   rng: Rng,
   time: F64 = 0.0,
   waltz: Waltz = Waltz {},
+  cat: Cat = Cat.at(none),
   // How near each calamity's prop looks to giving way, from 0 to 1, in the order of `Calamity.all`.
   strains: [F64; 4] = [0.0; 4],
   searches: Map<Lead, Search> = Map(),
@@ -111,6 +113,7 @@ fn Party.step(edit self, seconds: F64) {
 
   pulling.step(edit self, seconds)
   @time += seconds
+  @cat = Cat.at(@story.calamities.age(:cat))
   @dance(seconds)
   feet = @feet()
   for edit gag in @gags { gag.age += seconds }
@@ -126,6 +129,7 @@ fn Party.step(edit self, seconds: F64) {
 
   // This comes after every shrew has moved, so that none can get under a shoe once it has looked.
   @mind_the_shrews()
+  @cords[Int(Prop.cats_tail)].follow_cat(@cat)
   for edit cord in @cords { cord.stay_tied(@dancers, @time) }
 }
 
@@ -133,13 +137,14 @@ fn Party.dance(edit self, seconds: F64) {
   @waltz.catch_up(@time, seconds, @story.calamities.is_any_running())
   @dancers = dancers_at(@waltz.time)
   mark = copy @dancers[Int(Guest.groom)].shoes[0].place
-  for edit dancer in @dancers { fright.react(edit dancer, @story.calamities, @time) }
+  for edit dancer in @dancers { fright.react(edit dancer, @story.calamities, @cat, @time) }
   if @story.calamities.age(:shoe) is some(age) {
     groom.lose_shoe(edit @dancers[Int(Guest.groom)], mark, age)
   }
 }
 
 fn Party.move_props(edit self, seconds: F64) {
+  @cords[Int(Prop.cats_tail)].follow_cat(@cat)
   for prop in Prop.all {
     passengers = if rescue.is_hauled(self, prop) { 0 } else { @story.chains.line(:prop(prop)).size }
     @cords[Int(prop)].float(passengers, seconds)
@@ -150,11 +155,17 @@ fn Party.move_props(edit self, seconds: F64) {
 // Pulls each pup in a chain along behind whatever it's holding.
 fn Party.trail(edit self, lead: Lead, feet: [Shoe], seconds: F64) {
   if lead is :ring(_) { return }
+  weight = if lead is :prop(prop) { @cords[Int(prop)].weight } else { 1.0 }
   for pup in @story.chains.line(lead) {
     grip = @point_of(@story.chains.grip(pup)) else continue
     edit body = @pups[pup]
     shove = dodge(feet, body.rump) * seconds
-    body.pull_to(body.nose.toward(grip, scamper_speed * seconds), seconds, shove: shove)
+    body.pull_to(
+      body.nose.toward(grip, scamper_speed * seconds),
+      seconds,
+      shove: shove,
+      weight: weight,
+    )
   }
 }
 
@@ -179,8 +190,13 @@ pub fn Party.add_gag(edit self, kind: GagKind, place: Point) {
 
 pub fn Party.mother(self, family: Family) -> edit Mother { @mothers[Int(family)] }
 pub fn Party.strain(self, calamity: Calamity) -> F64 { @strains[Int(calamity)] }
-pub fn Party.feet(self) -> List<Shoe> { @dancers.flat_map(dancer => dancer.shoes) }
 pub fn Party.bodies(self) -> List<Body> { @pups + @mothers.map(mother => mother.body) }
+
+// Everything that's stepping about on the floor.
+pub fn Party.feet(self) -> List<Shoe> {
+  shoes = @dancers.flat_map(dancer => dancer.shoes)
+  if @cat.is_up { shoes + [@cat.paws] } else { shoes }
+}
 
 fn Party.mind_the_shrews(edit self) {
   claim is_nobody_underfoot(self)
@@ -195,15 +211,19 @@ fn Party.mind_the_shrews(edit self) {
       shoe.mind(shrews)
     }
   }
+
+  @cat.mind(shrews)
 }
 
 spec fn is_nobody_underfoot(party: Party) -> Bool {
-  every dancer in party.dancers {
-    every shoe in dancer.shoes {
-      every pup in party.pups { spares_body(shoe, pup) }
-        and every mother in party.mothers { spares_body(shoe, mother.body) }
-    }
+  spares_everyone(party.cat.paws, party) and every dancer in party.dancers {
+    every shoe in dancer.shoes { spares_everyone(shoe, party) }
   }
+}
+
+spec fn spares_everyone(shoe: Shoe, party: Party) -> Bool {
+  every pup in party.pups { spares_body(shoe, pup) }
+    and every mother in party.mothers { spares_body(shoe, mother.body) }
 }
 
 spec fn spares_body(shoe: Shoe, body: Body) -> Bool {

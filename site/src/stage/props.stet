@@ -1,13 +1,14 @@
 // The things that resemble tails. Each is a cord that's tied to something, and trails on the floor.
 import /site/src/rules/cast { Prop }
 import ./body { Body }
+import ./cat { Cat }
 import ./dancers { Dancer, Guest }
 import ./space { Point, bearing }
 
-pub const cat_place = Point { x: -770.0, z: 880.0 }
-
 // The tassel's cord runs from here to the front of the floor, where no dancer can hide it.
 const cloth_corner = Point { x: -920.0, y: 160.0, z: 1500.0 }
+
+const sleeping_tail = Cat.at(none).tail
 
 const piece_count = 10
 
@@ -16,6 +17,10 @@ pub data Cord {
   pieces: List<Body>,
   // How far a balloon has risen.
   lift: F64 = 0.0,
+  // How far a calamity has carried its knot.
+  shift: Point = Point {},
+  // Below 1, it's going so fast that it and its chain stream through the air.
+  weight: F64 = 1.0,
 }
 
 table length_of(prop: Prop) -> F64 {
@@ -25,7 +30,7 @@ table length_of(prop: Prop) -> F64 {
   :silver_streamer                   => 300.0
   :white_balloon or :striped_balloon => 250.0
   :clockwork_mouse                   => 80.0
-  :cats_tail                         => 380.0
+  :cats_tail                         => 470.0
   :tassel                            => 1425.0
 }
 
@@ -43,16 +48,30 @@ pub fn Cord.tip(self) -> Point { @pieces[piece_count - 1].rump }
 pub fn is_balloon(prop: Prop) -> Bool { prop is :white_balloon | :striped_balloon }
 
 pub fn Cord.swing(edit self, dancers: [Dancer], time: F64, seconds: F64) {
-  var tied_to = knot_of(@prop, dancers, time) + Point { y: @lift }
+  var tied_to = @tied_at(dancers, time)
   for index in 0..piece_count {
-    @pieces[index].pull_to(tied_to, seconds, shove: draught(@prop, index, time) * seconds)
+    @pieces[index].pull_to(
+      tied_to,
+      seconds,
+      shove: draught(@prop, index, time) * seconds,
+      weight: @weight,
+    )
     tied_to = @pieces[index].rump
   }
 }
 
 // A lace stretches when its shoe rises for a shrew, so that the pups on it aren't yanked.
 pub fn Cord.stay_tied(edit self, dancers: [Dancer], time: F64) {
-  @pieces[0].nose = knot_of(@prop, dancers, time) + Point { y: @lift }
+  @pieces[0].nose = @tied_at(dancers, time)
+}
+
+fn Cord.tied_at(self, dancers: [Dancer], time: F64) -> Point {
+  knot_of(@prop, dancers, time) + Point { y: @lift } + @shift
+}
+
+pub fn Cord.follow_cat(edit self, cat: Cat) {
+  @shift = cat.tail - sleeping_tail
+  @weight = if cat.is_up { 0.15 } else { 1.0 }
 }
 
 // A balloon rises to show off its passengers, whatever physics says, and sinks when it has none.
@@ -72,7 +91,7 @@ fn knot_of(prop: Prop, dancers: [Dancer], time: F64) -> Point {
     :white_balloon => Point { x: -490.0, y: 205.0, z: 195.0 } + wander(time * 0.21, 90.0, 35.0)
     :striped_balloon => Point { x: 380.0, y: 205.0, z: 145.0 } + wander(time * 0.17, 90.0, 35.0)
     :clockwork_mouse => Point { y: 18.0, z: 220.0 } + wander(time * 0.23, 500.0, 140.0)
-    :cats_tail => cat_place + Point { x: -20.0, y: 40.0 }
+    :cats_tail => sleeping_tail
     :tassel => cloth_corner
   }
 }

@@ -7,7 +7,7 @@ import ./strays { sneeze }
 
 // Everyone is in the picture, and every sole is either beside them or well above them.
 pub fn expect_everyone_safe(party: Party) {
-  feet = party.dancers.flat_map(dancer => dancer.shoes)
+  feet = party.dancers.flat_map(dancer => dancer.shoes) + [party.cat.paws]
   for body in party.bodies() {
     for point in [body.nose, body.middle(), body.rump] {
       expect point.distance_to(point.in_bounds()) < 0.001 and point.y < 400.0

@@ -111,9 +111,10 @@ fn tug(edit party: Party, family: Family, pup: Pup, seconds: F64) {
   }
 
   hold = scruff(party, pup)
-  party.mother(family).hang_on(hold, seconds)
+  is_carried = pulling.is_in_uproar(party, party.story.chains.lead_of(pup))
+  party.mother(family).hang_on(hold, is_carried, seconds)
+  if is_carried { return }
   if party.mother(family).mood_age < tug_seconds or party.pups[pup].nose.y > 40.0 { return }
-  if pulling.is_in_uproar(party, party.story.chains.lead_of(pup)) { return }
 
   // A sneeze can take away the pup that she had hold of, and leave her far from the rest.
   if party.mother(family).body.nose.distance_to(hold) >= grab_reach { return }

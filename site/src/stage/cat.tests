@@ -1,0 +1,57 @@
+import /site/src/rules/cast { Prop }
+import ./continuity { Shoot }
+import ./party { Party }
+import ./strays { Feather }
+import ./rehearsal
+
+test "the cat crosses the floor and comes back, with the pups and their mother streaming behind" {
+  var shoot = Shoot { party: Party(1) }
+  rehearsal.drop_at(edit shoot.party, 0, shoot.party.end_of(:prop(:cats_tail)))
+  while not shoot.party.cat.is_up { shoot.roll(1) }
+
+  var furthest = -1000.0, steps_flying = 0
+  while shoot.party.story.calamities.is_running(:cat) {
+    party = copy shoot.party
+    tail = party.cords[Int(Prop.cats_tail)]
+    expect tail.knot().distance_to(party.cat.tail) < 0.001
+    expect party.pups[0].nose.distance_to(tail.tip()) < 20.0
+    expect party.mother(:acorn).body.nose.distance_to(party.pups[4].rump) < 45.0
+    furthest = max(furthest, party.cat.paws.place.x)
+    if party.pups[2].nose.y > 20.0 { steps_flying += 1 }
+    shoot.roll(1)
+  }
+
+  expect furthest > 600.0 and steps_flying > 120
+  expect shoot.party.cat.paws.place.distance_to(stool) < 0.001 and not shoot.party.cat.is_up
+  shoot.roll(40)
+  expect shoot.party.story.chains.stray_count() == 0
+}
+
+test "a pup that's kept in her way isn't trodden on, and doesn't keep her from her stool" {
+  var shoot = Shoot { party: Party(1) }
+  place = Cat.at(each(2.0, 4.4, 7.0, 8.9)).paws.place.flat()
+  rehearsal.drop_at(edit shoot.party, 47, place)
+  strays.offer_feather(edit shoot.party, 47, Feather { place, is_held: true })
+  shoot.bring_about(:cat, [5, 9])
+  shoot.roll(380)
+  expect shoot.party.pups[47].nose.distance_to(place) < 1.0
+  expect shoot.party.cat.paws.place.distance_to(stool) < 0.001 and not shoot.party.cat.is_up
+}
+
+test "a dancer leaps as she goes by" {
+  var shoot = Shoot { party: Party(1) }
+  shoot.bring_about(:cat, [5, 9])
+  shoot.roll(40)
+  var near_misses = 0
+  while shoot.party.cat.is_up {
+    for dancer in shoot.party.dancers {
+      if (dancer.hip - shoot.party.cat.paws.place).flat().length() > 200.0 { continue }
+      expect dancer.shoes.all(shoe => shoe.place.y > 250.0)
+      near_misses += 1
+    }
+
+    shoot.roll(1)
+  }
+
+  expect near_misses > 0
+}
