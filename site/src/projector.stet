@@ -13,6 +13,7 @@ import ./picture/wear
 import ./rules/wording { Words }
 import ./show
 import ./sound/piano
+import ./stage/fright
 import ./stage/party { Party }
 
 // The film is cranked at no more than about 30 frames a second, however fast the screen is.
@@ -62,9 +63,11 @@ fn draw_inserts(pen: Pen, party: Party, card_words: Words?) {
   claim before titles.draw(words: drawn) { card_words == drawn }
   claim if succeeds and card_words is not none { titles.draw called }
 
+  // Both get out of the way of the falling cake.
+  shyness = fright.swell(party.story.calamities, :cake, 0.6)
   if party.story.reunions.first() is some(reunion) {
     // A close-up goes beside the card if there's room, and otherwise below it.
-    side = if reunion.pups[0] % 2 == 0 { -1.0 } else { 1.0 }
+    side = if reunion.pups[0] % 2 == 0 { 2.0 * shyness - 1.0 } else { 1.0 }
     (offset, y, scale) = if hands.viewport.is_narrow() {
       (hands.viewport.width / 2.0 - 170.0, 385.0, 0.8)
     } else {
@@ -75,7 +78,7 @@ fn draw_inserts(pen: Pen, party: Party, card_words: Words?) {
     close_up.draw(pen, reunion, party.director.close_up_progress, middle, scale, party.time)
   }
 
-  if card_words is some(words) { titles.draw(pen, words, hands.viewport) }
+  if card_words is some(words) { titles.draw(pen, words, hands.viewport, shyness) }
 }
 
 // Gives the canvas as many pixels as it covers, up to a limit that old film has no need to pass.

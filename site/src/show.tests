@@ -1,6 +1,8 @@
 // Calamities, as the audience sees them. Pup 16 is Flo, who has five followers.
 import test_tabs { BrowserTab, becomes_true, css, wait }
-import ./audience { brightness_at, click_at, drag_to_prop, subtitles, take_seat, tally }
+import ./audience {
+  brightness_at, click_at, drag_to_prop, mark_of, point_at, subtitles, take_seat, tally,
+}
 import ./picture/camera { dot }
 import ./picture/picking
 
@@ -52,4 +54,25 @@ test "with Flicker off, the lights fade out once and in once" {
     change = levels[index] - levels[index - 1]
     expect if index <= darkest { -40 < change <= 2 } else { -2 <= change < 40 }
   }
+}
+
+test "ten pups bring the cake from the table to the floor, and the waiters put it back" {
+  set_time_limit(120s)
+  tab = take_seat()
+  (on_table, on_floor) = (dot(130.0, 156.0), dot(560.0, 412.0))
+
+  // Bertie is kept on the feather until Flo's six are on the tassel.
+  drag_to_prop(tab, 16, :tassel, 1.0)
+  point_at(tab, mark_of(5))
+  tab.pointer_down()
+  point_at(tab, dot(715.0, 720.0))
+  tab.press("p")
+  wait(2500ms)
+  tab.pointer_up()
+  expect becomes_true(3s, () => tab.is_visible("1 of 15 scenes"))
+
+  wait(4500ms)
+  expect brightness_at(tab, on_floor) > 190 and brightness_at(tab, on_table) < 90
+  expect becomes_true(9s, () => subtitles(tab).has("Ten pups brought down the cake."))
+  expect brightness_at(tab, on_table) > 130
 }

@@ -1,4 +1,4 @@
-// The painted set: the floor, the far wall and the wedding breakfast. It never changes, so it's
+// The painted set: the floor, the far wall and the band. It never changes, so it's
 // painted once and copied into each frame.
 import browser
 import random
@@ -49,7 +49,6 @@ fn paint_far_side(pen: Pen) {
     placed(pen, dot(160.0 + F64(bay) * 320.0, foot_of_wall()), 1.0, () => paint_bay(pen))
   }
 
-  placed(pen, dot(130.0, 425.0), 1.0, () => paint_table(pen))
   placed(pen, dot(1450.0, 412.0), 1.0, () => paint_band(pen))
 }
 
@@ -70,25 +69,6 @@ fn paint_bay(pen: Pen) {
     glow(pen, middle, 32.0, 0.45)
     disc(pen, middle, 7.0, gray(100))
   }
-}
-
-// The table has a scalloped cloth, and the wedding cake on top.
-fn paint_table(pen: Pen) {
-  oval(pen, dot(0.0, 0.0), 260.0, 22.0, wash(0, 0.5))
-  shape(pen, "M-200 0V-120H190V0Z", gray(7))
-  shape(
-    pen,
-    "M-200-262H196Q212-150 224-62q-36 36-70 0q-36 36-70 0q-36 36-70 0q-36 36-70 0q-36 36-70 0H-200Z",
-    gray(68),
-  )
-  lines(pen, "M154-66L140-230M84-66L78-210M14-66V-230M-56-66V-210", 7.0, gray(52))
-  shape(pen, "M0-264V-312H20V-354H42V-392H98V-354H120V-312H140V-264Z", gray(94))
-  lines(
-    pen,
-    "M0-302q17 20 35 0q17 20 35 0q17 20 35 0q17 20 35 0M20-346q17 18 33 0q17 18 34 0q17 18 33 0",
-    4.0,
-    gray(58),
-  )
 }
 
 // The bass drum and the double bass.

@@ -66,6 +66,7 @@ table style_of(kind: GagKind) -> (Str, F64, F64) {
   :uproar(:lights) => ("Pfft!", 76.0, 1.0)
   :uproar(:cat)    => ("MIAOW!", 76.0, 2.0)
   :uproar(:cake)   => ("Uh-oh!", 60.0, 1.0)
+  :splat           => ("SPLAT!", 84.0, 3.0)
 }
 
 fn draw_gag(pen: Pen, gag: Gag) {

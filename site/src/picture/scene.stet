@@ -8,6 +8,7 @@ import /site/src/stage/dancers { Guest }
 import ./legs
 import /site/src/stage/props { Cord }
 import ./blackout
+import ./breakfast
 import ./camera { Dot }
 import ./cat_figure
 import ./ink { Pen }
@@ -26,6 +27,7 @@ type Figure =
 
 pub fn draw(pen: Pen, party: Party, ballroom: HTMLCanvasElement) {
   pen.draw_image(ballroom, 0, 0)
+  breakfast.draw(pen, party.cake, party.story.calamities.age(:cake))
   trinkets.draw_tassel_cord(pen, party.cords[Int(Prop.tassel)], party.strain(:cake), party.time)
   for shoe in party.feet() { legs.draw_shadow(pen, shoe) }
   lighting.light_strays(pen, party)
@@ -35,6 +37,7 @@ pub fn draw(pen: Pen, party: Party, ballroom: HTMLCanvasElement) {
   }
 
   ink.fade(pen, 0.0, 260.0, 0.55)
+  breakfast.draw_lens(pen, party.cake)
   lighting.spotlight(pen, party)
   blackout.draw(pen, party)
 }

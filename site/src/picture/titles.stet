@@ -9,9 +9,11 @@ import ./viewport { Viewport }
 const corner =
   "M-60-113H-276Q-276-81-308-81V0M-290-113q-18 0-18 18q14 2 18-18M-60-113q22 0 30-7q-2 14 14 7"
 
-pub fn draw(pen: Pen, words: Words, viewport: Viewport) {
-  scale = min(viewport.width / 700.0, 1.0)
-  placed(pen, dot(viewport.middle, 165.0 * scale), scale, () => {
+// As `shyness` goes from 0 to 1, the card shrinks toward its top right corner.
+pub fn draw(pen: Pen, words: Words, viewport: Viewport, shyness: F64) {
+  full_scale = min(viewport.width / 700.0, 1.0)
+  scale = full_scale * (1.0 - 0.3 * shyness)
+  placed(pen, dot(viewport.middle + 330.0 * (full_scale - scale), 165.0 * scale), scale, () => {
     draw_border(pen)
     draw_words(pen, words)
   })

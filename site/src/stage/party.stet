@@ -7,6 +7,7 @@ import /site/src/rules/chains { Grip, Lead }
 import /site/src/rules/moves { nobody_leaves_home }
 import /site/src/rules/story { Story }
 import ./body { Body, mother_length, pup_length }
+import ./cake { Cake }
 import ./cat { Cat }
 import ./dancers { Dancer, Guest, Waltz }
 import ./director { Director }
@@ -27,7 +28,7 @@ const longest_step = 0.025
 const scamper_speed = 640.0
 
 // Something that has just happened, which gets a flourish and a note on the piano.
-pub type GagKind = sneeze | bite | pop | uproar(Calamity)
+pub type GagKind = sneeze | bite | pop | uproar(Calamity) | splat
 pub data Gag { kind: GagKind, place: Point, age: F64 = 0.0 }
 
 pub const gag_seconds = 0.9
@@ -43,6 +44,7 @@ pub data Party {
   time: F64 = 0.0,
   waltz: Waltz = Waltz {},
   cat: Cat = Cat.at(none),
+  cake: Cake = Cake {},
   // How near each calamity's prop looks to giving way, from 0 to 1, in the order of `Calamity.all`.
   strains: [F64; 4] = [0.0; 4],
   searches: Map<Lead, Search> = Map(),
@@ -119,6 +121,7 @@ fn Party.step(edit self, seconds: F64) {
   for edit gag in @gags { gag.age += seconds }
   @gags.retain(gag => gag.age < gag_seconds)
 
+  @move_cake()
   @move_props(seconds)
   for family in Family.all { rescue.step(edit self, family, feet, seconds) }
   strays.step(edit self, seconds)
@@ -141,6 +144,13 @@ fn Party.dance(edit self, seconds: F64) {
   if @story.calamities.age(:shoe) is some(age) {
     groom.lose_shoe(edit @dancers[Int(Guest.groom)], mark, age)
   }
+}
+
+fn Party.move_cake(edit self) {
+  was_whole = @cake.since_crash is none
+  @cake = Cake.at(@story.calamities.age(:cake), @strain(:cake), @time)
+  @cords[Int(Prop.tassel)].shift = @cake.corner_shift()
+  if was_whole and @cake.since_crash is not none { @add_gag(:splat, @cake.place) }
 }
 
 fn Party.move_props(edit self, seconds: F64) {
