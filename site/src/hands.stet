@@ -1,11 +1,13 @@
 // What the audience's pointers and fingers are doing.
 import extra/gestures
 import ./keys
-import ./picture/camera { Dot, dot, frame_height }
+import ./picture/camera { Dot, dot, frame_height, project }
 import ./picture/picking
 import ./picture/viewport { Viewport }
+import ./rules/calamities { Calamity }
 import ./rules/cast { Pup }
 import ./show
+import ./stage/pulling
 import ./stage/strays { Feather }
 
 // A press that moves less than this is a click.
@@ -13,6 +15,9 @@ const click_slop = 30.0
 
 // A pointer's spots are measured from the corner of the viewport, which may pan under it.
 data Drag { pup: Pup, start: Dot, now: Dot, has_moved: Bool = false }
+
+// A calamity that the view is following, and the keyboard's choice when it started.
+data Spectacle { calamity: Calamity, chosen: Pup? }
 
 pub var viewport = Viewport {}
 
@@ -24,6 +29,10 @@ var drags = Map<Int, Drag>()
 
 // The pointers that went down on nobody, and so pan the camera.
 var panners = gestures.Pointers()
+
+// The view follows the latest calamity until it's over, or until there's a press or a new choice.
+var spectacle: Spectacle? = none
+var calamities_seen = List<Calamity>()
 
 // The pup that a press or a key would make sneeze.
 pub fn chosen_pup() -> Pup? {
@@ -46,6 +55,7 @@ pub fn press(event: PointerEvent) {
   if event.button != 0 { return }
   spot = spot_of(event)
   let_go(event.id)
+  @spectacle = none
   pup = pup_at(spot) else {
     @panners.press(event)
     return
@@ -76,9 +86,12 @@ pub fn release(event: PointerEvent) {
 
 pub fn leave() { @mouse = none }
 
-// Keeps each feather under its pointer, and in view along with the keyboard's choice.
+// Keeps each feather under its pointer, and in view along with a calamity or the keyboard's choice.
 pub fn before_frame(seconds: F64) {
-  if keys.chosen is some(pup) {
+  look_out_for_calamities()
+  if @spectacle is some(spectacle) {
+    @viewport.aim_at(project(pulling.site_of(show.party, spectacle.calamity)).x, seconds)
+  } else if keys.chosen is some(pup) {
     @viewport.follow(picking.head_of(show.party, pup).x, seconds)
   }
 
@@ -86,6 +99,19 @@ pub fn before_frame(seconds: F64) {
     show.offer_feather(drag.pup, feather_for(drag, is_held: true))
     if drag.has_moved { @viewport.follow(drag.now.x + @viewport.corner().x, seconds) }
   }
+}
+
+fn look_out_for_calamities() {
+  running = Calamity.all.filter(calamity => show.party.story.calamities.is_running(calamity))
+  if running.first_where(calamity => not @calamities_seen.has(calamity)) is some(calamity) {
+    @spectacle = Spectacle { calamity, chosen: keys.chosen }
+  }
+
+  @calamities_seen = running
+  Spectacle { calamity, chosen } = @spectacle else return
+  is_dragging = not @drags.is_empty() or @panners.count() > 0 or keys.is_leading()
+  has_chosen_again = keys.chosen is not none and keys.chosen != chosen
+  if is_dragging or has_chosen_again or not running.has(calamity) { @spectacle = none }
 }
 
 fn let_go(id: Int) {

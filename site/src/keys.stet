@@ -28,6 +28,7 @@ var listener = shortcuts.Listener()
 var hold: Hold? = none
 
 pub fn put_away() { @chosen = none }
+pub fn is_leading() -> Bool { @hold is not none }
 
 pub fn press(event: KeyEvent) {
   action = @listener.press(event, commands) else return

@@ -1,7 +1,7 @@
 // Calamities, as the audience sees them. Pup 16 is Flo, who has five followers.
 import test_tabs { BrowserTab, becomes_true, css, wait }
 import ./audience {
-  brightness_at, click_at, drag_to_prop, mark_of, point_at, subtitles, take_seat, tally,
+  brightness_at, click_at, drag_to_prop, mark_of, on_canvas, point_at, subtitles, take_seat, tally,
 }
 import ./picture/camera { dot }
 import ./picture/picking
@@ -75,4 +75,39 @@ test "ten pups bring the cake from the table to the floor, and the waiters put i
   expect brightness_at(tab, on_floor) > 190 and brightness_at(tab, on_table) < 90
   expect becomes_true(9s, () => subtitles(tab).has("Ten pups brought down the cake."))
   expect brightness_at(tab, on_table) > 130
+}
+
+test "an upright phone pans to a calamity, unless something is being dragged" {
+  set_time_limit(120s)
+  tab = take_seat()
+  drag_to_prop(tab, 16, :white_streamer, 1.5)
+  tab.resize(390, 800)
+  wait(500ms)
+  dragged = each("nothing", "the scenery", "a pup", "a pup, by the keys")
+  match dragged {
+    "nothing" => tab.press("right")
+    "the scenery" => tab.finger_down(css("canvas"), 10.0, 60.0)
+    "a pup" => {
+      ada = on_canvas(tab, mark_of(0) - dot(520.0, 0.0))
+      tab.finger_down(css("canvas"), ada.x, ada.y)
+      expect tally(tab) == "37 of 48 with Mother"
+    }
+    else => {
+      tab.press("right")
+      tab.key_down("s")
+    }
+  }
+
+  tab.press("p")
+  wait(3500ms)
+  tab.press("p")
+  expect tab.is_visible("2 of 15 scenes")
+
+  // This is where Flo is on the screen, if the view has gone all the way to the right.
+  var later = Party(0)
+  later.advance(3.5)
+  flo = on_canvas(tab, camera.project(later.end_of(:prop(:white_streamer))) - dot(1038.0, 15.0))
+  tab.finger_down(css("canvas"), flo.x, flo.y, finger: 2)
+  tab.press_in("Program", "enter")
+  expect tab.has_text(css("tbody"), "Fitz, at large.") == (dragged == "nothing")
 }

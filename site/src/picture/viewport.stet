@@ -25,6 +25,11 @@ pub fn Viewport.follow(edit self, x: F64, seconds: F64) {
   @pan(beyond * min(seconds * 6.0, 1.0))
 }
 
+// Pans part of the way toward having `x` in the middle.
+pub fn Viewport.aim_at(edit self, x: F64, seconds: F64) {
+  @pan((x - @middle) * min(seconds * 6.0, 1.0))
+}
+
 test "a viewport never leaves the frame" {
   var viewport = Viewport {}
   viewport.resize(700.0)

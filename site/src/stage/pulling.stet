@@ -2,6 +2,7 @@
 import /site/src/rules/calamities { Calamity, Team }
 import /site/src/rules/cast { Family, Prop }
 import /site/src/rules/chains { Lead }
+import ./dancers { Guest }
 import ./party { Party }
 import ./space { Point }
 
@@ -29,7 +30,14 @@ fn pull(edit party: Party, calamity: Calamity, seconds: F64) {
 
 // Where to look, to see a calamity.
 pub fn site_of(party: Party, calamity: Calamity) -> Point {
-  party.cords[Int(calamity.prop)].knot().at_height(130.0)
+  knot = party.cords[Int(calamity.prop)].knot()
+  site = match calamity {
+    :shoe => knot.mix(party.dancers[Int(Guest.groom)].hip, 0.7)
+    :cat => knot.mix(party.cat.paws.place, 0.7)
+    :lights | :cake => knot
+  }
+
+  site.at_height(130.0)
 }
 
 // The mothers who are tugging at a prop's chain, in the cast's order.
