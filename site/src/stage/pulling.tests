@@ -1,5 +1,6 @@
 // Calamities from start to finish. A Shoot checks every step, and takes 40 to a second.
 import /site/src/rules/cast { Pup }
+import ./cake { Cake }
 import ./continuity { Shoot }
 import ./strays { Feather }
 import ./space { Point }
@@ -63,7 +64,8 @@ fn expect_to_start_in_a_second(edit shoot: Shoot, calamity: Calamity) {
 
 fn finish(edit shoot: Shoot) {
   roll_until(edit shoot, party => {
-    party.story.card == :all_home and not Calamity.all.any(calamity => is_running(party, calamity))
+    is_home = party.story.chains.stray_count() == 0 and not party.director.owes_ending
+    is_home and party.story.card is none and not party.story.calamities.is_any_running()
   })
 }
 
@@ -206,4 +208,67 @@ test "a prop strains more with each pup, and relaxes once it has been put right"
     party => not party.story.calamities.untold.is_empty() or party.story.card is some(:blame(_)),
   )
   expect shoot.party.strain(calamity) == 0.0
+}
+
+fn expect_all_put_right(edit shoot: Shoot) {
+  finish(edit shoot)
+  party = shoot.party
+  expect Calamity.all.all(calamity => party.story.calamities.phase(calamity) == :ready(0.0))
+  expect party.story.calamities.untold.is_empty() and party.story.reunions.is_empty()
+  expect party.feet().size == 8 and not party.cat.is_up and party.cake == Cake {}
+}
+
+// A pup that sneezes, the prop that its chain is put straight on to, and the steps until the next.
+type Plot = List<(Pup, Calamity?, u8)> where it.size <= 8
+
+test "after any calamities, and any sneezes during them, all is put right" (
+  seed: u8,
+  first: Calamity,
+  plot: Plot,
+) {
+  set_time_limit(10m)
+  var shoot = Shoot { party: Party(seed) }
+  shoot.party.advance(F64(seed) / 5.0)
+  for (pup, calamity, steps) in [(flo, some(first), u8(0)), (ada, some(first), seed)] + plot {
+    strays.sneeze(edit shoot.party, pup)
+    if calamity is some(target) { shoot.party.story.clamp(pup, :prop(target.prop)) }
+    shoot.roll(steps)
+  }
+
+  expect_all_put_right(edit shoot)
+}
+
+test "so it is when all four run together" {
+  set_time_limit(120s)
+  var shoot = fresh_film()
+  shoot.party.advance(each(0.0, 13.0, 26.0, 39.0))
+  for family in Family.all {
+    strays.sneeze(edit shoot.party, family.litter()[0])
+    shoot.party.story.clamp(family.litter()[0], :prop(Calamity.all[Int(family) % 4].prop))
+  }
+
+  shoot.roll(40)
+  expect Calamity.all.all(calamity => is_running(shoot.party, calamity))
+  expect_all_put_right(edit shoot)
+  expect shoot.prompter.blames.size == 4
+}
+
+test "and when all forty-eight pull at one prop, with all their mothers" {
+  set_time_limit(120s)
+  var shoot = fresh_film()
+  calamity = each(Calamity.all)
+  for family in Family.all {
+    strays.sneeze(edit shoot.party, family.litter()[0])
+    shoot.party.story.clamp(family.litter()[0], :prop(calamity.prop))
+    shoot.party.mother(family).load.own = 0
+    shoot.party.mother(family).feel(:tugging(family.litter()[0]))
+  }
+
+  expect_all_put_right(edit shoot)
+  mothers = """
+    Mrs. Acorn, Mrs. Bobbin, Mrs. Crumpet, Lady Dimity, Mrs. Fennel, Mrs. Gusset, Mrs. Haddock,
+    Madame Mallow, Mrs. Nutmeg, Mrs. Pickle, Mrs. Thimble and Widow Winkle
+    """
+  expect shoot.prompter.blames
+    == ["Forty-eight pups, {mothers.replace("\n", " ")} {calamity.outcome}."]
 }
