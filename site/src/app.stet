@@ -12,6 +12,7 @@ import ./rules/wording
 import ./show
 import ./sound/piano
 import ./stage/director
+import ./stage/pulling
 import ./stage/rescue
 import ./stage/strays
 
@@ -21,6 +22,11 @@ claim never uses Story.finish_close_up except [director.run_close_up]
 // Each move has one way in, so that nothing can skip its rules about heights and nearness.
 claim never uses Story.fetch except [rescue.tug]
 claim never uses Story.clamp except [strays.run_for_tail]
+
+// Only the pull moves a calamity on, and only the director puts its card up or takes it down.
+claim never uses Story.pass_time except [pulling.pull]
+claim never uses Story.show except [director.put_up]
+claim never uses Story.take_card_down except [director.step]
 
 // Only a press makes a pup sneeze.
 claim never uses Story.sneeze except [hands.press, keys.press]

@@ -21,7 +21,8 @@ pub type Story {
 
 pub fn Story.new() -> Story {
   claim every pup: Pup { result.chains.is_home(pup) }
-  claim result.reunions.is_empty()
+  claim result.reunions.is_empty() and result.calamities.untold.is_empty()
+  claim every calamity: Calamity { result.calamities.phase(calamity) == :ready(0.0) }
 
   Story { chains: Chains() }
 }
@@ -32,6 +33,10 @@ pub fn Story.show(edit self, card: Card) -> Bool {
   spec owed = old @calamities.untold
   claim result == if card is :blame(team) { owed.first() == team } else { card.is_true(@chains) }
   claim @calamities.untold == if result and card is :blame(_) { owed[1..] } else { owed[..] }
+  claim every calamity: Calamity {
+    identical(@calamities.phase(calamity), (old @calamities).phase(calamity))
+  }
+
   claim @card == if result { some(card) } else { old @card }
   claim identical(@chains, old @chains) and @reunions == old @reunions
 
@@ -46,7 +51,7 @@ pub fn Story.show(edit self, card: Card) -> Bool {
 }
 
 pub fn Story.take_card_down(edit self) {
-  claim @card is none
+  claim @card is none and identical(@calamities, old @calamities)
   claim identical(@chains, old @chains) and @reunions == old @reunions
 
   @card = none
@@ -54,7 +59,7 @@ pub fn Story.take_card_down(edit self) {
 
 pub fn Story.finish_close_up(edit self) {
   require not @reunions.is_empty()
-  claim @reunions == (old @reunions)[1..]
+  claim @reunions == (old @reunions)[1..] and identical(@calamities, old @calamities)
   claim identical(@chains, old @chains) and @card == old @card
 
   _ = @reunions.remove(0)
@@ -74,6 +79,7 @@ pub fn Story.sneeze(edit self, pup: Pup) -> Int {
   claim lets_go(old @chains, @chains, pup) and @chains.lead_of(pup) == :loose(result)
   claim owes_close_up(old self, self, (old @chains).lead_of(pup))
   claim keeps_true_card(old self, self)
+  claim identical(@calamities, old @calamities)
 
   var next = @chains
   number = next.sneeze(pup)
@@ -85,6 +91,7 @@ pub fn Story.clamp(edit self, pup: Pup, target: Lead) {
   claim takes_hold(old @chains, @chains, pup, target)
   claim owes_close_up(old self, self, (old @chains).lead_of(pup))
   claim keeps_true_card(old self, self)
+  claim identical(@calamities, old @calamities)
 
   var next = @chains
   next.clamp(pup, target)
@@ -104,6 +111,7 @@ pub fn Story.fetch(edit self, pup: Pup) {
   claim brings_home(old @chains, @chains, pup)
   claim owes_close_up(old self, self, (old @chains).lead_of(pup))
   claim keeps_true_card(old self, self)
+  claim identical(@calamities, old @calamities)
 
   var next = @chains
   next.fetch(pup)

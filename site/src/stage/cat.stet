@@ -2,7 +2,7 @@
 // she's woken she leaps up, runs once round the floor, and jumps back on. Her four paws keep within
 // one sole, and wait above a shrew as any shoe does.
 import math { pi, tau }
-import ./shoes { Shoe }
+import ./shoes { Shoe, spares }
 import ./space { Point, ease, hump }
 
 pub const stool = Point { x: -970.0, y: 90.0, z: 880.0 }
@@ -20,6 +20,8 @@ pub data Cat { paws: Shoe, tail: Point, is_up: Bool }
 
 // She rises as far as it takes for her paws to clear everyone.
 pub fn Cat.mind(edit self, shrews: [Point]) {
+  claim every shrew in shrews { spares(@paws, shrew) }
+
   was_at = @paws.place.y
   @paws.mind(shrews)
   @tail.y += @paws.place.y - was_at

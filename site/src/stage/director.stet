@@ -50,6 +50,21 @@ pub fn step(edit party: Party, seconds: F64) {
       and party.story.reunions == owed[1..]
       and party.director.close_up_progress == 0.0)
 
+  // A calamity's card stays up for three seconds, and one that's owed is the next to go up.
+  spec was_up = old party.story.card
+  spec untold = old party.story.calamities.untold
+  spec is_read = old party.director.card_age + seconds > 3.0
+  claim if was_up is some(:blame(_)) and not is_read {
+    party.story.card == was_up and party.story.calamities.untold == untold
+  }
+
+  claim if untold.first() is some(team) {
+    (was_up is not none and party.story.card == was_up and party.story.calamities.untold == untold)
+      or (party.story.card == :blame(team)
+        and party.story.calamities.untold == untold[1..]
+        and party.director.card_age == 0.0)
+  }
+
   take_notes(edit party)
   run_close_up(edit party, seconds)
   party.director.newsworthy.retain(pup => not party.story.chains.is_home(pup))

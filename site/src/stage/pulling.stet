@@ -1,5 +1,5 @@
 // Who is pulling at each calamity's prop.
-import /site/src/rules/calamities { Calamity, Team }
+import /site/src/rules/calamities { Calamity, Team, follows_the_pull }
 import /site/src/rules/cast { Family, Prop }
 import /site/src/rules/chains { Lead }
 import ./dancers { Guest }
@@ -14,6 +14,10 @@ pub fn step(edit party: Party, seconds: F64) {
 }
 
 fn pull(edit party: Party, calamity: Calamity, seconds: F64) {
+  spec line = (old party).story.chains.line(:prop(calamity.prop))
+  spec pullers = Team { calamity, pups: line.size, mothers: mothers_at(old party, calamity.prop) }
+  claim follows_the_pull(old party.story.calamities, party.story.calamities, pullers, seconds)
+
   was_running = party.story.calamities.is_running(calamity)
   mothers = mothers_at(party, calamity.prop)
   party.story.pass_time(calamity, mothers, seconds)
@@ -42,6 +46,14 @@ pub fn site_of(party: Party, calamity: Calamity) -> Point {
 
 // The mothers who are tugging at a prop's chain, in the cast's order.
 fn mothers_at(party: Party, prop: Prop) -> List<Family> {
+  claim every family: Family {
+    result.has(family) == any pup in party.story.chains.line(:prop(prop)) {
+      party.mothers.get(Int(family))?.mood == :tugging(pup)
+    }
+  }
+
+  claim every index in 1..result.size { Int(result[index - 1]) < Int(result[index]) }
+
   Family.all.filter(family => {
     party.mother(family).mood is :tugging(pup) and party.story.chains.lead_of(pup) == :prop(prop)
   })

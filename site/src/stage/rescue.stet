@@ -1,4 +1,5 @@
 // What a mother does about it: she carries on, stops, counts, and goes to tow them back.
+import /site/src/rules/calamities { Calamity }
 import /site/src/rules/cards { Tally }
 import /site/src/rules/cast { Family, Prop, Pup, all_pups }
 import /site/src/rules/moves { nobody_leaves_home }
@@ -108,6 +109,14 @@ fn tug(edit party: Party, family: Family, pup: Pup, seconds: F64) {
   // A pup only lets go once it's back on the floor, or at a tail's height above it.
   claim if (old party).pups.get(pup) is some(body) and body.nose.y > 40.0 {
     identical(party.story, old party.story)
+  }
+
+  // Nobody is rescued from the chain of a calamity that's running.
+  claim every calamity: Calamity {
+    if (old party).story.calamities.is_running(calamity)
+        and (old party).story.chains.lead_of(pup) == :prop(calamity.prop) {
+      identical(party.story, old party.story)
+    }
   }
 
   hold = scruff(party, pup)
