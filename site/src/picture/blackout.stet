@@ -61,7 +61,7 @@ fn draw_everyones_eyes(pen: Pen, party: Party) {
 
   // The dancers have bent down to see what's going on.
   for index, dancer in party.dancers {
-    middle = dot(project(dancer.hip).x, 345.0 + 25.0 * F64(index))
+    middle = dot(project(dancer.hip).x, 230.0 + 65.0 * F64(index))
     draw_eyes(pen, middle, 36.0 * camera.scale_at(dancer.hip.z), party.time * 2.0 + F64(index))
   }
 }

@@ -174,6 +174,29 @@ test "six pups need both of their mothers to tug for a whole second" {
   expect shoot.prompter.blames == List<Text>.filled(Int(steps_late < 20), card)
 }
 
+test "which the audience can arrange, by keeping both chains loose until their mothers arrive" {
+  var shoot = fresh_film()
+  for pup in [gus, clara] { strays.sneeze(edit shoot.party, pup) }
+  for _ in 0..480 {
+    for (pup, place) in [
+      (gus, shoot.party.end_of(:prop(:tassel))),
+      (clara, shoot.party.pups[24].rump),
+    ] {
+      strays.offer_feather(edit shoot.party, pup, Feather { place, is_held: true })
+    }
+
+    shoot.roll(1)
+  }
+
+  for pup in [gus, clara] {
+    strays.offer_feather(edit shoot.party, pup, none)
+    shoot.roll(4)
+  }
+
+  finish(edit shoot)
+  expect shoot.prompter.blames == ["Six pups, Mrs. Crumpet and Mrs. Gusset brought down the cake."]
+}
+
 test "two calamities run together, and their cards go ahead of the counts that are waiting" {
   var shoot = fresh_film()
   lead(edit shoot, [(flo, :white_streamer), (bertie, :cats_tail), (clara, :cats_tail)])
