@@ -3,7 +3,8 @@
 A silent film that you can meddle with. Twelve mother shrews lead 48 pups in chains across a wedding dance floor, and any pup that you shake loose grabs the nearest thing resembling a tail. Its mother stops, counts, and comes to tow it back.
 
 - **Click a link,** and it sneezes apart.
-- **Drag from a link,** and the loose pup follows your feather. Let go beside a shoelace, a balloon, the cat, the wrong family or the chain's own end. The big ring marks the tail that's nearest the feather.
+- **Drag from a link,** and the loose pup follows your feather. Let go beside a shoelace, a balloon, the cat, the tablecloth's tassel, the wrong family or the chain's own end. The big ring marks the tail that's nearest the feather.
+- **Get enough pull** on one of four props, and there's a calamity.
 - **From the keyboard,** the arrows choose a pup, S makes it sneeze and P pauses. Hold S down, and the arrows move the feather. You can set all this up while it's paused.
 - **Program** lists fifteen scenes to arrange, and says where everyone is. **Piano** turns on the music, and **Flicker** steadies the picture. On an upright phone, drag the scenery to look around.
 
@@ -24,12 +25,12 @@ A prop's **pull** is one for each pup in its chain, plus two for each mother who
 | The cat's tail | 7 | She bolts across the floor and back, with the chain behind her. |
 | The tablecloth's tassel | 10 | The cloth slides, and the cake topples. |
 
-- A prop strains more as its pull nears the mark, and the dancers and the piano react to its calamity.
-- Within ten seconds it's over and put right. It can happen again only once its prop has then been without pups. Several can run together, and Pause stops them all.
+- A prop strains more as its pull nears the mark. In a calamity the dancers jump and stop, and the piano hurries.
+- It's over and put right in nine seconds, or seven for the lights. It can happen again only once its prop has then been without pups, and until then the prop doesn't strain. Several can run together, and Pause stops them all.
 - While one runs, nobody is rescued from its chain. A mother who has hold is carried along, and finishes afterwards. It changes nobody's grip, and sneezes and grabs work as ever.
 - Each gets one card when it's over, in the order that they end and ahead of any waiting count. The card gives the pups and the mothers who were pulling when it started, and stays up for three seconds whatever happens.
-- Its scene is ticked when it starts. An upright phone pans to it, unless you're dragging something. With Flicker off, nothing flashes.
-- The cake, the lost shoe, the hopping foot and the cat's paws never come down on a shrew.
+- Its scene is ticked when it starts. An upright phone pans to it, unless you're dragging something, and follows it until you touch the picture or choose a pup. With Flicker off, nothing flashes.
+- The cake, the lost shoe, the hopping foot and the cat's paws never come down on a shrew. The cake falls just behind the shrews' floor, and the cat sleeps on a footstool, so nobody can delay them by standing in the way.
 
 ## The rules
 
@@ -38,11 +39,16 @@ A prop's **pull** is one for each pup in its chain, plus two for each mother who
 - Only tested: a click picks the pup that's under it, everyone stays inside the frame, each pup keeps up with what it's holding, and each is drawn once.
 
 **No pup is hurt.** Shrews edge away from shoes, and a shoe waits in the air above any that haven't. A drop of a pup's own length is harmless.
-- Proved: after each step of the film, every sole is either off to one side of each shrew's nose, middle and rump or well above them, even if the shrew is in the air. Only a tug rescues a pup, and never while the first of those being towed is more than about its own length above the floor.
-- Only tested: the balloons keep clear of the dancers, and no pup falls faster than it can scamper. That a drawn shoe is no bigger than its sole was checked only by eye.
+- Proved: after each step of the film, every sole is either off to one side of each shrew's nose, middle and rump or well above them, even if the shrew is in the air. That includes the groom's lost shoe and his sock, and one sole that stands for all the cat's paws. Only a tug rescues a pup, and never while the first of those being towed is more than about its own length above the floor.
+- Only tested: the balloons keep clear of the dancers, the cake lands clear of everyone, and no pup falls or is carried faster than it can scamper. That a drawn shoe or paw keeps within its sole was checked only by eye.
+
+**A calamity happens when the pull has earned it, and gets one card.**
+- Proved: each time a calamity is moved on, it starts if and only if it's ready and the pull has now been at its mark for a second, and any lower pull restarts that second. The pull comes from just the pups in that chain and the mothers who are tugging at them. It keeps those culprits, with the mothers in the cast's order, runs for under ten seconds, and is ready again only when its prop has no pups. Moving it on changes nobody's grip, and no tug rescues a pup from its chain while it runs.
+- Proved: ending is the only thing that makes a card owed, and it adds one, with those culprits, to the back of the queue. Only the front one can go up, which takes it off the queue. The director puts up no other card while one is owed, and leaves it up for at least three seconds, and no sneeze, grab or rescue takes it down.
+- Only tested, against a plain model that follows every step of the generated sessions: each calamity is moved on once in every step, and its card comes down after three seconds. Also only tested: the card's words, that the shoe, the lights, the cat and the cake do their turn and are put right, the strain, the dancers' and the piano's reactions, Pause, the phone's pan, and that the lights fade without flashing.
 
 **The title cards tell the truth.**
-- Proved: the facts on the card that's up are true of the chains at that moment. Those are how many pups a mother has behind her and how many are hers, where a pup is in which chain, or that everyone is home. A true card is never refused, and a sneeze, a grab or a rescue takes a card down only by making it false.
+- Proved: the facts on the card that's up are true of the chains at that moment. Those are how many pups a mother has behind her and how many are hers, where a pup is in which chain, or that everyone is home. A calamity's card is about the past, and is covered above. No other true card is ever refused, and a sneeze, a grab or a rescue takes a card down only by making it false.
 - Only tested: putting those facts into words, which is tried for every possible count and every prop. Also that those are the words that reach the screen, and which card comes when.
 
 **Each reunion earns a close-up.**
@@ -51,7 +57,7 @@ A prop's **pull** is one for each pup in its chain, plus two for each mother who
 
 **Left alone, every family sorts itself out.**
 - Proved: however long the film runs by itself, no pup leaves its mother, and only a press of the pointer or a key makes one sneeze. Each rescue leaves fewer strays, and with no strays every pup is in its own mother's chain.
-- Only tested: the mothers really get there, and have hold of a pup before they tow it. It took under two minutes after every generated session of sneezes and drags, after all 48 links sneezed at once, with one chain of all 48, and with the families shuffled together. Also that a pup is let go however a drag ends, and that the families don't jam against an edge.
+- Only tested: the mothers really get there, and have hold of a pup before they tow it. It took under two minutes after every generated session of sneezes and drags, after all 48 links sneezed at once, with one chain of all 48, with the families shuffled together, and after all four calamities at once. Also that a pup is let go however a drag ends, and that the families don't jam against an edge.
 
 **A loose pup grabs the nearest tail.** It passes over a tail that's high in the air, and over the chain that it has just left, unless you've moved its feather. It may retake the very rump that it let go of, if that now ends another chain. A chain needs three pups to reach its own end, which its leader bites at once, before it curls round. The waltz then goes on even if rescues leave only one or two.
 - Proved: the tail that a pup picks is one that these rules allow, and none that they allow is nearer to it, or to its feather while it has one. If there's any such tail, it picks one, and it bites no other.
@@ -59,7 +65,7 @@ A prop's **pull** is one for each pup in its chain, plus two for each mother who
 
 **The program ticks off what happens.**
 - Proved: after each step of the film, every scene that's happening has been ticked.
-- Only tested: which chains count as each scene, and that the program shows just those ticks.
+- Only tested: which chains or calamities count as each scene, and that the program shows just those ticks.
 
 The proofs don't rule out a panic. That only a loose pup grabs, that it grabs a free end, and that only a stray is rescued are checked on every call, as is any index that isn't proved. The claims about drawing rely on Stet's experimental model of a page, and say only what each drawing function is given.
 
@@ -71,7 +77,7 @@ It's all in site/src.
 
 | | |
 |-|-|
-| rules/ | Who holds what, and what a card may say. It knows nothing of positions. |
+| rules/ | Who holds what, when a calamity is earned, and what a card may say. It knows nothing of positions. |
 | stage/ | Where everyone is, how they move, and the comic timing. It knows nothing of the page. |
 | picture/ | The camera, and all the drawing. |
 | sound/ | The piano and its score. |
