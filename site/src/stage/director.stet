@@ -53,9 +53,11 @@ pub fn step(edit party: Party, seconds: F64) {
   // A calamity's card stays up for three seconds, and one that's owed is the next to go up.
   spec was_up = old party.story.card
   spec untold = old party.story.calamities.untold
-  spec is_read = old party.director.card_age + seconds > 3.0
-  claim if was_up is some(:blame(_)) and not is_read {
-    party.story.card == was_up and party.story.calamities.untold == untold
+  spec age = old party.director.card_age + seconds
+  claim if was_up is some(:blame(_)) and age <= 3.0 {
+    party.story.card == was_up
+      and party.story.calamities.untold == untold
+      and party.director.card_age == age
   }
 
   claim if untold.first() is some(team) {
