@@ -176,6 +176,10 @@ pub fn tails_for(party: Party, pup: Pup) -> List<Tail> {
     if would_take(party, pup, lead) { willing.has(lead) }
   }
 
+  prove every lead in willing {
+    if party.end_of(lead).y < 60.0 { would_take(party, pup, lead) }
+  }
+
   willing
     .map(lead => Tail { lead, tip: party.end_of(lead) })
     .filter(tail => tail.tip.y < highest_tail)
