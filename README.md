@@ -3,7 +3,7 @@
 A silent film that you can meddle with. Twelve mother shrews lead 48 pups in chains across a wedding dance floor, and any pup that you shake loose grabs the nearest thing resembling a tail. Its mother stops, counts, and comes to tow it back.
 
 - **Click a link,** and it sneezes apart.
-- **Drag from a link,** and the loose pup follows your feather. Let go beside a shoelace, a balloon, the cat, the tablecloth's tassel, the wrong family or the chain's own end. The big ring marks the tail that's nearest the feather.
+- **Drag from a link,** and the loose pup follows your feather. Let go beside a shoelace, a balloon, the cat, the tablecloth's tassel, the wrong family or the chain's own end. The big ring marks the tail that's nearest the feather, and letting go chooses that tail.
 - **Get enough pull** on one of four props, and there's a calamity.
 - **From the keyboard,** the arrows choose a pup, S makes it sneeze and P pauses. Hold S down, and the arrows move the feather. You can set all this up while it's paused.
 - **Program** lists fifteen scenes to arrange, and says where everyone is. **Piano** turns on the music, and **Flicker** steadies the picture. On an upright phone, drag the scenery to look around.
@@ -13,6 +13,16 @@ It's a web page written in Stet, whose pages are experimental. It has been tried
     stet run --watch    # serves it, with Node 22.15 or later
     stet test           # the page's tests need Chromium
     stet prove
+
+## The feather
+
+When you let go of a feather that you've moved, the tail with the big ring is the pup's **choice**. That's the same by mouse, finger or keyboard, paused or not, and for any number of pups at once.
+
+- The feather rides on that tail until the pup bites, and then it's gone. The pup runs after it, past any nearer ones, with its followers.
+- The choice is of a chain. If that grows or shrinks, the feather and the pup go for its new end. If it's a loose chain and takes hold of another, they go for the end of the two together.
+- Pressing the pup takes its choice back. After a plain click it has no feather, and takes the nearest tail.
+- While the chosen tail is high in the air, the pup keeps to the floor below it. A balloon stays down, or comes down, for a pup that's on its way.
+- The feather goes early only if its chain can no longer be joined, because it has closed into a waltz, or is the pup's own and has fewer than three. The pup then takes the nearest tail.
 
 ## Calamities
 
@@ -30,6 +40,7 @@ A prop's **pull** is one for each pup in its chain, plus two for each mother who
 - While one runs, nobody is rescued from its chain. A mother who has hold is carried along, and finishes afterwards. It changes nobody's grip, and sneezes and grabs work as ever.
 - Each gets one card when it's over, in the order that they end and ahead of any waiting count. The card gives the pups and the mothers who were pulling when it started, and stays up for three seconds whatever happens.
 - Its scene is ticked when it starts. An upright phone pans to it, unless you're dragging something, and follows it until you touch the picture or choose a pup. With Flicker off, nothing flashes.
+- The white balloon drifts in front of the cat and the fallen cake, so it turns clear as the cat stirs, and for as long as either calamity runs. It stays where it is, and can be pointed at as ever.
 - The cake, the lost shoe, the hopping foot and the cat's paws never come down on a shrew. The cake falls just behind the shrews' floor, and the cat sleeps on a footstool, so nobody can delay them by standing in the way.
 
 ## The rules
@@ -59,7 +70,7 @@ A prop's **pull** is one for each pup in its chain, plus two for each mother who
 - Proved: however long the film runs by itself, no pup leaves its mother, and only a press of the pointer or a key makes one sneeze. Each rescue leaves fewer strays, and with no strays every pup is in its own mother's chain.
 - Only tested: the mothers really get there, and have hold of a pup before they tow it. It took under two minutes after every generated session of sneezes and drags, after all 48 links sneezed at once, with one chain of all 48, with the families shuffled together, and after all four calamities at once. Also that a pup is let go however a drag ends, and that the families don't jam against an edge.
 
-**A loose pup grabs the nearest tail.** It passes over a tail that's high in the air, and over the chain that it has just left, unless you've moved its feather. It may retake the very rump that it let go of, if that now ends another chain. A chain needs three pups to reach its own end, which its leader bites at once, before it curls round. The waltz then goes on even if rescues leave only one or two.
+**A loose pup with no feather grabs the nearest tail.** It passes over a tail that's high in the air, and over the chain that it has just left, unless you've moved its feather. It may retake the very rump that it let go of, if that now ends another chain. A chain needs three pups to reach its own end, which its leader bites at once, before it curls round. The waltz then goes on even if rescues leave only one or two.
 - Proved: the tail that a pup picks is one that these rules allow, and none that they allow is nearer to it, or to its feather while it has one. If there's any such tail, it picks one, and it bites no other.
 - Only tested: the pup runs to that tail, and bites only once it's there, unless it's the chain's own end, which curls round to meet it. So is what the choice is made from: where each tail is and how far, which chains are loose, and which one the pup has just left.
 
