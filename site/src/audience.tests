@@ -43,14 +43,11 @@ pub fn drag_to(tab: BrowserTab, pup: Pup, place: Point) {
   tab.pointer_up()
 }
 
-// The cat's tail always swishes the same way, and an Acorn takes about two seconds to get there.
-pub fn drag_to_cat(tab: BrowserTab, pup: Pup) { drag_to_prop(tab, pup, :cats_tail, 2.0) }
+pub fn drag_to_cat(tab: BrowserTab, pup: Pup) { drag_to_prop(tab, pup, :cats_tail) }
 
-// Drops the feather where a prop's tip will be in `seconds`.
-pub fn drag_to_prop(tab: BrowserTab, pup: Pup, prop: Prop, seconds: F64) {
-  var later = Party(0)
-  later.advance(seconds)
-  drag_to(tab, pup, later.end_of(:prop(prop)))
+// Lets go of the feather on a prop's tip, in the opening shot.
+pub fn drag_to_prop(tab: BrowserTab, pup: Pup, prop: Prop) {
+  drag_to(tab, pup, Party(0).end_of(:prop(prop)).flat())
 }
 
 // From 0 for black to 255 for white.

@@ -8,7 +8,6 @@ import ./rules/calamities { Calamity }
 import ./rules/cast { Pup }
 import ./show
 import ./stage/pulling
-import ./stage/strays { Feather }
 
 // A press that moves less than this is a click.
 const click_slop = 30.0
@@ -44,9 +43,9 @@ pub fn resize(width: F64) { @viewport.resize(width) }
 
 fn pup_at(spot: Dot) -> Pup? { picking.pup_at(show.party, spot + @viewport.corner()) }
 
-fn feather_for(drag: Drag, is_held: Bool = false) -> Feather {
+fn hold_feather(drag: Drag) {
   place = picking.feather_spot(show.party, drag.now + @viewport.corner())
-  Feather { place, is_held, is_resting: not drag.has_moved }
+  show.offer_feather(drag.pup, if drag.has_moved { :moved(place) } else { :resting(place) })
 }
 
 fn spot_of(event: PointerEvent) -> Dot { dot(event.x, event.y) * (frame_height / event.height) }
@@ -63,6 +62,7 @@ pub fn press(event: PointerEvent) {
 
   show.sneeze(pup)
   @drags[event.id] = Drag { pup, start: spot, now: spot }
+  hold_feather(@drags[event.id])
 }
 
 pub fn move(event: PointerEvent) {
@@ -76,6 +76,7 @@ pub fn move(event: PointerEvent) {
   if edit @drags.get(event.id) is some(drag) {
     drag.now = spot
     if (spot - drag.start).length() > click_slop { drag.has_moved = true }
+    hold_feather(drag)
   }
 }
 
@@ -96,7 +97,7 @@ pub fn before_frame(seconds: F64) {
   }
 
   for _, drag in @drags {
-    show.offer_feather(drag.pup, feather_for(drag, is_held: true))
+    hold_feather(drag)
     if drag.has_moved { @viewport.follow(drag.now.x + @viewport.corner().x, seconds) }
   }
 }
@@ -114,9 +115,11 @@ fn look_out_for_calamities() {
   if is_dragging or has_chosen_again or not running.has(calamity) { @spectacle = none }
 }
 
+// The feather isn't placed afresh, since the view or a balloon may have moved since its ring was
+// drawn.
 fn let_go(id: Int) {
   drag = @drags.swap_remove(id) else return
-  show.offer_feather(drag.pup, if drag.has_moved { feather_for(drag) } else { none })
+  show.let_go(drag.pup)
 }
 
 // A button or a key that's let go in another window is never reported, and would keep a pup loose.

@@ -3,7 +3,6 @@ import widgets/shortcuts { Command }
 import ./rules/cast { Family, Pup, family_of, pup_count }
 import ./show
 import ./stage/space { Point }
-import ./stage/strays { Feather }
 
 // How far one press of an arrow moves the feather.
 const feather_step = 40.0
@@ -20,7 +19,7 @@ pub const commands: List<Command<Action>> = [
 ]
 
 // The pup that's being led while S is down. `code` is that key's, whatever Shift does to it.
-data Hold { pup: Pup, code: Text, feather: Feather }
+data Hold { pup: Pup, code: Text, place: Point }
 
 pub var chosen: Pup? = none
 
@@ -34,9 +33,8 @@ pub fn press(event: KeyEvent) {
   action = @listener.press(event, commands) else return
   if event.repeat and action is :pause | :sneeze { return }
   if edit @hold is some(hold) and direction_of(action) is some(direction) {
-    place = (hold.feather.place + direction * feather_step).in_bounds()
-    hold.feather = Feather { place, is_held: true }
-    show.offer_feather(hold.pup, hold.feather)
+    hold.place = (hold.place + direction * feather_step).in_bounds()
+    show.offer_feather(hold.pup, :moved(hold.place))
     return
   }
 
@@ -66,9 +64,9 @@ table direction_of(action: Action) -> Point? {
 fn sneeze_and_hold(pup: Pup, code: Str) {
   let_go()
   show.sneeze(pup)
-  feather = Feather { place: show.party.pups[pup].nose.flat(), is_held: true, is_resting: true }
-  show.offer_feather(pup, feather)
-  @hold = Hold { pup, code, feather }
+  place = show.party.pups[pup].nose.flat()
+  show.offer_feather(pup, :resting(place))
+  @hold = Hold { pup, code, place }
 }
 
 pub fn release(event: KeyEvent) {
@@ -76,9 +74,5 @@ pub fn release(event: KeyEvent) {
 }
 
 pub fn let_go() {
-  Hold { pup, feather, .. } = @hold.take() else return
-  show.offer_feather(
-    pup,
-    if feather.is_resting { none } else { Feather { ..feather, is_held: false } },
-  )
+  if @hold.take() is some(hold) { show.let_go(hold.pup) }
 }

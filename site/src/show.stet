@@ -52,7 +52,9 @@ pub fn sneeze(pup: Pup) {
   strays.sneeze(edit @party, pup)
 }
 
-pub fn offer_feather(pup: Pup, feather: Feather?) {
-  if feather is some(Feather { is_held: false, .. }) { @has_dragged = true }
-  strays.offer_feather(edit @party, pup, feather)
+pub fn offer_feather(pup: Pup, feather: Feather) { strays.offer_feather(edit @party, pup, feather) }
+
+pub fn let_go(pup: Pup) {
+  if strays.feather_of(@party, pup) is some(:moved(_)) { @has_dragged = true }
+  strays.let_go(edit @party, pup)
 }

@@ -14,7 +14,7 @@ fn light_level(tab: BrowserTab) -> Int { brightness_at(tab, dot(50.0, 300.0)) }
 test "the lights go out, stay out through a pause, come back on, and earn a card" {
   set_time_limit(120s)
   tab = take_seat()
-  drag_to_prop(tab, 16, :white_streamer, 1.5)
+  drag_to_prop(tab, 16, :white_streamer)
   expect light_level(tab) > 70
   tab.press("p")
   wait(3250ms)
@@ -38,7 +38,7 @@ test "with Flicker off, the lights fade out once and in once" {
   set_time_limit(120s)
   tab = take_seat()
   tab.click("Flicker")
-  drag_to_prop(tab, 16, :white_streamer, 1.5)
+  drag_to_prop(tab, 16, :white_streamer)
   tab.press("p")
   wait(2s)
   tab.set_frame_rate(10)
@@ -62,7 +62,7 @@ test "ten pups bring the cake from the table to the floor, and the waiters put i
   (on_table, on_floor) = (dot(130.0, 156.0), dot(560.0, 412.0))
 
   // Bertie is kept on the feather until Flo's six are on the tassel.
-  drag_to_prop(tab, 16, :tassel, 1.0)
+  drag_to_prop(tab, 16, :tassel)
   point_at(tab, mark_of(5))
   tab.pointer_down()
   point_at(tab, dot(715.0, 720.0))
@@ -80,7 +80,7 @@ test "ten pups bring the cake from the table to the floor, and the waiters put i
 test "an upright phone pans to a calamity, unless something is being dragged" {
   set_time_limit(120s)
   tab = take_seat()
-  drag_to_prop(tab, 16, :white_streamer, 1.5)
+  drag_to_prop(tab, 16, :white_streamer)
   tab.resize(390, 800)
   wait(500ms)
   dragged = each("nothing", "the scenery", "a pup", "a pup, by the keys")

@@ -10,8 +10,13 @@ pub fn draw(pen: Pen, party: Party) {
   for lead, search in party.searches {
     feather = search.feather else continue
     pup = party.story.chains.line(lead).first() else continue
-    if feather.is_held { draw_tails(pen, party, pup) }
-    ink.placed(pen, project(feather.place), 1.0, tilt: 0.15 * (party.time * 7.0).sin(), () => {
+    if feather is not :riding(_) { draw_tails(pen, party, pup) }
+    place = match feather {
+      :resting(hand) | :moved(hand) => hand
+      :riding(chosen) => party.end_of(chosen)
+    }
+
+    ink.placed(pen, project(place), 1.0, tilt: 0.15 * (party.time * 7.0).sin(), () => {
       ink.shape(
         pen,
         "M4-16C-8-50 20-88 56-98C60-84 56-74 42-68L52-64C46-46 38-42 26-40L34-34Q22-20 4-16Z",

@@ -2,7 +2,7 @@ import /site/src/rules/cast { Prop }
 import /site/src/stage/body { Body }
 import /site/src/stage/rehearsal { drop_at }
 import /site/src/stage/space { bearing }
-import /site/src/stage/strays { Feather, offer_feather, sneeze, wanted_by }
+import /site/src/stage/strays { offer_feather, sneeze, wanted_by }
 
 test "a click on a pup that hangs from a balloon picks that pup, and not the one below" {
   var party = Party(1)
@@ -39,7 +39,7 @@ test "the tassel is clear of the dancers and the balloons, and pointing at it fi
     tip = party.end_of(:prop(:tassel))
     for height in [0.0, 80.0] {
       place = feather_spot(party, project(tip.at_height(height)))
-      offer_feather(edit party, 4, Feather { place, is_held: true })
+      offer_feather(edit party, 4, :moved(place))
       expect wanted_by(party, 4)?.lead == :prop(:tassel)
     }
 

@@ -1,6 +1,6 @@
 import ./continuity { Shoot }
 import ./party { Party }
-import ./strays { Feather }
+import ./strays
 import ./rehearsal
 
 const ned = 34
@@ -9,7 +9,7 @@ test "the cake falls clear of a pup that's kept as near as he can get, and is pu
   var shoot = Shoot { party: Party(1) }
   nearest = crash_site.in_bounds()
   rehearsal.drop_at(edit shoot.party, ned, nearest)
-  strays.offer_feather(edit shoot.party, ned, Feather { place: nearest, is_held: true })
+  strays.offer_feather(edit shoot.party, ned, :moved(nearest))
   shoot.bring_about(:cake, [16, 5])
 
   var steps_in_ruins = 0

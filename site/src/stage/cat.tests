@@ -1,7 +1,7 @@
 import /site/src/rules/cast { Prop }
 import ./continuity { Shoot }
 import ./party { Party }
-import ./strays { Feather }
+import ./strays
 import ./rehearsal
 
 test "the cat crosses the floor and comes back, with the pups and their mother streaming behind" {
@@ -31,7 +31,7 @@ test "a pup that's kept in her way isn't trodden on, and doesn't keep her from h
   var shoot = Shoot { party: Party(1) }
   place = Cat.at(each(2.0, 4.4, 7.0, 8.9)).paws.place.flat()
   rehearsal.drop_at(edit shoot.party, 47, place)
-  strays.offer_feather(edit shoot.party, 47, Feather { place, is_held: true })
+  strays.offer_feather(edit shoot.party, 47, :moved(place))
   shoot.bring_about(:cat, [5, 9])
   shoot.roll(380)
   expect shoot.party.pups[47].nose.distance_to(place) < 1.0

@@ -5,8 +5,8 @@ import /site/src/rules/cast { Family, Prop, Pup, all_pups, family_of }
 import ./dancers { Guest }
 import ./party { Party }
 import ./prompter { Prompter }
-import ./rehearsal { drop_at, expect_everyone_safe }
-import ./strays { Feather }
+import ./rehearsal { drop_at, drop_feather, expect_everyone_safe }
+import ./strays
 import ./space
 
 const step_seconds = 0.025
@@ -146,9 +146,12 @@ test "nothing unbelievable happens after any sneezes and drags" (seed: u8, prank
   var shoot = Shoot { party: Party(seed) }
   for (pup, lure, steps) in pranks {
     strays.sneeze(edit shoot.party, pup)
-    feather =
-      lure.map(prop => Feather { place: shoot.party.end_of(:prop(prop)).flat(), is_held: false })
-    strays.offer_feather(edit shoot.party, pup, feather)
+    if lure is some(prop) {
+      drop_feather(edit shoot.party, pup, shoot.party.end_of(:prop(prop)).flat())
+    } else {
+      strays.offer_feather(edit shoot.party, pup, none)
+    }
+
     shoot.roll(steps)
   }
 

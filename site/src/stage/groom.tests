@@ -1,6 +1,6 @@
 import ./continuity { Shoot }
 import ./party { Party }
-import ./strays { Feather }
+import ./strays
 
 fn shoes_of(shoot: Shoot) -> List<Shoe> { shoot.party.dancers[0].shoes }
 
@@ -30,13 +30,13 @@ test "wherever the groom is, his shoe comes off, he hops about in his sock, and 
 test "a pup that's kept under the lost shoe or either foot isn't hurt, and doesn't delay him" {
   var shoot = Shoot { party: Party(1) }
   strays.sneeze(edit shoot.party, 47)
-  strays.offer_feather(edit shoot.party, 47, Feather { place: clearing, is_held: true })
+  strays.offer_feather(edit shoot.party, 47, :moved(clearing))
   shoot.bring_about(:shoe, [0])
   foot = each(0..3)
   var steps_under = 0
   while shoes_of(shoot).size == 3 {
     place = shoes_of(shoot)[foot].place.flat()
-    strays.offer_feather(edit shoot.party, 47, Feather { place, is_held: true })
+    strays.offer_feather(edit shoot.party, 47, :moved(place))
     if shoot.party.pups[47].nose.distance_to(place) < 40.0 { steps_under += 1 }
     shoot.roll(1)
   }

@@ -2,7 +2,7 @@
 import /site/src/rules/cast { Pup }
 import ./cake { Cake }
 import ./continuity { Shoot }
-import ./strays { Feather }
+import ./strays
 import ./space { Point }
 import ./rehearsal
 
@@ -40,7 +40,7 @@ fn lead(edit shoot: Shoot, errands: [(Pup, Prop)]) {
       }
 
       place = shoot.party.end_of(:prop(prop)).flat()
-      strays.offer_feather(edit shoot.party, pup, Feather { place, is_held: true })
+      strays.offer_feather(edit shoot.party, pup, :moved(place))
     }
 
     shoot.roll(1)
@@ -120,8 +120,8 @@ test "if one is sneezed off in that second, the lights wait for their mother" {
   lead(edit shoot, [(flo, :white_streamer)])
   shoot.roll(20)
   strays.sneeze(edit shoot.party, fitz)
-  far_away = Feather { place: Point { x: -1300.0, z: 1400.0 }, is_held: true }
-  strays.offer_feather(edit shoot.party, fitz, far_away)
+  far_away = Point { x: -1300.0, z: 1400.0 }
+  strays.offer_feather(edit shoot.party, fitz, :moved(far_away))
   roll_until(edit shoot, party => is_tugging(party, :fennel))
   expect_to_start_in_a_second(edit shoot, :lights)
   shoot.roll(520)
@@ -182,7 +182,7 @@ test "which the audience can arrange, by keeping both chains loose until their m
       (gus, shoot.party.end_of(:prop(:tassel))),
       (clara, shoot.party.pups[24].rump),
     ] {
-      strays.offer_feather(edit shoot.party, pup, Feather { place, is_held: true })
+      strays.offer_feather(edit shoot.party, pup, :moved(place))
     }
 
     shoot.roll(1)

@@ -3,7 +3,7 @@ import /site/src/rules/cast { Pup }
 import ./body { Body, pup_length }
 import ./party { Party }
 import ./space { Point }
-import ./strays { sneeze }
+import ./strays { let_go, offer_feather, sneeze }
 
 // Everyone is in the picture, and every sole is either beside them or well above them.
 pub fn expect_everyone_safe(party: Party) {
@@ -28,4 +28,10 @@ pub fn drop_at(edit party: Party, pup: Pup, spot: Point) {
   for index, follower in party.story.chains.line(lead) {
     party.pups[follower] = Body(spot - heading * (pup_length * F64(index)), heading, pup_length)
   }
+}
+
+// Moves a loose pup's feather to `place`, and lets go of it there.
+pub fn drop_feather(edit party: Party, pup: Pup, place: Point) {
+  offer_feather(edit party, pup, :moved(place))
+  let_go(edit party, pup)
 }

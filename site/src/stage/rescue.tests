@@ -1,7 +1,7 @@
 import /site/src/rules/chains { Lead }
 import /site/src/rules/wording
-import ./rehearsal { drop_at, expect_everyone_safe }
-import ./strays { Feather }
+import ./rehearsal { drop_at, drop_feather, expect_everyone_safe }
+import ./strays
 
 // Runs the film, and returns the words of each card and close-up as it appears.
 fn watch(edit party: Party, seconds: Int) -> List<Text> {
@@ -78,9 +78,7 @@ test "at whatever step of a rescue a pup is lost, its mother counts before she f
   drop_at(edit party, 2, party.pups[1].rump)
 
   // The first strays are either led straight home, or left for her to tow.
-  if each(true, false) {
-    strays.offer_feather(edit party, 2, Feather { place: party.pups[1].rump, is_held: false })
-  }
+  if each(true, false) { drop_feather(edit party, 2, party.pups[1].rump) }
 
   while party.story.card != :all_home {
     var worse = copy party
@@ -102,7 +100,7 @@ test "at whatever step of a rescue a pup is lost, its mother counts before she f
 test "a mother whose pup is back before she has stopped doesn't count" {
   var party = Party(1)
   drop_at(edit party, 4, party.pups[3].rump)
-  strays.offer_feather(edit party, 4, Feather { place: party.pups[3].rump, is_held: false })
+  drop_feather(edit party, 4, party.pups[3].rump)
   expect watch(edit party, 15)
     == ["Mrs. Acorn got Amos back again.", "All forty-eight present and correct. For the moment."]
 }
@@ -151,7 +149,7 @@ test "after any sneezes and drags, every family sorts itself out within two minu
     strays.sneeze(edit party, pup)
     if drop is some((across, back)) {
       place = Point { x: F64(across) * 12.0, z: F64(back) * 6.0 }.in_bounds()
-      strays.offer_feather(edit party, pup, Feather { place, is_held: false })
+      drop_feather(edit party, pup, place)
     }
 
     for _ in 0..frames { play_safely(edit party, 0.05) }

@@ -1,6 +1,6 @@
-// What a chain does once it has been sneezed loose: it flies, lands, and runs for the nearest tail.
+// What a chain does once it has been sneezed loose: it flies, lands, and runs for a tail.
 import /site/src/rules/cast { Family, Prop, Pup }
-import /site/src/rules/chains { Lead }
+import /site/src/rules/chains { Chains, Lead }
 import /site/src/rules/moves { lets_go, nobody_leaves_home }
 import /site/src/rules/story { Story }
 import ./body { Body }
@@ -23,12 +23,17 @@ const smallest_ring = 3
 const mothers_and_props =
   Family.all.map(family => Lead.mother(family)) + Prop.all.map(prop => Lead.prop(prop))
 
-// The audience's feather. A loose pup follows it, and looks for a tail only where it's dropped.
-pub data Feather {
-  place: Point,
-  is_held: Bool,
+// The audience's feather. A loose pup follows it, and bites nothing while it's in the hand.
+pub type Feather =
   // It hasn't moved since the press, which may yet turn out to be only a click.
-  is_resting: Bool = false,
+  | resting(Point)
+  | moved(Point)
+  // It has been let go, and stays on the end of this chain until the pup bites.
+  | riding(Lead)
+
+// Where the feather is being held, if it still is.
+pub fn Feather.hand(self) -> Point? {
+  if self is :resting(place) | :moved(place) { place } else { none }
 }
 
 pub data Search {
@@ -61,7 +66,8 @@ pub fn sneeze(edit party: Party, pup: Pup) {
 
   party.add_gag(:sneeze, body.nose)
 
-  // The film may be paused, so this can't wait for the director's next step.
+  // The film may be paused, so these can't wait for the next step.
+  drop_hopeless_feathers(edit party)
   director.take_notes(edit party)
 }
 
@@ -72,7 +78,41 @@ pub fn offer_feather(edit party: Party, pup: Pup, feather: Feather?) {
   if party.story.chains.grip(pup) != :nothing { return }
   edit search = party.searches[party.story.chains.lead_of(pup)]
   search.feather = feather
-  if feather is some(offered) and not offered.is_resting { search.spurned = none }
+  if feather is some(:moved(_)) { search.spurned = none }
+}
+
+// The audience lets go of a pup's feather. If it has moved, it settles on the tail with the big
+// ring.
+pub fn let_go(edit party: Party, pup: Pup) {
+  claim identical(party.story, old party.story)
+
+  match copy feather_of(party, pup) {
+    some(:resting(_)) => offer_feather(edit party, pup, none)
+    some(:moved(_)) => {
+      choice = wanted_by(party, pup).map(tail => Feather.riding(tail.lead))
+      offer_feather(edit party, pup, choice)
+    }
+    some(:riding(_)) | none => return
+  }
+}
+
+// Only the leader of a loose chain has a feather.
+pub fn feather_of(party: Party, pup: Pup) -> Feather? {
+  if party.story.chains.grip(pup) != :nothing { return none }
+  party.searches[party.story.chains.lead_of(pup)].feather
+}
+
+// A feather doesn't stay on a chain that its pup can no longer join.
+fn drop_hopeless_feathers(edit party: Party) {
+  for own, edit search in party.searches {
+    if search.feather is some(:riding(chosen)) and not can_join(party.story.chains, own, chosen) {
+      search.feather = none
+    }
+  }
+}
+
+fn can_join(chains: Chains, own: Lead, lead: Lead) -> Bool {
+  chains.has_end(lead) and (lead != own or chains.line(own).size >= smallest_ring)
 }
 
 pub fn step(edit party: Party, seconds: F64) {
@@ -95,59 +135,67 @@ fn move_leader(edit party: Party, pup: Pup, lead: Lead, seconds: F64) {
     party.pups[pup].pull_to(next, seconds)
     falling = velocity.at_height(max(velocity.y - gravity * seconds, -gentle_fall))
     party.searches[lead].flight = if next.y > 0.0 { falling } else { none }
-  } else if party.searches[lead].feather is some(feather) {
-    chase_feather(edit party.pups[pup], edit party.searches[lead], feather, seconds)
+  } else if party.searches[lead].feather?.hand() is some(place) {
+    chase_feather(edit party.pups[pup], place, seconds)
   } else {
     run_for_tail(edit party, pup, lead, seconds)
   }
 }
 
-fn chase_feather(edit body: Body, edit search: Search, feather: Feather, seconds: F64) {
-  gap = body.nose.distance_to(feather.place)
-  body.pull_to(body.nose.toward(feather.place, min(gap * 9.0, top_speed) * seconds), seconds)
-  if gap < bite_reach and not feather.is_held { search.feather = none }
+fn chase_feather(edit body: Body, place: Point, seconds: F64) {
+  gap = body.nose.distance_to(place)
+  body.pull_to(body.nose.toward(place, min(gap * 9.0, top_speed) * seconds), seconds)
 }
 
 fn run_for_tail(edit party: Party, pup: Pup, lead: Lead, seconds: F64) {
   // It bites the tail that it wants and no other, and with no feather, that's the nearest to it.
   proved require party.story.chains.lead_of(pup) == lead
-  proved require party.searches.get(lead) is some(search) and search.feather is none
+  proved require party.searches.get(lead) is some(search) and search.feather?.hand() is none
   claim before Story.clamp(_, biter, target) {
     biter == pup and wanted_by(old party, pup)?.lead == target
   }
 
   nose = party.pups[pup].nose
-  tail = wanted_by(party, pup) else return
-  if tail.lead == lead or nose.distance_to(tail.tip) < bite_reach {
+  wanted = wanted_by(party, pup)
+  if wanted is some(tail) and (tail.lead == lead or nose.distance_to(tail.tip) < bite_reach) {
     party.story.clamp(pup, tail.lead)
     party.add_gag(:bite, tail.tip)
     party.director.newsworthy.push(pup)
-    return
+    drop_hopeless_feathers(edit party)
+  } else if party.searches[lead].feather is some(:riding(chosen)) {
+    // It keeps to the floor below a tail that's too high to take.
+    goal = wanted?.tip else party.end_of(chosen).flat()
+    party.pups[pup].pull_to(nose.toward(goal, top_speed * seconds), seconds)
+  } else if wanted is some(tail) {
+    // It runs faster and faster, so that no tail can get away.
+    speed = min(party.searches[lead].speed + 300.0 * seconds, top_speed)
+    party.searches[lead].speed = speed
+    party.pups[pup].pull_to(nose.toward(tail.tip, speed * seconds), seconds)
   }
-
-  // It runs faster and faster, so that no tail can get away.
-  speed = min(party.searches[lead].speed + 300.0 * seconds, top_speed)
-  party.searches[lead].speed = speed
-  party.pups[pup].pull_to(nose.toward(tail.tip, speed * seconds), seconds)
 }
 
-// The tail that the leader of a loose chain is going for, or will once it has got to its feather.
+// The tail that the leader of a loose chain is going for, or would if its feather were let go now.
 pub fn wanted_by(party: Party, pup: Pup) -> Tail? {
   spec feather = party.searches[party.story.chains.lead_of(pup)].feather
-  spec from = feather?.place else party.pups[pup].nose
+  spec from = feather?.hand() else party.pups[pup].nose
   claim if result is some(tail) {
     would_take(party, pup, tail.lead) and identical(tail.tip, party.end_of(tail.lead))
   }
 
   claim every lead: Lead {
-    if would_take(party, pup, lead) {
+    if would_take(party, pup, lead) and feather is not some(:riding(_)) {
       result is some(tail) and not party.end_of(lead).distance_to(from) < tail.tip.distance_to(from)
     }
   }
 
   search = party.searches[party.story.chains.lead_of(pup)]
-  lookout = search.feather?.place else party.pups[pup].nose
-  tails_for(party, pup).min_by(tail => tail.tip.distance_to(lookout))
+  tails = tails_for(party, pup)
+  if search.feather is some(:riding(chosen)) {
+    return tails.first_where(tail => tail.lead == chosen)
+  }
+
+  lookout = search.feather?.hand() else party.pups[pup].nose
+  tails.min_by(tail => tail.tip.distance_to(lookout))
 }
 
 // Every tail that the leader of a loose chain is able and willing to take.
@@ -169,9 +217,8 @@ pub fn tails_for(party: Party, pup: Pup) -> List<Tail> {
     leads.has(lead) == (lead is :mother(_) | :prop(_) or party.searches.has(lead))
   }
 
-  willing = leads
-    .filter(lead => chains.has_end(lead) and party.searches[own].spurned != lead)
-    .filter(lead => lead != own or chains.line(own).size >= smallest_ring)
+  willing =
+    leads.filter(lead => can_join(chains, own, lead) and party.searches[own].spurned != lead)
   prove every lead: Lead {
     if would_take(party, pup, lead) { willing.has(lead) }
   }

@@ -1,5 +1,5 @@
 import /site/src/rules/chains { Grip }
-import ./rehearsal { drop_at }
+import ./rehearsal { drop_at, drop_feather }
 
 test "a loose pup takes the prop that it lands beside, and its followers come too" {
   prop = each(Prop.all)
@@ -73,14 +73,9 @@ test "a pup doesn't go straight back to the tail that it let go of" {
 test "nor does it after a click that lasted a few frames" {
   var party = Party(1)
   drop_at(edit party, 4, party.pups[3].rump)
-  offer_feather(edit party, 4, Feather {
-    place: party.pups[3].rump,
-    is_held: true,
-    is_resting: true,
-  })
-
+  offer_feather(edit party, 4, :resting(party.pups[3].rump))
   party.advance(0.1)
-  offer_feather(edit party, 4, none)
+  let_go(edit party, 4)
   party.advance(2.0)
   expect party.story.chains.grip(4) != :nothing and not party.story.chains.is_home(4)
 }
@@ -132,10 +127,10 @@ test "sneezes in midair can't juggle a chain out of the picture" {
 test "a pup follows the feather past every tail, and takes the one where it's dropped" {
   var party = Party(1)
   sneeze(edit party, 4)
-  offer_feather(edit party, 4, Feather { place: Point { x: -700.0, z: 700.0 }, is_held: true })
+  offer_feather(edit party, 4, :moved(Point { x: -700.0, z: 700.0 }))
   party.advance(12.0)
   expect party.story.chains.grip(4) == :nothing
-  offer_feather(edit party, 4, Feather { place: party.end_of(:prop(:cats_tail)), is_held: false })
+  drop_feather(edit party, 4, party.end_of(:prop(:cats_tail)))
   party.advance(1.0)
   expect party.story.chains.grip(4) == :prop(:cats_tail)
 }
@@ -143,7 +138,7 @@ test "a pup follows the feather past every tail, and takes the one where it's dr
 test "the feather can lead a pup back to its own mother, which is a reunion too" {
   var party = Party(1)
   drop_at(edit party, 4, party.pups[3].rump)
-  offer_feather(edit party, 4, Feather { place: party.pups[3].rump, is_held: false })
+  drop_feather(edit party, 4, party.pups[3].rump)
   party.advance(0.3)
   expect party.story.chains.grip(4) == :pup(3) and party.story.reunions.size == 1
 }
@@ -152,14 +147,14 @@ test "the feather can lead a pup back to its own mother, which is a reunion too"
 test "the tail that's wanted is the one by the feather, before the pup has got there" {
   var party = Party(1)
   sneeze(edit party, 4)
-  offer_feather(edit party, 4, Feather { place: party.end_of(:prop(:cats_tail)), is_held: true })
+  offer_feather(edit party, 4, :moved(party.end_of(:prop(:cats_tail))))
   expect wanted_by(party, 4)?.lead == :prop(:cats_tail)
 }
 
 test "and it's Mother's, when the pup is being led back to her" {
   var party = Party(1)
   sneeze(edit party, 4)
-  offer_feather(edit party, 4, Feather { place: party.pups[3].rump, is_held: true })
+  offer_feather(edit party, 4, :moved(party.pups[3].rump))
   expect wanted_by(party, 4)?.lead == :mother(:acorn)
 }
 
@@ -171,15 +166,11 @@ test "in a still room, a lone pup takes the tail that it wanted, wherever and wh
   var party = Party(1)
   place = Point { x: F64(across) * 8.0, z: F64(back) * 4.0 }.in_bounds()
   sneeze(edit party, 4)
-  offer_feather(edit party, 4, Feather { place, is_held: true })
+  offer_feather(edit party, 4, :moved(place))
   for _ in 0..steps_held { step(edit party, 0.025) }
   wanted = wanted_by(party, 4) else panic("there's always a tail")
-  before = copy party
 
-  offer_feather(edit party, 4, Feather { place, is_held: false })
+  drop_feather(edit party, 4, place)
   for _ in 0..400 { step(edit party, 0.025) }
-  taken = before.end_of(party.story.chains.lead_of(4))
-
-  // It stops up to 24 short of the feather, so a near tie can go either way.
-  expect taken.distance_to(place).is_near(wanted.tip.distance_to(place), 48.0)
+  expect party.story.chains.lead_of(4) == wanted.lead
 }

@@ -1,0 +1,125 @@
+// A feather that's let go on a tail, from then until the bite. A Shoot checks every step.
+import /site/src/rules/cast { Prop, Pup }
+import /site/src/rules/chains { Lead }
+import ./continuity { Shoot }
+import ./party { Party }
+import ./rehearsal { drop_feather }
+import ./strays { feather_of }
+
+const bertie = 5
+const basil = 7
+const bunty = 8
+const clara = 9
+const flo = 16
+const ned = 34
+
+fn fresh_film() -> Shoot { Shoot { party: Party(1) } }
+
+// Presses a pup, and lets go of its feather on a chain's end before any time has passed.
+fn send(edit shoot: Shoot, pup: Pup, chain: Lead) {
+  strays.sneeze(edit shoot.party, pup)
+  drop_feather(edit shoot.party, pup, shoot.party.end_of(chain).flat())
+  expect feather_of(shoot.party, pup) == :riding(chain)
+}
+
+fn roll_until_it_bites(edit shoot: Shoot, pup: Pup) {
+  deadline = shoot.party.time + 6.0
+  while shoot.party.story.chains.grip(pup) == :nothing {
+    shoot.roll(1)
+    expect shoot.party.time < deadline
+  }
+}
+
+test "Clara takes whichever prop was chosen, whenever that was, and her followers come along" {
+  set_time_limit(120s)
+  var shoot = fresh_film()
+  shoot.party.advance(each(0.0, 10.0, 20.0, 30.0))
+  prop = each(Prop.all)
+  send(edit shoot, clara, :prop(prop))
+  roll_until_it_bites(edit shoot, clara)
+  expect shoot.party.story.chains.line(:prop(prop)) == [9, 10, 11]
+  expect feather_of(shoot.party, clara) is none
+}
+
+test "Ned passes nearer tails, and takes Bunty's rump although she has strolled on" {
+  var shoot = fresh_film()
+  chosen_at = shoot.party.pups[bunty].rump
+  send(edit shoot, ned, :mother(:bobbin))
+  var passed = Set<Lead>()
+  while shoot.party.story.chains.grip(ned) == :nothing {
+    nose = shoot.party.pups[ned].nose
+    nearest = strays.tails_for(shoot.party, ned).min_by(tail => tail.tip.distance_to(nose))
+    if nearest is some(tail) { passed.add(tail.lead) }
+    shoot.roll(1)
+  }
+
+  expect shoot.party.story.chains.line(:mother(:bobbin)) == [5, 6, 7, 8, 34, 35, 36]
+  expect passed.size > 3 and shoot.party.pups[bunty].rump.distance_to(chosen_at) > 100.0
+}
+
+test "if the chain has shrunk, he goes for its new end" {
+  var shoot = fresh_film()
+  send(edit shoot, ned, :mother(:bobbin))
+  shoot.roll(40)
+  lost = each(bunty, basil, bertie)
+  send(edit shoot, lost, :prop(:cats_tail))
+  roll_until_it_bites(edit shoot, ned)
+  expect shoot.party.story.chains.grip(ned)
+    == if lost == bertie { :mother(:bobbin) } else { :pup(lost - 1) }
+}
+
+test "two chains that are sent to the tassel together both join it, and bring down the cake" {
+  var shoot = fresh_film()
+  for pup in [flo, bertie] { send(edit shoot, pup, :prop(:tassel)) }
+  for pup in [flo, bertie] { roll_until_it_bites(edit shoot, pup) }
+  (fennels, bobbins): (List<Pup>, List<Pup>) = ([16, 17, 18, 19, 20, 21], [5, 6, 7, 8])
+  line = shoot.party.story.chains.line(:prop(:tassel))
+  expect line == fennels + bobbins or line == bobbins + fennels
+  shoot.roll(540)
+  expect shoot.prompter.blames == ["Ten pups brought down the cake."]
+}
+
+test "a pup that's sent somewhere else on the way goes there" {
+  var shoot = fresh_film()
+  send(edit shoot, flo, :prop(:cats_tail))
+  shoot.roll(45)
+  send(edit shoot, flo, :prop(:grooms_lace))
+  roll_until_it_bites(edit shoot, flo)
+  expect shoot.party.story.chains.grip(flo) == :prop(:grooms_lace)
+}
+
+test "a pup that's clicked on the way does just what one with no feather would" {
+  var shoot = fresh_film()
+  send(edit shoot, flo, :prop(:cats_tail))
+  shoot.roll(40)
+  nose = shoot.party.pups[flo].nose
+  nearest = strays.tails_for(shoot.party, flo).min_by(tail => tail.tip.distance_to(nose))
+  strays.offer_feather(edit shoot.party, flo, :resting(nose))
+  strays.let_go(edit shoot.party, flo)
+  expect feather_of(shoot.party, flo) is none
+  roll_until_it_bites(edit shoot, flo)
+  taken = shoot.party.story.chains.lead_of(flo)
+  expect taken == nearest?.lead and taken != :prop(:cats_tail)
+}
+
+test "a pup that's sent to its own end waltzes, unless it's first left with too few" {
+  var shoot = fresh_film()
+  strays.sneeze(edit shoot.party, clara)
+  send(edit shoot, clara, shoot.party.story.chains.lead_of(clara))
+  is_cut_short = each(false, true)
+  if is_cut_short { strays.sneeze(edit shoot.party, 11) }
+  expect (feather_of(shoot.party, clara) is none) == is_cut_short
+  roll_until_it_bites(edit shoot, clara)
+  expect (shoot.party.story.chains.lead_of(clara) is :ring(_)) != is_cut_short
+}
+
+test "if the chosen chain closes into a waltz, the feather goes, and the pup takes another tail" {
+  var shoot = fresh_film()
+  strays.sneeze(edit shoot.party, bertie)
+  bobbins = shoot.party.story.chains.lead_of(bertie)
+  for pup in [bertie, ned] { send(edit shoot, pup, bobbins) }
+  roll_until_it_bites(edit shoot, bertie)
+  expect feather_of(shoot.party, ned) is none
+  roll_until_it_bites(edit shoot, ned)
+  expect shoot.party.story.chains.line(shoot.party.story.chains.lead_of(bertie)) == [5, 6, 7, 8]
+}
