@@ -123,3 +123,25 @@ test "if the chosen chain closes into a waltz, the feather goes, and the pup tak
   roll_until_it_bites(edit shoot, ned)
   expect shoot.party.story.chains.line(shoot.party.story.chains.lead_of(bertie)) == [5, 6, 7, 8]
 }
+
+test "if the chosen chain is loose and takes hold of another, the feather stays on its end" {
+  var shoot = fresh_film()
+  send(edit shoot, bertie, :prop(:white_streamer))
+  send(edit shoot, ned, shoot.party.story.chains.lead_of(bertie))
+  roll_until_it_bites(edit shoot, bertie)
+  expect feather_of(shoot.party, ned) == :riding(:prop(:white_streamer))
+  roll_until_it_bites(edit shoot, ned)
+  expect shoot.party.story.chains.line(:prop(:white_streamer)) == [5, 6, 7, 8, 34, 35, 36]
+}
+
+test "two chains that are sent after each other join up, and waltz if there are three pups" {
+  var shoot = fresh_film()
+  pair = [each(bertie, basil, bunty), each(flo, 21, ned)]
+  for pup in pair { strays.sneeze(edit shoot.party, pup) }
+  chains = pair.map(pup => shoot.party.story.chains.lead_of(pup))
+  size = chains.sum(chain => shoot.party.story.chains.line(chain).size)
+  for index, pup in pair { send(edit shoot, pup, chains[1 - index]) }
+  for pup in pair { roll_until_it_bites(edit shoot, pup) }
+  joined = shoot.party.story.chains.lead_of(pair[0])
+  expect shoot.party.story.chains.lead_of(pair[1]) == joined and (joined is :ring(_)) == (size >= 3)
+}

@@ -102,6 +102,13 @@ pub fn feather_of(party: Party, pup: Pup) -> Feather? {
   party.searches[party.story.chains.lead_of(pup)].feather
 }
 
+// The feathers on a loose chain's end stay there, now that it's the end of the chain `joined`.
+fn carry_feathers(edit party: Party, loose: Lead, joined: Lead) {
+  for _, edit search in party.searches {
+    if search.feather == :riding(loose) { search.feather = :riding(joined) }
+  }
+}
+
 // A feather doesn't stay on a chain that its pup can no longer join.
 fn drop_hopeless_feathers(edit party: Party) {
   for own, edit search in party.searches {
@@ -161,6 +168,7 @@ fn run_for_tail(edit party: Party, pup: Pup, lead: Lead, seconds: F64) {
     party.story.clamp(pup, tail.lead)
     party.add_gag(:bite, tail.tip)
     party.director.newsworthy.push(pup)
+    carry_feathers(edit party, lead, tail.lead)
     drop_hopeless_feathers(edit party)
   } else if party.searches[lead].feather is some(:riding(chosen)) {
     // It keeps to the floor below a tail that's too high to take.
