@@ -4,6 +4,7 @@ import /site/src/rules/chains { Lead }
 import ./continuity { Shoot }
 import ./party { Party }
 import ./rehearsal { drop_feather }
+import ./space
 import ./strays { feather_of }
 
 const bertie = 5
@@ -144,4 +145,45 @@ test "two chains that are sent after each other join up, and waltz if there are 
   for pup in pair { roll_until_it_bites(edit shoot, pup) }
   joined = shoot.party.story.chains.lead_of(pair[0])
   expect shoot.party.story.chains.lead_of(pair[1]) == joined and (joined is :ring(_)) == (size >= 3)
+}
+
+// Otherwise their mother could wait beside the loose one for ever, and never haul the balloon down.
+test "a balloon waits for a pup that's on its way, and then takes both up" {
+  var shoot = fresh_film()
+  balloon = Lead.prop(each(Prop.white_balloon, :striped_balloon))
+  (early, late) = (36, 35)
+  send(edit shoot, early, balloon)
+  strays.sneeze(edit shoot.party, late)
+  strays.offer_feather(edit shoot.party, late, :moved(space.Point { x: 1400.0, z: 1400.0 }))
+  roll_until_it_bites(edit shoot, early)
+  while shoot.party.end_of(balloon).y < 50.0 { shoot.roll(1) }
+  send(edit shoot, late, balloon)
+  roll_until_it_bites(edit shoot, late)
+  expect shoot.party.story.chains.line(balloon) == [36, 35]
+  shoot.roll(100)
+  expect shoot.party.pups[late].rump.y > 60.0
+}
+
+test "if a sneeze leaves the chosen end high in the air, the pup waits on the floor below it" {
+  var shoot = fresh_film()
+  balloon = Lead.prop(:white_balloon)
+  for pup in [flo, bertie] { send(edit shoot, pup, balloon) }
+  for pup in [flo, bertie] { roll_until_it_bites(edit shoot, pup) }
+  shoot.roll(160)
+  send(edit shoot, clara, balloon)
+
+  // She has landed by now.
+  shoot.roll(30)
+  line = copy shoot.party.story.chains.line(balloon)
+  send(edit shoot, line[1], :prop(:cats_tail))
+
+  expect shoot.party.end_of(balloon).y > 100.0
+  while shoot.party.end_of(balloon).y > 65.0 {
+    shoot.roll(1)
+    expect shoot.party.pups[clara].nose.y == 0.0
+  }
+
+  expect shoot.party.pups[clara].nose.distance_to(shoot.party.end_of(balloon).flat()) < 1.0
+  roll_until_it_bites(edit shoot, clara)
+  expect shoot.party.story.chains.line(balloon) == [line[0], 9, 10, 11]
 }

@@ -102,6 +102,13 @@ pub fn feather_of(party: Party, pup: Pup) -> Feather? {
   party.searches[party.story.chains.lead_of(pup)].feather
 }
 
+// Whether a pup is on its way to a feather on this chain.
+pub fn is_chosen(party: Party, chain: Lead) -> Bool {
+  party.searches.any((own, search) => {
+    search.feather == :riding(chain) and party.story.chains.has_end(own)
+  })
+}
+
 // The feathers on a loose chain's end stay there, now that it's the end of the chain `joined`.
 fn carry_feathers(edit party: Party, loose: Lead, joined: Lead) {
   for _, edit search in party.searches {
