@@ -1,5 +1,6 @@
 // A feather that's let go on a tail, from then until the bite. A Shoot checks every step.
-import /site/src/rules/cast { Prop, Pup }
+import /site/src/rules/calamities { Calamity }
+import /site/src/rules/cast { Prop, Pup, all_pups }
 import /site/src/rules/chains { Lead }
 import ./continuity { Shoot }
 import ./party { Party }
@@ -186,4 +187,75 @@ test "if a sneeze leaves the chosen end high in the air, the pup waits on the fl
   expect shoot.party.pups[clara].nose.distance_to(shoot.party.end_of(balloon).flat()) < 1.0
   roll_until_it_bites(edit shoot, clara)
   expect shoot.party.story.chains.line(balloon) == [line[0], 9, 10, 11]
+}
+
+// A pup that's pressed, the prop or the pup whose chain its feather is let go on, and the steps
+// until the next. The pups are few, so that their errands cross.
+type Errands = List<(Few, Aim, Steps)> where it.size <= 12
+type Aim = prop(Prop) | pup(Few) | click
+type Few = Int where 0 <= it < 12
+type Steps = Int where 0 <= it <= 40
+
+fn expect_every_feather_to_go(edit shoot: Shoot) {
+  deadline = shoot.party.time + 15.0
+  while not shoot.party.searches.is_empty() {
+    shoot.roll(1)
+    expect shoot.party.time < deadline
+  }
+}
+
+test "however their errands cross, no feather misleads, and every pup soon bites" (
+  seed: u8,
+  errands: Errands,
+) {
+  set_time_limit(5m)
+  var shoot = Shoot { party: Party(seed) }
+  for (pup, aim, steps) in errands {
+    strays.sneeze(edit shoot.party, pup)
+    place = match aim {
+      :prop(prop) => shoot.party.end_of(:prop(prop))
+      :pup(other) => shoot.party.pups[shoot.party.story.chains.last_sibling(other)].rump
+      :click => shoot.party.pups[pup].nose
+    }
+
+    feather: strays.Feather = if aim == :click { :resting(place) } else { :moved(place.flat()) }
+    strays.offer_feather(edit shoot.party, pup, feather)
+    strays.let_go(edit shoot.party, pup)
+    shoot.roll(steps)
+  }
+
+  expect_every_feather_to_go(edit shoot)
+}
+
+test "all forty-eight can be on their way to one prop at once, and all take it" {
+  set_time_limit(120s)
+  var shoot = fresh_film()
+  chain = Lead.prop(each(Prop.all))
+  for pup in all_pups { send(edit shoot, pup, chain) }
+  expect_every_feather_to_go(edit shoot)
+  expect shoot.party.story.chains.line(chain).size == 48
+}
+
+test "or each after the next, in one great circle" {
+  var shoot = fresh_film()
+  for pup in all_pups { strays.sneeze(edit shoot.party, pup) }
+  stride = each(1, 7, 47)
+  for pup in all_pups {
+    send(edit shoot, pup, shoot.party.story.chains.lead_of((pup + stride) % 48))
+  }
+
+  expect_every_feather_to_go(edit shoot)
+  expect all_pups.all(pup => shoot.party.story.chains.grip(pup) == :pup((pup + stride) % 48))
+}
+
+test "a pup catches its chain even if a calamity is carrying that off" {
+  set_time_limit(120s)
+  var shoot = fresh_film()
+  calamity = each(Calamity.all)
+  shoot.bring_about(calamity, [flo, bertie])
+  shoot.roll(each(0, 60, 140))
+  while shoot.party.end_of(:prop(calamity.prop)).y >= 60.0 { shoot.roll(1) }
+  send(edit shoot, ned, :prop(calamity.prop))
+  expect_every_feather_to_go(edit shoot)
+  expect shoot.party.story.chains.lead_of(ned) == :prop(calamity.prop)
 }

@@ -25,6 +25,7 @@ pub fn Shoot.roll(edit self, steps: Int) {
     @party.advance(step_seconds)
     expect_everyone_safe(@party)
     for pup in all_pups { @watch_pup(before, pup) }
+    for pup in all_pups { @watch_feather(before, pup) }
     for family in Family.all { @watch_mother(before, family) }
     @watch_laces()
     @prompter.follow(before, @party)
@@ -70,6 +71,32 @@ fn Shoot.watch_pup(edit self, before: Party, pup: Pup) {
   is_apart = has == had and nose.distance_to(held) > if is_waltzing { 86.0 } else { 43.0 }
   @seconds_apart[pup] = if is_apart { @seconds_apart[pup] + step_seconds } else { 0.0 }
   expect @seconds_apart[pup] < 4.0
+}
+
+// A riding feather stays with its chain for as long as that can be joined, and its pup takes no
+// other. Several pups can bite in one step, so a loose chain is known by its leader.
+fn Shoot.watch_feather(self, before: Party, pup: Pup) {
+  feather = strays.feather_of(@party, pup)
+  some(:riding(chosen)) = strays.feather_of(before, pup) else {
+    expect feather is not some(:riding(_))
+    return
+  }
+
+  chains = @party.story.chains
+  chain = if chosen is :loose(_) {
+    chains.lead_of(before.story.chains.line(chosen)[0])
+  } else {
+    chosen
+  }
+
+  is_own = chain == chains.lead_of(pup)
+  if chain is :ring(_) or (is_own and chains.line(chain).size < 3) {
+    expect feather is none
+  } else if chains.grip(pup) == :nothing {
+    expect feather == :riding(chain)
+  } else {
+    expect is_own
+  }
 }
 
 fn Shoot.watch_mother(edit self, before: Party, family: Family) {
