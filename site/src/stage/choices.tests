@@ -204,12 +204,7 @@ fn expect_every_feather_to_go(edit shoot: Shoot) {
   }
 }
 
-test "however their errands cross, no feather misleads, and every pup soon bites" (
-  seed: u8,
-  errands: Errands,
-) {
-  set_time_limit(5m)
-  var shoot = Shoot { party: Party(seed) }
+fn run(edit shoot: Shoot, errands: Errands) {
   for (pup, aim, steps) in errands {
     strays.sneeze(edit shoot.party, pup)
     place = match aim {
@@ -223,8 +218,25 @@ test "however their errands cross, no feather misleads, and every pup soon bites
     strays.let_go(edit shoot.party, pup)
     shoot.roll(steps)
   }
+}
 
+test "however their errands cross, no feather misleads, and every pup soon bites" (
+  seed: u8,
+  errands: Errands,
+) {
+  set_time_limit(5m)
+  var shoot = Shoot { party: Party(seed) }
+  run(edit shoot, errands)
   expect_every_feather_to_go(edit shoot)
+}
+
+test "a lone pup that's bitten by the lone pup it chose loses its feather, whoever joins next" {
+  var shoot = Shoot { party: Party(2) }
+  run(edit shoot, [(1, :click, 1), (2, :click, 0), (0, :click, 0)])
+  run(edit shoot, [(2, :pup(0), 0), (0, :pup(0), 0), (1, :pup(0), 0)])
+  roll_until_it_bites(edit shoot, 1)
+  expect shoot.party.story.chains.line(shoot.party.story.chains.lead_of(0)) == [0, 1, 2, 3, 4]
+  expect feather_of(shoot.party, 0) is none
 }
 
 test "all forty-eight can be on their way to one prop at once, and all take it" {
