@@ -1,6 +1,6 @@
 // Helpers for the tests of the page. Positions are in the frame's units, of 1600 by 900.
 import test_tabs { BrowserTab, css, open_blank_tab, wait }
-import ./picture/camera { Dot, project }
+import ./picture/camera { Dot, dot, project }
 import ./picture/picking
 import ./rules/cast { Prop, Pup }
 import ./stage/party { Party }
@@ -60,3 +60,16 @@ pub fn tally(tab: BrowserTab) -> Text { tab.texts(css(".tally")).join("") }
 
 // The words of the card and the close-up that are showing, as a screen reader gets them.
 pub fn subtitles(tab: BrowserTab) -> List<Text> { tab.texts(css(".subtitles p")) }
+
+// Whether a feather stands on `tip`. It's whiter than the floor, and sways a little.
+pub fn has_feather(tab: BrowserTab, tip: Dot) -> Bool {
+  [6.0, 13.0, 20.0].any(across => brightness_at(tab, tip + dot(across, -55.0)) > 225)
+}
+
+// What the program says of the pups who aren't with their mothers.
+pub fn whereabouts(tab: BrowserTab) -> List<Text> {
+  tab.press_in("Program", "enter")
+  cells = tab.texts(css("tbody td:last-child"))
+  tab.press("escape")
+  cells.filter(cell => cell != "Nobody.")
+}

@@ -1,5 +1,9 @@
 import test_tabs { BrowserTab, becomes_true, css, wait }
-import ./audience { drag_to_cat, mark_of, on_canvas, point_at, subtitles, take_seat, tally }
+import ./audience {
+  click_at, drag_to, drag_to_cat, drag_to_prop, has_feather, mark_of, on_canvas, point_at,
+  subtitles, take_seat, tally, whereabouts,
+}
+import ./stage/party { Party }
 
 with test_tabs
 
@@ -101,4 +105,65 @@ test "an upright phone shows a slice of the floor, which a finger pans" {
   tab.finger_down(css("canvas"), alfie.x, alfie.y)
   tab.finger_up()
   expect tally(tab) == "44 of 48 with Mother"
+}
+
+// Pup 9 is Clara, 16 is Flo and 34 is Ned.
+
+fn mouse_tail_after(seconds: F64) -> Dot {
+  var later = Party(0)
+  later.advance(seconds)
+  camera.project(later.end_of(:prop(:clockwork_mouse)))
+}
+
+test "a feather that's let go on the clockwork mouse travels with it, until Clara takes its tail" {
+  set_time_limit(120s)
+  tab = take_seat()
+  tab.click("Flicker")
+  expect not has_feather(tab, mouse_tail_after(0.0))
+  if each("mouse", "finger") == "mouse" {
+    drag_to_prop(tab, 9, :clockwork_mouse)
+  } else {
+    (from, to) = (on_canvas(tab, mark_of(9)), on_canvas(tab, mouse_tail_after(0.0)))
+    tab.finger_down(css("canvas"), from.x, from.y)
+    tab.finger_move(css("canvas"), to.x, to.y)
+    tab.finger_up()
+  }
+
+  wait(250ms)
+  expect has_feather(tab, mouse_tail_after(0.0))
+  tab.press("p")
+  wait(1250ms)
+  expect has_feather(tab, mouse_tail_after(1.25)) and not has_feather(tab, mouse_tail_after(0.0))
+  wait(2s)
+  expect not has_feather(tab, mouse_tail_after(3.25))
+  expect whereabouts(tab) == ["Clara, Cecil and Cora, on the clockwork mouse."]
+}
+
+test "a feather that's let go on Bunty takes Ned across the floor to her" {
+  set_time_limit(120s)
+  tab = take_seat()
+  drag_to(tab, 34, Party(0).pups[8].rump)
+  tab.press("p")
+  wait(4s)
+  expect whereabouts(tab) == ["Ned, Nell and Norris, behind Mrs. Bobbin."]
+}
+
+test "pressing a pup takes its choice back, and it can then be led elsewhere or left to itself" {
+  set_time_limit(120s)
+  tab = take_seat()
+  tab.click("Flicker")
+  drag_to_cat(tab, 16)
+  wait(250ms)
+  cats_tail = camera.project(Party(0).end_of(:prop(:cats_tail)))
+  expect has_feather(tab, cats_tail)
+  is_led = each(true, false)
+  if is_led { drag_to_prop(tab, 16, :grooms_lace) } else { click_at(tab, mark_of(16)) }
+  wait(250ms)
+  expect not has_feather(tab, cats_tail)
+  tab.press("p")
+  wait(3s)
+
+  // The striped balloon's string ends just in front of her.
+  taken = if is_led { "on the groom’s shoelace" } else { "on the striped balloon" }
+  expect whereabouts(tab) == ["Flo, Felix, Fern, Freddie, Fay and Fitz, {taken}."]
 }

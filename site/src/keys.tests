@@ -1,5 +1,5 @@
 import test_tabs { BrowserTab, becomes_true, css, wait }
-import ./audience { subtitles, take_seat, tally }
+import ./audience { subtitles, take_seat, tally, whereabouts }
 
 with test_tabs
 
@@ -69,6 +69,19 @@ test "while S is held, the arrows lead the pup, here to the cat" {
     12s,
     () => subtitles(tab).any(text => text.starts_with("Amos has found a real tail.")),
   )
+}
+
+test "letting go of S chooses the tail with the ring, however it has swished since" {
+  set_time_limit(120s)
+  tab = take_seat()
+  tab.press("right")
+  tab.key_down("s")
+  for _ in 0..16 { tab.press("up") }
+  for _ in 0..15 { tab.press("left") }
+  tab.key_up("s")
+  tab.press("p")
+  wait(4s)
+  expect whereabouts(tab) == ["Ada, Alfie, Agnes, Archie and Amos, on the cat’s tail."]
 }
 
 test "a held key keeps a pup loose as a held button does, and lets it go however the hold ends" {

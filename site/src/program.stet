@@ -33,7 +33,8 @@ pub view Program() {
     </header>
     <p>
       "Click a link and it sneezes apart, and the loose pup grabs the nearest thing resembling a tail. "
-      "Keep hold and drag, and it follows your feather until you let go."
+      "Keep hold and drag, and it follows your feather. Let go, and the feather stays on the tail "
+      "with the big ring until the pup has caught it. Press the pup again to change your mind."
     </p>
     <p>
       "Enough "

@@ -61,14 +61,10 @@ test "ten pups bring the cake from the table to the floor, and the waiters put i
   tab = take_seat()
   (on_table, on_floor) = (dot(130.0, 156.0), dot(560.0, 412.0))
 
-  // Bertie is kept on the feather until Flo's six are on the tassel.
-  drag_to_prop(tab, 16, :tassel)
-  point_at(tab, mark_of(5))
-  tab.pointer_down()
-  point_at(tab, dot(715.0, 720.0))
+  // Flo and Bertie are both sent while it's paused.
+  for pup in [16, 5] { drag_to_prop(tab, pup, :tassel) }
   tab.press("p")
   wait(2500ms)
-  tab.pointer_up()
   expect becomes_true(3s, () => tab.is_visible("1 of 15 scenes"))
 
   wait(4500ms)

@@ -102,10 +102,10 @@ pub fn feather_of(party: Party, pup: Pup) -> Feather? {
   party.searches[party.story.chains.lead_of(pup)].feather
 }
 
-// Whether a pup is on its way to a feather on this chain.
-pub fn is_chosen(party: Party, chain: Lead) -> Bool {
-  party.searches.any((own, search) => {
-    search.feather == :riding(chain) and party.story.chains.has_end(own)
+// The chain that each riding feather is on.
+pub fn choices(party: Party) -> List<Lead> {
+  party.searches.values().filter_map(search => {
+    if search.feather is some(:riding(chain)) { some(chain) } else { none }
   })
 }
 
@@ -175,6 +175,7 @@ fn run_for_tail(edit party: Party, pup: Pup, lead: Lead, seconds: F64) {
     party.story.clamp(pup, tail.lead)
     party.add_gag(:bite, tail.tip)
     party.director.newsworthy.push(pup)
+    party.searches[lead].feather = none
     carry_feathers(edit party, lead, tail.lead)
     drop_hopeless_feathers(edit party)
   } else if party.searches[lead].feather is some(:riding(chosen)) {
