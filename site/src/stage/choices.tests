@@ -12,6 +12,7 @@ const bertie = 5
 const basil = 7
 const bunty = 8
 const clara = 9
+const cecil = 10
 const flo = 16
 const ned = 34
 
@@ -102,6 +103,18 @@ test "a pup that's clicked on the way does just what one with no feather would" 
   roll_until_it_bites(edit shoot, flo)
   taken = shoot.party.story.chains.lead_of(flo)
   expect taken == nearest?.lead and taken != :prop(:cats_tail)
+}
+
+// This is what he did before a feather could ride.
+test "a plain click on Cecil chooses nothing, and he takes the tail that he lands nearest" {
+  var shoot = Shoot { party: Party(3) }
+  strays.sneeze(edit shoot.party, cecil)
+  strays.offer_feather(edit shoot.party, cecil, :resting(shoot.party.pups[cecil].nose))
+  shoot.roll(4)
+  strays.let_go(edit shoot.party, cecil)
+  expect feather_of(shoot.party, cecil) is none
+  roll_until_it_bites(edit shoot, cecil)
+  expect shoot.party.story.chains.line(:prop(:tassel)) == [10, 11]
 }
 
 test "a pup that's sent to its own end waltzes, unless it's first left with too few" {
