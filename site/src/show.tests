@@ -5,6 +5,7 @@ import ./audience {
 }
 import ./picture/camera { dot }
 import ./picture/picking
+import ./rules/cast { Prop }
 
 with test_tabs
 
@@ -106,4 +107,36 @@ test "an upright phone pans to a calamity, unless something is being dragged" {
   tab.finger_down(css("canvas"), flo.x, flo.y, finger: 2)
   tab.press_in("Program", "enter")
   expect tab.has_text(css("tbody"), "Fitz, at large.") == (dragged == "nothing")
+}
+
+// The shade of the middle of the white balloon, when the view starts `left` into the frame.
+fn balloon_shade(tab: BrowserTab, film_time: F64, left: F64) -> Int {
+  var later = Party(0)
+  later.advance(film_time)
+  knot = camera.project(later.cords[Int(Prop.white_balloon)].knot())
+  brightness_at(tab, knot - dot(left + 20.0, 75.0))
+}
+
+test "the cat's leap and the heap of cake show through the white balloon, on a phone too" {
+  set_time_limit(120s)
+  tab = take_seat()
+  tab.click("Flicker")
+  expect balloon_shade(tab, 0.0, 0.0) > 200
+  (is_cat, is_phone) = (each(true, false), each(true, false))
+  for pup in [5, if is_cat { 9 } else { 16 }] {
+    drag_to_prop(tab, pup, if is_cat { :cats_tail } else { :tassel })
+  }
+
+  if is_phone { tab.resize(390, 800) } else { tab.resize(1440, 900) }
+  tab.press("p")
+  var film_time = 0.0
+  while not tab.is_visible(if is_cat { "2 of 15 scenes" } else { "1 of 15 scenes" }) {
+    wait(250ms)
+    film_time += 0.25
+  }
+
+  // By now the cat is in the air, or the cake is on the floor and a phone has panned to it.
+  wait(if is_cat { 250ms } else { 4s })
+  film_time += if is_cat { 0.25 } else { 4.0 }
+  expect balloon_shade(tab, film_time, if is_phone and not is_cat { 161.0 } else { 0.0 }) < 130
 }

@@ -1,8 +1,10 @@
+import /site/src/rules/calamities { Calamity }
 import /site/src/rules/cast { Prop }
 import /site/src/stage/body { Body }
-import /site/src/stage/rehearsal { drop_at }
+import /site/src/stage/continuity { Shoot }
+import /site/src/stage/rehearsal { drop_at, drop_feather }
 import /site/src/stage/space { bearing }
-import /site/src/stage/strays { offer_feather, sneeze, wanted_by }
+import /site/src/stage/strays { feather_of, offer_feather, sneeze, wanted_by }
 
 test "a click on a pup that hangs from a balloon picks that pup, and not the one below" {
   var party = Party(1)
@@ -51,4 +53,14 @@ test "the tassel is clear of the dancers and the balloons, and pointing at it fi
     balloon = party.cords[Int(Prop.white_balloon)].knot()
     expect project(tip).x - project(balloon).x > 60.0 and project(tip).y > 650.0
   }
+}
+
+test "pointing at the white balloon finds its string while it's clear, too" {
+  var shoot = Shoot { party: Party(1) }
+  shoot.bring_about(each(Calamity.cat, :cake), [16, 5])
+  shoot.roll(each(10, 160))
+  sneeze(edit shoot.party, 4)
+  balloon = project(shoot.party.cords[Int(Prop.white_balloon)].knot()) - dot(0.0, 120.0)
+  drop_feather(edit shoot.party, 4, feather_spot(shoot.party, balloon))
+  expect feather_of(shoot.party, 4) == :riding(:prop(:white_balloon))
 }

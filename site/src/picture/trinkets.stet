@@ -5,7 +5,8 @@ import ./camera { Dot, dot, project, scale_at }
 import ./ink { Pen, Shade, disc, gray, lines, outline, oval, placed, shape, stroke, wash }
 import ./strain
 
-pub fn draw(pen: Pen, cord: Cord, tension: F64, time: F64) {
+// As `clearness` goes from 0 to 1, the white balloon turns as clear as a bubble.
+pub fn draw(pen: Pen, cord: Cord, tension: F64, clearness: F64, time: F64) {
   dots = strain.quivering(dots_along(cord), tension, time)
   scale = scale_at(cord.tip().z)
   match cord.prop {
@@ -23,13 +24,10 @@ pub fn draw(pen: Pen, cord: Cord, tension: F64, time: F64) {
     :white_balloon | :striped_balloon => {
       draw_cord(pen, dots, 3.0 * scale, 100)
       sway = 0.08 * (time * 1.3 + F64(Int(cord.prop))).sin()
-      placed(
-        pen,
-        dots[0],
-        scale,
-        tilt: sway,
-        () => draw_balloon(pen, cord.prop == :striped_balloon),
-      )
+      is_striped = cord.prop == :striped_balloon
+      placed(pen, dots[0], scale, tilt: sway, () => {
+        draw_balloon(pen, is_striped, if is_striped { 0.0 } else { clearness })
+      })
     }
     :clockwork_mouse => {
       draw_cord(pen, dots, 3.0 * scale, 60)
@@ -88,7 +86,8 @@ fn curled(dots: [Dot], per_piece: Int, radius: F64) -> List<Dot> {
 const bow = "M0 0C-70-60-76 44 0 0C70-60 76 44 0 0M-9 0A9 9 0 1 0-9-1Z"
 const balloon = "M0-8C-40-20-84-70-84-122C-84-232 84-232 84-122C84-70 40-20 0-8L10 4H-10Z"
 
-fn draw_balloon(pen: Pen, is_striped: Bool) {
+fn draw_balloon(pen: Pen, is_striped: Bool, clearness: F64) {
+  pen.global_alpha = 1.0 - 0.92 * clearness
   shape(pen, balloon, gray(96), edge: 3.5)
   if is_striped {
     shape(
@@ -99,7 +98,11 @@ fn draw_balloon(pen: Pen, is_striped: Bool) {
   }
 
   shape(pen, "M0-8C60-60 84-130 48-190C110-150 84-40 0-8Z", wash(0, 0.16))
-  lines(pen, "M-64-128Q-62-168-30-183", 9.0, gray(100))
+
+  // Its rim and its shine stay, so that there's still something to point at.
+  pen.global_alpha = 1.0
+  if clearness > 0.0 { lines(pen, balloon, 2.5, wash(100, 0.7 * clearness)) }
+  lines(pen, "M-64-128Q-62-168-30-183", 9.0 - 5.0 * clearness, gray(100))
 }
 
 // Draws the fringe, its threads, the knob and the collar.
