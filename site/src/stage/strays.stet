@@ -85,6 +85,16 @@ pub fn offer_feather(edit party: Party, pup: Pup, feather: Feather?) {
 // ring.
 pub fn let_go(edit party: Party, pup: Pup) {
   claim identical(party.story, old party.story)
+  claim match feather_of(old party, pup) {
+    some(:moved(_)) if wanted_by(old party, pup) is some(ringed) =>
+      feather_of(party, pup) == :riding(ringed.lead)
+    some(:riding(chosen)) => feather_of(party, pup) == :riding(chosen)
+    else => feather_of(party, pup) is none
+  }
+
+  claim every other: Pup {
+    other == pup or identical(feather_of(party, other), feather_of(old party, other))
+  }
 
   match copy feather_of(party, pup) {
     some(:resting(_)) => offer_feather(edit party, pup, none)
@@ -111,6 +121,15 @@ pub fn choices(party: Party) -> List<Lead> {
 
 // The feathers on a loose chain's end stay there, now that it's the end of the chain `joined`.
 fn carry_feathers(edit party: Party, loose: Lead, joined: Lead) {
+  claim identical(party, Party { ..old party, searches: party.searches })
+  claim every own, was in old party.searches {
+    party.searches.get(own) is some(now)
+      and identical(
+        now.feather,
+        if was.feather == :riding(loose) { some(Feather.riding(joined)) } else { was.feather },
+      )
+  }
+
   for _, edit search in party.searches {
     if search.feather == :riding(loose) { search.feather = :riding(joined) }
   }
@@ -118,6 +137,15 @@ fn carry_feathers(edit party: Party, loose: Lead, joined: Lead) {
 
 // A feather doesn't stay on a chain that its pup can no longer join.
 fn drop_hopeless_feathers(edit party: Party) {
+  claim identical(party, Party { ..old party, searches: party.searches })
+  claim every own, was in old party.searches {
+    is_hopeless = was.feather is some(:riding(chosen))
+      and (not party.story.chains.has_end(chosen)
+        or (chosen == own and party.story.chains.line(own).size < 3))
+    party.searches.get(own) is some(now)
+      and identical(now.feather, if is_hopeless { none } else { was.feather })
+  }
+
   for own, edit search in party.searches {
     if search.feather is some(:riding(chosen)) and not can_join(party.story.chains, own, chosen) {
       search.feather = none
@@ -143,6 +171,7 @@ pub fn step(edit party: Party, seconds: F64) {
 
 fn move_leader(edit party: Party, pup: Pup, lead: Lead, seconds: F64) {
   proved require party.story.chains.lead_of(pup) == lead
+  claim nobody_leaves_home(old party.story.chains, party.story.chains)
 
   if party.searches[lead].flight is some(velocity) {
     next = party.pups[pup].nose + velocity * seconds
@@ -167,6 +196,18 @@ fn run_for_tail(edit party: Party, pup: Pup, lead: Lead, seconds: F64) {
   proved require party.searches.get(lead) is some(search) and search.feather?.hand() is none
   claim before Story.clamp(_, biter, target) {
     biter == pup and wanted_by(old party, pup)?.lead == target
+  }
+
+  // The feather never misleads. Its pup bites no other tail, and it stays until the bite.
+  spec feather = (old party).searches[lead].feather
+  claim before Story.clamp(_, _, target) {
+    if feather is some(:riding(chosen)) { target == chosen }
+  }
+
+  claim if Story.clamp called {
+    party.searches[lead].feather is none
+  } else {
+    party.searches[lead].feather == feather
   }
 
   nose = party.pups[pup].nose
@@ -196,6 +237,10 @@ pub fn wanted_by(party: Party, pup: Pup) -> Tail? {
   spec from = feather?.hand() else party.pups[pup].nose
   claim if result is some(tail) {
     would_take(party, pup, tail.lead) and identical(tail.tip, party.end_of(tail.lead))
+  }
+
+  claim if feather is some(:riding(chosen)) {
+    if would_take(party, pup, chosen) { result?.lead == chosen } else { result is none }
   }
 
   claim every lead: Lead {
