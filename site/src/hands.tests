@@ -1,7 +1,7 @@
 import test_tabs { BrowserTab, becomes_true, css, wait }
 import ./audience {
-  click_at, drag_to, drag_to_cat, drag_to_prop, has_feather, mark_of, on_canvas, point_at,
-  subtitles, take_seat, tally, whereabouts,
+  brightness_at, click_at, drag_to, drag_to_cat, drag_to_prop, has_feather, mark_of, on_canvas,
+  point_at, subtitles, take_seat, tally, whereabouts,
 }
 import ./stage/party { Party }
 
@@ -126,6 +126,10 @@ test "a feather that's let go on the clockwork mouse travels with it, until Clar
     (from, to) = (on_canvas(tab, mark_of(9)), on_canvas(tab, mouse_tail_after(0.0)))
     tab.finger_down(css("canvas"), from.x, from.y)
     tab.finger_move(css("canvas"), to.x, to.y)
+    wait(250ms)
+
+    // This is the left side of the big ring.
+    expect brightness_at(tab, mouse_tail_after(0.0) - dot(24.0, 6.0)) > 200
     tab.finger_up()
   }
 
