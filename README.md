@@ -56,7 +56,7 @@ A prop's **pull** is one for each pup in its chain, plus two for each mother who
 **A calamity happens when the pull has earned it, and gets one card.**
 - Proved: each time a calamity is moved on, it starts if and only if it's ready and the pull has now been at its mark for a second, and any lower pull restarts that second. The pull comes from just the pups in that chain and the mothers who are tugging at them. It keeps those culprits, with the mothers in the cast's order, runs for under ten seconds, and is ready again only when its prop has no pups. Moving it on changes nobody's grip, and no tug rescues a pup from its chain while it runs.
 - Proved: ending is the only thing that makes a card owed, and it adds one, with those culprits, to the back of the queue. Only the front one can go up, which takes it off the queue. The director puts up no other card while one is owed, and leaves it up for at least three seconds, and no sneeze, grab or rescue takes it down.
-- Only tested, against a plain model that follows every step of the generated sessions: each calamity is moved on once in every step, and its card comes down after three seconds. Also only tested: the card's words, that the shoe, the lights, the cat and the cake do their turn and are put right, the strain, the dancers' and the piano's reactions, Pause, the phone's pan, and that the lights fade without flashing.
+- Only tested, against a plain model that follows every step of the generated sessions: each calamity is moved on once in every step, and its card comes down after three seconds. Also only tested: the card's words, that the shoe, the lights, the cat and the cake do their turn and are put right, the strain, the dancers' and the piano's reactions, Pause, the phone's pan, that the white balloon clears, and that the lights fade without flashing.
 
 **The title cards tell the truth.**
 - Proved: the facts on the card that's up are true of the chains at that moment. Those are how many pups a mother has behind her and how many are hers, where a pup is in which chain, or that everyone is home. A calamity's card is about the past, and is covered above. No other true card is ever refused, and a sneeze, a grab or a rescue takes a card down only by making it false.
@@ -71,14 +71,18 @@ A prop's **pull** is one for each pup in its chain, plus two for each mother who
 - Only tested: the mothers really get there, and have hold of a pup before they tow it. It took under two minutes after every generated session of sneezes and drags, after all 48 links sneezed at once, with one chain of all 48, with the families shuffled together, and after all four calamities at once. Also that a pup is let go however a drag ends, and that the families don't jam against an edge.
 
 **A loose pup with no feather grabs the nearest tail.** It passes over a tail that's high in the air, and over the chain that it has just left, unless you've moved its feather. It may retake the very rump that it let go of, if that now ends another chain. A chain needs three pups to reach its own end, which its leader bites at once, before it curls round. The waltz then goes on even if rescues leave only one or two.
-- Proved: the tail that a pup picks is one that these rules allow, and none that they allow is nearer to it, or to its feather while it has one. If there's any such tail, it picks one, and it bites no other.
+- Proved: the tail that a pup picks is one that these rules allow, and none that they allow is nearer to it, or to its feather while that's in your hand. If there's any such tail, it picks one, and it bites no other.
 - Only tested: the pup runs to that tail, and bites only once it's there, unless it's the chain's own end, which curls round to meet it. So is what the choice is made from: where each tail is and how far, which chains are loose, and which one the pup has just left.
+
+**The feather never misleads.**
+- Proved: letting go of a moved feather puts it on the chain whose tail the pup had picked by it, letting go of an unmoved one takes it away, and neither touches another pup's feather. While a feather rides on a chain, its pup bites only that chain's end, and only when the rules above allow it. The pup's own running leaves the feather where it is, and its bite takes it away.
+- Only tested, at every step of the generated sessions: a feather stays with its chain through everyone else's bites, and goes early only if that chain can't be joined. Also only tested: the pup catches up, which took under 15 seconds even with all 48 on their way or a calamity carrying the tail off, that a balloon waits for it, that the pointer and the keys press, move and let go as described, and that the big ring and the feather are drawn on the right tail.
 
 **The program ticks off what happens.**
 - Proved: after each step of the film, every scene that's happening has been ticked.
 - Only tested: which chains or calamities count as each scene, and that the program shows just those ticks.
 
-The proofs don't rule out a panic. That only a loose pup grabs, that it grabs a free end, and that only a stray is rescued are checked on every call, as is any index that isn't proved. The claims about drawing rely on Stet's experimental model of a page, and say only what each drawing function is given.
+The proofs don't rule out a panic. That only a loose pup grabs, that it grabs a free end, that a riding feather's chain has an end, and that only a stray is rescued are checked on every call, as is any index that isn't proved. The claims about drawing rely on Stet's experimental model of a page, and say only what each drawing function is given.
 
 The page's tests read its words and a few of its pixels. The rest of the drawing was checked by eye, and nobody has listened to the piano.
 
