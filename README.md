@@ -45,46 +45,47 @@ A prop's **pull** is one for each pup in its chain, plus two for each mother who
 
 ## The rules
 
+The film moves in small steps, at least 40 to a second. The proofs are about what happens in it, and not about what you see or press. The pointer, the keys, the page's words and a few of its pixels are only tested, and the rest of the drawing was checked by eye. Nobody has listened to the piano.
+
 **No pup is lost, and each holds one thing at a time.**
 - Proved: every pup is in exactly one place in exactly one chain, and no two hold the same thing. A sneeze or a grab changes that pup's grip and nobody else's, so its followers come along. A rescue takes a pup and the brothers and sisters right behind it, and leaves everyone in the same order.
 - Only tested: a click picks the pup that's under it, everyone stays inside the frame, each pup keeps up with what it's holding, and each is drawn once.
 
 **No pup is hurt.** Shrews edge away from shoes, and a shoe waits in the air above any that haven't. A drop of a pup's own length is harmless.
-- Proved: after each step of the film, every sole is either off to one side of each shrew's nose, middle and rump or well above them, even if the shrew is in the air. That includes the groom's lost shoe and his sock, and one sole that stands for all the cat's paws. Only a tug rescues a pup, and never while the first of those being towed is more than about its own length above the floor.
+- Proved: after each step, every sole is either off to one side of each shrew's nose, middle and rump or well above them, even if the shrew is in the air. That includes the groom's lost shoe and his sock, and one sole that stands for all the cat's paws. Only a mother's tug rescues a pup, and never while the first of those being towed is more than about its own length above the floor.
 - Only tested: the balloons keep clear of the dancers, the cake lands clear of everyone, and no pup falls or is carried faster than it can scamper. That a drawn shoe or paw keeps within its sole was checked only by eye.
 
 **A calamity happens when the pull has earned it, and gets one card.**
-- Proved: each time a calamity is moved on, it starts if and only if it's ready and the pull has now been at its mark for a second, and any lower pull restarts that second. The pull comes from just the pups in that chain and the mothers who are tugging at them. It keeps those culprits, with the mothers in the cast's order, runs for under ten seconds, and is ready again only when its prop has no pups. Moving it on changes nobody's grip, and no tug rescues a pup from its chain while it runs.
-- Proved: ending is the only thing that makes a card owed, and it adds one, with those culprits, to the back of the queue. Only the front one can go up, which takes it off the queue. The director puts up no other card while one is owed, and leaves it up for at least three seconds, and no sneeze, grab or rescue takes it down.
-- Only tested, against a plain model that follows every step of the generated sessions: each calamity is moved on once in every step, and its card comes down after three seconds. Also only tested: the card's words, that the shoe, the lights, the cat and the cake do their turn and are put right, the strain, the dancers' and the piano's reactions, Pause, the phone's pan, that the white balloon clears, and that the lights fade without flashing.
+- Proved: whenever the pull is checked, a calamity that's ready starts if, and only if, the pull has been at or above its mark for an unbroken second. Only the pups in that chain and the mothers tugging at them count. It's over within ten seconds, and is ready again only once its prop has no pups. It changes nobody's grip, and nobody is rescued from its chain while it runs.
+- Proved: each calamity earns one card, when it ends, with the pups and mothers who were pulling when it started. These cards go up in the order that they were earned, ahead of any other that's waiting. Each stays for at least three seconds, and no sneeze, grab or rescue takes it down.
+- Only tested: the pull is checked once in every step, a tugging mother really has hold, and the card comes down after its three seconds. The shoe, the lights, the cat and the cake do their whole turn and are put right. Also only tested: the strain, the dancers' and the piano's reactions, Pause, the phone's pan, the white balloon's clearing, and the lights' fading without a flash.
 
 **The title cards tell the truth.**
-- Proved: the facts on the card that's up are true of the chains at that moment. Those are how many pups a mother has behind her and how many are hers, where a pup is in which chain, or that everyone is home. A calamity's card is about the past, and is covered above. No other true card is ever refused, and a sneeze, a grab or a rescue takes a card down only by making it false.
-- Only tested: putting those facts into words, which is tried for every possible count and every prop. Also that those are the words that reach the screen, and which card comes when.
+- Proved: the facts on the card that's up are true at that moment. Those are how many pups a mother has behind her and how many are hers, where a pup is in which chain, or that everyone is home. A sneeze, a grab or a rescue takes a card down only by making it false. A calamity's card is about the past, and is covered above.
+- Only tested: a mother who has lost a pup gets her card at all, and the cards come in the right order. The facts are put into the right words, which is tried for every possible count and every prop.
 
 **Each reunion earns a close-up.**
-- Proved: whenever pups get back to their mother, one close-up is queued, with just those pups, all of one family, and the chain that they came from. A sneeze, a grab or a rescue that brings nobody home queues none. None of those drops a close-up, and nor does a card going up or down. Only the oldest can be ended, and it's the one that's drawn, with the right mother and the right number of pups.
-- Only tested: each one plays from start to finish, for three seconds, or about one when many are waiting. Also its caption, and that the subtitle agrees with the picture.
+- Proved: whenever pups get back to their mother, one close-up is queued, with just those pups and the chain that they came from. A sneeze, a grab or a rescue that brings nobody home queues none. Close-ups leave the queue oldest first, and no sneeze, grab, rescue or card removes one.
+- Only tested: each one reaches the screen and plays from start to finish, for three seconds, or about one when many are waiting. Its caption and its subtitle describe that reunion.
 
 **Left alone, every family sorts itself out.**
 - Proved: however long the film runs by itself, no pup leaves its mother, and only a press of the pointer or a key makes one sneeze. Each rescue leaves fewer strays, and with no strays every pup is in its own mother's chain.
-- Only tested: the mothers really get there, and have hold of a pup before they tow it. It took under two minutes after every generated session of sneezes and drags, after all 48 links sneezed at once, with one chain of all 48, with the families shuffled together, and after all four calamities at once. Also that a pup is let go however a drag ends, and that the families don't jam against an edge.
+- Only tested: the mothers really get there, and have hold of a pup before they tow it. It took under two minutes after every generated session of sneezes and drags, after all 48 links sneezed at once, with one chain of all 48, with the families shuffled together, and after all four calamities at once. A pup is let go however a drag ends, and the families don't jam against an edge.
 
 **A loose pup with no feather grabs the nearest tail.** It passes over a tail that's high in the air, and over the chain that it has just left, unless you've moved its feather. It may retake the very rump that it let go of, if that now ends another chain. A chain needs three pups to reach its own end, which its leader bites at once, before it curls round. The waltz then goes on even if rescues leave only one or two.
-- Proved: the tail that a pup picks is one that these rules allow, and none that they allow is nearer to it, or to its feather while that's in your hand. If there's any such tail, it picks one, and it bites no other.
-- Only tested: the pup runs to that tail, and bites only once it's there, unless it's the chain's own end, which curls round to meet it. So is what the choice is made from: where each tail is and how far, which chains are loose, and which one the pup has just left.
+- Proved: of the tails that these rules allow, a pup picks the nearest, and bites no other. While its feather is in your hand, it picks the one nearest to the feather.
+- Only tested: the pup runs to that tail, and bites only once it's there, unless it's the chain's own end. Also only tested is what it picks from: where each tail is and how far, which chains are loose, and which one it has just left.
 
 **The feather never misleads.**
-- Proved: letting go of a moved feather puts it on the chain whose tail the pup had picked by it, letting go of an unmoved one takes it away, and neither touches another pup's feather. While a feather rides on a chain, its pup bites only that chain's end, and only when the rules above allow it. The pup's own running leaves the feather where it is, and its bite takes it away.
-- Only tested, at every step of the generated sessions: a feather stays with its chain through everyone else's bites, and goes early only if that chain can't be joined. Also only tested: the pup catches up, which took under 15 seconds even with all 48 on their way or a calamity carrying the tail off, that a balloon waits for it, that the pointer and the keys press, move and let go as described, and that the big ring and the feather are drawn on the right tail.
+- Proved: letting go of a feather that counts as moved puts it on the allowed tail that's nearest to it. Letting go of one that doesn't takes it away, and neither touches another pup's feather. While a feather rides on a chain, its pup bites only that chain's end, and the bite takes the feather away.
+- Not proved: which drags count as moving it. Today one of less than about half a pup's length counts as a click, and chooses nothing even though the big ring shows (see REVIEWS.md).
+- Only tested: the big ring and the feather are drawn on the right tail. The feather stays with its chain through other pups' sneezes, bites and rescues, and goes early only if that chain can't be joined. A balloon waits for the pup, and the pup catches up, which took under 15 seconds even with all 48 on their way or a calamity carrying the tail off.
 
 **The program ticks off what happens.**
-- Proved: after each step of the film, every scene that's happening has been ticked.
-- Only tested: which chains or calamities count as each scene, and that the program shows just those ticks.
+- Proved: after each step, every scene that's happening has been ticked.
+- Only tested: which chains or calamities count as each scene, that a tick stays, and that the program shows just those ticks.
 
-The proofs don't rule out a panic. That only a loose pup grabs, that it grabs a free end, that a riding feather's chain has an end, and that only a stray is rescued are checked on every call, as is any index that isn't proved. The claims about drawing rely on Stet's experimental model of a page, and say only what each drawing function is given.
-
-The page's tests read its words and a few of its pixels. The rest of the drawing was checked by eye, and nobody has listened to the piano.
+The proofs don't rule out a panic. That only a loose pup grabs, that it grabs a free end, that a riding feather's chain has an end, and that only a stray is rescued are checked on every call, as is any index that isn't proved. A few claims do cover the drawing, such as that a close-up's picture is given the right family and number of pups. They rely on Stet's experimental model of a page, and don't say that it reaches the screen.
 
 ## The code
 
