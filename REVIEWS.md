@@ -24,3 +24,27 @@ Two bugs, both in choosing a tail with the feather. Each was seen on the page, i
 - **On a phone, a close-up hides the feather in your hand and its big ring.** Pause while one is up, and drag a pup to a tail behind it. You can't see what you're choosing until you've let go, and the close-up stays for as long as the pause.
 - **A choice is lost if the chosen chain starts to waltz.** While paused, send Bertie to Bunty's rump, and then Ned. Bertie closes his ring, and Ned takes the cat's tail, which nobody chose. README.md allows this, but it could spoil a planned calamity.
 - **A pup bites its own chain's end from any distance.** In the random sessions the gap was up to 12 pup lengths, and took about a second to close. README.md allows this, while the ticket says that a pup "bites once it has caught up".
+
+## 2027-01-08, a second review, at fdfd656
+
+Two more bugs, both from something that the browser does to the page. Each was seen on the served page, in Chromium. The code hasn't changed since the review above, so its two bugs are still open.
+
+**Tried.** I drove the page in real time, outside the test harness: a graphics reset, Back and Forward, Caps Lock, a Russian keyboard, the keys with the program open, and phones on their sides. I ran all four calamities together, and their cards were true and in order. Over four minutes the piano's level never clipped, and memory stayed near 7 MB in the last three. On the stage, I left four films alone for two hours each, and none panicked. Three more had 40 minutes of feathers and calamities under the watcher in continuity.tests, which found nothing. I didn't try another browser or a real phone, or listen to the piano.
+
+### Bugs
+
+**1. After the browser's graphics restart, the ballroom is gone for good and everything smears.**
+- Input: a fresh film, playing, at 1440 by 900. Restart Chromium's graphics process, which I did with the DevTools command `Browser.crashGpuProcess`. The canvas gets `contextlost`, and then `contextrestored`. A user meets this when a graphics driver resets, or when a phone reclaims that process.
+- Right answer: once the canvas is restored, the film looks as it did. SPEC.md asks for a dance floor, and README.md says that each pup is drawn once.
+- What it did: the film ran on with no error, but the floor, the walls and the grain were black. Old frames were no longer wiped, so every shrew, shoe and cord left a trail of copies, and the dark families were hard to make out. It was the same over a minute later, and resizing, Pause and Flicker didn't mend it. It happened with both software and accelerated drawing. That leaves a reload, which loses the ticked scenes.
+
+**2. Going Back while S is held leaves the pup loose for good.** This one is minor.
+- Input: come to the film from another page, and let it play. Press Right to choose Ada, hold S and press Up. With S still down, go Back, let go of S there, and go Forward. The browser brings the film back as it was left. Then touch nothing.
+- Right answer: Ada is let go, as she is when the same is done in the middle of a mouse drag. SPEC.md says "Left alone, every family eventually sorts itself out", and README.md that "A pup is let go however a drag ends".
+- What it did: the feather stayed in the hand with no key down. Two minutes later the page still said "43 of 48 with Mother", and the program "Ada, Alfie, Agnes, Archie and Amos, at large." Pressing S again freed her.
+
+### For the owner to decide
+
+- **A choice is very hard to take back unless the film is paused.** The ticket's cases 5 and 6 press Flo on her way to the cat, but she runs 14 of her own lengths a second. A click on her head 1.5 seconds after Play works. The same click a tenth of a second later split her chain instead: Flo still took the cat's tail, and the other five waltzed.
+- **Any movement of the mouse drops the keyboard's choice, and S ignores the pup that the mouse has ringed.** Choose Dot with the arrows and nudge the mouse one pixel, or just point at Daisy. S then chooses Ada, and a second S makes Ada sneeze.
+- **S does nothing on a Russian keyboard layout,** where that key types "ы", so no pup can be made to sneeze from the keys. Caps Lock is fine.
