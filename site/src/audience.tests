@@ -18,6 +18,18 @@ pub fn take_seat() -> BrowserTab {
   tab
 }
 
+// The same in a window of this size, and with the flicker off, so that thin lines keep still.
+pub fn take_steady_seat(width: Int, height: Int) -> BrowserTab {
+  tab = take_seat()
+  tab.click("Flicker")
+  tab.resize(width, height, pixel_ratio: 2.0)
+  wait(500ms)
+  tab
+}
+
+// Where a prop's tip is in the opening shot.
+pub fn tip_of(prop: Prop) -> Dot { project(Party(0).end_of(:prop(prop))) }
+
 // Where a pup's head is in the opening shot.
 pub fn mark_of(pup: Pup) -> Dot { picking.head_of(Party(0), pup) }
 
@@ -64,6 +76,18 @@ pub fn subtitles(tab: BrowserTab) -> List<Text> { tab.texts(css(".subtitles p"))
 // Whether a feather stands on `tip`. It's whiter than the floor, and sways a little.
 pub fn has_feather(tab: BrowserTab, tip: Dot) -> Bool {
   [6.0, 13.0, 20.0].any(across => brightness_at(tab, tip + dot(across, -55.0)) > 225)
+}
+
+// Whether the big ring is around `tip`. It's a white line with dark edges, and it swells and
+// shrinks.
+pub fn has_big_ring(tab: BrowserTab, tip: Dot) -> Bool {
+  [dot(-1.0, 0.0), dot(0.0, 1.0), dot(1.0, 0.0)].all(outward => {
+    shades =
+      List.filled_by(15, step => brightness_at(tab, tip - dot(0.0, 6.0) + outward * F64(17 + step)))
+    any at in 2..13 {
+      shades[at] > 190 and max(shades[at - 2], shades[at + 2]) < 120
+    }
+  })
 }
 
 // What the program says of the pups who aren't with their mothers.

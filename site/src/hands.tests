@@ -1,7 +1,7 @@
 import test_tabs { BrowserTab, becomes_true, css, wait }
 import ./audience {
-  brightness_at, click_at, drag_to, drag_to_cat, drag_to_prop, has_feather, mark_of, on_canvas,
-  point_at, subtitles, take_seat, tally, whereabouts,
+  brightness_at, click_at, drag_to, drag_to_cat, drag_to_prop, has_big_ring, has_feather, mark_of,
+  on_canvas, point_at, subtitles, take_seat, take_steady_seat, tally, tip_of, whereabouts,
 }
 import ./stage/party { Party }
 
@@ -170,4 +170,45 @@ test "pressing a pup takes its choice back, and it can then be led elsewhere or 
   // The striped balloon's string ends just in front of her.
   taken = if is_led { "on the groom’s shoelace" } else { "on the striped balloon" }
   expect whereabouts(tab) == ["Flo, Felix, Fern, Freddie, Fay and Fitz, {taken}."]
+}
+
+// Pup 14 is Daisy. At 1440 by 900, the tip of the clockwork mouse's tail is 17 pixels from her
+// head.
+
+// The spot that's this many pixels from Daisy's head, in the direction of that tip.
+fn toward_mouse(tab: BrowserTab, pixels: F64) -> Dot {
+  way = tip_of(:clockwork_mouse) - mark_of(14)
+  mark_of(14) + way * (pixels / on_canvas(tab, way).length())
+}
+
+test "a drag that's short enough to be a click shows no big ring, and chooses nothing" {
+  set_time_limit(120s)
+  (tab, tip) = (take_steady_seat(1440, 900), tip_of(:clockwork_mouse))
+  point_at(tab, mark_of(14))
+  tab.pointer_down()
+  point_at(tab, toward_mouse(tab, 17.0))
+  wait(250ms)
+  expect has_feather(tab, tip) and not has_big_ring(tab, tip)
+  tab.pointer_up()
+  wait(250ms)
+  expect not has_feather(tab, tip)
+  tab.press("p")
+  wait(3s)
+  expect whereabouts(tab) == ["Daisy and Duncan, behind Mrs. Haddock."]
+}
+
+test "a drag that goes further and comes back to the same spot is still a drag" {
+  set_time_limit(120s)
+  (tab, tip) = (take_steady_seat(1440, 900), tip_of(:clockwork_mouse))
+  point_at(tab, mark_of(14))
+  tab.pointer_down()
+  for pixels in [60.0, 17.0] { point_at(tab, toward_mouse(tab, pixels)) }
+  wait(250ms)
+  expect has_big_ring(tab, tip)
+  tab.pointer_up()
+  wait(250ms)
+  expect has_feather(tab, tip) and not has_big_ring(tab, tip)
+  tab.press("p")
+  wait(3s)
+  expect whereabouts(tab) == ["Daisy and Duncan, on the clockwork mouse."]
 }

@@ -1,5 +1,8 @@
 import test_tabs { BrowserTab, becomes_true, css, wait }
-import ./audience { subtitles, take_seat, tally, whereabouts }
+import ./audience { has_big_ring, subtitles, take_seat, take_steady_seat, tally, whereabouts }
+import ./picture/camera { Dot, project }
+import ./stage/party { Party }
+import ./stage/strays
 
 with test_tabs
 
@@ -108,4 +111,24 @@ test "a held key keeps a pup loose as a held button does, and lets it go however
   }
 
   expect becomes_true(40s, () => tally(tab) == "48 of 48 with Mother")
+}
+
+// How many tails have a big ring, once Ada has sneezed in the opening shot.
+fn count_big_rings(tab: BrowserTab) -> Int {
+  var party = Party(0)
+  strays.sneeze(edit party, 0)
+  leads = [:mother(:acorn)] + strays.tails_for(party, 0).map(tail => tail.lead)
+  leads.count(lead => has_big_ring(tab, project(party.end_of(lead))))
+}
+
+test "with S held, the big ring shows from the first arrow" {
+  set_time_limit(120s)
+  tab = take_steady_seat(1440, 900)
+  tab.press("right")
+  tab.key_down("s")
+  wait(250ms)
+  expect count_big_rings(tab) == 0
+  tab.press("up")
+  wait(250ms)
+  expect count_big_rings(tab) == 1
 }
