@@ -212,3 +212,24 @@ test "a drag that goes further and comes back to the same spot is still a drag" 
   wait(3s)
   expect whereabouts(tab) == ["Daisy and Duncan, on the clockwork mouse."]
 }
+
+test "the big ring shows once a press has moved 27 pixels, and only then is its tail chosen" {
+  set_time_limit(120s)
+  (tab, tip) = (take_steady_seat(1440, 900), tip_of(:clockwork_mouse))
+  (pixels, is_finger) = (each(0.0, 26.0, 27.0), each(false, true))
+  (from, to) = (on_canvas(tab, mark_of(14)), on_canvas(tab, toward_mouse(tab, pixels)))
+  if is_finger {
+    tab.finger_down(css("canvas"), from.x, from.y)
+    tab.finger_move(css("canvas"), to.x, to.y)
+  } else {
+    point_at(tab, mark_of(14))
+    tab.pointer_down()
+    tab.point_at(css("canvas"), to.x, to.y)
+  }
+
+  wait(250ms)
+  expect has_big_ring(tab, tip) == (pixels >= 27.0)
+  if is_finger { tab.finger_up() } else { tab.pointer_up() }
+  wait(250ms)
+  expect has_feather(tab, tip) == (pixels >= 27.0)
+}

@@ -40,9 +40,9 @@ fn draw_feather(pen: Pen, place: Point, lean: F64, time: F64) {
 }
 
 fn draw_tails(pen: Pen, party: Party, pup: Pup) {
-  wanted = strays.wanted_by(party, pup)
+  ringed = strays.ringed_by(party, pup)
   for tail in strays.tails_for(party, pup) {
-    radius = if wanted == tail { 24.0 + 3.0 * (party.time * 9.0).sin() } else { 9.0 }
+    radius = if ringed == tail { 24.0 + 3.0 * (party.time * 9.0).sin() } else { 9.0 }
     disc(pen, project(tail.tip) - dot(0.0, 6.0), radius, wash(100, 0.3))
     stroke(pen, 5.5, gray(outline))
     stroke(pen, 2.5, gray(100))

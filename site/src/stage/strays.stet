@@ -92,6 +92,9 @@ pub fn let_go(edit party: Party, pup: Pup) {
     else => feather_of(party, pup) is none
   }
 
+  // Whenever the big ring shows, letting go chooses that tail.
+  claim if ringed_by(old party, pup) is some(tail) { feather_of(party, pup) == :riding(tail.lead) }
+
   claim every other: Pup {
     other == pup or identical(feather_of(party, other), feather_of(old party, other))
   }
@@ -104,6 +107,13 @@ pub fn let_go(edit party: Party, pup: Pup) {
     }
     some(:riding(_)) | none => return
   }
+}
+
+// The tail that has this pup's big ring.
+pub fn ringed_by(party: Party, pup: Pup) -> Tail? {
+  claim if feather_of(party, pup) is some(:moved(_)) { identical(result, wanted_by(party, pup)) }
+
+  if feather_of(party, pup)?.hand() is not none { wanted_by(party, pup) } else { none }
 }
 
 // Only the leader of a loose chain has a feather.
