@@ -18,6 +18,7 @@ It's a web page written in Stet, whose pages are experimental. It has been tried
 
 When you let go of a feather that you've moved, the tail with the big ring is the pup's **choice**. That's the same by mouse, finger or keyboard, paused or not, and for any number of pups at once.
 
+- A press is a **click** until the pointer has been more than a thirtieth of the picture's height from where it went down. That's about 27 pixels in a window of 1440 by 900, and 20 on a phone. A click shows no big ring, and chooses nothing. From there on it's a **drag**, even if it comes back, and the big ring shows. With S held, it's a drag from the first arrow.
 - The feather rides on that tail until the pup bites, and then it's gone. The pup runs after it, past any nearer ones, with its followers.
 - The choice is of a chain. If that grows or shrinks, the feather and the pup go for its new end. If it's a loose chain and takes hold of another, they go for the end of the two together.
 - Pressing the pup takes its choice back. After a plain click it has no feather, and takes the nearest tail.
@@ -77,9 +78,8 @@ The film moves in small steps, at least 40 to a second. The proofs are about wha
 - Only tested: the pup runs to that tail, and bites only once it's there, unless it's the chain's own end. Also only tested is what it picks from: where each tail is and how far, which chains are loose, and which one it has just left.
 
 **The feather never misleads.**
-- Proved: letting go of a feather that counts as moved puts it on the allowed tail that's nearest to it. Letting go of one that doesn't takes it away, and neither touches another pup's feather. While a feather rides on a chain, its pup bites only that chain's end, and the bite takes the feather away.
-- Not proved: which drags count as moving it. Today one of less than about half a pup's length counts as a click, and chooses nothing even though the big ring shows (see REVIEWS.md).
-- Only tested: the big ring and the feather are drawn on the right tail. The feather stays with its chain through other pups' sneezes, bites and rescues, and goes early only if that chain can't be joined. A balloon waits for the pup, and the pup catches up, which took under 15 seconds even with all 48 on their way or a calamity carrying the tail off.
+- Proved: whenever a tail has a pup's big ring, letting go puts its feather on that tail. After a drag, that's the allowed tail that's nearest to the feather. After a click no tail has the ring, and letting go takes the feather away. Neither touches another pup's feather. While a feather rides on a chain, its pup bites only that chain's end, and the bite takes the feather away.
+- Only tested: which presses count as drags, and that the big ring and the feather are drawn on the right tail. The feather stays with its chain through other pups' sneezes, bites and rescues, and goes early only if that chain can't be joined. A balloon waits for the pup, and the pup catches up, which took under 15 seconds even with all 48 on their way or a calamity carrying the tail off.
 
 **The program ticks off what happens.**
 - Proved: after each step, every scene that's happening has been ticked.

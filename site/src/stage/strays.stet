@@ -109,11 +109,9 @@ pub fn let_go(edit party: Party, pup: Pup) {
   }
 }
 
-// The tail that has this pup's big ring.
+// The tail that has this pup's big ring. None has while the press may still be a click.
 pub fn ringed_by(party: Party, pup: Pup) -> Tail? {
-  claim if feather_of(party, pup) is some(:moved(_)) { identical(result, wanted_by(party, pup)) }
-
-  if feather_of(party, pup)?.hand() is not none { wanted_by(party, pup) } else { none }
+  if feather_of(party, pup) is some(:moved(_)) { wanted_by(party, pup) } else { none }
 }
 
 // Only the leader of a loose chain has a feather.
