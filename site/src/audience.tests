@@ -62,6 +62,14 @@ pub fn drag_to_prop(tab: BrowserTab, pup: Pup, prop: Prop) {
   drag_to(tab, pup, Party(0).end_of(:prop(prop)).flat())
 }
 
+// Chooses Ada in the opening shot, and moves her feather to the cat. It leaves S held down.
+pub fn lead_ada_to_cat(tab: BrowserTab) {
+  tab.press("right")
+  tab.key_down("s")
+  for _ in 0..16 { tab.press("up") }
+  for _ in 0..15 { tab.press("left") }
+}
+
 // From 0 for black to 255 for white.
 pub fn brightness_at(tab: BrowserTab, spot: Dot) -> Int {
   pixel = on_canvas(tab, spot)

@@ -1,7 +1,8 @@
 import test_tabs { BrowserTab, becomes_true, css, wait }
 import ./audience {
-  brightness_at, click_at, drag_to, drag_to_cat, drag_to_prop, has_big_ring, has_feather, mark_of,
-  on_canvas, point_at, subtitles, take_seat, take_steady_seat, tally, tip_of, whereabouts,
+  brightness_at, click_at, drag_to, drag_to_cat, drag_to_prop, has_big_ring, has_feather,
+  lead_ada_to_cat, mark_of, on_canvas, point_at, subtitles, take_seat, take_steady_seat, tally,
+  tip_of, whereabouts,
 }
 import ./stage/party { Party }
 
@@ -232,4 +233,27 @@ test "the big ring shows once a press has moved 27 pixels, and only then is its 
   if is_finger { tab.finger_up() } else { tab.pointer_up() }
   wait(250ms)
   expect has_feather(tab, tip) == (pixels >= 27.0)
+}
+
+test "a finger that rests on a pup spoils neither the big ring nor the choice of another hand" {
+  set_time_limit(120s)
+  (tab, tip) = (take_steady_seat(900, 600), tip_of(:cats_tail))
+  (ada, cat) = (on_canvas(tab, mark_of(0)), on_canvas(tab, tip))
+  dragger = each("an earlier finger", "a later finger", "the keys")
+  if dragger == "an earlier finger" { tab.finger_down(css("canvas"), ada.x, ada.y, finger: 2) }
+  tab.finger_down(css("canvas"), ada.x, ada.y)
+  if dragger == "a later finger" { tab.finger_down(css("canvas"), ada.x, ada.y, finger: 2) }
+  if dragger == "the keys" {
+    lead_ada_to_cat(tab)
+  } else {
+    tab.finger_move(css("canvas"), cat.x, cat.y, finger: 2)
+  }
+
+  wait(250ms)
+  expect has_big_ring(tab, tip)
+  if dragger == "the keys" { tab.key_up("s") } else { tab.finger_up(finger: 2) }
+  wait(250ms)
+  tab.finger_up()
+  wait(250ms)
+  expect has_feather(tab, tip)
 }

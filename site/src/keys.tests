@@ -1,5 +1,5 @@
 import test_tabs { BrowserTab, becomes_true, css, wait }
-import ./audience { has_big_ring, subtitles, take_seat, take_steady_seat, tally, whereabouts }
+import ./audience { has_big_ring, lead_ada_to_cat, subtitles, take_seat, take_steady_seat, tally, whereabouts }
 import ./picture/camera { Dot, project }
 import ./stage/party { Party }
 import ./stage/strays
@@ -77,10 +77,7 @@ test "while S is held, the arrows lead the pup, here to the cat" {
 test "letting go of S chooses the tail with the ring, however it has swished since" {
   set_time_limit(120s)
   tab = take_seat()
-  tab.press("right")
-  tab.key_down("s")
-  for _ in 0..16 { tab.press("up") }
-  for _ in 0..15 { tab.press("left") }
+  lead_ada_to_cat(tab)
   tab.key_up("s")
   tab.press("p")
   wait(4s)
