@@ -8,6 +8,7 @@ import ./rules/calamities { Calamity }
 import ./rules/cast { Pup }
 import ./show
 import ./stage/pulling
+import ./stage/strays
 
 // A press that moves less than this is a click.
 const click_slop = 30.0
@@ -44,6 +45,9 @@ pub fn resize(width: F64) { @viewport.resize(width) }
 fn pup_at(spot: Dot) -> Pup? { picking.pup_at(show.party, spot + @viewport.corner()) }
 
 fn hold_feather(drag: Drag) {
+  // A press that's still a click gives way to another hand that has dragged the same pup.
+  is_led = strays.feather_of(show.party, drag.pup) is some(:moved(_) | :riding(_))
+  if is_led and not drag.has_moved { return }
   place = picking.feather_spot(show.party, drag.now + @viewport.corner())
   show.offer_feather(drag.pup, if drag.has_moved { :moved(place) } else { :resting(place) })
 }
@@ -61,6 +65,7 @@ pub fn press(event: PointerEvent) {
   }
 
   show.sneeze(pup)
+  show.take_feather_back(pup)
   @drags[event.id] = Drag { pup, start: spot, now: spot }
   hold_feather(@drags[event.id])
 }

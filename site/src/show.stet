@@ -54,6 +54,8 @@ pub fn sneeze(pup: Pup) {
 
 pub fn offer_feather(pup: Pup, feather: Feather) { strays.offer_feather(edit @party, pup, feather) }
 
+pub fn take_feather_back(pup: Pup) { strays.offer_feather(edit @party, pup, none) }
+
 pub fn let_go(pup: Pup) {
   if strays.feather_of(@party, pup) is some(:moved(_)) { @has_dragged = true }
   strays.let_go(edit @party, pup)
