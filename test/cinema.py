@@ -23,6 +23,14 @@ new MutationObserver((_, observer) => {
 
 
 class Site(http.server.SimpleHTTPRequestHandler):
+    def do_GET(self):
+        if self.path != "/lobby":
+            return super().do_GET()
+        self.send_response(200)
+        self.send_header("Content-Type", "text/html")
+        self.end_headers()
+        self.wfile.write(b"<!doctype html>Another page")
+
     def log_message(self, *_):
         pass
 
@@ -52,7 +60,7 @@ class Cinema:
             stdout=subprocess.PIPE,
             bufsize=0,
         )
-        self.unread, self.last_id = b"", 0
+        self.unread, self.last_id, self.events = b"", 0, set()
         self.tab = self.open_tab()
         self.session = self.tell_browser("Target.attachToTarget", targetId=self.tab, flatten=True)
         self.tell("Page.enable")
@@ -73,20 +81,25 @@ class Cinema:
         self.server.shutdown()
         self.profile.cleanup()
 
+    def receive(self):
+        while b"\0" not in self.unread:
+            assert select.select([self.browser.stdout], [], [], PATIENCE)[0], "Chromium is silent"
+            more = self.browser.stdout.read(1 << 20)
+            assert more, "Chromium has quit"
+            self.unread += more
+        line, self.unread = self.unread.split(b"\0", 1)
+        message = json.loads(line)
+        if "method" in message:
+            self.events.add(message["method"])
+        return message
+
     def send(self, command):
         self.last_id += 1
         self.browser.stdin.write(json.dumps({"id": self.last_id, **command}).encode() + b"\0")
-        while True:
-            while b"\0" not in self.unread:
-                assert select.select([self.browser.stdout], [], [], PATIENCE)[0], command
-                more = self.browser.stdout.read(1 << 20)
-                assert more, "Chromium has quit"
-                self.unread += more
-            line, self.unread = self.unread.split(b"\0", 1)
-            answer = json.loads(line)
-            if answer.get("id") == self.last_id:
-                assert "error" not in answer, (command, answer)
-                return answer["result"]
+        while (answer := self.receive()).get("id") != self.last_id:
+            pass
+        assert "error" not in answer, (command, answer)
+        return answer["result"]
 
     def tell_browser(self, method, **params):
         return self.send({"method": method, "params": params})
@@ -117,10 +130,38 @@ class Cinema:
         self.wait_until(f"document.body?.innerText.includes({json.dumps(words)})", seconds)
 
     def open_film(self):
-        """Opens the page paused on its opening shot."""
+        """Comes to the film from another page, and pauses it on its opening shot."""
+        self.navigate("Page.navigate", url=self.address + "lobby")
         self.tell("Page.addScriptToEvaluateOnNewDocument", source=PAUSE_AT_ONCE)
-        self.tell("Page.navigate", url=self.address)
+        self.navigate("Page.navigate", url=self.address)
         self.wait_for_words("Play")
+
+    def switch_tabs(self):
+        self.open_tab()
+        self.wait_until("document.hidden")
+
+    def switch_back(self):
+        self.tell_browser("Target.activateTarget", targetId=self.tab)
+        self.wait_until("!document.hidden")
+
+    def navigate(self, method, **params):
+        self.events.clear()
+        self.tell(method, **params)
+        while "Page.frameNavigated" not in self.events:
+            self.receive()
+
+    def go_through_history(self, steps):
+        history = self.tell("Page.getNavigationHistory")
+        entry = history["entries"][history["currentIndex"] + steps]
+        self.navigate("Page.navigateToHistoryEntry", entryId=entry["id"])
+
+    def go_back(self):
+        self.ask("var is_same_film = true")
+        self.go_through_history(-1)
+
+    def go_forward(self):
+        self.go_through_history(1)
+        assert self.ask("window.is_same_film"), "the browser didn't keep the page"
 
     def click(self, label):
         buttons = "[...document.querySelectorAll('button')]"

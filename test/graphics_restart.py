@@ -27,10 +27,36 @@ def picture(cinema):
     return cinema.ask("document.querySelector('canvas').toDataURL()")
 
 
-def restart_graphics(cinema):
+def crash(cinema):
+    cinema.tell_browser("Browser.crashGpuProcess")
+
+
+def crash_again_at_recovery(cinema):
+    recoveries = cinema.ask("recoveries")
+    crash(cinema)
+    cinema.wait_until(f"recoveries > {recoveries}")
+    crash(cinema)
+    cinema.wait_until(f"recoveries > {recoveries + 1}")
+
+
+def crash_behind_another_tab(cinema):
+    cinema.switch_tabs()
+    crash(cinema)
+    time.sleep(1)
+    cinema.switch_back()
+
+
+def crash_while_away(cinema):
+    cinema.go_back()
+    crash(cinema)
+    time.sleep(1)
+    cinema.go_forward()
+
+
+def restart_graphics(cinema, mishap=crash):
     """Returns two seconds after the browser has given the page its canvas back."""
     recoveries = cinema.ask("recoveries")
-    cinema.tell_browser("Browser.crashGpuProcess")
+    mishap(cinema)
     cinema.wait_until(f"recoveries > {recoveries}")
     time.sleep(2)
 
@@ -65,5 +91,6 @@ with Cinema("--disable-gpu-process-crash-limit") as cinema:
     assert "0 of 15 scenes" not in cinema.words(), "the tick has gone"
 
     before = picture(cinema), cinema.words()
-    restart_graphics(cinema)
-    assert (picture(cinema), cinema.words()) == before, "the paused film has changed"
+    for mishap in [crash, crash_again_at_recovery, crash_behind_another_tab, crash_while_away]:
+        restart_graphics(cinema, mishap)
+        assert (picture(cinema), cinema.words()) == before, f"changed by {mishap.__name__}"

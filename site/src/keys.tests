@@ -1,5 +1,7 @@
 import test_tabs { BrowserTab, becomes_true, css, wait }
-import ./audience { has_big_ring, lead_ada_to_cat, subtitles, take_seat, take_steady_seat, tally, whereabouts }
+import ./audience {
+  has_big_ring, lead_ada_to_cat, subtitles, take_seat, take_steady_seat, tally, whereabouts,
+}
 import ./picture/camera { Dot, project }
 import ./stage/party { Party }
 import ./stage/strays
