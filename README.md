@@ -12,6 +12,7 @@ It's a web page written in Stet, whose pages are experimental. It has been tried
 
     stet run --watch    # serves it, with Node 22.15 or later
     stet test           # the page's tests need Chromium
+    stet test --scripts # also drives the built site from test/, with Python 3
     stet prove
 
 ## The feather
@@ -80,6 +81,9 @@ The film moves in small steps, at least 40 to a second. The proofs are about wha
 **The feather never misleads.**
 - Proved: whenever a tail has a pup's big ring, letting go puts its feather on that tail. After a drag, that's the allowed tail that's nearest to the feather. After a click no tail has the ring, and letting go takes the feather away. Neither touches another pup's feather. While a feather rides on a chain, its pup bites only that chain's end, and the bite takes the feather away.
 - Only tested: which presses count as drags, and that the big ring and the feather are drawn on the right tail. The feather stays with its chain through other pups' sneezes, bites and rescues, and goes early only if that chain can't be joined. A balloon waits for the pup, and the pup catches up, which took under 15 seconds even with all 48 on their way or a calamity carrying the tail off.
+
+**The picture survives the browser.**
+- Only tested: within two seconds of the browser's recovering from a restart of its graphics, the picture is as it was, paused or playing, and so are the chains and the ticks. That holds each time, and if the film was out of sight.
 
 **The program ticks off what happens.**
 - Proved: after each step, every scene that's happening has been ticked.

@@ -16,7 +16,7 @@ pub fn paint() -> HTMLCanvasElement {
 
     // The lens is focused on the shrews.
     pen.filter = "blur(2.5px)"
-    pen.draw_image(ink.painting(frame_width, frame_height, far => paint_far_side(far)), 0, 0)
+    pen.draw_image(ink.sketch(frame_width, frame_height, far => paint_far_side(far)), 0, 0)
   })
 }
 

@@ -92,11 +92,23 @@ pub fn fade(pen: Pen, from: F64, to: F64, strength: F64) {
   pen.fill_rect(0, 0, camera.frame_width, to)
 }
 
-// Draws on a canvas of its own, for a picture that's used again and again.
-pub fn painting(width: F64, height: F64, draw: fn(Pen)) -> HTMLCanvasElement {
+// Draws on a canvas of its own, for a picture that's used again and again. The browser wipes every
+// canvas when its graphics restart, so this one is then painted afresh.
+pub fn painting(width: F64, height: F64, draw: later nonblocking fn(Pen)) -> HTMLCanvasElement {
+  canvas = sketch(width, height, pen => draw(pen))
+  canvas.on_contextrestored(_ => draw_on(canvas, pen => draw(pen)))
+  canvas
+}
+
+// The same for a picture that's copied at once, and not kept.
+pub fn sketch(width: F64, height: F64, draw: fn(Pen)) -> HTMLCanvasElement {
   canvas = document.create_element("canvas")
   canvas.width = width
   canvas.height = height
-  if canvas.get_context("2d") is some(pen) { draw(pen) }
+  draw_on(canvas, draw)
   canvas
+}
+
+fn draw_on(canvas: HTMLCanvasElement, draw: fn(Pen)) {
+  if canvas.get_context("2d") is some(pen) { draw(pen) }
 }
