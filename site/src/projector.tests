@@ -1,5 +1,8 @@
 import test_tabs { BrowserTab, becomes_true, wait }
-import ./audience { brightness_at, drag_to, mark_of, point_at, subtitles, take_seat, tally }
+import ./audience {
+  brightness_at, click_at, drag_to, has_big_ring, has_feather, mark_of, point_at, subtitles,
+  take_seat, take_steady_seat, tally,
+}
 import ./rules/cast { Pup, family_of }
 import ./stage/party { Party }
 import ./stage/space { Point }
@@ -50,4 +53,49 @@ test "two close-ups that are owed at once are drawn in turn, each with its own s
   wait(3250ms)
   expect subtitles(tab) == ["All forty-eight present and correct. For the moment."]
   expect open_irises(tab).is_empty()
+}
+
+// On a phone, its caption is black and its middle is bright.
+fn is_close_up_open(tab: BrowserTab) -> Bool {
+  brightness_at(tab, dot(25.0, 535.0)) < 30 and brightness_at(tab, dot(150.0, 373.0)) > 170
+}
+
+test "on a phone, a held feather and its big ring show over a close-up, which then plays on" {
+  set_time_limit(120s)
+  tab = take_steady_seat(900, 600)
+  click_at(tab, mark_of(4))
+  tab.resize(390, 800, pixel_ratio: 2.0)
+  tab.press("p")
+  wait(10s)
+  tab.press("p")
+  caption = "Mrs. Acorn got Amos back from Mrs. Crumpet."
+  expect subtitles(tab) == [caption]
+
+  // The view starts 519 into the frame, and this pans the uncle's shoelace in behind the caption.
+  point_at(tab, dot(400.0, 100.0))
+  tab.pointer_down()
+  point_at(tab, dot(250.0, 100.0))
+  tab.pointer_up()
+  wait(250ms)
+  var later = Party(0)
+  later.advance(10.0)
+  lace = camera.project(later.end_of(:prop(:uncles_lace))) - dot(669.0, 0.0)
+  expect 50.0 < lace.x < 290.0 and 510.0 < lace.y < 560.0
+  expect is_close_up_open(tab) and not has_feather(tab, lace)
+
+  // One of the Bobbins is here.
+  point_at(tab, dot(110.0, 709.0))
+  tab.pointer_down()
+  point_at(tab, lace)
+  wait(250ms)
+  expect tally(tab) != "48 of 48 with Mother"
+  expect has_feather(tab, lace) and has_big_ring(tab, lace)
+
+  // Three quarters of a second of its three have gone.
+  tab.pointer_up()
+  tab.press("p")
+  wait(1750ms)
+  expect subtitles(tab).has(caption) and is_close_up_open(tab)
+  wait(1s)
+  expect not subtitles(tab).has(caption)
 }
