@@ -7,6 +7,7 @@ import ./picture/close_up
 import ./picture/feather
 import ./picture/flourishes
 import ./picture/ink { Pen }
+import ./picture/lettering
 import ./picture/scene
 import ./picture/titles
 import ./picture/wear
@@ -44,6 +45,12 @@ pub fn run(canvas: HTMLCanvasElement) {
 }
 
 fn draw_frame(pen: Pen, backdrop: HTMLCanvasElement, grain: [HTMLCanvasElement]) {
+  // Every frame has the feathers, and no close-up, card or other words are drawn over a held one.
+  claim if succeeds { feather.draw_held called and feather.draw_riding called }
+  claim before close_up.draw() { feather.draw_held never called }
+  claim before titles.draw() { feather.draw_held never called }
+  claim before lettering.write() { feather.draw_held never called }
+
   film_time = if show.is_flickering { show.party.time } else { 0.0 }
   ink.placed(pen, wear.weave(film_time) - hands.viewport.corner(), 1.0, () => {
     scene.draw(pen, show.party, backdrop)
