@@ -22,6 +22,7 @@ When you let go of a feather that you've moved, the tail with the big ring is th
 - A press is a **click** until the pointer has been more than a thirtieth of the picture's height from where it went down. That's about 27 pixels in a window of 1440 by 900, and 20 on a phone. A click shows no big ring, and chooses nothing. From there on it's a **drag**, even if it comes back, and the big ring shows. With S held, it's a drag from the first arrow.
 - The feather rides on that tail until the pup bites, and then it's gone. The pup runs after it, past any nearer ones, with its followers.
 - The choice is of a chain. If that grows or shrinks, the feather and the pup go for its new end. If it's a loose chain and takes hold of another, they go for the end of the two together.
+- A feather and its rings are drawn over any close-up, caption or card, which plays on underneath.
 - Pressing the pup takes its choice back. After a plain click it has no feather, and takes the nearest tail. A finger that's only resting on a pup gives way to another hand that drags it.
 - While the chosen tail is high in the air, the pup keeps to the floor below it. A balloon stays down, or comes down, for a pup that's on its way.
 - The feather goes early only if its chain can no longer be joined, because it has closed into a waltz, or is the pup's own and has fewer than three. The pup then takes the nearest tail.

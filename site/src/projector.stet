@@ -56,11 +56,11 @@ fn draw_frame(pen: Pen, backdrop: HTMLCanvasElement, grain: [HTMLCanvasElement])
     scene.draw(pen, show.party, backdrop)
     flourishes.draw(pen, show.party)
     if hands.chosen_pup() is some(pup) { flourishes.draw_choice(pen, show.party, pup) }
-    feather.draw_held(pen, show.party)
     draw_inserts(pen, show.party, show.card_words)
 
     // On a phone, a close-up covers the back of the floor, and would hide these.
     feather.draw_riding(pen, show.party)
+    feather.draw_held(pen, show.party)
   })
 
   wear.draw(pen, grain, hands.viewport.width, film_time)
