@@ -1,9 +1,12 @@
 import test_tabs { BrowserTab, becomes_true, css, wait }
 import ./audience {
-  has_big_ring, lead_ada_to_cat, subtitles, take_seat, take_steady_seat, tally, whereabouts,
+  has_big_ring, has_feather, lead_ada_to_cat, tip_of, subtitles, take_seat, take_steady_seat, tally,
+  whereabouts,
 }
-import ./picture/camera { Dot, project }
+import ./picture/camera { Dot, dot, project }
+import ./rules/cast { Pup }
 import ./stage/party { Party }
+import ./stage/space { Point }
 import ./stage/strays
 
 with test_tabs
@@ -130,4 +133,28 @@ test "with S held, the big ring shows from the first arrow" {
   tab.press("up")
   wait(250ms)
   expect count_big_rings(tab) == 1
+}
+
+// Where a pup's feather is in the frame, after these arrows in the opening shot.
+fn feather_after(pup: Pup, ups: Int, rights: Int) -> Dot {
+  project(Party(0).pups[pup].nose + Point { x: F64(rights), z: F64(ups) } * 40.0)
+}
+
+test "an upright window follows the feather to the cat, and stays there once it's let go" {
+  set_time_limit(120s)
+  (width, height) = each((720, 900), (390, 800))
+  tab = take_steady_seat(width, height)
+  lead_ada_to_cat(tab)
+  wait(3s)
+
+  // The view keeps a feather 110 from its edge.
+  feather = feather_after(0, 16, -15)
+  corner = dot(feather.x - 110.0, 0.0)
+  expect has_feather(tab, feather - corner) and has_big_ring(tab, tip_of(:cats_tail) - corner)
+  tab.key_up("s")
+  wait(3s)
+  expect has_feather(tab, tip_of(:cats_tail) - corner)
+  tab.press("p")
+  wait(4s)
+  expect whereabouts(tab) == ["Ada, Alfie, Agnes, Archie and Amos, on the cat’s tail."]
 }
