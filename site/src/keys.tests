@@ -1,7 +1,7 @@
 import test_tabs { BrowserTab, becomes_true, css, wait }
 import ./audience {
-  has_big_ring, has_feather, lead_ada_to_cat, tip_of, subtitles, take_seat, take_steady_seat, tally,
-  whereabouts,
+  has_big_ring, has_quill, mark_of, point_at, lead_ada_to_cat, tip_of, subtitles, take_seat,
+  take_steady_seat, tally, whereabouts,
 }
 import ./picture/camera { Dot, dot, project }
 import ./rules/cast { Pup }
@@ -150,11 +150,82 @@ test "an upright window follows the feather to the cat, and stays there once it'
   // The view keeps a feather 110 from its edge.
   feather = feather_after(0, 16, -15)
   corner = dot(feather.x - 110.0, 0.0)
-  expect has_feather(tab, feather - corner) and has_big_ring(tab, tip_of(:cats_tail) - corner)
+  expect has_quill(tab, feather - corner) and has_big_ring(tab, tip_of(:cats_tail) - corner)
   tab.key_up("s")
   wait(3s)
-  expect has_feather(tab, tip_of(:cats_tail) - corner)
+  expect has_quill(tab, tip_of(:cats_tail) - corner)
   tab.press("p")
   wait(4s)
   expect whereabouts(tab) == ["Ada, Alfie, Agnes, Archie and Amos, on the cat’s tail."]
+}
+
+// Chooses Bertie, who is on the right, and holds S while the arrows move his feather.
+fn lead_bertie(tab: BrowserTab, ups: Int, rights: Int) {
+  for key in ["right", "up"] { tab.press(key) }
+  wait(500ms)
+  tab.key_down("s")
+  for _ in 0..ups { tab.press("up") }
+  for _ in 0..rights.abs() {
+    tab.press(if rights < 0 { "left" } else { "right" })
+  }
+}
+
+test "a phone keeps the keys' feather in view, on either side, paused or not, despite the mouse" {
+  set_time_limit(5m)
+  tab = take_steady_seat(390, 800)
+  (ups, rights) = each((15, -25), (12, 12))
+  lead_bertie(tab, ups, rights)
+  match each("paused", "playing", "the mouse moves") {
+    "playing" => tab.press("p")
+    "the mouse moves" => point_at(tab, dot(280.0, 100.0))
+    else => {}
+  }
+
+  // The view is 562.5 wide. Bertie hasn't caught up yet.
+  wait(500ms)
+  x = if rights < 0 { 110.0 } else { 452.5 }
+  expect has_quill(tab, dot(x, feather_after(5, ups, rights).y))
+}
+
+test "the view stays where S was let go while paused, until a play, a pan or another choice" {
+  set_time_limit(5m)
+  tab = take_steady_seat(390, 800)
+  lead_bertie(tab, 15, -25)
+
+  // The view has had no frame in which to catch up.
+  tab.key_up("s")
+  wait(500ms)
+  tail = tip_of(:cats_tail) - dot(feather_after(5, 15, -25).x - 110.0, 0.0)
+  expect has_quill(tab, tail)
+
+  next = each("nothing", "a mouse's move", "a tap", "a pan", "a play", "a choice", "S again")
+  match next {
+    "a mouse's move" => point_at(tab, dot(280.0, 100.0))
+    "a tap" => {
+      tab.finger_down(css("canvas"), 180.0, 60.0)
+      tab.finger_up()
+    }
+    "a pan" => {
+      point_at(tab, dot(280.0, 100.0))
+      tab.pointer_down()
+      point_at(tab, dot(220.0, 100.0))
+      tab.pointer_up()
+    }
+    "a play" => for _ in 0..2 { tab.press("p") }
+    "a choice" => tab.press("right")
+    "S again" => tab.key_down("s")
+    else => {}
+  }
+
+  wait(1s)
+  expect has_quill(tab, tail) == (next is "nothing" | "a mouse's move" | "a tap")
+  if next == "a pan" { expect has_quill(tab, tail - dot(60.0, 0.0)) }
+
+  // The view is back on Bertie, whose new feather is at his nose.
+  if next == "S again" {
+    expect has_quill(
+      tab,
+      dot(452.5 - (mark_of(5).x - feather_after(5, 0, 0).x), feather_after(5, 0, 0).y),
+    )
+  }
 }
