@@ -92,11 +92,13 @@ pub fn release(event: PointerEvent) {
 
 pub fn leave() { @mouse = none }
 
-// Keeps each feather under its pointer, and in view along with a calamity or the keyboard's choice.
+// Keeps each feather under its pointer, and in view along with a calamity or what the keys are on.
 pub fn before_frame(seconds: F64) {
   look_out_for_calamities()
   if @spectacle is some(spectacle) {
     @viewport.aim_at(project(pulling.site_of(show.party, spectacle.calamity)).x, seconds)
+  } else if keys.feather_to_watch() is some(place) {
+    @viewport.follow(project(place).x, seconds)
   } else if keys.chosen is some(pup) {
     @viewport.follow(picking.head_of(show.party, pup).x, seconds)
   }

@@ -19,33 +19,44 @@ pub const commands: List<Command<Action>> = [
 ]
 
 // The pup that's being led while S is down. `code` is that key's, whatever Shift does to it.
-data Hold { pup: Pup, code: Text, place: Point }
+data Hold { pup: Pup, code: Text, place: Point, has_moved: Bool = false }
 
 pub var chosen: Pup? = none
 
 var listener = shortcuts.Listener()
 var hold: Hold? = none
 
-pub fn put_away() { @chosen = none }
+// Where a feather was let go during this pause, unless a pup has been chosen or sneezed since.
+var left_at: Point? = none
+
+pub fn put_away() { choose(none) }
 pub fn is_leading() -> Bool { @hold is not none }
+
+// The feather that the view should keep in sight, in place of the chosen pup.
+pub fn feather_to_watch() -> Point? {
+  if @hold is some(hold) and hold.has_moved { hold.place } else { @left_at }
+}
+
+fn choose(pup: Pup?) { (@chosen, @left_at) = (pup, none) }
 
 pub fn press(event: KeyEvent) {
   action = @listener.press(event, commands) else return
   if event.repeat and action is :pause | :sneeze { return }
   if edit @hold is some(hold) and direction_of(action) is some(direction) {
     hold.place = (hold.place + direction * feather_step).in_bounds()
+    hold.has_moved = true
     show.offer_feather(hold.pup, :moved(hold.place))
     return
   }
 
   match (action, @chosen) {
     (:pause, _) => show.toggle_pause()
-    (_, none) => @chosen = 0
+    (_, none) => choose(0)
     (:sneeze, some(pup)) => sneeze_and_hold(pup, event.code)
-    (:next_pup, some(pup)) => @chosen = (pup + 1).floor_mod(pup_count)
-    (:previous_pup, some(pup)) => @chosen = (pup - 1).floor_mod(pup_count)
-    (:next_family, some(pup)) => @chosen = eldest_of_neighbor(pup, 1)
-    (:previous_family, some(pup)) => @chosen = eldest_of_neighbor(pup, -1)
+    (:next_pup, some(pup)) => choose((pup + 1).floor_mod(pup_count))
+    (:previous_pup, some(pup)) => choose((pup - 1).floor_mod(pup_count))
+    (:next_family, some(pup)) => choose(eldest_of_neighbor(pup, 1))
+    (:previous_family, some(pup)) => choose(eldest_of_neighbor(pup, -1))
   }
 }
 
@@ -63,6 +74,7 @@ table direction_of(action: Action) -> Point? {
 
 fn sneeze_and_hold(pup: Pup, code: Str) {
   let_go()
+  @left_at = none
   show.sneeze(pup)
   place = show.party.pups[pup].nose.flat()
   show.offer_feather(pup, :resting(place))
@@ -74,5 +86,13 @@ pub fn release(event: KeyEvent) {
 }
 
 pub fn let_go() {
-  if @hold.take() is some(hold) { show.let_go(hold.pup) }
+  Hold { pup, place, has_moved, .. } = @hold.take() else return
+  show.let_go(pup)
+  if has_moved and show.is_paused { @left_at = place }
+}
+
+task look_back_on_play {
+  run while not show.is_paused
+
+  @left_at = none
 }
