@@ -93,12 +93,20 @@ class Cinema:
             self.events.add(message["method"])
         return message
 
-    def send(self, command):
+    def exchange(self, command):
         self.last_id += 1
         self.browser.stdin.write(json.dumps({"id": self.last_id, **command}).encode() + b"\0")
         while (answer := self.receive()).get("id") != self.last_id:
             pass
-        assert "error" not in answer, (command, answer)
+        return answer
+
+    def send(self, command):
+        deadline = time.monotonic() + PATIENCE
+        while "error" in (answer := self.exchange(command)):
+            # For a moment after it has announced a new page, Chromium takes no commands for it.
+            is_early = answer["error"]["message"] == "Not attached to an active page"
+            assert is_early and time.monotonic() < deadline, (command, answer)
+            time.sleep(0.05)
         return answer["result"]
 
     def tell_browser(self, method, **params):
@@ -135,6 +143,7 @@ class Cinema:
         self.tell("Page.addScriptToEvaluateOnNewDocument", source=PAUSE_AT_ONCE)
         self.navigate("Page.navigate", url=self.address)
         self.wait_for_words("Play")
+        self.ask("var is_same_film = true")
 
     def switch_tabs(self):
         self.open_tab()
@@ -155,13 +164,15 @@ class Cinema:
         entry = history["entries"][history["currentIndex"] + steps]
         self.navigate("Page.navigateToHistoryEntry", entryId=entry["id"])
 
+    def return_to_film(self, steps):
+        self.go_through_history(steps)
+        assert self.ask("window.is_same_film"), "the browser didn't keep the page"
+
     def go_back(self):
-        self.ask("var is_same_film = true")
         self.go_through_history(-1)
 
     def go_forward(self):
-        self.go_through_history(1)
-        assert self.ask("window.is_same_film"), "the browser didn't keep the page"
+        self.return_to_film(1)
 
     def click(self, label):
         buttons = "[...document.querySelectorAll('button')]"

@@ -99,8 +99,11 @@ test "a held key keeps a pup loose as a held button does, and lets it go however
   wait(3s)
   expect tab.is_visible("0 of 15 scenes") and tally(tab) == "47 of 48 with Mother"
 
-  match each("key up", "another window", "key up in the program") {
+  match each("key up", "another window", "a menu", "key up in the program") {
     "key up" => tab.key_up("s")
+
+    // The browser's menu would swallow the key's release.
+    "a menu" => tab.right_click(css(".prompt"))
     "another window" => {
       tab.hide()
       tab.show()
