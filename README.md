@@ -26,6 +26,7 @@ When you let go of a feather that you've moved, the tail with the big ring is th
 - An upright window pans to follow a feather that's being dragged or moved by the keys, paused or not. If you let go while it's paused, the view stays there until you play, pan, choose another pup or press S again.
 - Pressing the pup takes its choice back. After a plain click it has no feather, and takes the nearest tail. A finger that's only resting on a pup gives way to another hand that drags it.
 - While the chosen tail is high in the air, the pup keeps to the floor below it. A balloon stays down, or comes down, for a pup that's on its way.
+- Every held feather is let go when you leave, whether for another window, tab, page or app. So is one that S or the mouse is holding when the browser's menu opens.
 - The feather goes early only if its chain can no longer be joined, because it has closed into a waltz, or is the pup's own and has fewer than three. The pup then takes the nearest tail.
 
 ## Calamities

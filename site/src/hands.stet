@@ -129,10 +129,11 @@ fn let_go(id: Int) {
   show.let_go(drag.pup)
 }
 
-// A button or a key that's let go in another window is never reported, and would keep a pup loose.
+// A button or a key that's let go in another window, page or app is never reported, and would keep
+// a pup loose.
 task let_go_on_leaving {
   loop {
-    await Window.wait_for(["blur"])
+    await Window.wait_for(["blur", "pagehide", "visibilitychange"])
     for id in @drags.keys() { let_go(id) }
     @panners = gestures.Pointers()
     keys.let_go()
