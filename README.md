@@ -5,7 +5,7 @@ A silent film that you can meddle with. Twelve mother shrews lead 48 pups in cha
 - **Click a link,** and it sneezes apart.
 - **Drag from a link,** and the loose pup follows your feather. Let go beside a shoelace, a balloon, the cat, the tablecloth's tassel, the wrong family or the chain's own end. The big ring marks the tail that's nearest the feather, and letting go chooses that tail.
 - **Get enough pull** on one of four props, and there's a calamity.
-- **From the keyboard,** the arrows choose a pup, S makes it sneeze and P pauses. Hold S down, and the arrows move the feather. You can set all this up while it's paused.
+- **From the keyboard,** the arrows choose a pup, S makes it sneeze and P pauses. Hold S down, and the arrows move the feather. You can set all this up while it's paused. Moving the mouse drops the keyboard's choice, and S ignores the pup that the mouse is on. S and P go by the Latin letter that's typed, and not by the key's place.
 - **Program** lists fifteen scenes to arrange, and says where everyone is. **Piano** turns on the music, and **Flicker** steadies the picture. On an upright phone, drag the scenery to look around.
 
 It's a web page written in Stet, whose pages are experimental. It has been tried only in Chromium, and it saves nothing.
@@ -24,7 +24,7 @@ When you let go of a feather that you've moved, the tail with the big ring is th
 - The choice is of a chain. If that grows or shrinks, the feather and the pup go for its new end. If it's a loose chain and takes hold of another, they go for the end of the two together.
 - A feather and its rings are drawn over any close-up, caption or card, which plays on underneath.
 - An upright window pans to follow a feather that's being dragged or moved by the keys, paused or not. If you let go while it's paused, the view stays there until you play, pan, choose another pup or press S again.
-- Pressing the pup takes its choice back. After a plain click it has no feather, and takes the nearest tail. A finger that's only resting on a pup gives way to another hand that drags it.
+- Pressing the pup takes its choice back. After a plain click it has no feather, and takes the nearest tail. A running pup is hard to press, so pause first. A finger that's only resting on a pup gives way to another hand that drags it.
 - While the chosen tail is high in the air, the pup keeps to the floor below it. A balloon stays down, or comes down, for a pup that's on its way.
 - Every held feather is let go when you leave, whether for another window, tab, page or app. So is one that S or the mouse is holding when the browser's menu opens.
 - The feather goes early only if its chain can no longer be joined, because it has closed into a waltz, or is the pup's own and has fewer than three. The pup then takes the nearest tail.
@@ -44,7 +44,7 @@ A prop's **pull** is one for each pup in its chain, plus two for each mother who
 - It's over and put right in nine seconds, or seven for the lights. It can happen again only once its prop has then been without pups, and until then the prop doesn't strain. Several can run together, and Pause stops them all.
 - While one runs, nobody is rescued from its chain. A mother who has hold is carried along, and finishes afterwards. It changes nobody's grip, and sneezes and grabs work as ever.
 - Each gets one card when it's over, in the order that they end and ahead of any waiting count. The card gives the pups and the mothers who were pulling when it started, and stays up for three seconds whatever happens.
-- Its scene is ticked when it starts. An upright phone pans to it, unless you're dragging something, and follows it until you touch the picture or choose a pup. With Flicker off, nothing flashes.
+- Its scene is ticked when it starts. An upright phone pans to it, unless you're dragging something, and follows it until you touch the picture or choose a pup. There, a close-up or a card may cover part of it while that's up. With Flicker off, nothing flashes.
 - The white balloon drifts in front of the cat and the fallen cake, so it turns clear as the cat stirs, and for as long as either calamity runs. It stays where it is, and can be pointed at as ever.
 - The cake, the lost shoe, the hopping foot and the cat's paws never come down on a shrew. The cake falls just behind the shrews' floor, and the cat sleeps on a footstool, so nobody can delay them by standing in the way.
 
@@ -75,7 +75,7 @@ The film moves in small steps, at least 40 to a second. The proofs are about wha
 
 **Left alone, every family sorts itself out.**
 - Proved: however long the film runs by itself, no pup leaves its mother, and only a press of the pointer or a key makes one sneeze. Each rescue leaves fewer strays, and with no strays every pup is in its own mother's chain.
-- Only tested: the mothers really get there, and have hold of a pup before they tow it. It took under two minutes after every generated session of sneezes and drags, after all 48 links sneezed at once, with one chain of all 48, with the families shuffled together, and after all four calamities at once. A pup is let go however a drag ends, and the families don't jam against an edge.
+- Only tested: the mothers really get there, and have hold of a pup before they tow it. It took under two minutes after every generated session of sneezes and drags, after all 48 links sneezed at once, with one chain of all 48, with the families shuffled together, and after all four calamities at once. A pup is let go however a drag ends or the page is left, and the families don't jam against an edge.
 
 **A loose pup with no feather grabs the nearest tail.** It passes over a tail that's high in the air, and over the chain that it has just left, unless you've moved its feather. It may retake the very rump that it let go of, if that now ends another chain. A chain needs three pups to reach its own end, which its leader bites at once, before it curls round. The waltz then goes on even if rescues leave only one or two.
 - Proved: of the tails that these rules allow, a pup picks the nearest, and bites no other. While its feather is in your hand, it picks the one nearest to the feather.
@@ -83,7 +83,8 @@ The film moves in small steps, at least 40 to a second. The proofs are about wha
 
 **The feather never misleads.**
 - Proved: whenever a tail has a pup's big ring, letting go puts its feather on that tail. After a drag, that's the allowed tail that's nearest to the feather. After a click no tail has the ring, and letting go takes the feather away. Neither touches another pup's feather. While a feather rides on a chain, its pup bites only that chain's end, and the bite takes the feather away.
-- Only tested: which presses count as drags, and that the big ring and the feather are drawn on the right tail. The feather stays with its chain through other pups' sneezes, bites and rescues, and goes early only if that chain can't be joined. A balloon waits for the pup, and the pup catches up, which took under 15 seconds even with all 48 on their way or a calamity carrying the tail off.
+- Proved: a frame draws its held feathers after any close-up, caption or card.
+- Only tested: which presses count as drags, and that a drag shows the big ring. The ring and the feather are drawn on the right tail, they can be seen over a close-up, and the view follows the feather. The feather stays with its chain through other pups' sneezes, bites and rescues, and goes early only if that chain can't be joined. A balloon waits for the pup, and the pup catches up, which took under 15 seconds even with all 48 on their way or a calamity carrying the tail off.
 
 **The picture survives the browser.**
 - Only tested: within two seconds of the browser's recovering from a restart of its graphics, the picture is as it was, paused or playing, and so are the chains and the ticks. That holds each time, and if the film was out of sight.
@@ -96,7 +97,7 @@ The proofs don't rule out a panic. That only a loose pup grabs, that it grabs a 
 
 ## The code
 
-It's all in site/src.
+It's all in site/src. The scripts in test/ do what a page test can't, which is to restart the browser's graphics, and to come back to a page that the browser has kept.
 
 | | |
 |-|-|
