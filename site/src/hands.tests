@@ -239,19 +239,19 @@ test "a finger that rests on a pup spoils neither the big ring nor the choice of
   set_time_limit(120s)
   (tab, tip) = (take_steady_seat(900, 600), tip_of(:cats_tail))
   (ada, cat) = (on_canvas(tab, mark_of(0)), on_canvas(tab, tip))
-  dragger = each("an earlier finger", "a later finger", "the keys")
-  if dragger == "an earlier finger" { tab.finger_down(css("canvas"), ada.x, ada.y, finger: 2) }
-  tab.finger_down(css("canvas"), ada.x, ada.y)
-  if dragger == "a later finger" { tab.finger_down(css("canvas"), ada.x, ada.y, finger: 2) }
-  if dragger == "the keys" {
+  (rests_first, is_by_keys) = (each(false, true), each(false, true))
+  if rests_first { tab.finger_down(css("canvas"), ada.x, ada.y) }
+  if is_by_keys {
     lead_ada_to_cat(tab)
   } else {
+    tab.finger_down(css("canvas"), ada.x, ada.y, finger: 2)
     tab.finger_move(css("canvas"), cat.x, cat.y, finger: 2)
   }
 
+  if not rests_first { tab.finger_down(css("canvas"), ada.x, ada.y) }
   wait(250ms)
   expect has_big_ring(tab, tip)
-  if dragger == "the keys" { tab.key_up("s") } else { tab.finger_up(finger: 2) }
+  if is_by_keys { tab.key_up("s") } else { tab.finger_up(finger: 2) }
   wait(250ms)
   tab.finger_up()
   wait(250ms)
