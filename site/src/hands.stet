@@ -65,7 +65,7 @@ pub fn press(event: PointerEvent) {
   }
 
   show.sneeze(pup)
-  show.take_feather_back(pup)
+  show.take_choice_back(pup)
   @drags[event.id] = Drag { pup, start: spot, now: spot }
   hold_feather(@drags[event.id])
 }
