@@ -32,7 +32,12 @@ claim never uses Story.take_card_down except [director.step]
 claim never uses Story.sneeze except [hands.press, keys.press]
 
 view Page() {
-  <main class="dark theatre" on.keydown={keys.press(event)} on.keyup={keys.release(event)} on.contextmenu={keys.let_go()}>
+  <main
+    class="dark theatre"
+    on.keydown={keys.press(event)}
+    on.keyup={keys.release(event)}
+    on.contextmenu={keys.let_go()}
+  >
     <Screen/>
     <Subtitles/>
     <footer>

@@ -89,7 +89,9 @@ pub fn has_feather(tab: BrowserTab, tip: Dot) -> Bool {
 // The same where something else that's white could be. This looks for the dark line up its middle.
 pub fn has_quill(tab: BrowserTab, tip: Dot) -> Bool {
   shades = List.filled_by(28, across => brightness_at(tab, tip + dot(F64(across + 2), -46.0)))
-  any at in 4..24 { shades[at] < 60 and min(shades[at - 4], shades[at + 4]) > 210 }
+  any at in 4..24 {
+    shades[at] < 60 and min(shades[at - 4], shades[at + 4]) > 210
+  }
 }
 
 // Whether the big ring is around `tip`. It's a white line with dark edges, and it swells and

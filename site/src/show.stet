@@ -55,7 +55,9 @@ pub fn sneeze(pup: Pup) {
 pub fn offer_feather(pup: Pup, feather: Feather) { strays.offer_feather(edit @party, pup, feather) }
 
 pub fn take_choice_back(pup: Pup) {
-  if strays.feather_of(@party, pup) is some(:riding(_)) { strays.offer_feather(edit @party, pup, none) }
+  if strays.feather_of(@party, pup) is some(:riding(_)) {
+    strays.offer_feather(edit @party, pup, none)
+  }
 }
 
 pub fn let_go(pup: Pup) {
