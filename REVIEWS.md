@@ -1,5 +1,7 @@
 # Reviews
 
+The four bugs below have since been mended, and so has the close-up that hid a held feather. The owner kept the other points as they are, and README.md gives them.
+
 ## 2027-01-08, at 74e52e4
 
 Two bugs, both in choosing a tail with the feather. Each was seen on the page, in Chromium.
