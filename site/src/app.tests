@@ -1,16 +1,15 @@
 import test_tabs { BrowserTab, becomes_true, css, open_blank_tab, wait }
 import ./audience { brightness_at, click_at, mark_of, subtitles, take_seat, tally }
 import ./picture/camera { dot }
+import ./rules/roll_call { ada, agnes, amos }
 
 with test_tabs
 
-// Pups 0 to 4 are Ada, Alfie, Agnes, Archie and Amos Acorn, who start at the front of the floor.
-
 test "a click on a link frees that pup and its followers" {
   tab = take_seat()
-  flank = mark_of(4) - dot(24.0, 0.0)
+  flank = mark_of(amos) - dot(24.0, 0.0)
   expect tally(tab) == "48 of 48 with Mother" and brightness_at(tab, flank) < 110
-  click_at(tab, mark_of(2))
+  click_at(tab, mark_of(agnes))
   expect tally(tab) == "45 of 48 with Mother"
 }
 
@@ -18,14 +17,14 @@ test "a click on the bare floor does nothing, and a second click on a loose pup 
   tab = take_seat()
   click_at(tab, dot(850.0, 870.0))
   expect tally(tab) == "48 of 48 with Mother"
-  click_at(tab, mark_of(4))
-  click_at(tab, mark_of(4))
+  click_at(tab, mark_of(amos))
+  click_at(tab, mark_of(amos))
   expect tally(tab) == "47 of 48 with Mother"
 }
 
 test "nobody moves while the film is paused" {
   tab = take_seat()
-  flank = mark_of(4) - dot(24.0, 0.0)
+  flank = mark_of(amos) - dot(24.0, 0.0)
   wait(2s)
   expect brightness_at(tab, flank) < 110
   tab.click("Play")
@@ -36,7 +35,7 @@ test "nobody moves while the film is paused" {
 test "the mother counts on a card, fetches her pups, and gets a close-up" {
   set_time_limit(120s)
   tab = take_seat()
-  click_at(tab, mark_of(2))
+  click_at(tab, mark_of(agnes))
   tab.click("Play")
   expect becomes_true(
     12s,
@@ -90,7 +89,7 @@ test "the piano is silent until it's asked for, and the film goes on while it pl
   tab = take_seat()
   expect tab.attribute("Piano", "aria-pressed") == "false"
   tab.click("Piano")
-  click_at(tab, mark_of(0))
+  click_at(tab, mark_of(ada))
   tab.click("Play")
   expect becomes_true(12s, () => subtitles(tab).has("“... Nobody?” Mrs. Acorn came with five."))
   expect tab.attribute("Piano", "aria-pressed") == "true" and tab.browser_messages().is_empty()

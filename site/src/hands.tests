@@ -4,6 +4,7 @@ import ./audience {
   lead_ada_to_cat, mark_of, on_canvas, point_at, subtitles, take_seat, take_steady_seat, tally,
   tip_of, whereabouts,
 }
+import ./rules/roll_call { ada, alfie, amos, archie, bunty, clara, daisy, flo, ned }
 import ./stage/party { Party }
 
 with test_tabs
@@ -15,7 +16,7 @@ fn is_told(tab: BrowserTab, words: Str) -> Bool {
 test "a pup that's dragged to the cat takes its tail, even if the drag outruns it" {
   set_time_limit(120s)
   tab = take_seat()
-  drag_to_cat(tab, 3)
+  drag_to_cat(tab, archie)
   tab.click("Play")
   expect is_told(
     tab,
@@ -26,7 +27,7 @@ test "a pup that's dragged to the cat takes its tail, even if the drag outruns i
 test "a pup that's dropped on a balloon takes its string" {
   set_time_limit(120s)
   tab = take_seat()
-  point_at(tab, mark_of(4))
+  point_at(tab, mark_of(amos))
   tab.pointer_down()
   point_at(tab, dot(320.0, 360.0))
   tab.press("p")
@@ -40,7 +41,7 @@ test "a pup that's dropped on a balloon takes its string" {
 test "two fingers lead two pups, and a canceled touch lets go of both" {
   set_time_limit(120s)
   tab = take_seat()
-  for finger, pup in [4, 8] {
+  for finger, pup in [amos, bunty] {
     (from, to) = (on_canvas(tab, mark_of(pup)), on_canvas(tab, dot(800.0, 850.0)))
     tab.finger_down(css("canvas"), from.x, from.y, finger: finger + 1)
     tab.finger_move(css("canvas"), to.x, to.y, finger: finger + 1)
@@ -56,7 +57,7 @@ test "two fingers lead two pups, and a canceled touch lets go of both" {
 test "leaving the window in the middle of a drag lets the pup go" {
   set_time_limit(120s)
   tab = take_seat()
-  point_at(tab, mark_of(4))
+  point_at(tab, mark_of(amos))
   tab.pointer_down()
   point_at(tab, dot(800.0, 850.0))
   tab.press("p")
@@ -68,7 +69,7 @@ test "leaving the window in the middle of a drag lets the pup go" {
 test "so does letting go of the button outside the picture" {
   set_time_limit(120s)
   tab = take_seat()
-  point_at(tab, mark_of(4))
+  point_at(tab, mark_of(amos))
   tab.pointer_down()
   point_at(tab, dot(800.0, 850.0))
   tab.point_at(css(".prompt"), 5.0, 5.0)
@@ -82,7 +83,7 @@ test "so does letting go of the button outside the picture" {
 test "so does a menu that opens in the middle of a drag" {
   set_time_limit(120s)
   tab = take_seat()
-  point_at(tab, mark_of(4))
+  point_at(tab, mark_of(amos))
   tab.pointer_down()
   point_at(tab, dot(800.0, 850.0))
   tab.fire_event(css("canvas"), "lostpointercapture")
@@ -102,13 +103,11 @@ test "an upright phone shows a slice of the floor, which a finger pans" {
   tab.finger_move(css("canvas"), 350.0, 60.0)
   tab.finger_up()
   expect tally(tab) == "48 of 48 with Mother"
-  alfie = on_canvas(tab, mark_of(1))
-  tab.finger_down(css("canvas"), alfie.x, alfie.y)
+  head = on_canvas(tab, mark_of(alfie))
+  tab.finger_down(css("canvas"), head.x, head.y)
   tab.finger_up()
   expect tally(tab) == "44 of 48 with Mother"
 }
-
-// Pup 9 is Clara, 16 is Flo and 34 is Ned.
 
 fn mouse_tail_after(seconds: F64) -> Dot {
   var later = Party(0)
@@ -122,9 +121,9 @@ test "a feather that's let go on the clockwork mouse travels with it, until Clar
   tab.click("Flicker")
   expect not has_feather(tab, mouse_tail_after(0.0))
   if each("mouse", "finger") == "mouse" {
-    drag_to_prop(tab, 9, :clockwork_mouse)
+    drag_to_prop(tab, clara, :clockwork_mouse)
   } else {
-    (from, to) = (on_canvas(tab, mark_of(9)), on_canvas(tab, mouse_tail_after(0.0)))
+    (from, to) = (on_canvas(tab, mark_of(clara)), on_canvas(tab, mouse_tail_after(0.0)))
     tab.finger_down(css("canvas"), from.x, from.y)
     tab.finger_move(css("canvas"), to.x, to.y)
     wait(250ms)
@@ -147,7 +146,7 @@ test "a feather that's let go on the clockwork mouse travels with it, until Clar
 test "a feather that's let go on Bunty takes Ned across the floor to her" {
   set_time_limit(120s)
   tab = take_seat()
-  drag_to(tab, 34, Party(0).pups[8].rump)
+  drag_to(tab, ned, Party(0).pups[bunty].rump)
   tab.press("p")
   wait(4s)
   expect whereabouts(tab) == ["Ned, Nell and Norris, behind Mrs. Bobbin."]
@@ -157,12 +156,12 @@ test "pressing a pup takes its choice back, and it can then be led elsewhere or 
   set_time_limit(120s)
   tab = take_seat()
   tab.click("Flicker")
-  drag_to_cat(tab, 16)
+  drag_to_cat(tab, flo)
   wait(250ms)
   cats_tail = camera.project(Party(0).end_of(:prop(:cats_tail)))
   expect has_feather(tab, cats_tail)
   is_led = each(true, false)
-  if is_led { drag_to_prop(tab, 16, :grooms_lace) } else { click_at(tab, mark_of(16)) }
+  if is_led { drag_to_prop(tab, flo, :grooms_lace) } else { click_at(tab, mark_of(flo)) }
   wait(250ms)
   expect not has_feather(tab, cats_tail)
   tab.press("p")
@@ -173,19 +172,18 @@ test "pressing a pup takes its choice back, and it can then be led elsewhere or 
   expect whereabouts(tab) == ["Flo, Felix, Fern, Freddie, Fay and Fitz, {taken}."]
 }
 
-// Pup 14 is Daisy. At 1440 by 900, the tip of the clockwork mouse's tail is 17 pixels from her
-// head.
+// At 1440 by 900, the tip of the clockwork mouse's tail is 17 pixels from Daisy's head.
 
 // The spot that's this many pixels from Daisy's head, in the direction of that tip.
 fn toward_mouse(tab: BrowserTab, pixels: F64) -> Dot {
-  way = tip_of(:clockwork_mouse) - mark_of(14)
-  mark_of(14) + way * (pixels / on_canvas(tab, way).length())
+  way = tip_of(:clockwork_mouse) - mark_of(daisy)
+  mark_of(daisy) + way * (pixels / on_canvas(tab, way).length())
 }
 
 test "a drag that's short enough to be a click shows no big ring, and chooses nothing" {
   set_time_limit(120s)
   (tab, tip) = (take_steady_seat(1440, 900), tip_of(:clockwork_mouse))
-  point_at(tab, mark_of(14))
+  point_at(tab, mark_of(daisy))
   tab.pointer_down()
   point_at(tab, toward_mouse(tab, 17.0))
   wait(250ms)
@@ -201,7 +199,7 @@ test "a drag that's short enough to be a click shows no big ring, and chooses no
 test "a drag that goes further and comes back to the same spot is still a drag" {
   set_time_limit(120s)
   (tab, tip) = (take_steady_seat(1440, 900), tip_of(:clockwork_mouse))
-  point_at(tab, mark_of(14))
+  point_at(tab, mark_of(daisy))
   tab.pointer_down()
   for pixels in [60.0, 17.0] { point_at(tab, toward_mouse(tab, pixels)) }
   wait(250ms)
@@ -218,12 +216,12 @@ test "the big ring shows once a press has moved 27 pixels, and only then is its 
   set_time_limit(120s)
   (tab, tip) = (take_steady_seat(1440, 900), tip_of(:clockwork_mouse))
   (pixels, is_finger) = (each(0.0, 26.0, 27.0), each(false, true))
-  (from, to) = (on_canvas(tab, mark_of(14)), on_canvas(tab, toward_mouse(tab, pixels)))
+  (from, to) = (on_canvas(tab, mark_of(daisy)), on_canvas(tab, toward_mouse(tab, pixels)))
   if is_finger {
     tab.finger_down(css("canvas"), from.x, from.y)
     tab.finger_move(css("canvas"), to.x, to.y)
   } else {
-    point_at(tab, mark_of(14))
+    point_at(tab, mark_of(daisy))
     tab.pointer_down()
     tab.point_at(css("canvas"), to.x, to.y)
   }
@@ -238,17 +236,17 @@ test "the big ring shows once a press has moved 27 pixels, and only then is its 
 test "a finger that rests on a pup spoils neither the big ring nor the choice of another hand" {
   set_time_limit(120s)
   (tab, tip) = (take_steady_seat(900, 600), tip_of(:cats_tail))
-  (ada, cat) = (on_canvas(tab, mark_of(0)), on_canvas(tab, tip))
+  (head, cat) = (on_canvas(tab, mark_of(ada)), on_canvas(tab, tip))
   (rests_first, is_by_keys) = (each(false, true), each(false, true))
-  if rests_first { tab.finger_down(css("canvas"), ada.x, ada.y) }
+  if rests_first { tab.finger_down(css("canvas"), head.x, head.y) }
   if is_by_keys {
     lead_ada_to_cat(tab)
   } else {
-    tab.finger_down(css("canvas"), ada.x, ada.y, finger: 2)
+    tab.finger_down(css("canvas"), head.x, head.y, finger: 2)
     tab.finger_move(css("canvas"), cat.x, cat.y, finger: 2)
   }
 
-  if not rests_first { tab.finger_down(css("canvas"), ada.x, ada.y) }
+  if not rests_first { tab.finger_down(css("canvas"), head.x, head.y) }
   wait(250ms)
   expect has_big_ring(tab, tip)
   if is_by_keys { tab.key_up("s") } else { tab.finger_up(finger: 2) }

@@ -5,6 +5,7 @@ import ./audience {
 }
 import ./picture/camera { Dot, dot, project }
 import ./rules/cast { Pup }
+import ./rules/roll_call { ada, bertie }
 import ./stage/party { Party }
 import ./stage/space { Point }
 import ./stage/strays
@@ -121,8 +122,8 @@ test "a held key keeps a pup loose as a held button does, and lets it go however
 // How many tails have a big ring, once Ada has sneezed in the opening shot.
 fn count_big_rings(tab: BrowserTab) -> Int {
   var party = Party(0)
-  strays.sneeze(edit party, 0)
-  leads = [:mother(:acorn)] + strays.tails_for(party, 0).map(tail => tail.lead)
+  strays.sneeze(edit party, ada)
+  leads = [:mother(:acorn)] + strays.tails_for(party, ada).map(tail => tail.lead)
   leads.count(lead => has_big_ring(tab, project(party.end_of(lead))))
 }
 
@@ -151,7 +152,7 @@ test "an upright window follows the feather to the cat, and stays there once it'
   wait(3s)
 
   // The view keeps a feather 110 from its edge.
-  feather = feather_after(0, 16, -15)
+  feather = feather_after(ada, 16, -15)
   corner = dot(feather.x - 110.0, 0.0)
   expect has_quill(tab, feather - corner) and has_big_ring(tab, tip_of(:cats_tail) - corner)
   tab.key_up("s")
@@ -187,7 +188,7 @@ test "a phone keeps the keys' feather in view, on either side, paused or not, de
   // The view is 562.5 wide. Bertie hasn't caught up yet.
   wait(500ms)
   x = if rights < 0 { 110.0 } else { 452.5 }
-  expect has_quill(tab, dot(x, feather_after(5, ups, rights).y))
+  expect has_quill(tab, dot(x, feather_after(bertie, ups, rights).y))
 }
 
 test "the view stays where S was let go while paused, until a play, a pan or another choice" {
@@ -198,7 +199,7 @@ test "the view stays where S was let go while paused, until a play, a pan or ano
   // The view has had no frame in which to catch up.
   tab.key_up("s")
   wait(500ms)
-  tail = tip_of(:cats_tail) - dot(feather_after(5, 15, -25).x - 110.0, 0.0)
+  tail = tip_of(:cats_tail) - dot(feather_after(bertie, 15, -25).x - 110.0, 0.0)
   expect has_quill(tab, tail)
 
   next = each("nothing", "a mouse's move", "a tap", "a pan", "a play", "a choice", "S again")
@@ -228,7 +229,10 @@ test "the view stays where S was let go while paused, until a play, a pan or ano
   if next == "S again" {
     expect has_quill(
       tab,
-      dot(452.5 - (mark_of(5).x - feather_after(5, 0, 0).x), feather_after(5, 0, 0).y),
+      dot(
+        452.5 - (mark_of(bertie).x - feather_after(bertie, 0, 0).x),
+        feather_after(bertie, 0, 0).y,
+      ),
     )
   }
 }

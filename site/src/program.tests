@@ -1,11 +1,12 @@
 import test_tabs { becomes_true, css, wait }
 import ./audience { click_at, drag_to_cat, mark_of, take_seat }
+import ./rules/roll_call { ada, archie }
 
 with test_tabs
 
 test "the program says who is where, and the film waits while it's open" {
   tab = take_seat()
-  click_at(tab, mark_of(3))
+  click_at(tab, mark_of(archie))
   expect tab.texts(css(".prompt")) == ["Now drag from a link, and lead the pup astray."]
   tab.click("Play")
   tab.click("Program")
@@ -23,7 +24,7 @@ test "the program says who is where, and the film waits while it's open" {
 test "a scene is ticked off once it has happened, and the prompt moves on" {
   tab = take_seat()
   expect tab.texts(css(".prompt")) == ["Click a link in any chain."]
-  drag_to_cat(tab, 3)
+  drag_to_cat(tab, archie)
   tab.click("Play")
   expect becomes_true(8s, () => tab.is_visible("1 of 15 scenes"))
   expect tab.texts(css(".prompt")) == ["Attach a pup to the wrong family."]
@@ -34,7 +35,7 @@ test "a scene is ticked off once it has happened, and the prompt moves on" {
 
 test "the cast table keeps within the program's margins on a phone" {
   tab = take_seat()
-  click_at(tab, mark_of(0))
+  click_at(tab, mark_of(ada))
   tab.resize(each(390, 360), 800)
   tab.click("Program")
   (cast, page) = (tab.bounding_box(css("table")), tab.bounding_box(css(".scenes")))

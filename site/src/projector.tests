@@ -4,6 +4,7 @@ import ./audience {
   take_seat, take_steady_seat, tally,
 }
 import ./rules/cast { Pup, family_of }
+import ./rules/roll_call { amos, cora }
 import ./stage/party { Party }
 import ./stage/space { Point }
 
@@ -34,10 +35,10 @@ test "two close-ups that are owed at once are drawn in turn, each with its own s
   tab.click("Flicker")
 
   // Amos is kept on the feather until Cora is home.
-  drag_to(tab, 11, way_home(11, 1.0))
-  point_at(tab, mark_of(4))
+  drag_to(tab, cora, way_home(cora, 1.0))
+  point_at(tab, mark_of(amos))
   tab.pointer_down()
-  point_at(tab, camera.project(way_home(4, 1.75)))
+  point_at(tab, camera.project(way_home(amos, 1.75)))
   tab.press("p")
   wait(1750ms)
   expect tally(tab) == "47 of 48 with Mother"
@@ -63,7 +64,7 @@ fn is_close_up_open(tab: BrowserTab) -> Bool {
 test "on a phone, a held feather and its big ring show over a close-up, which then plays on" {
   set_time_limit(120s)
   tab = take_steady_seat(900, 600)
-  click_at(tab, mark_of(4))
+  click_at(tab, mark_of(amos))
   tab.resize(390, 800, pixel_ratio: 2.0)
   tab.press("p")
   wait(10s)

@@ -1,4 +1,4 @@
-// Calamities, as the audience sees them. Pup 16 is Flo, who has five followers.
+// Calamities, as the audience sees them.
 import test_tabs { BrowserTab, becomes_true, css, wait }
 import ./audience {
   brightness_at, click_at, drag_to_prop, mark_of, on_canvas, point_at, subtitles, take_seat, tally,
@@ -6,6 +6,7 @@ import ./audience {
 import ./picture/camera { dot }
 import ./picture/picking
 import ./rules/cast { Prop }
+import ./rules/roll_call { ada, amos, bertie, clara, flo }
 
 with test_tabs
 
@@ -15,7 +16,7 @@ fn light_level(tab: BrowserTab) -> Int { brightness_at(tab, dot(50.0, 300.0)) }
 test "the lights go out, stay out through a pause, come back on, and earn a card" {
   set_time_limit(120s)
   tab = take_seat()
-  drag_to_prop(tab, 16, :white_streamer)
+  drag_to_prop(tab, flo, :white_streamer)
   expect light_level(tab) > 70
   tab.press("p")
   wait(3250ms)
@@ -27,7 +28,7 @@ test "the lights go out, stay out through a pause, come back on, and earn a card
   // Amos is still where the opening shot's stroll has taken him.
   var later = Party(0)
   later.advance(3.25)
-  click_at(tab, picking.head_of(later, 4))
+  click_at(tab, picking.head_of(later, amos))
   expect tally(tab) == "41 of 48 with Mother"
 
   tab.press("p")
@@ -39,7 +40,7 @@ test "with Flicker off, the lights fade out once and in once" {
   set_time_limit(120s)
   tab = take_seat()
   tab.click("Flicker")
-  drag_to_prop(tab, 16, :white_streamer)
+  drag_to_prop(tab, flo, :white_streamer)
   tab.press("p")
   wait(2s)
   tab.set_frame_rate(10)
@@ -63,7 +64,7 @@ test "ten pups bring the cake from the table to the floor, and the waiters put i
   (on_table, on_floor) = (dot(130.0, 156.0), dot(560.0, 412.0))
 
   // Flo and Bertie are both sent while it's paused.
-  for pup in [16, 5] { drag_to_prop(tab, pup, :tassel) }
+  for pup in [flo, bertie] { drag_to_prop(tab, pup, :tassel) }
   tab.press("p")
   wait(2500ms)
   expect becomes_true(3s, () => tab.is_visible("1 of 15 scenes"))
@@ -77,7 +78,7 @@ test "ten pups bring the cake from the table to the floor, and the waiters put i
 test "an upright phone pans to a calamity, unless something is being dragged" {
   set_time_limit(120s)
   tab = take_seat()
-  drag_to_prop(tab, 16, :white_streamer)
+  drag_to_prop(tab, flo, :white_streamer)
   tab.resize(390, 800)
   wait(500ms)
   dragged = each("nothing", "the scenery", "a pup", "a pup, by the keys")
@@ -85,8 +86,8 @@ test "an upright phone pans to a calamity, unless something is being dragged" {
     "nothing" => tab.press("right")
     "the scenery" => tab.finger_down(css("canvas"), 10.0, 60.0)
     "a pup" => {
-      ada = on_canvas(tab, mark_of(0) - dot(520.0, 0.0))
-      tab.finger_down(css("canvas"), ada.x, ada.y)
+      head = on_canvas(tab, mark_of(ada) - dot(520.0, 0.0))
+      tab.finger_down(css("canvas"), head.x, head.y)
       expect tally(tab) == "37 of 48 with Mother"
     }
     else => {
@@ -100,11 +101,11 @@ test "an upright phone pans to a calamity, unless something is being dragged" {
   tab.press("p")
   expect tab.is_visible("2 of 15 scenes")
 
-  // This is where Flo is on the screen, if the view has gone all the way to the right.
+  // This is where Flo's chain ends on the screen, if the view has gone all the way to the right.
   var later = Party(0)
   later.advance(3.5)
-  flo = on_canvas(tab, camera.project(later.end_of(:prop(:white_streamer))) - dot(1038.0, 15.0))
-  tab.finger_down(css("canvas"), flo.x, flo.y, finger: 2)
+  last = on_canvas(tab, camera.project(later.end_of(:prop(:white_streamer))) - dot(1038.0, 15.0))
+  tab.finger_down(css("canvas"), last.x, last.y, finger: 2)
   tab.press_in("Program", "enter")
   expect tab.has_text(css("tbody"), "Fitz, at large.") == (dragged == "nothing")
 }
@@ -123,7 +124,7 @@ test "the cat's leap and the heap of cake show through the white balloon, on a p
   tab.click("Flicker")
   expect balloon_shade(tab, 0.0, 0.0) > 200
   (is_cat, is_phone) = (each(true, false), each(true, false))
-  for pup in [5, if is_cat { 9 } else { 16 }] {
+  for pup in [bertie, if is_cat { clara } else { flo }] {
     drag_to_prop(tab, pup, if is_cat { :cats_tail } else { :tassel })
   }
 

@@ -1,5 +1,6 @@
 import /site/src/rules/calamities { Calamity }
 import /site/src/rules/cast { Prop }
+import /site/src/rules/roll_call { alfie, amos, bertie, felix, flo }
 import /site/src/stage/body { Body }
 import /site/src/stage/continuity { Shoot }
 import /site/src/stage/rehearsal { drop_at, drop_feather }
@@ -8,10 +9,10 @@ import /site/src/stage/strays { feather_of, offer_feather, sneeze, wanted_by }
 
 test "a click on a pup that hangs from a balloon picks that pup, and not the one below" {
   var party = Party(1)
-  drop_at(edit party, 16, party.end_of(:prop(:white_balloon)))
+  drop_at(edit party, flo, party.end_of(:prop(:white_balloon)))
   party.advance(4.5)
-  expect party.pups[17].rump.y > 150.0
-  expect pup_at(party, project(party.pups[17].middle())) == 17
+  expect party.pups[felix].rump.y > 150.0
+  expect pup_at(party, project(party.pups[felix].middle())) == felix
 }
 
 test "however a chain is turned or tilted, a pup is picked from its link to its middle, as drawn" (
@@ -28,21 +29,21 @@ test "however a chain is turned or tilted, a pup is picked from its link to its 
   }
 
   // A chain that's seen end on has its pups on top of each other.
-  pose = Pose.of(party.pups[1])
+  pose = Pose.of(party.pups[alfie])
   if pose.back.length() < pose.size / 4.0 { return }
-  for along in [0.0, 0.25, 0.5] { expect pup_at(party, pose.at(along, 0.35)) == 1 }
+  for along in [0.0, 0.25, 0.5] { expect pup_at(party, pose.at(along, 0.35)) == alfie }
 }
 
 test "the tassel is clear of the dancers and the balloons, and pointing at it finds it" {
   var party = Party(1)
-  sneeze(edit party, 4)
+  sneeze(edit party, amos)
   for _ in 0..240 {
     party.advance(0.5)
     tip = party.end_of(:prop(:tassel))
     for height in [0.0, 80.0] {
       place = feather_spot(party, project(tip.at_height(height)))
-      offer_feather(edit party, 4, :moved(place))
-      expect wanted_by(party, 4)?.lead == :prop(:tassel)
+      offer_feather(edit party, amos, :moved(place))
+      expect wanted_by(party, amos)?.lead == :prop(:tassel)
     }
 
     // A shoe hides what's behind it.
@@ -57,10 +58,10 @@ test "the tassel is clear of the dancers and the balloons, and pointing at it fi
 
 test "pointing at the white balloon finds its string while it's clear, too" {
   var shoot = Shoot { party: Party(1) }
-  shoot.bring_about(each(Calamity.cat, :cake), [16, 5])
+  shoot.bring_about(each(Calamity.cat, :cake), [flo, bertie])
   shoot.roll(each(10, 160))
-  sneeze(edit shoot.party, 4)
+  sneeze(edit shoot.party, amos)
   balloon = project(shoot.party.cords[Int(Prop.white_balloon)].knot()) - dot(0.0, 120.0)
-  drop_feather(edit shoot.party, 4, feather_spot(shoot.party, balloon))
-  expect feather_of(shoot.party, 4) == :riding(:prop(:white_balloon))
+  drop_feather(edit shoot.party, amos, feather_spot(shoot.party, balloon))
+  expect feather_of(shoot.party, amos) == :riding(:prop(:white_balloon))
 }

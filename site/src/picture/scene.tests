@@ -1,3 +1,4 @@
+import /site/src/rules/roll_call { ada, bertie, cecil, flo }
 import /site/src/stage/continuity { Shoot }
 import /site/src/stage/rehearsal { drop_at }
 import /site/src/stage/space { Point }
@@ -5,11 +6,11 @@ import /site/src/stage/strays
 
 test "every shrew is drawn once and in the frame, whether it's flying, waltzing or loose" {
   var party = Party(1)
-  drop_at(edit party, 0, party.end_of(:prop(:white_balloon)))
-  drop_at(edit party, 5, Point { x: -1300.0, z: 1400.0 })
+  drop_at(edit party, ada, party.end_of(:prop(:white_balloon)))
+  drop_at(edit party, bertie, Point { x: -1300.0, z: 1400.0 })
   party.advance(4.5)
-  strays.sneeze(edit party, 10)
-  expect party.pups[0].nose.y > 200.0 and party.story.chains.lead_of(5) is :ring(_)
+  strays.sneeze(edit party, cecil)
+  expect party.pups[ada].nose.y > 200.0 and party.story.chains.lead_of(bertie) is :ring(_)
 
   drawn = figures(party).map(((_, figure)) => figure)
   for pup in all_pups { expect drawn.count(figure => figure == :pup(pup)) == 1 }
@@ -25,7 +26,7 @@ test "the white balloon clears before the cat leaps or the cake falls, and fades
   var shoot = Shoot { party: Party(1) }
   calamity = each(Calamity.all)
   expect balloon_clearness(shoot.party) == 0.0
-  shoot.bring_about(calamity, [16, 5])
+  shoot.bring_about(calamity, [flo, bertie])
   while shoot.party.story.calamities.age(calamity) is some(age) {
     clearness = balloon_clearness(shoot.party)
     match calamity {

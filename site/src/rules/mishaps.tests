@@ -1,5 +1,6 @@
 import ./calamities { Calamity }
 import ./chains { Lead }
+import ./roll_call { ada, agnes, alfie, bertie, clara, flo }
 
 // Joins the pups and their followers into one chain, which takes `target`, or else its own end.
 fn after_joining(pups: [Pup], target: Lead?) -> List<Mishap> {
@@ -14,16 +15,16 @@ fn after_joining(pups: [Pup], target: Lead?) -> List<Mishap> {
   Mishap.all.filter(mishap => mishap.is_happening(story))
 }
 
-expect after_joining([2], :mother(:acorn)) == []
-expect after_joining([2], :mother(:bobbin)) == [:wrong_family]
+expect after_joining([agnes], :mother(:acorn)) == []
+expect after_joining([agnes], :mother(:bobbin)) == [:wrong_family]
 
-expect Prop.all.flat_map(prop => after_joining([2], :prop(prop)))
+expect Prop.all.flat_map(prop => after_joining([agnes], :prop(prop)))
   == [:shoelace, :shoelace, :ribbon, :streamer, :streamer, :balloon, :balloon, :mouse, :cat]
 
-// The first three families have five, four and three pups, starting at 0, 5 and 9.
-expect after_joining([0, 5], none) == [:waltz]
-expect after_joining([1, 5, 9], none) == [:waltz, :grand_waltz]
-expect after_joining([0, 5, 9], :prop(:cats_tail)) == [:cat, :conga]
+// The first three families have five, four and three pups.
+expect after_joining([ada, bertie], none) == [:waltz]
+expect after_joining([alfie, bertie, clara], none) == [:waltz, :grand_waltz]
+expect after_joining([ada, bertie, clara], :prop(:cats_tail)) == [:cat, :conga]
 
 test "pandemonium takes all twelve families" {
   youngest = Family.all.filter_map(family => family.litter().last())
@@ -34,7 +35,7 @@ test "pandemonium takes all twelve families" {
 test "each calamity has a scene, which gives its mark and happens when it starts" {
   calamity = each(Calamity.all)
   var story = Story()
-  for pup in [0, 16] {
+  for pup in [ada, flo] {
     _ = story.sneeze(pup)
     story.clamp(pup, :prop(calamity.prop))
   }

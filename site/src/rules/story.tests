@@ -1,8 +1,9 @@
 import ./cards { Sighting, Tally }
+import ./roll_call { ada, agnes, amos, archie, bunty }
 
 test "a false card is refused" {
   var story = Story()
-  _ = story.sneeze(2)
+  _ = story.sneeze(agnes)
   expect not story.show(:all_home)
   expect not story.show(:count(Tally { family: :acorn, own: 3, strangers: 0 }))
   expect not story.show(:count(Tally { family: :acorn, own: 1, strangers: 1 }))
@@ -11,54 +12,54 @@ test "a false card is refused" {
 
 test "a card comes down when it stops being true, and not before" {
   var story = Story()
-  _ = story.sneeze(2)
+  _ = story.sneeze(agnes)
   expect story.show(:count(Tally { family: :acorn, own: 2, strangers: 0 }))
-  _ = story.sneeze(8)
+  _ = story.sneeze(bunty)
   expect story.card is not none
-  story.clamp(8, :mother(:acorn))
+  story.clamp(bunty, :mother(:acorn))
   expect story.card is none
 
-  expect story.show(:news(Sighting.of(story.chains, 8)))
-  story.fetch(8)
+  expect story.show(:news(Sighting.of(story.chains, bunty)))
+  story.fetch(bunty)
   expect story.card is none
 }
 
 test "a close-up is owed whether a pup is fetched or finds its own way back" {
   var story = Story()
-  _ = story.sneeze(3)
-  story.clamp(3, :prop(:cats_tail))
+  _ = story.sneeze(archie)
+  story.clamp(archie, :prop(:cats_tail))
   expect story.reunions.is_empty()
-  story.fetch(3)
-  number = story.sneeze(8)
-  story.clamp(8, :mother(:bobbin))
+  story.fetch(archie)
+  number = story.sneeze(bunty)
+  story.clamp(bunty, :mother(:bobbin))
   expect story.reunions == [
-    Reunion { pups: [3, 4], from: :prop(:cats_tail) },
-    Reunion { pups: [8], from: :loose(number) },
+    Reunion { pups: [archie, amos], from: :prop(:cats_tail) },
+    Reunion { pups: [bunty], from: :loose(number) },
   ]
 }
 
 test "cards come and go without costing anyone a close-up" {
   var story = Story()
-  for pup in [4, 8] {
+  for pup in [amos, bunty] {
     _ = story.sneeze(pup)
     story.fetch(pup)
   }
 
   expect story.show(:all_home)
   story.take_card_down()
-  expect story.reunions.map(reunion => reunion.pups) == [[4], [8]]
+  expect story.reunions.map(reunion => reunion.pups) == [[amos], [bunty]]
 }
 
 test "a calamity's card is refused unless it's owed, goes up once, and outlasts a sneeze" {
   var story = Story()
-  _ = story.sneeze(0)
-  story.clamp(0, :prop(:grooms_lace))
+  _ = story.sneeze(ada)
+  story.clamp(ada, :prop(:grooms_lace))
   culprits = Team { calamity: :shoe, pups: 5, mothers: [] }
   story.pass_time(:shoe, [], 1.0)
   expect not story.show(:blame(culprits))
   story.pass_time(:shoe, [:acorn], 10.0)
   expect not story.show(:blame(Team { ..culprits, mothers: [:acorn] }))
   expect story.show(:blame(culprits))
-  _ = story.sneeze(0)
+  _ = story.sneeze(ada)
   expect story.card == :blame(culprits) and not story.show(:blame(culprits))
 }

@@ -1,5 +1,6 @@
 import ./calamities { Calamity }
 import ./chains { Chains, Place }
+import ./roll_call { ada, agnes, alfie, amos, archie, bea, cecil, wren }
 
 // Mrs. Acorn got five pups.
 fn acorn_counts(own: Size, strangers: Size) -> Text {
@@ -64,7 +65,7 @@ test "every count that any mother could make reads back as the right numbers" {
 }
 
 fn news_of_ada(lead: Lead, index: Size, chain_size: Size) -> Text {
-  of_card(:news(Sighting { pup: 0, place: Place { lead, index }, chain_size })).together()
+  of_card(:news(Sighting { pup: ada, place: Place { lead, index }, chain_size })).together()
 }
 
 expect news_of_ada(:prop(:cats_tail), 0, 3)
@@ -113,15 +114,15 @@ test "news counts just the pups behind, or everyone in a waltz" {
   }
 }
 
-expect of_reunion(Reunion { pups: [2, 3, 4], from: :prop(:white_balloon) })
+expect of_reunion(Reunion { pups: [agnes, archie, amos], from: :prop(:white_balloon) })
   == "Mrs. Acorn got Agnes, Archie and Amos back from the white balloon."
 
-expect of_reunion(Reunion { pups: [6], from: :mother(:acorn) })
+expect of_reunion(Reunion { pups: [bea], from: :mother(:acorn) })
   == "Mrs. Bobbin got Bea back from Mrs. Acorn."
 
 test "a close-up says where the pup came from, and nothing if it was only loose" {
   leads = [Lead.loose(1), :ring(1)] + Prop.all.map(prop => Lead.prop(prop))
-  expect leads.map(from => of_reunion(Reunion { pups: [47], from })) == [
+  expect leads.map(from => of_reunion(Reunion { pups: [wren], from })) == [
     "Widow Winkle got Wren back again.",
     "Widow Winkle got Wren back from the waltz.",
     "Widow Winkle got Wren back from the groom’s shoelace.",
@@ -140,14 +141,16 @@ test "a close-up says where the pup came from, and nothing if it was only loose"
 test "the cast list places a family's strays in each kind of chain, and nobody else's" {
   var chains = Chains()
   for (pup, target) in [
-    (4, Lead.mother(:bobbin)), (3, :prop(:cats_tail)), (10, :prop(:cats_tail)),
+    (amos, Lead.mother(:bobbin)),
+    (archie, Lead.prop(:cats_tail)),
+    (cecil, Lead.prop(:cats_tail)),
   ] {
     _ = chains.sneeze(pup)
     chains.clamp(pup, target)
   }
 
-  chains.clamp(2, :loose(chains.sneeze(2)))
-  _ = chains.sneeze(1)
+  chains.clamp(agnes, :loose(chains.sneeze(agnes)))
+  _ = chains.sneeze(alfie)
   expect of_absentees(chains, :acorn)
     == "Amos, behind Mrs. Bobbin. Archie, on the cat’s tail. Agnes, waltzing. Alfie, at large."
   expect of_absentees(chains, :bobbin) == "Nobody."

@@ -1,3 +1,5 @@
+import /site/src/rules/roll_call { ada }
+
 fn pitches_on(beat: Size, is_worried: Bool) -> List<Int> {
   notes_on(beat, is_worried).map(note => note.pitch)
 }
@@ -9,8 +11,8 @@ expect pitches_on(4, false) == [55, 64]
 test "the waltz turns minor for a stray, and gives way to a calamity until it's over" {
   var story = Story()
   expect music_for(story, 2) == notes_on(2, false)
-  _ = story.sneeze(0)
-  story.clamp(0, :prop(:grooms_lace))
+  _ = story.sneeze(ada)
+  story.clamp(ada, :prop(:grooms_lace))
   expect music_for(story, 2) == notes_on(2, true)
   story.pass_time(:shoe, [], 1.0)
   expect music_for(story, 2).map(note => note.pitch) == [62, 68, 65, 71, 38]

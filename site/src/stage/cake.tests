@@ -1,16 +1,15 @@
+import /site/src/rules/roll_call { bertie, flo, ned }
 import ./continuity { Shoot }
 import ./party { Party }
 import ./strays
 import ./rehearsal
-
-const ned = 34
 
 test "the cake falls clear of a pup that's kept as near as he can get, and is put back in time" {
   var shoot = Shoot { party: Party(1) }
   nearest = crash_site.in_bounds()
   rehearsal.drop_at(edit shoot.party, ned, nearest)
   strays.offer_feather(edit shoot.party, ned, :moved(nearest))
-  shoot.bring_about(:cake, [16, 5])
+  shoot.bring_about(:cake, [flo, bertie])
 
   var steps_in_ruins = 0
   while shoot.party.story.calamities.is_running(:cake) {
@@ -30,7 +29,7 @@ test "the cake falls clear of a pup that's kept as near as he can get, and is pu
 test "wherever the dancers were, none is in front of the cake when it lands" {
   var shoot = Shoot { party: Party(1) }
   shoot.party.advance(F64(each(0..8)) * 3.3)
-  shoot.bring_about(:cake, [16, 5])
+  shoot.bring_about(:cake, [flo, bertie])
   while shoot.party.cake.since_crash is none { shoot.roll(1) }
 
   // This is how far to the right the camera sees each, since it's 800 in front of the floor.

@@ -1,4 +1,5 @@
 import /site/src/rules/cast { Prop }
+import /site/src/rules/roll_call { ada, agnes, amos, bertie, clara, wren }
 import ./continuity { Shoot }
 import ./party { Party }
 import ./strays
@@ -6,7 +7,7 @@ import ./rehearsal
 
 test "the cat crosses the floor and comes back, with the pups and their mother streaming behind" {
   var shoot = Shoot { party: Party(1) }
-  rehearsal.drop_at(edit shoot.party, 0, shoot.party.end_of(:prop(:cats_tail)))
+  rehearsal.drop_at(edit shoot.party, ada, shoot.party.end_of(:prop(:cats_tail)))
   while not shoot.party.cat.is_up { shoot.roll(1) }
 
   var furthest = -1000.0, steps_flying = 0
@@ -14,10 +15,10 @@ test "the cat crosses the floor and comes back, with the pups and their mother s
     party = copy shoot.party
     tail = party.cords[Int(Prop.cats_tail)]
     expect tail.knot().distance_to(party.cat.tail) < 0.001
-    expect party.pups[0].nose.distance_to(tail.tip()) < 20.0
-    expect party.mother(:acorn).body.nose.distance_to(party.pups[4].rump) < 45.0
+    expect party.pups[ada].nose.distance_to(tail.tip()) < 20.0
+    expect party.mother(:acorn).body.nose.distance_to(party.pups[amos].rump) < 45.0
     furthest = max(furthest, party.cat.paws.place.x)
-    if party.pups[2].nose.y > 20.0 { steps_flying += 1 }
+    if party.pups[agnes].nose.y > 20.0 { steps_flying += 1 }
     shoot.roll(1)
   }
 
@@ -30,17 +31,17 @@ test "the cat crosses the floor and comes back, with the pups and their mother s
 test "a pup that's kept in her way isn't trodden on, and doesn't keep her from her stool" {
   var shoot = Shoot { party: Party(1) }
   place = Cat.at(each(2.0, 4.4, 7.0, 8.9)).paws.place.flat()
-  rehearsal.drop_at(edit shoot.party, 47, place)
-  strays.offer_feather(edit shoot.party, 47, :moved(place))
-  shoot.bring_about(:cat, [5, 9])
+  rehearsal.drop_at(edit shoot.party, wren, place)
+  strays.offer_feather(edit shoot.party, wren, :moved(place))
+  shoot.bring_about(:cat, [bertie, clara])
   shoot.roll(380)
-  expect shoot.party.pups[47].nose.distance_to(place) < 1.0
+  expect shoot.party.pups[wren].nose.distance_to(place) < 1.0
   expect shoot.party.cat.paws.place.distance_to(stool) < 0.001 and not shoot.party.cat.is_up
 }
 
 test "a dancer leaps as she goes by" {
   var shoot = Shoot { party: Party(1) }
-  shoot.bring_about(:cat, [5, 9])
+  shoot.bring_about(:cat, [bertie, clara])
   shoot.roll(40)
   var near_misses = 0
   while shoot.party.cat.is_up {

@@ -2,19 +2,15 @@
 import /site/src/rules/calamities { Calamity }
 import /site/src/rules/cast { Prop, Pup, all_pups }
 import /site/src/rules/chains { Lead }
+import /site/src/rules/roll_call {
+  ada, agnes, alfie, amos, archie, basil, bea, bertie, bunty, cecil, clara, cora, fay, felix, fern,
+  fitz, flo, freddie, ned, nell, norris,
+}
 import ./continuity { Shoot }
 import ./party { Party }
 import ./rehearsal { drop_feather }
 import ./space
 import ./strays { feather_of }
-
-const bertie = 5
-const basil = 7
-const bunty = 8
-const clara = 9
-const cecil = 10
-const flo = 16
-const ned = 34
 
 fn fresh_film() -> Shoot { Shoot { party: Party(1) } }
 
@@ -40,7 +36,7 @@ test "Clara takes whichever prop was chosen, whenever that was, and her follower
   prop = each(Prop.all)
   send(edit shoot, clara, :prop(prop))
   roll_until_it_bites(edit shoot, clara)
-  expect shoot.party.story.chains.line(:prop(prop)) == [9, 10, 11]
+  expect shoot.party.story.chains.line(:prop(prop)) == [clara, cecil, cora]
   expect feather_of(shoot.party, clara) is none
 }
 
@@ -56,7 +52,8 @@ test "Ned passes nearer tails, and takes Bunty's rump although she has strolled 
     shoot.roll(1)
   }
 
-  expect shoot.party.story.chains.line(:mother(:bobbin)) == [5, 6, 7, 8, 34, 35, 36]
+  expect shoot.party.story.chains.line(:mother(:bobbin))
+    == [bertie, bea, basil, bunty, ned, nell, norris]
   expect passed.size > 3 and shoot.party.pups[bunty].rump.distance_to(chosen_at) > 100.0
 }
 
@@ -75,7 +72,8 @@ test "two chains that are sent to the tassel together both join it, and bring do
   var shoot = fresh_film()
   for pup in [flo, bertie] { send(edit shoot, pup, :prop(:tassel)) }
   for pup in [flo, bertie] { roll_until_it_bites(edit shoot, pup) }
-  (fennels, bobbins): (List<Pup>, List<Pup>) = ([16, 17, 18, 19, 20, 21], [5, 6, 7, 8])
+  fennels: List<Pup> = [flo, felix, fern, freddie, fay, fitz]
+  bobbins: List<Pup> = [bertie, bea, basil, bunty]
   line = shoot.party.story.chains.line(:prop(:tassel))
   expect line == fennels + bobbins or line == bobbins + fennels
   shoot.roll(540)
@@ -114,7 +112,7 @@ test "a plain click on Cecil chooses nothing, and he takes the tail that he land
   strays.let_go(edit shoot.party, cecil)
   expect feather_of(shoot.party, cecil) is none
   roll_until_it_bites(edit shoot, cecil)
-  expect shoot.party.story.chains.line(:prop(:tassel)) == [10, 11]
+  expect shoot.party.story.chains.line(:prop(:tassel)) == [cecil, cora]
 }
 
 test "a pup that's sent to its own end waltzes, unless it's first left with too few" {
@@ -122,7 +120,7 @@ test "a pup that's sent to its own end waltzes, unless it's first left with too 
   strays.sneeze(edit shoot.party, clara)
   send(edit shoot, clara, shoot.party.story.chains.lead_of(clara))
   is_cut_short = each(false, true)
-  if is_cut_short { strays.sneeze(edit shoot.party, 11) }
+  if is_cut_short { strays.sneeze(edit shoot.party, cora) }
   expect (feather_of(shoot.party, clara) is none) == is_cut_short
   roll_until_it_bites(edit shoot, clara)
   expect (shoot.party.story.chains.lead_of(clara) is :ring(_)) != is_cut_short
@@ -136,7 +134,8 @@ test "if the chosen chain closes into a waltz, the feather goes, and the pup tak
   roll_until_it_bites(edit shoot, bertie)
   expect feather_of(shoot.party, ned) is none
   roll_until_it_bites(edit shoot, ned)
-  expect shoot.party.story.chains.line(shoot.party.story.chains.lead_of(bertie)) == [5, 6, 7, 8]
+  expect shoot.party.story.chains.line(shoot.party.story.chains.lead_of(bertie))
+    == [bertie, bea, basil, bunty]
 }
 
 test "if the chosen chain is loose and takes hold of another, the feather stays on its end" {
@@ -146,12 +145,13 @@ test "if the chosen chain is loose and takes hold of another, the feather stays 
   roll_until_it_bites(edit shoot, bertie)
   expect feather_of(shoot.party, ned) == :riding(:prop(:white_streamer))
   roll_until_it_bites(edit shoot, ned)
-  expect shoot.party.story.chains.line(:prop(:white_streamer)) == [5, 6, 7, 8, 34, 35, 36]
+  expect shoot.party.story.chains.line(:prop(:white_streamer))
+    == [bertie, bea, basil, bunty, ned, nell, norris]
 }
 
 test "two chains that are sent after each other join up, and waltz if there are three pups" {
   var shoot = fresh_film()
-  pair = [each(bertie, basil, bunty), each(flo, 21, ned)]
+  pair = [each(bertie, basil, bunty), each(flo, fitz, ned)]
   for pup in pair { strays.sneeze(edit shoot.party, pup) }
   chains = pair.map(pup => shoot.party.story.chains.lead_of(pup))
   size = chains.sum(chain => shoot.party.story.chains.line(chain).size)
@@ -165,7 +165,7 @@ test "two chains that are sent after each other join up, and waltz if there are 
 test "a balloon waits for a pup that's on its way, and then takes both up" {
   var shoot = fresh_film()
   balloon = Lead.prop(each(Prop.white_balloon, :striped_balloon))
-  (early, late) = (36, 35)
+  (early, late) = (norris, nell)
   send(edit shoot, early, balloon)
   strays.sneeze(edit shoot.party, late)
   strays.offer_feather(edit shoot.party, late, :moved(space.Point { x: 1400.0, z: 1400.0 }))
@@ -173,7 +173,7 @@ test "a balloon waits for a pup that's on its way, and then takes both up" {
   while shoot.party.end_of(balloon).y < 50.0 { shoot.roll(1) }
   send(edit shoot, late, balloon)
   roll_until_it_bites(edit shoot, late)
-  expect shoot.party.story.chains.line(balloon) == [36, 35]
+  expect shoot.party.story.chains.line(balloon) == [norris, nell]
   shoot.roll(100)
   expect shoot.party.pups[late].rump.y > 60.0
 }
@@ -199,7 +199,7 @@ test "if a sneeze leaves the chosen end high in the air, the pup waits on the fl
 
   expect shoot.party.pups[clara].nose.distance_to(shoot.party.end_of(balloon).flat()) < 1.0
   roll_until_it_bites(edit shoot, clara)
-  expect shoot.party.story.chains.line(balloon) == [line[0], 9, 10, 11]
+  expect shoot.party.story.chains.line(balloon) == [line[0], clara, cecil, cora]
 }
 
 // A pup that's pressed, the prop or the pup whose chain its feather is let go on, and the steps
@@ -245,11 +245,12 @@ test "however their errands cross, no feather misleads, and every pup soon bites
 
 test "a lone pup that's bitten by the lone pup it chose loses its feather, whoever joins next" {
   var shoot = Shoot { party: Party(2) }
-  run(edit shoot, [(1, :click, 1), (2, :click, 0), (0, :click, 0)])
-  run(edit shoot, [(2, :pup(0), 0), (0, :pup(0), 0), (1, :pup(0), 0)])
-  roll_until_it_bites(edit shoot, 1)
-  expect shoot.party.story.chains.line(shoot.party.story.chains.lead_of(0)) == [0, 1, 2, 3, 4]
-  expect feather_of(shoot.party, 0) is none
+  run(edit shoot, [(alfie, :click, 1), (agnes, :click, 0), (ada, :click, 0)])
+  run(edit shoot, [(agnes, :pup(ada), 0), (ada, :pup(ada), 0), (alfie, :pup(ada), 0)])
+  roll_until_it_bites(edit shoot, alfie)
+  expect shoot.party.story.chains.line(shoot.party.story.chains.lead_of(ada))
+    == [ada, alfie, agnes, archie, amos]
+  expect feather_of(shoot.party, ada) is none
 }
 
 test "all forty-eight can be on their way to one prop at once, and all take it" {

@@ -2,6 +2,7 @@
 // are written out here, and not taken from the code. A pup is 43 long, and scampers 16 in a step.
 import /site/src/rules/calamities { Calamity }
 import /site/src/rules/cast { Family, Prop, Pup, all_pups, family_of }
+import /site/src/rules/roll_call { ada, agnes, alfie, amos, archie }
 import ./dancers { Guest }
 import ./party { Party }
 import ./prompter { Prompter }
@@ -127,7 +128,7 @@ fn Shoot.watch_mother(edit self, before: Party, family: Family) {
 test "a mother walks up to her pups before she tows them, whatever they're holding" {
   var shoot = Shoot { party: Party(1) }
   prop = each(Prop.all)
-  drop_at(edit shoot.party, 2, shoot.party.end_of(:prop(prop)).flat())
+  drop_at(edit shoot.party, agnes, shoot.party.end_of(:prop(prop)).flat())
 
   // These three and their mother pull off the groom's shoe, and she has to wait for that.
   shoot.roll(if prop == :grooms_lace { 1000 } else { 600 })
@@ -136,7 +137,7 @@ test "a mother walks up to her pups before she tows them, whatever they're holdi
 
 test "a balloon is hauled down before its riders let go" {
   var shoot = Shoot { party: Party(1) }
-  rider = each(0, 4)
+  rider = each(ada, amos)
   drop_at(
     edit shoot.party,
     rider,
@@ -150,17 +151,17 @@ test "a balloon is hauled down before its riders let go" {
 
 test "if the pup that a mother is tugging is sneezed away, she has to take hold of the rest" {
   var shoot = Shoot { party: Party(1) }
-  drop_at(edit shoot.party, 0, shoot.party.end_of(:prop(:tassel)))
+  drop_at(edit shoot.party, ada, shoot.party.end_of(:prop(:tassel)))
   while shoot.party.mother(:acorn).mood is not :tugging(_) { shoot.roll(1) }
   shoot.roll(each(1, 30, 54))
-  strays.sneeze(edit shoot.party, 1)
+  strays.sneeze(edit shoot.party, alfie)
   shoot.roll(80)
-  expect shoot.party.story.chains.is_home(0)
+  expect shoot.party.story.chains.is_home(ada)
 }
 
 test "two mothers who have each other's pups both get them back" {
   var shoot = Shoot { party: Party(1) }
-  (acorn, bobbin) = (each(0..5), each(5..9))
+  (acorn, bobbin) = (each(Family.acorn.litter()), each(Family.bobbin.litter()))
   for pup in [acorn, bobbin] { strays.sneeze(edit shoot.party, pup) }
   shoot.party.story.clamp(acorn, :mother(:bobbin))
   shoot.party.story.clamp(bobbin, :mother(:acorn))
@@ -196,9 +197,9 @@ test "nor when one long chain has brothers and sisters at both ends" {
   set_time_limit(120s)
   var shoot = Shoot { party: Party(3) }
   for pup in all_pups { strays.sneeze(edit shoot.party, pup) }
-  own_end = shoot.party.story.chains.lead_of(2)
-  for pup in all_pups[3..] + all_pups[..2] { shoot.party.story.clamp(pup, own_end) }
-  shoot.party.story.clamp(2, each(own_end, :mother(:winkle), :prop(:striped_balloon)))
+  own_end = shoot.party.story.chains.lead_of(agnes)
+  for pup in all_pups[agnes + 1..] + all_pups[..agnes] { shoot.party.story.clamp(pup, own_end) }
+  shoot.party.story.clamp(agnes, each(own_end, :mother(:winkle), :prop(:striped_balloon)))
   shoot.roll(2400)
   expect shoot.party.story.chains.stray_count() == 0
 }

@@ -1,4 +1,4 @@
-import /site/src/rules/chains { Lead }
+import /site/src/rules/roll_call { ada, posy, tilly, wilf }
 import ./strays
 
 test "a backlog of forty-eight reunions is all shown, in order, within a minute" {
@@ -52,15 +52,12 @@ test "a sneeze alone can complete a scene" {
 
 test "so can a rescue, by making a chain of twelve" {
   var party = Party(1)
-  for (pup, target) in [
-    (0, Lead.prop(:silver_streamer)), (40, :mother(:acorn)), (41, :mother(:acorn)),
-    (44, :mother(:acorn)),
-  ] {
+  for pup in [ada, posy, tilly, wilf] {
     strays.sneeze(edit party, pup)
-    party.story.clamp(pup, target)
+    party.story.clamp(pup, if pup == ada { :prop(:silver_streamer) } else { :mother(:acorn) })
   }
 
-  while not party.story.chains.is_home(0) { party.advance(0.025) }
+  while not party.story.chains.is_home(ada) { party.advance(0.025) }
   expect party.story.chains.line(:mother(:acorn)).size == 13
   expect party.director.filmed.has(:conga)
 }

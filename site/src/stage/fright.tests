@@ -1,3 +1,4 @@
+import /site/src/rules/roll_call { ada, flo }
 import ./continuity { Shoot }
 import ./dancers { Guest }
 import ./party { Party }
@@ -5,7 +6,7 @@ import ./party { Party }
 test "the dancers jump at any calamity, stop, and take up the waltz again on the bar" {
   var shoot = Shoot { party: Party(1) }
   shoot.roll(each(0, 20, 40))
-  shoot.bring_about(each(Calamity.all), [0, 16])
+  shoot.bring_about(each(Calamity.all), [ada, flo])
   edit party = shoot.party
   party.advance(0.35)
   expect party.feet().all(shoe => shoe.place.y > 60.0)

@@ -1,3 +1,4 @@
+import /site/src/rules/roll_call { ada, wren }
 import ./continuity { Shoot }
 import ./party { Party }
 import ./strays
@@ -7,7 +8,7 @@ fn shoes_of(shoot: Shoot) -> List<Shoe> { shoot.party.dancers[0].shoes }
 test "wherever the groom is, his shoe comes off, he hops about in his sock, and he gets it back on" {
   var shoot = Shoot { party: Party(1) }
   shoot.party.advance(F64(each(0..8)) * 6.7)
-  shoot.bring_about(:shoe, [0])
+  shoot.bring_about(:shoe, [ada])
   var hops = 0, furthest = 0.0
   for _ in 0..400 {
     before = shoes_of(shoot)
@@ -29,15 +30,15 @@ test "wherever the groom is, his shoe comes off, he hops about in his sock, and 
 
 test "a pup that's kept under the lost shoe or either foot isn't hurt, and doesn't delay him" {
   var shoot = Shoot { party: Party(1) }
-  strays.sneeze(edit shoot.party, 47)
-  strays.offer_feather(edit shoot.party, 47, :moved(clearing))
-  shoot.bring_about(:shoe, [0])
+  strays.sneeze(edit shoot.party, wren)
+  strays.offer_feather(edit shoot.party, wren, :moved(clearing))
+  shoot.bring_about(:shoe, [ada])
   foot = each(0..3)
   var steps_under = 0
   while shoes_of(shoot).size == 3 {
     place = shoes_of(shoot)[foot].place.flat()
-    strays.offer_feather(edit shoot.party, 47, :moved(place))
-    if shoot.party.pups[47].nose.distance_to(place) < 40.0 { steps_under += 1 }
+    strays.offer_feather(edit shoot.party, wren, :moved(place))
+    if shoot.party.pups[wren].nose.distance_to(place) < 40.0 { steps_under += 1 }
     shoot.roll(1)
   }
 

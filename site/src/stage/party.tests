@@ -1,4 +1,5 @@
 import math
+import /site/src/rules/roll_call { ada, amos, flo, walter, wren }
 import ./rehearsal { drop_at, expect_everyone_safe }
 
 test "undisturbed families stroll about safely, nose to tail" {
@@ -6,8 +7,8 @@ test "undisturbed families stroll about safely, nose to tail" {
   for _ in 0..2400 {
     party.advance(0.025)
     expect_everyone_safe(party)
-    expect party.pups[0].nose.distance_to(party.mothers[0].body.rump) < 1.0
-    expect party.pups[47].nose.distance_to(party.pups[46].rump) < 1.0
+    expect party.pups[ada].nose.distance_to(party.mother(:acorn).body.rump) < 1.0
+    expect party.pups[wren].nose.distance_to(party.pups[walter].rump) < 1.0
   }
 
   expect party.story.chains.stray_count() == 0 and party.story.card is none
@@ -31,18 +32,18 @@ fn shoe_over(party: Party, pup: Pup) -> Shoe? {
 
 test "a pup that sneezes under a shoe doesn't hop into the sole" {
   var party = Party(1)
-  party.pups[4] = Body(party.feet()[1].place.flat(), Point { z: 1.0 }, pup_length)
-  strays.sneeze(edit party, 4)
+  party.pups[amos] = Body(party.feet()[1].place.flat(), Point { z: 1.0 }, pup_length)
+  strays.sneeze(edit party, amos)
   party.advance(0.25)
-  expect party.pups[4].nose.y > 80.0
-  expect shoe_over(party, 4) is some(shoe) and shoe.place.y > party.pups[4].nose.y
+  expect party.pups[amos].nose.y > 80.0
+  expect shoe_over(party, amos) is some(shoe) and shoe.place.y > party.pups[amos].nose.y
 }
 
 test "a lace goes up with a shoe that's waiting for a shrew" {
   var party = Party(1)
   party.advance(1.3)
   expect party.feet()[0].place.y < 1.0
-  drop_at(edit party, 4, party.feet()[0].place)
+  drop_at(edit party, amos, party.feet()[0].place)
   party.advance(0.025)
   expect party.cords[Int(Prop.grooms_lace)].knot().y.is_near(70.0 + 112.0, 1.0)
 }
@@ -65,13 +66,13 @@ test "a balloon never drifts among the dancers" {
 test "nobody waltzes through the pups on a balloon" {
   var party = Party(1)
   party.advance(35.0)
-  drop_at(edit party, 16, party.end_of(:prop(:striped_balloon)))
+  drop_at(edit party, flo, party.end_of(:prop(:striped_balloon)))
   for _ in 0..200 {
     party.advance(0.025)
-    expect shoe_over(party, 16) is none
+    expect shoe_over(party, flo) is none
   }
 
-  expect party.pups[16].nose.y > 200.0
+  expect party.pups[flo].nose.y > 200.0
 }
 
 test "every family is still on the move when the film has run by itself for five minutes" {

@@ -1,19 +1,14 @@
 // Calamities from start to finish. A Shoot checks every step, and takes 40 to a second.
 import /site/src/rules/cast { Pup }
+import /site/src/rules/roll_call {
+  ada, alfie, amos, archie, bertie, cecil, clara, cora, digby, fitz, flo, gertie, giles, gus,
+  horace, monty, nell,
+}
 import ./cake { Cake }
 import ./continuity { Shoot }
 import ./strays
 import ./space { Point }
 import ./rehearsal
-
-const ada = 0
-const archie = 3
-const bertie = 5
-const clara = 9
-const cecil = 10
-const flo = 16
-const fitz = 21
-const gus = 22
 
 fn fresh_film() -> Shoot { Shoot { party: Party(1) } }
 
@@ -75,7 +70,7 @@ test "three pups pull off the groom's shoe once their mother tugs, and she then 
   roll_until(edit shoot, party => is_tugging(party, :crumpet))
   expect_to_start_in_a_second(edit shoot, :shoe)
   while is_running(shoot.party, :shoe) {
-    expect shoot.party.story.chains.line(:prop(:grooms_lace)) == [9, 10, 11]
+    expect shoot.party.story.chains.line(:prop(:grooms_lace)) == [clara, cecil, cora]
     expect is_tugging(shoot.party, :crumpet)
     shoot.roll(1)
   }
@@ -136,10 +131,10 @@ test "the cat's card names those who woke her, whoever is sneezed off afterwards
   shoot.roll(each(90, 160, 230))
   strays.sneeze(edit shoot.party, archie)
   roll_until(edit shoot, party => party.story.chains.grip(archie) != :nothing)
-  expect is_running(shoot.party, :cat) and shoot.party.story.chains.grip(4) == :pup(archie)
+  expect is_running(shoot.party, :cat) and shoot.party.story.chains.grip(amos) == :pup(archie)
 
   roll_until(edit shoot, party => party.story.card is some(:blame(_)))
-  strays.sneeze(edit shoot.party, 1)
+  strays.sneeze(edit shoot.party, alfie)
   expect shoot.party.story.card is some(:blame(_))
   finish(edit shoot)
   expect shoot.prompter.blames == ["Five pups and Mrs. Acorn woke the cat."]
@@ -157,12 +152,12 @@ test "six pups need both of their mothers to tug for a whole second" {
   var shoot = fresh_film()
   lead(edit shoot, [(gus, :tassel)])
   lead(edit shoot, [(clara, :tassel)])
-  expect shoot.party.story.chains.line(:prop(:tassel)) == [22, 23, 24, 9, 10, 11]
+  expect shoot.party.story.chains.line(:prop(:tassel)) == [gus, gertie, giles, clara, cecil, cora]
   shoot.roll(20)
 
   // A tug lasts 56 steps, so one that starts 20 later overlaps it by less than a second.
   steps_late = each(0, 12, 20)
-  for (family, pup, steps) in [(Family.gusset, gus, steps_late), (:crumpet, clara, 0)] {
+  for (family, pup, steps) in [(Family.gusset, gus, steps_late), (Family.crumpet, clara, 0)] {
     edit mother = shoot.party.mother(family)
     mother.body.nose = shoot.party.pups[pup + 2].rump
     mother.feel(:tugging(pup))
@@ -180,7 +175,7 @@ test "which the audience can arrange, by keeping both chains loose until their m
   for _ in 0..480 {
     for (pup, place) in [
       (gus, shoot.party.end_of(:prop(:tassel))),
-      (clara, shoot.party.pups[24].rump),
+      (clara, shoot.party.pups[giles].rump),
     ] {
       strays.offer_feather(edit shoot.party, pup, :moved(place))
     }
@@ -200,7 +195,7 @@ test "which the audience can arrange, by keeping both chains loose until their m
 test "two calamities run together, and their cards go ahead of the counts that are waiting" {
   var shoot = fresh_film()
   lead(edit shoot, [(flo, :white_streamer), (bertie, :cats_tail), (clara, :cats_tail)])
-  for pup in [13, 23, 26, 30, 35] { strays.sneeze(edit shoot.party, pup) }
+  for pup in [digby, gertie, horace, monty, nell] { strays.sneeze(edit shoot.party, pup) }
   roll_until(edit shoot, party => is_running(party, :cat) and is_running(party, :lights))
   roll_until(edit shoot, party => party.story.card is some(:blame(_)))
   waiting =

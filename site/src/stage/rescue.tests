@@ -1,4 +1,5 @@
 import /site/src/rules/chains { Lead }
+import /site/src/rules/roll_call { ada, agnes, alfie, amos, archie, bertie, bunty, clara, wilf }
 import /site/src/rules/wording
 import ./rehearsal { drop_at, drop_feather, expect_everyone_safe }
 import ./strays
@@ -21,7 +22,7 @@ fn watch(edit party: Party, seconds: Int) -> List<Text> {
 
 test "a balloon ride is told in order, from the count to the happy ending" {
   var party = Party(1)
-  drop_at(edit party, 2, party.end_of(:prop(:white_balloon)))
+  drop_at(edit party, agnes, party.end_of(:prop(:white_balloon)))
   expect watch(edit party, 30) == [
     "“One, two... two?” Mrs. Acorn came with five.",
     "Agnes has the white balloon, and high hopes. Two more follow, trustingly.",
@@ -33,7 +34,7 @@ test "a balloon ride is told in order, from the count to the happy ending" {
 
 test "a mother who gains a pup counts too" {
   var party = Party(1)
-  drop_at(edit party, 4, party.pups[8].rump)
+  drop_at(edit party, amos, party.pups[bunty].rump)
   seen = watch(edit party, 30)
   expect seen.has("“One, two, three, four... four?” Mrs. Acorn came with five.")
   expect seen.has(
@@ -44,7 +45,7 @@ test "a mother who gains a pup counts too" {
 
 test "a mother carries on a few steps, and stands still for her card" {
   var party = Party(1)
-  drop_at(edit party, 2, party.end_of(:prop(:cats_tail)))
+  drop_at(edit party, agnes, party.end_of(:prop(:cats_tail)))
   party.advance(2.0)
   walked = party.mother(:acorn).body.travelled
   expect walked > 100.0 and party.story.card is none
@@ -56,18 +57,18 @@ fn counts_among(seen: [Text]) -> List<Text> { seen.filter(words => words.contain
 
 test "a mother who loses another on her way to the first stops to count again" {
   var party = Party(1)
-  drop_at(edit party, 4, party.end_of(:prop(:cats_tail)))
+  drop_at(edit party, amos, party.end_of(:prop(:cats_tail)))
   party.advance(6.5)
   expect party.mother(:acorn).mood == :fetching
-  drop_at(edit party, 2, party.end_of(:prop(:cats_tail)))
+  drop_at(edit party, agnes, party.end_of(:prop(:cats_tail)))
   expect counts_among(watch(edit party, 30)) == ["“One, two... two?” Mrs. Acorn came with five."]
 }
 
 test "so does one who loses a pup in the very frame that she got it back" {
   var party = Party(1)
-  drop_at(edit party, 2, party.end_of(:prop(:cats_tail)))
-  while not party.story.chains.is_home(2) { party.advance(0.025) }
-  drop_at(edit party, 3, party.end_of(:prop(:white_streamer)))
+  drop_at(edit party, agnes, party.end_of(:prop(:cats_tail)))
+  while not party.story.chains.is_home(agnes) { party.advance(0.025) }
+  drop_at(edit party, archie, party.end_of(:prop(:white_streamer)))
   expect counts_among(watch(edit party, 30))
     == ["“One, two, three... three?” Mrs. Acorn came with five."]
 }
@@ -75,10 +76,10 @@ test "so does one who loses a pup in the very frame that she got it back" {
 test "at whatever step of a rescue a pup is lost, its mother counts before she fetches anyone" {
   set_time_limit(120s)
   var party = Party(1)
-  drop_at(edit party, 2, party.pups[1].rump)
+  drop_at(edit party, agnes, party.pups[alfie].rump)
 
   // The first strays are either led straight home, or left for her to tow.
-  if each(true, false) { drop_feather(edit party, 2, party.pups[1].rump) }
+  if each(true, false) { drop_feather(edit party, agnes, party.pups[alfie].rump) }
 
   while party.story.card != :all_home {
     var worse = copy party
@@ -99,15 +100,15 @@ test "at whatever step of a rescue a pup is lost, its mother counts before she f
 
 test "a mother whose pup is back before she has stopped doesn't count" {
   var party = Party(1)
-  drop_at(edit party, 4, party.pups[3].rump)
-  drop_feather(edit party, 4, party.pups[3].rump)
+  drop_at(edit party, amos, party.pups[archie].rump)
+  drop_feather(edit party, amos, party.pups[archie].rump)
   expect watch(edit party, 15)
     == ["Mrs. Acorn got Amos back again.", "All forty-eight present and correct. For the moment."]
 }
 
 test "mothers get their cards in the order that they stopped" {
   var party = Party(1)
-  for pup in [9, 0, 44, 5] {
+  for pup in [clara, ada, wilf, bertie] {
     drop_at(edit party, pup, party.end_of(:prop(:cats_tail)))
     party.advance(0.3)
   }
@@ -169,10 +170,10 @@ test "so does one chain of all forty-eight, whatever it's holding" {
   set_time_limit(120s)
   var party = Party(3)
   for pup in all_pups { strays.sneeze(edit party, pup) }
-  own_end = party.story.chains.lead_of(0)
+  own_end = party.story.chains.lead_of(ada)
   for pup in all_pups[1..] { party.story.clamp(pup, own_end) }
   party.story.clamp(
-    0,
+    ada,
     each(own_end, :mother(:winkle), :prop(:striped_balloon), :prop(:uncles_lace)),
   )
   expect_to_sort_itself_out(edit party, 0.05)
