@@ -2,7 +2,7 @@ import /site/src/rules/calamities { Calamity }
 import /site/src/rules/cast { Prop }
 import /site/src/rules/roll_call { alfie, amos, bertie, felix, flo }
 import /site/src/stage/body { Body }
-import /site/src/stage/continuity { Shoot }
+import /site/src/stage/continuity { fresh_film }
 import /site/src/stage/rehearsal { drop_at, drop_feather }
 import /site/src/stage/space { bearing }
 import /site/src/stage/strays { feather_of, offer_feather, sneeze, wanted_by }
@@ -57,7 +57,7 @@ test "the tassel is clear of the dancers and the balloons, and pointing at it fi
 }
 
 test "pointing at the white balloon finds its string while it's clear, too" {
-  var shoot = Shoot { party: Party(1) }
+  var shoot = fresh_film()
   shoot.bring_about(each(Calamity.cat, :cake), [flo, bertie])
   shoot.roll(each(10, 160))
   sneeze(edit shoot.party, amos)

@@ -1,5 +1,5 @@
 import /site/src/rules/roll_call { ada, bertie, cecil, flo }
-import /site/src/stage/continuity { Shoot }
+import /site/src/stage/continuity { fresh_film }
 import /site/src/stage/rehearsal { drop_at }
 import /site/src/stage/space { Point }
 import /site/src/stage/strays
@@ -23,7 +23,7 @@ test "every shrew is drawn once and in the frame, whether it's flying, waltzing 
 }
 
 test "the white balloon clears before the cat leaps or the cake falls, and fades back afterwards" {
-  var shoot = Shoot { party: Party(1) }
+  var shoot = fresh_film()
   calamity = each(Calamity.all)
   expect balloon_clearness(shoot.party) == 0.0
   shoot.bring_about(calamity, [flo, bertie])

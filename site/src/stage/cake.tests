@@ -1,11 +1,10 @@
 import /site/src/rules/roll_call { bertie, flo, ned }
-import ./continuity { Shoot }
-import ./party { Party }
+import ./continuity { fresh_film }
 import ./strays
 import ./rehearsal
 
 test "the cake falls clear of a pup that's kept as near as he can get, and is put back in time" {
-  var shoot = Shoot { party: Party(1) }
+  var shoot = fresh_film()
   nearest = crash_site.in_bounds()
   rehearsal.drop_at(edit shoot.party, ned, nearest)
   strays.offer_feather(edit shoot.party, ned, :moved(nearest))
@@ -27,10 +26,10 @@ test "the cake falls clear of a pup that's kept as near as he can get, and is pu
 }
 
 test "wherever the dancers were, none is in front of the cake when it lands" {
-  var shoot = Shoot { party: Party(1) }
+  var shoot = fresh_film()
   shoot.party.advance(F64(each(0..8)) * 3.3)
   shoot.bring_about(:cake, [flo, bertie])
-  while shoot.party.cake.since_crash is none { shoot.roll(1) }
+  shoot.roll_until(party => party.cake.since_crash is not none)
 
   // This is how far to the right the camera sees each, since it's 800 in front of the floor.
   heap = crash_site.x / (crash_site.z + 800.0)

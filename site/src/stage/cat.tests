@@ -1,14 +1,13 @@
 import /site/src/rules/cast { Prop }
 import /site/src/rules/roll_call { ada, agnes, amos, bertie, clara, wren }
-import ./continuity { Shoot }
-import ./party { Party }
+import ./continuity { fresh_film }
 import ./strays
 import ./rehearsal
 
 test "the cat crosses the floor and comes back, with the pups and their mother streaming behind" {
-  var shoot = Shoot { party: Party(1) }
+  var shoot = fresh_film()
   rehearsal.drop_at(edit shoot.party, ada, shoot.party.end_of(:prop(:cats_tail)))
-  while not shoot.party.cat.is_up { shoot.roll(1) }
+  shoot.roll_until(party => party.cat.is_up)
 
   var furthest = -1000.0, steps_flying = 0
   while shoot.party.story.calamities.is_running(:cat) {
@@ -29,7 +28,7 @@ test "the cat crosses the floor and comes back, with the pups and their mother s
 }
 
 test "a pup that's kept in her way isn't trodden on, and doesn't keep her from her stool" {
-  var shoot = Shoot { party: Party(1) }
+  var shoot = fresh_film()
   place = Cat.at(each(2.0, 4.4, 7.0, 8.9)).paws.place.flat()
   rehearsal.drop_at(edit shoot.party, wren, place)
   strays.offer_feather(edit shoot.party, wren, :moved(place))
@@ -40,7 +39,7 @@ test "a pup that's kept in her way isn't trodden on, and doesn't keep her from h
 }
 
 test "a dancer leaps as she goes by" {
-  var shoot = Shoot { party: Party(1) }
+  var shoot = fresh_film()
   shoot.bring_about(:cat, [bertie, clara])
   shoot.roll(40)
   var near_misses = 0

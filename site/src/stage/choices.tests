@@ -6,36 +6,18 @@ import /site/src/rules/roll_call {
   ada, agnes, alfie, amos, archie, basil, bea, bertie, bunty, cecil, clara, cora, fay, felix, fern,
   fitz, flo, freddie, ned, nell, norris,
 }
-import ./continuity { Shoot }
-import ./party { Party }
-import ./rehearsal { drop_feather }
+import ./continuity { Shoot, fresh_film }
+import ./party
 import ./space
 import ./strays { feather_of }
-
-fn fresh_film() -> Shoot { Shoot { party: Party(1) } }
-
-// Presses a pup, and lets go of its feather on a chain's end before any time has passed.
-fn send(edit shoot: Shoot, pup: Pup, chain: Lead) {
-  strays.sneeze(edit shoot.party, pup)
-  drop_feather(edit shoot.party, pup, shoot.party.end_of(chain).flat())
-  expect feather_of(shoot.party, pup) == :riding(chain)
-}
-
-fn roll_until_it_bites(edit shoot: Shoot, pup: Pup) {
-  deadline = shoot.party.time + 6.0
-  while shoot.party.story.chains.grip(pup) == :nothing {
-    shoot.roll(1)
-    expect shoot.party.time < deadline
-  }
-}
 
 test "Clara takes whichever prop was chosen, whenever that was, and her followers come along" {
   set_time_limit(120s)
   var shoot = fresh_film()
   shoot.party.advance(each(0.0, 10.0, 20.0, 30.0))
   prop = each(Prop.all)
-  send(edit shoot, clara, :prop(prop))
-  roll_until_it_bites(edit shoot, clara)
+  shoot.send(clara, :prop(prop))
+  shoot.roll_until_it_bites(clara)
   expect shoot.party.story.chains.line(:prop(prop)) == [clara, cecil, cora]
   expect feather_of(shoot.party, clara) is none
 }
@@ -43,7 +25,7 @@ test "Clara takes whichever prop was chosen, whenever that was, and her follower
 test "Ned passes nearer tails, and takes Bunty's rump although she has strolled on" {
   var shoot = fresh_film()
   chosen_at = shoot.party.pups[bunty].rump
-  send(edit shoot, ned, :mother(:bobbin))
+  shoot.send(ned, :mother(:bobbin))
   var passed = Set<Lead>()
   while shoot.party.story.chains.grip(ned) == :nothing {
     nose = shoot.party.pups[ned].nose
@@ -59,19 +41,19 @@ test "Ned passes nearer tails, and takes Bunty's rump although she has strolled 
 
 test "if the chain has shrunk, he goes for its new end" {
   var shoot = fresh_film()
-  send(edit shoot, ned, :mother(:bobbin))
+  shoot.send(ned, :mother(:bobbin))
   shoot.roll(40)
   lost = each(bunty, basil, bertie)
-  send(edit shoot, lost, :prop(:cats_tail))
-  roll_until_it_bites(edit shoot, ned)
+  shoot.send(lost, :prop(:cats_tail))
+  shoot.roll_until_it_bites(ned)
   expect shoot.party.story.chains.grip(ned)
     == if lost == bertie { :mother(:bobbin) } else { :pup(lost - 1) }
 }
 
 test "two chains that are sent to the tassel together both join it, and bring down the cake" {
   var shoot = fresh_film()
-  for pup in [flo, bertie] { send(edit shoot, pup, :prop(:tassel)) }
-  for pup in [flo, bertie] { roll_until_it_bites(edit shoot, pup) }
+  for pup in [flo, bertie] { shoot.send(pup, :prop(:tassel)) }
+  for pup in [flo, bertie] { shoot.roll_until_it_bites(pup) }
   fennels: List<Pup> = [flo, felix, fern, freddie, fay, fitz]
   bobbins: List<Pup> = [bertie, bea, basil, bunty]
   line = shoot.party.story.chains.line(:prop(:tassel))
@@ -82,47 +64,47 @@ test "two chains that are sent to the tassel together both join it, and bring do
 
 test "a pup that's sent somewhere else on the way goes there" {
   var shoot = fresh_film()
-  send(edit shoot, flo, :prop(:cats_tail))
+  shoot.send(flo, :prop(:cats_tail))
   shoot.roll(45)
-  send(edit shoot, flo, :prop(:grooms_lace))
-  roll_until_it_bites(edit shoot, flo)
+  shoot.send(flo, :prop(:grooms_lace))
+  shoot.roll_until_it_bites(flo)
   expect shoot.party.story.chains.grip(flo) == :prop(:grooms_lace)
 }
 
 test "a pup that's clicked on the way does just what one with no feather would" {
   var shoot = fresh_film()
-  send(edit shoot, flo, :prop(:cats_tail))
+  shoot.send(flo, :prop(:cats_tail))
   shoot.roll(40)
   nose = shoot.party.pups[flo].nose
   nearest = strays.tails_for(shoot.party, flo).min_by(tail => tail.tip.distance_to(nose))
   strays.offer_feather(edit shoot.party, flo, :resting(nose))
   strays.let_go(edit shoot.party, flo)
   expect feather_of(shoot.party, flo) is none
-  roll_until_it_bites(edit shoot, flo)
+  shoot.roll_until_it_bites(flo)
   taken = shoot.party.story.chains.lead_of(flo)
   expect taken == nearest?.lead and taken != :prop(:cats_tail)
 }
 
 // This is what he did before a feather could ride.
 test "a plain click on Cecil chooses nothing, and he takes the tail that he lands nearest" {
-  var shoot = Shoot { party: Party(3) }
+  var shoot = fresh_film(seed: 3)
   strays.sneeze(edit shoot.party, cecil)
   strays.offer_feather(edit shoot.party, cecil, :resting(shoot.party.pups[cecil].nose))
   shoot.roll(4)
   strays.let_go(edit shoot.party, cecil)
   expect feather_of(shoot.party, cecil) is none
-  roll_until_it_bites(edit shoot, cecil)
+  shoot.roll_until_it_bites(cecil)
   expect shoot.party.story.chains.line(:prop(:tassel)) == [cecil, cora]
 }
 
 test "a pup that's sent to its own end waltzes, unless it's first left with too few" {
   var shoot = fresh_film()
   strays.sneeze(edit shoot.party, clara)
-  send(edit shoot, clara, shoot.party.story.chains.lead_of(clara))
+  shoot.send(clara, shoot.party.story.chains.lead_of(clara))
   is_cut_short = each(false, true)
   if is_cut_short { strays.sneeze(edit shoot.party, cora) }
   expect (feather_of(shoot.party, clara) is none) == is_cut_short
-  roll_until_it_bites(edit shoot, clara)
+  shoot.roll_until_it_bites(clara)
   expect (shoot.party.story.chains.lead_of(clara) is :ring(_)) != is_cut_short
 }
 
@@ -130,21 +112,21 @@ test "if the chosen chain closes into a waltz, the feather goes, and the pup tak
   var shoot = fresh_film()
   strays.sneeze(edit shoot.party, bertie)
   bobbins = shoot.party.story.chains.lead_of(bertie)
-  for pup in [bertie, ned] { send(edit shoot, pup, bobbins) }
-  roll_until_it_bites(edit shoot, bertie)
+  for pup in [bertie, ned] { shoot.send(pup, bobbins) }
+  shoot.roll_until_it_bites(bertie)
   expect feather_of(shoot.party, ned) is none
-  roll_until_it_bites(edit shoot, ned)
+  shoot.roll_until_it_bites(ned)
   expect shoot.party.story.chains.line(shoot.party.story.chains.lead_of(bertie))
     == [bertie, bea, basil, bunty]
 }
 
 test "if the chosen chain is loose and takes hold of another, the feather stays on its end" {
   var shoot = fresh_film()
-  send(edit shoot, bertie, :prop(:white_streamer))
-  send(edit shoot, ned, shoot.party.story.chains.lead_of(bertie))
-  roll_until_it_bites(edit shoot, bertie)
+  shoot.send(bertie, :prop(:white_streamer))
+  shoot.send(ned, shoot.party.story.chains.lead_of(bertie))
+  shoot.roll_until_it_bites(bertie)
   expect feather_of(shoot.party, ned) == :riding(:prop(:white_streamer))
-  roll_until_it_bites(edit shoot, ned)
+  shoot.roll_until_it_bites(ned)
   expect shoot.party.story.chains.line(:prop(:white_streamer))
     == [bertie, bea, basil, bunty, ned, nell, norris]
 }
@@ -155,8 +137,8 @@ test "two chains that are sent after each other join up, and waltz if there are 
   for pup in pair { strays.sneeze(edit shoot.party, pup) }
   chains = pair.map(pup => shoot.party.story.chains.lead_of(pup))
   size = chains.sum(chain => shoot.party.story.chains.line(chain).size)
-  for index, pup in pair { send(edit shoot, pup, chains[1 - index]) }
-  for pup in pair { roll_until_it_bites(edit shoot, pup) }
+  for index, pup in pair { shoot.send(pup, chains[1 - index]) }
+  for pup in pair { shoot.roll_until_it_bites(pup) }
   joined = shoot.party.story.chains.lead_of(pair[0])
   expect shoot.party.story.chains.lead_of(pair[1]) == joined and (joined is :ring(_)) == (size >= 3)
 }
@@ -166,13 +148,13 @@ test "a balloon waits for a pup that's on its way, and then takes both up" {
   var shoot = fresh_film()
   balloon = Lead.prop(each(Prop.white_balloon, :striped_balloon))
   (early, late) = (norris, nell)
-  send(edit shoot, early, balloon)
+  shoot.send(early, balloon)
   strays.sneeze(edit shoot.party, late)
   strays.offer_feather(edit shoot.party, late, :moved(space.Point { x: 1400.0, z: 1400.0 }))
-  roll_until_it_bites(edit shoot, early)
-  while shoot.party.end_of(balloon).y < 50.0 { shoot.roll(1) }
-  send(edit shoot, late, balloon)
-  roll_until_it_bites(edit shoot, late)
+  shoot.roll_until_it_bites(early)
+  shoot.roll_until(party => party.end_of(balloon).y >= 50.0)
+  shoot.send(late, balloon)
+  shoot.roll_until_it_bites(late)
   expect shoot.party.story.chains.line(balloon) == [norris, nell]
   shoot.roll(100)
   expect shoot.party.pups[late].rump.y > 60.0
@@ -181,15 +163,15 @@ test "a balloon waits for a pup that's on its way, and then takes both up" {
 test "if a sneeze leaves the chosen end high in the air, the pup waits on the floor below it" {
   var shoot = fresh_film()
   balloon = Lead.prop(:white_balloon)
-  for pup in [flo, bertie] { send(edit shoot, pup, balloon) }
-  for pup in [flo, bertie] { roll_until_it_bites(edit shoot, pup) }
+  for pup in [flo, bertie] { shoot.send(pup, balloon) }
+  for pup in [flo, bertie] { shoot.roll_until_it_bites(pup) }
   shoot.roll(160)
-  send(edit shoot, clara, balloon)
+  shoot.send(clara, balloon)
 
   // She has landed by now.
   shoot.roll(30)
   line = copy shoot.party.story.chains.line(balloon)
-  send(edit shoot, line[1], :prop(:cats_tail))
+  shoot.send(line[1], :prop(:cats_tail))
 
   expect shoot.party.end_of(balloon).y > 100.0
   while shoot.party.end_of(balloon).y > 65.0 {
@@ -198,7 +180,7 @@ test "if a sneeze leaves the chosen end high in the air, the pup waits on the fl
   }
 
   expect shoot.party.pups[clara].nose.distance_to(shoot.party.end_of(balloon).flat()) < 1.0
-  roll_until_it_bites(edit shoot, clara)
+  shoot.roll_until_it_bites(clara)
   expect shoot.party.story.chains.line(balloon) == [line[0], clara, cecil, cora]
 }
 
@@ -210,11 +192,7 @@ type Few = Int where 0 <= it < 12
 type Steps = Int where 0 <= it <= 40
 
 fn expect_every_feather_to_go(edit shoot: Shoot) {
-  deadline = shoot.party.time + 15.0
-  while not shoot.party.searches.is_empty() {
-    shoot.roll(1)
-    expect shoot.party.time < deadline
-  }
+  shoot.roll_until(seconds: 15.0, party => party.searches.is_empty())
 }
 
 fn run(edit shoot: Shoot, errands: Errands) {
@@ -238,16 +216,16 @@ test "however their errands cross, no feather misleads, and every pup soon bites
   errands: Errands,
 ) {
   set_time_limit(5m)
-  var shoot = Shoot { party: Party(seed) }
+  var shoot = fresh_film(seed: seed)
   run(edit shoot, errands)
   expect_every_feather_to_go(edit shoot)
 }
 
 test "a lone pup that's bitten by the lone pup it chose loses its feather, whoever joins next" {
-  var shoot = Shoot { party: Party(2) }
+  var shoot = fresh_film(seed: 2)
   run(edit shoot, [(alfie, :click, 1), (agnes, :click, 0), (ada, :click, 0)])
   run(edit shoot, [(agnes, :pup(ada), 0), (ada, :pup(ada), 0), (alfie, :pup(ada), 0)])
-  roll_until_it_bites(edit shoot, alfie)
+  shoot.roll_until_it_bites(alfie)
   expect shoot.party.story.chains.line(shoot.party.story.chains.lead_of(ada))
     == [ada, alfie, agnes, archie, amos]
   expect feather_of(shoot.party, ada) is none
@@ -257,7 +235,7 @@ test "all forty-eight can be on their way to one prop at once, and all take it" 
   set_time_limit(120s)
   var shoot = fresh_film()
   chain = Lead.prop(each(Prop.all))
-  for pup in all_pups { send(edit shoot, pup, chain) }
+  for pup in all_pups { shoot.send(pup, chain) }
   expect_every_feather_to_go(edit shoot)
   expect shoot.party.story.chains.line(chain).size == 48
 }
@@ -267,7 +245,7 @@ test "or each after the next, in one great circle" {
   for pup in all_pups { strays.sneeze(edit shoot.party, pup) }
   stride = each(1, 7, 47)
   for pup in all_pups {
-    send(edit shoot, pup, shoot.party.story.chains.lead_of((pup + stride) % 48))
+    shoot.send(pup, shoot.party.story.chains.lead_of((pup + stride) % 48))
   }
 
   expect_every_feather_to_go(edit shoot)
@@ -280,8 +258,8 @@ test "a pup catches its chain even if a calamity is carrying that off" {
   calamity = each(Calamity.all)
   shoot.bring_about(calamity, [flo, bertie])
   shoot.roll(each(0, 60, 140))
-  while shoot.party.end_of(:prop(calamity.prop)).y >= 60.0 { shoot.roll(1) }
-  send(edit shoot, ned, :prop(calamity.prop))
+  shoot.roll_until(party => party.end_of(:prop(calamity.prop)).y < 60.0)
+  shoot.send(ned, :prop(calamity.prop))
   expect_every_feather_to_go(edit shoot)
   expect shoot.party.story.chains.lead_of(ned) == :prop(calamity.prop)
 }

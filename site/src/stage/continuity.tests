@@ -2,6 +2,7 @@
 // are written out here, and not taken from the code. A pup is 43 long, and scampers 16 in a step.
 import /site/src/rules/calamities { Calamity }
 import /site/src/rules/cast { Family, Prop, Pup, all_pups, family_of }
+import /site/src/rules/chains { Lead }
 import /site/src/rules/roll_call { ada, agnes, alfie, amos, archie }
 import ./dancers { Guest }
 import ./party { Party }
@@ -20,6 +21,8 @@ pub data Shoot {
   prompter: Prompter = Prompter {},
 }
 
+pub fn fresh_film(seed: Int = 1) -> Shoot { Shoot { party: Party(seed) } }
+
 pub fn Shoot.roll(edit self, steps: Int) {
   for _ in 0..steps {
     before = copy @party
@@ -31,6 +34,26 @@ pub fn Shoot.roll(edit self, steps: Int) {
     @watch_laces()
     @prompter.follow(before, @party)
   }
+}
+
+// The test fails if that takes as long as `seconds`.
+pub fn Shoot.roll_until(edit self, seconds: F64 = 120.0, is_done: fn(Party) -> Bool) {
+  deadline = @party.time + seconds
+  while not is_done(@party) {
+    @roll(1)
+    expect @party.time < deadline
+  }
+}
+
+pub fn Shoot.roll_until_it_bites(edit self, pup: Pup) {
+  @roll_until(seconds: 6.0, party => party.story.chains.grip(pup) != :nothing)
+}
+
+// Presses a pup, and lets go of its feather on a chain's end before any time has passed.
+pub fn Shoot.send(edit self, pup: Pup, chain: Lead) {
+  strays.sneeze(edit @party, pup)
+  drop_feather(edit @party, pup, @party.end_of(chain).flat())
+  expect strays.feather_of(@party, pup) == :riding(chain)
 }
 
 // Puts these pups and their followers on a calamity's prop, and rolls until it starts.
@@ -126,7 +149,7 @@ fn Shoot.watch_mother(edit self, before: Party, family: Family) {
 }
 
 test "a mother walks up to her pups before she tows them, whatever they're holding" {
-  var shoot = Shoot { party: Party(1) }
+  var shoot = fresh_film()
   prop = each(Prop.all)
   drop_at(edit shoot.party, agnes, shoot.party.end_of(:prop(prop)).flat())
 
@@ -136,7 +159,7 @@ test "a mother walks up to her pups before she tows them, whatever they're holdi
 }
 
 test "a balloon is hauled down before its riders let go" {
-  var shoot = Shoot { party: Party(1) }
+  var shoot = fresh_film()
   rider = each(ada, amos)
   drop_at(
     edit shoot.party,
@@ -150,9 +173,9 @@ test "a balloon is hauled down before its riders let go" {
 }
 
 test "if the pup that a mother is tugging is sneezed away, she has to take hold of the rest" {
-  var shoot = Shoot { party: Party(1) }
+  var shoot = fresh_film()
   drop_at(edit shoot.party, ada, shoot.party.end_of(:prop(:tassel)))
-  while shoot.party.mother(:acorn).mood is not :tugging(_) { shoot.roll(1) }
+  shoot.roll_until(party => party.mother(:acorn).mood is :tugging(_))
   shoot.roll(each(1, 30, 54))
   strays.sneeze(edit shoot.party, alfie)
   shoot.roll(80)
@@ -160,7 +183,7 @@ test "if the pup that a mother is tugging is sneezed away, she has to take hold 
 }
 
 test "two mothers who have each other's pups both get them back" {
-  var shoot = Shoot { party: Party(1) }
+  var shoot = fresh_film()
   (acorn, bobbin) = (each(Family.acorn.litter()), each(Family.bobbin.litter()))
   for pup in [acorn, bobbin] { strays.sneeze(edit shoot.party, pup) }
   shoot.party.story.clamp(acorn, :mother(:bobbin))
@@ -178,7 +201,7 @@ type Pranks = List<(Pup, Prop?, u8)> where it.size <= 10
 
 test "nothing unbelievable happens after any sneezes and drags" (seed: u8, pranks: Pranks) {
   set_time_limit(5m)
-  var shoot = Shoot { party: Party(seed) }
+  var shoot = fresh_film(seed: seed)
   for (pup, lure, steps) in pranks {
     strays.sneeze(edit shoot.party, pup)
     if lure is some(prop) {
@@ -195,7 +218,7 @@ test "nothing unbelievable happens after any sneezes and drags" (seed: u8, prank
 
 test "nor when one long chain has brothers and sisters at both ends" {
   set_time_limit(120s)
-  var shoot = Shoot { party: Party(3) }
+  var shoot = fresh_film(seed: 3)
   for pup in all_pups { strays.sneeze(edit shoot.party, pup) }
   own_end = shoot.party.story.chains.lead_of(agnes)
   for pup in all_pups[agnes + 1..] + all_pups[..agnes] { shoot.party.story.clamp(pup, own_end) }

@@ -1,10 +1,9 @@
 import /site/src/rules/roll_call { ada, flo }
-import ./continuity { Shoot }
+import ./continuity { fresh_film }
 import ./dancers { Guest }
-import ./party { Party }
 
 test "the dancers jump at any calamity, stop, and take up the waltz again on the bar" {
-  var shoot = Shoot { party: Party(1) }
+  var shoot = fresh_film()
   shoot.roll(each(0, 20, 40))
   shoot.bring_about(each(Calamity.all), [ada, flo])
   edit party = shoot.party

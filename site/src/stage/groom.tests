@@ -1,12 +1,11 @@
 import /site/src/rules/roll_call { ada, wren }
-import ./continuity { Shoot }
-import ./party { Party }
+import ./continuity { Shoot, fresh_film }
 import ./strays
 
 fn shoes_of(shoot: Shoot) -> List<Shoe> { shoot.party.dancers[0].shoes }
 
 test "wherever the groom is, his shoe comes off, he hops about in his sock, and he gets it back on" {
-  var shoot = Shoot { party: Party(1) }
+  var shoot = fresh_film()
   shoot.party.advance(F64(each(0..8)) * 6.7)
   shoot.bring_about(:shoe, [ada])
   var hops = 0, furthest = 0.0
@@ -29,7 +28,7 @@ test "wherever the groom is, his shoe comes off, he hops about in his sock, and 
 }
 
 test "a pup that's kept under the lost shoe or either foot isn't hurt, and doesn't delay him" {
-  var shoot = Shoot { party: Party(1) }
+  var shoot = fresh_film()
   strays.sneeze(edit shoot.party, wren)
   strays.offer_feather(edit shoot.party, wren, :moved(clearing))
   shoot.bring_about(:shoe, [ada])

@@ -1,47 +1,20 @@
 // Calamities from start to finish. A Shoot checks every step, and takes 40 to a second.
-import /site/src/rules/cast { Pup }
+import /site/src/rules/cast { Pup, family_of }
 import /site/src/rules/roll_call {
   ada, alfie, amos, archie, bertie, cecil, clara, cora, digby, fitz, flo, gertie, giles, gus,
   horace, monty, nell,
 }
 import ./cake { Cake }
-import ./continuity { Shoot }
+import ./continuity { Shoot, fresh_film }
 import ./strays
 import ./space { Point }
 import ./rehearsal
 
-fn fresh_film() -> Shoot { Shoot { party: Party(1) } }
-
-fn roll_until(edit shoot: Shoot, is_done: fn(Party) -> Bool) {
-  deadline = shoot.party.time + 120.0
-  while not is_done(shoot.party) {
-    shoot.roll(1)
-    expect shoot.party.time < deadline
-  }
-}
-
-// Makes each pup sneeze, and leads it until its prop's tail is the nearest.
-fn lead(edit shoot: Shoot, errands: [(Pup, Prop)]) {
-  for (pup, _) in errands { strays.sneeze(edit shoot.party, pup) }
-  while errands.any(((pup, _)) => shoot.party.story.chains.grip(pup) == :nothing) {
-    // They're let go one at a time, since each bite moves the tail that the others are after.
-    var is_one_free = false
-    for (pup, prop) in errands {
-      if shoot.party.story.chains.grip(pup) != :nothing { continue }
-      strays.offer_feather(edit shoot.party, pup, none)
-      if not is_one_free and strays.wanted_by(shoot.party, pup)?.lead == :prop(prop) {
-        is_one_free = true
-        continue
-      }
-
-      place = shoot.party.end_of(:prop(prop)).flat()
-      strays.offer_feather(edit shoot.party, pup, :moved(place))
-    }
-
-    shoot.roll(1)
-  }
-
-  expect errands.all(((pup, prop)) => shoot.party.story.chains.lead_of(pup) == :prop(prop))
+// Sends these pups to a prop together, and rolls until they all have hold.
+fn attach(edit shoot: Shoot, pups: [Pup], prop: Prop) {
+  for pup in pups { shoot.send(pup, :prop(prop)) }
+  for pup in pups { shoot.roll_until_it_bites(pup) }
+  expect pups.all(pup => shoot.party.story.chains.lead_of(pup) == :prop(prop))
 }
 
 fn is_tugging(party: Party, family: Family) -> Bool { party.mother(family).mood is :tugging(_) }
@@ -58,7 +31,7 @@ fn expect_to_start_in_a_second(edit shoot: Shoot, calamity: Calamity) {
 }
 
 fn finish(edit shoot: Shoot) {
-  roll_until(edit shoot, party => {
+  shoot.roll_until(party => {
     is_home = party.story.chains.stray_count() == 0 and not party.director.owes_ending
     is_home and party.story.card is none and not party.story.calamities.is_any_running()
   })
@@ -66,8 +39,8 @@ fn finish(edit shoot: Shoot) {
 
 test "three pups pull off the groom's shoe once their mother tugs, and she then gets them back" {
   var shoot = fresh_film()
-  lead(edit shoot, [(clara, :grooms_lace)])
-  roll_until(edit shoot, party => is_tugging(party, :crumpet))
+  attach(edit shoot, [clara], :grooms_lace)
+  shoot.roll_until(party => is_tugging(party, :crumpet))
   expect_to_start_in_a_second(edit shoot, :shoe)
   while is_running(shoot.party, :shoe) {
     expect shoot.party.story.chains.line(:prop(:grooms_lace)) == [clara, cecil, cora]
@@ -83,8 +56,8 @@ test "three pups pull off the groom's shoe once their mother tugs, and she then 
 
 test "two pups and their mother don't, and her rescue takes no longer than ever" {
   var shoot = fresh_film()
-  lead(edit shoot, [(cecil, :grooms_lace)])
-  roll_until(edit shoot, party => is_tugging(party, :crumpet))
+  attach(edit shoot, [cecil], :grooms_lace)
+  shoot.roll_until(party => is_tugging(party, :crumpet))
   shoot.roll(57)
   expect shoot.party.story.chains.stray_count() == 0
   finish(edit shoot)
@@ -93,7 +66,7 @@ test "two pups and their mother don't, and her rescue takes no longer than ever"
 
 test "nor do twelve pups on the uncle's shoelace" {
   var shoot = fresh_film()
-  lead(edit shoot, [(ada, :uncles_lace), (bertie, :uncles_lace), (clara, :uncles_lace)])
+  attach(edit shoot, [ada, bertie, clara], :uncles_lace)
   shoot.roll(60)
   expect shoot.party.story.chains.line(:prop(:uncles_lace)).size == 12
   finish(edit shoot)
@@ -103,7 +76,7 @@ test "nor do twelve pups on the uncle's shoelace" {
 test "six pups put the lights out once, and again when they've been home" {
   var shoot = fresh_film()
   for times in 1..=2 {
-    lead(edit shoot, [(flo, :white_streamer)])
+    attach(edit shoot, [flo], :white_streamer)
     expect_to_start_in_a_second(edit shoot, :lights)
     finish(edit shoot)
     expect shoot.prompter.blames == List.filled(times, "Six pups put the lights out.")
@@ -112,12 +85,12 @@ test "six pups put the lights out once, and again when they've been home" {
 
 test "if one is sneezed off in that second, the lights wait for their mother" {
   var shoot = fresh_film()
-  lead(edit shoot, [(flo, :white_streamer)])
+  attach(edit shoot, [flo], :white_streamer)
   shoot.roll(20)
   strays.sneeze(edit shoot.party, fitz)
   far_away = Point { x: -1300.0, z: 1400.0 }
   strays.offer_feather(edit shoot.party, fitz, :moved(far_away))
-  roll_until(edit shoot, party => is_tugging(party, :fennel))
+  shoot.roll_until(party => is_tugging(party, :fennel))
   expect_to_start_in_a_second(edit shoot, :lights)
   shoot.roll(520)
   expect shoot.prompter.blames == ["Five pups and Mrs. Fennel put the lights out."]
@@ -125,15 +98,15 @@ test "if one is sneezed off in that second, the lights wait for their mother" {
 
 test "the cat's card names those who woke her, whoever is sneezed off afterwards" {
   var shoot = fresh_film()
-  lead(edit shoot, [(ada, :cats_tail)])
-  roll_until(edit shoot, party => is_tugging(party, :acorn))
+  attach(edit shoot, [ada], :cats_tail)
+  shoot.roll_until(party => is_tugging(party, :acorn))
   expect_to_start_in_a_second(edit shoot, :cat)
   shoot.roll(each(90, 160, 230))
   strays.sneeze(edit shoot.party, archie)
-  roll_until(edit shoot, party => party.story.chains.grip(archie) != :nothing)
+  shoot.roll_until(party => party.story.chains.grip(archie) != :nothing)
   expect is_running(shoot.party, :cat) and shoot.party.story.chains.grip(amos) == :pup(archie)
 
-  roll_until(edit shoot, party => party.story.card is some(:blame(_)))
+  shoot.roll_until(party => party.story.card is some(:blame(_)))
   strays.sneeze(edit shoot.party, alfie)
   expect shoot.party.story.card is some(:blame(_))
   finish(edit shoot)
@@ -142,7 +115,7 @@ test "the cat's card names those who woke her, whoever is sneezed off afterwards
 
 test "ten pups bring down the cake by themselves" {
   var shoot = fresh_film()
-  lead(edit shoot, [(flo, :tassel), (bertie, :tassel)])
+  attach(edit shoot, [flo, bertie], :tassel)
   expect_to_start_in_a_second(edit shoot, :cake)
   finish(edit shoot)
   expect shoot.prompter.blames == ["Ten pups brought down the cake."]
@@ -150,15 +123,15 @@ test "ten pups bring down the cake by themselves" {
 
 test "six pups need both of their mothers to tug for a whole second" {
   var shoot = fresh_film()
-  lead(edit shoot, [(gus, :tassel)])
-  lead(edit shoot, [(clara, :tassel)])
+  attach(edit shoot, [gus], :tassel)
+  attach(edit shoot, [clara], :tassel)
   expect shoot.party.story.chains.line(:prop(:tassel)) == [gus, gertie, giles, clara, cecil, cora]
   shoot.roll(20)
 
   // A tug lasts 56 steps, so one that starts 20 later overlaps it by less than a second.
   steps_late = each(0, 12, 20)
-  for (family, pup, steps) in [(Family.gusset, gus, steps_late), (Family.crumpet, clara, 0)] {
-    edit mother = shoot.party.mother(family)
+  for (pup, steps) in [(gus, steps_late), (clara, 0)] {
+    edit mother = shoot.party.mother(family_of(pup))
     mother.body.nose = shoot.party.pups[pup + 2].rump
     mother.feel(:tugging(pup))
     shoot.roll(steps)
@@ -194,10 +167,12 @@ test "which the audience can arrange, by keeping both chains loose until their m
 
 test "two calamities run together, and their cards go ahead of the counts that are waiting" {
   var shoot = fresh_film()
-  lead(edit shoot, [(flo, :white_streamer), (bertie, :cats_tail), (clara, :cats_tail)])
+  shoot.send(flo, :prop(:white_streamer))
+  attach(edit shoot, [bertie, clara], :cats_tail)
+  expect shoot.party.story.chains.lead_of(flo) == :prop(:white_streamer)
   for pup in [digby, gertie, horace, monty, nell] { strays.sneeze(edit shoot.party, pup) }
-  roll_until(edit shoot, party => is_running(party, :cat) and is_running(party, :lights))
-  roll_until(edit shoot, party => party.story.card is some(:blame(_)))
+  shoot.roll_until(party => is_running(party, :cat) and is_running(party, :lights))
+  shoot.roll_until(party => party.story.card is some(:blame(_)))
   waiting =
     shoot.party.mothers.filter(mother => mother.mood == :puzzled and mother.load.missing() > 0)
   expect waiting.size > 2
@@ -221,9 +196,8 @@ test "a prop strains more with each pup, and relaxes once it has been put right"
     expect Calamity.all.count(other => shoot.party.strain(other) > 0.0) == 1
   }
 
-  roll_until(
-    edit shoot,
-    party => not party.story.calamities.untold.is_empty() or party.story.card is some(:blame(_)),
+  shoot.roll_until(
+    party => not party.story.calamities.untold.is_empty() or party.story.card is some(:blame(_))
   )
   expect shoot.party.strain(calamity) == 0.0
 }
@@ -245,7 +219,7 @@ test "after any calamities, and any sneezes during them, all is put right" (
   plot: Plot,
 ) {
   set_time_limit(10m)
-  var shoot = Shoot { party: Party(seed) }
+  var shoot = fresh_film(seed: seed)
   shoot.party.advance(F64(seed) / 5.0)
   for (pup, calamity, steps) in [(flo, some(first), u8(0)), (ada, some(first), seed)] + plot {
     strays.sneeze(edit shoot.party, pup)
