@@ -27,6 +27,28 @@ pub fn take_steady_seat(width: Int, height: Int) -> BrowserTab {
   tab
 }
 
+// The party once the film has played for this long, and `without` has let go in the opening shot.
+pub fn party_after(seconds: F64, without: Pup? = none) -> Party {
+  var party = Party(0)
+  if without is some(pup) { _ = party.story.sneeze(pup) }
+  party.advance(seconds)
+  party
+}
+
+// A window of 390 by 800 shows this much of the frame.
+pub const phone_width = 562.5
+
+// A view that's following something keeps it this far from its edge.
+pub const view_margin = 110.0
+
+// A view is given by its corner. Take that from a spot in the frame to find it on the screen.
+pub const phone_view_at_start = phone_view_centered_on(dot(800.0, 0.0))
+pub const phone_view_at_far_right = dot(1600.0 - phone_width, 0.0)
+
+pub fn phone_view_centered_on(spot: Dot) -> Dot { dot((spot.x - phone_width / 2.0).round(), 0.0) }
+pub fn phone_view_going_right_to(spot: Dot) -> Dot { dot(spot.x + view_margin - phone_width, 0.0) }
+pub fn view_going_left_to(spot: Dot) -> Dot { dot(spot.x - view_margin, 0.0) }
+
 // Where a prop's tip is in the opening shot.
 pub fn tip_of(prop: Prop) -> Dot { project(Party(0).end_of(:prop(prop))) }
 
@@ -48,10 +70,26 @@ pub fn click_at(tab: BrowserTab, spot: Dot) {
   tab.pointer_up()
 }
 
-pub fn drag_to(tab: BrowserTab, pup: Pup, place: Point) {
-  point_at(tab, mark_of(pup))
+// These three leave the button or the finger down.
+pub fn drag_mouse(tab: BrowserTab, from: Dot, to: Dot) {
+  point_at(tab, from)
   tab.pointer_down()
-  point_at(tab, project(place))
+  point_at(tab, to)
+}
+
+pub fn touch(tab: BrowserTab, spot: Dot, finger: Int = 1) {
+  pixel = on_canvas(tab, spot)
+  tab.finger_down(css("canvas"), pixel.x, pixel.y, finger: finger)
+}
+
+pub fn drag_finger(tab: BrowserTab, from: Dot, to: Dot, finger: Int = 1) {
+  touch(tab, from, finger: finger)
+  pixel = on_canvas(tab, to)
+  tab.finger_move(css("canvas"), pixel.x, pixel.y, finger: finger)
+}
+
+pub fn drag_to(tab: BrowserTab, pup: Pup, place: Point) {
+  drag_mouse(tab, mark_of(pup), project(place))
   tab.pointer_up()
 }
 

@@ -1,13 +1,15 @@
 import test_tabs { BrowserTab, becomes_true, css, wait }
 import ./audience {
-  brightness_at, click_at, drag_to, drag_to_cat, drag_to_prop, has_big_ring, has_feather,
-  lead_ada_to_cat, mark_of, on_canvas, point_at, subtitles, take_seat, take_steady_seat, tally,
-  tip_of, whereabouts,
+  brightness_at, click_at, drag_finger, drag_mouse, drag_to, drag_to_cat, drag_to_prop,
+  has_big_ring, has_feather, lead_ada_to_cat, mark_of, on_canvas, party_after, phone_width,
+  point_at, subtitles, take_seat, take_steady_seat, tally, tip_of, touch, whereabouts,
 }
 import ./rules/roll_call { ada, alfie, amos, archie, bunty, clara, daisy, flo, ned }
 import ./stage/party { Party }
 
 with test_tabs
+
+const bare_floor = dot(800.0, 850.0)
 
 fn is_told(tab: BrowserTab, words: Str) -> Bool {
   becomes_true(40s, () => subtitles(tab).any(text => text.contains(words)))
@@ -27,9 +29,7 @@ test "a pup that's dragged to the cat takes its tail, even if the drag outruns i
 test "a pup that's dropped on a balloon takes its string" {
   set_time_limit(120s)
   tab = take_seat()
-  point_at(tab, mark_of(amos))
-  tab.pointer_down()
-  point_at(tab, dot(320.0, 360.0))
+  drag_mouse(tab, mark_of(amos), dot(320.0, 360.0))
   tab.press("p")
 
   // By then the pup has got there, and no family's tail is as near as the string.
@@ -41,12 +41,8 @@ test "a pup that's dropped on a balloon takes its string" {
 test "two fingers lead two pups, and a canceled touch lets go of both" {
   set_time_limit(120s)
   tab = take_seat()
-  for finger, pup in [amos, bunty] {
-    (from, to) = (on_canvas(tab, mark_of(pup)), on_canvas(tab, dot(800.0, 850.0)))
-    tab.finger_down(css("canvas"), from.x, from.y, finger: finger + 1)
-    tab.finger_move(css("canvas"), to.x, to.y, finger: finger + 1)
-  }
-
+  drag_finger(tab, mark_of(amos), bare_floor)
+  drag_finger(tab, mark_of(bunty), bare_floor, finger: 2)
   tab.press_in("Play", "enter")
   wait(15s)
   expect tally(tab) == "46 of 48 with Mother"
@@ -57,9 +53,7 @@ test "two fingers lead two pups, and a canceled touch lets go of both" {
 test "leaving the window in the middle of a drag lets the pup go" {
   set_time_limit(120s)
   tab = take_seat()
-  point_at(tab, mark_of(amos))
-  tab.pointer_down()
-  point_at(tab, dot(800.0, 850.0))
+  drag_mouse(tab, mark_of(amos), bare_floor)
   tab.press("p")
   tab.hide()
   tab.show()
@@ -69,9 +63,7 @@ test "leaving the window in the middle of a drag lets the pup go" {
 test "so does letting go of the button outside the picture" {
   set_time_limit(120s)
   tab = take_seat()
-  point_at(tab, mark_of(amos))
-  tab.pointer_down()
-  point_at(tab, dot(800.0, 850.0))
+  drag_mouse(tab, mark_of(amos), bare_floor)
   tab.point_at(css(".prompt"), 5.0, 5.0)
   tab.pointer_up()
   tab.press("p")
@@ -83,9 +75,7 @@ test "so does letting go of the button outside the picture" {
 test "so does a menu that opens in the middle of a drag" {
   set_time_limit(120s)
   tab = take_seat()
-  point_at(tab, mark_of(amos))
-  tab.pointer_down()
-  point_at(tab, dot(800.0, 850.0))
+  drag_mouse(tab, mark_of(amos), bare_floor)
   tab.fire_event(css("canvas"), "lostpointercapture")
   tab.press("p")
   expect is_told(tab, "Mrs. Acorn got Amos back")
@@ -99,20 +89,16 @@ test "an upright phone shows a slice of the floor, which a finger pans" {
   expect tab.bounding_box(css("canvas")).height > 450.0
 
   // This pans all the way to the left, where the frame and the canvas start together.
-  tab.finger_down(css("canvas"), 10.0, 60.0)
-  tab.finger_move(css("canvas"), 350.0, 60.0)
+  drag_finger(tab, dot(15.0, 90.0), dot(phone_width - 15.0, 90.0))
   tab.finger_up()
   expect tally(tab) == "48 of 48 with Mother"
-  head = on_canvas(tab, mark_of(alfie))
-  tab.finger_down(css("canvas"), head.x, head.y)
+  touch(tab, mark_of(alfie))
   tab.finger_up()
   expect tally(tab) == "44 of 48 with Mother"
 }
 
 fn mouse_tail_after(seconds: F64) -> Dot {
-  var later = Party(0)
-  later.advance(seconds)
-  camera.project(later.end_of(:prop(:clockwork_mouse)))
+  camera.project(party_after(seconds).end_of(:prop(:clockwork_mouse)))
 }
 
 test "a feather that's let go on the clockwork mouse travels with it, until Clara takes its tail" {
@@ -123,9 +109,7 @@ test "a feather that's let go on the clockwork mouse travels with it, until Clar
   if each("mouse", "finger") == "mouse" {
     drag_to_prop(tab, clara, :clockwork_mouse)
   } else {
-    (from, to) = (on_canvas(tab, mark_of(clara)), on_canvas(tab, mouse_tail_after(0.0)))
-    tab.finger_down(css("canvas"), from.x, from.y)
-    tab.finger_move(css("canvas"), to.x, to.y)
+    drag_finger(tab, mark_of(clara), mouse_tail_after(0.0))
     wait(250ms)
 
     // This is the left side of the big ring.
@@ -158,7 +142,7 @@ test "pressing a pup takes its choice back, and it can then be led elsewhere or 
   tab.click("Flicker")
   drag_to_cat(tab, flo)
   wait(250ms)
-  cats_tail = camera.project(Party(0).end_of(:prop(:cats_tail)))
+  cats_tail = tip_of(:cats_tail)
   expect has_feather(tab, cats_tail)
   is_led = each(true, false)
   if is_led { drag_to_prop(tab, flo, :grooms_lace) } else { click_at(tab, mark_of(flo)) }
@@ -183,9 +167,7 @@ fn toward_mouse(tab: BrowserTab, pixels: F64) -> Dot {
 test "a drag that's short enough to be a click shows no big ring, and chooses nothing" {
   set_time_limit(120s)
   (tab, tip) = (take_steady_seat(1440, 900), tip_of(:clockwork_mouse))
-  point_at(tab, mark_of(daisy))
-  tab.pointer_down()
-  point_at(tab, toward_mouse(tab, 17.0))
+  drag_mouse(tab, mark_of(daisy), toward_mouse(tab, 17.0))
   wait(250ms)
   expect has_feather(tab, tip) and not has_big_ring(tab, tip)
   tab.pointer_up()
@@ -216,16 +198,8 @@ test "the big ring shows once a press has moved 27 pixels, and only then is its 
   set_time_limit(120s)
   (tab, tip) = (take_steady_seat(1440, 900), tip_of(:clockwork_mouse))
   (pixels, is_finger) = (each(0.0, 26.0, 27.0), each(false, true))
-  (from, to) = (on_canvas(tab, mark_of(daisy)), on_canvas(tab, toward_mouse(tab, pixels)))
-  if is_finger {
-    tab.finger_down(css("canvas"), from.x, from.y)
-    tab.finger_move(css("canvas"), to.x, to.y)
-  } else {
-    point_at(tab, mark_of(daisy))
-    tab.pointer_down()
-    tab.point_at(css("canvas"), to.x, to.y)
-  }
-
+  (from, to) = (mark_of(daisy), toward_mouse(tab, pixels))
+  if is_finger { drag_finger(tab, from, to) } else { drag_mouse(tab, from, to) }
   wait(250ms)
   expect has_big_ring(tab, tip) == (pixels >= 27.0)
   if is_finger { tab.finger_up() } else { tab.pointer_up() }
@@ -236,17 +210,10 @@ test "the big ring shows once a press has moved 27 pixels, and only then is its 
 test "a finger that rests on a pup spoils neither the big ring nor the choice of another hand" {
   set_time_limit(120s)
   (tab, tip) = (take_steady_seat(900, 600), tip_of(:cats_tail))
-  (head, cat) = (on_canvas(tab, mark_of(ada)), on_canvas(tab, tip))
   (rests_first, is_by_keys) = (each(false, true), each(false, true))
-  if rests_first { tab.finger_down(css("canvas"), head.x, head.y) }
-  if is_by_keys {
-    lead_ada_to_cat(tab)
-  } else {
-    tab.finger_down(css("canvas"), head.x, head.y, finger: 2)
-    tab.finger_move(css("canvas"), cat.x, cat.y, finger: 2)
-  }
-
-  if not rests_first { tab.finger_down(css("canvas"), head.x, head.y) }
+  if rests_first { touch(tab, mark_of(ada)) }
+  if is_by_keys { lead_ada_to_cat(tab) } else { drag_finger(tab, mark_of(ada), tip, finger: 2) }
+  if not rests_first { touch(tab, mark_of(ada)) }
   wait(250ms)
   expect has_big_ring(tab, tip)
   if is_by_keys { tab.key_up("s") } else { tab.finger_up(finger: 2) }

@@ -1,7 +1,8 @@
 import test_tabs { BrowserTab, becomes_true, css, wait }
 import ./audience {
-  has_big_ring, has_quill, mark_of, point_at, lead_ada_to_cat, tip_of, subtitles, take_seat,
-  take_steady_seat, tally, whereabouts,
+  drag_mouse, has_big_ring, has_quill, lead_ada_to_cat, mark_of, phone_view_going_right_to,
+  point_at, subtitles, take_seat, take_steady_seat, tally, tip_of, touch, view_going_left_to,
+  whereabouts,
 }
 import ./picture/camera { Dot, dot, project }
 import ./rules/cast { Pup }
@@ -150,10 +151,8 @@ test "an upright window follows the feather to the cat, and stays there once it'
   tab = take_steady_seat(width, height)
   lead_ada_to_cat(tab)
   wait(3s)
-
-  // The view keeps a feather 110 from its edge.
   feather = feather_after(ada, 16, -15)
-  corner = dot(feather.x - 110.0, 0.0)
+  corner = view_going_left_to(feather)
   expect has_quill(tab, feather - corner) and has_big_ring(tab, tip_of(:cats_tail) - corner)
   tab.key_up("s")
   wait(3s)
@@ -185,10 +184,11 @@ test "a phone keeps the keys' feather in view, on either side, paused or not, de
     else => {}
   }
 
-  // The view is 562.5 wide. Bertie hasn't caught up yet.
+  // Bertie hasn't caught up yet.
   wait(500ms)
-  x = if rights < 0 { 110.0 } else { 452.5 }
-  expect has_quill(tab, dot(x, feather_after(bertie, ups, rights).y))
+  feather = feather_after(bertie, ups, rights)
+  corner = if rights < 0 { view_going_left_to(feather) } else { phone_view_going_right_to(feather) }
+  expect has_quill(tab, feather - corner)
 }
 
 test "the view stays where S was let go while paused, until a play, a pan or another choice" {
@@ -199,20 +199,18 @@ test "the view stays where S was let go while paused, until a play, a pan or ano
   // The view has had no frame in which to catch up.
   tab.key_up("s")
   wait(500ms)
-  tail = tip_of(:cats_tail) - dot(feather_after(bertie, 15, -25).x - 110.0, 0.0)
+  tail = tip_of(:cats_tail) - view_going_left_to(feather_after(bertie, 15, -25))
   expect has_quill(tab, tail)
 
   next = each("nothing", "a mouse's move", "a tap", "a pan", "a play", "a choice", "S again")
   match next {
     "a mouse's move" => point_at(tab, dot(280.0, 100.0))
     "a tap" => {
-      tab.finger_down(css("canvas"), 180.0, 60.0)
+      touch(tab, dot(260.0, 90.0))
       tab.finger_up()
     }
     "a pan" => {
-      point_at(tab, dot(280.0, 100.0))
-      tab.pointer_down()
-      point_at(tab, dot(220.0, 100.0))
+      drag_mouse(tab, dot(280.0, 100.0), dot(220.0, 100.0))
       tab.pointer_up()
     }
     "a play" => for _ in 0..2 { tab.press("p") }
@@ -227,12 +225,6 @@ test "the view stays where S was let go while paused, until a play, a pan or ano
 
   // The view is back on Bertie, whose new feather is at his nose.
   if next == "S again" {
-    expect has_quill(
-      tab,
-      dot(
-        452.5 - (mark_of(bertie).x - feather_after(bertie, 0, 0).x),
-        feather_after(bertie, 0, 0).y,
-      ),
-    )
+    expect has_quill(tab, feather_after(bertie, 0, 0) - phone_view_going_right_to(mark_of(bertie)))
   }
 }

@@ -1,21 +1,17 @@
 import test_tabs { BrowserTab, becomes_true, wait }
 import ./audience {
-  brightness_at, click_at, drag_to, has_big_ring, has_feather, mark_of, point_at, subtitles,
-  take_seat, take_steady_seat, tally,
+  brightness_at, click_at, drag_mouse, drag_to, has_big_ring, has_feather, mark_of, party_after,
+  phone_view_at_start, subtitles, take_seat, take_steady_seat, tally,
 }
 import ./rules/cast { Pup, family_of }
 import ./rules/roll_call { amos, cora }
-import ./stage/party { Party }
 import ./stage/space { Point }
 
 with test_tabs
 
 // Where the tail that a pup lets go of in the opening shot will have got to.
 fn way_home(pup: Pup, seconds: F64) -> Point {
-  var later = Party(0)
-  _ = later.story.sneeze(pup)
-  later.advance(seconds)
-  later.end_of(:mother(family_of(pup)))
+  party_after(seconds, without: pup).end_of(:mother(family_of(pup)))
 }
 
 // The sides of the frame that have an open iris, which is a pool of light in a black rim.
@@ -36,9 +32,7 @@ test "two close-ups that are owed at once are drawn in turn, each with its own s
 
   // Amos is kept on the feather until Cora is home.
   drag_to(tab, cora, way_home(cora, 1.0))
-  point_at(tab, mark_of(amos))
-  tab.pointer_down()
-  point_at(tab, camera.project(way_home(amos, 1.75)))
+  drag_mouse(tab, mark_of(amos), camera.project(way_home(amos, 1.75)))
   tab.press("p")
   wait(1750ms)
   expect tally(tab) == "47 of 48 with Mother"
@@ -72,22 +66,17 @@ test "on a phone, a held feather and its big ring show over a close-up, which th
   caption = "Mrs. Acorn got Amos back from Mrs. Crumpet."
   expect subtitles(tab) == [caption]
 
-  // The view starts 519 into the frame, and this pans the uncle's shoelace in behind the caption.
-  point_at(tab, dot(400.0, 100.0))
-  tab.pointer_down()
-  point_at(tab, dot(250.0, 100.0))
+  // This pans the uncle's shoelace in behind the caption.
+  (scenery, pan) = (dot(400.0, 100.0), dot(150.0, 0.0))
+  drag_mouse(tab, scenery, scenery - pan)
   tab.pointer_up()
   wait(250ms)
-  var later = Party(0)
-  later.advance(10.0)
-  lace = camera.project(later.end_of(:prop(:uncles_lace))) - dot(669.0, 0.0)
+  lace = camera.project(party_after(10.0).end_of(:prop(:uncles_lace))) - (phone_view_at_start + pan)
   expect 50.0 < lace.x < 290.0 and 510.0 < lace.y < 560.0
   expect is_close_up_open(tab) and not has_feather(tab, lace)
 
   // One of the Bobbins is here.
-  point_at(tab, dot(110.0, 709.0))
-  tab.pointer_down()
-  point_at(tab, lace)
+  drag_mouse(tab, dot(110.0, 709.0), lace)
   wait(250ms)
   expect tally(tab) != "48 of 48 with Mother"
   expect has_feather(tab, lace) and has_big_ring(tab, lace)

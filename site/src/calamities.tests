@@ -1,11 +1,13 @@
 // Calamities, as the audience sees them.
 import test_tabs { BrowserTab, becomes_true, css, wait }
 import ./audience {
-  brightness_at, click_at, drag_to_prop, mark_of, on_canvas, point_at, subtitles, take_seat, tally,
+  brightness_at, click_at, drag_to_prop, mark_of, party_after, phone_view_at_far_right,
+  phone_view_at_start, phone_view_centered_on, subtitles, take_seat, tally, touch,
 }
-import ./picture/camera { dot }
+import ./picture/camera { Dot, dot, project }
 import ./picture/picking
 import ./rules/cast { Prop }
+import ./stage/space { Point }
 import ./rules/roll_call { ada, amos, bertie, clara, flo }
 
 with test_tabs
@@ -26,9 +28,7 @@ test "the lights go out, stay out through a pause, come back on, and earn a card
   expect light_level(tab) < 20
 
   // Amos is still where the opening shot's stroll has taken him.
-  var later = Party(0)
-  later.advance(3.25)
-  click_at(tab, picking.head_of(later, amos))
+  click_at(tab, picking.head_of(party_after(3.25), amos))
   expect tally(tab) == "41 of 48 with Mother"
 
   tab.press("p")
@@ -84,10 +84,9 @@ test "an upright phone pans to a calamity, unless something is being dragged" {
   dragged = each("nothing", "the scenery", "a pup", "a pup, by the keys")
   match dragged {
     "nothing" => tab.press("right")
-    "the scenery" => tab.finger_down(css("canvas"), 10.0, 60.0)
+    "the scenery" => touch(tab, dot(15.0, 90.0))
     "a pup" => {
-      head = on_canvas(tab, mark_of(ada) - dot(520.0, 0.0))
-      tab.finger_down(css("canvas"), head.x, head.y)
+      touch(tab, mark_of(ada) - phone_view_at_start)
       expect tally(tab) == "37 of 48 with Mother"
     }
     else => {
@@ -101,28 +100,29 @@ test "an upright phone pans to a calamity, unless something is being dragged" {
   tab.press("p")
   expect tab.is_visible("2 of 15 scenes")
 
-  // This is where Flo's chain ends on the screen, if the view has gone all the way to the right.
-  var later = Party(0)
-  later.advance(3.5)
-  last = on_canvas(tab, camera.project(later.end_of(:prop(:white_streamer))) - dot(1038.0, 15.0))
-  tab.finger_down(css("canvas"), last.x, last.y, finger: 2)
+  // Flo is on the streamer's tip, so this presses her only if the view has panned to it.
+  head = project(party_after(3.5).end_of(:prop(:white_streamer))) - dot(0.0, 15.0)
+  touch(tab, head - phone_view_at_far_right, finger: 2)
   tab.press_in("Program", "enter")
   expect tab.has_text(css("tbody"), "Fitz, at large.") == (dragged == "nothing")
 }
 
-// The shade of the middle of the white balloon, when the view starts `left` into the frame.
-fn balloon_shade(tab: BrowserTab, film_time: F64, left: F64) -> Int {
-  var later = Party(0)
-  later.advance(film_time)
-  knot = camera.project(later.cords[Int(Prop.white_balloon)].knot())
-  brightness_at(tab, knot - dot(left + 20.0, 75.0))
+// The shade of the middle of the white balloon, in the view that has this corner.
+fn balloon_shade(tab: BrowserTab, film_time: F64, corner: Dot = dot(0.0, 0.0)) -> Int {
+  knot = project(party_after(film_time).cords[Int(Prop.white_balloon)].knot())
+  brightness_at(tab, knot - dot(20.0, 75.0) - corner)
+}
+
+// A phone looks at the corner of the tablecloth, which slides to here.
+fn phone_view_of_cake() -> Dot {
+  phone_view_centered_on(project(Point { x: -735.0, z: 1500.0 }))
 }
 
 test "the cat's leap and the heap of cake show through the white balloon, on a phone too" {
   set_time_limit(120s)
   tab = take_seat()
   tab.click("Flicker")
-  expect balloon_shade(tab, 0.0, 0.0) > 200
+  expect balloon_shade(tab, 0.0) > 200
   (is_cat, is_phone) = (each(true, false), each(true, false))
   for pup in [bertie, if is_cat { clara } else { flo }] {
     drag_to_prop(tab, pup, if is_cat { :cats_tail } else { :tassel })
@@ -139,5 +139,6 @@ test "the cat's leap and the heap of cake show through the white balloon, on a p
   // By now the cat is in the air, or the cake is on the floor and a phone has panned to it.
   wait(if is_cat { 250ms } else { 4s })
   film_time += if is_cat { 0.25 } else { 4.0 }
-  expect balloon_shade(tab, film_time, if is_phone and not is_cat { 161.0 } else { 0.0 }) < 130
+  corner = if is_phone and not is_cat { phone_view_of_cake() } else { dot(0.0, 0.0) }
+  expect balloon_shade(tab, film_time, corner: corner) < 130
 }
