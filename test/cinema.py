@@ -14,6 +14,9 @@ import time
 # No wait should come near this many seconds, even on a busy machine.
 PATIENCE = 60
 
+# Where this is in the opening shot, in the frame's units of 1600 by 900.
+ADAS_HEAD = (563, 829)
+
 PAUSE_AT_ONCE = """
 new MutationObserver((_, observer) => {
   const pause = document.querySelector(".controls button")
@@ -173,6 +176,12 @@ class Cinema:
 
     def go_forward(self):
         self.return_to_film(1)
+
+    def on_page(self, x, y):
+        """Where a spot of the frame is in the window."""
+        box = self.ask("document.querySelector('canvas').getBoundingClientRect().toJSON()")
+        scale = box["height"] / 900
+        return {"x": box["x"] + x * scale, "y": box["y"] + y * scale}
 
     def click(self, label):
         buttons = "[...document.querySelectorAll('button')]"

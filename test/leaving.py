@@ -3,7 +3,7 @@
 import sys
 
 sys.dont_write_bytecode = True
-from cinema import Cinema
+from cinema import ADAS_HEAD, Cinema
 
 
 def hold_by_keys(cinema):
@@ -14,9 +14,8 @@ def hold_by_keys(cinema):
 
 def drag_path(cinema):
     """From Ada's head in the opening shot, to the floor some way behind her."""
-    box = cinema.ask("document.querySelector('canvas').getBoundingClientRect().toJSON()")
-    scale = box["height"] / 900
-    return [{"x": box["x"] + 563 * scale, "y": box["y"] + y * scale} for y in [829, 640]]
+    x, y = ADAS_HEAD
+    return [cinema.on_page(x, y), cinema.on_page(x, 640)]
 
 
 def hold_by_mouse(cinema):

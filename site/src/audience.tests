@@ -125,8 +125,12 @@ pub fn has_feather(tab: BrowserTab, tip: Dot) -> Bool {
 }
 
 // The same where something else that's white could be. This looks for the dark line up its middle.
-pub fn has_quill(tab: BrowserTab, tip: Dot) -> Bool {
-  shades = List.filled_by(28, across => brightness_at(tab, tip + dot(F64(across + 2), -46.0)))
+pub fn has_quill(tab: BrowserTab, tip: Dot, lean: F64 = 0.0) -> Bool {
+  turn = dot(lean.cos(), lean.sin())
+  shades = List.filled_by(28, across => {
+    brightness_at(tab, tip + dot(F64(across + 2), -46.0).rotate(turn))
+  })
+
   any at in 4..24 {
     shades[at] < 60 and min(shades[at - 4], shades[at + 4]) > 210
   }

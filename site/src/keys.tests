@@ -1,4 +1,4 @@
-import test_tabs { BrowserTab, becomes_true, css, wait }
+import test_tabs { BrowserTab, becomes_true, css, role, wait }
 import ./audience {
   drag_mouse, has_big_ring, has_quill, lead_ada_to_cat, mark_of, phone_view_going_right_to,
   point_at, subtitles, take_seat, take_steady_seat, tally, tip_of, touch, view_going_left_to,
@@ -6,7 +6,7 @@ import ./audience {
 }
 import ./picture/camera { Dot, dot, project }
 import ./rules/cast { Pup }
-import ./rules/roll_call { ada, bertie }
+import ./rules/roll_call { ada, bertie, daisy }
 import ./stage/party { Party }
 import ./stage/space { Point }
 import ./stage/strays
@@ -24,6 +24,18 @@ test "the arrows choose a pup, going round at each end, and S makes it sneeze" {
 
   tab.press("s")
   expect tally(tab) == "45 of 48 with Mother"
+}
+
+test "moving the mouse drops the chosen pup, and S ignores the one that the mouse is on" {
+  tab = take_seat()
+  for key in ["right", "up", "up", "up"] { tab.press(key) }
+  expect tab.texts(role(:status)) == ["Dot is chosen."]
+  point_at(tab, mark_of(daisy))
+  expect not tab.has_text(css("main"), "is chosen.")
+  tab.press("s")
+  expect tab.texts(role(:status)) == ["Ada is chosen."] and tally(tab) == "48 of 48 with Mother"
+  tab.press("s")
+  expect tally(tab) == "43 of 48 with Mother"
 }
 
 test "a count comes down once a sneeze makes it wrong, even while paused, and she counts again" {

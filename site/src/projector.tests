@@ -1,10 +1,10 @@
 import test_tabs { BrowserTab, becomes_true, wait }
 import ./audience {
-  brightness_at, click_at, drag_mouse, drag_to, has_big_ring, has_feather, mark_of, party_after,
-  phone_view_at_start, subtitles, take_seat, take_steady_seat, tally,
+  brightness_at, click_at, drag_mouse, drag_to, drag_to_prop, has_big_ring, has_feather, has_quill,
+  mark_of, party_after, phone_view_at_start, subtitles, take_seat, take_steady_seat, tally, tip_of,
 }
 import ./rules/cast { Pup, family_of }
-import ./rules/roll_call { amos, cora }
+import ./rules/roll_call { amos, bertie, clara, cora, flo }
 import ./stage/space { Point }
 
 with test_tabs
@@ -48,6 +48,17 @@ test "two close-ups that are owed at once are drawn in turn, each with its own s
   wait(3250ms)
   expect subtitles(tab) == ["All forty-eight present and correct. For the moment."]
   expect open_irises(tab).is_empty()
+}
+
+test "feathers that ride on one tail fan out, so that each can be seen" {
+  set_time_limit(120s)
+  tab = take_steady_seat(1440, 900)
+  leans = [0.0, -0.6, -1.2]
+  for sent, pup in [flo, bertie, clara] {
+    drag_to_prop(tab, pup, :tassel)
+    wait(250ms)
+    expect leans.filter(lean => has_quill(tab, tip_of(:tassel), lean: lean)) == leans[..sent + 1]
+  }
 }
 
 // On a phone, its caption is black and its middle is bright.
