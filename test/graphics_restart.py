@@ -53,10 +53,10 @@ def crash_while_away(cinema):
     cinema.go_forward()
 
 
-def restart_graphics(cinema, mishap=crash):
+def restart_graphics(cinema, way=crash):
     """Returns two seconds after the browser has given the page its canvas back."""
     recoveries = cinema.ask("recoveries")
-    mishap(cinema)
+    way(cinema)
     cinema.wait_until(f"recoveries > {recoveries}")
     time.sleep(2)
 
@@ -91,6 +91,6 @@ with Cinema("--disable-gpu-process-crash-limit") as cinema:
     assert "0 of 15 scenes" not in cinema.words(), "the tick has gone"
 
     before = picture(cinema), cinema.words()
-    for mishap in [crash, crash_again_at_recovery, crash_behind_another_tab, crash_while_away]:
-        restart_graphics(cinema, mishap)
-        assert (picture(cinema), cinema.words()) == before, f"changed by {mishap.__name__}"
+    for way in [crash, crash_again_at_recovery, crash_behind_another_tab, crash_while_away]:
+        restart_graphics(cinema, way)
+        assert (picture(cinema), cinema.words()) == before, f"changed by {way.__name__}"

@@ -6,7 +6,7 @@ import ./keys
 import ./program { Program }
 import ./projector
 import ./rules/cast { name_of, pup_count }
-import ./rules/mishaps { Mishap }
+import ./rules/scenes { Scene }
 import ./rules/story { Story }
 import ./rules/wording
 import ./show
@@ -44,7 +44,7 @@ view Page() {
       <div class="marquee">
         <h1>"Hold On to Mother"</h1>
         <p class="tally">"{pup_count - show.stray_count} of {pup_count} with Mother"</p>
-        <p>"{show.party.director.filmed.size} of {Mishap.all.size} scenes"</p>
+        <p>"{show.party.director.filmed.size} of {Scene.all.size} scenes"</p>
       </div>
       <p class="prompt">{show.prompt}</p>
       <Controls/>

@@ -7,7 +7,7 @@ import widgets/shortcuts
 import ./keys
 import ./rules/cards { Tally }
 import ./rules/cast { Family }
-import ./rules/mishaps { Mishap }
+import ./rules/scenes { Scene }
 import ./rules/wording
 import ./show
 
@@ -54,12 +54,12 @@ pub view Program() {
 
 view Scenes() {
   <ol class="scenes">
-    for mishap in Mishap.all {
-      is_done = show.party.director.filmed.has(mishap)
+    for scene in Scene.all {
+      is_done = show.party.director.filmed.has(scene)
       <li class.done={is_done}>
         <Icon name={if is_done { icons.circle_check_big } else { icons.circle_dashed }}/>
-        <strong>{mishap.title}</strong>
-        <span>{mishap.task}</span>
+        <strong>{scene.title}</strong>
+        <span>{scene.task}</span>
         if is_done { <span class="sr-only">"Done."</span> }
       </li>
     }

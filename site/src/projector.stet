@@ -8,7 +8,7 @@ import ./picture/feather
 import ./picture/flourishes
 import ./picture/ink { Pen }
 import ./picture/lettering
-import ./picture/scene
+import ./picture/layers
 import ./picture/titles
 import ./picture/wear
 import ./rules/wording { Words }
@@ -53,7 +53,7 @@ fn draw_frame(pen: Pen, backdrop: HTMLCanvasElement, grain: [HTMLCanvasElement])
 
   film_time = if show.is_flickering { show.party.time } else { 0.0 }
   ink.placed(pen, wear.weave(film_time) - hands.viewport.corner(), 1.0, () => {
-    scene.draw(pen, show.party, backdrop)
+    layers.draw(pen, show.party, backdrop)
     flourishes.draw(pen, show.party)
     if hands.chosen_pup() is some(pup) { flourishes.draw_choice(pen, show.party, pup) }
     draw_inserts(pen, show.party, show.card_words)

@@ -1,6 +1,6 @@
 // The state of the performance, and what the audience can do to it.
 import ./rules/cast { Pup }
-import ./rules/mishaps { Mishap }
+import ./rules/scenes { Scene }
 import ./rules/wording { Words }
 import ./stage/party { Party }
 import ./stage/strays { Feather }
@@ -29,13 +29,13 @@ pub live card_words: Words? = match @party.story.card {
 }
 
 // What to try next.
-pub live prompt: Text = match Mishap.all.first_where(
-  mishap => not @party.director.filmed.has(mishap)
+pub live prompt: Text = match Scene.all.first_where(
+  scene => not @party.director.filmed.has(scene)
 ) {
   _ if not @has_sneezed => "Click a link in any chain."
   _ if not @has_dragged and @party.director.filmed.size < 3 =>
     "Now drag from a link, and lead the pup astray."
-  some(mishap) => mishap.task
+  some(scene) => scene.task
   none => "That’s every scene. The mothers would like a word."
 }
 

@@ -1,4 +1,4 @@
-// The cartoonist's marks, which go over the top of the scene: puffs, hearts and question marks.
+// The cartoonist's marks, which go over the top of the party: puffs, hearts and question marks.
 import browser
 import math { tau }
 import /site/src/rules/cast { Pup, name_of }

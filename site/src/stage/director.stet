@@ -1,7 +1,7 @@
 // The comic timing: which card comes next, and how long cards and close-ups stay on the screen.
 import /site/src/rules/cards { Card, Sighting, Tally }
 import /site/src/rules/cast { Pup, family_of }
-import /site/src/rules/mishaps { Mishap }
+import /site/src/rules/scenes { Scene }
 import ./party { Party }
 
 // A mother stares at us for this long before her card comes up.
@@ -17,26 +17,26 @@ pub data Director {
   newsworthy: List<Pup> = [],
   owes_ending: Bool = false,
   // The scenes on the program that have happened so far.
-  filmed: Set<Mishap> = Set(),
+  filmed: Set<Scene> = Set(),
 }
 
 // Ticks off whatever is happening now.
 pub fn take_notes(edit party: Party) {
   claim is_every_scene_ticked(party)
-  claim every mishap in Mishap.all {
-    if party.director.filmed.has(mishap) {
-      (old party.director.filmed).has(mishap) or mishap.is_happening(party.story)
+  claim every scene in Scene.all {
+    if party.director.filmed.has(scene) {
+      (old party.director.filmed).has(scene) or scene.is_happening(party.story)
     }
   }
 
-  for mishap in Mishap.all {
-    if mishap.is_happening(party.story) { party.director.filmed.add(mishap) }
+  for scene in Scene.all {
+    if scene.is_happening(party.story) { party.director.filmed.add(scene) }
   }
 }
 
 pub spec fn is_every_scene_ticked(party: Party) -> Bool {
-  every mishap in Mishap.all {
-    if mishap.is_happening(party.story) { party.director.filmed.has(mishap) }
+  every scene in Scene.all {
+    if scene.is_happening(party.story) { party.director.filmed.has(scene) }
   }
 }
 

@@ -47,7 +47,7 @@ test "a sneeze alone can complete a scene" {
     strays.sneeze(edit party, family.litter()[0])
   }
 
-  expect party.director.filmed == Set.of([Mishap.pandemonium])
+  expect party.director.filmed == Set.of([Scene.pandemonium])
 }
 
 test "so can a rescue, by making a chain of twelve" {

@@ -2,11 +2,11 @@
 // step at a time and objects if the two differ. There are 40 steps to a second.
 import /site/src/rules/calamities { Calamity, Team }
 import /site/src/rules/cast { Family, Prop, all_pups }
-import /site/src/rules/mishaps { Mishap }
+import /site/src/rules/scenes { Scene }
 import /site/src/rules/wording
 import ./party { Party }
 
-const marks: List<(Calamity, Prop, Int, Mishap)> = [
+const marks: List<(Calamity, Prop, Int, Scene)> = [
   (:shoe, :grooms_lace, 5, :lost_shoe), (:lights, :white_streamer, 6, :blackout),
   (:cat, :cats_tail, 7, :stampede), (:cake, :tassel, 10, :fallen_cake),
 ]

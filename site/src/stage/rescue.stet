@@ -86,7 +86,7 @@ fn act(edit party: Party, family: Family, sidestep: Point, seconds: F64) {
   }
 }
 
-// Everyone who isn't in this mother's chain. Anyone making a scene is given room to be seen.
+// Everyone who isn't in this mother's chain. Anyone making a fuss is given room to be seen.
 fn others_than(party: Party, family: Family) -> List<Obstacle> {
   var crowd = List<Obstacle>()
   for pup in all_pups {
@@ -101,8 +101,8 @@ fn others_than(party: Party, family: Family) -> List<Obstacle> {
   crowd
 }
 
-fn obstacle(body: Body, is_making_a_scene: Bool) -> Obstacle {
-  Obstacle { place: body.middle(), berth: if is_making_a_scene { 190.0 } else { 95.0 } }
+fn obstacle(body: Body, is_making_a_fuss: Bool) -> Obstacle {
+  Obstacle { place: body.middle(), berth: if is_making_a_fuss { 190.0 } else { 95.0 } }
 }
 
 fn tug(edit party: Party, family: Family, pup: Pup, seconds: F64) {

@@ -3,25 +3,25 @@ import ./cast { Family, Prop, Pup, family_of }
 import ./chains { Chains }
 import ./story { Story }
 
-pub table Mishap | title: Str             | task: Str {
-  wrong_family   | "The Changeling"       | "Attach a pup to the wrong family."
-  balloon        | "Up in the World"      | "Send a pup up on a balloon."
-  shoelace       | "Tying the Knot"       | "Attach a pup to a shoelace."
-  waltz          | "The First Waltz"      | "Help a chain of three or more find its own end."
-  cat            | "A Real Tail"          | "Introduce a pup to the cat."
-  streamer       | "The Paper Mother"     | "Attach a pup to a streamer."
-  mouse          | "Modern Times"         | "Attach a pup to the clockwork mouse."
-  ribbon         | "The Extra Bridesmaid" | "Attach a pup to the bride’s ribbon."
-  conga          | "The Long Procession"  | "Make one chain of twelve pups."
-  grand_waltz    | "The Society Ball"     | "Get three families into one waltz."
-  pandemonium    | "Pandemonium"          | "Have all twelve mothers missing a pup at once."
-  lost_shoe      | "Cinderella"           | "Get a pull of 5 on the groom’s shoelace."
-  blackout       | "Dancing in the Dark"  | "Get a pull of 6 on the white streamer."
-  stampede       | "The Great Chase"      | "Get a pull of 7 on the cat’s tail."
-  fallen_cake    | "Let Them Eat Cake"    | "Get a pull of 10 on the tablecloth’s tassel."
+pub table Scene | title: Str             | task: Str {
+  wrong_family  | "The Changeling"       | "Attach a pup to the wrong family."
+  balloon       | "Up in the World"      | "Send a pup up on a balloon."
+  shoelace      | "Tying the Knot"       | "Attach a pup to a shoelace."
+  waltz         | "The First Waltz"      | "Help a chain of three or more find its own end."
+  cat           | "A Real Tail"          | "Introduce a pup to the cat."
+  streamer      | "The Paper Mother"     | "Attach a pup to a streamer."
+  mouse         | "Modern Times"         | "Attach a pup to the clockwork mouse."
+  ribbon        | "The Extra Bridesmaid" | "Attach a pup to the bride’s ribbon."
+  conga         | "The Long Procession"  | "Make one chain of twelve pups."
+  grand_waltz   | "The Society Ball"     | "Get three families into one waltz."
+  pandemonium   | "Pandemonium"          | "Have all twelve mothers missing a pup at once."
+  lost_shoe     | "Cinderella"           | "Get a pull of 5 on the groom’s shoelace."
+  blackout      | "Dancing in the Dark"  | "Get a pull of 6 on the white streamer."
+  stampede      | "The Great Chase"      | "Get a pull of 7 on the cat’s tail."
+  fallen_cake   | "Let Them Eat Cake"    | "Get a pull of 10 on the tablecloth’s tassel."
 }
 
-pub fn Mishap.is_happening(self, story: Story) -> Bool {
+pub fn Scene.is_happening(self, story: Story) -> Bool {
   chains = story.chains
   leads = chains.leads()
   match self {

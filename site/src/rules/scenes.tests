@@ -3,7 +3,7 @@ import ./chains { Lead }
 import ./roll_call { ada, agnes, alfie, bertie, clara, flo }
 
 // Joins the pups and their followers into one chain, which takes `target`, or else its own end.
-fn after_joining(pups: [Pup], target: Lead?) -> List<Mishap> {
+fn after_joining(pups: [Pup], target: Lead?) -> List<Scene> {
   var story = Story()
   loose = Lead.loose(story.sneeze(pups[0]))
   for pup in pups[1..] {
@@ -12,7 +12,7 @@ fn after_joining(pups: [Pup], target: Lead?) -> List<Mishap> {
   }
 
   story.clamp(pups[0], target else loose)
-  Mishap.all.filter(mishap => mishap.is_happening(story))
+  Scene.all.filter(scene => scene.is_happening(story))
 }
 
 expect after_joining([agnes], :mother(:acorn)) == []
@@ -41,9 +41,9 @@ test "each calamity has a scene, which gives its mark and happens when it starts
   }
 
   story.pass_time(calamity, [], 0.5)
-  before = Mishap.all.filter(mishap => mishap.is_happening(story))
+  before = Scene.all.filter(scene => scene.is_happening(story))
   story.pass_time(calamity, [], 0.5)
-  added = Mishap.all.filter(mishap => mishap.is_happening(story) and not before.has(mishap))
-  expect added.map(mishap => "{mishap.task}")
+  added = Scene.all.filter(scene => scene.is_happening(story) and not before.has(scene))
+  expect added.map(scene => "{scene.task}")
     == ["Get a pull of {calamity.mark} on {calamity.prop.title}."]
 }
