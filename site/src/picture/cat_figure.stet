@@ -13,10 +13,10 @@ pub fn draw_stool(pen: Pen) {
   })
 }
 
-// She opens one eye for a pup on her tail, and as the `tension` grows, the other too, and bristles.
-pub fn draw(pen: Pen, cat: Cat, is_held: Bool, tension: F64, time: F64) {
+// She opens one eye for a pup on her tail, and as the `strain` grows, the other too, and bristles.
+pub fn draw(pen: Pen, cat: Cat, is_held: Bool, strain: F64, time: F64) {
   placed(pen, project(cat.paws.place), scale_at(cat.paws.place.z), facing: mirror_of(cat), () => {
-    if cat.is_up { draw_running(pen, time) } else { draw_lying(pen, is_held, tension, time) }
+    if cat.is_up { draw_running(pen, time) } else { draw_lying(pen, is_held, strain, time) }
   })
 }
 
@@ -31,16 +31,16 @@ fn head_of(is_up: Bool) -> Dot {
   if is_up { dot(-150.0, -100.0) } else { dot(-104.0, 0.0) }
 }
 
-fn draw_lying(pen: Pen, is_held: Bool, tension: F64, time: F64) {
-  pen.scale(1, 1.0 + 0.02 * (time * 1.5).sin() + 0.015 * tension * (time * 21.0).sin())
-  draw_bristles(pen, dot(20.0, -90.0), dot(180.0, 125.0), 70.0 * tension)
+fn draw_lying(pen: Pen, is_held: Bool, strain: F64, time: F64) {
+  pen.scale(1, 1.0 + 0.02 * (time * 1.5).sin() + 0.015 * strain * (time * 21.0).sin())
+  draw_bristles(pen, dot(20.0, -90.0), dot(180.0, 125.0), 70.0 * strain)
   shape(pen, "M-180 0C-220-150-60-232 70-222C210-210 240-60 190 0Z", gray(11), edge: 4.0)
   lines(pen, "M-30-190Q90-226 156-150M50-20C0-90 80-150 140-110", 6.0, gray(30))
   placed(pen, head_of(false), 1.0, () => {
     draw_head(pen)
     shape(pen, "M-96 2C-106-40-16-40-12 2ZM12 2C16-40 106-40 96 2Z", gray(92), edge: 4.0)
-    if is_held { draw_eye(pen, 43.0, 1.0 + 0.3 * tension) }
-    if tension > 0.3 { draw_eye(pen, -43.0, 1.3 * tension) }
+    if is_held { draw_eye(pen, 43.0, 1.0 + 0.3 * strain) }
+    if strain > 0.3 { draw_eye(pen, -43.0, 1.3 * strain) }
   })
 }
 

@@ -59,14 +59,14 @@ pub fn draw_hearts(pen: Pen, source: Dot, size: F64, time: F64) {
 
 // The noise, the size of its letters, and the size of its puffs.
 table style_of(kind: GagKind) -> (Str, F64, F64) {
-  :sneeze          => ("Atchoo!", 40.0, 1.0)
-  :bite            => ("Chomp!", 28.0, 0.55)
-  :pop             => ("Pop!", 28.0, 0.55)
-  :uproar(:shoe)   => ("Yoink!", 76.0, 2.0)
-  :uproar(:lights) => ("Pfft!", 76.0, 1.0)
-  :uproar(:cat)    => ("MIAOW!", 76.0, 2.0)
-  :uproar(:cake)   => ("Uh-oh!", 60.0, 1.0)
-  :splat           => ("SPLAT!", 84.0, 3.0)
+  :sneeze            => ("Atchoo!", 40.0, 1.0)
+  :bite              => ("Chomp!", 28.0, 0.55)
+  :pop               => ("Pop!", 28.0, 0.55)
+  :calamity(:shoe)   => ("Yoink!", 76.0, 2.0)
+  :calamity(:lights) => ("Pfft!", 76.0, 1.0)
+  :calamity(:cat)    => ("MIAOW!", 76.0, 2.0)
+  :calamity(:cake)   => ("Uh-oh!", 60.0, 1.0)
+  :splat             => ("SPLAT!", 84.0, 3.0)
 }
 
 fn draw_gag(pen: Pen, gag: Gag) {

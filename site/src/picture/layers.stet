@@ -90,8 +90,8 @@ fn draw_figure(pen: Pen, party: Party, figure: Figure) {
       cat_figure.draw(pen, party.cat, is_held, party.strain(:cat), party.time)
     }
     :leg(guest, foot) => {
-      tension = if guest == :groom and foot == 0 { party.strain(:shoe) } else { 0.0 }
-      legs.draw_leg(pen, party.dancers[Int(guest)], foot, tension)
+      strain = if guest == :groom and foot == 0 { party.strain(:shoe) } else { 0.0 }
+      legs.draw_leg(pen, party.dancers[Int(guest)], foot, strain)
     }
     :skirt(guest) => legs.draw_skirt(pen, party.dancers[Int(guest)], party.time)
     :pup(pup) => shrew.draw(pen, Pose.of(party.pups[pup]), looks_of_pup(party, pup))

@@ -35,8 +35,8 @@ pub fn draw_shadow(pen: Pen, shoe: Shoe) {
   }
 }
 
-// `tension` is the strain on this shoe's lace, which works the foot out of it.
-pub fn draw_leg(pen: Pen, dancer: Dancer, foot: Int, tension: F64) {
+// The `strain` on this shoe's lace works the foot out of it.
+pub fn draw_leg(pen: Pen, dancer: Dancer, foot: Int, strain: F64) {
   shoe = dancer.shoes[foot]
   outfit = outfit_of(dancer.guest)
   scale = scale_at(shoe.place.z)
@@ -55,7 +55,7 @@ pub fn draw_leg(pen: Pen, dancer: Dancer, foot: Int, tension: F64) {
     return
   }
 
-  bared = if shoe.footwear == :sock { 75.0 } else { 75.0 * tension }
+  bared = if shoe.footwear == :sock { 75.0 } else { 75.0 * strain }
   rocker = if tilt < 0.0 { heel } else { ball }
   pivot = project(shoe.place) + dot(rocker.x * facing, 0.0) * scale
   socket = if outfit.skirt is none { dot(-88.0, -138.0 - bared) } else { dot(-88.0, -205.0) }

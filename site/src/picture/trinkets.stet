@@ -3,11 +3,11 @@ import browser
 import /site/src/stage/props { Cord }
 import ./camera { Dot, dot, project, scale_at }
 import ./ink { Pen, Shade, disc, gray, lines, outline, oval, placed, shape, stroke, wash }
-import ./strain
+import ./quiver
 
 // As `clearness` goes from 0 to 1, the white balloon turns as clear as a bubble.
-pub fn draw(pen: Pen, cord: Cord, tension: F64, clearness: F64, time: F64) {
-  dots = strain.quivering(dots_along(cord), tension, time)
+pub fn draw(pen: Pen, cord: Cord, strain: F64, clearness: F64, time: F64) {
+  dots = quiver.shake(dots_along(cord), strain, time)
   scale = scale_at(cord.tip().z)
   match cord.prop {
     :grooms_lace => draw_cord(pen, dots, 7.0 * scale, 62)
@@ -17,7 +17,7 @@ pub fn draw(pen: Pen, cord: Cord, tension: F64, clearness: F64, time: F64) {
       placed(pen, dots[0], scale, () => shape(pen, bow, gray(100), edge: 3.0))
     }
     :white_streamer =>
-      draw_cord(pen, curled(dots, 8, (15.0 - 12.0 * tension) * scale), 6.0 * scale, 98)
+      draw_cord(pen, curled(dots, 8, (15.0 - 12.0 * strain) * scale), 6.0 * scale, 98)
     :silver_streamer => draw_cord(pen, curled(dots, 5, 11.0 * scale), 5.0 * scale, 88)
     :cats_tail => draw_cord(pen, dots, 34.0 * scale, 11)
     :tassel => placed(pen, project(cord.tip()), scale, () => draw_tassel(pen))
@@ -37,7 +37,7 @@ pub fn draw(pen: Pen, cord: Cord, tension: F64, clearness: F64, time: F64) {
     }
   }
 
-  strain.draw_marks(pen, dots[if cord.prop == :tassel { 9 } else { 5 }], tension, time)
+  quiver.draw_marks(pen, dots[if cord.prop == :tassel { 9 } else { 5 }], strain, time)
 
   // Every tail has a pale tip, which is the part that a pup goes for.
   disc(
@@ -54,8 +54,8 @@ fn dots_along(cord: Cord) -> List<Dot> {
 }
 
 // This lies across the floor, under everyone, and ends at the top of the tassel.
-pub fn draw_tassel_cord(pen: Pen, cord: Cord, tension: F64, time: F64) {
-  (dots, scale) = (strain.quivering(dots_along(cord), tension, time), scale_at(cord.tip().z))
+pub fn draw_tassel_cord(pen: Pen, cord: Cord, strain: F64, time: F64) {
+  (dots, scale) = (quiver.shake(dots_along(cord), strain, time), scale_at(cord.tip().z))
   knob = project(cord.tip()) - dot(0.0, 70.0 * scale)
   draw_cord(pen, dots[..dots.size - 3] + [knob], 6.0 * scale, 96)
 }

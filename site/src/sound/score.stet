@@ -65,7 +65,7 @@ pub fn flourish_for(gag: GagKind) -> List<Note> {
     :sneeze => [91, 96, 90, 86, 83]
     :bite => [55, 60]
     :pop => [72, 79, 84, 88, 91, 96]
-    :uproar(_) => [96, 93, 90, 87, 84, 81, 78, 75, 42, 36]
+    :calamity(_) => [96, 93, 90, 87, 84, 81, 78, 75, 42, 36]
     :splat => [48, 47, 42, 41, 37, 36, 35]
   }
 

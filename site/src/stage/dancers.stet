@@ -21,11 +21,11 @@ pub table Guest | couple: F64 | side: F64 {
 // time with the piano.
 pub data Waltz { time: F64 = 0.0, is_stopped: Bool = false }
 
-pub fn Waltz.catch_up(edit self, film_time: F64, seconds: F64, is_upset: Bool) {
+pub fn Waltz.catch_up(edit self, film_time: F64, seconds: F64, is_calamity: Bool) {
   into_bar = film_time.floor_mod(bar_seconds)
-  if into_bar < seconds and is_upset != @is_stopped {
-    @time += if is_upset { seconds - into_bar } else { into_bar }
-    @is_stopped = is_upset
+  if into_bar < seconds and is_calamity != @is_stopped {
+    @time += if is_calamity { seconds - into_bar } else { into_bar }
+    @is_stopped = is_calamity
   } else if not @is_stopped {
     @time += seconds
   }

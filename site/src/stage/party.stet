@@ -28,7 +28,7 @@ const longest_step = 0.025
 const scamper_speed = 640.0
 
 // Something that has just happened, which gets a flourish and a note on the piano.
-pub type GagKind = sneeze | bite | pop | uproar(Calamity) | splat
+pub type GagKind = sneeze | bite | pop | calamity(Calamity) | splat
 pub data Gag { kind: GagKind, place: Point, age: F64 = 0.0 }
 
 pub const gag_seconds = 0.9

@@ -22,7 +22,7 @@ fn pull(edit party: Party, calamity: Calamity, seconds: F64) {
   mothers = mothers_at(party, calamity.prop)
   party.story.pass_time(calamity, mothers, seconds)
   if party.story.calamities.is_running(calamity) and not was_running {
-    party.add_gag(:uproar(calamity), site_of(party, calamity))
+    party.add_gag(:calamity(calamity), site_of(party, calamity))
   }
 
   // A prop that has been put right doesn't strain until it could give way again.
@@ -60,7 +60,7 @@ fn mothers_at(party: Party, prop: Prop) -> List<Family> {
 }
 
 // Whether this chain's prop is in the middle of its calamity.
-pub fn is_in_uproar(party: Party, lead: Lead) -> Bool {
+pub fn is_in_calamity(party: Party, lead: Lead) -> Bool {
   Calamity.all.any(calamity => {
     lead == :prop(calamity.prop) and party.story.calamities.is_running(calamity)
   })

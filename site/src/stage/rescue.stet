@@ -120,7 +120,7 @@ fn tug(edit party: Party, family: Family, pup: Pup, seconds: F64) {
   }
 
   hold = scruff(party, pup)
-  is_carried = pulling.is_in_uproar(party, party.story.chains.lead_of(pup))
+  is_carried = pulling.is_in_calamity(party, party.story.chains.lead_of(pup))
   party.mother(family).hang_on(hold, is_carried, seconds)
   if is_carried { return }
   if party.mother(family).mood_age < tug_seconds or party.pups[pup].nose.y > 40.0 { return }

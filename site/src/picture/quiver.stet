@@ -4,7 +4,7 @@ import ./camera { Dot, dot }
 import ./ink { Pen, gray, lines, outline, placed }
 
 // Sets a cord humming between its two ends.
-pub fn quivering(dots: [Dot], strain: F64, time: F64) -> List<Dot> {
+pub fn shake(dots: [Dot], strain: F64, time: F64) -> List<Dot> {
   List.filled_by(dots.size, index => {
     is_end = index == 0 or index == dots.size - 1
     swing = if is_end { 0.0 } else { 7.0 * strain * (time * 21.0 + F64(index) * 2.2).sin() }
