@@ -12,7 +12,7 @@ import ./shrew { Pose }
 
 pub fn draw(pen: Pen, party: Party) {
   for mother in party.mothers { draw_mood(pen, party, mother) }
-  for _, ring in party.rings { draw_hearts(pen, above(ring.middle, 50.0), 1.2, party.time) }
+  for _, waltz in party.waltzes { draw_hearts(pen, above(waltz.middle, 50.0), 1.2, party.time) }
   for gag in party.gags { draw_gag(pen, gag) }
 }
 

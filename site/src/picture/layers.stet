@@ -115,7 +115,7 @@ fn balloon_clearness(party: Party) -> F64 {
 
 fn looks_of_pup(party: Party, pup: Pup) -> Looks {
   face: Face = match party.story.chains.lead_of(pup) {
-    :ring(_) => :blissful
+    :waltz(_) => :blissful
     :loose(_) => :startled
     :mother(family) if party.mother(family).mood == :cuddling => :blissful
     :mother(_) | :prop(_) => :calm
@@ -126,9 +126,9 @@ fn looks_of_pup(party: Party, pup: Pup) -> Looks {
 
 fn partner_of(party: Party, pup: Pup) -> Dot? {
   place = party.story.chains.place(pup)
-  if place.lead is not :ring(_) { return none }
-  ring = party.story.chains.line(place.lead)
-  Pose.of(party.pups[ring[(place.index + 1) % ring.size]]).snout()
+  if place.lead is not :waltz(_) { return none }
+  waltz = party.story.chains.line(place.lead)
+  Pose.of(party.pups[waltz[(place.index + 1) % waltz.size]]).snout()
 }
 
 fn looks_of_mother(party: Party, family: Family) -> Looks {

@@ -10,7 +10,7 @@ test "every shrew is drawn once and in the frame, whether it's flying, waltzing 
   drop_at(edit party, bertie, Point { x: -1300.0, z: 1400.0 })
   party.advance(4.5)
   strays.sneeze(edit party, cecil)
-  expect party.pups[ada].nose.y > 200.0 and party.story.chains.lead_of(bertie) is :ring(_)
+  expect party.pups[ada].nose.y > 200.0 and party.story.chains.lead_of(bertie) is :waltz(_)
 
   drawn = figures(party).map(((_, figure)) => figure)
   for pup in all_pups { expect drawn.count(figure => figure == :pup(pup)) == 1 }

@@ -2,8 +2,8 @@
 import ./cast { Family, Prop, Pup, all_pups, family_of, pup_count }
 import ./moves { brings_home, lets_go, takes_hold, tows_in_order }
 
-// What is at the front of a chain. Loose chains and rings are numbered to tell them apart.
-pub type Lead = mother(Family) | prop(Prop) | loose(Int) | ring(Int)
+// What is at the front of a chain. Loose chains and waltzes are numbered to tell them apart.
+pub type Lead = mother(Family) | prop(Prop) | loose(Int) | waltz(Int)
 
 // The one thing that a pup has in its teeth.
 pub type Grip = mother(Family) | prop(Prop) | pup(Pup) | nothing
@@ -30,7 +30,7 @@ fn line_in(lines: Lines, lead: Lead) -> [Pup] {
 }
 
 fn number_of(lead: Lead) -> Int {
-  if lead is :loose(number) | :ring(number) { number } else { 0 }
+  if lead is :loose(number) | :waltz(number) { number } else { 0 }
 }
 
 pub fn Chains.new() -> Chains {
@@ -67,7 +67,7 @@ pub fn Chains.grip(self, pup: Pup) -> Grip {
   match lead {
     :mother(family) => :mother(family)
     :prop(prop) => :prop(prop)
-    :ring(_) => :pup(line[line.size - 1])
+    :waltz(_) => :pup(line[line.size - 1])
     :loose(_) => :nothing
   }
 }
@@ -81,15 +81,15 @@ pub fn Chains.sneeze(edit self, pup: Pup) -> Int {
   loose = Lead.loose(@last_number)
   @splice(lead, index, @line(lead).size, loose)
 
-  // In a ring, the pups ahead are followers too.
-  if lead is :ring(_) { @splice(lead, 0, index, loose) }
+  // In a waltz, the pups ahead are followers too.
+  if lead is :waltz(_) { @splice(lead, 0, index, loose) }
   @last_number
 }
 
-// The free tail at the end of a chain. A ring has none.
+// The free tail at the end of a chain. A waltz has none.
 pub fn Chains.end_of(self, lead: Lead) -> Grip {
   match (lead, @line(lead).last()) {
-    (:ring(_), _) | (:loose(_), none) => :nothing
+    (:waltz(_), _) | (:loose(_), none) => :nothing
     (_, some(last)) => :pup(last)
     (:mother(family), none) => :mother(family)
     (:prop(prop), none) => :prop(prop)
@@ -98,7 +98,7 @@ pub fn Chains.end_of(self, lead: Lead) -> Grip {
 
 pub fn Chains.has_end(self, lead: Lead) -> Bool { @end_of(lead) != :nothing }
 
-// A loose pup takes hold of the end of the chain `target`. If that's its own, they form a ring.
+// A loose pup takes hold of the end of the chain `target`. If that's its own, they waltz.
 pub fn Chains.clamp(edit self, pup: Pup, target: Lead) {
   require @grip(pup) == :nothing and @has_end(target)
   claim takes_hold(old self, self, pup, target)
@@ -106,7 +106,7 @@ pub fn Chains.clamp(edit self, pup: Pup, target: Lead) {
   lead = @lead_of(pup)
   if target == lead {
     @last_number += 1
-    @splice(lead, 0, @line(lead).size, :ring(@last_number))
+    @splice(lead, 0, @line(lead).size, :waltz(@last_number))
   } else {
     @splice(lead, 0, @line(lead).size, target)
   }
@@ -191,7 +191,7 @@ pub proof fn each_holds_what_is_ahead(chains: Chains, pup: Pup) {
     :prop(prop) => place == Place { lead: :prop(prop), index: 0 }
     :nothing => place.lead is :loose(_) and place.index == 0
     :pup(ahead) if place.index == 0 =>
-      place.lead is :ring(_) and chains.line(place.lead).last() == ahead
+      place.lead is :waltz(_) and chains.line(place.lead).last() == ahead
     :pup(ahead) =>
       chains.lead_of(ahead) == place.lead and chains.place(ahead).index == place.index - 1
   }
@@ -200,7 +200,7 @@ pub proof fn each_holds_what_is_ahead(chains: Chains, pup: Pup) {
 pub proof fn an_end_is_free(chains: Chains, lead: Lead, pup: Pup) {
   claim if chains.has_end(lead) { chains.grip(pup) != chains.end_of(lead) }
   claim if lead is :mother(_) | :prop(_) { chains.has_end(lead) }
-  claim chains.has_end(chains.lead_of(pup)) == (chains.lead_of(pup) is not :ring(_))
+  claim chains.has_end(chains.lead_of(pup)) == (chains.lead_of(pup) is not :waltz(_))
 }
 
 pub proof fn no_strays_means_all_sorted(chains: Chains, pup: Pup) {

@@ -10,7 +10,7 @@ test "a sneeze frees a pup with its followers, and they all go where it goes" {
   expect chains.stray_count() == 3 and not chains.leads().has(:loose(number))
 }
 
-test "a chain that finds its own end is a ring, until any of its links sneezes" {
+test "a chain that finds its own end is a waltz, until any of its links sneezes" {
   var chains = Chains()
   chains.clamp(agnes, :loose(chains.sneeze(agnes)))
   expect chains.grip(agnes) == :pup(amos) and not chains.has_end(chains.lead_of(agnes))

@@ -10,7 +10,7 @@ pub spec fn lets_go(before: Chains, after: Chains, pup: Pup) -> Bool {
 pub spec fn takes_hold(before: Chains, after: Chains, pup: Pup, target: Lead) -> Bool {
   joined = after.lead_of(pup)
   after.grip(pup) == before.end_of(target)
-    and (if target == before.lead_of(pup) { joined is :ring(_) } else { joined == target })
+    and (if target == before.lead_of(pup) { joined is :waltz(_) } else { joined == target })
     and others_hold_on(before, after, pup)
     and nobody_leaves_home(before, after)
 }

@@ -28,13 +28,13 @@ pub fn Scene.is_happening(self, story: Story) -> Bool {
     :wrong_family => leads.any(lead => lead is :mother(_) and has_stray(chains, chains.line(lead)))
     :balloon => is_held(chains, [:white_balloon, :striped_balloon])
     :shoelace => is_held(chains, [:grooms_lace, :uncles_lace])
-    :waltz => leads.any(lead => lead is :ring(_))
+    :waltz => leads.any(lead => lead is :waltz(_))
     :cat => is_held(chains, [:cats_tail])
     :streamer => is_held(chains, [:white_streamer, :silver_streamer])
     :mouse => is_held(chains, [:clockwork_mouse])
     :ribbon => is_held(chains, [:brides_ribbon])
     :conga => leads.any(lead => chains.line(lead).size >= 12)
-    :grand_waltz => leads.any(lead => lead is :ring(_) and family_count(chains.line(lead)) >= 3)
+    :grand_waltz => leads.any(lead => lead is :waltz(_) and family_count(chains.line(lead)) >= 3)
     :pandemonium => Family.all.all(family => has_stray(chains, family.litter()))
     :lost_shoe => story.calamities.is_running(:shoe)
     :blackout => story.calamities.is_running(:lights)

@@ -27,7 +27,7 @@ pub fn of_reunion(reunion: Reunion) -> Text {
   return_from = match reunion.from {
     :mother(family) => "back from {family.mother}"
     :prop(prop) => "back from {prop.title}"
-    :ring(_) => "back from the waltz"
+    :waltz(_) => "back from the waltz"
     :loose(_) => "back again"
   }
 
@@ -49,7 +49,7 @@ fn whereabouts(lead: Lead) -> Text {
   match lead {
     :mother(family) => "behind {family.mother}"
     :prop(prop) => "on {prop.title}"
-    :ring(_) => "waltzing"
+    :waltz(_) => "waltzing"
     :loose(_) => "at large"
   }
 }
@@ -82,7 +82,7 @@ fn headline(sighting: Sighting) -> Text {
     :mother(family) => "{name} is following {family.mother}, who is no relation."
     :prop(prop) if sighting.place.index > 0 => "{name} has joined the queue for {prop.title}."
     :prop(prop) => prop_headline(name, prop)
-    :ring(_) => "{name} is going round in circles. Bliss!"
+    :waltz(_) => "{name} is going round in circles. Bliss!"
     :loose(_) => "{name} is at large."
   }
 }
@@ -102,7 +102,7 @@ fn prop_headline(name: Str, prop: Prop) -> Text {
 }
 
 fn company(sighting: Sighting) -> Text {
-  if sighting.place.lead is :ring(_) { return "A waltz for {in_words(sighting.chain_size)}." }
+  if sighting.place.lead is :waltz(_) { return "A waltz for {in_words(sighting.chain_size)}." }
   followers = sighting.chain_size - sighting.place.index - 1
   match followers {
     0 => "Nobody follows."

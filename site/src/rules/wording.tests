@@ -77,7 +77,7 @@ expect news_of_ada(:prop(:cats_tail), 1, 3)
 expect news_of_ada(:mother(:bobbin), 4, 5)
   == "Ada is following Mrs. Bobbin, who is no relation. Nobody follows."
 
-expect news_of_ada(:ring(1), 0, 4) == "Ada is going round in circles. Bliss! A waltz for four."
+expect news_of_ada(:waltz(1), 0, 4) == "Ada is going round in circles. Bliss! A waltz for four."
 expect news_of_ada(:mother(:acorn), 0, 1) == "Ada is following Mother. Nobody follows."
 expect news_of_ada(:loose(1), 0, 1) == "Ada is at large. Nobody follows."
 
@@ -110,7 +110,7 @@ test "news counts just the pups behind, or everyone in a waltz" {
     behind = size - ahead - 1
     expect numbers_in(news_of_ada(:prop(:cats_tail), ahead, size))
       == [behind].filter(number => number > 0)
-    expect numbers_in(news_of_ada(:ring(1), ahead, size)) == [size]
+    expect numbers_in(news_of_ada(:waltz(1), ahead, size)) == [size]
   }
 }
 
@@ -121,7 +121,7 @@ expect of_reunion(Reunion { pups: [bea], from: :mother(:acorn) })
   == "Mrs. Bobbin got Bea back from Mrs. Acorn."
 
 test "a close-up says where the pup came from, and nothing if it was only loose" {
-  leads = [Lead.loose(1), :ring(1)] + Prop.all.map(prop => Lead.prop(prop))
+  leads = [Lead.loose(1), :waltz(1)] + Prop.all.map(prop => Lead.prop(prop))
   expect leads.map(from => of_reunion(Reunion { pups: [wren], from })) == [
     "Widow Winkle got Wren back again.",
     "Widow Winkle got Wren back from the waltz.",

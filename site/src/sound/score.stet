@@ -13,8 +13,8 @@ table Chord | bass: Int | low: Int | high: Int {
   g         | 43        | 59       | 65
 }
 
-// Each bar has a chord and three beats of melody, where 0 lets the last note ring.
-const waltz: List<(Chord, [Int; 3])> = [
+// Each bar has a chord and three beats of melody, where 0 lets the last note sound on.
+const tune: List<(Chord, [Int; 3])> = [
   (:c, [67, 72, 76]), (:c, [79, 0, 76]), (:g, [77, 0, 74]), (:g, [71, 0, 0]),
   (:g, [67, 71, 74]), (:g, [81, 0, 79]), (:c, [76, 0, 72]), (:c, [67, 0, 0]),
   (:c, [72, 76, 79]), (:c, [84, 0, 79]), (:f, [81, 0, 77]), (:f, [72, 74, 77]),
@@ -26,9 +26,9 @@ pub fn music_for(story: Story, beat: Size) -> List<Note> {
   notes_on(beat, story.chains.stray_count() > 0)
 }
 
-// The waltz turns minor while any pup is astray.
+// The tune turns minor while any pup is astray.
 fn notes_on(beat: Size, is_worried: Bool) -> List<Note> {
-  (chord, melody) = waltz[beat / 3 % waltz.size]
+  (chord, melody) = tune[beat / 3 % tune.size]
   var notes: List<Note> = if beat % 3 == 0 {
     [Note { pitch: chord.bass, loudness: 0.16, seconds: 0.9 }]
   } else {
@@ -42,7 +42,7 @@ fn notes_on(beat: Size, is_worried: Bool) -> List<Note> {
   if is_worried { notes.map(in_minor) } else { notes }
 }
 
-// In a calamity the pianist drops the waltz, and hammers at a diminished chord that keeps climbing.
+// In a calamity the pianist drops the tune, and hammers at a diminished chord that keeps climbing.
 fn hurry_on(beat: Size) -> List<Note> {
   root = 60 + beat % 8
   tremolo = List.filled_by(4, index => Note {

@@ -8,7 +8,7 @@ expect pitches_on(0, false) == [48, 67] and pitches_on(48, false) == [48, 67]
 expect pitches_on(2, false) == [55, 64, 76] and pitches_on(2, true) == [55, 63, 75]
 expect pitches_on(4, false) == [55, 64]
 
-test "the waltz turns minor for a stray, and gives way to a calamity until it's over" {
+test "the tune turns minor for a stray, and gives way to a calamity until it's over" {
   var story = Story()
   expect music_for(story, 2) == notes_on(2, false)
   _ = story.sneeze(ada)

@@ -105,7 +105,7 @@ test "a pup that's sent to its own end waltzes, unless it's first left with too 
   if is_cut_short { strays.sneeze(edit shoot.party, cora) }
   expect (feather_of(shoot.party, clara) is none) == is_cut_short
   shoot.roll_until_it_bites(clara)
-  expect (shoot.party.story.chains.lead_of(clara) is :ring(_)) != is_cut_short
+  expect (shoot.party.story.chains.lead_of(clara) is :waltz(_)) != is_cut_short
 }
 
 test "if the chosen chain closes into a waltz, the feather goes, and the pup takes another tail" {
@@ -140,7 +140,8 @@ test "two chains that are sent after each other join up, and waltz if there are 
   for index, pup in pair { shoot.send(pup, chains[1 - index]) }
   for pup in pair { shoot.roll_until_it_bites(pup) }
   joined = shoot.party.story.chains.lead_of(pair[0])
-  expect shoot.party.story.chains.lead_of(pair[1]) == joined and (joined is :ring(_)) == (size >= 3)
+  expect shoot.party.story.chains.lead_of(pair[1]) == joined
+    and (joined is :waltz(_)) == (size >= 3)
 }
 
 // Otherwise their mother could wait beside the loose one for ever, and never haul the balloon down.

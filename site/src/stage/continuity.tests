@@ -86,7 +86,7 @@ fn Shoot.watch_pup(edit self, before: Party, pup: Pup) {
     :nothing => nose
   }
 
-  is_waltzing = @party.story.chains.lead_of(pup) is :ring(_)
+  is_waltzing = @party.story.chains.lead_of(pup) is :waltz(_)
   if had == :nothing and has != :nothing and not is_waltzing {
     expect nose.distance_to(held) < 43.0 and held.y < 76.0
   }
@@ -115,13 +115,13 @@ fn Shoot.watch_feather(self, before: Party, pup: Pup) {
 
   is_own = chain == chains.lead_of(pup)
 
-  // Two lone pups are too few for a ring, even if more join them later in the same step.
+  // Two lone pups are too few for a waltz, even if more join them later in the same step.
   was_pair = before.story.chains.line(before.story.chains.lead_of(pup)) == [pup]
     and before.story.chains.line(chosen) is [other]
     and chains.grip(other) == :pup(pup)
   if was_pair and feather is none { return }
 
-  if chain is :ring(_) or (is_own and chains.line(chain).size < 3) {
+  if chain is :waltz(_) or (is_own and chains.line(chain).size < 3) {
     expect feather is none
   } else if chains.grip(pup) == :nothing {
     expect feather == :riding(chain)

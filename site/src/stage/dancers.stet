@@ -1,4 +1,4 @@
-// The waltz, from the knees down. Where a foot goes depends only on the waltz's time.
+// The dance, from the knees down. Where a foot goes depends only on the dancers' clock.
 import math { pi, tau }
 import ./shoes { Shoe }
 import ./space { Point, bearing, ease }
@@ -19,9 +19,9 @@ pub table Guest | couple: F64 | side: F64 {
 
 // The dancers' own clock. They stop for a calamity, but only for whole bars, which keeps them in
 // time with the piano.
-pub data Waltz { time: F64 = 0.0, is_stopped: Bool = false }
+pub data DanceClock { time: F64 = 0.0, is_stopped: Bool = false }
 
-pub fn Waltz.catch_up(edit self, film_time: F64, seconds: F64, is_calamity: Bool) {
+pub fn DanceClock.catch_up(edit self, film_time: F64, seconds: F64, is_calamity: Bool) {
   into_bar = film_time.floor_mod(bar_seconds)
   if into_bar < seconds and is_calamity != @is_stopped {
     @time += if is_calamity { seconds - into_bar } else { into_bar }

@@ -14,7 +14,7 @@ const hop_seconds = 0.5
 const hops_end_at = 6.0
 const shod_at = 6.5
 
-// `mark` is where the waltz has that shoe. It stays his first, with the lace, and while it's off
+// `mark` is where the dance has that shoe. It stays his first, with the lace, and while it's off
 // the foot in the sock is a third.
 pub fn lose_shoe(edit groom: Dancer, mark: Point, age: F64) {
   worn = copy groom.shoes[0]

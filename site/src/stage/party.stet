@@ -9,7 +9,7 @@ import /site/src/rules/story { Story }
 import ./body { Body, mother_length, pup_length }
 import ./cake { Cake }
 import ./cat { Cat }
-import ./dancers { Dancer, Guest, Waltz }
+import ./dancers { DanceClock, Dancer, Guest }
 import ./director { Director }
 import ./fright
 import ./groom
@@ -17,7 +17,7 @@ import ./mother { Mother }
 import ./props { Cord }
 import ./pulling
 import ./rescue
-import ./rings { Ring }
+import ./waltzes { Waltz }
 import ./shoes { Shoe, dodge, spares }
 import ./space { Point }
 import ./strays { Search }
@@ -42,13 +42,13 @@ pub data Party {
   dancers: List<Dancer>,
   rng: Rng,
   time: F64 = 0.0,
-  waltz: Waltz = Waltz {},
+  dance_clock: DanceClock = DanceClock {},
   cat: Cat = Cat.at(none),
   cake: Cake = Cake {},
   // How near each calamity's prop looks to giving way, from 0 to 1, in the order of `Calamity.all`.
   strains: [F64; 4] = [0.0; 4],
   searches: Map<Lead, Search> = Map(),
-  rings: Map<Lead, Ring> = Map(),
+  waltzes: Map<Lead, Waltz> = Map(),
   gags: List<Gag> = [],
   // How many gags there have ever been.
   gag_count: Int = 0,
@@ -126,7 +126,7 @@ fn Party.step(edit self, seconds: F64) {
   for family in Family.all { rescue.step(edit self, family, feet, seconds) }
   strays.step(edit self, seconds)
   rescue.note_arrivals(edit self)
-  rings.step(edit self, feet, seconds)
+  waltzes.step(edit self, feet, seconds)
   for lead in @story.chains.leads() { @trail(lead, feet, seconds) }
   director.step(edit self, seconds)
 
@@ -137,8 +137,8 @@ fn Party.step(edit self, seconds: F64) {
 }
 
 fn Party.dance(edit self, seconds: F64) {
-  @waltz.catch_up(@time, seconds, @story.calamities.is_any_running())
-  @dancers = dancers_at(@waltz.time)
+  @dance_clock.catch_up(@time, seconds, @story.calamities.is_any_running())
+  @dancers = dancers_at(@dance_clock.time)
   mark = copy @dancers[Int(Guest.groom)].shoes[0].place
   for edit dancer in @dancers { fright.react(edit dancer, @story.calamities, @cat, @time) }
   if @story.calamities.age(:shoe) is some(age) {
@@ -165,7 +165,7 @@ fn Party.move_props(edit self, seconds: F64) {
 
 // Pulls each pup in a chain along behind whatever it's holding.
 fn Party.trail(edit self, lead: Lead, feet: [Shoe], seconds: F64) {
-  if lead is :ring(_) { return }
+  if lead is :waltz(_) { return }
   weight = if lead is :prop(prop) { @cords[Int(prop)].weight } else { 1.0 }
   for pup in @story.chains.line(lead) {
     grip = @point_of(@story.chains.grip(pup)) else continue

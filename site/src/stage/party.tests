@@ -63,7 +63,7 @@ test "a balloon never drifts among the dancers" {
   }
 }
 
-test "nobody waltzes through the pups on a balloon" {
+test "nobody dances through the pups on a balloon" {
   var party = Party(1)
   party.advance(35.0)
   drop_at(edit party, flo, party.end_of(:prop(:striped_balloon)))

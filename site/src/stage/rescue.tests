@@ -135,7 +135,7 @@ fn expect_to_sort_itself_out(edit party: Party, frame: F64) {
     expect party.time < deadline
   }
 
-  expect party.searches.is_empty() and party.rings.is_empty()
+  expect party.searches.is_empty() and party.waltzes.is_empty()
 }
 
 type Frames = Int where 0 <= it <= 90

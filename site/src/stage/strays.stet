@@ -18,7 +18,7 @@ const bite_reach = 24.0
 const highest_tail = 60.0
 
 // A shorter chain can't bend far enough to see its own end.
-const smallest_ring = 3
+const smallest_waltz = 3
 
 const mothers_and_props =
   Family.all.map(family => Lead.mother(family)) + Prop.all.map(prop => Lead.prop(prop))
@@ -60,7 +60,7 @@ pub fn sneeze(edit party: Party, pup: Pup) {
   // A pup that's in the air has nothing to push off from, and so can't be juggled out of the frame.
   hop = max(560.0 - 4.0 * body.nose.y, 0.0)
   party.searches[loose] = Search {
-    spurned: if left is :ring(_) { loose } else { left },
+    spurned: if left is :waltz(_) { loose } else { left },
     flight: (bearing(body.heading.angle() + veer) * 170.0).at_height(hop),
   }
 
@@ -162,7 +162,7 @@ fn drop_hopeless_feathers(edit party: Party) {
 }
 
 fn can_join(chains: Chains, own: Lead, lead: Lead) -> Bool {
-  chains.has_end(lead) and (lead != own or chains.line(own).size >= smallest_ring)
+  chains.has_end(lead) and (lead != own or chains.line(own).size >= smallest_waltz)
 }
 
 pub fn step(edit party: Party, seconds: F64) {

@@ -98,7 +98,7 @@ test "a chain that's nearest to its own end waltzes, each a tail’s length from
   expect party.story.chains.grip(alfie) == :pup(amos)
   for (pup, ahead) in [(alfie, amos), (agnes, alfie), (archie, agnes), (amos, archie)] {
     expect party.pups[pup].nose.distance_to(party.pups[ahead].rump).is_near(52.0, 5.0)
-    expect party.pups[pup].nose.distance_to(party.rings.values()[0].middle).is_near(61.0, 3.0)
+    expect party.pups[pup].nose.distance_to(party.waltzes.values()[0].middle).is_near(61.0, 3.0)
   }
 }
 

@@ -11,38 +11,38 @@ import ./space { Point, bearing }
 const hurry = 380.0
 
 // `angle` is where the first pup's nose is.
-pub data Ring { middle: Point, angle: F64 }
+pub data Waltz { middle: Point, angle: F64 }
 
 fn start(edit party: Party, lead: Lead) {
   line = party.story.chains.line(lead)
   var middle = Point {}
   for pup in line { middle += party.pups[pup].middle().flat() / F64(line.size) }
-  party.rings[lead] = Ring { middle, angle: (party.pups[line[0]].nose - middle).angle() }
+  party.waltzes[lead] = Waltz { middle, angle: (party.pups[line[0]].nose - middle).angle() }
 }
 
 pub fn step(edit party: Party, feet: [Shoe], seconds: F64) {
-  party.rings.retain((lead, _) => not party.story.chains.line(lead).is_empty())
+  party.waltzes.retain((lead, _) => not party.story.chains.line(lead).is_empty())
   for lead in party.story.chains.leads() {
-    if lead is :ring(_) and not party.rings.has(lead) { start(edit party, lead) }
+    if lead is :waltz(_) and not party.waltzes.has(lead) { start(edit party, lead) }
   }
 
-  // The ring surges and rises once in each bar.
+  // The waltz surges and rises once in each bar.
   lilt = (party.time / bar_seconds * pi).sin().abs()
-  for lead, edit ring in party.rings {
+  for lead, edit waltz in party.waltzes {
     line = party.story.chains.line(lead)
     arc = tau / F64(line.size)
 
-    // A small ring swings out to the full stretch of its tails.
+    // A small waltz swings out to the full stretch of its tails.
     radius = pup_length / arc + min(10.0 * F64(line.size), 34.0)
-    drift = bearing(party.time * 0.7) * 30.0 + dodge(feet, ring.middle)
-    ring.middle = (ring.middle + drift * seconds).in_bounds(margin: radius)
-    ring.angle += (40.0 + 80.0 * lilt) / radius * seconds
+    drift = bearing(party.time * 0.7) * 30.0 + dodge(feet, waltz.middle)
+    waltz.middle = (waltz.middle + drift * seconds).in_bounds(margin: radius)
+    waltz.angle += (40.0 + 80.0 * lilt) / radius * seconds
 
     for index, pup in line {
       edit body = party.pups[pup]
-      angle = ring.angle - arc * F64(index)
-      nose = (ring.middle + bearing(angle) * radius).at_height(12.0 * lilt)
-      rump = ring.middle + bearing(angle - pup_length / radius) * radius
+      angle = waltz.angle - arc * F64(index)
+      nose = (waltz.middle + bearing(angle) * radius).at_height(12.0 * lilt)
+      rump = waltz.middle + bearing(angle - pup_length / radius) * radius
       shove = body.rump.toward(rump, hurry * seconds) - body.rump
       body.pull_to(body.nose.toward(nose, hurry * seconds), seconds, shove: shove)
     }
