@@ -35,7 +35,7 @@ var spectacle: Spectacle? = none
 var calamities_seen = List<Calamity>()
 
 // The pup that a press or a key would make sneeze.
-pub fn chosen_pup() -> Pup? {
+pub fn next_to_sneeze() -> Pup? {
   if not @drags.is_empty() { return none }
   if @mouse is some(spot) and keys.chosen is none { pup_at(spot) } else { keys.chosen }
 }
@@ -65,7 +65,7 @@ pub fn press(event: PointerEvent) {
   }
 
   show.sneeze(pup)
-  show.take_choice_back(pup)
+  show.take_target_back(pup)
   @drags[event.id] = Drag { pup, start: spot, now: spot }
   hold_feather(@drags[event.id])
 }

@@ -136,7 +136,7 @@ test "a feather that's let go on Bunty takes Ned across the floor to her" {
   expect whereabouts(tab) == ["Ned, Nell and Norris, behind Mrs. Bobbin."]
 }
 
-test "pressing a pup takes its choice back, and it can then be led elsewhere or left to itself" {
+test "pressing a pup takes its target back, and it can then be led elsewhere or left to itself" {
   set_time_limit(120s)
   tab = take_seat()
   tab.click("Flicker")
@@ -164,7 +164,7 @@ fn toward_mouse(tab: BrowserTab, pixels: F64) -> Dot {
   mark_of(daisy) + way * (pixels / on_canvas(tab, way).length())
 }
 
-test "a drag that's short enough to be a click shows no big ring, and chooses nothing" {
+test "a drag that's short enough to be a click shows no big ring, and sets no target" {
   set_time_limit(120s)
   (tab, tip) = (take_steady_seat(1440, 900), tip_of(:clockwork_mouse))
   drag_mouse(tab, mark_of(daisy), toward_mouse(tab, 17.0))
@@ -194,7 +194,7 @@ test "a drag that goes further and comes back to the same spot is still a drag" 
   expect whereabouts(tab) == ["Daisy and Duncan, on the clockwork mouse."]
 }
 
-test "the big ring shows once a press has moved 27 pixels, and only then is its tail chosen" {
+test "the big ring shows once a press has moved 27 pixels, and only then is its tail the target" {
   set_time_limit(120s)
   (tab, tip) = (take_steady_seat(1440, 900), tip_of(:clockwork_mouse))
   (pixels, is_finger) = (each(0.0, 26.0, 27.0), each(false, true))
@@ -207,7 +207,7 @@ test "the big ring shows once a press has moved 27 pixels, and only then is its 
   expect has_feather(tab, tip) == (pixels >= 27.0)
 }
 
-test "a finger that rests on a pup spoils neither the big ring nor the choice of another hand" {
+test "a finger that rests on a pup spoils neither the big ring nor the target of another hand" {
   set_time_limit(120s)
   (tab, tip) = (take_steady_seat(900, 600), tip_of(:cats_tail))
   (rests_first, is_by_keys) = (each(false, true), each(false, true))

@@ -93,7 +93,7 @@ test "while S is held, the arrows lead the pup, here to the cat" {
   )
 }
 
-test "letting go of S chooses the tail with the ring, however it has swished since" {
+test "letting go of S sends the pup to the tail with the big ring, however it has swished since" {
   set_time_limit(120s)
   tab = take_seat()
   lead_ada_to_cat(tab)

@@ -55,7 +55,7 @@ fn draw_frame(pen: Pen, backdrop: HTMLCanvasElement, grain: [HTMLCanvasElement])
   ink.placed(pen, wear.weave(film_time) - hands.viewport.corner(), 1.0, () => {
     layers.draw(pen, show.party, backdrop)
     flourishes.draw(pen, show.party)
-    if hands.chosen_pup() is some(pup) { flourishes.draw_choice(pen, show.party, pup) }
+    if hands.next_to_sneeze() is some(pup) { flourishes.draw_ring_and_name(pen, show.party, pup) }
     draw_inserts(pen, show.party, show.card_words)
 
     // On a phone, a close-up covers the back of the floor, and would hide these.

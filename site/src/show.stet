@@ -54,7 +54,7 @@ pub fn sneeze(pup: Pup) {
 
 pub fn offer_feather(pup: Pup, feather: Feather) { strays.offer_feather(edit @party, pup, feather) }
 
-pub fn take_choice_back(pup: Pup) {
+pub fn take_target_back(pup: Pup) {
   if strays.feather_of(@party, pup) is some(:riding(_)) {
     strays.offer_feather(edit @party, pup, none)
   }

@@ -20,7 +20,7 @@ pub fn draw_held(pen: Pen, party: Party) {
 // Feathers that share a tail fan out.
 pub fn draw_riding(pen: Pen, party: Party) {
   var drawn = List<Lead>()
-  for chain in strays.choices(party) {
+  for chain in strays.targets(party) {
     lean = -0.6 * F64(drawn.count(other => other == chain) % 4)
     draw_feather(pen, party.end_of(chain), lean, party.time)
     drawn.push(chain)

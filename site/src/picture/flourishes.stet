@@ -93,7 +93,7 @@ fn draw_gag(pen: Pen, gag: Gag) {
 }
 
 // Rings the link that would come apart, and names the pup that would let go.
-pub fn draw_choice(pen: Pen, party: Party, pup: Pup) {
+pub fn draw_ring_and_name(pen: Pen, party: Party, pup: Pup) {
   nose = party.pups[pup].nose
   link = Pose.of(party.pups[pup]).at(0.0, 0.35)
   disc(pen, link, 8.0 + 14.0 * scale_at(nose.z), wash(100, 0.2))

@@ -11,7 +11,7 @@ import ./party
 import ./space
 import ./strays { feather_of }
 
-test "Clara takes whichever prop was chosen, whenever that was, and her followers come along" {
+test "Clara takes whichever prop she was sent to, whenever that was, and her followers come along" {
   set_time_limit(120s)
   var shoot = fresh_film()
   shoot.party.advance(each(0.0, 10.0, 20.0, 30.0))
@@ -24,7 +24,7 @@ test "Clara takes whichever prop was chosen, whenever that was, and her follower
 
 test "Ned passes nearer tails, and takes Bunty's rump although she has strolled on" {
   var shoot = fresh_film()
-  chosen_at = shoot.party.pups[bunty].rump
+  was_at = shoot.party.pups[bunty].rump
   shoot.send(ned, :mother(:bobbin))
   var passed = Set<Lead>()
   while shoot.party.story.chains.grip(ned) == :nothing {
@@ -36,7 +36,7 @@ test "Ned passes nearer tails, and takes Bunty's rump although she has strolled 
 
   expect shoot.party.story.chains.line(:mother(:bobbin))
     == [bertie, bea, basil, bunty, ned, nell, norris]
-  expect passed.size > 3 and shoot.party.pups[bunty].rump.distance_to(chosen_at) > 100.0
+  expect passed.size > 3 and shoot.party.pups[bunty].rump.distance_to(was_at) > 100.0
 }
 
 test "if the chain has shrunk, he goes for its new end" {
@@ -86,7 +86,7 @@ test "a pup that's clicked on the way does just what one with no feather would" 
 }
 
 // This is what he did before a feather could ride.
-test "a plain click on Cecil chooses nothing, and he takes the tail that he lands nearest" {
+test "a plain click on Cecil sets no target, and he takes the tail that he lands nearest" {
   var shoot = fresh_film(seed: 3)
   strays.sneeze(edit shoot.party, cecil)
   strays.offer_feather(edit shoot.party, cecil, :resting(shoot.party.pups[cecil].nose))
@@ -108,7 +108,7 @@ test "a pup that's sent to its own end waltzes, unless it's first left with too 
   expect (shoot.party.story.chains.lead_of(clara) is :waltz(_)) != is_cut_short
 }
 
-test "if the chosen chain closes into a waltz, the feather goes, and the pup takes another tail" {
+test "if the target closes into a waltz, the feather goes, and the pup takes another tail" {
   var shoot = fresh_film()
   strays.sneeze(edit shoot.party, bertie)
   bobbins = shoot.party.story.chains.lead_of(bertie)
@@ -120,7 +120,7 @@ test "if the chosen chain closes into a waltz, the feather goes, and the pup tak
     == [bertie, bea, basil, bunty]
 }
 
-test "if the chosen chain is loose and takes hold of another, the feather stays on its end" {
+test "if the target is loose and takes hold of another, the feather stays on its end" {
   var shoot = fresh_film()
   shoot.send(bertie, :prop(:white_streamer))
   shoot.send(ned, shoot.party.story.chains.lead_of(bertie))
@@ -161,7 +161,7 @@ test "a balloon waits for a pup that's on its way, and then takes both up" {
   expect shoot.party.pups[late].rump.y > 60.0
 }
 
-test "if a sneeze leaves the chosen end high in the air, the pup waits on the floor below it" {
+test "if a sneeze leaves the target's end high in the air, the pup waits on the floor below it" {
   var shoot = fresh_film()
   balloon = Lead.prop(:white_balloon)
   for pup in [flo, bertie] { shoot.send(pup, balloon) }
@@ -222,7 +222,7 @@ test "however their errands cross, no feather misleads, and every pup soon bites
   expect_every_feather_to_go(edit shoot)
 }
 
-test "a lone pup that's bitten by the lone pup it chose loses its feather, whoever joins next" {
+test "a lone pup that's bitten by its lone target loses its feather, whoever joins next" {
   var shoot = fresh_film(seed: 2)
   run(edit shoot, [(alfie, :click, 1), (agnes, :click, 0), (ada, :click, 0)])
   run(edit shoot, [(agnes, :pup(ada), 0), (ada, :pup(ada), 0), (alfie, :pup(ada), 0)])

@@ -101,23 +101,23 @@ fn Shoot.watch_pup(edit self, before: Party, pup: Pup) {
 // other. Several pups can bite in one step, so a loose chain is known by its leader.
 fn Shoot.watch_feather(self, before: Party, pup: Pup) {
   feather = strays.feather_of(@party, pup)
-  some(:riding(chosen)) = strays.feather_of(before, pup) else {
+  some(:riding(target)) = strays.feather_of(before, pup) else {
     expect feather is not some(:riding(_))
     return
   }
 
   chains = @party.story.chains
-  chain = if chosen is :loose(_) {
-    chains.lead_of(before.story.chains.line(chosen)[0])
+  chain = if target is :loose(_) {
+    chains.lead_of(before.story.chains.line(target)[0])
   } else {
-    chosen
+    target
   }
 
   is_own = chain == chains.lead_of(pup)
 
   // Two lone pups are too few for a waltz, even if more join them later in the same step.
   was_pair = before.story.chains.line(before.story.chains.lead_of(pup)) == [pup]
-    and before.story.chains.line(chosen) is [other]
+    and before.story.chains.line(target) is [other]
     and chains.grip(other) == :pup(pup)
   if was_pair and feather is none { return }
 

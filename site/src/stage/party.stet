@@ -156,7 +156,7 @@ fn Party.move_cake(edit self) {
 fn Party.move_props(edit self, seconds: F64) {
   @cords[Int(Prop.cats_tail)].follow_cat(@cat)
   for prop in Prop.all {
-    is_kept_down = rescue.is_hauled(self, prop) or strays.choices(self).has(:prop(prop))
+    is_kept_down = rescue.is_hauled(self, prop) or strays.targets(self).has(:prop(prop))
     passengers = if is_kept_down { 0 } else { @story.chains.line(:prop(prop)).size }
     @cords[Int(prop)].float(passengers, seconds)
     @cords[Int(prop)].swing(@dancers, @time, seconds)

@@ -28,8 +28,8 @@ pub type Feather =
   // It hasn't moved since the press, which may yet turn out to be only a click.
   | resting(Point)
   | moved(Point)
-  // It has been let go, and stays on the end of this chain until the pup bites.
-  | riding(Lead)
+  // It has been let go, and stays on the end of its target until the pup bites.
+  | riding(target: Lead)
 
 // Where the feather is being held, if it still is.
 pub fn Feather.hand(self) -> Point? {
@@ -88,11 +88,11 @@ pub fn let_go(edit party: Party, pup: Pup) {
   claim match feather_of(old party, pup) {
     some(:moved(_)) if wanted_by(old party, pup) is some(ringed) =>
       feather_of(party, pup) == :riding(ringed.lead)
-    some(:riding(chosen)) => feather_of(party, pup) == :riding(chosen)
+    some(:riding(target)) => feather_of(party, pup) == :riding(target)
     else => feather_of(party, pup) is none
   }
 
-  // Whenever the big ring shows, letting go chooses that tail.
+  // Whenever the big ring shows, letting go makes that tail the target.
   claim if ringed_by(old party, pup) is some(tail) { feather_of(party, pup) == :riding(tail.lead) }
 
   claim every other: Pup {
@@ -102,8 +102,8 @@ pub fn let_go(edit party: Party, pup: Pup) {
   match copy feather_of(party, pup) {
     some(:resting(_)) => offer_feather(edit party, pup, none)
     some(:moved(_)) => {
-      choice = wanted_by(party, pup).map(tail => Feather.riding(tail.lead))
-      offer_feather(edit party, pup, choice)
+      riding = wanted_by(party, pup).map(tail => Feather.riding(tail.lead))
+      offer_feather(edit party, pup, riding)
     }
     some(:riding(_)) | none => return
   }
@@ -120,8 +120,8 @@ pub fn feather_of(party: Party, pup: Pup) -> Feather? {
   party.searches[party.story.chains.lead_of(pup)].feather
 }
 
-// The chain that each riding feather is on.
-pub fn choices(party: Party) -> List<Lead> {
+// The target of each feather that's riding.
+pub fn targets(party: Party) -> List<Lead> {
   party.searches.values().filter_map(search => {
     if search.feather is some(:riding(chain)) { some(chain) } else { none }
   })
@@ -147,15 +147,15 @@ fn carry_feathers(edit party: Party, loose: Lead, joined: Lead) {
 fn drop_hopeless_feathers(edit party: Party) {
   claim identical(party, Party { ..old party, searches: party.searches })
   claim every own, was in old party.searches {
-    is_hopeless = was.feather is some(:riding(chosen))
-      and (not party.story.chains.has_end(chosen)
-        or (chosen == own and party.story.chains.line(own).size < 3))
+    is_hopeless = was.feather is some(:riding(target))
+      and (not party.story.chains.has_end(target)
+        or (target == own and party.story.chains.line(own).size < 3))
     party.searches.get(own) is some(now)
       and identical(now.feather, if is_hopeless { none } else { was.feather })
   }
 
   for own, edit search in party.searches {
-    if search.feather is some(:riding(chosen)) and not can_join(party.story.chains, own, chosen) {
+    if search.feather is some(:riding(target)) and not can_join(party.story.chains, own, target) {
       search.feather = none
     }
   }
@@ -202,14 +202,14 @@ fn run_for_tail(edit party: Party, pup: Pup, lead: Lead, seconds: F64) {
   // It bites the tail that it wants and no other, and with no feather, that's the nearest to it.
   proved require party.story.chains.lead_of(pup) == lead
   proved require party.searches.get(lead) is some(search) and search.feather?.hand() is none
-  claim before Story.clamp(_, biter, target) {
-    biter == pup and wanted_by(old party, pup)?.lead == target
+  claim before Story.clamp(_, biter, bitten) {
+    biter == pup and wanted_by(old party, pup)?.lead == bitten
   }
 
   // The feather never misleads. Its pup bites no other tail, and it stays until the bite.
   spec feather = (old party).searches[lead].feather
-  claim before Story.clamp(_, _, target) {
-    if feather is some(:riding(chosen)) { target == chosen }
+  claim before Story.clamp(_, _, bitten) {
+    if feather is some(:riding(target)) { bitten == target }
   }
 
   claim if Story.clamp called {
@@ -227,9 +227,9 @@ fn run_for_tail(edit party: Party, pup: Pup, lead: Lead, seconds: F64) {
     party.searches[lead].feather = none
     carry_feathers(edit party, lead, tail.lead)
     drop_hopeless_feathers(edit party)
-  } else if party.searches[lead].feather is some(:riding(chosen)) {
+  } else if party.searches[lead].feather is some(:riding(target)) {
     // It keeps to the floor below a tail that's too high to take.
-    goal = wanted?.tip else party.end_of(chosen).flat()
+    goal = wanted?.tip else party.end_of(target).flat()
     party.pups[pup].pull_to(nose.toward(goal, top_speed * seconds), seconds)
   } else if wanted is some(tail) {
     // It runs faster and faster, so that no tail can get away.
@@ -247,8 +247,8 @@ pub fn wanted_by(party: Party, pup: Pup) -> Tail? {
     would_take(party, pup, tail.lead) and identical(tail.tip, party.end_of(tail.lead))
   }
 
-  claim if feather is some(:riding(chosen)) {
-    if would_take(party, pup, chosen) { result?.lead == chosen } else { result is none }
+  claim if feather is some(:riding(target)) {
+    if would_take(party, pup, target) { result?.lead == target } else { result is none }
   }
 
   claim every lead: Lead {
@@ -259,8 +259,8 @@ pub fn wanted_by(party: Party, pup: Pup) -> Tail? {
 
   search = party.searches[party.story.chains.lead_of(pup)]
   tails = tails_for(party, pup)
-  if search.feather is some(:riding(chosen)) {
-    return tails.first_where(tail => tail.lead == chosen)
+  if search.feather is some(:riding(target)) {
+    return tails.first_where(tail => tail.lead == target)
   }
 
   lookout = search.feather?.hand() else party.pups[pup].nose
