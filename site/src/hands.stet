@@ -7,8 +7,8 @@ import ./picture/viewport { Viewport }
 import ./rules/calamities { Calamity }
 import ./rules/cast { Pup }
 import ./show
+import ./stage/feathers
 import ./stage/pulling
-import ./stage/strays
 
 // A press that moves less than this is a click.
 const click_slop = 30.0
@@ -46,7 +46,7 @@ fn pup_at(spot: Dot) -> Pup? { picking.pup_at(show.party, spot + @viewport.corne
 
 fn hold_feather(drag: Drag) {
   // A press that's still a click gives way to another hand that has dragged the same pup.
-  is_led = strays.feather_of(show.party, drag.pup) is some(:moved(_) | :riding(_))
+  is_led = feathers.feather_of(show.party, drag.pup) is some(:moved(_) | :riding(_))
   if is_led and not drag.has_moved { return }
   place = picking.feather_spot(show.party, drag.now + @viewport.corner())
   show.offer_feather(drag.pup, if drag.has_moved { :moved(place) } else { :resting(place) })

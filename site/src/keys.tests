@@ -10,6 +10,7 @@ import ./rules/roll_call { ada, bertie, daisy }
 import ./stage/party { Party }
 import ./stage/space { Point }
 import ./stage/strays
+import ./stage/tails
 
 with test_tabs
 
@@ -136,7 +137,7 @@ test "a held key keeps a pup loose as a held button does, and lets it go however
 fn count_big_rings(tab: BrowserTab) -> Int {
   var party = Party(0)
   strays.sneeze(edit party, ada)
-  leads = [:mother(:acorn)] + strays.tails_for(party, ada).map(tail => tail.lead)
+  leads = [:mother(:acorn)] + tails.tails_for(party, ada).map(tail => tail.lead)
   leads.count(lead => has_big_ring(tab, project(party.end_of(lead))))
 }
 

@@ -2,8 +2,9 @@
 import ./rules/cast { Pup }
 import ./rules/scenes { Scene }
 import ./rules/wording { Words }
+import ./stage/feathers { Feather }
 import ./stage/party { Party }
-import ./stage/strays { Feather }
+import ./stage/strays
 
 const opening_seconds = 6.0
 
@@ -52,15 +53,17 @@ pub fn sneeze(pup: Pup) {
   strays.sneeze(edit @party, pup)
 }
 
-pub fn offer_feather(pup: Pup, feather: Feather) { strays.offer_feather(edit @party, pup, feather) }
+pub fn offer_feather(pup: Pup, feather: Feather) {
+  feathers.offer_feather(edit @party, pup, feather)
+}
 
 pub fn take_target_back(pup: Pup) {
-  if strays.feather_of(@party, pup) is some(:riding(_)) {
-    strays.offer_feather(edit @party, pup, none)
+  if feathers.feather_of(@party, pup) is some(:riding(_)) {
+    feathers.offer_feather(edit @party, pup, none)
   }
 }
 
 pub fn let_go(pup: Pup) {
-  if strays.feather_of(@party, pup) is some(:moved(_)) { @has_dragged = true }
-  strays.let_go(edit @party, pup)
+  if feathers.feather_of(@party, pup) is some(:moved(_)) { @has_dragged = true }
+  feathers.let_go(edit @party, pup)
 }

@@ -2,9 +2,10 @@
 import browser
 import /site/src/rules/cast { Pup }
 import /site/src/rules/chains { Lead }
+import /site/src/stage/feathers
 import /site/src/stage/party { Party }
 import /site/src/stage/space { Point }
-import /site/src/stage/strays
+import /site/src/stage/tails
 import ./camera { dot, project }
 import ./ink { Pen, disc, gray, outline, stroke, wash }
 
@@ -20,7 +21,7 @@ pub fn draw_held(pen: Pen, party: Party) {
 // Feathers that share a tail fan out.
 pub fn draw_riding(pen: Pen, party: Party) {
   var drawn = List<Lead>()
-  for chain in strays.targets(party) {
+  for chain in feathers.targets(party) {
     lean = -0.6 * F64(drawn.count(other => other == chain) % 4)
     draw_feather(pen, party.end_of(chain), lean, party.time)
     drawn.push(chain)
@@ -40,8 +41,8 @@ fn draw_feather(pen: Pen, place: Point, lean: F64, time: F64) {
 }
 
 fn draw_tails(pen: Pen, party: Party, pup: Pup) {
-  ringed = strays.ringed_by(party, pup)
-  for tail in strays.tails_for(party, pup) {
+  ringed = feathers.ringed_by(party, pup)
+  for tail in tails.tails_for(party, pup) {
     radius = if ringed == tail { 24.0 + 3.0 * (party.time * 9.0).sin() } else { 9.0 }
     disc(pen, project(tail.tip) - dot(0.0, 6.0), radius, wash(100, 0.3))
     stroke(pen, 5.5, gray(outline))

@@ -3,9 +3,11 @@ import /site/src/rules/cast { Prop }
 import /site/src/rules/roll_call { alfie, amos, bertie, felix, flo }
 import /site/src/stage/body { Body }
 import /site/src/stage/continuity { fresh_film }
+import /site/src/stage/feathers { feather_of }
 import /site/src/stage/rehearsal { drop_at, drop_feather }
 import /site/src/stage/space { bearing }
-import /site/src/stage/strays { feather_of, offer_feather, sneeze, wanted_by }
+import /site/src/stage/strays { sneeze }
+import /site/src/stage/tails
 
 test "a click on a pup that hangs from a balloon picks that pup, and not the one below" {
   var party = Party(1)
@@ -42,8 +44,8 @@ test "the tassel is clear of the dancers and the balloons, and pointing at it fi
     tip = party.end_of(:prop(:tassel))
     for height in [0.0, 80.0] {
       place = feather_spot(party, project(tip.at_height(height)))
-      offer_feather(edit party, amos, :moved(place))
-      expect wanted_by(party, amos)?.lead == :prop(:tassel)
+      feathers.offer_feather(edit party, amos, :moved(place))
+      expect tails.wanted_by(party, amos)?.lead == :prop(:tassel)
     }
 
     // A shoe hides what's behind it.

@@ -1,13 +1,13 @@
 import /site/src/rules/roll_call { bertie, flo, ned }
 import ./continuity { fresh_film }
-import ./strays
+import ./feathers
 import ./rehearsal
 
 test "the cake falls clear of a pup that's kept as near as he can get, and is put back in time" {
   var shoot = fresh_film()
   nearest = crash_site.in_bounds()
   rehearsal.drop_at(edit shoot.party, ned, nearest)
-  strays.offer_feather(edit shoot.party, ned, :moved(nearest))
+  feathers.offer_feather(edit shoot.party, ned, :moved(nearest))
   shoot.bring_about(:cake, [flo, bertie])
 
   var steps_in_ruins = 0

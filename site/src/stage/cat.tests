@@ -1,7 +1,7 @@
 import /site/src/rules/cast { Prop }
 import /site/src/rules/roll_call { ada, agnes, amos, bertie, clara, wren }
 import ./continuity { fresh_film }
-import ./strays
+import ./feathers
 import ./rehearsal
 
 test "the cat crosses the floor and comes back, with the pups and their mother streaming behind" {
@@ -31,7 +31,7 @@ test "a pup that's kept in her way isn't trodden on, and doesn't keep her from h
   var shoot = fresh_film()
   place = Cat.at(each(2.0, 4.4, 7.0, 8.9)).paws.place.flat()
   rehearsal.drop_at(edit shoot.party, wren, place)
-  strays.offer_feather(edit shoot.party, wren, :moved(place))
+  feathers.offer_feather(edit shoot.party, wren, :moved(place))
   shoot.bring_about(:cat, [bertie, clara])
   shoot.roll(380)
   expect shoot.party.pups[wren].nose.distance_to(place) < 1.0

@@ -5,11 +5,12 @@ import /site/src/rules/cast { Family, Prop, Pup, all_pups, family_of }
 import /site/src/rules/chains { Lead }
 import /site/src/rules/roll_call { ada, agnes, alfie, amos, archie }
 import ./dancers { Guest }
+import ./feathers { feather_of }
 import ./party { Party }
 import ./prompter { Prompter }
 import ./rehearsal { drop_at, drop_feather, expect_everyone_safe }
-import ./strays
 import ./space
+import ./strays
 
 const step_seconds = 0.025
 
@@ -53,7 +54,7 @@ pub fn Shoot.roll_until_it_bites(edit self, pup: Pup) {
 pub fn Shoot.send(edit self, pup: Pup, chain: Lead) {
   strays.sneeze(edit @party, pup)
   drop_feather(edit @party, pup, @party.end_of(chain).flat())
-  expect strays.feather_of(@party, pup) == :riding(chain)
+  expect feather_of(@party, pup) == :riding(chain)
 }
 
 // Puts these pups and their followers on a calamity's prop, and rolls until it starts.
@@ -100,8 +101,8 @@ fn Shoot.watch_pup(edit self, before: Party, pup: Pup) {
 // A riding feather stays with its chain for as long as that can be joined, and its pup takes no
 // other. Several pups can bite in one step, so a loose chain is known by its leader.
 fn Shoot.watch_feather(self, before: Party, pup: Pup) {
-  feather = strays.feather_of(@party, pup)
-  some(:riding(target)) = strays.feather_of(before, pup) else {
+  feather = feather_of(@party, pup)
+  some(:riding(target)) = feather_of(before, pup) else {
     expect feather is not some(:riding(_))
     return
   }
@@ -207,7 +208,7 @@ test "nothing unbelievable happens after any sneezes and drags" (seed: u8, prank
     if lure is some(prop) {
       drop_feather(edit shoot.party, pup, shoot.party.end_of(:prop(prop)).flat())
     } else {
-      strays.offer_feather(edit shoot.party, pup, none)
+      feathers.offer_feather(edit shoot.party, pup, none)
     }
 
     shoot.roll(steps)

@@ -11,16 +11,17 @@ import ./cake { Cake }
 import ./cat { Cat }
 import ./dancers { DanceClock, Dancer, Guest }
 import ./director { Director }
+import ./feathers
 import ./fright
 import ./groom
 import ./mother { Mother }
 import ./props { Cord }
 import ./pulling
 import ./rescue
-import ./waltzes { Waltz }
 import ./shoes { Shoe, dodge, spares }
 import ./space { Point }
 import ./strays { Search }
+import ./waltzes { Waltz }
 
 const longest_step = 0.025
 
@@ -156,7 +157,7 @@ fn Party.move_cake(edit self) {
 fn Party.move_props(edit self, seconds: F64) {
   @cords[Int(Prop.cats_tail)].follow_cat(@cat)
   for prop in Prop.all {
-    is_kept_down = rescue.is_hauled(self, prop) or strays.targets(self).has(:prop(prop))
+    is_kept_down = rescue.is_hauled(self, prop) or feathers.targets(self).has(:prop(prop))
     passengers = if is_kept_down { 0 } else { @story.chains.line(:prop(prop)).size }
     @cords[Int(prop)].float(passengers, seconds)
     @cords[Int(prop)].swing(@dancers, @time, seconds)

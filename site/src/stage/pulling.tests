@@ -6,9 +6,10 @@ import /site/src/rules/roll_call {
 }
 import ./cake { Cake }
 import ./continuity { Shoot, fresh_film }
-import ./strays
-import ./space { Point }
+import ./feathers
 import ./rehearsal
+import ./space { Point }
+import ./strays
 
 // Sends these pups to a prop together, and rolls until they all have hold.
 fn attach(edit shoot: Shoot, pups: [Pup], prop: Prop) {
@@ -89,7 +90,7 @@ test "if one is sneezed off in that second, the lights wait for their mother" {
   shoot.roll(20)
   strays.sneeze(edit shoot.party, fitz)
   far_away = Point { x: -1300.0, z: 1400.0 }
-  strays.offer_feather(edit shoot.party, fitz, :moved(far_away))
+  feathers.offer_feather(edit shoot.party, fitz, :moved(far_away))
   shoot.roll_until(party => is_tugging(party, :fennel))
   expect_to_start_in_a_second(edit shoot, :lights)
   shoot.roll(520)
@@ -150,14 +151,14 @@ test "which the audience can arrange, by keeping both chains loose until their m
       (gus, shoot.party.end_of(:prop(:tassel))),
       (clara, shoot.party.pups[giles].rump),
     ] {
-      strays.offer_feather(edit shoot.party, pup, :moved(place))
+      feathers.offer_feather(edit shoot.party, pup, :moved(place))
     }
 
     shoot.roll(1)
   }
 
   for pup in [gus, clara] {
-    strays.offer_feather(edit shoot.party, pup, none)
+    feathers.offer_feather(edit shoot.party, pup, none)
     shoot.roll(4)
   }
 

@@ -1,9 +1,10 @@
 // Helpers for the tests of the stage.
 import /site/src/rules/cast { Pup }
 import ./body { Body, pup_length }
+import ./feathers
 import ./party { Party }
 import ./space { Point }
-import ./strays { let_go, offer_feather, sneeze }
+import ./strays { sneeze }
 
 // Everyone is in the picture, and every sole is either beside them or well above them.
 pub fn expect_everyone_safe(party: Party) {
@@ -32,6 +33,6 @@ pub fn drop_at(edit party: Party, pup: Pup, spot: Point) {
 
 // Moves a loose pup's feather to `place`, and lets go of it there.
 pub fn drop_feather(edit party: Party, pup: Pup, place: Point) {
-  offer_feather(edit party, pup, :moved(place))
-  let_go(edit party, pup)
+  feathers.offer_feather(edit party, pup, :moved(place))
+  feathers.let_go(edit party, pup)
 }

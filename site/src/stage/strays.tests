@@ -1,6 +1,7 @@
+import /site/src/rules/cast { Family, Prop }
 import /site/src/rules/chains { Grip }
 import /site/src/rules/roll_call {
-  agnes, alfie, amos, archie, bunty, fay, felix, fern, fitz, flo, freddie, wren,
+  agnes, alfie, amos, archie, bunty, fay, felix, fern, fitz, flo, freddie,
 }
 import ./rehearsal { drop_at, drop_feather }
 
@@ -47,18 +48,6 @@ test "if the room stands still, a pup runs to the nearest tail from anywhere on 
   expect taken.size == tails.size
 }
 
-test "a pup passes over the end of a chain that dangles right above it" {
-  var party = Party(1)
-  drop_at(edit party, agnes, party.end_of(:prop(:white_balloon)))
-  party.advance(1.0)
-  while party.pups[amos].rump.y < 62.0 { party.advance(0.025) }
-  drop_at(edit party, wren, party.pups[amos].rump.flat())
-  expect tails_for(party, wren).all(tail => tail.lead != :prop(:white_balloon))
-  party.advance(2.0)
-  expect party.story.chains.grip(wren) != :nothing
-  expect party.story.chains.line(:prop(:white_balloon)) == [agnes, archie, amos]
-}
-
 test "the end of another loose chain is a tail too" {
   var party = Party(1)
   drop_at(edit party, amos, Point { x: -1300.0, z: 1400.0 })
@@ -70,16 +59,6 @@ test "the end of another loose chain is a tail too" {
 test "a pup doesn't go straight back to the tail that it let go of" {
   var party = Party(1)
   drop_at(edit party, amos, party.pups[archie].rump)
-  party.advance(2.0)
-  expect party.story.chains.grip(amos) != :nothing and not party.story.chains.is_home(amos)
-}
-
-test "nor does it after a click that lasted a few frames" {
-  var party = Party(1)
-  drop_at(edit party, amos, party.pups[archie].rump)
-  offer_feather(edit party, amos, :resting(party.pups[archie].rump))
-  party.advance(0.1)
-  let_go(edit party, amos)
   party.advance(2.0)
   expect party.story.chains.grip(amos) != :nothing and not party.story.chains.is_home(amos)
 }
@@ -129,55 +108,4 @@ test "sneezes in midair can't juggle a chain out of the picture" {
     party.advance(0.15)
     expect party.pups.all(body => body.nose.y < 200.0)
   }
-}
-
-test "a pup follows the feather past every tail, and takes the one where it's dropped" {
-  var party = Party(1)
-  sneeze(edit party, amos)
-  offer_feather(edit party, amos, :moved(Point { x: -700.0, z: 700.0 }))
-  party.advance(12.0)
-  expect party.story.chains.grip(amos) == :nothing
-  drop_feather(edit party, amos, party.end_of(:prop(:cats_tail)))
-  party.advance(1.0)
-  expect party.story.chains.grip(amos) == :prop(:cats_tail)
-}
-
-test "the feather can lead a pup back to its own mother, which is a reunion too" {
-  var party = Party(1)
-  drop_at(edit party, amos, party.pups[archie].rump)
-  drop_feather(edit party, amos, party.pups[archie].rump)
-  party.advance(0.3)
-  expect party.story.chains.grip(amos) == :pup(archie) and party.story.reunions.size == 1
-}
-
-// While the feather is held, the picture rings the tail that's wanted.
-test "the tail that's wanted is the one by the feather, before the pup has got there" {
-  var party = Party(1)
-  sneeze(edit party, amos)
-  offer_feather(edit party, amos, :moved(party.end_of(:prop(:cats_tail))))
-  expect wanted_by(party, amos)?.lead == :prop(:cats_tail)
-}
-
-test "and it's Mother's, when the pup is being led back to her" {
-  var party = Party(1)
-  sneeze(edit party, amos)
-  offer_feather(edit party, amos, :moved(party.pups[archie].rump))
-  expect wanted_by(party, amos)?.lead == :mother(:acorn)
-}
-
-test "in a still room, a lone pup takes the tail that it wanted, wherever and whenever it's let go" (
-  across: i8,
-  back: u8,
-  steps_held: u8,
-) {
-  var party = Party(1)
-  place = Point { x: F64(across) * 8.0, z: F64(back) * 4.0 }.in_bounds()
-  sneeze(edit party, amos)
-  offer_feather(edit party, amos, :moved(place))
-  for _ in 0..steps_held { step(edit party, 0.025) }
-  wanted = wanted_by(party, amos) else panic("there's always a tail")
-
-  drop_feather(edit party, amos, place)
-  for _ in 0..400 { step(edit party, 0.025) }
-  expect party.story.chains.lead_of(amos) == wanted.lead
 }

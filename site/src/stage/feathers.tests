@@ -1,4 +1,4 @@
-// A feather that's let go on a tail, from then until the bite. A Shoot checks every step.
+// A Shoot checks every step, and takes 40 to a second.
 import /site/src/rules/calamities { Calamity }
 import /site/src/rules/cast { Prop, Pup, all_pups }
 import /site/src/rules/chains { Lead }
@@ -7,9 +7,27 @@ import /site/src/rules/roll_call {
   fitz, flo, freddie, ned, nell, norris,
 }
 import ./continuity { Shoot, fresh_film }
-import ./party
-import ./space
-import ./strays { feather_of }
+import ./rehearsal { drop_at, drop_feather }
+import ./strays
+
+test "a pup follows the feather past every tail, and takes the one where it's dropped" {
+  var party = Party(1)
+  strays.sneeze(edit party, amos)
+  offer_feather(edit party, amos, :moved(Point { x: -700.0, z: 700.0 }))
+  party.advance(12.0)
+  expect party.story.chains.grip(amos) == :nothing
+  drop_feather(edit party, amos, party.end_of(:prop(:cats_tail)))
+  party.advance(1.0)
+  expect party.story.chains.grip(amos) == :prop(:cats_tail)
+}
+
+test "the feather can lead a pup back to its own mother, which is a reunion too" {
+  var party = Party(1)
+  drop_at(edit party, amos, party.pups[archie].rump)
+  drop_feather(edit party, amos, party.pups[archie].rump)
+  party.advance(0.3)
+  expect party.story.chains.grip(amos) == :pup(archie) and party.story.reunions.size == 1
+}
 
 test "Clara takes whichever prop she was sent to, whenever that was, and her followers come along" {
   set_time_limit(120s)
@@ -29,7 +47,7 @@ test "Ned passes nearer tails, and takes Bunty's rump although she has strolled 
   var passed = Set<Lead>()
   while shoot.party.story.chains.grip(ned) == :nothing {
     nose = shoot.party.pups[ned].nose
-    nearest = strays.tails_for(shoot.party, ned).min_by(tail => tail.tip.distance_to(nose))
+    nearest = tails.tails_for(shoot.party, ned).min_by(tail => tail.tip.distance_to(nose))
     if nearest is some(tail) { passed.add(tail.lead) }
     shoot.roll(1)
   }
@@ -76,25 +94,34 @@ test "a pup that's clicked on the way does just what one with no feather would" 
   shoot.send(flo, :prop(:cats_tail))
   shoot.roll(40)
   nose = shoot.party.pups[flo].nose
-  nearest = strays.tails_for(shoot.party, flo).min_by(tail => tail.tip.distance_to(nose))
-  strays.offer_feather(edit shoot.party, flo, :resting(nose))
-  strays.let_go(edit shoot.party, flo)
+  nearest = tails.tails_for(shoot.party, flo).min_by(tail => tail.tip.distance_to(nose))
+  offer_feather(edit shoot.party, flo, :resting(nose))
+  let_go(edit shoot.party, flo)
   expect feather_of(shoot.party, flo) is none
   shoot.roll_until_it_bites(flo)
   taken = shoot.party.story.chains.lead_of(flo)
   expect taken == nearest?.lead and taken != :prop(:cats_tail)
 }
 
-// This is what he did before a feather could ride.
 test "a plain click on Cecil sets no target, and he takes the tail that he lands nearest" {
   var shoot = fresh_film(seed: 3)
   strays.sneeze(edit shoot.party, cecil)
-  strays.offer_feather(edit shoot.party, cecil, :resting(shoot.party.pups[cecil].nose))
+  offer_feather(edit shoot.party, cecil, :resting(shoot.party.pups[cecil].nose))
   shoot.roll(4)
-  strays.let_go(edit shoot.party, cecil)
+  let_go(edit shoot.party, cecil)
   expect feather_of(shoot.party, cecil) is none
   shoot.roll_until_it_bites(cecil)
   expect shoot.party.story.chains.line(:prop(:tassel)) == [cecil, cora]
+}
+
+test "a click that lasts a few frames doesn't send a pup back to the tail that it let go of" {
+  var party = Party(1)
+  drop_at(edit party, amos, party.pups[archie].rump)
+  offer_feather(edit party, amos, :resting(party.pups[archie].rump))
+  party.advance(0.1)
+  let_go(edit party, amos)
+  party.advance(2.0)
+  expect party.story.chains.grip(amos) != :nothing and not party.story.chains.is_home(amos)
 }
 
 test "a pup that's sent to its own end waltzes, unless it's first left with too few" {
@@ -151,7 +178,7 @@ test "a balloon waits for a pup that's on its way, and then takes both up" {
   (early, late) = (norris, nell)
   shoot.send(early, balloon)
   strays.sneeze(edit shoot.party, late)
-  strays.offer_feather(edit shoot.party, late, :moved(space.Point { x: 1400.0, z: 1400.0 }))
+  offer_feather(edit shoot.party, late, :moved(Point { x: 1400.0, z: 1400.0 }))
   shoot.roll_until_it_bites(early)
   shoot.roll_until(party => party.end_of(balloon).y >= 50.0)
   shoot.send(late, balloon)
@@ -205,9 +232,9 @@ fn run(edit shoot: Shoot, errands: Errands) {
       :click => shoot.party.pups[pup].nose
     }
 
-    feather: strays.Feather = if aim == :click { :resting(place) } else { :moved(place.flat()) }
-    strays.offer_feather(edit shoot.party, pup, feather)
-    strays.let_go(edit shoot.party, pup)
+    feather: Feather = if aim == :click { :resting(place) } else { :moved(place.flat()) }
+    offer_feather(edit shoot.party, pup, feather)
+    let_go(edit shoot.party, pup)
     shoot.roll(steps)
   }
 }
