@@ -1,14 +1,14 @@
 // Calamities, as the audience sees them.
-import test_tabs { BrowserTab, becomes_true, css, wait }
+import test_tabs { BrowserTab, becomes_true, wait }
 import ./audience {
-  brightness_at, click_at, drag_to_prop, mark_of, party_after, phone_view_at_far_right,
-  phone_view_at_start, phone_view_centered_on, subtitles, take_seat, tally, touch,
+  brightness_at, click_at, drag_to_prop, party_after, phone_view_centered_on, subtitles, take_seat,
+  tally,
 }
 import ./picture/camera { Dot, dot, project }
 import ./picture/picking
 import ./rules/cast { Prop }
+import ./rules/roll_call { amos, bertie, clara, flo }
 import ./stage/space { Point }
-import ./rules/roll_call { ada, amos, bertie, clara, flo }
 
 with test_tabs
 
@@ -73,38 +73,6 @@ test "ten pups bring the cake from the table to the floor, and the waiters put i
   expect brightness_at(tab, on_floor) > 190 and brightness_at(tab, on_table) < 90
   expect becomes_true(9s, () => subtitles(tab).has("Ten pups brought down the cake."))
   expect brightness_at(tab, on_table) > 130
-}
-
-test "an upright phone pans to a calamity, unless something is being dragged" {
-  set_time_limit(120s)
-  tab = take_seat()
-  drag_to_prop(tab, flo, :white_streamer)
-  tab.resize(390, 800)
-  wait(500ms)
-  dragged = each("nothing", "the scenery", "a pup", "a pup, by the keys")
-  match dragged {
-    "nothing" => tab.press("right")
-    "the scenery" => touch(tab, dot(15.0, 90.0))
-    "a pup" => {
-      touch(tab, mark_of(ada) - phone_view_at_start)
-      expect tally(tab) == "37 of 48 with Mother"
-    }
-    else => {
-      tab.press("right")
-      tab.key_down("s")
-    }
-  }
-
-  tab.press("p")
-  wait(3500ms)
-  tab.press("p")
-  expect tab.is_visible("2 of 15 scenes")
-
-  // Flo is on the streamer's tip, so this presses her only if the view has panned to it.
-  head = project(party_after(3.5).end_of(:prop(:white_streamer))) - dot(0.0, 15.0)
-  touch(tab, head - phone_view_at_far_right, finger: 2)
-  tab.press_in("Program", "enter")
-  expect tab.has_text(css("tbody"), "Fitz, at large.") == (dragged == "nothing")
 }
 
 // The shade of the middle of the white balloon, in the view that has this corner.

@@ -1,38 +1,27 @@
 // What the audience's pointers and fingers are doing.
 import extra/gestures
 import ./keys
-import ./picture/camera { Dot, dot, frame_height, project }
+import ./panning
+import ./picture/camera { Dot, dot, frame_height }
 import ./picture/picking
-import ./picture/viewport { Viewport }
-import ./rules/calamities { Calamity }
 import ./rules/cast { Pup }
 import ./show
 import ./stage/feathers
-import ./stage/pulling
 
 // A press that moves less than this is a click.
 const click_slop = 30.0
 
 // A pointer's spots are measured from the corner of the viewport, which may pan under it.
-data Drag { pup: Pup, start: Dot, now: Dot, has_moved: Bool = false }
-
-// A calamity that the view is following, and the keyboard's choice when it started.
-data Spectacle { calamity: Calamity, chosen: Pup? }
-
-pub var viewport = Viewport {}
+pub data Drag { pup: Pup, start: Dot, now: Dot, has_moved: Bool = false }
 
 // Where the mouse is, while it's over the picture.
 var mouse: Dot? = none
 
 // The pups that are being led about, by the id of the pointer that's leading each.
-var drags = Map<Int, Drag>()
+pub var drags = Map<Int, Drag>()
 
 // The pointers that went down on nobody, and so pan the camera.
 var panners = gestures.Pointers()
-
-// The view follows the latest calamity until it's over, or until there's a press or a new choice.
-var spectacle: Spectacle? = none
-var calamities_seen = List<Calamity>()
 
 // The pup that a press or a key would make sneeze.
 pub fn next_to_sneeze() -> Pup? {
@@ -40,15 +29,15 @@ pub fn next_to_sneeze() -> Pup? {
   if @mouse is some(spot) and keys.chosen is none { pup_at(spot) } else { keys.chosen }
 }
 
-pub fn resize(width: F64) { @viewport.resize(width) }
+pub fn is_on_scenery() -> Bool { @panners.count() > 0 }
 
-fn pup_at(spot: Dot) -> Pup? { picking.pup_at(show.party, spot + @viewport.corner()) }
+fn pup_at(spot: Dot) -> Pup? { picking.pup_at(show.party, spot + panning.viewport.corner()) }
 
-fn hold_feather(drag: Drag) {
+pub fn hold_feather(drag: Drag) {
   // A press that's still a click gives way to another hand that has dragged the same pup.
   is_led = feathers.feather_of(show.party, drag.pup) is some(:moved(_) | :riding(_))
   if is_led and not drag.has_moved { return }
-  place = picking.feather_spot(show.party, drag.now + @viewport.corner())
+  place = picking.feather_spot(show.party, drag.now + panning.viewport.corner())
   show.offer_feather(drag.pup, if drag.has_moved { :moved(place) } else { :resting(place) })
 }
 
@@ -58,7 +47,7 @@ pub fn press(event: PointerEvent) {
   if event.button != 0 { return }
   spot = spot_of(event)
   let_go(event.id)
-  @spectacle = none
+  panning.note_pointer_press()
   pup = pup_at(spot) else {
     @panners.press(event)
     return
@@ -75,7 +64,7 @@ pub fn move(event: PointerEvent) {
   keys.put_away()
   if not event.touch { @mouse = spot }
   if @panners.move(event) is some(motion) {
-    @viewport.pan(-motion.dx * frame_height / event.height)
+    panning.note_scenery_drag(motion.dx * frame_height / event.height)
   }
 
   if edit @drags.get(event.id) is some(drag) {
@@ -91,36 +80,6 @@ pub fn release(event: PointerEvent) {
 }
 
 pub fn leave() { @mouse = none }
-
-// Keeps each feather under its pointer, and in view along with a calamity or what the keys are on.
-pub fn before_frame(seconds: F64) {
-  look_out_for_calamities()
-  if @spectacle is some(spectacle) {
-    @viewport.aim_at(project(pulling.site_of(show.party, spectacle.calamity)).x, seconds)
-  } else if keys.feather_to_watch() is some(place) {
-    @viewport.follow(project(place).x, seconds)
-  } else if keys.chosen is some(pup) {
-    @viewport.follow(picking.head_of(show.party, pup).x, seconds)
-  }
-
-  for _, drag in @drags {
-    hold_feather(drag)
-    if drag.has_moved { @viewport.follow(drag.now.x + @viewport.corner().x, seconds) }
-  }
-}
-
-fn look_out_for_calamities() {
-  running = Calamity.all.filter(calamity => show.party.story.calamities.is_running(calamity))
-  if running.first_where(calamity => not @calamities_seen.has(calamity)) is some(calamity) {
-    @spectacle = Spectacle { calamity, chosen: keys.chosen }
-  }
-
-  @calamities_seen = running
-  Spectacle { calamity, chosen } = @spectacle else return
-  is_dragging = not @drags.is_empty() or @panners.count() > 0 or keys.is_leading()
-  has_chosen_again = keys.chosen is not none and keys.chosen != chosen
-  if is_dragging or has_chosen_again or not running.has(calamity) { @spectacle = none }
-}
 
 // The feather isn't placed afresh, since the view or a balloon may have moved since its ring was
 // drawn.

@@ -1,10 +1,11 @@
 import test_tabs { BrowserTab, becomes_true, css, wait }
 import ./audience {
   brightness_at, click_at, drag_finger, drag_mouse, drag_to, drag_to_cat, drag_to_prop,
-  has_big_ring, has_feather, lead_ada_to_cat, mark_of, on_canvas, party_after, phone_width,
-  point_at, subtitles, take_seat, take_steady_seat, tally, tip_of, touch, whereabouts,
+  has_big_ring, has_feather, lead_ada_to_cat, mark_of, on_canvas, party_after, point_at, subtitles,
+  take_seat, take_steady_seat, tally, tip_of, touch, whereabouts,
 }
-import ./rules/roll_call { ada, alfie, amos, archie, bunty, clara, daisy, flo, ned }
+import ./picture/camera { project }
+import ./rules/roll_call { ada, amos, archie, bunty, clara, daisy, flo, ned }
 import ./stage/party { Party }
 
 with test_tabs
@@ -81,24 +82,8 @@ test "so does a menu that opens in the middle of a drag" {
   expect is_told(tab, "Mrs. Acorn got Amos back")
 }
 
-test "an upright phone shows a slice of the floor, which a finger pans" {
-  tab = take_seat()
-  tab.resize(390, 800)
-  wait(500ms)
-  expect not tab.overflows_horizontally(css("html"))
-  expect tab.bounding_box(css("canvas")).height > 450.0
-
-  // This pans all the way to the left, where the frame and the canvas start together.
-  drag_finger(tab, dot(15.0, 90.0), dot(phone_width - 15.0, 90.0))
-  tab.finger_up()
-  expect tally(tab) == "48 of 48 with Mother"
-  touch(tab, mark_of(alfie))
-  tab.finger_up()
-  expect tally(tab) == "44 of 48 with Mother"
-}
-
 fn mouse_tail_after(seconds: F64) -> Dot {
-  camera.project(party_after(seconds).end_of(:prop(:clockwork_mouse)))
+  project(party_after(seconds).end_of(:prop(:clockwork_mouse)))
 }
 
 test "a feather that's let go on the clockwork mouse travels with it, until Clara takes its tail" {

@@ -1,5 +1,6 @@
 // Playing from the keyboard.
 import widgets/shortcuts { Command }
+import ./panning
 import ./rules/cast { Family, Pup, family_of, pup_count }
 import ./show
 import ./stage/space { Point }
@@ -26,18 +27,17 @@ pub var chosen: Pup? = none
 var listener = shortcuts.Listener()
 var hold: Hold? = none
 
-// Where a feather was let go during this pause, unless a pup has been chosen or sneezed since.
-var left_at: Point? = none
-
 pub fn put_away() { choose(none) }
 pub fn is_leading() -> Bool { @hold is not none }
 
-// The feather that the view should keep in sight, in place of the chosen pup.
-pub fn feather_to_watch() -> Point? {
-  if @hold is some(hold) and hold.has_moved { hold.place } else { @left_at }
+pub fn dragged_to() -> Point? {
+  if @hold is some(hold) and hold.has_moved { hold.place } else { none }
 }
 
-fn choose(pup: Pup?) { (@chosen, @left_at) = (pup, none) }
+fn choose(pup: Pup?) {
+  @chosen = pup
+  panning.note_keys_moving_on()
+}
 
 pub fn press(event: KeyEvent) {
   action = @listener.press(event, commands) else return
@@ -74,7 +74,7 @@ table direction_of(action: Action) -> Point? {
 
 fn sneeze_and_hold(pup: Pup, code: Str) {
   let_go()
-  @left_at = none
+  panning.note_keys_moving_on()
   show.sneeze(pup)
   place = show.party.pups[pup].nose.flat()
   show.offer_feather(pup, :resting(place))
@@ -88,11 +88,5 @@ pub fn release(event: KeyEvent) {
 pub fn let_go() {
   Hold { pup, place, has_moved, .. } = @hold.take() else return
   show.let_go(pup)
-  if has_moved and show.is_paused { @left_at = place }
-}
-
-task look_back_on_play {
-  run while not show.is_paused
-
-  @left_at = none
+  if has_moved { panning.note_keys_let_go(place) }
 }

@@ -1,14 +1,11 @@
 import test_tabs { BrowserTab, becomes_true, css, role, wait }
 import ./audience {
-  drag_mouse, has_big_ring, has_quill, lead_ada_to_cat, mark_of, phone_view_going_right_to,
-  point_at, subtitles, take_seat, take_steady_seat, tally, tip_of, touch, view_going_left_to,
+  has_big_ring, lead_ada_to_cat, mark_of, point_at, subtitles, take_seat, take_steady_seat, tally,
   whereabouts,
 }
-import ./picture/camera { Dot, dot, project }
-import ./rules/cast { Pup }
-import ./rules/roll_call { ada, bertie, daisy }
+import ./picture/camera { project }
+import ./rules/roll_call { ada, daisy }
 import ./stage/party { Party }
-import ./stage/space { Point }
 import ./stage/strays
 import ./stage/tails
 
@@ -151,93 +148,4 @@ test "with S held, the big ring shows from the first arrow" {
   tab.press("up")
   wait(250ms)
   expect count_big_rings(tab) == 1
-}
-
-// Where a pup's feather is in the frame, after these arrows in the opening shot.
-fn feather_after(pup: Pup, ups: Int, rights: Int) -> Dot {
-  project(Party(0).pups[pup].nose + Point { x: F64(rights), z: F64(ups) } * 40.0)
-}
-
-test "an upright window follows the feather to the cat, and stays there once it's let go" {
-  set_time_limit(120s)
-  (width, height) = each((720, 900), (390, 800))
-  tab = take_steady_seat(width, height)
-  lead_ada_to_cat(tab)
-  wait(3s)
-  feather = feather_after(ada, 16, -15)
-  corner = view_going_left_to(feather)
-  expect has_quill(tab, feather - corner) and has_big_ring(tab, tip_of(:cats_tail) - corner)
-  tab.key_up("s")
-  wait(3s)
-  expect has_quill(tab, tip_of(:cats_tail) - corner)
-  tab.press("p")
-  wait(4s)
-  expect whereabouts(tab) == ["Ada, Alfie, Agnes, Archie and Amos, on the cat’s tail."]
-}
-
-// Chooses Bertie, who is on the right, and holds S while the arrows move his feather.
-fn lead_bertie(tab: BrowserTab, ups: Int, rights: Int) {
-  for key in ["right", "up"] { tab.press(key) }
-  wait(500ms)
-  tab.key_down("s")
-  for _ in 0..ups { tab.press("up") }
-  for _ in 0..rights.abs() {
-    tab.press(if rights < 0 { "left" } else { "right" })
-  }
-}
-
-test "a phone keeps the keys' feather in view, on either side, paused or not, despite the mouse" {
-  set_time_limit(5m)
-  tab = take_steady_seat(390, 800)
-  (ups, rights) = each((15, -25), (12, 12))
-  lead_bertie(tab, ups, rights)
-  match each("paused", "playing", "the mouse moves") {
-    "playing" => tab.press("p")
-    "the mouse moves" => point_at(tab, dot(280.0, 100.0))
-    else => {}
-  }
-
-  // Bertie hasn't caught up yet.
-  wait(500ms)
-  feather = feather_after(bertie, ups, rights)
-  corner = if rights < 0 { view_going_left_to(feather) } else { phone_view_going_right_to(feather) }
-  expect has_quill(tab, feather - corner)
-}
-
-test "the view stays where S was let go while paused, until a play, a pan or another choice" {
-  set_time_limit(5m)
-  tab = take_steady_seat(390, 800)
-  lead_bertie(tab, 15, -25)
-
-  // The view has had no frame in which to catch up.
-  tab.key_up("s")
-  wait(500ms)
-  tail = tip_of(:cats_tail) - view_going_left_to(feather_after(bertie, 15, -25))
-  expect has_quill(tab, tail)
-
-  next = each("nothing", "a mouse's move", "a tap", "a pan", "a play", "a choice", "S again")
-  match next {
-    "a mouse's move" => point_at(tab, dot(280.0, 100.0))
-    "a tap" => {
-      touch(tab, dot(260.0, 90.0))
-      tab.finger_up()
-    }
-    "a pan" => {
-      drag_mouse(tab, dot(280.0, 100.0), dot(220.0, 100.0))
-      tab.pointer_up()
-    }
-    "a play" => for _ in 0..2 { tab.press("p") }
-    "a choice" => tab.press("right")
-    "S again" => tab.key_down("s")
-    else => {}
-  }
-
-  wait(1s)
-  expect has_quill(tab, tail) == (next is "nothing" | "a mouse's move" | "a tap")
-  if next == "a pan" { expect has_quill(tab, tail - dot(60.0, 0.0)) }
-
-  // The view is back on Bertie, whose new feather is at his nose.
-  if next == "S again" {
-    expect has_quill(tab, feather_after(bertie, 0, 0) - phone_view_going_right_to(mark_of(bertie)))
-  }
 }

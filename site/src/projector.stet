@@ -1,14 +1,15 @@
 // Runs the film, and throws each frame on the canvas.
 import browser
 import ./hands
+import ./panning
 import ./picture/ballroom
 import ./picture/camera { dot, frame_height }
 import ./picture/close_up
 import ./picture/feather
 import ./picture/flourishes
 import ./picture/ink { Pen }
-import ./picture/lettering
 import ./picture/layers
+import ./picture/lettering
 import ./picture/titles
 import ./picture/wear
 import ./rules/wording { Words }
@@ -35,12 +36,12 @@ pub fn run(canvas: HTMLCanvasElement) {
     if seconds < shortest_frame { continue }
     last_frame = now
     running_time += seconds
-    hands.before_frame(seconds)
+    panning.before_frame(seconds)
     show.advance(min(seconds, longest_frame))
     piano.accompany(show.party)
     fit(canvas, pen)
     draw_frame(pen, backdrop, grain)
-    wear.draw_gate(pen, hands.viewport.width, running_time)
+    wear.draw_gate(pen, panning.viewport.width, running_time)
   }
 }
 
@@ -52,7 +53,7 @@ fn draw_frame(pen: Pen, backdrop: HTMLCanvasElement, grain: [HTMLCanvasElement])
   claim before lettering.write() { feather.draw_held never called }
 
   film_time = if show.is_flickering { show.party.time } else { 0.0 }
-  ink.placed(pen, wear.weave(film_time) - hands.viewport.corner(), 1.0, () => {
+  ink.placed(pen, wear.weave(film_time) - panning.viewport.corner(), 1.0, () => {
     layers.draw(pen, show.party, backdrop)
     flourishes.draw(pen, show.party)
     if hands.next_to_sneeze() is some(pup) { flourishes.draw_ring_and_name(pen, show.party, pup) }
@@ -63,7 +64,7 @@ fn draw_frame(pen: Pen, backdrop: HTMLCanvasElement, grain: [HTMLCanvasElement])
     feather.draw_held(pen, show.party)
   })
 
-  wear.draw(pen, grain, hands.viewport.width, film_time)
+  wear.draw(pen, grain, panning.viewport.width, film_time)
 }
 
 fn draw_inserts(pen: Pen, party: Party, card_words: Words?) {
@@ -78,17 +79,17 @@ fn draw_inserts(pen: Pen, party: Party, card_words: Words?) {
   if party.story.reunions.first() is some(reunion) {
     // A close-up goes beside the card if there's room, and otherwise below it.
     side = if reunion.pups[0] % 2 == 0 { 2.0 * shyness - 1.0 } else { 1.0 }
-    (offset, y, scale) = if hands.viewport.is_narrow() {
-      (hands.viewport.width / 2.0 - 170.0, 385.0, 0.8)
+    (offset, y, scale) = if panning.viewport.is_narrow() {
+      (panning.viewport.width / 2.0 - 170.0, 385.0, 0.8)
     } else {
       (560.0, 185.0, 1.0)
     }
 
-    middle = dot(hands.viewport.middle + offset * side, y)
+    middle = dot(panning.viewport.middle + offset * side, y)
     close_up.draw(pen, reunion, party.director.close_up_progress, middle, scale, party.time)
   }
 
-  if card_words is some(words) { titles.draw(pen, words, hands.viewport, shyness) }
+  if card_words is some(words) { titles.draw(pen, words, panning.viewport, shyness) }
 }
 
 // Gives the canvas as many pixels as it covers, up to a limit that old film has no need to pass.
@@ -100,7 +101,7 @@ fn fit(canvas: HTMLCanvasElement, pen: Pen) {
   if canvas.height != height { canvas.height = height }
 
   scale = F64(height) / frame_height
-  hands.resize(F64(width) / scale)
+  panning.resize(F64(width) / scale)
   pen.set_transform(scale, 0, 0, scale, 0, 0)
   pen.line_cap = :round
   pen.line_join = :round
