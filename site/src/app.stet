@@ -1,7 +1,7 @@
 // Hold On to Mother: chains of baby shrews cross a wedding dance floor, in a silent film.
 import browser
 import icons { Icon }
-import ./hands
+import ./pointers
 import ./keys
 import ./program { Program }
 import ./projector
@@ -29,7 +29,7 @@ claim never uses Story.show except [director.put_up]
 claim never uses Story.take_card_down except [director.step]
 
 // Only a press makes a pup sneeze.
-claim never uses Story.sneeze except [hands.press, keys.press]
+claim never uses Story.sneeze except [pointers.press, keys.press]
 
 view Page() {
   <main
@@ -59,12 +59,12 @@ view Screen() {
       role="img"
       aria-label="Chains of shrews on a wedding dance floor"
       on.mount={await projector.run(element)}
-      on.pointerdown={hands.press(event)}
-      on.pointermove={hands.move(event)}
-      on.pointerup={hands.release(event)}
-      on.pointercancel={hands.release(event)}
-      on.lostpointercapture={hands.release(event)}
-      on.pointerleave={hands.leave()}
+      on.pointerdown={pointers.press(event)}
+      on.pointermove={pointers.move(event)}
+      on.pointerup={pointers.release(event)}
+      on.pointercancel={pointers.release(event)}
+      on.lostpointercapture={pointers.release(event)}
+      on.pointerleave={pointers.leave()}
     ></canvas>
     <p class="pan-hint">"← Drag the scenery to look around →"</p>
   </div>

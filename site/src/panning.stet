@@ -1,6 +1,6 @@
 // Where the view looks, in a window that's too narrow for the whole frame. It's all decided here,
 // and the pointers and the keys only report what they've done.
-import ./hands
+import ./pointers
 import ./keys
 import ./picture/camera { project }
 import ./picture/picking
@@ -37,8 +37,8 @@ pub fn before_frame(seconds: F64) {
   }
 
   // A pointer that drags a feather has the last word. The floor may have panned under it.
-  for _, drag in hands.drags {
-    hands.hold_feather(drag)
+  for _, drag in pointers.drags {
+    pointers.hold_feather(drag)
     if drag.has_moved { @viewport.follow(drag.now.x + @viewport.corner().x, seconds) }
   }
 }
@@ -52,7 +52,7 @@ fn look_out_for_calamities() {
 
   @calamities_seen = running
   Watch { calamity, chosen } = @watch else return
-  is_busy = not hands.drags.is_empty() or hands.is_on_scenery() or keys.is_leading()
+  is_busy = not pointers.drags.is_empty() or pointers.is_on_scenery() or keys.is_leading()
   has_chosen_again = keys.chosen is not none and keys.chosen != chosen
   if is_busy or has_chosen_again or not running.has(calamity) { @watch = none }
 }

@@ -1,6 +1,6 @@
 // Runs the film, and throws each frame on the canvas.
 import browser
-import ./hands
+import ./pointers
 import ./panning
 import ./picture/ballroom
 import ./picture/camera { dot, frame_height }
@@ -56,7 +56,10 @@ fn draw_frame(pen: Pen, backdrop: HTMLCanvasElement, grain: [HTMLCanvasElement])
   ink.placed(pen, wear.weave(film_time) - panning.viewport.corner(), 1.0, () => {
     layers.draw(pen, show.party, backdrop)
     flourishes.draw(pen, show.party)
-    if hands.next_to_sneeze() is some(pup) { flourishes.draw_ring_and_name(pen, show.party, pup) }
+    if pointers.next_to_sneeze() is some(pup) {
+      flourishes.draw_ring_and_name(pen, show.party, pup)
+    }
+
     draw_inserts(pen, show.party, show.card_words)
 
     // On a phone, a close-up covers the back of the floor, and would hide these.
