@@ -1,8 +1,9 @@
 // Hold On to Mother: chains of baby shrews cross a wedding dance floor, in a silent film.
 import browser
 import icons { Icon }
-import ./pointers
+import ./hands
 import ./keys
+import ./pointers
 import ./program { Program }
 import ./projector
 import ./rules/cast { name_of, pup_count }
@@ -36,7 +37,7 @@ view Page() {
     class="dark theatre"
     on.keydown={keys.press(event)}
     on.keyup={keys.release(event)}
-    on.contextmenu={keys.let_go()}
+    on.contextmenu={hands.let_go_for_menu()}
   >
     <Screen/>
     <Subtitles/>

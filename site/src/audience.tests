@@ -1,5 +1,5 @@
 // Helpers for the tests of the page. Positions are in the frame's units, of 1600 by 900.
-import test_tabs { BrowserTab, css, open_blank_tab, wait }
+import test_tabs { BrowserTab, becomes_true, css, open_blank_tab, wait }
 import ./picture/camera { Dot, dot, project }
 import ./picture/picking
 import ./rules/cast { Prop, Pup }
@@ -48,6 +48,9 @@ pub const phone_view_at_far_right = dot(1600.0 - phone_width, 0.0)
 pub fn phone_view_centered_on(spot: Dot) -> Dot { dot((spot.x - phone_width / 2.0).round(), 0.0) }
 pub fn phone_view_going_right_to(spot: Dot) -> Dot { dot(spot.x + view_margin - phone_width, 0.0) }
 pub fn view_going_left_to(spot: Dot) -> Dot { dot(spot.x - view_margin, 0.0) }
+
+// Nobody is here in the opening shot.
+pub const bare_floor = dot(800.0, 850.0)
 
 // Where a prop's tip is in the opening shot.
 pub fn tip_of(prop: Prop) -> Dot { project(Party(0).end_of(:prop(prop))) }
@@ -118,6 +121,10 @@ pub fn tally(tab: BrowserTab) -> Text { tab.texts(css(".tally")).join("") }
 
 // The words of the card and the close-up that are showing, as a screen reader gets them.
 pub fn subtitles(tab: BrowserTab) -> List<Text> { tab.texts(css(".subtitles p")) }
+
+pub fn is_told(tab: BrowserTab, words: Str) -> Bool {
+  becomes_true(40s, () => subtitles(tab).any(text => text.contains(words)))
+}
 
 // Whether a feather stands on `tip`. It's whiter than the floor, and sways a little.
 pub fn has_feather(tab: BrowserTab, tip: Dot) -> Bool {

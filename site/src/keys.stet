@@ -1,5 +1,6 @@
 // Playing from the keyboard.
 import widgets/shortcuts { Command }
+import ./hands
 import ./panning
 import ./rules/cast { Family, Pup, family_of, pup_count }
 import ./show
@@ -19,20 +20,14 @@ pub const commands: List<Command<Action>> = [
   Command { id: :pause, label: "Pause or play", keys: "p" },
 ]
 
-// The pup that's being led while S is down. `code` is that key's, whatever Shift does to it.
-data Hold { pup: Pup, code: Text, place: Point, has_moved: Bool = false }
-
 pub var chosen: Pup? = none
 
 var listener = shortcuts.Listener()
-var hold: Hold? = none
+
+// The key that last typed an S, by a name that Shift doesn't change.
+var held_code = ""
 
 pub fn put_away() { choose(none) }
-pub fn is_leading() -> Bool { @hold is not none }
-
-pub fn dragged_to() -> Point? {
-  if @hold is some(hold) and hold.has_moved { hold.place } else { none }
-}
 
 fn choose(pup: Pup?) {
   @chosen = pup
@@ -42,10 +37,8 @@ fn choose(pup: Pup?) {
 pub fn press(event: KeyEvent) {
   action = @listener.press(event, commands) else return
   if event.repeat and action is :pause | :sneeze { return }
-  if edit @hold is some(hold) and direction_of(action) is some(direction) {
-    hold.place = (hold.place + direction * feather_step).in_bounds()
-    hold.has_moved = true
-    show.offer_feather(hold.pup, :moved(hold.place))
+  if hands.hold_of(:keyboard) is some(hold) and direction_of(action) is some(direction) {
+    hands.move(:keyboard, (hold.place() + direction * feather_step).in_bounds(), is_far: true)
     return
   }
 
@@ -73,20 +66,11 @@ table direction_of(action: Action) -> Point? {
 }
 
 fn sneeze_and_hold(pup: Pup, code: Str) {
-  let_go()
+  @held_code = code
+  hands.press(:keyboard, pup, show.party.pups[pup].nose.flat())
   panning.note_keys_moving_on()
-  show.sneeze(pup)
-  place = show.party.pups[pup].nose.flat()
-  show.offer_feather(pup, :resting(place))
-  @hold = Hold { pup, code, place }
 }
 
 pub fn release(event: KeyEvent) {
-  if @hold?.code == event.code { let_go() }
-}
-
-pub fn let_go() {
-  Hold { pup, place, has_moved, .. } = @hold.take() else return
-  show.let_go(pup)
-  if has_moved { panning.note_keys_let_go(place) }
+  if event.code == @held_code { hands.let_go(:keyboard) }
 }

@@ -1,13 +1,15 @@
 // Where the view looks, in a window that's too narrow for the whole frame. It's all decided here,
 // and the pointers and the keys only report what they've done.
-import ./pointers
+import ./hands { Hand }
 import ./keys
 import ./picture/camera { project }
 import ./picture/picking
 import ./picture/viewport { Viewport }
+import ./pointers
 import ./rules/calamities { Calamity }
 import ./rules/cast { Pup }
 import ./show
+import ./stage/feathers { Hold }
 import ./stage/pulling
 import ./stage/space { Point }
 
@@ -28,7 +30,7 @@ pub fn before_frame(seconds: F64) {
   // The first of these that there is gets the view.
   if @watch is some(watch) {
     @viewport.aim_at(project(pulling.site_of(show.party, watch.calamity)).x, seconds)
-  } else if keys.dragged_to() is some(place) {
+  } else if hands.hold_of(:keyboard) is some(:moved(place)) {
     @viewport.follow(project(place).x, seconds)
   } else if @left_at is some(place) {
     @viewport.follow(project(place).x, seconds)
@@ -37,9 +39,11 @@ pub fn before_frame(seconds: F64) {
   }
 
   // A pointer that drags a feather has the last word. The floor may have panned under it.
-  for _, drag in pointers.drags {
-    pointers.hold_feather(drag)
-    if drag.has_moved { @viewport.follow(drag.now.x + @viewport.corner().x, seconds) }
+  for id in pointers.ids_on_pups() {
+    pointers.bring_feather_to(id)
+    if hands.hold_of(:pointer(id)) is some(:moved(_)) {
+      @viewport.follow(pointers.position_of(id).x, seconds)
+    }
   }
 }
 
@@ -52,7 +56,7 @@ fn look_out_for_calamities() {
 
   @calamities_seen = running
   Watch { calamity, chosen } = @watch else return
-  is_busy = not pointers.drags.is_empty() or pointers.is_on_scenery() or keys.is_leading()
+  is_busy = hands.is_any_holding() or pointers.is_any_on_scenery()
   has_chosen_again = keys.chosen is not none and keys.chosen != chosen
   if is_busy or has_chosen_again or not running.has(calamity) { @watch = none }
 }
@@ -62,8 +66,8 @@ pub fn note_pointer_press() { @watch = none }
 
 pub fn note_scenery_drag(distance: F64) { @viewport.pan(-distance) }
 
-pub fn note_keys_let_go(place: Point) {
-  if show.is_paused { @left_at = place }
+pub fn note_let_go(hand: Hand, hold: Hold) {
+  if hand == :keyboard and hold is :moved(place) and show.is_paused { @left_at = place }
 }
 
 // The chosen pup has been changed or dropped, or S has been pressed again.

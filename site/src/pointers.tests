@@ -1,20 +1,14 @@
-import test_tabs { BrowserTab, becomes_true, css, wait }
+import test_tabs { BrowserTab, css, wait }
 import ./audience {
-  brightness_at, click_at, drag_finger, drag_mouse, drag_to, drag_to_cat, drag_to_prop,
-  has_big_ring, has_feather, lead_ada_to_cat, mark_of, on_canvas, party_after, point_at, subtitles,
-  take_seat, take_steady_seat, tally, tip_of, touch, whereabouts,
+  bare_floor, brightness_at, drag_finger, drag_mouse, drag_to, drag_to_cat, drag_to_prop,
+  has_big_ring, has_feather, is_told, mark_of, on_canvas, party_after, point_at, take_seat,
+  take_steady_seat, tally, tip_of, whereabouts,
 }
 import ./picture/camera { project }
-import ./rules/roll_call { ada, amos, archie, bunty, clara, daisy, flo, ned }
+import ./rules/roll_call { amos, archie, bunty, clara, daisy, ned }
 import ./stage/party { Party }
 
 with test_tabs
-
-const bare_floor = dot(800.0, 850.0)
-
-fn is_told(tab: BrowserTab, words: Str) -> Bool {
-  becomes_true(40s, () => subtitles(tab).any(text => text.contains(words)))
-}
 
 test "a pup that's dragged to the cat takes its tail, even if the drag outruns it" {
   set_time_limit(120s)
@@ -49,37 +43,6 @@ test "two fingers lead two pups, and a canceled touch lets go of both" {
   expect tally(tab) == "46 of 48 with Mother"
   tab.cancel_touch()
   expect is_told(tab, "All forty-eight present and correct.")
-}
-
-test "leaving the window in the middle of a drag lets the pup go" {
-  set_time_limit(120s)
-  tab = take_seat()
-  drag_mouse(tab, mark_of(amos), bare_floor)
-  tab.press("p")
-  tab.hide()
-  tab.show()
-  expect is_told(tab, "Mrs. Acorn got Amos back")
-}
-
-test "so does letting go of the button outside the picture" {
-  set_time_limit(120s)
-  tab = take_seat()
-  drag_mouse(tab, mark_of(amos), bare_floor)
-  tab.point_at(css(".prompt"), 5.0, 5.0)
-  tab.pointer_up()
-  tab.press("p")
-  expect is_told(tab, "Mrs. Acorn got Amos back")
-}
-
-// The browser's menu swallows the button's release, and the page hears only that it lost the
-// pointer.
-test "so does a menu that opens in the middle of a drag" {
-  set_time_limit(120s)
-  tab = take_seat()
-  drag_mouse(tab, mark_of(amos), bare_floor)
-  tab.fire_event(css("canvas"), "lostpointercapture")
-  tab.press("p")
-  expect is_told(tab, "Mrs. Acorn got Amos back")
 }
 
 fn mouse_tail_after(seconds: F64) -> Dot {
@@ -119,26 +82,6 @@ test "a feather that's let go on Bunty takes Ned across the floor to her" {
   tab.press("p")
   wait(4s)
   expect whereabouts(tab) == ["Ned, Nell and Norris, behind Mrs. Bobbin."]
-}
-
-test "pressing a pup takes its target back, and it can then be led elsewhere or left to itself" {
-  set_time_limit(120s)
-  tab = take_seat()
-  tab.click("Flicker")
-  drag_to_cat(tab, flo)
-  wait(250ms)
-  cats_tail = tip_of(:cats_tail)
-  expect has_feather(tab, cats_tail)
-  is_led = each(true, false)
-  if is_led { drag_to_prop(tab, flo, :grooms_lace) } else { click_at(tab, mark_of(flo)) }
-  wait(250ms)
-  expect not has_feather(tab, cats_tail)
-  tab.press("p")
-  wait(3s)
-
-  // The striped balloon's string ends just in front of her.
-  taken = if is_led { "on the groom’s shoelace" } else { "on the striped balloon" }
-  expect whereabouts(tab) == ["Flo, Felix, Fern, Freddie, Fay and Fitz, {taken}."]
 }
 
 // At 1440 by 900, the tip of the clockwork mouse's tail is 17 pixels from Daisy's head.
@@ -190,20 +133,4 @@ test "the big ring shows once a press has moved 27 pixels, and only then is its 
   if is_finger { tab.finger_up() } else { tab.pointer_up() }
   wait(250ms)
   expect has_feather(tab, tip) == (pixels >= 27.0)
-}
-
-test "a finger that rests on a pup spoils neither the big ring nor the target of another hand" {
-  set_time_limit(120s)
-  (tab, tip) = (take_steady_seat(900, 600), tip_of(:cats_tail))
-  (rests_first, is_by_keys) = (each(false, true), each(false, true))
-  if rests_first { touch(tab, mark_of(ada)) }
-  if is_by_keys { lead_ada_to_cat(tab) } else { drag_finger(tab, mark_of(ada), tip, finger: 2) }
-  if not rests_first { touch(tab, mark_of(ada)) }
-  wait(250ms)
-  expect has_big_ring(tab, tip)
-  if is_by_keys { tab.key_up("s") } else { tab.finger_up(finger: 2) }
-  wait(250ms)
-  tab.finger_up()
-  wait(250ms)
-  expect has_feather(tab, tip)
 }

@@ -2,7 +2,7 @@
 import ./rules/cast { Pup }
 import ./rules/scenes { Scene }
 import ./rules/wording { Words }
-import ./stage/feathers { Feather }
+import ./stage/feathers { Hold }
 import ./stage/party { Party }
 import ./stage/strays
 
@@ -53,17 +53,9 @@ pub fn sneeze(pup: Pup) {
   strays.sneeze(edit @party, pup)
 }
 
-pub fn offer_feather(pup: Pup, feather: Feather) {
-  feathers.offer_feather(edit @party, pup, feather)
-}
-
-pub fn take_target_back(pup: Pup) {
-  if feathers.feather_of(@party, pup) is some(:riding(_)) {
-    feathers.offer_feather(edit @party, pup, none)
-  }
-}
+pub fn offer_feather(pup: Pup, hold: Hold) { feathers.offer(edit @party, pup, hold) }
 
 pub fn let_go(pup: Pup) {
-  if feathers.feather_of(@party, pup) is some(:moved(_)) { @has_dragged = true }
+  if feathers.feather_of(@party, pup) is some(:held(:moved(_))) { @has_dragged = true }
   feathers.let_go(edit @party, pup)
 }

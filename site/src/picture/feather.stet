@@ -11,7 +11,7 @@ import ./ink { Pen, disc, gray, outline, stroke, wash }
 
 pub fn draw_held(pen: Pen, party: Party) {
   for lead, search in party.searches {
-    place = search.feather?.hand() else continue
+    place = search.feather?.held_at() else continue
     pup = party.story.chains.line(lead).first() else continue
     draw_tails(pen, party, pup)
     draw_feather(pen, place, 0.0, party.time)

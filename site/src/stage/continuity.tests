@@ -8,7 +8,7 @@ import ./dancers { Guest }
 import ./feathers { feather_of }
 import ./party { Party }
 import ./prompter { Prompter }
-import ./rehearsal { drop_at, drop_feather, expect_everyone_safe }
+import ./rehearsal { click, drop_at, drop_feather, expect_everyone_safe }
 import ./space
 import ./strays
 
@@ -204,11 +204,11 @@ test "nothing unbelievable happens after any sneezes and drags" (seed: u8, prank
   set_time_limit(5m)
   var shoot = fresh_film(seed: seed)
   for (pup, lure, steps) in pranks {
-    strays.sneeze(edit shoot.party, pup)
     if lure is some(prop) {
+      strays.sneeze(edit shoot.party, pup)
       drop_feather(edit shoot.party, pup, shoot.party.end_of(:prop(prop)).flat())
     } else {
-      feathers.offer_feather(edit shoot.party, pup, none)
+      click(edit shoot.party, pup)
     }
 
     shoot.roll(steps)

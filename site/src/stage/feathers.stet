@@ -5,27 +5,34 @@ import ./party { Party }
 import ./space { Point }
 import ./tails { Tail }
 
-// The audience's feather. A loose pup follows it, and bites nothing while it's in the hand.
+// A feather in the hand. While it's resting, the press may yet turn out to be only a click.
+pub type Hold = resting(Point) | moved(Point)
+
+pub fn Hold.place(self) -> Point {
+  match self {
+    :resting(place) | :moved(place) => place
+  }
+}
+
 pub type Feather =
-  // It hasn't moved since the press, which may yet turn out to be only a click.
-  | resting(Point)
-  | moved(Point)
+  // Its pup follows it, and bites nothing.
+  | held(Hold)
   // It has been let go, and stays on the end of its target until the pup bites.
   | riding(target: Lead)
 
 // Where the feather is being held, if it still is.
-pub fn Feather.hand(self) -> Point? {
-  if self is :resting(place) | :moved(place) { place } else { none }
+pub fn Feather.held_at(self) -> Point? {
+  if self is :held(hold) { hold.place() } else { none }
 }
 
-// Shows a loose pup the feather, or takes it away. A pup that's holding something ignores it.
-pub fn offer_feather(edit party: Party, pup: Pup, feather: Feather?) {
+// Shows a loose pup this feather, in place of any other. A pup that's holding something ignores it.
+pub fn offer(edit party: Party, pup: Pup, hold: Hold) {
   claim identical(party.story, old party.story)
 
   if party.story.chains.grip(pup) != :nothing { return }
   edit search = party.searches[party.story.chains.lead_of(pup)]
-  search.feather = feather
-  if feather is some(:moved(_)) { search.spurned = none }
+  search.feather = :held(hold)
+  if hold is :moved(_) { search.spurned = none }
 }
 
 // The audience lets go of a pup's feather. If it has moved, it settles on the tail with the big
@@ -33,7 +40,7 @@ pub fn offer_feather(edit party: Party, pup: Pup, feather: Feather?) {
 pub fn let_go(edit party: Party, pup: Pup) {
   claim identical(party.story, old party.story)
   claim match feather_of(old party, pup) {
-    some(:moved(_)) if tails.wanted_by(old party, pup) is some(wanted) =>
+    some(:held(:moved(_))) if tails.wanted_by(old party, pup) is some(wanted) =>
       feather_of(party, pup) == :riding(wanted.lead)
     some(:riding(target)) => feather_of(party, pup) == :riding(target)
     else => feather_of(party, pup) is none
@@ -46,19 +53,14 @@ pub fn let_go(edit party: Party, pup: Pup) {
     other == pup or identical(feather_of(party, other), feather_of(old party, other))
   }
 
-  match copy feather_of(party, pup) {
-    some(:resting(_)) => offer_feather(edit party, pup, none)
-    some(:moved(_)) => {
-      riding = tails.wanted_by(party, pup).map(tail => Feather.riding(tail.lead))
-      offer_feather(edit party, pup, riding)
-    }
-    some(:riding(_)) | none => return
-  }
+  if feather_of(party, pup) is not some(:held(_)) { return }
+  riding = ringed_by(party, pup).map(tail => Feather.riding(tail.lead))
+  party.searches[party.story.chains.lead_of(pup)].feather = riding
 }
 
 // The tail that has this pup's big ring. None has while the press may still be a click.
 pub fn ringed_by(party: Party, pup: Pup) -> Tail? {
-  if feather_of(party, pup) is some(:moved(_)) { tails.wanted_by(party, pup) } else { none }
+  if feather_of(party, pup) is some(:held(:moved(_))) { tails.wanted_by(party, pup) } else { none }
 }
 
 // Only the leader of a loose chain has a feather.

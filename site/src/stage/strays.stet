@@ -74,7 +74,7 @@ fn move_leader(edit party: Party, pup: Pup, lead: Lead, seconds: F64) {
     party.pups[pup].pull_to(next, seconds)
     falling = velocity.at_height(max(velocity.y - gravity * seconds, -gentle_fall))
     party.searches[lead].flight = if next.y > 0.0 { falling } else { none }
-  } else if party.searches[lead].feather?.hand() is some(place) {
+  } else if party.searches[lead].feather?.held_at() is some(place) {
     // It slows down as it nears a feather that's in the hand.
     speed = min(party.pups[pup].nose.distance_to(place) * 9.0, top_speed)
     run(edit party.pups[pup], place, speed, seconds)
@@ -86,7 +86,7 @@ fn move_leader(edit party: Party, pup: Pup, lead: Lead, seconds: F64) {
 fn run_for_tail(edit party: Party, pup: Pup, lead: Lead, seconds: F64) {
   // It bites the tail that it wants and no other, and with no feather, that's the nearest to it.
   proved require party.story.chains.lead_of(pup) == lead
-  proved require party.searches.get(lead) is some(search) and search.feather?.hand() is none
+  proved require party.searches.get(lead) is some(search) and search.feather?.held_at() is none
   claim before Story.clamp(_, biter, bitten) {
     biter == pup and tails.wanted_by(old party, pup)?.lead == bitten
   }

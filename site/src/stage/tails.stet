@@ -22,7 +22,7 @@ pub fn can_join(chains: Chains, own: Lead, lead: Lead) -> Bool {
 // The tail that the leader of a loose chain is going for, or would if its feather were let go now.
 pub fn wanted_by(party: Party, pup: Pup) -> Tail? {
   spec feather = party.searches[party.story.chains.lead_of(pup)].feather
-  spec from = feather?.hand() else party.pups[pup].nose
+  spec from = feather?.held_at() else party.pups[pup].nose
   claim if result is some(tail) {
     would_take(party, pup, tail.lead) and identical(tail.tip, party.end_of(tail.lead))
   }
@@ -43,7 +43,7 @@ pub fn wanted_by(party: Party, pup: Pup) -> Tail? {
     return tails.first_where(tail => tail.lead == target)
   }
 
-  lookout = search.feather?.hand() else party.pups[pup].nose
+  lookout = search.feather?.held_at() else party.pups[pup].nose
   tails.min_by(tail => tail.tip.distance_to(lookout))
 }
 
