@@ -1,25 +1,53 @@
-// Draws the dancers' enormous shoes, and as much of the dancers as fits in the frame.
+// Draws as much of the dancers as fits in the frame, from their enormous shoes up.
 import browser
 import math { pi }
 import /site/src/stage/dancers { Dancer, Guest }
-import /site/src/stage/shoes { Shoe }
+import /site/src/stage/shoes { Shoe, eyelet_height }
 import /site/src/stage/space { Point }
 import ./camera { Dot, dot, project, scale_at }
-import ./ink { Pen, Shade, gray, lines, outline, oval, placed, shape, stroke, trace_bend, wash }
+import ./footwear
+import ./ink { Pen, Shade, gray, lines, oval, placed, shape, stroke, trace_bend, wash }
 
-data Outfit { shoe: Shade, leg: Shade, skirt: Shade? = none }
+data Outfit { shoe: Shade, leg: Shade, skirt: Shade? = none, is_two_tone: Bool = false }
 
 table outfit_of(guest: Guest) -> Outfit {
   :groom => Outfit { shoe: 7, leg: 17 }
   :bride => Outfit { shoe: 97, leg: 80, skirt: 94 }
-  :uncle => Outfit { shoe: 16, leg: 44 }
+  :uncle => Outfit { shoe: 16, leg: 44, is_two_tone: true }
   :aunt  => Outfit { shoe: 11, leg: 50, skirt: 20 }
 }
 
-// Shoes are drawn facing right, with the origin under the middle of the sole. They rock on the
-// ball, or back on the heel, so that no part dips below the sole.
+// Shoes rock on the ball, or back on the heel, so that no part dips below the sole.
 const ball = dot(110.0, 0.0)
 const heel = dot(-150.0, 0.0)
+
+// How a leg stands in the frame. The shoe rocks on its `rocker`, which is drawn at `pivot`.
+data Stance { rocker: Dot, pivot: Dot, hip: Dot, scale: F64, facing: F64, tilt: F64 }
+
+fn Stance.of(shoe: Shoe, hip: Point) -> Stance {
+  // A shoe that's turning round is seen end on, where it still has some width.
+  facing = max(shoe.facing.abs(), 0.55).copysign(shoe.facing)
+  (scale, tilt) = (scale_at(shoe.place.z), shoe.heel_lift * 0.16)
+  rocker = if tilt < 0.0 { heel } else { ball }
+  pivot = project(shoe.place) + dot(rocker.x * facing, 0.0) * scale
+  Stance { rocker, pivot, hip: project(Point { ..hip, z: shoe.place.z }), scale, facing, tilt }
+}
+
+// Draws with the origin under the middle of the sole.
+fn Stance.at_foot(self, pen: Pen, draw: fn()) {
+  placed(pen, @pivot, @scale, facing: @facing, tilt: @tilt, () => {
+    pen.translate(-@rocker.x, 0)
+    draw()
+  })
+}
+
+// Draws with the origin at the ankle, which is `height` above the sole, and leaning to the hip.
+fn Stance.along_leg(self, pen: Pen, height: F64, draw: fn()) {
+  from_pivot = (dot(-88.0, -height) - @rocker).rotate(dot(@tilt.cos(), @tilt.sin()))
+  ankle = @pivot + from_pivot.times(dot(@facing, 1.0)) * @scale
+  lean = ((@hip.x - ankle.x) * @facing.sign()).atan2(ankle.y - @hip.y)
+  placed(pen, ankle, @scale, facing: (@facing + @facing.sign()) / 2.0, tilt: lean, draw)
+}
 
 pub fn draw_shadow(pen: Pen, shoe: Shoe) {
   scale = scale_at(shoe.place.z)
@@ -38,139 +66,41 @@ pub fn draw_shadow(pen: Pen, shoe: Shoe) {
 // The `strain` on this shoe's lace works the foot out of it.
 pub fn draw_leg(pen: Pen, dancer: Dancer, foot: Int, strain: F64) {
   shoe = dancer.shoes[foot]
-  outfit = outfit_of(dancer.guest)
-  scale = scale_at(shoe.place.z)
-
-  // A shoe that's turning round is seen end on, where it still has some width.
-  facing = max(shoe.facing.abs(), 0.55).copysign(shoe.facing)
-  tilt = shoe.heel_lift * 0.16
-  if shoe.footwear is :empty(spin) {
-    eyelet = project(shoe.place + Point { y: 112.0 })
-    placed(pen, eyelet, scale, facing: facing, tilt: tilt - spin, () => {
-      pen.translate(0, 112)
-      draw_oxford(pen, outfit, false)
-      shape(pen, "M-150-160Q-90-184-30-160Q-90-138-150-160Z", gray(45), edge: 4.0)
+  (outfit, stance) = (outfit_of(dancer.guest), Stance.of(shoe, dancer.hip))
+  match shoe.footwear {
+    :empty(spin) => draw_lost_shoe(pen, shoe, stance, outfit, spin)
+    :sock => draw_leg_in_trousers(pen, stance, outfit, 1.0, () => footwear.draw_sock(pen))
+    :worn if outfit.skirt is none => draw_leg_in_trousers(pen, stance, outfit, strain, () => {
+      footwear.draw_oxford(pen, outfit.shoe, outfit.is_two_tone)
     })
-
-    return
-  }
-
-  bared = if shoe.footwear == :sock { 75.0 } else { 75.0 * strain }
-  rocker = if tilt < 0.0 { heel } else { ball }
-  pivot = project(shoe.place) + dot(rocker.x * facing, 0.0) * scale
-  socket = if outfit.skirt is none { dot(-88.0, -138.0 - bared) } else { dot(-88.0, -205.0) }
-  ankle =
-    pivot + (socket - rocker).rotate(dot(tilt.cos(), tilt.sin())).times(dot(facing, 1.0)) * scale
-  hip = project(Point { ..dancer.hip, z: shoe.place.z })
-
-  if outfit.skirt is not none {
-    along_leg(pen, ankle, hip, scale, facing, () => draw_stocking(pen, outfit.leg))
-  }
-
-  placed(pen, pivot, scale, facing: facing, tilt: tilt, () => {
-    pen.translate(-rocker.x, 0)
-    if bared > 0.0 { draw_ankle(pen, bared) }
-    if shoe.footwear == :sock {
-      draw_sock(pen)
-    } else if outfit.skirt is none {
-      draw_oxford(pen, outfit, dancer.guest == :uncle)
-    } else {
-      draw_heel(pen, outfit)
-    }
-  })
-
-  if outfit.skirt is none {
-    along_leg(pen, ankle, hip, scale, facing, () => draw_trouser(pen, outfit.leg))
+    :worn => draw_leg_in_stocking(pen, stance, outfit)
   }
 }
 
-fn along_leg(pen: Pen, ankle: Dot, hip: Dot, scale: F64, facing: F64, draw: fn()) {
-  lean = ((hip.x - ankle.x) * facing.sign()).atan2(ankle.y - hip.y)
-  placed(pen, ankle, scale, facing: (facing + facing.sign()) / 2.0, tilt: lean, draw)
-}
-
-// Draws the upper, its panels and stitching, the lacing, the shine and the sole.
-fn draw_oxford(pen: Pen, outfit: Outfit, is_two_tone: Bool) {
-  shape(
-    pen,
-    "M-160-26C-174-70-160-110-150-160L-30-160C-15-118 45-92 105-80C155-74 178-48 170-18Z",
-    gray(outfit.shoe),
-    edge: 4.0,
-  )
-  if is_two_tone {
-    shape(
-      pen,
-      "M-84-24C-84-70-104-104-140-124L-44-134C-24-92 20-80 40-98L84-85C96-62 64-40 24-20Z",
-      gray(95),
-      edge: 3.0,
-    )
-    lines(
-      pen,
-      "M100-72h.1M96-58h.1M87-46h.1M75-37h.1M61-29h.1M-95-36h.1M-98-53h.1M-104-70h.1M-114-86h.1M-127-99h.1",
-      5.0,
-      gray(80),
-    )
-  } else {
-    lines(pen, "M92-82Q76-55 80-20M-36-128Q-70-70-50-24", 2.5, gray(34))
-  }
-
-  lines(
-    pen,
-    "M-22-140l-16 12M-8-127l-16 13M8-116l-15 13M25-107l-13 13",
-    5.0,
-    gray(if is_two_tone { 30 } else { 70 }),
-  )
-  lines(pen, "M116-68Q146-62 155-44M-150-50Q-156-74-148-98", 8.0, wash(100, 0.7))
-  shape(pen, "M-164-30L174-21Q179-8 164-4Q90 4 30 0Q-20-6-70-17V0H-160Z", gray(22), edge: 4.0)
-}
-
-// As much of a striped sock as shows below the trouser leg.
-fn draw_ankle(pen: Pen, bared: F64) {
-  placed(pen, dot(0.0, 75.0 - bared), 1.0, () => {
-    shape(pen, "M-146-240H-38V-130H-146Z", gray(90), edge: 4.0)
-    lines(pen, "M-138-186H-46M-138-156H-46", 14.0, gray(30))
+// It spins about its eyelet, so that it stays on its lace.
+fn draw_lost_shoe(pen: Pen, shoe: Shoe, stance: Stance, outfit: Outfit, spin: F64) {
+  eyelet = project(shoe.place + Point { y: eyelet_height })
+  placed(pen, eyelet, stance.scale, facing: stance.facing, tilt: stance.tilt - spin, () => {
+    pen.translate(0, eyelet_height)
+    footwear.draw_empty_oxford(pen, outfit.shoe)
   })
 }
 
-// Draws the sock, its stripes, its darned heel, the hole, and the big toe that sticks out of that.
-fn draw_sock(pen: Pen) {
-  shape(
-    pen,
-    "M-146-140C-150-100-166-60-158-28Q-150 0-110 0H100C150 0 150-72 100-78C40-84-30-100-38-140",
-    gray(90),
-    edge: 4.0,
-  )
-  lines(pen, "M-142-122L-42-114M-70-10L-14-90M-14-9L18-80M36-9L50-74", 14.0, gray(30))
-  shape(pen, "M-158-72Q-104-66-104 0Q-170 4-158-72Z", gray(52), edge: 3.0)
-  shape(pen, "M96-80L80-66L90-56L74-44L90-34L84-18L104-20L116-6L140-30L132-66Z", gray(outline))
-  shape(
-    pen,
-    "M98-58C110-70 116-104 146-104C180-102 180-62 152-44C136-32 118-24 104-32Z",
-    gray(99),
-    edge: 4.0,
-  )
-  shape(pen, "M136-92Q150-102 162-90Q164-76 150-74Q136-78 136-92Z", gray(78), edge: 2.5)
+// A trouser leg hangs over the foot, and rides up as `slip` goes from 0 to 1.
+fn draw_leg_in_trousers(pen: Pen, stance: Stance, outfit: Outfit, slip: F64, draw_foot: fn()) {
+  bared = footwear.longest_ankle * slip
+  stance.at_foot(pen, () => {
+    if bared > 0.0 { footwear.draw_ankle(pen, bared) }
+    draw_foot()
+  })
+
+  stance.along_leg(pen, 138.0 + bared, () => draw_trouser(pen, outfit.leg))
 }
 
-// Draws the foot, and over it the heel, the upper, the strap, its button and the shine.
-fn draw_heel(pen: Pen, outfit: Outfit) {
-  shape(
-    pen,
-    "M-122-215Q-122-180-136-150L-100-90L40-20L100-46C20-84-44-140-53-215Z",
-    gray(outfit.leg),
-  )
-  lines(pen, "M-123-216Q-122-180-136-150M100-46C20-84-42-138-52-216", 4.0, gray(outline))
-  shape(pen, "M-146-104C-122-70-116-40-126 0H-88C-98-36-92-60-66-74Z", gray(outfit.shoe), edge: 4.0)
-  shape(
-    pen,
-    "M-134-162C-156-134-154-100-130-88C-60-76-30-6 40 0H140Q178-4 166-18Q140-44 84-58C50-30 0-56-34-96C-66-130-96-146-134-162Z",
-    gray(outfit.shoe),
-    edge: 4.0,
-  )
-  shape(pen, "M-72-124L-32-164L-20-147L-58-112Z", gray(outfit.shoe), edge: 3.0)
-  ink.disc(pen, dot(-62.0, -116.0), 9.0, gray(100))
-  stroke(pen, 3.0, gray(outline))
-  lines(pen, "M98-42Q128-32 146-19M-136-136Q-142-118-132-104", 6.0, gray(72))
+// A stocking goes behind the foot.
+fn draw_leg_in_stocking(pen: Pen, stance: Stance, outfit: Outfit) {
+  stance.along_leg(pen, 205.0, () => draw_stocking(pen, outfit.leg))
+  stance.at_foot(pen, () => footwear.draw_high_heel(pen, outfit.shoe, outfit.leg))
 }
 
 fn draw_stocking(pen: Pen, shade: Shade) {

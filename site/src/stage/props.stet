@@ -3,6 +3,7 @@ import /site/src/rules/cast { Prop }
 import ./body { Body }
 import ./cat { Cat }
 import ./dancers { Dancer, Guest }
+import ./shoes { eyelet_height }
 import ./space { Point, bearing }
 
 // The tassel's cord runs from here to the front of the floor, where no dancer can hide it.
@@ -96,7 +97,7 @@ fn knot_of(prop: Prop, dancers: [Dancer], time: F64) -> Point {
   }
 }
 
-fn eyelet(dancer: Dancer) -> Point { dancer.shoes[0].place + Point { y: 112.0, z: -8.0 } }
+fn eyelet(dancer: Dancer) -> Point { dancer.shoes[0].place + Point { y: eyelet_height, z: -8.0 } }
 
 // Goes round a figure of eight.
 fn wander(angle: F64, across: F64, deep: F64) -> Point {

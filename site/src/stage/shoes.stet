@@ -5,6 +5,9 @@ import ./space { Point }
 const sole_reach = Point { x: 175.0, z: 40.0 }
 const headroom = 70.0
 
+// A lace is tied this far above the sole.
+pub const eyelet_height = 112.0
+
 // An empty shoe has no foot in it, and has turned `spin` radians about its eyelet.
 pub type Footwear = worn | empty(spin: F64) | sock
 
