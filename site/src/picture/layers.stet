@@ -1,19 +1,16 @@
 // Draws the party from back to front.
 import browser
-import /site/src/rules/calamities { Calamity }
 import /site/src/rules/cast { Family, Prop, Pup, all_pups, family_of }
 import /site/src/stage/cat { stool }
-import /site/src/stage/fright { swell }
-import /site/src/stage/party { Party }
-import /site/src/stage/space { ease }
 import /site/src/stage/dancers { Guest }
-import ./legs
+import /site/src/stage/party { Party }
 import /site/src/stage/props { Cord }
 import ./blackout
 import ./breakfast
 import ./camera { Dot }
 import ./cat_figure
 import ./ink { Pen }
+import ./legs
 import ./lighting
 import ./shrew { Face, Looks, Pose }
 import ./trinkets
@@ -80,10 +77,7 @@ fn draw_figure(pen: Pen, party: Party, figure: Figure) {
   }
 
   match figure {
-    :prop(prop) => {
-      cord = party.cords[Int(prop)]
-      trinkets.draw(pen, cord, strain_on(party, prop), balloon_clearness(party), party.time)
-    }
+    :prop(prop) => trinkets.draw(pen, party, prop)
     :stool => cat_figure.draw_stool(pen)
     :cat => {
       is_held = party.story.chains.line(:prop(:cats_tail)).size > 0
@@ -98,19 +92,6 @@ fn draw_figure(pen: Pen, party: Party, figure: Figure) {
     :mother(family) =>
       shrew.draw(pen, Pose.of(party.mother(family).body), looks_of_mother(party, family))
   }
-}
-
-fn strain_on(party: Party, prop: Prop) -> F64 {
-  calamity = Calamity.all.first_where(calamity => calamity.prop == prop) else return 0.0
-  party.strain(calamity)
-}
-
-// The white balloon drifts in front of the cat and the fallen cake. It clears rather than moves
-// aside, so that its string and its riders stay where they were.
-fn balloon_clearness(party: Party) -> F64 {
-  stirring = ease(2.5 * party.strain(:cat))
-  calamities = party.story.calamities
-  max(stirring, max(swell(calamities, :cat, 0.5), swell(calamities, :cake, 0.5)))
 }
 
 fn looks_of_pup(party: Party, pup: Pup) -> Looks {

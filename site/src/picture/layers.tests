@@ -1,5 +1,4 @@
-import /site/src/rules/roll_call { ada, bertie, cecil, flo }
-import /site/src/stage/continuity { fresh_film }
+import /site/src/rules/roll_call { ada, bertie, cecil }
 import /site/src/stage/rehearsal { drop_at }
 import /site/src/stage/space { Point }
 import /site/src/stage/strays
@@ -20,24 +19,4 @@ test "every shrew is drawn once and in the frame, whether it's flying, waltzing 
     expect 0.0 < nose.x < 1600.0 and 0.0 < nose.y < 900.0
     expect (nose - camera.project(body.nose)).length() < 25.0
   }
-}
-
-test "the white balloon clears before the cat leaps or the cake falls, and fades back afterwards" {
-  var shoot = fresh_film()
-  calamity = each(Calamity.all)
-  expect balloon_clearness(shoot.party) == 0.0
-  shoot.bring_about(calamity, [flo, bertie])
-  while shoot.party.story.calamities.age(calamity) is some(age) {
-    clearness = balloon_clearness(shoot.party)
-    match calamity {
-      :cat => expect clearness == 1.0 or age > 8.1
-      :cake => expect clearness == 1.0 or not (2.0 < age < 8.0)
-      :shoe | :lights => expect clearness == 0.0
-    }
-
-    shoot.roll(1)
-    expect balloon_clearness(shoot.party).is_near(clearness, 0.1)
-  }
-
-  expect balloon_clearness(shoot.party) == 0.0
 }

@@ -1,15 +1,20 @@
 // Draws the things that resemble tails, and whatever they're tied to.
 import browser
+import /site/src/rules/calamities { Calamity }
+import /site/src/rules/cast { Prop }
+import /site/src/stage/party { Party }
 import /site/src/stage/props { Cord }
+import ./balloons
 import ./camera { Dot, dot, project, scale_at }
 import ./ink { Pen, Shade, disc, gray, lines, outline, oval, placed, shape, stroke, wash }
 import ./quiver
 
-// As `clearness` goes from 0 to 1, the white balloon turns as clear as a bubble.
-pub fn draw(pen: Pen, cord: Cord, strain: F64, clearness: F64, time: F64) {
+pub fn draw(pen: Pen, party: Party, prop: Prop) {
+  cord = party.cords[Int(prop)]
+  (strain, time) = (strain_on(party, prop), party.time)
   dots = quiver.shake(dots_along(cord), strain, time)
   scale = scale_at(cord.tip().z)
-  match cord.prop {
+  match prop {
     :grooms_lace => draw_cord(pen, dots, 7.0 * scale, 62)
     :uncles_lace => draw_cord(pen, dots, 7.0 * scale, 92)
     :brides_ribbon => {
@@ -23,10 +28,13 @@ pub fn draw(pen: Pen, cord: Cord, strain: F64, clearness: F64, time: F64) {
     :tassel => placed(pen, project(cord.tip()), scale, () => draw_tassel(pen))
     :white_balloon | :striped_balloon => {
       draw_cord(pen, dots, 3.0 * scale, 100)
-      sway = 0.08 * (time * 1.3 + F64(Int(cord.prop))).sin()
-      is_striped = cord.prop == :striped_balloon
+      sway = 0.08 * (time * 1.3 + F64(Int(prop))).sin()
       placed(pen, dots[0], scale, tilt: sway, () => {
-        draw_balloon(pen, is_striped, if is_striped { 0.0 } else { clearness })
+        if prop == :white_balloon {
+          balloons.draw_white(pen, party)
+        } else {
+          balloons.draw_striped(pen)
+        }
       })
     }
     :clockwork_mouse => {
@@ -37,16 +45,22 @@ pub fn draw(pen: Pen, cord: Cord, strain: F64, clearness: F64, time: F64) {
     }
   }
 
-  quiver.draw_marks(pen, dots[if cord.prop == :tassel { 9 } else { 5 }], strain, time)
+  quiver.draw_marks(pen, place_for_marks(prop, dots), strain, time)
 
   // Every tail has a pale tip, which is the part that a pup goes for.
-  disc(
-    pen,
-    project(cord.tip()),
-    scale * if cord.prop == :cats_tail { 18.0 } else { 6.0 },
-    gray(100),
-  )
+  disc(pen, project(cord.tip()), scale * if prop == :cats_tail { 18.0 } else { 6.0 }, gray(100))
   stroke(pen, 2.0, gray(outline))
+}
+
+fn strain_on(party: Party, prop: Prop) -> F64 {
+  calamity = Calamity.all.first_where(calamity => calamity.prop == prop) else return 0.0
+  party.strain(calamity)
+}
+
+// Shake lines go halfway along a cord. The tassel's is so long that this would be far back on the
+// floor, so they go by its last piece, beside the tassel itself.
+fn place_for_marks(prop: Prop, dots: [Dot]) -> Dot {
+  if prop == :tassel { dots[dots.size - 2] } else { dots[dots.size / 2] }
 }
 
 fn dots_along(cord: Cord) -> List<Dot> {
@@ -84,26 +98,6 @@ fn curled(dots: [Dot], per_piece: Int, radius: F64) -> List<Dot> {
 }
 
 const bow = "M0 0C-70-60-76 44 0 0C70-60 76 44 0 0M-9 0A9 9 0 1 0-9-1Z"
-const balloon = "M0-8C-40-20-84-70-84-122C-84-232 84-232 84-122C84-70 40-20 0-8L10 4H-10Z"
-
-fn draw_balloon(pen: Pen, is_striped: Bool, clearness: F64) {
-  pen.global_alpha = 1.0 - 0.92 * clearness
-  shape(pen, balloon, gray(96), edge: 3.5)
-  if is_striped {
-    shape(
-      pen,
-      "M0-8C-84-70-84-190 0-204C-40-180-40-70 0-8C84-70 84-190 0-204C40-180 40-70 0-8Z",
-      gray(22),
-    )
-  }
-
-  shape(pen, "M0-8C60-60 84-130 48-190C110-150 84-40 0-8Z", wash(0, 0.16))
-
-  // Its rim and its shine stay, so that there's still something to point at.
-  pen.global_alpha = 1.0
-  if clearness > 0.0 { lines(pen, balloon, 2.5, wash(100, 0.7 * clearness)) }
-  lines(pen, "M-64-128Q-62-168-30-183", 9.0 - 5.0 * clearness, gray(100))
-}
 
 // Draws the fringe, its threads, the knob and the collar.
 fn draw_tassel(pen: Pen) {
