@@ -116,7 +116,7 @@ fn Party.step(edit self, seconds: F64) {
 
   pulling.step(edit self, seconds)
   @time += seconds
-  @cat = Cat.at(@story.calamities.age(:cat))
+  @move_cat()
   @dance(seconds)
   feet = @feet()
   for edit gag in @gags { gag.age += seconds }
@@ -133,8 +133,13 @@ fn Party.step(edit self, seconds: F64) {
 
   // This comes after every shrew has moved, so that none can get under a shoe once it has looked.
   @mind_the_shrews()
+  @retie_cords()
+}
+
+// Her tail goes with her now, so that it swings from where she has got to in this step.
+fn Party.move_cat(edit self) {
+  @cat = Cat.at(@story.calamities.age(:cat))
   @cords[Int(Prop.cats_tail)].follow_cat(@cat)
-  for edit cord in @cords { cord.stay_tied(@dancers, @time) }
 }
 
 fn Party.dance(edit self, seconds: F64) {
@@ -155,13 +160,19 @@ fn Party.move_cake(edit self) {
 }
 
 fn Party.move_props(edit self, seconds: F64) {
-  @cords[Int(Prop.cats_tail)].follow_cat(@cat)
   for prop in Prop.all {
     is_kept_down = rescue.is_hauled(self, prop) or feathers.targets(self).has(:prop(prop))
     passengers = if is_kept_down { 0 } else { @story.chains.line(:prop(prop)).size }
     @cords[Int(prop)].float(passengers, seconds)
     @cords[Int(prop)].swing(@dancers, @time, seconds)
   }
+}
+
+// A shoe or the cat may have risen for a shrew since the cords swung, and left a knot behind. So
+// her tail has to follow her a second time.
+fn Party.retie_cords(edit self) {
+  @cords[Int(Prop.cats_tail)].follow_cat(@cat)
+  for edit cord in @cords { cord.stay_tied(@dancers, @time) }
 }
 
 // Pulls each pup in a chain along behind whatever it's holding.
