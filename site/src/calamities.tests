@@ -1,12 +1,12 @@
 // Calamities, as the audience sees them.
 import test_tabs { BrowserTab, becomes_true, wait }
 import ./audience {
-  brightness_at, click_at, drag_to_prop, party_after, phone_view_centered_on, subtitles, take_seat,
-  tally,
+  brightness_at, click_at, drag_mouse, drag_to_prop, party_after, phone_view_centered_on, subtitles,
+  take_seat, tally,
 }
 import ./picture/camera { Dot, dot, project }
 import ./picture/picking
-import ./rules/cast { Prop }
+import ./rules/cast { Prop, name_of }
 import ./rules/roll_call { amos, bertie, clara, flo }
 import ./stage/space { Point }
 
@@ -73,6 +73,25 @@ test "ten pups bring the cake from the table to the floor, and the waiters put i
   expect brightness_at(tab, on_floor) > 190 and brightness_at(tab, on_table) < 90
   expect becomes_true(9s, () => subtitles(tab).has("Ten pups brought down the cake."))
   expect brightness_at(tab, on_table) > 130
+}
+
+test "README.md's example runs as shown, for someone who takes a few seconds to pause" {
+  set_time_limit(120s)
+  tab = take_seat()
+  tab.press("p")
+  wait(3s)
+  tab.press("p")
+  party = party_after(3.0)
+  for (pup, ups) in [(bertie, 1), (flo, 4)] {
+    tab.press("right")
+    for _ in 0..ups { tab.press("up") }
+    expect tab.is_visible("{name_of(pup)} is chosen.")
+    drag_mouse(tab, picking.head_of(party, pup), project(party.end_of(:prop(:tassel))))
+    tab.pointer_up()
+  }
+
+  tab.press("p")
+  expect becomes_true(15s, () => subtitles(tab).has("Ten pups brought down the cake."))
 }
 
 // The shade of the middle of the white balloon, in the view that has this corner.
