@@ -1,4 +1,4 @@
-import test_tabs { BrowserTab, becomes_true, css, open_blank_tab, wait }
+import test_tabs { BrowserTab, becomes_true, open_blank_tab, wait }
 import ./audience { brightness_at, click_at, mark_of, subtitles, take_seat, tally }
 import ./picture/camera { dot }
 import ./rules/roll_call { ada, agnes, amos }

@@ -1,4 +1,4 @@
-import test_tabs { BrowserTab, css, wait }
+import test_tabs { BrowserTab, wait }
 import ./audience {
   bare_floor, brightness_at, drag_finger, drag_mouse, drag_to, drag_to_cat, drag_to_prop,
   has_big_ring, has_feather, is_told, mark_of, on_canvas, party_after, point_at, take_seat,

@@ -1,4 +1,4 @@
-import test_tabs { BrowserTab, becomes_true, wait }
+import test_tabs { BrowserTab, wait }
 import ./audience {
   brightness_at, click_at, drag_mouse, drag_to, drag_to_prop, has_big_ring, has_feather, has_quill,
   mark_of, party_after, phone_view_at_start, subtitles, take_seat, take_steady_seat, tally, tip_of,

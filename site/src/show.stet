@@ -53,7 +53,7 @@ pub fn sneeze(pup: Pup) {
   strays.sneeze(edit @party, pup)
 }
 
-pub fn offer_feather(pup: Pup, hold: Hold) { feathers.offer(edit @party, pup, hold) }
+pub fn offer_feather(pup: Pup, hold: Hold) { feathers.offer_feather(edit @party, pup, hold) }
 
 pub fn let_go(pup: Pup) {
   if feathers.feather_of(@party, pup) is some(:held(:moved(_))) { @has_dragged = true }

@@ -44,7 +44,7 @@ test "the tassel is clear of the dancers and the balloons, and pointing at it fi
     tip = party.end_of(:prop(:tassel))
     for height in [0.0, 80.0] {
       place = feather_spot(party, project(tip.at_height(height)))
-      feathers.offer(edit party, amos, :moved(place))
+      feathers.offer_feather(edit party, amos, :moved(place))
       expect tails.wanted_by(party, amos)?.lead == :prop(:tassel)
     }
 

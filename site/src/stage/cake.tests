@@ -7,7 +7,7 @@ test "the cake falls clear of a pup that's kept as near as he can get, and is pu
   var shoot = fresh_film()
   nearest = crash_site.in_bounds()
   rehearsal.drop_at(edit shoot.party, ned, nearest)
-  feathers.offer(edit shoot.party, ned, :moved(nearest))
+  feathers.offer_feather(edit shoot.party, ned, :moved(nearest))
   shoot.bring_about(:cake, [flo, bertie])
 
   var steps_in_ruins = 0

@@ -31,7 +31,7 @@ test "a pup that's kept in her way isn't trodden on, and doesn't keep her from h
   var shoot = fresh_film()
   place = Cat.at(each(2.0, 4.4, 7.0, 8.9)).paws.place.flat()
   rehearsal.drop_at(edit shoot.party, wren, place)
-  feathers.offer(edit shoot.party, wren, :moved(place))
+  feathers.offer_feather(edit shoot.party, wren, :moved(place))
   shoot.bring_about(:cat, [bertie, clara])
   shoot.roll(380)
   expect shoot.party.pups[wren].nose.distance_to(place) < 1.0

@@ -3,7 +3,7 @@
 import /site/src/rules/calamities { Calamity }
 import /site/src/rules/cast { Family, Prop, Pup, all_pups, family_of }
 import /site/src/rules/chains { Lead }
-import /site/src/rules/roll_call { ada, agnes, alfie, amos, archie }
+import /site/src/rules/roll_call { ada, agnes, alfie, amos }
 import ./dancers { Guest }
 import ./feathers { feather_of }
 import ./party { Party }

@@ -26,7 +26,7 @@ pub fn Feather.held_at(self) -> Point? {
 }
 
 // Shows a loose pup this feather, in place of any other. A pup that's holding something ignores it.
-pub fn offer(edit party: Party, pup: Pup, hold: Hold) {
+pub fn offer_feather(edit party: Party, pup: Pup, hold: Hold) {
   claim identical(party.story, old party.story)
 
   if party.story.chains.grip(pup) != :nothing { return }

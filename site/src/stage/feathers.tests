@@ -13,7 +13,7 @@ import ./strays
 test "a pup follows the feather past every tail, and takes the one where it's dropped" {
   var party = Party(1)
   strays.sneeze(edit party, amos)
-  offer(edit party, amos, :moved(Point { x: -700.0, z: 700.0 }))
+  offer_feather(edit party, amos, :moved(Point { x: -700.0, z: 700.0 }))
   party.advance(12.0)
   expect party.story.chains.grip(amos) == :nothing
   drop_feather(edit party, amos, party.end_of(:prop(:cats_tail)))
@@ -105,7 +105,7 @@ test "a pup that's clicked on the way does just what one with no feather would" 
 test "a plain click on Cecil sets no target, and he takes the tail that he lands nearest" {
   var shoot = fresh_film(seed: 3)
   strays.sneeze(edit shoot.party, cecil)
-  offer(edit shoot.party, cecil, :resting(shoot.party.pups[cecil].nose))
+  offer_feather(edit shoot.party, cecil, :resting(shoot.party.pups[cecil].nose))
   shoot.roll(4)
   let_go(edit shoot.party, cecil)
   expect feather_of(shoot.party, cecil) is none
@@ -116,7 +116,7 @@ test "a plain click on Cecil sets no target, and he takes the tail that he lands
 test "a click that lasts a few frames doesn't send a pup back to the tail that it let go of" {
   var party = Party(1)
   drop_at(edit party, amos, party.pups[archie].rump)
-  offer(edit party, amos, :resting(party.pups[archie].rump))
+  offer_feather(edit party, amos, :resting(party.pups[archie].rump))
   party.advance(0.1)
   let_go(edit party, amos)
   party.advance(2.0)
@@ -177,7 +177,7 @@ test "a balloon waits for a pup that's on its way, and then takes both up" {
   (early, late) = (norris, nell)
   shoot.send(early, balloon)
   strays.sneeze(edit shoot.party, late)
-  offer(edit shoot.party, late, :moved(Point { x: 1400.0, z: 1400.0 }))
+  offer_feather(edit shoot.party, late, :moved(Point { x: 1400.0, z: 1400.0 }))
   shoot.roll_until_it_bites(early)
   shoot.roll_until(party => party.end_of(balloon).y >= 50.0)
   shoot.send(late, balloon)
@@ -232,7 +232,7 @@ fn run(edit shoot: Shoot, errands: Errands) {
     }
 
     hold: Hold = if aim == :click { :resting(place) } else { :moved(place.flat()) }
-    offer(edit shoot.party, pup, hold)
+    offer_feather(edit shoot.party, pup, hold)
     let_go(edit shoot.party, pup)
     shoot.roll(steps)
   }

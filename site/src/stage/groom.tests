@@ -31,13 +31,13 @@ test "wherever the groom is, his shoe comes off, he hops about in his sock, and 
 test "a pup that's kept under the lost shoe or either foot isn't hurt, and doesn't delay him" {
   var shoot = fresh_film()
   strays.sneeze(edit shoot.party, wren)
-  feathers.offer(edit shoot.party, wren, :moved(clearing))
+  feathers.offer_feather(edit shoot.party, wren, :moved(clearing))
   shoot.bring_about(:shoe, [ada])
   foot = each(0..3)
   var steps_under = 0
   while shoes_of(shoot).size == 3 {
     place = shoes_of(shoot)[foot].place.flat()
-    feathers.offer(edit shoot.party, wren, :moved(place))
+    feathers.offer_feather(edit shoot.party, wren, :moved(place))
     if shoot.party.pups[wren].nose.distance_to(place) < 40.0 { steps_under += 1 }
     shoot.roll(1)
   }

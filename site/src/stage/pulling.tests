@@ -90,7 +90,7 @@ test "if one is sneezed off in that second, the lights wait for their mother" {
   shoot.roll(20)
   strays.sneeze(edit shoot.party, fitz)
   far_away = Point { x: -1300.0, z: 1400.0 }
-  feathers.offer(edit shoot.party, fitz, :moved(far_away))
+  feathers.offer_feather(edit shoot.party, fitz, :moved(far_away))
   shoot.roll_until(party => is_tugging(party, :fennel))
   expect_to_start_in_a_second(edit shoot, :lights)
   shoot.roll(520)
@@ -151,7 +151,7 @@ test "which the audience can arrange, by keeping both chains loose until their m
       (gus, shoot.party.end_of(:prop(:tassel))),
       (clara, shoot.party.pups[giles].rump),
     ] {
-      feathers.offer(edit shoot.party, pup, :moved(place))
+      feathers.offer_feather(edit shoot.party, pup, :moved(place))
     }
 
     shoot.roll(1)

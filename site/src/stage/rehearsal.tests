@@ -34,12 +34,12 @@ pub fn drop_at(edit party: Party, pup: Pup, spot: Point) {
 // Presses a pup, and lets go at once.
 pub fn click(edit party: Party, pup: Pup) {
   sneeze(edit party, pup)
-  feathers.offer(edit party, pup, :resting(party.pups[pup].nose))
+  feathers.offer_feather(edit party, pup, :resting(party.pups[pup].nose))
   feathers.let_go(edit party, pup)
 }
 
 // Moves a loose pup's feather to `place`, and lets go of it there.
 pub fn drop_feather(edit party: Party, pup: Pup, place: Point) {
-  feathers.offer(edit party, pup, :moved(place))
+  feathers.offer_feather(edit party, pup, :moved(place))
   feathers.let_go(edit party, pup)
 }

@@ -3,7 +3,7 @@ import /site/src/rules/chains { Grip }
 import /site/src/rules/roll_call {
   agnes, alfie, amos, archie, bunty, fay, felix, fern, fitz, flo, freddie,
 }
-import ./rehearsal { drop_at, drop_feather }
+import ./rehearsal { drop_at }
 
 test "a loose pup takes the prop that it lands beside, and its followers come too" {
   prop = each(Prop.all)

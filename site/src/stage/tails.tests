@@ -19,14 +19,14 @@ test "a pup passes over the end of a chain that dangles right above it" {
 test "the tail that's wanted is the one by the feather, before the pup has got there" {
   var party = Party(1)
   strays.sneeze(edit party, amos)
-  feathers.offer(edit party, amos, :moved(party.end_of(:prop(:cats_tail))))
+  feathers.offer_feather(edit party, amos, :moved(party.end_of(:prop(:cats_tail))))
   expect wanted_by(party, amos)?.lead == :prop(:cats_tail)
 }
 
 test "and it's Mother's, when the pup is being led back to her" {
   var party = Party(1)
   strays.sneeze(edit party, amos)
-  feathers.offer(edit party, amos, :moved(party.pups[archie].rump))
+  feathers.offer_feather(edit party, amos, :moved(party.pups[archie].rump))
   expect wanted_by(party, amos)?.lead == :mother(:acorn)
 }
 
@@ -38,7 +38,7 @@ test "in a still room, a lone pup takes the tail that it wanted, wherever and wh
   var party = Party(1)
   place = Point { x: F64(across) * 8.0, z: F64(back) * 4.0 }.in_bounds()
   strays.sneeze(edit party, amos)
-  feathers.offer(edit party, amos, :moved(place))
+  feathers.offer_feather(edit party, amos, :moved(place))
   for _ in 0..steps_held { strays.step(edit party, 0.025) }
   wanted = wanted_by(party, amos) else panic("there's always a tail")
 
