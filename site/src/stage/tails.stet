@@ -44,6 +44,12 @@ pub fn wanted_by(party: Party, pup: Pup) -> Tail? {
   }
 
   lookout = search.feather?.held_at() else party.pups[pup].nose
+  prove every lead: Lead {
+    if would_take(party, pup, lead) {
+      any tail in tails { identical(tail.tip, party.end_of(lead)) }
+    }
+  }
+
   tails.min_by(tail => tail.tip.distance_to(lookout))
 }
 
